@@ -1,0 +1,53 @@
+// Short ways to write calendars in tests.
+import random
+import ./calendar { Calendar, Meeting, Person }
+import ./times { Span, Times, Week, Weekday, every_week, every_weekday }
+
+// Takes times as they're spoken, so `span(930, 1400)` is 09:30 to 14:00.
+pub fn span(from: Int, to: Int) -> Span { Span { start: slot_at(from), end: slot_at(to) } }
+
+pub fn slot_at(time: Int) -> Int { (time / 100 - 8) * 4 + time % 100 / 15 }
+
+pub fn on(weekdays: List<Weekday>, from: Int, to: Int, weeks: List<Week> = every_week) -> Times {
+  Times { weeks, weekdays, span: span(from, to) }
+}
+
+pub fn person(id: Int, hours: List<Times>) -> Person {
+  Person { id, name: "Person {id}", team: "Team", role: "Role", hours }
+}
+
+// Someone who works 09:00 to 17:00 every day, with lunch from 12:00 to 13:00.
+pub fn full_timer(id: Int) -> Person {
+  person(id, [on(every_weekday, 900, 1200), on(every_weekday, 1300, 1700)])
+}
+
+pub fn meeting(name: Str, times: Times, attendees: List<Int>) -> Meeting {
+  Meeting { name, times, attendees }
+}
+
+// A small, crowded calendar. Its meetings overlap and spill outside people's uneven hours.
+pub fn random_calendar(seed: u32) -> Calendar {
+  var rng = random.new(seed)
+  people = List.filled_by(3, id => {
+    person(id, List.filled_by(1 + rng.below(3), _ => random_times(edit rng, 40, 9)))
+  })
+
+  meetings = List.filled_by(1 + rng.below(6), number => {
+    attendees = [0, 1, 2].filter(_ => rng.below(3) > 0)
+    meeting("Meeting {number}", random_times(edit rng, 6, 3), attendees)
+  })
+
+  Calendar { people, meetings }
+}
+
+// Each week and weekday is likely to be included, by `tenths`.
+fn random_times(edit rng: random.Rng, longest: Int, tenths: Int) -> Times {
+  (week, weekday) = (rng.below(4), rng.below(5))
+  size = 1 + max(rng.below(longest), rng.below(longest))
+  start = rng.below(41 - size)
+  Times {
+    weeks: every_week.filter(it => it == week or rng.below(10) < tenths),
+    weekdays: every_weekday.filter(it => it == weekday or rng.below(10) < tenths),
+    span: Span { start, end: start + size },
+  }
+}
