@@ -35,10 +35,6 @@ pub fn weekday_of(day: Day) -> Weekday { day % days_a_week }
 // Part of a day. The slot at `end` is the first that's outside it.
 pub data Span is Json { start: Int, end: Int } where 0 <= start < end <= slots_a_day
 
-pub const all_day = Span { start: 0, end: slots_a_day }
-pub const morning = Span { start: 0, end: 20 }
-pub const afternoon = Span { start: 20, end: slots_a_day }
-
 pub fn Span.size(self) -> Int { @end - @start }
 pub fn Span.has(self, slot: Int) -> Bool { @start <= slot < @end }
 pub fn Span.overlaps(self, other: Span) -> Bool { @start < other.end and other.start < @end }
@@ -47,7 +43,13 @@ pub fn Span.overlaps(self, other: Span) -> Bool { @start < other.end and other.s
 pub data Times is Json { weeks: List<Week>, weekdays: List<Weekday>, span: Span }
   where not weeks.is_empty() and not weekdays.is_empty()
 
-pub const whole_week = Times { weeks: every_week, weekdays: every_weekday, span: all_day }
+const one_pm = 20
+
+pub const whole_week = daily(Span { start: 0, end: slots_a_day })
+pub const mornings = daily(Span { start: 0, end: one_pm })
+pub const afternoons = daily(Span { start: one_pm, end: slots_a_day })
+
+fn daily(span: Span) -> Times { Times { weeks: every_week, weekdays: every_weekday, span } }
 
 pub fn Times.falls_on(self, day: Day) -> Bool {
   @weekdays.has(weekday_of(day)) and @weeks.has(week_of(day))

@@ -1,0 +1,65 @@
+// A slow, plain version of the rules for tests to compare with. It works a minute at a time, and
+// shares no code with them.
+import ./calendar { Meeting, Person }
+import ./times { Times }
+
+// Minutes count from 08:00.
+pub fn includes(times: Times, day: Int, minute: Int) -> Bool {
+  times.span.start * 15 <= minute < times.span.end * 15
+    and times.weeks.any(week => times.weekdays.any(weekday => week * 5 + weekday == day))
+}
+
+pub fn is_working(person: Person, day: Int, minute: Int) -> Bool {
+  person.hours.any(times => includes(times, day, minute))
+}
+
+pub fn is_invited(person: Person, meetings: [Meeting], day: Int, minute: Int) -> Bool {
+  meetings.any(meeting => meeting.attendees.has(person.id) and includes(meeting.times, day, minute))
+}
+
+// The first minute of each unbroken stretch of free working time, and the minute after its last.
+pub fn gaps(person: Person, meetings: [Meeting], day: Int) -> List<(Int, Int)> {
+  var found = List<(Int, Int)>(), start = 0
+  for minute in 0..=600 {
+    if is_working(person, day, minute) and not is_invited(person, meetings, day, minute) {
+      continue
+    }
+
+    if minute > start { found.push((start, minute)) }
+    start = minute + 1
+  }
+
+  found
+}
+
+pub fn minutes_inside(gap: (Int, Int), day: Int, region: Times) -> Int {
+  var count = 0
+  for minute in gap.0..gap.1 {
+    if includes(region, day, minute) { count += 1 }
+  }
+
+  count
+}
+
+// The minutes in meetings, in scraps and in focus time.
+pub fn split(
+  person: Person,
+  meetings: [Meeting],
+  region: Times,
+  focus_minutes: Int,
+) -> (Int, Int, Int) {
+  var booked = 0, scraps = 0, focus = 0
+  for day in 0..20 {
+    for minute in 0..600 {
+      is_counted = includes(region, day, minute) and is_working(person, day, minute)
+      if is_counted and is_invited(person, meetings, day, minute) { booked += 1 }
+    }
+
+    for gap in gaps(person, meetings, day) {
+      minutes = minutes_inside(gap, day, region)
+      if gap.1 - gap.0 >= focus_minutes { focus += minutes } else { scraps += minutes }
+    }
+  }
+
+  (booked, scraps, focus)
+}
