@@ -63,3 +63,28 @@ pub fn split(
 
   (booked, scraps, focus)
 }
+
+// The stretches that a meeting breaks for one person, the minutes that it takes, and the minutes of
+// scraps that it makes.
+pub fn cost(
+  meeting: Meeting,
+  person: Person,
+  meetings: [Meeting],
+  region: Times,
+  focus_minutes: Int,
+) -> (Int, Int, Int) {
+  others = meetings.filter(other => other != meeting)
+  var broken = 0, scraps = 0
+  for day in 0..20 {
+    gaps_now = gaps(person, meetings, day)
+    for stretch in gaps(person, others, day) {
+      if stretch.1 - stretch.0 < focus_minutes { continue }
+      remains = gaps_now.filter(gap => stretch.0 <= gap.0 and gap.1 <= stretch.1)
+      short = remains.filter(gap => gap.1 - gap.0 < focus_minutes)
+      scraps += short.sum(gap => minutes_inside(gap, day, region))
+      if short == remains and minutes_inside(stretch, day, region) > 0 { broken += 1 }
+    }
+  }
+
+  (broken, split(person, [meeting], region, focus_minutes).0, scraps)
+}
