@@ -1,0 +1,94 @@
+// A plan removes or moves some meetings. It only records those choices, and never what each was
+// worth, since that depends on all the others.
+import json { Json }
+import ./calendar { Meeting, Person }
+import ./day { FocusLength, is_focus }
+import ./split { split_people }
+import ./times { Day, Times, whole_week }
+
+pub type Change is Json = removed | moved(Times)
+
+// The changes, by the name of their meeting.
+pub data Plan is Json { changes: Map<Text, Change> = Map() }
+
+pub fn Plan.of(name: Str, change: Change) -> Plan {
+  var plan = Plan {}
+  plan.changes[name] = change
+  plan
+}
+
+// Replaces any earlier change to a meeting. Moving it to where it began is no change at all.
+pub fn Plan.set(edit self, original: Meeting, change: Change) {
+  if change == :moved(original.times) {
+    @put_back(original.name)
+  } else {
+    @changes[original.name] = change
+  }
+}
+
+pub fn Plan.put_back(edit self, name: Str) { @changes.retain((other, _) => other != name) }
+
+// Where the plan has a meeting, or none if it's removed.
+pub fn Plan.times_for(self, meeting: Meeting) -> Times? {
+  match @changes.get(meeting.name) {
+    none => meeting.times
+    some(:moved(times)) => times
+    some(:removed) => none
+  }
+}
+
+// The meetings that are left once all the changes are made.
+pub fn Plan.apply(self, meetings: [Meeting]) -> List<Meeting> {
+  claim every meeting in meetings {
+    if @times_for(meeting) is some(times) { result.has(Meeting { ..meeting, times }) }
+  }
+
+  claim every kept in result {
+    any meeting in meetings {
+      @times_for(meeting) == kept.times and kept == Meeting { ..meeting, times: kept.times }
+    }
+  }
+
+  var planned = List<Meeting>()
+  for meeting in meetings {
+    times = @times_for(meeting) else continue
+    planned.push(Meeting { ..meeting, times })
+  }
+
+  planned
+}
+
+// The minutes of focus time that the whole plan restores over the four weeks. It may be negative.
+pub fn Plan.restores(self, people: [Person], meetings: [Meeting], length: FocusLength) -> Int {
+  claim result
+    == split_people(people, @apply(meetings), whole_week, length).focus
+      - split_people(people, meetings, whole_week, length).focus
+
+  focus_time(people, @apply(meetings), length) - focus_time(people, meetings, length)
+}
+
+pub fn focus_time(people: [Person], meetings: [Meeting], length: FocusLength) -> Int {
+  split_people(people, meetings, whole_week, length).focus
+}
+
+// However many meetings are removed, nobody loses a slot of focus time, and what's still booked is
+// just what the other meetings cover.
+pub proof fn removing_meetings(
+  plan: Plan,
+  meetings: [Meeting],
+  person: Person,
+  day: Day,
+  slot: Int,
+  length: Int,
+) {
+  require every _, change in plan.changes { change == :removed }
+  claim person.is_booked(plan.apply(meetings), day, slot) == any meeting in meetings {
+    not plan.changes.has(meeting.name)
+      and person.attends(meeting)
+      and meeting.times.covers(day, slot)
+  }
+
+  claim if is_focus(person, meetings, day, slot, length) {
+    is_focus(person, plan.apply(meetings), day, slot, length)
+  }
+}
