@@ -19,6 +19,8 @@ pub type Week = Int where 0 <= it < week_count
 // A day's place in the four weeks, so 7 is the second Wednesday.
 pub type Day = Int where 0 <= it < day_count
 
+pub const weekday_names: List<Text> = ["Monday", "Tuesday", "Wednesday", "Thursday", "Friday"]
+
 pub const every_week: List<Week> = [0, 1, 2, 3]
 pub const every_weekday: List<Weekday> = [0, 1, 2, 3, 4]
 pub const every_day: List<Day> = List.filled_by(day_count, day => Day(day))

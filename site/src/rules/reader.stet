@@ -1,0 +1,165 @@
+// Reads calendars from lines of text, like those in sample.txt.
+import ./calendar { Calendar, Meeting, Person }
+import ./times {
+  Span, Times, Week, Weekday, every_week, every_weekday, first_hour, slots_a_day, slots_an_hour,
+  weekday_names,
+}
+
+// Everything is recalculated as the pointer moves, which would lag with more than these.
+pub const max_people = 60
+pub const max_meetings = 120
+
+// Lines count from 1.
+pub data Mistake { line: Size, message: Text }
+
+type Problem { message: Text }
+
+fn refuse(message: Str) -> never { fail Problem { message } }
+
+pub fn read_calendar(text: Str) -> Calendar {
+  var calendar = Calendar { people: [], meetings: [] }
+  for index, line in text.lines() {
+    read_line(line.trim(), edit calendar) catch problem {
+      fail Mistake { line: index + 1, message: problem.message }
+    }
+  }
+
+  if calendar.people.is_empty() {
+    fail Mistake { line: 1, message: "There has to be at least one person." }
+  }
+
+  calendar
+}
+
+fn read_line(line: Str, edit calendar: Calendar) {
+  if line.is_empty() or line.starts_with("#") { return }
+  (kind, rest) = line.cut(' ')
+  fields = (rest else "").split('|').list().map(field => field.trim())
+  match kind {
+    "person" => add_person(fields, edit calendar)
+    "meeting" => add_meeting(fields, edit calendar)
+    else => refuse("A line has to begin with “person”, “meeting” or “#”.")
+  }
+}
+
+fn add_person(fields: [Str], edit calendar: Calendar) {
+  if fields.size != 4 or fields.has("") {
+    refuse("Write a person as: person Name | team | role | hours")
+  }
+
+  (name, team, role) = (fields[0], fields[1], fields[2])
+  if not calendar.meetings.is_empty() { refuse("List all the people before the meetings.") }
+  if calendar.people.any(other => other.name == name) {
+    refuse("There's already a person called {name}.")
+  }
+
+  if calendar.people.size >= max_people { refuse("The page takes up to {max_people} people.") }
+
+  hours = fields[3].split(';').list().flat_map(part => read_times(part))
+  calendar.people.push(Person { id: calendar.people.size, name, team, role, hours })
+}
+
+fn add_meeting(fields: [Str], edit calendar: Calendar) {
+  if fields.size != 3 or fields.has("") {
+    refuse("Write a meeting as: meeting Name | times | attendees")
+  }
+
+  name = fields[0]
+  if calendar.meetings.any(other => other.name == name) {
+    refuse("There's already a meeting called {name}.")
+  }
+
+  if calendar.meetings.size >= max_meetings {
+    refuse("The page takes up to {max_meetings} meetings.")
+  }
+
+  all_times = read_times(fields[1])
+  if all_times.size > 1 {
+    refuse("A meeting has one time of day. Give the other its own line.")
+  }
+
+  attendees = read_attendees(fields[2], calendar.people)
+  calendar.meetings.push(Meeting { name, times: all_times[0], attendees })
+}
+
+fn read_attendees(text: Str, people: [Person]) -> List<Int> {
+  names = text.split(',').list().map(name => name.trim())
+  if names.first_where(name => not people.any(person => answers_to(person, name)))
+      is some(unknown) {
+    refuse("“{unknown}” isn't a person, a team, a role or “everyone”.")
+  }
+
+  people.filter(person => names.any(name => answers_to(person, name))).map(person => person.id)
+}
+
+fn answers_to(person: Person, name: Str) -> Bool {
+  name == "everyone" or name == person.name or name == person.team or name == person.role
+}
+
+// Reads text such as "Mon-Wed Fri 09:00-12:30 13:30-17:00 weeks 1 3", as one Times for each span.
+fn read_times(text: Str) -> List<Times> {
+  words = text.words().list()
+  weeks_at = words.find_where(word => word is "week" | "weeks")
+  weeks = if weeks_at is some(at) { read_weeks(words[at + 1..]) } else { every_week }
+
+  var named_days = List<Weekday>(), spans = List<Span>()
+  for word in words[..weeks_at else words.size] {
+    if word[0].is_digit() {
+      spans.push(read_span(word))
+    } else if spans.is_empty() {
+      named_days.append(read_weekdays(word))
+    } else {
+      refuse(
+        "“{word}” comes after the times. Put days first, and “;” between a person's different hours."
+      )
+    }
+  }
+
+  weekdays = every_weekday.filter(weekday => named_days.has(weekday))
+  if weekdays.is_empty() or spans.is_empty() {
+    refuse("Give days and times, as in Mon-Fri 09:00-12:30.")
+  }
+
+  spans.map(span => Times { weeks, weekdays, span })
+}
+
+fn read_weeks(words: [Str]) -> List<Week> {
+  if words.is_empty() or not words.all(word => word is "1" | "2" | "3" | "4") {
+    refuse("End with weeks from 1 to 4, as in “weeks 1 3”.")
+  }
+
+  every_week.filter(week => words.has("{week + 1}"))
+}
+
+fn read_weekdays(word: Str) -> List<Weekday> {
+  (from, to) = word.cut('-')
+  (first, last) = (read_weekday(from), read_weekday(to else from))
+  if last < first { refuse("“{word}” ends before it begins.") }
+  every_weekday.filter(weekday => first <= weekday <= last)
+}
+
+fn read_weekday(word: Str) -> Int {
+  weekday_names.find_where(name => name.first_bytes(3) == word)
+    else refuse("“{word}” isn't Mon, Tue, Wed, Thu or Fri.")
+}
+
+fn read_span(word: Str) -> Span {
+  (from, some(to)) =
+    word.cut('-') else refuse("“{word}” needs a start and an end, as in 09:00-09:30.")
+  (start, end) = (read_clock(from), read_clock(to))
+  if end <= start { refuse("“{word}” has to end after it begins.") }
+  Span { start, end }
+}
+
+// The number of slots from the start of the day.
+fn read_clock(word: Str) -> Int {
+  (hours, minutes) = word.cut(':')
+  hour = hours.parse_digits(10) else -1
+  quarter = ["00", "15", "30", "45"].find(minutes else "")
+  if hours.size <= 2 and quarter is some(quarters) {
+    slot = (hour - first_hour) * slots_an_hour + quarters
+    if 0 <= slot <= slots_a_day { return slot }
+  }
+
+  refuse("“{word}” isn't a quarter hour from 08:00 to 18:00.")
+}

@@ -1,0 +1,73 @@
+import ./fixtures { on }
+
+const people = "person Ann | Web | Dev | Mon 9:00-10:00\nperson Bo | Ops | Dev | Mon 9:00-10:00\nperson Cy | Ops | Lead | Mon 9:00-10:00\n"
+
+fn mistake_in(text: Str) -> Text {
+  _ = read_calendar(text) catch mistake { return "{mistake.line}: {mistake.message}" }
+  "none"
+}
+
+fn mistake_in_times(times: Str) -> Text { mistake_in("{people}meeting Sync | {times} | Ann") }
+
+test "hours can have several spans, days and weeks" {
+  calendar = read_calendar(
+    "# Us\r\n\r\n person Ann|Web | Dev | Thu Mon-Tue Mon 08:00-12:30 13:15-18:00; Fri 9:00-9:45 weeks 4 2\r\n"
+  )
+  hours = [on([0, 1, 3], 800, 1230), on([0, 1, 3], 1315, 1800), on([4], 900, 945, weeks: [1, 3])]
+  expect calendar.people == [Person { id: 0, name: "Ann", team: "Web", role: "Dev", hours }]
+}
+
+test "attendees are people, teams, roles or everyone, and nobody is invited twice" {
+  for (names, ids) in [
+    ("Cy, Ann", "0 2"), ("Ops", "1 2"), ("Dev, Ops, Bo", "0 1 2"), ("everyone", "0 1 2"),
+  ] {
+    meeting = read_calendar("{people}meeting Sync | Wed 10:00-10:30 week 3 | {names}").meetings[0]
+    expect meeting.times == on([2], 1000, 1030, weeks: [2])
+    expect meeting.attendees.map(id => "{id}").join(" ") == ids
+  }
+}
+
+test "a mistake in a line is explained" {
+  sync = "meeting Sync | Mon 9:00-9:30 | Ann\n"
+  expect mistake_in("") == "1: There has to be at least one person."
+  expect mistake_in("\nAnn") == "2: A line has to begin with “person”, “meeting” or “#”."
+  expect mistake_in("person Ann | | Dev | Mon 9:00-10:00")
+    == "1: Write a person as: person Name | team | role | hours"
+  expect mistake_in("{people}meeting") == "4: Write a meeting as: meeting Name | times | attendees"
+  expect mistake_in("{people}{people}") == "4: There's already a person called Ann."
+  expect mistake_in("{people}{sync}{sync}") == "5: There's already a meeting called Sync."
+  expect mistake_in("{people}{sync}{people}") == "5: List all the people before the meetings."
+  expect mistake_in("{people}meeting Sync | Mon 9:00-9:30 | Ann, Di")
+    == "4: “Di” isn't a person, a team, a role or “everyone”."
+}
+
+test "a mistake in some times is explained" {
+  expect mistake_in_times("Sat 9:00-9:30") == "4: “Sat” isn't Mon, Tue, Wed, Thu or Fri."
+  expect mistake_in_times("Fri-Mon 9:00-9:30") == "4: “Fri-Mon” ends before it begins."
+  expect mistake_in_times("Mon 9:30-9:30") == "4: “9:30-9:30” has to end after it begins."
+  expect mistake_in_times("Mon") == "4: Give days and times, as in Mon-Fri 09:00-12:30."
+  expect mistake_in_times("Mon 9:00") == "4: “9:00” needs a start and an end, as in 09:00-09:30."
+  expect mistake_in_times("Mon 9:00-9:30 weeks 5")
+    == "4: End with weeks from 1 to 4, as in “weeks 1 3”."
+  expect mistake_in_times("Mon 9:00-9:30 10:00-10:30")
+    == "4: A meeting has one time of day. Give the other its own line."
+  expect mistake_in_times("Mon 9:00-9:30 Tue 10:00-10:30")
+    .starts_with("4: “Tue” comes after the times.")
+  for time in ["07:45", "18:15", "9:10", "9", "x:00", "9223372036854775807:00"] {
+    expect mistake_in_times("Mon 08:00-{time}")
+      == "4: “{time}” isn't a quarter hour from 08:00 to 18:00."
+  }
+}
+
+test "there's a limit on people and on meetings" {
+  crowd = List.filled_by(61, n => "person P{n} | Web | Dev | Mon 9:00-10:00").join("\n")
+  expect mistake_in(crowd) == "61: The page takes up to 60 people."
+  meetings = List.filled_by(121, n => "meeting M{n} | Mon 9:00-10:00 | Ann").join("\n")
+  expect mistake_in("{people}{meetings}") == "124: The page takes up to 120 meetings."
+}
+
+test "no text makes the reader panic" (text: Text) {
+  for tried in [text, "person A | B | C | {text}", "person A | B | C | Mon 9{text}-{text}"] {
+    _ = mistake_in(tried)
+  }
+}

@@ -1,0 +1,2 @@
+// The calendars that the page opens with.
+pub const sample_text: Str = embed "sample.txt"
