@@ -1,0 +1,31 @@
+// Opens the page on calendars that are small enough to work out by hand.
+import json
+import test_tabs { BrowserTab, css, open_tab }
+
+// Ann and Bo work 35 hours a week. Cy works 28, and has Fridays off.
+//
+//                 Ann and Bo                        Cy
+//   Mon           Planning 09:00-11:00              the same
+//   Tue           Check-in 14:45-15:15              nothing
+//   Wed           nothing                           Supplier call 10:15-10:45, in weeks 1 and 3
+//   Thu           Crit 14:00-14:30 (only Bo) and
+//                 Demo 15:30-16:00
+pub const small_office = """
+  person Ann | Web | Developer | Mon-Fri 09:00-12:00 13:00-17:00
+  person Bo | Web | Designer | Mon-Fri 09:00-12:00 13:00-17:00
+  person Cy | Ops | Developer | Mon-Thu 09:00-12:00 13:00-17:00
+  meeting Planning | Mon 09:00-11:00 | everyone
+  meeting Check-in | Tue 14:45-15:15 | Web
+  meeting Supplier call | Wed 10:15-10:45 weeks 1 3 | Cy
+  meeting Crit | Thu 14:00-14:30 | Bo
+  meeting Demo | Thu 15:30-16:00 | Web
+  """
+
+pub fn open_with(calendars: Str) -> BrowserTab {
+  tab = open_tab("/")
+  tab.store(:local, "workspace", json.fill(`{"text": ?}`, calendars))
+  tab
+}
+
+// Meetings, scraps, focus time and who gets a clear afternoon.
+pub fn figures(tab: BrowserTab) -> List<Text> { tab.texts(css(".summary .figure")) }

@@ -1,0 +1,56 @@
+// Puts times and figures into words.
+import ./rules/split { weekly }
+import ./rules/times {
+  Span, Times, Weekday, first_hour, slot_minutes, slots_an_hour, week_count, weekday_names,
+}
+
+pub fn duration(minutes: Int) -> Text {
+  (hours, rest) = (minutes / 60, minutes % 60)
+  if rest == 0 { return "{hours}h" }
+  if hours == 0 { "{rest}m" } else { "{hours}h {rest}m" }
+}
+
+pub fn signed_duration(minutes: Int) -> Text {
+  if minutes == 0 { return "±0h" }
+  if minutes > 0 { "+{duration(minutes)}" } else { "−{duration(-minutes)}" }
+}
+
+// These three take a total for the four weeks, and give it for one.
+pub fn weekly_duration(minutes: Int) -> Text { duration(weekly(minutes)) }
+pub fn weekly_gain(minutes: Int) -> Text { signed_duration(weekly(minutes)) }
+
+pub fn weekly_count(count: Int) -> Text {
+  (whole, quarters) = (count / week_count, count % week_count)
+  fraction = ["", "¼", "½", "¾"][quarters]
+  if whole == 0 and quarters > 0 { fraction } else { "{whole}{fraction}" }
+}
+
+pub fn head_count(count: Int) -> Text { count.with_noun("person", "people") }
+
+pub fn clock(slot: Int) -> Text {
+  "{(first_hour + slot / slots_an_hour).zero_pad(2)}:{(slot % slots_an_hour * slot_minutes).zero_pad(2)}"
+}
+
+pub fn short_day(weekday: Weekday) -> Text { weekday_names[weekday].first_bytes(3) }
+
+fn days(weekdays: [Weekday]) -> Text {
+  (first, last) = (weekdays[0], weekdays[weekdays.size - 1])
+  is_run = weekdays.size > 1 and last - first + 1 == weekdays.size
+  if is_run { return "{short_day(first)}–{short_day(last)}" }
+  weekdays.map(weekday => short_day(weekday)).join(", ")
+}
+
+pub fn hours(span: Span) -> Text { "{clock(span.start)}–{clock(span.end)}" }
+
+pub fn when(times: Times) -> Text { "{days(times.weekdays)} {hours(times.span)}" }
+
+pub fn how_often(times: Times) -> Text {
+  numbers = times.weeks.map(week => "{week + 1}")
+  if numbers.size == week_count { return "every week" }
+  if numbers.size == 1 { "week {numbers[0]}" } else { "weeks {listed(numbers)}" }
+}
+
+pub fn listed(items: [Text]) -> Text {
+  last = items.last() else return ""
+  if items.size == 1 { last } else { "{items[..items.size - 1].join(", ")} and {last}" }
+}

@@ -1,0 +1,16 @@
+import ./rules/fixtures { on }
+
+test "durations and counts" {
+  expect [0, 45, 60, 605].map(minutes => duration(minutes)) == ["0h", "45m", "1h", "10h 5m"]
+  expect [-300, 0, 15].map(minutes => weekly_gain(minutes)) == ["−1h 15m", "±0h", "+4m"]
+  expect [0, 1, 6, 11, 12].map(count => weekly_count(count)) == ["0", "¼", "1½", "2¾", "3"]
+}
+
+test "days, hours and weeks" {
+  expect when(on([2], 800, 1800)) == "Wed 08:00–18:00"
+  expect when(on([0, 1, 2, 3], 915, 930)) == "Mon–Thu 09:15–09:30"
+  expect when(on([1, 3], 1345, 1400)) == "Tue, Thu 13:45–14:00"
+  expect how_often(on([0], 900, 1000)) == "every week"
+  expect how_often(on([0], 900, 1000, weeks: [3])) == "week 4"
+  expect how_often(on([0], 900, 1000, weeks: [0, 1, 3])) == "weeks 1, 2 and 4"
+}
