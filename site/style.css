@@ -71,6 +71,31 @@ main {
   mask: linear-gradient(105deg, #000 47%, transparent 47% 50%, #000 50%);
 }
 
+.board {
+  display: grid;
+  grid-template-columns: minmax(0, 29fr) minmax(0, 41fr) minmax(0, 30fr);
+  gap: 16px;
+}
+
+.panel {
+  display: flex;
+  flex-direction: column;
+  gap: 10px;
+  min-width: 0;
+  padding: 16px;
+  border: 1px solid var(--border);
+  border-radius: 12px;
+  background: var(--card);
+}
+
+.panel h2 {
+  font-size: 1.3rem;
+}
+
+.panel hgroup p {
+  font-size: 0.85rem;
+}
+
 @media (max-width: 1000px) {
   .masthead {
     grid-template-columns: minmax(0, 1fr);

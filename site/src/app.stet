@@ -1,4 +1,6 @@
+import widgets/tooltips
 import ./views/filters { Filters, FocusLengths }
+import ./views/heat_panel { HeatPanel }
 import ./views/summary { Summary }
 
 view Page() {
@@ -15,5 +17,9 @@ view Page() {
       <Summary/>
     </header>
     <Filters/>
+    <div class="board">
+      <HeatPanel/>
+    </div>
+    <tooltips.Tooltips/>
   </main>
 }

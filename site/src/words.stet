@@ -1,4 +1,5 @@
 // Puts times and figures into words.
+import ./rules/day { Use }
 import ./rules/split { weekly }
 import ./rules/times {
   Span, Times, Weekday, first_hour, slot_minutes, slots_an_hour, week_count, weekday_names,
@@ -53,4 +54,11 @@ pub fn how_often(times: Times) -> Text {
 pub fn listed(items: [Text]) -> Text {
   last = items.last() else return ""
   if items.size == 1 { last } else { "{items[..items.size - 1].join(", ")} and {last}" }
+}
+
+pub table use_name(use: Use) -> Str {
+  :meeting => "Meetings"
+  :scrap   => "Scraps"
+  :focus   => "Focus time"
+  :off     => "Not working"
 }

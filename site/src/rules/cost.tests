@@ -1,7 +1,7 @@
 import ./calendar { Calendar }
 import ./fixtures { full_timer, meeting, on, random_calendar }
 import ./model
-import ./times { every_weekday, mornings, whole_week }
+import ./times { daily, every_weekday, morning, whole_week }
 
 const pair = [full_timer(0), full_timer(1)]
 
@@ -21,7 +21,7 @@ test "a short meeting in the middle of an afternoon outranks a long one at its e
   ]
 
   expect ranked([full_timer(1)], meetings, whole_week) == [("Workshop", Cost { occupied: 4 * 120 })]
-  expect ranked(pair, meetings, mornings) == []
+  expect ranked(pair, meetings, daily(morning)) == []
 }
 
 test "a meeting is charged in a region that it spoils from outside" {

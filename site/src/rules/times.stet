@@ -47,11 +47,13 @@ pub data Times is Json { weeks: List<Week>, weekdays: List<Weekday>, span: Span 
 
 const one_pm = 20
 
-pub const whole_week = daily(Span { start: 0, end: slots_a_day })
-pub const mornings = daily(Span { start: 0, end: one_pm })
-pub const afternoons = daily(Span { start: one_pm, end: slots_a_day })
+pub const all_day = Span { start: 0, end: slots_a_day }
+pub const morning = Span { start: 0, end: one_pm }
+pub const afternoon = Span { start: one_pm, end: slots_a_day }
 
-fn daily(span: Span) -> Times { Times { weeks: every_week, weekdays: every_weekday, span } }
+pub const whole_week = daily(all_day)
+
+pub fn daily(span: Span) -> Times { Times { weeks: every_week, weekdays: every_weekday, span } }
 
 pub fn Times.falls_on(self, day: Day) -> Bool {
   @weekdays.has(weekday_of(day)) and @weeks.has(week_of(day))

@@ -1,9 +1,14 @@
-// Whose time the page is looking at, and what counts as focus time.
+// Whose time the page is looking at, in which hours, and what counts as focus time.
+import ../rules/brush { Brush }
 import ../rules/calendar { Person }
 import ../rules/day { FocusLength }
+import ../rules/times { Times, whole_week }
 import ./workspace
 
 pub var focus_length: FocusLength = 8
+pub var brush: Brush? = none
+
+pub live region: Times = @brush?.region() else whole_week
 
 var chosen_team: Text? = none
 var chosen_role: Text? = none
@@ -33,3 +38,4 @@ pub fn choose_role(name: Text?) {
 }
 
 pub fn set_focus_length(length: FocusLength) { @focus_length = length }
+pub fn set_brush(chosen: Brush?) { @brush = chosen }
