@@ -14,6 +14,7 @@
   --focus: light-dark(#35ad97, #35ad97);
 }
 
+html,
 body {
   background: var(--paper);
 }
@@ -65,10 +66,15 @@ main {
   color: var(--muted-foreground);
 }
 
-/* The word is cut through, as a day is. */
+/* The word has snapped in two, as a day does. */
 .broken {
   color: var(--scrap);
-  mask: linear-gradient(105deg, #000 47%, transparent 47% 50%, #000 50%);
+}
+
+.broken span {
+  display: inline-block;
+  margin-left: 0.05em;
+  transform: translateY(0.09em) rotate(9deg);
 }
 
 .board {
@@ -86,10 +92,11 @@ main {
   border: 1px solid var(--border);
   border-radius: 12px;
   background: var(--card);
+  --background: var(--card);
 }
 
 .panel h2 {
-  font-size: 1.3rem;
+  font: 700 1.35rem/1.2 var(--font-heading);
 }
 
 .panel hgroup p {

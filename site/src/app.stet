@@ -1,13 +1,14 @@
 import widgets/tooltips
 import ./views/filters { Filters, FocusLengths }
 import ./views/heat_panel { HeatPanel }
+import ./views/ranking { Ranking }
 import ./views/summary { Summary }
 
 view Page() {
   <main>
     <header class="masthead">
       <div class="stack">
-        <h1>"Meetings that " <span class="broken">"break"</span> " the day"</h1>
+        <h1>"Meetings that " <span class="broken">"bre" <span>"ak"</span></span> " the day"</h1>
         <p>
           "A half-hour meeting can cost a whole afternoon, by cutting it into scraps too short to "
           "concentrate in. Find the meetings that do, and a better time for each."
@@ -19,6 +20,7 @@ view Page() {
     <Filters/>
     <div class="board">
       <HeatPanel/>
+      <Ranking/>
     </div>
     <tooltips.Tooltips/>
   </main>

@@ -29,3 +29,12 @@ pub fn open_with(calendars: Str) -> BrowserTab {
 
 // Meetings, scraps, focus time and who gets a clear afternoon.
 pub fn figures(tab: BrowserTab) -> List<Text> { tab.texts(css(".summary .figure")) }
+
+// Each meeting's name, with the stretches that it breaks, the time it takes and the scraps it
+// makes.
+pub fn ranking(tab: BrowserTab) -> List<Text> {
+  names = tab.texts(css(".ranking .name"))
+  broken = tab.texts(css(".ranking .broken-count"))
+  amounts = tab.texts(css(".ranking .amount"))
+  List.filled_by(names.size, i => "{names[i]}: {broken[i]}, {amounts[2 * i]}, {amounts[2 * i + 1]}")
+}

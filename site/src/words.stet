@@ -45,10 +45,11 @@ pub fn hours(span: Span) -> Text { "{clock(span.start)}–{clock(span.end)}" }
 
 pub fn when(times: Times) -> Text { "{days(times.weekdays)} {hours(times.span)}" }
 
-pub fn how_often(times: Times) -> Text {
+// The weeks are only named if the meeting skips some.
+pub fn schedule(times: Times) -> Text {
   numbers = times.weeks.map(week => "{week + 1}")
-  if numbers.size == week_count { return "every week" }
-  if numbers.size == 1 { "week {numbers[0]}" } else { "weeks {listed(numbers)}" }
+  if numbers.size == week_count { return when(times) }
+  "{when(times)}, {if numbers.size == 1 { "week" } else { "weeks" }} {listed(numbers)}"
 }
 
 pub fn listed(items: [Text]) -> Text {

@@ -10,7 +10,7 @@ test "days, hours and weeks" {
   expect when(on([2], 800, 1800)) == "Wed 08:00–18:00"
   expect when(on([0, 1, 2, 3], 915, 930)) == "Mon–Thu 09:15–09:30"
   expect when(on([1, 3], 1345, 1400)) == "Tue, Thu 13:45–14:00"
-  expect how_often(on([0], 900, 1000)) == "every week"
-  expect how_often(on([0], 900, 1000, weeks: [3])) == "week 4"
-  expect how_often(on([0], 900, 1000, weeks: [0, 1, 3])) == "weeks 1, 2 and 4"
+  expect schedule(on([0], 900, 1000)) == "Mon 09:00–10:00"
+  expect schedule(on([0], 900, 1000, weeks: [3])) == "Mon 09:00–10:00, week 4"
+  expect schedule(on([0], 900, 1000, weeks: [0, 1, 3])) == "Mon 09:00–10:00, weeks 1, 2 and 4"
 }

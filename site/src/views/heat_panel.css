@@ -44,6 +44,16 @@
   background: linear-gradient(to right in oklab, var(--track), var(--use));
 }
 
+.days [aria-pressed="true"],
+.presets [aria-pressed="true"] {
+  background: var(--foreground);
+  color: var(--card);
+}
+
+.presets {
+  margin-top: 4px;
+}
+
 .presets,
 .key-row {
   --gap: 6px;

@@ -1,0 +1,15 @@
+// The ranked meetings, and the one that's being looked at.
+import ../rules/calendar { Meeting }
+import ../rules/cost { rank }
+import ./scope
+import ./workspace
+
+pub live ranking = rank(scope.people, workspace.meetings, scope.region, scope.focus_length)
+
+var chosen: Text? = none
+
+// Until someone chooses a meeting that's in the ranking, the worst one is shown.
+pub live meeting: Meeting? =
+  (@ranking.first_where(charge => charge.meeting.name == @chosen) else @ranking.first())?.meeting
+
+pub fn choose(name: Str) { @chosen = name }

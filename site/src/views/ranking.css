@@ -1,0 +1,66 @@
+/* The table fills the panel, and scrolls where it would otherwise make it taller. */
+.meetings {
+  flex: 1 1 0;
+  min-height: 26rem;
+}
+
+.meetings :global(th),
+.meetings :global(th *) {
+  overflow: visible;
+  font-size: 0.8rem;
+  white-space: normal;
+  line-height: 1.15;
+}
+
+.meetings :global(tr:has([aria-current="true"])) {
+  --row-background: color-mix(in srgb, var(--scrap) 13%, var(--card));
+}
+
+.title {
+  display: grid;
+  grid-template-columns: 1.5rem minmax(0, 1fr);
+  line-height: 1.25;
+}
+
+.rank {
+  grid-row: span 3;
+  color: var(--muted-foreground);
+  font-size: 0.8rem;
+  line-height: 1.5;
+}
+
+.name,
+.title small {
+  overflow: hidden;
+  text-align: start;
+  text-overflow: ellipsis;
+  white-space: nowrap;
+}
+
+.name {
+  display: block;
+  font-weight: 600;
+}
+
+.title small {
+  color: var(--muted-foreground);
+}
+
+.cost {
+  display: flex;
+  height: 5px;
+  margin-top: 3px;
+}
+
+.cost span {
+  background: var(--use);
+  transition: width 0.3s;
+}
+
+.broken-count {
+  font: 700 1.25rem var(--font-heading);
+}
+
+.amount {
+  color: var(--use-text);
+}
