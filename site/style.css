@@ -92,7 +92,14 @@ main {
   border: 1px solid var(--border);
   border-radius: 12px;
   background: var(--card);
-  --background: var(--card);
+}
+
+.panel :is(tr, th) {
+  --row-background: var(--card);
+}
+
+.panel th {
+  background: var(--card);
 }
 
 .panel h2 {

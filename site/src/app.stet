@@ -1,6 +1,7 @@
 import widgets/tooltips
 import ./views/filters { Filters, FocusLengths }
 import ./views/heat_panel { HeatPanel }
+import ./views/meeting_panel { MeetingPanel }
 import ./views/ranking { Ranking }
 import ./views/summary { Summary }
 
@@ -21,6 +22,7 @@ view Page() {
     <div class="board">
       <HeatPanel/>
       <Ranking/>
+      <MeetingPanel/>
     </div>
     <tooltips.Tooltips/>
   </main>

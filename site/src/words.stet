@@ -28,6 +28,8 @@ pub fn weekly_count(count: Int) -> Text {
 
 pub fn head_count(count: Int) -> Text { count.with_noun("person", "people") }
 
+pub fn letter(place: Int) -> Text { "{Char(u8(65 + place))}" }
+
 pub fn clock(slot: Int) -> Text {
   "{(first_hour + slot / slots_an_hour).zero_pad(2)}:{(slot % slots_an_hour * slot_minutes).zero_pad(2)}"
 }

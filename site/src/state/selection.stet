@@ -1,6 +1,7 @@
 // The ranked meetings, and the one that's being looked at.
 import ../rules/calendar { Meeting }
 import ../rules/cost { rank }
+import ../rules/suggest { Suggestion }
 import ./scope
 import ./workspace
 
@@ -11,5 +12,14 @@ var chosen: Text? = none
 // Until someone chooses a meeting that's in the ranking, the worst one is shown.
 pub live meeting: Meeting? =
   (@ranking.first_where(charge => charge.meeting.name == @chosen) else @ranking.first())?.meeting
+
+// A move affects everyone who attends, so these ignore the chosen people and hours.
+pub live suggestions: List<Suggestion> = match @meeting {
+  none => []
+  some(shown) =>
+    suggest.suggest(shown, workspace.original.people, workspace.meetings, scope.focus_length)
+}
+
+pub live shortlist = suggest.shortlist(@suggestions, 5)
 
 pub fn choose(name: Str) { @chosen = name }

@@ -35,3 +35,24 @@
   box-shadow: 0 0 0 100vmax color-mix(in srgb, var(--card) 62%, transparent);
   pointer-events: none;
 }
+
+/* A marker takes half its column, so that the heat still shows beside it. */
+.marker {
+  position: absolute;
+  max-width: 10%;
+  margin-left: 5%;
+  display: grid;
+  place-content: center;
+  border: 1px solid var(--card);
+  border-radius: 3px;
+  background: var(--use);
+  color: #161310;
+  font-size: 9px;
+  font-weight: 700;
+  line-height: 1;
+  pointer-events: none;
+}
+
+.marker.use-meeting {
+  color: var(--card);
+}

@@ -2,8 +2,9 @@
 import ../rules/brush { Brush, Spot, spot_at }
 import ../rules/day { Use }
 import ../rules/heat { Cell, heat }
-import ../rules/times { Times, afternoon, days_a_week, slots_a_day }
+import ../rules/times { Span, Times, Weekday, afternoon, days_a_week, slots_a_day }
 import ../state/scope
+import ../state/selection
 import ../state/workspace
 import ../words
 
@@ -81,7 +82,7 @@ fn describe(cell: Cell, weekday: Int, slot: Int) -> Text {
   "{words.short_day(weekday)} {words.clock(slot)}: {if cell.is_worked() { shares } else { "nobody is working" }}"
 }
 
-// `lens` is the use that the colour shows.
+// `lens` is the use that the colour shows. The selected meeting and its best times are marked.
 pub view HeatMap(lens: Use) {
   live columns = heat(scope.people, workspace.meetings, scope.focus_length)
 
@@ -108,17 +109,34 @@ pub view HeatMap(lens: Use) {
         }
       </div>
     }
-    if scope.brush is not none { <Frame class="brush" times={scope.region}/> }
+    if scope.brush is not none {
+      days = scope.region.weekdays
+      <Frame class="brush" first={days[0]} width={days.size} span={scope.region.span}/>
+    }
+    if selection.meeting is some(meeting) {
+      <Markers times={meeting.times} label="Now" use={:meeting}/>
+    }
+    for place, suggestion in selection.shortlist key place {
+      <Markers times={suggestion.times} label={words.letter(place)} use={:focus}/>
+    }
   </div>
 }
 
-// A box over the map, from the first of the weekdays to the last.
-view Frame(times: Times, ...div) {
+view Markers(times: Times, label: Str, use: Use) {
+  for weekday in times.weekdays {
+    <Frame class="marker use-{use.name}" first={weekday} width={1} span={times.span} label={label}/>
+  }
+}
+
+// A box over the map, that's `width` days wide.
+view Frame(first: Weekday, width: Int, span: Span, label: Str = "", ...div) {
   <div
-    style.left="{F64(times.weekdays[0]) * day_percent}%"
-    style.width="{F64(times.weekdays.size) * day_percent}%"
-    style.top="{F64(times.span.start) * slot_percent}%"
-    style.height="{F64(times.span.size()) * slot_percent}%"
+    style.left="{F64(first) * day_percent}%"
+    style.width="{F64(width) * day_percent}%"
+    style.top="{F64(span.start) * slot_percent}%"
+    style.height="{F64(span.size()) * slot_percent}%"
     ...
-  ></div>
+  >
+    {label}
+  </div>
 }

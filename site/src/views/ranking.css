@@ -20,6 +20,8 @@
   display: grid;
   grid-template-columns: 1.5rem minmax(0, 1fr);
   line-height: 1.25;
+  overflow-wrap: anywhere;
+  white-space: normal;
 }
 
 .rank {
@@ -29,20 +31,15 @@
   line-height: 1.5;
 }
 
-.name,
-.title small {
-  overflow: hidden;
-  text-align: start;
-  text-overflow: ellipsis;
-  white-space: nowrap;
-}
-
 .name {
   display: block;
   font-weight: 600;
+  text-align: start;
+  white-space: inherit;
 }
 
 .title small {
+  font-size: 0.76rem;
   color: var(--muted-foreground);
 }
 

@@ -1,0 +1,73 @@
+import test_tabs { BrowserTab, css }
+import ../helpers { open_with, small_office }
+
+with test_tabs
+
+fn title(tab: BrowserTab) -> List<Text> { tab.texts(css("#meeting h2")) }
+
+fn options(tab: BrowserTab) -> List<Text> {
+  (times, gains) = (tab.texts(css(".options .when")), tab.texts(css(".options .gain")))
+  List.filled_by(times.size, i => "{times[i]} {gains[i]}")
+}
+
+test "the panel follows the worst meeting until one is chosen" {
+  tab = open_with(small_office)
+  expect title(tab) == ["Planning"]
+  tab.click("Afternoons")
+  expect title(tab) == ["Check-in"]
+  tab.click("Demo")
+  tab.click("Whole week")
+  expect title(tab) == ["Demo"] and tab.is_visible("Thu 15:30–16:00 · 2 people")
+  tab.click("Fri")
+  expect title(tab) == [] and tab.has_text(css("#meeting"), "There's no meeting to look at.")
+}
+
+test "the hardest hit day is drawn with the meeting and without it" {
+  tab = open_with(small_office)
+  tab.click("Demo")
+  expect tab.is_visible("Hardest hit: Bo, on Thursday of week 1")
+  expect tab.texts(css(".worst-day .use-focus")) == ["3h", "3h", "2h 30m"]
+  expect tab.count(css(".worst-day .use-meeting")) == 3
+  tab.click("Developer")
+  expect tab.is_visible("Hardest hit: Ann, on Thursday of week 1")
+}
+
+// Moving Check-in frees four hours each for Ann and Bo. It then costs them nothing in a scrap that
+// they share, and half an hour each at the end of a long stretch.
+test "the best times come first, with what each restores" {
+  tab = open_with(small_office)
+  tab.click("Check-in")
+  expect options(tab) == [
+    "Mon 11:30–12:00 +8h",
+    "Mon 11:00–11:30 +8h",
+    "Thu 16:00–16:30 +8h",
+    "Thu 16:30–17:00 +8h",
+    "Thu 15:00–15:30 +7h 30m",
+  ]
+
+  expect tab.texts(css(".marker")) == ["Now", "A", "B", "C", "D", "E"]
+  marker = tab.attribute(css(".marker", text: "C"), "style") else ""
+  expect marker.contains("left: 60%")
+    and marker.contains("top: 80%")
+    and marker.contains("height: 5%")
+}
+
+test "a time has to suit attendees who are out of view, and says whom it hurts" {
+  tab = open_with(small_office)
+  tab.click("Web")
+  tab.click("Planning")
+
+  // There are 9 starts on Monday afternoon, and 4 more that morning. Tuesday and Thursday have only
+  // their 5 in the morning, Wednesday only its 9 in the afternoon, and Cy doesn't work on Friday.
+  tab.click("Show all 32 times")
+  expect options(tab).size == 32 and not options(tab).any(option => option.starts_with("Fri"))
+  expect options(tab).first() == "Mon 13:00–15:00 +3h"
+  expect tab.has_text(css(".options li:first-child"), "Nobody loses out")
+  expect options(tab).last() == "Wed 14:45–16:45 −3h"
+  expect tab.has_text(css(".options li:last-child"), "Worse for 3 people")
+}
+
+test "a meeting with nowhere to go says so" {
+  tab = open_with("person Ann | Web | Dev | Mon 09:00-10:00\nmeeting Sync | Mon 09:00-10:00 | Ann")
+  expect options(tab) == [] and tab.has_text(css("#meeting"), "No other time fits")
+}

@@ -1,0 +1,53 @@
+// The other times when all of a meeting's attendees are free.
+import ../rules/suggest { Suggestion }
+import ../state/selection
+import ../words
+import ./gain { Gain }
+
+pub view Suggestions() {
+  var shows_all = false
+
+  live total = selection.suggestions.size
+
+  <div class="heading">
+    <h3>"Other times when everyone is free"</h3>
+    <small>"Focus time restored a week, for all who attend."</small>
+  </div>
+  if @total == 0 {
+    <p class="empty">
+      "No other time fits every attendee's hours and meetings on every occurrence. Moving or "
+      "removing another meeting may open one up."
+    </p>
+  } else {
+    <ol class="options">
+      for suggestion in if @shows_all { selection.suggestions } else { selection.shortlist }
+          key suggestion.times {
+        <Option suggestion={suggestion}/>
+      }
+    </ol>
+  }
+  if @total > selection.shortlist.size {
+    <button class="link more" on.click={@shows_all = not @shows_all}>
+      if @shows_all { "Show only the best" } else { "Show all {@total} times" }
+    </button>
+  }
+}
+
+view Option(suggestion: Suggestion) {
+  <li>
+    <span class="letter">
+      if selection.shortlist.find(suggestion) is some(place) { {words.letter(place)} }
+    </span>
+    <div class="what">
+      <span class="when">{words.when(suggestion.times)}</span>
+      <small class.warning={suggestion.losers > 0}>
+        if suggestion.losers == 0 {
+          "Nobody loses out"
+        } else {
+          "Worse for {words.head_count(suggestion.losers)}"
+        }
+      </small>
+    </div>
+    <Gain minutes={suggestion.restores}/>
+  </li>
+}
