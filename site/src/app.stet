@@ -1,12 +1,33 @@
+import widgets/shortcuts { Command }
+import widgets/toasts
 import widgets/tooltips
+import ./state/workspace
 import ./views/filters { Filters, FocusLengths }
 import ./views/heat_panel { HeatPanel }
 import ./views/meeting_panel { MeetingPanel }
+import ./views/plan_panel { PlanPanel }
 import ./views/ranking { Ranking }
 import ./views/summary { Summary }
 
+type Shortcut = undo | redo
+
+const commands = [
+  Command { id: Shortcut.undo, label: "Undo", keys: "mod+z" },
+  Command { id: Shortcut.redo, label: "Redo", keys: "mod+shift+z" },
+]
+
+var listener = shortcuts.Listener()
+
+fn press(event: KeyEvent) {
+  match @listener.press(event, commands) {
+    some(:undo) => workspace.undo()
+    some(:redo) => workspace.redo()
+    none => {}
+  }
+}
+
 view Page() {
-  <main>
+  <main on.keydown={press(event)}>
     <header class="masthead">
       <div class="stack">
         <h1>"Meetings that " <span class="broken">"bre" <span>"ak"</span></span> " the day"</h1>
@@ -24,6 +45,8 @@ view Page() {
       <Ranking/>
       <MeetingPanel/>
     </div>
+    <PlanPanel/>
     <tooltips.Tooltips/>
+    <toasts.ToastList/>
   </main>
 }

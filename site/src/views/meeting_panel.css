@@ -17,3 +17,18 @@ figcaption {
 h2 {
   overflow-wrap: anywhere;
 }
+
+.removal {
+  display: flex;
+  align-items: center;
+  gap: 10px;
+  margin-top: auto;
+  padding: 10px 2px 0 0;
+  border-top: 1px solid var(--border);
+  font-size: 0.93rem;
+  font-weight: 600;
+}
+
+.removal span {
+  flex: 1;
+}

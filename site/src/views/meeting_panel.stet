@@ -1,27 +1,42 @@
 // The selected meeting: what it does to a day, and when else it could be.
 import ../rules/calendar { Meeting }
 import ../rules/cost { compare_days }
+import ../rules/plan { Plan }
 import ../rules/times { week_of, weekday_names, weekday_of }
 import ../state/scope
 import ../state/selection
 import ../state/workspace
 import ../words
 import ./day_strip { DayStrip }
+import ./gain { Gain }
+import ./once_button { OnceButton }
 import ./suggestions { Suggestions }
 
 pub view MeetingPanel() {
-  <section id="meeting" class="panel" aria-label="The selected meeting">
+  <section id="meeting" class="panel" aria-label="The selected meeting" tabindex="-1">
     if selection.meeting is some(meeting) {
       <hgroup>
         <h2>{meeting.name}</h2>
         <p>"{words.schedule(meeting.times)} · {words.head_count(meeting.attendees.size)}"</p>
       </hgroup>
       <WorstDay meeting={meeting}/>
-      <Suggestions key={meeting.name}/>
+      <Suggestions key={meeting.name} name={meeting.name}/>
+      <Removal name={meeting.name}/>
     } else {
       <p class="empty">"There's no meeting to look at. Try other people, or other hours."</p>
     }
   </section>
+}
+
+view Removal(name: Str) {
+  live restored = Plan.of(name, :removed)
+    .restores(workspace.original.people, workspace.meetings, scope.focus_length)
+
+  <div class="removal">
+    <span>"Or stop holding it"</span>
+    <Gain minutes={@restored}/>
+    <OnceButton class="small" on.press={workspace.remove(name)}>"Remove"</OnceButton>
+  </div>
 }
 
 // The day that the meeting harms most, among the people and hours in view.

@@ -1,10 +1,12 @@
 // The other times when all of a meeting's attendees are free.
 import ../rules/suggest { Suggestion }
 import ../state/selection
+import ../state/workspace
 import ../words
 import ./gain { Gain }
+import ./once_button { OnceButton }
 
-pub view Suggestions() {
+pub view Suggestions(name: Str) {
   var shows_all = false
 
   live total = selection.suggestions.size
@@ -22,7 +24,7 @@ pub view Suggestions() {
     <ol class="options">
       for suggestion in if @shows_all { selection.suggestions } else { selection.shortlist }
           key suggestion.times {
-        <Option suggestion={suggestion}/>
+        <Option name={name} suggestion={suggestion}/>
       }
     </ol>
   }
@@ -33,7 +35,7 @@ pub view Suggestions() {
   }
 }
 
-view Option(suggestion: Suggestion) {
+view Option(name: Str, suggestion: Suggestion) {
   <li>
     <span class="letter">
       if selection.shortlist.find(suggestion) is some(place) { {words.letter(place)} }
@@ -49,5 +51,12 @@ view Option(suggestion: Suggestion) {
       </small>
     </div>
     <Gain minutes={suggestion.restores}/>
+    <OnceButton
+      class="small"
+      aria-label="Move to {words.when(suggestion.times)}"
+      on.press={workspace.move(name, suggestion.times)}
+    >
+      "Move"
+    </OnceButton>
   </li>
 }

@@ -1,0 +1,60 @@
+.buttons {
+  --gap: 2px;
+}
+
+.body {
+  display: grid;
+  grid-template-columns: minmax(0, 28fr) minmax(0, 72fr);
+  gap: 12px 32px;
+}
+
+.total {
+  --gain-size: 2.6rem;
+}
+
+.sum {
+  margin-top: 8px;
+  font-size: 0.85rem;
+}
+
+ul {
+  display: grid;
+  grid-template-columns: repeat(auto-fill, minmax(min(28rem, 100%), 1fr));
+  align-content: start;
+  column-gap: 24px;
+  margin: 0;
+  padding: 0;
+  list-style: none;
+}
+
+li {
+  display: flex;
+  align-items: center;
+  gap: 10px;
+  margin: 0;
+  padding: 8px 0;
+  border-top: 1px solid var(--border);
+}
+
+.what {
+  display: grid;
+  flex: 1;
+  line-height: 1.3;
+  overflow-wrap: anywhere;
+}
+
+small,
+.alone {
+  font-size: 0.8rem;
+}
+
+small:not(.danger),
+.alone {
+  color: var(--muted-foreground);
+}
+
+@media (max-width: 760px) {
+  .body {
+    grid-template-columns: minmax(0, 1fr);
+  }
+}

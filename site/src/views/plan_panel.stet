@@ -1,0 +1,105 @@
+// The changes that have been made, and what they restore together.
+import icons { Icon }
+import ../rules/calendar { Meeting }
+import ../rules/plan { Change, Plan }
+import ../rules/suggest { fits }
+import ../state/scope
+import ../state/workspace
+import ../words
+import ./gain { Gain }
+import ./once_button { OnceButton }
+
+// `alone` is what the change would restore if it were the only one.
+data Entry { meeting: Meeting, change: Change, alone: Int }
+
+fn restored_by(plan: Plan) -> Int {
+  plan.restores(workspace.original.people, workspace.original.meetings, scope.focus_length)
+}
+
+fn entry_for(name: Str, change: Change) -> Entry? {
+  meeting = try workspace.original.meetings.first_where(other => other.name == name)
+  Entry { meeting, change, alone: restored_by(Plan.of(name, change)) }
+}
+
+pub view PlanPanel() {
+  live entries =
+    workspace.plan.changes.map((name, change) => entry_for(name, change)).filter_map(entry => entry)
+
+  <section class="panel plan" aria-labelledby="plan-title" tabindex="-1">
+    <div class="row">
+      <h2 id="plan-title">"Your plan"</h2>
+      <div class="row end buttons">
+        <button class="ghost small" disabled={not workspace.can_undo} on.click={workspace.undo()}>
+          <Icon name={icons.undo_2}/>"Undo"
+        </button>
+        <button class="ghost small" disabled={not workspace.can_redo} on.click={workspace.redo()}>
+          <Icon name={icons.redo_2}/>"Redo"
+        </button>
+        <button
+          class="ghost small"
+          disabled={@entries.is_empty()}
+          on.click={workspace.clear_plan()}
+        >
+          "Put all back"
+        </button>
+      </div>
+    </div>
+    if @entries.is_empty() {
+      <p class="muted">
+        "Move or remove some meetings, and see here what the changes restore together."
+      </p>
+    } else {
+      <div class="body">
+        <Total entries={@entries}/>
+        <ul>
+          for entry in @entries key entry.meeting.name { <Line entry={entry}/> }
+        </ul>
+      </div>
+    }
+  </section>
+}
+
+view Total(entries: [Entry]) {
+  live together = restored_by(workspace.plan)
+  live separately = entries.sum(entry => entry.alone)
+
+  <div class="total">
+    <Gain minutes={@together}/>
+    <p>"of focus time a week, across all {words.head_count(workspace.original.people.size)}."</p>
+    if words.weekly_gain(@together) != words.weekly_gain(@separately) {
+      <p class="muted sum">
+        "Taken one at a time, these would seem to make {words.weekly_gain(@separately)}. "
+        "They affect the same days, so the plan is recalculated as a whole."
+      </p>
+    }
+  </div>
+}
+
+view Line(entry: Entry) {
+  meeting = entry.meeting
+
+  <li>
+    <div class="what">
+      <strong>{meeting.name}</strong>
+      match entry.change {
+        :removed => <small>"Removed from {words.schedule(meeting.times)}"</small>
+        :moved(times) => {
+          <small>"{words.when(meeting.times)} → {words.schedule(times)}"</small>
+
+          // Putting another meeting back can take the time that this one moved into.
+          if not fits(meeting, times, workspace.original.people, workspace.meetings) {
+            <small class="danger">"Not everyone is free then any more."</small>
+          }
+        }
+      }
+    </div>
+    <span class="alone">"{words.weekly_gain(entry.alone)} alone"</span>
+    <OnceButton
+      class="small"
+      aria-label="Put back {meeting.name}"
+      on.press={workspace.put_back(meeting.name)}
+    >
+      "Put back"
+    </OnceButton>
+  </li>
+}

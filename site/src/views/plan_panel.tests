@@ -1,0 +1,101 @@
+import test_tabs { BrowserTab, css, open_tab }
+import ../helpers { figures, open_with, ranking, small_office }
+
+with test_tabs
+
+fn changed(tab: BrowserTab) -> List<Text> { tab.texts(css(".plan .what strong")) }
+fn total(tab: BrowserTab) -> List<Text> { tab.texts(css(".plan .gain")) }
+
+fn remove(tab: BrowserTab, name: Str) {
+  tab.click(name)
+  tab.click("Remove")
+}
+
+test "a move restores what it promised, everywhere on the page, and is kept" {
+  tab = open_with(small_office)
+  tab.click("Check-in")
+  tab.click("Move to Mon 11:30–12:00")
+  expect total(tab) == ["+8h"]
+  expect tab.is_visible("Tue 14:45–15:15 → Mon 11:30–12:00")
+  expect figures(tab)[..3] == ["2h 55m", "2h 25m", "27h 20m"]
+  expect tab.texts(css(".change")) == ["−2h 40m with your plan", "+2h 40m with your plan"]
+  expect ranking(tab).last() == "Check-in: 0, 1h, 0h"
+  tab.reload()
+  expect total(tab) == ["+8h"]
+
+  tab.click("Check-in")
+  tab.click("Show all 115 times")
+  tab.click("Move to Tue 14:45–15:15")
+  expect changed(tab) == [] and tab.count(css(".change")) == 0
+}
+
+// Without Crit, Bo gains 2h 30m. Without Demo, Bo gains 2h 30m and Ann 1h 30m. Without both, Bo's
+// afternoon is only four hours, and not five.
+test "several removals are recalculated as a whole" {
+  tab = open_with(small_office)
+  tab.click("Demo")
+  expect tab.texts(css(".removal .gain")) == ["+4h"]
+  remove(tab, "Crit")
+  expect tab.count(css(".plan .sum")) == 0
+  tab.click("Demo")
+  expect tab.texts(css(".removal .gain")) == ["+3h"]
+  tab.click("Remove")
+  expect total(tab) == ["+5h 30m"]
+  expect tab.texts(css(".alone")) == ["+2h 30m alone", "+4h alone"]
+  expect tab.has_text(css(".plan .sum"), "would seem to make +6h 30m.")
+  tab.click("Put back Crit")
+  expect total(tab) == ["+4h"]
+}
+
+test "putting a meeting back warns if another has moved into its time" {
+  warning = "Not everyone is free then any more."
+  tab = open_with(small_office)
+  remove(tab, "Demo")
+  tab.click("Check-in")
+  tab.click("Show all 118 times")
+  tab.click("Move to Thu 15:30–16:00")
+  expect not tab.is_visible(warning)
+  tab.click("Put back Demo")
+  expect tab.is_visible(warning)
+
+  // The half hour that Ann and Bo now have twice is counted once.
+  expect figures(tab)[0] == "2h 35m"
+}
+
+test "a double click changes only one meeting" {
+  tab = open_with(small_office)
+  tab.double_click("Remove")
+  expect changed(tab) == ["Planning"]
+}
+
+test "each change can be undone and redone, by the buttons, the toast or the keys" {
+  tab = open_with(small_office)
+  expect tab.is_disabled("Undo") and tab.is_disabled("Put all back")
+  remove(tab, "Crit")
+  remove(tab, "Demo")
+  tab.click("Put all back")
+  expect changed(tab) == []
+  tab.click("Undo that")
+  expect changed(tab) == ["Crit", "Demo"]
+  tab.click("Undo")
+  tab.press("ctrl+z")
+  expect changed(tab) == [] and tab.is_disabled("Undo")
+  tab.click("Redo")
+  tab.press("ctrl+shift+z")
+  expect changed(tab) == ["Crit", "Demo"] and not tab.is_visible("Undo that")
+}
+
+test "two tabs share a plan, and neither can undo the other's work" {
+  first = open_with(small_office)
+  second = open_tab("/")
+  remove(first, "Crit")
+  remove(second, "Demo")
+  expect changed(first) == ["Crit", "Demo"] and changed(second) == ["Crit", "Demo"]
+  expect first.is_disabled("Undo") and not first.is_visible("Undo that")
+}
+
+test "with every meeting removed, all working time is focus time" {
+  tab = open_with(small_office)
+  for _ in 0..5 { tab.click("Remove") }
+  expect figures(tab) == ["0h", "0h", "32h 40m", "3 of 3"] and ranking(tab) == []
+}
