@@ -77,6 +77,18 @@ main {
   transform: translateY(0.09em) rotate(9deg);
 }
 
+.toolbar {
+  display: flex;
+  flex-wrap: wrap;
+  align-items: center;
+  justify-content: space-between;
+  gap: 10px 16px;
+}
+
+.toolbar > * {
+  max-width: 100%;
+}
+
 .board {
   display: grid;
   grid-template-columns: minmax(0, 29fr) minmax(0, 41fr) minmax(0, 30fr);

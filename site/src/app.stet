@@ -2,6 +2,7 @@ import widgets/shortcuts { Command }
 import widgets/toasts
 import widgets/tooltips
 import ./state/workspace
+import ./views/best_move_button { BestMoveButton }
 import ./views/filters { Filters, FocusLengths }
 import ./views/heat_panel { HeatPanel }
 import ./views/meeting_panel { MeetingPanel }
@@ -39,7 +40,10 @@ view Page() {
       </div>
       <Summary/>
     </header>
-    <Filters/>
+    <div class="toolbar">
+      <Filters/>
+      <BestMoveButton/>
+    </div>
     <div class="board">
       <HeatPanel/>
       <Ranking/>

@@ -6,6 +6,7 @@
 
 .chips {
   display: flex;
+  max-width: 100%;
   flex-wrap: wrap;
   gap: 6px;
 }

@@ -1,0 +1,50 @@
+import test_tabs { BrowserTab, css, wait }
+import ../helpers { open_with, small_office }
+
+with test_tabs
+
+const no_move = "None of these meetings has a better time where nobody loses out."
+
+fn moves(tab: BrowserTab) -> List<Text> { tab.texts(css(".plan .what small")) }
+
+fn search(tab: BrowserTab) {
+  tab.click("Make the best move")
+  wait(1s)
+}
+
+test "the best move is the one that restores most, and not that of the top meeting" {
+  tab = open_with(small_office)
+  search(tab)
+  expect moves(tab) == ["Tue 14:45–15:15 → Mon 11:30–12:00"]
+}
+
+test "only the ranked meetings are moved" {
+  tab = open_with(small_office)
+  tab.click("Wed")
+  search(tab)
+  expect tab.texts(css(".plan .what strong")) == ["Supplier call"]
+  search(tab)
+  expect moves(tab).size == 1 and tab.is_visible(no_move)
+}
+
+// Any Tuesday time would give Ann and Bo two hours each, and take Cy's only long stretch.
+test "a gain at someone's expense isn't taken" {
+  tab = open_with("""
+    person Ann | Web | Dev | Mon 09:00-11:00; Tue 09:00-09:30
+    person Bo | Web | Dev | Mon 09:00-11:00; Tue 09:00-09:30
+    person Cy | Web | Dev | Mon 10:00-10:30; Tue 09:00-11:00
+    meeting Sync | Mon 10:00-10:30 | Web
+    """)
+  expect tab.texts(css(".options .gain")) == ["+2h"] and tab.is_visible("Worse for 1 person")
+  search(tab)
+  expect moves(tab) == [] and tab.is_visible(no_move)
+}
+
+test "a search is dropped if the plan changes under it" {
+  tab = open_with(small_office)
+  tab.click("Make the best move")
+  tab.click("Remove")
+  wait(1s)
+  expect moves(tab) == ["Removed from Mon 09:00–11:00"]
+  expect tab.is_visible("Something changed during the search, so nothing was moved.")
+}
