@@ -6,6 +6,7 @@ import ./views/best_move_button { BestMoveButton }
 import ./views/filters { Filters, FocusLengths }
 import ./views/heat_panel { HeatPanel }
 import ./views/meeting_panel { MeetingPanel }
+import ./views/people { People }
 import ./views/plan_panel { PlanPanel }
 import ./views/ranking { Ranking }
 import ./views/summary { Summary }
@@ -50,6 +51,7 @@ view Page() {
       <MeetingPanel/>
     </div>
     <PlanPanel/>
+    <People/>
     <tooltips.Tooltips/>
     <toasts.ToastList/>
   </main>

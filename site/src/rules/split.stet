@@ -1,7 +1,9 @@
 // Adds up working time. A `region` is the part of the four weeks to count.
 import ./calendar { Meeting, Person }
 import ./day { FocusLength, divide_day, is_focus }
-import ./times { Day, Times, afternoon, daily, every_day, slot_minutes, slots_a_day, week_count }
+import ./times {
+  Day, Times, Week, afternoon, daily, every_day, every_week, slot_minutes, slots_a_day, week_count,
+}
 
 // Working time, in minutes.
 pub data Split { meetings: Int = 0, scraps: Int = 0, focus: Int = 0 }
@@ -138,9 +140,14 @@ pub fn weekly(total: Int, head_count: Int = 1) -> Int {
 }
 
 // An afternoon is clear if it has no meeting, and at least two hours of work.
-pub fn clear_afternoons(person: Person, meetings: [Meeting]) -> Int {
+pub fn clear_afternoons(
+  person: Person,
+  meetings: [Meeting],
+  weeks: List<Week> = every_week,
+) -> Int {
+  region = Times { ..daily(afternoon), weeks }
   every_day.count(day => {
-    split = split_day(person, meetings, day, daily(afternoon), 1)
+    split = split_day(person, meetings, day, region, 1)
     split.meetings == 0 and split.total() >= 120
   })
 }

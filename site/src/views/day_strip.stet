@@ -1,21 +1,31 @@
+import ../rules/calendar { Meeting }
 import ../rules/day { Use }
 import ../rules/pieces { Piece, pieces }
 import ../rules/times { slot_minutes }
 import ../words
 
-fn describe(piece: Piece) -> Text? {
-  if piece.use == :off { return none }
-  "{words.hours(piece.span)}, {words.duration(piece.span.size() * slot_minutes)} of {words.use_name(piece.use).lower_ascii()}"
+fn describe(piece: Piece, meetings: [Meeting]) -> Text? {
+  length = words.duration(piece.span.size() * slot_minutes)
+  names = meetings.filter(it => it.times.span.overlaps(piece.span)).map(it => it.name)
+  what = match piece.use {
+    :off => return none
+    :meeting => if names.is_empty() { "{length} of meetings" } else { words.listed(names) }
+    :scrap => "a scrap of {length}"
+    :focus => "{length} of focus time"
+  }
+
+  "{words.hours(piece.span)}: {what}"
 }
 
-// One person's day, from 08:00 on the left to 18:00 on the right.
-pub view DayStrip(uses: [Use], shows_lengths: Bool = false) {
+// One person's day, from 08:00 on the left to 18:00 on the right. Their `meetings` that day are
+// only used to name the pieces.
+pub view DayStrip(uses: [Use], meetings: [Meeting] = [], shows_lengths: Bool = false) {
   <span class="day-strip">
     for piece in pieces(uses) key piece.span.start {
       <span
         class="piece use-{piece.use.name}"
         style.flex-grow={piece.span.size()}
-        data-tip={describe(piece)}
+        data-tip={describe(piece, meetings)}
       >
         if shows_lengths and piece.use != :off and piece.span.size() >= 6 {
           {words.duration(piece.span.size() * slot_minutes)}
