@@ -1,8 +1,10 @@
+import widgets/dialog
 import widgets/shortcuts { Command }
 import widgets/toasts
 import widgets/tooltips
 import ./state/workspace
 import ./views/best_move_button { BestMoveButton }
+import ./views/calendar_editor { CalendarEditor }
 import ./views/filters { Filters, FocusLengths }
 import ./views/heat_panel { HeatPanel }
 import ./views/meeting_panel { MeetingPanel }
@@ -37,7 +39,10 @@ view Page() {
           "A half-hour meeting can cost a whole afternoon, by cutting it into scraps too short to "
           "concentrate in. Find the meetings that do, and a better time for each."
         </p>
-        <FocusLengths/>
+        <div class="row">
+          <FocusLengths/>
+          <CalendarEditor/>
+        </div>
       </div>
       <Summary/>
     </header>
@@ -54,5 +59,6 @@ view Page() {
     <People/>
     <tooltips.Tooltips/>
     <toasts.ToastList/>
+    <dialog.ConfirmDialog/>
   </main>
 }

@@ -28,6 +28,12 @@ pub fn Plan.set(edit self, original: Meeting, change: Change) {
 
 pub fn Plan.put_back(edit self, name: Str) { @changes.retain((other, _) => other != name) }
 
+// When the calendars are edited, a change is kept only if its meeting is still at the same times.
+pub fn Plan.carry_over(edit self, before: [Meeting], after: [Meeting]) {
+  unmoved = after.filter(now => before.any(was => was.name == now.name and was.times == now.times))
+  @changes.retain((name, _) => unmoved.any(meeting => meeting.name == name))
+}
+
 // Where the plan has a meeting, or none if it's removed.
 pub fn Plan.times_for(self, meeting: Meeting) -> Times? {
   match @changes.get(meeting.name) {

@@ -54,6 +54,18 @@ pub fn clear_plan() {
   announce("All the meetings are back where they began.")
 }
 
+// Does nothing unless the text can be read.
+pub fn replace_calendars(written: Str) {
+  edited = read_calendar(written) catch _ { return }
+  before = copy @original.meetings
+  update(it => {
+    it.text = if written == sample_text { none } else { written }
+    it.plan.carry_over(before, edited.meetings)
+  })
+
+  announce("The calendars have changed.")
+}
+
 pub fn undo() {
   var now = copy @saved.value
   if @history.undo(edit now) { @saved.set(now) }

@@ -49,7 +49,12 @@ pub view Filters() {
 
 // A chip shows how its people's time divides, and can't be chosen if it has none.
 view Chip(label: Str, people: [Person], is_chosen: Bool, ...button) {
-  <button class="filter" aria-pressed={is_chosen} disabled={people.is_empty()} ...>
+  <button
+    class="filter"
+    aria-pressed={is_chosen}
+    disabled={people.is_empty() and not is_chosen}
+    ...
+  >
     {label}
     <SplitBar split={split_people(people, workspace.meetings, whole_week, scope.focus_length)}/>
   </button>

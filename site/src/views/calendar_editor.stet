@@ -1,0 +1,83 @@
+// A dialog in which to read the calendars, or write your own.
+import icons { Icon }
+import extra/code_view { CodeField, Mark }
+import widgets/dialog
+import ../rules/reader { Mistake, read_calendar }
+import ../sample { sample_text }
+import ../state/workspace
+
+var is_open = false
+var draft = ""
+
+live mistake = mistake_in(@draft)
+
+fn mistake_in(text: Str) -> Mistake? {
+  _ = read_calendar(text) catch found { return found }
+  none
+}
+
+fn whole_line(line: Size) -> Mark {
+  Mark { line, start: 0, end: @draft.lines().get(line - 1)?.size else 0 }
+}
+
+fn open() {
+  @draft = workspace.text
+  @is_open = true
+}
+
+fn save() {
+  if @mistake is not none { return }
+  if @draft != workspace.text { workspace.replace_calendars(@draft) }
+  @is_open = false
+}
+
+action close() {
+  skip if running
+
+  if @draft == workspace.text
+      or await dialog.confirm(
+        "Discard your edits?",
+        accept: "Discard",
+        decline: "Keep editing",
+        is_destructive: true,
+      ) {
+    @is_open = false
+  }
+}
+
+pub view CalendarEditor() {
+  <button class="ghost" on.click={open()}>
+    <Icon name={icons.calendar_cog}/>"Edit the calendars"
+  </button>
+  if @is_open {
+    <dialog.Dialog class="editor" aria-labelledby="editor-title" on.close={close()}>
+      <form on.submit={save()}>
+        <h2 id="editor-title">"The calendars"</h2>
+        <p class="muted">
+          "They repeat every four weeks, Monday to Friday, in quarter hours from 08:00 to 18:00. "
+          "Invite people, teams, roles or everyone. What you write stays in this browser."
+        </p>
+        <CodeField
+          aria-label="Calendars"
+          value={edit @draft}
+          marks={if @mistake is some(found) { [whole_line(found.line)] } else { [] }}
+        />
+        <p class="danger mistake" role="status">
+          if @mistake is some(found) { "Line {found.line}: {found.message}" }
+        </p>
+        <footer>
+          <button
+            type="button"
+            class="ghost"
+            disabled={@draft == sample_text}
+            on.click={@draft = sample_text}
+          >
+            "Start from the sample"
+          </button>
+          <button type="button" on.click={close()}>"Cancel"</button>
+          <button class="primary" disabled={@mistake is not none}>"Use these calendars"</button>
+        </footer>
+      </form>
+    </dialog.Dialog>
+  }
+}

@@ -1,0 +1,67 @@
+import test_tabs { BrowserTab, css }
+import ../helpers { figures, open_with, small_office }
+
+with test_tabs
+
+fn use_calendars(tab: BrowserTab, text: Str) {
+  tab.click("Edit the calendars")
+  tab.type("Calendars", text)
+  tab.click("Use these calendars")
+}
+
+test "edited calendars are used and kept, and the sample can come back" {
+  tab = open_with(small_office)
+  use_calendars(tab, "person Di | Web | Dev | Mon 09:00-17:00\nmeeting Sync | Mon 10:00-10:30 | Di")
+  tab.reload()
+  expect figures(tab) == ["30m", "1h", "6h 30m", "1 of 1"]
+  tab.click("Edit the calendars")
+  tab.click("Start from the sample")
+  tab.click("Use these calendars")
+  expect figures(tab)[3] == "0 of 18"
+  tab.click("Undo")
+  expect figures(tab)[3] == "1 of 1"
+}
+
+test "a mistake is explained, and edits aren't lost without asking" {
+  tab = open_with(small_office)
+  tab.click("Edit the calendars")
+  tab.type("Calendars", "\nperson Di | Web | Dev | Sun 09:00-17:00")
+  expect tab.is_visible("Line 2: “Sun” isn't Mon, Tue, Wed, Thu or Fri.")
+  expect tab.is_disabled("Use these calendars")
+  tab.click("Cancel")
+  tab.click("Keep editing")
+  tab.type("Calendars", "")
+  expect tab.is_visible("Line 1: There has to be at least one person.")
+  tab.click("Cancel")
+  tab.click("Discard")
+  tab.click("Edit the calendars")
+  expect tab.value("Calendars") == small_office
+}
+
+test "the plan keeps the changes that still make sense, and warns of a move that no longer fits" {
+  tab = open_with(small_office)
+  for name in ["Crit", "Demo"] {
+    tab.click(name)
+    tab.click("Remove")
+  }
+
+  tab.click("Check-in")
+  tab.click("Move to Mon 11:30–12:00")
+  edited = small_office
+    .replace("Crit", "Critique")
+    .replace("Thu 15:30", "Thu 15:00")
+    .replace("Designer | Mon-Fri", "Designer | Tue-Fri")
+  use_calendars(tab, edited)
+  expect tab.texts(css(".plan .what strong")) == ["Check-in"]
+  expect tab.is_visible("Not everyone is free then any more.")
+}
+
+test "a chosen team and role may come to have nobody, or cease to exist" {
+  tab = open_with(small_office)
+  tab.click("Ops")
+  tab.click("Developer")
+  use_calendars(tab, small_office.replace("Ops | Developer", "Ops | Lead"))
+  expect figures(tab) == ["0h", "0h", "0h", "0 of 0"]
+  use_calendars(tab, small_office.replace("Ops", "Support"))
+  expect figures(tab)[3] == "2 of 2"
+}
