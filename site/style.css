@@ -122,8 +122,25 @@ main {
   font-size: 0.85rem;
 }
 
-@media (max-width: 1000px) {
-  .masthead {
+/* The toasts keep clear of the buttons at the right of the board and the plan. */
+.toasts {
+  --toasts-inset: auto auto 1rem 1rem;
+}
+
+/* views/ranking.stet scrolls to the selected meeting at this width. */
+@media (max-width: 1199px) {
+  .board {
+    grid-template-columns: minmax(0, 2fr) minmax(0, 3fr);
+  }
+
+  #meeting {
+    grid-column: 1 / -1;
+  }
+}
+
+@media (max-width: 900px) {
+  .masthead,
+  .board {
     grid-template-columns: minmax(0, 1fr);
   }
 }

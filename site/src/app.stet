@@ -6,6 +6,7 @@ import ./state/workspace
 import ./views/best_move_button { BestMoveButton }
 import ./views/calendar_editor { CalendarEditor }
 import ./views/filters { Filters, FocusLengths }
+import ./views/glossary { Glossary }
 import ./views/heat_panel { HeatPanel }
 import ./views/meeting_panel { MeetingPanel }
 import ./views/people { People }
@@ -57,6 +58,7 @@ view Page() {
     </div>
     <PlanPanel/>
     <People/>
+    <Glossary/>
     <tooltips.Tooltips/>
     <toasts.ToastList/>
     <dialog.ConfirmDialog/>

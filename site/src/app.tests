@@ -1,4 +1,4 @@
-import test_tabs { css, open_tab }
+import test_tabs { css, open_tab, wait }
 import ./helpers { figures, open_with, small_office }
 
 with test_tabs
@@ -35,4 +35,20 @@ test "the focus length decides what's a scrap" {
 
 test "saved calendars that can't be read give way to the sample" {
   expect figures(open_with("nonsense"))[3] == "0 of 18"
+}
+
+test "the page fits a phone, and choosing a meeting brings its times into view" {
+  tab = open_with(small_office)
+  tab.resize(360, 740)
+  tab.click("Check-in")
+  wait(1s)
+  expect tab.bounding_box(css("#meeting h2")).y < 740.0
+  tab.click("Remove")
+  expect not tab.overflows_horizontally(css("html"))
+}
+
+test "nothing that someone does at random breaks the page" {
+  set_time_limit(120s)
+  tab = open_with(small_office)
+  tab.run_random_steps(60)
 }

@@ -1,6 +1,6 @@
 // Opens the page on calendars that are small enough to work out by hand.
 import json
-import test_tabs { BrowserTab, css, open_tab }
+import test_tabs { BrowserTab, css, open_blank_tab }
 
 // Ann and Bo work 35 hours a week. Cy works 28, and has Fridays off.
 //
@@ -22,8 +22,9 @@ pub const small_office = """
   """
 
 pub fn open_with(calendars: Str) -> BrowserTab {
-  tab = open_tab("/")
+  tab = open_blank_tab()
   tab.store(:local, "workspace", json.fill(`{"text": ?}`, calendars))
+  tab.visit("/")
   tab
 }
 

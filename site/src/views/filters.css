@@ -1,7 +1,7 @@
 .filters {
   display: flex;
   flex-wrap: wrap;
-  gap: 8px 32px;
+  gap: 8px 24px;
 }
 
 .chips {
@@ -16,8 +16,9 @@
   justify-content: stretch;
   gap: 4px;
   height: auto;
-  min-width: 84px;
-  padding: 6px 12px 8px;
+  min-width: 76px;
+  padding: 6px 9px 8px;
+  border: 1px solid var(--border);
   background: var(--card);
   font-size: 0.875rem;
 }

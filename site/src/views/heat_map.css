@@ -36,11 +36,11 @@
   pointer-events: none;
 }
 
-/* A marker takes half its column, so that the heat still shows beside it. */
+/* A marker takes half its column, so that a new time can overlap the old one. */
 .marker {
   position: absolute;
-  max-width: 10%;
-  margin-left: 5%;
+  max-width: 9.6%;
+  margin-left: 10%;
   display: grid;
   place-content: center;
   border: 1px solid var(--card);
@@ -54,5 +54,6 @@
 }
 
 .marker.use-meeting {
+  margin-left: 0.4%;
   color: var(--card);
 }

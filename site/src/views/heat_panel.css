@@ -59,6 +59,11 @@
   --gap: 6px;
 }
 
+.key-row button {
+  padding-inline: 7px;
+  font-size: 0.8rem;
+}
+
 .brushed {
   min-height: 2.9em;
   color: var(--muted-foreground);

@@ -14,7 +14,7 @@ pub view HeatPanel() {
   <section class="panel" aria-labelledby="heat-title">
     <hgroup>
       <h2 id="heat-title">"When the day breaks"</h2>
-      <p>"Drag across the week to rank meetings for those hours."</p>
+      <p>"Drag over some hours to rerank the meetings."</p>
     </hgroup>
     <div class="row key-row">
       <div class="segmented" role="group" aria-label="Colour by">

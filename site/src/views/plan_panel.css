@@ -17,9 +17,13 @@
   font-size: 0.85rem;
 }
 
+.sum span {
+  white-space: nowrap;
+}
+
 ul {
   display: grid;
-  grid-template-columns: repeat(auto-fill, minmax(min(28rem, 100%), 1fr));
+  grid-template-columns: repeat(auto-fill, minmax(min(26rem, 100%), 1fr));
   align-content: start;
   column-gap: 24px;
   margin: 0;
@@ -39,8 +43,14 @@ li {
 .what {
   display: grid;
   flex: 1;
+  grid-template-columns: minmax(0, 1fr) auto;
+  align-items: baseline;
   line-height: 1.3;
   overflow-wrap: anywhere;
+}
+
+small {
+  grid-column: span 2;
 }
 
 small,

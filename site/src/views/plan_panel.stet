@@ -68,8 +68,9 @@ view Total(entries: [Entry]) {
     <p>"of focus time a week, across all {words.head_count(workspace.original.people.size)}."</p>
     if words.weekly_gain(@together) != words.weekly_gain(@separately) {
       <p class="muted sum">
-        "Taken one at a time, these would seem to make {words.weekly_gain(@separately)}. "
-        "They affect the same days, so the plan is recalculated as a whole."
+        "Taken one at a time, these would seem to make "
+        <span>"{words.weekly_gain(@separately)}."</span>
+        " They affect the same days, so the plan is recalculated as a whole."
       </p>
     }
   </div>
@@ -81,6 +82,7 @@ view Line(entry: Entry) {
   <li>
     <div class="what">
       <strong>{meeting.name}</strong>
+      <span class="alone">"{words.weekly_gain(entry.alone)} alone"</span>
       match entry.change {
         :removed => <small>"Removed from {words.schedule(meeting.times)}"</small>
         :moved(times) => {
@@ -93,7 +95,6 @@ view Line(entry: Entry) {
         }
       }
     </div>
-    <span class="alone">"{words.weekly_gain(entry.alone)} alone"</span>
     <OnceButton
       class="small"
       aria-label="Put back {meeting.name}"

@@ -4,6 +4,16 @@
   min-height: 26rem;
 }
 
+.meetings :global(table) {
+  min-width: 0;
+  table-layout: fixed;
+}
+
+.meetings :global(:is(th, td):nth-child(n + 2)) {
+  width: 4.9rem;
+  padding-left: 0;
+}
+
 .meetings :global(th),
 .meetings :global(th *) {
   overflow: visible;
@@ -59,5 +69,38 @@
 }
 
 .amount {
+  font-size: 0.9rem;
   color: var(--use-text);
+}
+
+@media (max-width: 600px) {
+  .meetings :global(:is(th, td):nth-child(n + 2)) {
+    width: 3.5rem;
+    padding-inline: 0;
+  }
+
+  .meetings :global(:is(th, td):first-child) {
+    padding-right: 0;
+  }
+
+  .meetings :global(th button) {
+    margin-inline: 0;
+    padding-inline: 0;
+  }
+
+  .meetings :global(th button svg) {
+    display: none;
+  }
+
+  .name {
+    font-size: 0.87rem;
+  }
+
+  .amount {
+    font-size: 0.78rem;
+  }
+
+  .meetings :global(th *) {
+    font-size: 0.72rem;
+  }
 }

@@ -25,9 +25,9 @@ fn row_for(charge: Charge, rank: Int) -> Row {
 
 const columns = [
   data_table.column("name", "Meeting"),
-  data_table.column("broken", "Stretches broken", width: 100, numeric: true),
-  data_table.column("occupied", "Time taken", width: 82, numeric: true),
-  data_table.column("scraps", "Scraps made", width: 86, numeric: true),
+  data_table.column("broken", "Stretches broken", numeric: true),
+  data_table.column("occupied", "Time taken", numeric: true),
+  data_table.column("scraps", "Scraps made", numeric: true),
 ]
 
 pub view Ranking() {
@@ -66,6 +66,12 @@ pub view Ranking() {
   </section>
 }
 
+// On a narrow screen, the meeting's panel is below the table and may be out of sight.
+fn select(name: Str) {
+  selection.choose(name)
+  if Window.matches_media("(max-width: 1199px)") { Window.scroll_into_view("meeting") }
+}
+
 // The bar is the meeting's whole cost, on a scale where `dearest` fills the column.
 view Title(row: Row, dearest: Int) {
   scale = 100.0 / F64(max(dearest, 1))
@@ -75,7 +81,7 @@ view Title(row: Row, dearest: Int) {
     <button
       class="plain row-link name"
       aria-current={selection.meeting?.name == row.name}
-      on.click={selection.choose(row.name)}
+      on.click={select(row.name)}
     >
       {row.name}
     </button>

@@ -17,7 +17,8 @@ small:not(.warning) {
 }
 
 .options {
-  max-height: 17.6rem;
+  --gain-size: 1.05rem;
+  max-height: 19rem;
   margin: 0;
   padding: 0;
   overflow-y: auto;
@@ -27,7 +28,7 @@ small:not(.warning) {
 li {
   display: flex;
   align-items: center;
-  gap: 10px;
+  gap: 7px;
   margin: 0;
   padding: 7px 2px 7px 0;
   border-top: 1px solid var(--border);
@@ -51,7 +52,7 @@ li {
 }
 
 .when {
-  font-size: 0.93rem;
+  font-size: 0.87rem;
   font-weight: 600;
 }
 
