@@ -102,9 +102,11 @@ fn weigh(
   claim result.times == times
 
   plan = Plan.of(meeting.name, :moved(times))
-  gains = people
-    .filter(person => person.attends(meeting))
-    .map(person => plan.restores([person], meetings, length))
+  gains = people.filter(person => person.attends(meeting)).map(person => {
+    // Other people's meetings make no difference, and are most of a large calendar.
+    plan.restores([person], meetings.filter(other => person.attends(other)), length)
+  })
+
   Suggestion { times, restores: gains.sum(), losers: gains.count(gain => gain < 0) }
 }
 
