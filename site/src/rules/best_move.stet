@@ -1,7 +1,7 @@
 // The moves that the page may make for someone, without their choosing a time.
 import ./calendar { Meeting, Person }
 import ./day { FocusLength }
-import ./suggest { Suggestion, suggest }
+import ./suggest { Suggestion, fits, suggest }
 
 pub data Move { name: Text, suggestion: Suggestion }
 
@@ -12,6 +12,13 @@ pub fn best_move_of(
   meetings: [Meeting],
   length: FocusLength,
 ) -> Move? {
+  claim if result is some(move) {
+    move.name == meeting.name
+      and move.suggestion.restores > 0
+      and move.suggestion.losers == 0
+      and fits(meeting, move.suggestion.times, people, meetings)
+  }
+
   suggestions = suggest(meeting, people, meetings, length)
   suggestion = try suggestions.first_where(it => it.restores > 0 and it.losers == 0)
   Move { name: meeting.name, suggestion }

@@ -73,7 +73,7 @@ pub fn Plan.restores(self, people: [Person], meetings: [Meeting], length: FocusL
   focus_time(people, @apply(meetings), length) - focus_time(people, meetings, length)
 }
 
-pub fn focus_time(people: [Person], meetings: [Meeting], length: FocusLength) -> Int {
+fn focus_time(people: [Person], meetings: [Meeting], length: FocusLength) -> Int {
   split_people(people, meetings, whole_week, length).focus
 }
 

@@ -19,8 +19,10 @@ spec fn suits_everyone(
     every day: Day {
       every slot in 0..slots_a_day {
         if person.attends(meeting) and times.covers(day, slot) {
-          person.works(day, slot)
-            and not person.is_booked(all_but(meetings, meeting.name), day, slot)
+          person.works(day, slot) and every other in meetings {
+            other.name == meeting.name
+              or not (person.attends(other) and other.times.covers(day, slot))
+          }
         }
       }
     }
@@ -34,7 +36,7 @@ pub fn fits(meeting: Meeting, times: Times, people: [Person], meetings: [Meeting
   people.all(person => not person.attends(meeting) or can_come(person, times, others))
 }
 
-pub fn can_come(person: Person, times: Times, others: [Meeting]) -> Bool {
+fn can_come(person: Person, times: Times, others: [Meeting]) -> Bool {
   for day in 0..day_count {
     if not times.falls_on(day) { continue }
     for slot in times.span.start..times.span.end {
@@ -58,7 +60,7 @@ spec fn is_move_of(now: Times, moved: Times) -> Bool {
 }
 
 // Every time that a meeting could move to, if nobody's calendar were in the way.
-pub fn possible_moves(now: Times) -> List<Times> {
+fn possible_moves(now: Times) -> List<Times> {
   claim every moved in result { is_move_of(now, moved) }
   claim every moved: Times {
     if is_move_of(now, moved) { result.has(moved) }

@@ -60,3 +60,11 @@ pub fn Times.falls_on(self, day: Day) -> Bool {
 }
 
 pub fn Times.covers(self, day: Day, slot: Int) -> Bool { @span.has(slot) and @falls_on(day) }
+
+// Totals are taken over these two, so they mustn't skip or repeat any time.
+pub proof fn the_whole_is_counted() {
+  claim every_day.size == day_count and every place, day in every_day { day == place }
+  claim every day: Day {
+    every slot: Slot { whole_week.covers(day, slot) }
+  }
+}
