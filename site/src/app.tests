@@ -1,5 +1,5 @@
 import test_tabs { css, open_tab, wait }
-import ./helpers { figures, open_with, small_office }
+import ./helpers { figures, open_with, shares, small_office }
 
 with test_tabs
 
@@ -51,4 +51,17 @@ test "nothing that someone does at random breaks the page" {
   set_time_limit(120s)
   tab = open_with(small_office)
   tab.run_random_steps(60)
+}
+
+test "the bars are drawn in proportion to their own people's time" {
+  tab = open_with(small_office)
+  expect shares(tab, ".summary .split-bar") == [175, 305, 1480]
+  expect shares(tab, "[aria-label=Team] > :nth-child(3) .split-bar") == [4 * 135, 4 * 135, 4 * 1410]
+}
+
+test "a change that clears someone's afternoon counts them" {
+  tab = open_with("person Ann | Web | Dev | Mon 09:00-17:00\nmeeting Sync | Mon 16:00-16:30 | Ann")
+  expect figures(tab)[3] == "0 of 1"
+  tab.click("Remove")
+  expect figures(tab)[3] == "1 of 1"
 }

@@ -39,3 +39,11 @@ pub fn ranking(tab: BrowserTab) -> List<Text> {
   amounts = tab.texts(css(".ranking .amount"))
   List.filled_by(names.size, i => "{names[i]}: {broken[i]}, {amounts[2 * i]}, {amounts[2 * i + 1]}")
 }
+
+// The shares that the parts of a bar or a strip are drawn with.
+pub fn shares(tab: BrowserTab, bar: Str) -> List<Int> {
+  List.filled_by(tab.count(css("{bar} > *")), i => {
+    style = tab.attribute(css("{bar} > :nth-child({i + 1})"), "style") else ""
+    style.replace("flex-grow:", "").replace(";", "").trim().to_int() else panic("it has a share")
+  })
+}

@@ -111,3 +111,13 @@ test "the keys move and resize the brush" {
   tab.press("escape")
   expect brushed(tab) == "Mon–Fri 08:00–18:00:"
 }
+
+test "the map follows the plan and the focus length" {
+  tab = open_with(small_office)
+  tab.click("Check-in")
+  tab.click("Remove")
+  expect tab.attribute(cell(1, 27), "data-tip") == "Tue 14:45: 0% meetings, 0% scraps, 100% focus"
+  expect tab.attribute(cell(3, 20), "data-tip") == "Thu 13:00: 0% meetings, 33% scraps, 67% focus"
+  tab.click("3h")
+  expect tab.attribute(cell(3, 20), "data-tip") == "Thu 13:00: 0% meetings, 67% scraps, 33% focus"
+}

@@ -1,5 +1,5 @@
 import test_tabs { BrowserTab, css }
-import ../helpers { open_with, small_office }
+import ../helpers { open_with, shares, small_office }
 
 with test_tabs
 
@@ -70,4 +70,22 @@ test "a time has to suit attendees who are out of view, and says whom it hurts" 
 test "a meeting with nowhere to go says so" {
   tab = open_with("person Ann | Web | Dev | Mon 09:00-10:00\nmeeting Sync | Mon 09:00-10:00 | Ann")
   expect options(tab) == [] and tab.has_text(css("#meeting"), "No other time fits")
+}
+
+test "the hardest hit day is one that's brushed, and its pieces are to scale" {
+  tab = open_with(
+    "person Ann | Web | Dev | Mon-Tue 09:00-17:00\nmeeting Sync | Mon-Tue 10:00-10:30 | Ann"
+  )
+  tab.click("Tue")
+  expect tab.is_visible("Hardest hit: Ann, on Tuesday of week 1")
+  expect shares(tab, ".worst-day > :nth-child(3)") == [4, 4, 2, 26, 4]
+  expect shares(tab, ".worst-day > :nth-child(5)") == [4, 32, 4]
+}
+
+test "what a time restores depends on the focus length" {
+  tab = open_with(small_office)
+  tab.click("Crit")
+  expect tab.texts(css(".options .gain"))[0] == "+2h 30m"
+  tab.click("3h")
+  expect tab.texts(css(".options .gain"))[0] == "±0h"
 }

@@ -99,3 +99,12 @@ test "with every meeting removed, all working time is focus time" {
   for _ in 0..5 { tab.click("Remove") }
   expect figures(tab) == ["0h", "0h", "32h 40m", "3 of 3"] and ranking(tab) == []
 }
+
+test "a removal's gain counts the attendees who are out of view" {
+  tab = open_with(small_office)
+  tab.click("Developer")
+  tab.click("Demo")
+  expect tab.texts(css(".removal .gain")) == ["+4h"]
+  tab.click("Remove")
+  expect total(tab) == ["+4h"]
+}

@@ -46,3 +46,11 @@ test "sorting by another column keeps each meeting's rank" {
   tab.click("Scraps made")
   expect tab.texts(css(".ranking .rank")) == ["5", "4", "1", "3", "2"]
 }
+
+// Neither side of Demo is three hours long, and nor is what Bo would have without it or Crit.
+test "the focus length reranks the meetings" {
+  tab = open_with(small_office)
+  tab.click("3h")
+  expect ranking(tab)[2..]
+    == ["Demo: 1, 1h, 3h 30m", "Supplier call: ½, 15m, 1h 15m", "Crit: 0, 30m, 0h"]
+}
