@@ -3,6 +3,8 @@ import ../helpers { figures, open_with, small_office }
 
 with test_tabs
 
+// The code field needs a real browser, which is slow to start, so these tests are given longer.
+
 fn use_calendars(tab: BrowserTab, text: Str) {
   tab.click("Edit the calendars")
   tab.type("Calendars", text)
@@ -10,6 +12,7 @@ fn use_calendars(tab: BrowserTab, text: Str) {
 }
 
 test "edited calendars are used and kept, and the sample can come back" {
+  set_time_limit(120s)
   tab = open_with(small_office)
   use_calendars(tab, "person Di | Web | Dev | Mon 09:00-17:00\nmeeting Sync | Mon 10:00-10:30 | Di")
   tab.reload()
@@ -23,6 +26,7 @@ test "edited calendars are used and kept, and the sample can come back" {
 }
 
 test "a mistake is explained, and edits aren't lost without asking" {
+  set_time_limit(120s)
   tab = open_with(small_office)
   tab.click("Edit the calendars")
   tab.type("Calendars", "\nperson Di | Web | Dev | Sun 09:00-17:00")
@@ -39,6 +43,7 @@ test "a mistake is explained, and edits aren't lost without asking" {
 }
 
 test "the plan keeps the changes that still make sense, and warns of a move that no longer fits" {
+  set_time_limit(120s)
   tab = open_with(small_office)
   for name in ["Crit", "Demo"] {
     tab.click(name)
@@ -57,6 +62,7 @@ test "the plan keeps the changes that still make sense, and warns of a move that
 }
 
 test "a chosen team and role may come to have nobody, or cease to exist" {
+  set_time_limit(120s)
   tab = open_with(small_office)
   tab.click("Ops")
   tab.click("Developer")

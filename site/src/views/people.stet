@@ -1,6 +1,7 @@
 // Each person's days in one of the four weeks, with the sum that they come to.
 import fields
 import extra/data_table
+import widgets/tabs
 import ../rules/calendar { Person }
 import ../rules/day { divide_day }
 import ../rules/reader { max_people }
@@ -64,17 +65,22 @@ pub view People() {
         <h2 id="people-title">"Everyone's week"</h2>
         <p>"Each strip runs from 08:00 to 18:00. Point at a piece to see what it is."</p>
       </hgroup>
-      <div class="segmented end" role="group" aria-label="Week">
-        for choice in every_week {
-          <button aria-pressed={@week == choice} on.click={@week = choice}>
-            "Week {choice + 1}"
-          </button>
-        }
-      </div>
+      <tabs.Tabs
+        id="weeks"
+        class="end"
+        aria-label="Week"
+        items={every_week}
+        selected={@week}
+        on.select={@week = value}
+      >
+        view label(choice) { "Week {choice + 1}" }
+      </tabs.Tabs>
     </div>
-    <data_table.Table table={@table} label="People" cards={false} class="weeks">
-      view cell(row, field) { <Cell row={row} field={field} week={@week}/> }
-    </data_table.Table>
+    <tabs.Panel id="weeks">
+      <data_table.Table table={@table} label="People" cards={false} class="weeks">
+        view cell(row, field) { <Cell row={row} field={field} week={@week}/> }
+      </data_table.Table>
+    </tabs.Panel>
   </section>
 }
 
