@@ -75,10 +75,6 @@ fn possible_moves(now: Times) -> List<Times> {
   size = now.span.size()
   var moves = List<Times>()
   for at, weekdays in choices {
-    invariant every moved: Times {
-      if is_move_of(now, moved) and choices[..at].has(moved.weekdays) { moves.has(moved) }
-    }
-
     for start in 0..=slots_a_day - size {
       invariant every moved: Times {
         is_done = choices[..at].has(moved.weekdays)
