@@ -36,6 +36,10 @@ pub fn Plan.carry_over(edit self, before: [Meeting], after: [Meeting]) {
 
 // Where the plan has a meeting, or none if it's removed.
 pub fn Plan.times_for(self, meeting: Meeting) -> Times? {
+  claim (result is none) == (@changes.get(meeting.name) == some(Change.removed))
+  claim if @changes.get(meeting.name) is some(:moved(times)) { result == times }
+  claim if not @changes.has(meeting.name) { result == meeting.times }
+
   match @changes.get(meeting.name) {
     none => meeting.times
     some(:moved(times)) => times
