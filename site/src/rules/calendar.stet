@@ -20,5 +20,8 @@ pub fn Person.is_booked(self, meetings: [Meeting], day: Day, slot: Int) -> Bool 
 }
 
 pub fn all_but(meetings: [Meeting], name: Str) -> List<Meeting> {
+  claim every meeting in meetings { result.has(meeting) == (meeting.name != name) }
+  claim every meeting in result { meetings.has(meeting) }
+
   meetings.filter(meeting => meeting.name != name)
 }

@@ -39,7 +39,12 @@ pub data Span is Json { start: Int, end: Int } where 0 <= start < end <= slots_a
 
 pub fn Span.size(self) -> Int { @end - @start }
 pub fn Span.has(self, slot: Int) -> Bool { @start <= slot < @end }
-pub fn Span.overlaps(self, other: Span) -> Bool { @start < other.end and other.start < @end }
+
+pub fn Span.overlaps(self, other: Span) -> Bool {
+  claim result == any slot in 0..slots_a_day { @has(slot) and other.has(slot) }
+
+  @start < other.end and other.start < @end
+}
 
 // A span that recurs, such as 14:00 to 15:00 on Tuesdays in weeks 1 and 3.
 pub data Times is Json { weeks: List<Week>, weekdays: List<Weekday>, span: Span }
