@@ -7,7 +7,30 @@ pub data Person { key id: Int, name: Text, team: Text, role: Text, hours: List<T
 // A recurring meeting is known by its name. `attendees` has people's ids.
 pub data Meeting { key name: Text, times: Times, attendees: List<Int> }
 
-pub data Calendar { people: List<Person>, meetings: List<Meeting> }
+pub type Calendar { pub readonly people: List<Person>, pub readonly meetings: List<Meeting> }
+  // Views look people up by their ids, and plans and costs pick out a meeting by its name.
+  claim every place, person in @people { person.id == place }
+  claim have_own_names(@meetings)
+
+pub spec fn have_own_names(meetings: [Meeting]) -> Bool {
+  every i, one in meetings {
+    every j, other in meetings { i == j or one.name != other.name }
+  }
+}
+
+pub fn Calendar.new() -> Calendar { Calendar { people: [], meetings: [] } }
+
+pub fn Calendar.add_person(edit self, person: Person) {
+  proved require person.id == @people.size
+
+  @people.push(person)
+}
+
+pub fn Calendar.add_meeting(edit self, meeting: Meeting) {
+  proved require every other in @meetings { other.name != meeting.name }
+
+  @meetings.push(meeting)
+}
 
 pub fn Person.works(self, day: Day, slot: Int) -> Bool {
   @hours.any(times => times.covers(day, slot))

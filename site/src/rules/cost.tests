@@ -1,4 +1,3 @@
-import ./calendar { Calendar }
 import ./fixtures { full_timer, meeting, on, random_calendar }
 import ./model
 import ./times { daily, every_weekday, morning, whole_week }
@@ -42,7 +41,8 @@ test "two meetings at the same time hide each other's damage" {
 }
 
 test "a cost matches a count of every minute" (seed: u32, region: Times, size: u8) {
-  Calendar { people, meetings } = random_calendar(seed)
+  calendar = random_calendar(seed)
+  (people, meetings) = (calendar.people, calendar.meetings)
   length = 1 + Int(size) % 16
   for each_region in [region, whole_week] {
     cost = cost_of(meetings[0], people[..1], meetings, each_region, length)

@@ -27,17 +27,18 @@ pub fn meeting(name: Str, times: Times, attendees: List<Int>) -> Meeting {
 
 // A small, crowded calendar. Its meetings overlap and spill outside people's uneven hours.
 pub fn random_calendar(seed: u32) -> Calendar {
-  var rng = random.new(seed)
-  people = List.filled_by(3, id => {
-    person(id, List.filled_by(1 + rng.below(3), _ => random_times(edit rng, 40, 9)))
-  })
+  var rng = random.new(seed), calendar = Calendar()
+  for id in 0..3 {
+    hours = List.filled_by(1 + rng.below(3), _ => random_times(edit rng, 40, 9))
+    calendar.add_person(person(id, hours))
+  }
 
-  meetings = List.filled_by(1 + rng.below(6), number => {
+  for number in 0..1 + rng.below(6) {
     attendees = [0, 1, 2].filter(_ => rng.below(3) > 0)
-    meeting("Meeting {number}", random_times(edit rng, 6, 3), attendees)
-  })
+    calendar.add_meeting(meeting("Meeting {number}", random_times(edit rng, 6, 3), attendees))
+  }
 
-  Calendar { people, meetings }
+  calendar
 }
 
 // Each week and weekday is likely to be included, by `tenths`.

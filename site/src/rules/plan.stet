@@ -1,7 +1,7 @@
 // A plan removes or moves some meetings. It only records those choices, and never what each was
 // worth, since that depends on all the others.
 import json { Json }
-import ./calendar { Meeting, Person }
+import ./calendar { Meeting, Person, have_own_names }
 import ./day { FocusLength, is_focus }
 import ./split { split_people }
 import ./times { Day, Times, whole_week }
@@ -58,6 +58,8 @@ pub fn Plan.apply(self, meetings: [Meeting]) -> List<Meeting> {
       @times_for(meeting) == kept.times and kept == Meeting { ..meeting, times: kept.times }
     }
   }
+
+  claim if have_own_names(meetings) { have_own_names(result) }
 
   var planned = List<Meeting>()
   for meeting in meetings {

@@ -17,7 +17,7 @@ type Problem { message: Text }
 fn refuse(message: Str) -> never { fail Problem { message } }
 
 pub fn read_calendar(text: Str) -> Calendar {
-  var calendar = Calendar { people: [], meetings: [] }
+  var calendar = Calendar()
   for index, line in text.lines() {
     read_line(line.trim(), edit calendar) catch problem {
       fail Mistake { line: index + 1, message: problem.message }
@@ -56,7 +56,7 @@ fn add_person(fields: [Str], edit calendar: Calendar) {
   if calendar.people.size >= max_people { refuse("The page takes up to {max_people} people.") }
 
   hours = fields[3].split(';').list().flat_map(part => read_times(part))
-  calendar.people.push(Person { id: calendar.people.size, name, team, role, hours })
+  calendar.add_person(Person { id: calendar.people.size, name, team, role, hours })
 }
 
 fn add_meeting(fields: [Str], edit calendar: Calendar) {
@@ -79,7 +79,7 @@ fn add_meeting(fields: [Str], edit calendar: Calendar) {
   }
 
   attendees = read_attendees(fields[2], calendar.people)
-  calendar.meetings.push(Meeting { name, times: all_times[0], attendees })
+  calendar.add_meeting(Meeting { name, times: all_times[0], attendees })
 }
 
 fn read_attendees(text: Str, people: [Person]) -> List<Int> {

@@ -1,4 +1,3 @@
-import ./calendar { Calendar }
 import ./fixtures { full_timer, meeting, on, person, random_calendar }
 import ./model
 import ./times { every_day, whole_week }
@@ -50,7 +49,8 @@ test "a shortlist leaves out times that overlap a better one" {
 }
 
 test "a suggestion is checked against every minute of the four weeks" (seed: u32, pick: u8) {
-  Calendar { people, meetings } = random_calendar(seed)
+  calendar = random_calendar(seed)
+  (people, meetings) = (calendar.people, calendar.meetings)
   found = suggest(meetings[0], people, meetings, 8)
   if found.is_empty() { return }
   suggestion = found[Int(pick) % found.size]
