@@ -50,3 +50,35 @@ test "a cost matches a count of every minute" (seed: u32, region: Times, size: u
       == model.cost(meetings[0], people[0], meetings, each_region, length * 15)
   }
 }
+
+test "the whole ranking matches a count of everyone's minutes" (
+  seed: u32,
+  region: Times,
+  is_brushed: Bool,
+  size: u8,
+) {
+  set_time_limit(120s)
+  calendar = random_calendar(seed)
+  (people, meetings) = (calendar.people, calendar.meetings)
+  (within, length) = (if is_brushed { region } else { whole_week }, 1 + Int(size) % 16)
+  expected = meetings
+    .map(it => {
+      costs = people.map(worker => model.cost(it, worker, meetings, within, length * 15))
+      (it.name, costs.sum(cost => cost.0), costs.sum(cost => cost.1), costs.sum(cost => cost.2))
+    })
+    .filter(((_, broken, occupied, scraps)) => broken + occupied + scraps > 0)
+    .sorted_by(((_, broken, occupied, scraps)) => (-broken, -occupied - scraps))
+
+  expect rank(people, meetings, within, length)
+      .map(it => (it.meeting.name, it.cost.broken, it.cost.occupied, it.cost.scraps))
+    == expected
+}
+
+test "a meeting can break two stretches in a day, and a brush counts only the one that it touches" {
+  meetings = [meeting("Long lunch", on([0], 1030, 1530), [0])]
+  expect ranked(pair, meetings, whole_week)
+    == [("Long lunch", Cost { broken: 8, occupied: 4 * 240, scraps: 4 * 180 })]
+  expect ranked(pair, meetings, on([0], 1145, 1300))
+    == [("Long lunch", Cost { broken: 4, occupied: 4 * 15 })]
+  expect ranked(pair, meetings, on([0], 1200, 1300)) == []
+}

@@ -96,3 +96,21 @@ fn mark_focus(edit uses: List<Use>, length: FocusLength) {
     if run >= length { uses[at + 1 - length..at + 1].fill(:focus) }
   }
 }
+
+// Every slot of enough free time in a row is focus time.
+pub proof fn free_time_is_focus(
+  person: Person,
+  meetings: [Meeting],
+  day: Day,
+  start: Int,
+  end: Int,
+  slot: Int,
+  length: FocusLength,
+) {
+  require 0 <= start <= slot < end <= slots_a_day and end - start >= length
+  require every other in start..end { is_free(person, meetings, day, other) }
+  claim is_focus(person, meetings, day, slot, length)
+
+  first = min(slot, end - length)
+  prove every other in first..first + length { is_free(person, meetings, day, other) }
+}

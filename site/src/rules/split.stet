@@ -32,7 +32,7 @@ spec fn booked_minutes(person: Person, meetings: [Meeting], day: Day, region: Ti
   )
 }
 
-spec fn focus_minutes(
+pub spec fn focus_minutes(
   person: Person,
   meetings: [Meeting],
   day: Day,

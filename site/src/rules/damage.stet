@@ -1,0 +1,165 @@
+// What a meeting's cost means, for one person's day. cost.stet is proved against this, so it speaks
+// only of who is free when, and shares none of that code. `others` is the rest of the meetings.
+import ./calendar { Meeting, Person }
+import ./day { FocusLength, free_time_is_focus, is_focus, is_free }
+import ./split { focus_minutes }
+import ./times { Day, Times, slot_minutes, slots_a_day }
+
+// Free time that's long enough for focus, with something in the way at each end.
+pub spec fn is_long_stretch(
+  person: Person,
+  meetings: [Meeting],
+  day: Day,
+  start: Int,
+  end: Int,
+  length: Int,
+) -> Bool {
+  end - start >= length
+    and every slot in start..end { is_free(person, meetings, day, slot) }
+    and (start == 0 or not is_free(person, meetings, day, start - 1))
+    and (end == slots_a_day or not is_free(person, meetings, day, end))
+}
+
+// Without the meeting, a long stretch would begin at `start` and reach into the region. With it,
+// none of that stretch is focus time.
+pub spec fn is_broken_from(
+  start: Int,
+  person: Person,
+  meetings: [Meeting],
+  others: [Meeting],
+  day: Day,
+  region: Times,
+  length: Int,
+) -> Bool {
+  0 <= start and any end in start + 1..=slots_a_day {
+    is_long_stretch(person, others, day, start, end, length)
+      and any slot in start..end { region.covers(day, slot) }
+      and every slot in start..end { not is_focus(person, meetings, day, slot, length) }
+  }
+}
+
+pub spec fn stretches_broken(
+  person: Person,
+  meetings: [Meeting],
+  others: [Meeting],
+  day: Day,
+  region: Times,
+  length: Int,
+) -> Int {
+  range_list(0, slots_a_day)
+    .count(start => is_broken_from(start, person, meetings, others, day, region, length))
+}
+
+// The working minutes that the meeting takes, whatever else is on.
+pub spec fn minutes_taken(meeting: Meeting, person: Person, day: Day, region: Times) -> Int {
+  slot_minutes * range_list(0, slots_a_day).count(
+    slot => region.covers(day, slot)
+      and person.works(day, slot)
+      and person.attends(meeting)
+      and meeting.times.covers(day, slot)
+  )
+}
+
+// The minutes that are still free with the meeting, but are only focus time without it.
+pub spec fn scraps_made(
+  person: Person,
+  meetings: [Meeting],
+  others: [Meeting],
+  day: Day,
+  region: Times,
+  length: Int,
+) -> Int {
+  slot_minutes * range_list(0, slots_a_day).count(
+    slot => region.covers(day, slot)
+      and is_free(person, meetings, day, slot)
+      and not is_focus(person, meetings, day, slot, length)
+      and is_focus(person, others, day, slot, length)
+  )
+}
+
+// A meeting isn't blamed for focus time that nobody would get back without it, and none that
+// someone would get back goes uncharged.
+pub proof fn charges_are_fair(
+  meeting: Meeting,
+  person: Person,
+  meetings: [Meeting],
+  day: Day,
+  region: Times,
+  length: FocusLength,
+) {
+  spec others = meetings.filter(other => other != meeting)
+  spec lost = focus_minutes(person, others, day, region, length)
+    - focus_minutes(person, meetings, day, region, length)
+  spec scraps = scraps_made(person, meetings, others, day, region, length)
+  claim scraps <= lost <= scraps + minutes_taken(meeting, person, day, region)
+  claim if stretches_broken(person, meetings, others, day, region, length) > 0 { lost > 0 }
+
+  prove every slot in 0..slots_a_day {
+    if is_free(person, meetings, day, slot) { is_free(person, others, day, slot) }
+  }
+
+  prove every slot in 0..slots_a_day {
+    if is_focus(person, meetings, day, slot, length) { is_focus(person, others, day, slot, length) }
+  }
+
+  prove every slot in 0..slots_a_day {
+    if is_focus(person, others, day, slot, length) and not is_free(person, meetings, day, slot) {
+      person.works(day, slot) and person.attends(meeting) and meeting.times.covers(day, slot)
+    }
+  }
+
+  slots = range_list(0, slots_a_day)
+  count_the_loss(
+    slots,
+    slot => region.covers(day, slot) and is_focus(person, others, day, slot, length),
+    slot => region.covers(day, slot) and is_focus(person, meetings, day, slot, length),
+    slot => region.covers(day, slot)
+      and is_free(person, meetings, day, slot)
+      and not is_focus(person, meetings, day, slot, length)
+      and is_focus(person, others, day, slot, length),
+    slot => region.covers(day, slot)
+      and person.works(day, slot)
+      and person.attends(meeting)
+      and meeting.times.covers(day, slot),
+  )
+  if slots.first_where(
+    start => is_broken_from(start, person, meetings, others, day, region, length)
+  ) is some(start) {
+    slot = max(start, region.span.start)
+    prove every end in start + 1..=slots_a_day {
+      if is_long_stretch(person, others, day, start, end, length) and slot < end {
+        is_focus(person, others, day, slot, length)
+      }
+    } by {
+      free_time_is_focus(person, others, day, start, end, slot, length)
+    }
+
+    prove region.covers(day, slot)
+      and is_focus(person, others, day, slot, length)
+      and not is_focus(person, meetings, day, slot, length)
+    prove slots[slot] == slot
+  }
+}
+
+proof fn count_the_loss(
+  slots: [Int],
+  had: fn(Int) -> Bool,
+  has: fn(Int) -> Bool,
+  is_scrap: fn(Int) -> Bool,
+  is_taken: fn(Int) -> Bool,
+) {
+  require every slot in slots {
+    Int(is_scrap(slot))
+      <= Int(had(slot)) - Int(has(slot))
+      <= Int(is_scrap(slot)) + Int(is_taken(slot))
+  }
+
+  claim slots.count(is_scrap)
+    <= slots.count(had) - slots.count(has)
+    <= slots.count(is_scrap) + slots.count(is_taken)
+  claim if any slot in slots { had(slot) and not has(slot) } { slots.count(had) > slots.count(has) }
+
+  if slots.size > 0 {
+    count_the_loss(slots[..slots.size - 1], had, has, is_scrap, is_taken)
+  }
+}
