@@ -12,6 +12,10 @@ pub type Change is Json = removed | moved(Times)
 pub data Plan is Json { changes: Map<Text, Change> = Map() }
 
 pub fn Plan.of(name: Str, change: Change) -> Plan {
+  claim every other: Text {
+    result.changes.get(other) == if other == name { some(change) } else { none }
+  }
+
   var plan = Plan {}
   plan.changes[name] = change
   plan
@@ -19,6 +23,11 @@ pub fn Plan.of(name: Str, change: Change) -> Plan {
 
 // Replaces any earlier change to a meeting. Moving it to where it began is no change at all.
 pub fn Plan.set(edit self, original: Meeting, change: Change) {
+  claim @changes.get(original.name)
+    == if change == :moved(original.times) { none } else { some(change) }
+  claim @times_for(original) == if change is :moved(times) { some(times) } else { none }
+  claim changes_only(original.name, old self, self)
+
   if change == :moved(original.times) {
     @put_back(original.name)
   } else {
@@ -26,12 +35,37 @@ pub fn Plan.set(edit self, original: Meeting, change: Change) {
   }
 }
 
-pub fn Plan.put_back(edit self, name: Str) { @changes.retain((other, _) => other != name) }
+pub fn Plan.put_back(edit self, name: Str) {
+  claim not @changes.has(name)
+  claim changes_only(name, old self, self)
+
+  @changes.retain((other, _) => other != name)
+}
+
+// Every other meeting has the same change in both plans, or none in either.
+pub spec fn changes_only(name: Str, before: Plan, after: Plan) -> Bool {
+  every other: Text {
+    other == name or after.changes.get(other) == before.changes.get(other)
+  }
+}
 
 // When the calendars are edited, a change is kept only if its meeting is still at the same times.
 pub fn Plan.carry_over(edit self, before: [Meeting], after: [Meeting]) {
+  claim every name: Text {
+    @changes.get(name)
+      == if is_unmoved(name, before, after) { (old @changes).get(name) } else { none }
+  }
+
   unmoved = after.filter(now => before.any(was => was.name == now.name and was.times == now.times))
   @changes.retain((name, _) => unmoved.any(meeting => meeting.name == name))
+}
+
+pub spec fn is_unmoved(name: Str, before: [Meeting], after: [Meeting]) -> Bool {
+  any was in before {
+    any now in after {
+      was.name == name and now.name == name and was.times == now.times
+    }
+  }
 }
 
 // Where the plan has a meeting, or none if it's removed.

@@ -44,3 +44,18 @@ test "removing several meetings matches a calendar that never had them" (seed: u
   after = model.split(worker, kept, whole_week, 120).2
   expect removing(removed).restores([worker], calendar.meetings, 8) == after - before
 }
+
+test "an edit keeps the changes to meetings that have the same name and times, and no others" {
+  (monday, tuesday) = (on([0], 900, 1000), on([1], 900, 1000))
+  before = ["Kept", "Retimed", "Renamed", "Deleted"].map(name => meeting(name, monday, [0]))
+  after = [
+    meeting("New name", monday, [0]),
+    meeting("Retimed", on([0], 900, 1000, weeks: [0]), [0]),
+    meeting("Kept", monday, [0, 1]),
+  ]
+
+  var plan = removing(["Retimed", "Renamed", "Deleted", "New name"])
+  plan.set(before[0], :moved(tuesday))
+  plan.carry_over(before, after)
+  expect plan == Plan.of("Kept", :moved(tuesday))
+}
