@@ -18,6 +18,11 @@ pub spec fn have_own_names(meetings: [Meeting]) -> Bool {
   }
 }
 
+// The meeting is on the list, and its name picks it out.
+pub spec fn is_one_of(meeting: Meeting, meetings: [Meeting]) -> Bool {
+  meetings.has(meeting) and have_own_names(meetings)
+}
+
 pub fn Calendar.new() -> Calendar { Calendar { people: [], meetings: [] } }
 
 pub fn Calendar.add_person(edit self, person: Person) {

@@ -1,5 +1,5 @@
 // Charges a meeting by comparing each day that it's on with the same day without it.
-import ./calendar { Meeting, Person, all_but, have_own_names }
+import ./calendar { Meeting, Person, all_but, have_own_names, is_one_of }
 import ./damage { is_broken_from, is_long_stretch, minutes_taken, scraps_made, stretches_broken }
 import ./day { FocusLength, Use, divide_day, free_time_is_focus, is_focus, is_free }
 import ./pieces { Piece, pieces }
@@ -192,12 +192,12 @@ pub fn cost_of(
   region: Times,
   length: FocusLength,
 ) -> Cost {
-  claim if have_own_names(meetings) and meetings.has(meeting) {
+  claim if is_one_of(meeting, meetings) {
     is_true_cost(result, meeting, people, meetings, region, length)
   }
 
   others = all_but(meetings, meeting.name)
-  prove if have_own_names(meetings) and meetings.has(meeting) {
+  prove if is_one_of(meeting, meetings) {
     identical(others, meetings.filter(other => other != meeting))
       and is_rest(others, meeting, meetings)
   }

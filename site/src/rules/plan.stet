@@ -3,7 +3,7 @@
 import json { Json }
 import ./calendar { Meeting, Person, have_own_names }
 import ./day { FocusLength, is_focus }
-import ./split { split_people }
+import ./split { focus_of, split_people }
 import ./times { Day, Times, whole_week }
 
 pub type Change is Json = removed | moved(Times)
@@ -109,11 +109,16 @@ pub fn Plan.restores(self, people: [Person], meetings: [Meeting], length: FocusL
   claim result
     == split_people(people, @apply(meetings), whole_week, length).focus
       - split_people(people, meetings, whole_week, length).focus
+  claim result
+    == people.sum(person => focus_of(person, @apply(meetings), length))
+      - people.sum(person => focus_of(person, meetings, length))
 
   focus_time(people, @apply(meetings), length) - focus_time(people, meetings, length)
 }
 
 fn focus_time(people: [Person], meetings: [Meeting], length: FocusLength) -> Int {
+  claim result == people.sum(person => focus_of(person, meetings, length))
+
   split_people(people, meetings, whole_week, length).focus
 }
 

@@ -3,6 +3,7 @@ import ./calendar { Meeting, Person }
 import ./day { FocusLength, divide_day, is_focus }
 import ./times {
   Day, Times, Week, afternoon, daily, every_day, every_week, slot_minutes, slots_a_day, week_count,
+  whole_week,
 }
 
 // Working time, in minutes.
@@ -41,6 +42,36 @@ pub spec fn focus_minutes(
 ) -> Int {
   slot_minutes * range_list(0, slots_a_day)
     .count(slot => region.covers(day, slot) and is_focus(person, meetings, day, slot, length))
+}
+
+// All of someone's focus time in the four weeks.
+pub spec fn focus_of(person: Person, meetings: [Meeting], length: Int) -> Int {
+  every_day.sum(day => focus_minutes(person, meetings, day, whole_week, length))
+}
+
+// Someone's focus time depends on when they're booked, and on nothing else about the meetings.
+pub proof fn same_bookings_same_focus(
+  person: Person,
+  these: [Meeting],
+  those: [Meeting],
+  length: Int,
+) {
+  require every day: Day {
+    every slot in 0..slots_a_day {
+      person.is_booked(these, day, slot) == person.is_booked(those, day, slot)
+    }
+  }
+
+  claim focus_of(person, these, length) == focus_of(person, those, length)
+
+  prove every day in every_day {
+    focus_minutes(person, these, day, whole_week, length)
+      == focus_minutes(person, those, day, whole_week, length)
+  } by {
+    prove every slot in 0..slots_a_day {
+      is_focus(person, these, day, slot, length) == is_focus(person, those, day, slot, length)
+    }
+  }
 }
 
 fn split_day(

@@ -1,7 +1,8 @@
 // Finds the other times at which a meeting could be held, and what each would restore.
-import ./calendar { Meeting, Person, all_but }
+import ./calendar { Meeting, Person, all_but, is_one_of }
 import ./day { FocusLength }
 import ./plan { Plan }
+import ./split { focus_of, same_bookings_same_focus }
 import ./times { Day, Span, Times, Weekday, day_count, every_weekday, slots_a_day }
 
 // A time for a meeting, with the minutes of focus time that its attendees would gain between them
@@ -9,7 +10,7 @@ import ./times { Day, Span, Times, Weekday, day_count, every_weekday, slots_a_da
 pub data Suggestion { times: Times, restores: Int, losers: Int }
 
 // On every occurrence, every attendee is at work and has no other meeting.
-spec fn suits_everyone(
+pub spec fn suits_everyone(
   meeting: Meeting,
   times: Times,
   people: [Person],
@@ -48,7 +49,7 @@ fn can_come(person: Person, times: Times, others: [Meeting]) -> Bool {
 }
 
 // A moved meeting keeps its length and its weeks. It can change its day unless it has several.
-spec fn is_move_of(now: Times, moved: Times) -> Bool {
+pub spec fn is_move_of(now: Times, moved: Times) -> Bool {
   moved != now
     and moved.weeks == now.weeks
     and moved.span.end - moved.span.start == now.span.end - now.span.start
@@ -90,6 +91,36 @@ fn possible_moves(now: Times) -> List<Times> {
   moves
 }
 
+// The calendar with one meeting held at other times.
+pub spec fn with_move(meetings: [Meeting], meeting: Meeting, times: Times) -> [Meeting] {
+  meetings.map(other => if other == meeting { Meeting { ..meeting, times } } else { other })
+}
+
+// The focus time that someone would have after the move, less what they have now.
+pub spec fn gain_to(
+  person: Person,
+  meeting: Meeting,
+  times: Times,
+  meetings: [Meeting],
+  length: Int,
+) -> Int {
+  focus_of(person, with_move(meetings, meeting, times), length) - focus_of(person, meetings, length)
+}
+
+// Its figures are for everyone, though the code only looks at those who attend.
+pub spec fn is_weighed_truly(
+  suggestion: Suggestion,
+  meeting: Meeting,
+  people: [Person],
+  meetings: [Meeting],
+  length: Int,
+) -> Bool {
+  suggestion.restores
+      == people.sum(person => gain_to(person, meeting, suggestion.times, meetings, length))
+    and suggestion.losers
+      == people.count(person => gain_to(person, meeting, suggestion.times, meetings, length) < 0)
+}
+
 fn weigh(
   meeting: Meeting,
   times: Times,
@@ -98,14 +129,49 @@ fn weigh(
   length: FocusLength,
 ) -> Suggestion {
   claim result.times == times
+  claim if is_one_of(meeting, meetings) {
+    is_weighed_truly(result, meeting, people, meetings, length)
+  }
 
+  var suggestion = Suggestion { times, restores: 0, losers: 0 }
+  for person in people {
+    gain = gain_for(person, meeting, times, meetings, length)
+    suggestion.restores += gain
+    if gain < 0 { suggestion.losers += 1 }
+  }
+
+  suggestion
+}
+
+fn gain_for(
+  person: Person,
+  meeting: Meeting,
+  times: Times,
+  meetings: [Meeting],
+  length: FocusLength,
+) -> Int {
+  claim if is_one_of(meeting, meetings) {
+    result == gain_to(person, meeting, times, meetings, length)
+  }
+
+  spec moved = with_move(meetings, meeting, times)
+  if not person.attends(meeting) {
+    proof same_bookings_same_focus(person, moved, meetings, length)
+    return 0
+  }
+
+  // Other people's meetings make no difference, and are most of a large calendar.
+  own = meetings.filter(other => person.attends(other))
   plan = Plan.of(meeting.name, :moved(times))
-  gains = people.filter(person => person.attends(meeting)).map(person => {
-    // Other people's meetings make no difference, and are most of a large calendar.
-    plan.restores([person], meetings.filter(other => person.attends(other)), length)
-  })
+  gain = plan.restores([person], own, length)
+  proof same_bookings_same_focus(person, own, meetings, length)
+  prove if is_one_of(meeting, meetings) {
+    focus_of(person, plan.apply(own), length) == focus_of(person, moved, length)
+  } by {
+    same_bookings_same_focus(person, plan.apply(own), moved, length)
+  }
 
-  Suggestion { times, restores: gains.sum(), losers: gains.count(gain => gain < 0) }
+  gain
 }
 
 // All the other times when everyone is free, with those that restore the most first. A tie goes to
@@ -128,6 +194,15 @@ pub fn suggest(
   }
 
   claim every i in 1..result.size { result[i - 1].restores >= result[i].restores }
+  claim every i in 1..result.size {
+    result[i - 1].restores > result[i].restores or result[i - 1].losers <= result[i].losers
+  }
+
+  claim if is_one_of(meeting, meetings) {
+    every suggestion in result {
+      is_weighed_truly(suggestion, meeting, people, meetings, length)
+    }
+  }
 
   possible_moves(meeting.times)
     .filter(times => fits(meeting, times, people, meetings))
@@ -139,9 +214,24 @@ fn distance(from: Times, to: Times) -> Int {
   (to.weekdays[0] - from.weekdays[0]).abs() * slots_a_day + (to.span.start - from.span.start).abs()
 }
 
+spec fn is_variation(one: Times, other: Times) -> Bool {
+  one.weekdays == other.weekdays
+    and any slot in 0..slots_a_day { one.span.has(slot) and other.span.has(slot) }
+}
+
 // The first few suggestions that don't overlap, so that they aren't all variations of one.
 pub fn shortlist(suggestions: [Suggestion], size: Int) -> List<Suggestion> {
   claim every suggestion in result { suggestions.has(suggestion) }
+  claim result.size <= max(size, 0)
+  claim if size > 0 { result.first() == suggestions.first() }
+  claim every i in 1..result.size {
+    every earlier in 0..i { not is_variation(result[earlier].times, result[i].times) }
+  }
+
+  // While there's room, a time is only left out for one like it.
+  claim every suggestion in suggestions {
+    result.size >= size or any kept in result { is_variation(kept.times, suggestion.times) }
+  }
 
   var chosen = List<Suggestion>()
   for suggestion in suggestions {

@@ -48,25 +48,35 @@ test "a shortlist leaves out times that overlap a better one" {
   expect shortlist(suggestions, 3).map(it => it.times) == [times[0], times[2], times[3]]
 }
 
-test "a suggestion is checked against every minute of the four weeks" (seed: u32, pick: u8) {
+test "a suggestion is checked against every minute of the four weeks" (
+  seed: u32,
+  pick: u8,
+  size: u8,
+) {
+  set_time_limit(120s)
   calendar = random_calendar(seed)
   (people, meetings) = (calendar.people, calendar.meetings)
-  found = suggest(meetings[0], people, meetings, 8)
-  if found.is_empty() { return }
-  suggestion = found[Int(pick) % found.size]
-  moved = Meeting { ..meetings[0], times: suggestion.times }
-  after = meetings[1..].list() + [moved]
+  for length in [8, 1 + Int(size) % 16] {
+    for moving in meetings {
+      found = suggest(moving, people, meetings, length)
+      if found.is_empty() { continue }
+      suggestion = found[Int(pick) % found.size]
+      moved = Meeting { ..moving, times: suggestion.times }
+      others = meetings.filter(other => other != moving)
 
-  var gains = List<Int>()
-  for worker in people {
-    split_after = model.split(worker, after, whole_week, 120)
-    gains.push(split_after.2 - model.split(worker, meetings, whole_week, 120).2)
+      var gains = List<Int>()
+      for worker in people {
+        after = model.split(worker, others + [moved], whole_week, length * 15)
+        gains.push(after.2 - model.split(worker, meetings, whole_week, length * 15).2)
 
-    // Every minute of the moved meeting is working time that no other meeting had.
-    held = moved.times.span.size() * 15 * every_day.count(day => moved.times.falls_on(day))
-    added = split_after.0 - model.split(worker, meetings[1..], whole_week, 120).0
-    expect added == if moved.attendees.has(worker.id) { held } else { 0 }
+        // Every minute of the moved meeting is working time that no other meeting had.
+        held = moved.times.span.size() * 15 * every_day.count(day => moved.times.falls_on(day))
+        added = after.0 - model.split(worker, others, whole_week, length * 15).0
+        expect added == if moved.attendees.has(worker.id) { held } else { 0 }
+      }
+
+      expect suggestion.restores == gains.sum()
+        and suggestion.losers == gains.count(gain => gain < 0)
+    }
   }
-
-  expect suggestion.restores == gains.sum() and suggestion.losers == gains.count(gain => gain < 0)
 }
