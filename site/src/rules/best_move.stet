@@ -1,9 +1,23 @@
 // The moves that the page may make for someone, without their choosing a time.
-import ./calendar { Meeting, Person }
+import ./calendar { Meeting, Person, is_one_of }
 import ./day { FocusLength }
-import ./suggest { Suggestion, fits, suggest }
+import ./split { focus_of }
+import ./suggest { Suggestion, fits, gain_to, is_move_of, suggest, suits_everyone, with_move }
+import ./times { Times }
 
 pub data Move { name: Text, suggestion: Suggestion }
+
+spec fn is_harmless(
+  meeting: Meeting,
+  times: Times,
+  people: [Person],
+  meetings: [Meeting],
+  length: Int,
+) -> Bool {
+  is_move_of(meeting.times, times)
+    and suits_everyone(meeting, times, people, meetings)
+    and every person in people { gain_to(person, meeting, times, meetings, length) >= 0 }
+}
 
 // A meeting's best time, among those that restore something and take focus time from nobody.
 pub fn best_move_of(
@@ -17,6 +31,25 @@ pub fn best_move_of(
       and move.suggestion.restores > 0
       and move.suggestion.losers == 0
       and fits(meeting, move.suggestion.times, people, meetings)
+  }
+
+  // Nobody has less focus time afterward, and between them they have as much more as it says.
+  claim if is_one_of(meeting, meetings) and result is some(move) {
+    after = with_move(meetings, meeting, move.suggestion.times)
+    every person in people {
+      focus_of(person, after, length) >= focus_of(person, meetings, length)
+    }
+      and move.suggestion.restores == people.sum(
+        person => focus_of(person, after, length) - focus_of(person, meetings, length)
+      )
+  }
+
+  // No such time restores more, and there's only no move if no such time restores anything.
+  claim every times: Times {
+    if is_one_of(meeting, meetings) and is_harmless(meeting, times, people, meetings, length) {
+      people.sum(person => gain_to(person, meeting, times, meetings, length))
+        <= (result?.suggestion.restores else 0)
+    }
   }
 
   suggestions = suggest(meeting, people, meetings, length)
