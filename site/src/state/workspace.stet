@@ -67,12 +67,14 @@ pub fn replace_calendars(written: Str) {
 }
 
 pub fn undo() {
+  catch_up()
   var now = copy @saved.value
   if @history.undo(edit now) { @saved.set(now) }
   announce.stop()
 }
 
 pub fn redo() {
+  catch_up()
   var now = copy @saved.value
   if @history.redo(edit now) { @saved.set(now) }
   announce.stop()
@@ -85,9 +87,13 @@ fn change_meeting(name: Str, change: Change) {
 
 // Saves a change as one step that can be undone.
 fn update(make_change: pure fn(edit Workspace)) {
+  catch_up()
   @history.record(@saved.value)
   @saved.change(make_change)
 }
+
+// A tab that was frozen, or in the back/forward cache, hasn't heard what the others have saved.
+fn catch_up() { @saved.read_again() }
 
 // Undoing past another tab's change would erase it.
 fn forget_history() {

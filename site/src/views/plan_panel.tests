@@ -1,3 +1,4 @@
+import json
 import test_tabs { BrowserTab, css, open_tab }
 import ../helpers { figures, open_with, ranking, small_office }
 
@@ -92,6 +93,32 @@ test "two tabs share a plan, and neither can undo the other's work" {
   remove(second, "Demo")
   expect changed(first) == ["Crit", "Demo"] and changed(second) == ["Crit", "Demo"]
   expect first.is_disabled("Undo") and not first.is_visible("Undo that")
+}
+
+// A tab that's frozen, or in the back/forward cache, doesn't hear what the others save.
+fn save_unheard(tab: BrowserTab, calendars: Str, plan: Plan) {
+  saved = json.fill(`{"text": ?, "plan": ?}`, calendars, plan)
+  tab.store(:local, "workspace", saved, is_heard: false)
+}
+
+test "Undo and Redo don't erase what another tab has saved unheard" {
+  tab = open_with(small_office)
+  remove(tab, "Crit")
+  remove(tab, "Planning")
+  tab.click("Undo")
+  save_unheard(tab, small_office, Plan.of("Demo", :removed))
+  tab.click(each("Undo", "Redo"))
+  expect changed(tab) == ["Demo"] and tab.is_disabled("Undo") and tab.is_disabled("Redo")
+}
+
+test "undoing a change keeps what another tab had saved unheard before it" {
+  tab = open_with(small_office)
+  remove(tab, "Planning")
+  save_unheard(tab, small_office, Plan.of("Demo", :removed))
+  remove(tab, "Crit")
+  expect changed(tab) == ["Demo", "Crit"]
+  tab.click("Undo")
+  expect changed(tab) == ["Demo"] and tab.is_disabled("Undo")
 }
 
 test "with every meeting removed, all working time is focus time" {
