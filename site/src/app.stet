@@ -14,6 +14,10 @@ import ./views/plan_panel { PlanPanel }
 import ./views/ranking { Ranking }
 import ./views/summary { Summary }
 
+// The plan and the calendars are only saved by a step (rules/steps.stet), or by undoing or redoing
+// one.
+claim never uses Storage.set except [workspace.update, workspace.undo, workspace.redo]
+
 type Shortcut = undo | redo
 
 const commands = [

@@ -91,6 +91,14 @@ fn possible_moves(now: Times) -> List<Times> {
   moves
 }
 
+// Whether `suggest` would offer these times.
+pub fn can_move(meeting: Meeting, times: Times, people: [Person], meetings: [Meeting]) -> Bool {
+  claim result
+    == (is_move_of(meeting.times, times) and suits_everyone(meeting, times, people, meetings))
+
+  possible_moves(meeting.times).has(times) and fits(meeting, times, people, meetings)
+}
+
 // The calendar with one meeting held at other times.
 pub spec fn with_move(meetings: [Meeting], meeting: Meeting, times: Times) -> [Meeting] {
   meetings.map(other => if other == meeting { Meeting { ..meeting, times } } else { other })

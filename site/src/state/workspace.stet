@@ -1,17 +1,11 @@
 // The calendars and the plan, which are kept in the browser.
-import json { Json }
 import storage
 import extra/undo { History }
 import widgets/toasts
-import ../rules/calendar { Calendar }
-import ../rules/plan { Change, Plan }
-import ../rules/reader { read_calendar }
+import ../rules/steps { Step, Workspace, calendar_from }
 import ../rules/times { Times }
 import ../sample { sample_text }
 import ../words
-
-// There's no text unless someone has edited the calendars.
-data Workspace is Json { text: Text? = none, plan: Plan = Plan {} }
 
 live saved = storage.slot("workspace", Workspace {}, on.outside_change: forget_history())
 
@@ -19,15 +13,8 @@ pub live text: Text = @saved.value.text else sample_text
 pub live plan = @saved.value.plan
 
 // The calendars as they were written, and their meetings as the plan leaves them.
-pub live original = read_or_sample(@text)
+pub live original = calendar_from(@text)
 pub live meetings = @plan.apply(@original.meetings)
-
-// Only text that reads is ever saved, but someone may have changed the browser's storage by hand.
-fn read_or_sample(written: Str) -> Calendar {
-  read_calendar(written) catch _ {
-    read_calendar(sample_text) catch _ { panic("the sample is tested") }
-  }
-}
 
 var history = History<Workspace>.new()
 
@@ -35,36 +22,18 @@ pub live can_undo = @history.can_undo()
 pub live can_redo = @history.can_redo()
 
 pub fn move(name: Str, times: Times) {
-  change_meeting(name, :moved(times))
-  announce("{name} moved to {words.when(times)}.")
+  update(:move(name, times), "{name} moved to {words.when(times)}.")
 }
 
-pub fn remove(name: Str) {
-  change_meeting(name, :removed)
-  announce("{name} removed.")
-}
-
-pub fn put_back(name: Str) {
-  update(it => it.plan.put_back(name))
-  announce("{name} put back.")
-}
+pub fn remove(name: Str) { update(:remove(name), "{name} removed.") }
+pub fn put_back(name: Str) { update(:put_back(name), "{name} put back.") }
 
 pub fn clear_plan() {
-  update(it => it.plan = Plan {})
-  announce("All the meetings are back where they began.")
+  update(:put_all_back, "All the meetings are back where they began.")
 }
 
-// Does nothing unless the text can be read.
-pub fn replace_calendars(written: Str) {
-  edited = read_calendar(written) catch _ { return }
-  before = copy @original.meetings
-  update(it => {
-    it.text = if written == sample_text { none } else { written }
-    it.plan.carry_over(before, edited.meetings)
-  })
-
-  announce("The calendars have changed.")
-}
+// The text has to be one that can be read.
+pub fn replace_calendars(written: Str) { update(:rewrite(written), "The calendars have changed.") }
 
 pub fn undo() {
   catch_up()
@@ -80,16 +49,17 @@ pub fn redo() {
   announce.stop()
 }
 
-fn change_meeting(name: Str, change: Change) {
-  meeting = copy @original.meetings.first_where(other => other.name == name) else return
-  update(it => it.plan.set(meeting, change))
-}
-
-// Saves a change as one step that can be undone.
-fn update(make_change: pure fn(edit Workspace)) {
+// Saves a step so that it can be undone. The page only offers steps that can be taken, so one
+// that's refused was overtaken by another tab's.
+fn update(step: Step, message: Str) {
   catch_up()
-  @history.record(@saved.value)
-  @saved.change(make_change)
+  before = copy @saved.value
+  if not @saved.change(it => it.take_step(step)) {
+    return toasts.show("Something changed in another tab, so that wasn't done.")
+  }
+
+  @history.record(before)
+  announce(message)
 }
 
 // A tab that was frozen, or in the back/forward cache, hasn't heard what the others have saved.

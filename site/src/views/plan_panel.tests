@@ -1,6 +1,7 @@
 import json
 import test_tabs { BrowserTab, css, open_tab }
 import ../helpers { figures, open_with, ranking, small_office }
+import ../rules/fixtures { on }
 
 with test_tabs
 
@@ -99,6 +100,34 @@ test "two tabs share a plan, and neither can undo the other's work" {
 fn save_unheard(tab: BrowserTab, calendars: Str, plan: Plan) {
   saved = json.fill(`{"text": ?, "plan": ?}`, calendars, plan)
   tab.store(:local, "workspace", saved, is_heard: false)
+}
+
+// Each of these spoils a move of Check-in to Monday at 11:30.
+const spoilers: List<(Text, Plan)> = [
+  (small_office, Plan.of("Demo", :moved(on([0], 1130, 1200)))),
+  (small_office, Plan.of("Check-in", :removed)),
+  (small_office.replace("14:45-15:15", "14:45-15:00"), Plan {}),
+  (small_office.replace("Designer | Mon-Fri", "Designer | Tue-Fri"), Plan {}),
+]
+
+test "a move is refused if it has stopped making sense in another tab, even unheard" {
+  (calendars, plan) = spoilers[each(0..4)]
+  tab = open_with(small_office)
+  tab.click("Check-in")
+  save_unheard(tab, calendars, plan)
+  tab.click("Move to Mon 11:30–12:00")
+  expect tab.is_visible("Something changed in another tab, so that wasn't done.")
+  expect changed(tab) == plan.changes.keys() and tab.is_disabled("Undo")
+  expect not tab.is_visible("Tue 14:45–15:15 → Mon 11:30–12:00")
+}
+
+test "a move that still fits is added to what another tab has saved unheard" {
+  tab = open_with(small_office)
+  tab.click("Check-in")
+  save_unheard(tab, small_office, Plan.of("Demo", :removed))
+  tab.click("Move to Mon 11:30–12:00")
+  expect changed(tab) == ["Demo", "Check-in"]
+  expect tab.is_visible("Tue 14:45–15:15 → Mon 11:30–12:00")
 }
 
 test "Undo and Redo don't erase what another tab has saved unheard" {

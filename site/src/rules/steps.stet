@@ -1,0 +1,141 @@
+// What the page saves, and every step that can change it. A step is judged against the workspace
+// that it changes, which may be newer than the one that was drawn.
+import json { Json }
+import ../sample { sample_text }
+import ./calendar { Calendar, Meeting, Person }
+import ./plan { Change, Plan, changes_only, is_unmoved }
+import ./reader { read_calendar }
+import ./split { focus_of, same_bookings_same_focus }
+import ./suggest { can_move, gain_to, is_move_of, suits_everyone, with_move }
+import ./times { Times }
+
+// There's no text unless someone has edited the calendars.
+pub data Workspace is Json { text: Text? = none, plan: Plan = Plan {} }
+
+pub type Step =
+  | move(name: Text, times: Times)
+  | remove(name: Text)
+  | put_back(name: Text)
+  | put_all_back
+  | rewrite(text: Text)
+
+// Only text that reads is ever saved, but someone may have changed the browser's storage by hand.
+pub fn calendar_from(text: Text?) -> Calendar {
+  read_calendar(text else sample_text) catch _ {
+    read_calendar(sample_text) catch _ { panic("the sample is tested") }
+  }
+}
+
+// Returns false if the step can't be taken.
+pub fn Workspace.take_step(edit self, step: Step) -> Bool {
+  claim result or identical(self, old self)
+
+  // Whatever the step, a meeting only gets new times if all who attend are free for them.
+  spec calendar = calendar_from(old @text)
+  claim every meeting in calendar.meetings {
+    if @plan.changes.get(meeting.name) is some(:moved(times)) {
+      (old @plan).changes.get(meeting.name) == some(Change.moved(times))
+        or suits_everyone(meeting, times, calendar.people, @plan.apply(calendar.meetings))
+    }
+  }
+
+  // A step that names a meeting changes nothing else.
+  claim if step is :move(name, _) | :remove(name) | :put_back(name) {
+    @text == old @text and changes_only(name, old @plan, @plan)
+  }
+
+  claim match step {
+    :move(name, times) => result == is_offered(name, times, old @plan, calendar)
+      and if result { is_moved(name, times, @plan, calendar) }
+    :remove(name) => result == (any meeting in calendar.meetings { meeting.name == name })
+      and if result { @plan.changes.get(name) == some(Change.removed) }
+    :put_back(name) => result and not @plan.changes.has(name)
+    :put_all_back => result and @text == old @text and @plan.changes.is_empty()
+    :rewrite(text) => if read_calendar(text) returns after {
+      result and (@text else sample_text) == text and every name: Text {
+        @plan.changes.get(name)
+          == if is_unmoved(name, calendar.meetings, after.meetings) {
+            (old @plan).changes.get(name)
+          } else {
+            none
+          }
+      }
+    }
+  }
+
+  // Text that can't be read is never saved.
+  claim if step is :rewrite(text) and read_calendar(text) fails { not result }
+
+  before = calendar_from(@text)
+  match step {
+    :move(name, times) => return move_meeting(edit @plan, name, times, before)
+    :remove(name) => {
+      meeting = before.meetings.first_where(it => it.name == name) else return false
+      @plan.set(meeting, :removed)
+    }
+    :put_back(name) => @plan.put_back(name)
+    :put_all_back => @plan = Plan {}
+    :rewrite(text) => {
+      after = read_calendar(text) catch _ { return false }
+      @text = if text == sample_text { none } else { text }
+      @plan.carry_over(before.meetings, after.meetings)
+    }
+  }
+
+  true
+}
+
+// The times are among those that would be suggested for the meeting, as the plan leaves things.
+spec fn is_offered(name: Str, times: Times, plan: Plan, calendar: Calendar) -> Bool {
+  planned = plan.apply(calendar.meetings)
+  any meeting in planned {
+    meeting.name == name
+      and is_move_of(meeting.times, times)
+      and suits_everyone(meeting, times, calendar.people, planned)
+  }
+}
+
+spec fn is_moved(name: Str, times: Times, plan: Plan, calendar: Calendar) -> Bool {
+  every meeting in calendar.meetings {
+    if meeting.name == name {
+      plan.times_for(meeting) == times
+        and suits_everyone(meeting, times, calendar.people, plan.apply(calendar.meetings))
+    }
+  }
+}
+
+fn move_meeting(edit plan: Plan, name: Str, times: Times, calendar: Calendar) -> Bool {
+  claim result == is_offered(name, times, old plan, calendar)
+  claim if result { is_moved(name, times, plan, calendar) } else { identical(plan, old plan) }
+  claim changes_only(name, old plan, plan)
+
+  original = calendar.meetings.first_where(it => it.name == name) else return false
+  now = Meeting { ..original, times: plan.times_for(original) else return false }
+  if not can_move(now, times, calendar.people, plan.apply(calendar.meetings)) { return false }
+  plan.set(original, :moved(times))
+  true
+}
+
+// A move that's been taken gives each person just what its suggestion counted for them, whatever
+// else is in the plan.
+pub proof fn a_move_keeps_its_promise(
+  before: Plan,
+  after: Plan,
+  calendar: Calendar,
+  meeting: Meeting,
+  times: Times,
+  person: Person,
+  length: Int,
+) {
+  spec was = before.apply(calendar.meetings)
+  spec now = after.apply(calendar.meetings)
+
+  require was.has(meeting)
+  require changes_only(meeting.name, before, after)
+    and is_moved(meeting.name, times, after, calendar)
+
+  claim focus_of(person, now, length) - focus_of(person, was, length)
+    == gain_to(person, meeting, times, was, length)
+
+  same_bookings_same_focus(person, now, with_move(was, meeting, times), length)
+}

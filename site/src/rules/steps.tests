@@ -1,0 +1,61 @@
+import ../helpers { small_office }
+import ./fixtures { on }
+import ./suggest { suggest }
+
+// The numbers pick a meeting, and one of its suggestions.
+type Press = move(u8, u8) | remove(u8) | put_back(u8)
+type Presses = List<Press> where it.size <= 8
+
+test "a run of steps agrees with a plain list, and each move restores what it promised" (
+  presses: Presses,
+) {
+  set_time_limit(120s)
+  calendar = read_calendar(small_office)
+  (people, original) = (calendar.people, calendar.meetings)
+  var workspace = Workspace { text: small_office }
+  var expected = original.map(meeting => some(meeting))
+  for press in presses {
+    meetings = expected.filter_map(meeting => meeting)
+    match press {
+      :move(which, pick) => {
+        at = Int(which) % original.size
+        meeting = copy expected[at] else continue
+        found = suggest(meeting, people, meetings, 8)
+        suggestion = found[Int(pick) % found.size]
+        restored = workspace.plan.restores(people, original, 8)
+        expect workspace.take_step(:move(meeting.name, suggestion.times))
+        expect workspace.plan.restores(people, original, 8) == restored + suggestion.restores
+        expected[at] = Meeting { ..meeting, times: suggestion.times }
+      }
+      :remove(which) => {
+        at = Int(which) % original.size
+        expect workspace.take_step(:remove(original[at].name))
+        expected[at] = none
+      }
+      :put_back(which) => {
+        at = Int(which) % original.size
+        expect workspace.take_step(:put_back(original[at].name))
+        expected[at] = original[at]
+      }
+    }
+
+    expect workspace.plan.apply(original) == expected.filter_map(meeting => meeting)
+  }
+}
+
+test "a step that makes no sense is refused, and changes nothing" {
+  before = Workspace { text: small_office, plan: Plan.of("Crit", :removed) }
+  var workspace = copy before
+  step = each(
+    Step.move("Check-in", on([0], 1030, 1100)),  // Planning is on.
+    Step.move("Check-in", on([0], 1145, 1215)),  // It runs into lunch.
+    Step.move("Check-in", on([0], 1100, 1200)),  // It's longer.
+    Step.move("Check-in", on([0], 1100, 1130, weeks: [0])),
+    Step.move("Crit", on([0], 1100, 1130)),
+    Step.move("Unknown", on([0], 1100, 1130)),
+    Step.remove("Unknown"),
+    Step.rewrite("nonsense"),
+  )
+
+  expect not workspace.take_step(step) and workspace == before
+}
