@@ -1,6 +1,7 @@
 // Opens the page on calendars that are small enough to work out by hand.
 import json
 import test_tabs { BrowserTab, css, open_blank_tab }
+import ./rules/plan { Plan }
 
 // Ann and Bo work 35 hours a week. Cy works 28, and has Fridays off.
 //
@@ -26,6 +27,12 @@ pub fn open_with(calendars: Str) -> BrowserTab {
   tab.store(:local, "workspace", json.fill(`{"text": ?}`, calendars))
   tab.visit("/")
   tab
+}
+
+// A tab that's frozen, or in the back/forward cache, doesn't hear what the others save.
+pub fn save_unheard(tab: BrowserTab, calendars: Str, plan: Plan) {
+  saved = json.fill(`{"text": ?, "plan": ?}`, calendars, plan)
+  tab.store(:local, "workspace", saved, is_heard: false)
 }
 
 // Meetings, scraps, focus time and who gets a clear afternoon.

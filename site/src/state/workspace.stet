@@ -63,7 +63,7 @@ fn update(step: Step, message: Str) {
 }
 
 // A tab that was frozen, or in the back/forward cache, hasn't heard what the others have saved.
-fn catch_up() { @saved.read_again() }
+pub fn catch_up() { @saved.read_again() }
 
 // Undoing past another tab's change would erase it.
 fn forget_history() {

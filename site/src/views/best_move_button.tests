@@ -1,5 +1,6 @@
 import test_tabs { BrowserTab, css, wait }
-import ../helpers { open_with, small_office }
+import ../helpers { open_with, save_unheard, small_office }
+import ../rules/plan { Plan }
 
 with test_tabs
 
@@ -45,6 +46,15 @@ test "a search is dropped if the plan changes under it" {
   tab.click("Make the best move")
   tab.click("Remove")
   wait(1s)
+  expect moves(tab) == ["Removed from Mon 09:00–11:00"]
+  expect tab.is_visible("Something changed during the search, so nothing was moved.")
+}
+
+// Monday at 11:30 is still free without Planning, but is then the end of a long stretch.
+test "a search is dropped if another tab has changed the plan unheard" {
+  tab = open_with(small_office)
+  save_unheard(tab, small_office, Plan.of("Planning", :removed))
+  search(tab)
   expect moves(tab) == ["Removed from Mon 09:00–11:00"]
   expect tab.is_visible("Something changed during the search, so nothing was moved.")
 }

@@ -1,6 +1,5 @@
-import json
 import test_tabs { BrowserTab, css, open_tab }
-import ../helpers { figures, open_with, ranking, small_office }
+import ../helpers { figures, open_with, ranking, save_unheard, small_office }
 import ../rules/fixtures { on }
 
 with test_tabs
@@ -94,12 +93,6 @@ test "two tabs share a plan, and neither can undo the other's work" {
   remove(second, "Demo")
   expect changed(first) == ["Crit", "Demo"] and changed(second) == ["Crit", "Demo"]
   expect first.is_disabled("Undo") and not first.is_visible("Undo that")
-}
-
-// A tab that's frozen, or in the back/forward cache, doesn't hear what the others save.
-fn save_unheard(tab: BrowserTab, calendars: Str, plan: Plan) {
-  saved = json.fill(`{"text": ?, "plan": ?}`, calendars, plan)
-  tab.store(:local, "workspace", saved, is_heard: false)
 }
 
 // Each of these spoils a move of Check-in to Monday at 11:30.
