@@ -1,6 +1,7 @@
 // A brush is a rectangle on the heat map. It stands for those hours in all four weeks.
 import ./times {
-  Slot, Span, Times, Weekday, days_a_week, every_week, every_weekday, slots_a_day, slots_an_hour,
+  Day, Slot, Span, Times, Weekday, days_a_week, every_week, every_weekday, slots_a_day,
+  slots_an_hour,
 }
 
 pub data Spot { weekday: Weekday, slot: Slot }
@@ -33,7 +34,19 @@ pub fn Brush.hour_at(spot: Spot) -> Brush {
   Brush.over(spot.weekday, spot.weekday, Span { start, end: start + slots_an_hour })
 }
 
+spec fn is_between(value: Int, one: Int, other: Int) -> Bool {
+  one <= value <= other or other <= value <= one
+}
+
 pub fn Brush.region(self) -> Times {
+  claim every day: Day {
+    every slot: Slot {
+      result.covers(day, slot)
+        == (is_between(day % 5, @anchor.weekday, @tip.weekday)
+          and is_between(slot, @anchor.slot, @tip.slot))
+    }
+  }
+
   (first, last) = (min(@anchor.weekday, @tip.weekday), max(@anchor.weekday, @tip.weekday))
   Times {
     weeks: every_week,

@@ -155,6 +155,9 @@ pub fn Split.weekly(self, head_count: Int) -> Split {
   claim result.focus == weekly(@focus, head_count)
   claim (result.scraps * week_count * head_count - @scraps).abs() < week_count * head_count
   claim (result.meetings * week_count * head_count - @meetings).abs() < week_count * head_count
+  claim if @meetings >= 0 and @scraps >= 0 and @focus >= 0 {
+    result.meetings >= 0 and result.scraps >= 0 and result.focus >= 0
+  }
 
   focus = weekly(@focus, head_count)
   free = weekly(@focus + @scraps, head_count)
@@ -171,11 +174,19 @@ pub fn weekly(total: Int, head_count: Int = 1) -> Int {
 }
 
 // An afternoon is clear if it has no meeting, and at least two hours of work.
+spec fn is_clear_afternoon(person: Person, meetings: [Meeting], day: Day) -> Bool {
+  booked_minutes(person, meetings, day, daily(afternoon)) == 0
+    and working_minutes(person, day, daily(afternoon)) >= 2 * 60
+}
+
 pub fn clear_afternoons(
   person: Person,
   meetings: [Meeting],
   weeks: List<Week> = every_week,
 ) -> Int {
+  claim result
+    == every_day.count(day => weeks.has(day / 5) and is_clear_afternoon(person, meetings, day))
+
   region = Times { ..daily(afternoon), weeks }
   every_day.count(day => {
     split = split_day(person, meetings, day, region, 1)
