@@ -1,5 +1,10 @@
 import test_tabs { css, open_tab, wait }
-import ./helpers { figures, open_with, shares, small_office }
+import ./helpers { figures, open_with, ranking, shares, small_office }
+import ./rules/calendar { Person }
+import ./rules/fixtures { on, random_calendar, written }
+import ./rules/model
+import ./rules/times { every_weekday }
+import ./words
 
 with test_tabs
 
@@ -64,4 +69,53 @@ test "a change that clears someone's afternoon counts them" {
   expect figures(tab)[3] == "0 of 1"
   tab.click("Remove")
   expect figures(tab)[3] == "1 of 1"
+}
+
+// The proofs stop at the rules, so this checks that the views hand them the right people, meetings,
+// hours and focus length.
+test "the page's figures match a count of every minute, whatever is chosen" (
+  seed: u32,
+  pick: u8,
+  is_filtered: Bool,
+  is_brushed: Bool,
+) {
+  set_time_limit(120s)
+  calendar = random_calendar(seed)
+  everyone =
+    calendar.people.map(it => Person { ..it, team: if it.id == 0 { "Ops" } else { "Web" } })
+  original = calendar.meetings.filter(meeting => not meeting.attendees.is_empty())
+  tab = open_with(written(everyone, original))
+
+  (label, length) = [("1h 30m", 90), ("2h", 120), ("3h", 180)][Int(pick) % 3]
+  tab.click(label)
+  if is_filtered { tab.click("Web") }
+  if is_brushed { tab.click("Afternoons") }
+  people = everyone.filter(it => it.team == "Web" or not is_filtered)
+  week = on(every_weekday, 800, 1800)
+  region = if is_brushed { on(every_weekday, 1300, 1800) } else { week }
+
+  // Check the page as it opens, and again after removing the top meeting.
+  var meetings = copy original
+  for _ in 0..2 {
+    rows = model.ranking(people, meetings, region, length)
+    expect ranking(tab) == rows.map(((name, broken, taken, scraps)) => {
+      "{name}: {words.weekly_count(broken)}, {words.weekly_duration(taken)}, {words.weekly_duration(scraps)}"
+    })
+
+    for row, it in people {
+      (booked, scraps, focus) =
+        model.split(it, meetings, on(every_weekday, 800, 1800, weeks: [0]), length)
+      expect tab.texts(css(".people tbody tr:nth-child({row + 1}) .sum"))[..4]
+        == [booked, scraps, focus, booked + scraps + focus].map(minutes => words.duration(minutes))
+    }
+
+    top = rows.first() else return
+    rest = meetings.filter(meeting => meeting.name != top.0)
+    expect tab.texts(css(".removal .gain"))
+      == [words.weekly_gain(model.gain(everyone, meetings, rest, length))]
+    tab.click("Remove")
+    expect tab.texts(css(".plan .gain"))
+      == [words.weekly_gain(model.gain(everyone, original, rest, length))]
+    meetings = rest
+  }
 }

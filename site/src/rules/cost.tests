@@ -61,14 +61,7 @@ test "the whole ranking matches a count of everyone's minutes" (
   calendar = random_calendar(seed)
   (people, meetings) = (calendar.people, calendar.meetings)
   (within, length) = (if is_brushed { region } else { whole_week }, 1 + Int(size) % 16)
-  expected = meetings
-    .map(it => {
-      costs = people.map(worker => model.cost(it, worker, meetings, within, length * 15))
-      (it.name, costs.sum(cost => cost.0), costs.sum(cost => cost.1), costs.sum(cost => cost.2))
-    })
-    .filter(((_, broken, occupied, scraps)) => broken + occupied + scraps > 0)
-    .sorted_by(((_, broken, occupied, scraps)) => (-broken, -occupied - scraps))
-
+  expected = model.ranking(people, meetings, within, length * 15)
   expect rank(people, meetings, within, length)
       .map(it => (it.meeting.name, it.cost.broken, it.cost.occupied, it.cost.scraps))
     == expected

@@ -52,3 +52,27 @@ fn random_times(edit rng: random.Rng, longest: Int, tenths: Int) -> Times {
     span: Span { start, end: start + size },
   }
 }
+
+// A calendar as someone would type it. A meeting that has no attendees can't be written.
+pub fn written(people: [Person], meetings: [Meeting]) -> Text {
+  var text = ""
+  for it in people {
+    hours = it.hours.map(times => written_times(times)).join("; ")
+    text.add("person {it.name} | {it.team} | {it.role} | {hours}\n")
+  }
+
+  for it in meetings {
+    names = it.attendees.map(id => people[id].name).join(", ")
+    text.add("meeting {it.name} | {written_times(it.times)} | {names}\n")
+  }
+
+  text
+}
+
+fn written_times(times: Times) -> Text {
+  days = times.weekdays.map(weekday => ["Mon", "Tue", "Wed", "Thu", "Fri"][weekday]).join(" ")
+  clocks =
+    [times.span.start, times.span.end].map(slot => "{8 + slot / 4}:{(slot % 4 * 15).zero_pad(2)}")
+  weeks = times.weeks.map(week => "{week + 1}").join(" ")
+  "{days} {clocks.join("-")}{if times.weeks.size < 4 { " weeks {weeks}" } else { "" }}"
+}

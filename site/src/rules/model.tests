@@ -1,7 +1,7 @@
 // A slow, plain version of the rules for tests to compare with. It works a minute at a time, and
 // shares no code with them.
 import ./calendar { Meeting, Person }
-import ./times { Times }
+import ./times { Span, Times }
 
 // Minutes count from 08:00.
 pub fn includes(times: Times, day: Int, minute: Int) -> Bool {
@@ -87,4 +87,35 @@ pub fn cost(
   }
 
   (broken, split(person, [meeting], region, focus_minutes).0, scraps)
+}
+
+// Each meeting that costs these people anything, worst first, with its three figures.
+pub fn ranking(
+  people: [Person],
+  meetings: [Meeting],
+  region: Times,
+  focus_minutes: Int,
+) -> List<(Text, Int, Int, Int)> {
+  meetings
+    .map(meeting => {
+      costs = people.map(person => cost(meeting, person, meetings, region, focus_minutes))
+      (meeting.name, costs.sum(it => it.0), costs.sum(it => it.1), costs.sum(it => it.2))
+    })
+    .filter(((_, broken, taken, scraps)) => broken + taken + scraps > 0)
+    .sorted_by(((_, broken, taken, scraps)) => (-broken, -taken - scraps))
+}
+
+// The focus time that these people have with one list of meetings, beyond what they had with
+// another.
+pub fn gain(people: [Person], before: [Meeting], after: [Meeting], focus_minutes: Int) -> Int {
+  always = Times {
+    weeks: [0, 1, 2, 3],
+    weekdays: [0, 1, 2, 3, 4],
+    span: Span { start: 0, end: 40 },
+  }
+
+  people.sum(
+    person => split(person, after, always, focus_minutes).2
+      - split(person, before, always, focus_minutes).2
+  )
 }

@@ -1,4 +1,4 @@
-import ./fixtures { on }
+import ./fixtures { on, random_calendar, written }
 
 const people = "person Ann | Web | Dev | Mon 9:00-10:00\nperson Bo | Ops | Dev | Mon 9:00-10:00\nperson Cy | Ops | Lead | Mon 9:00-10:00\n"
 
@@ -70,4 +70,11 @@ test "no text makes the reader panic" (text: Text) {
   for tried in [text, "person A | B | C | {text}", "person A | B | C | Mon 9{text}-{text}"] {
     _ = mistake_in(tried)
   }
+}
+
+test "a calendar that's written out reads back the same" (seed: u32) {
+  calendar = random_calendar(seed)
+  meetings = calendar.meetings.filter(meeting => not meeting.attendees.is_empty())
+  read_back = read_calendar(written(calendar.people, meetings))
+  expect read_back.people == calendar.people and read_back.meetings == meetings
 }
