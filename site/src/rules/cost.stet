@@ -1,8 +1,8 @@
 // Charges a meeting by comparing each day that it's on with the same day without it.
 import ./calendar { Meeting, Person, all_but, have_own_names, is_one_of }
 import ./damage { is_broken_from, is_long_stretch, minutes_taken, scraps_made, stretches_broken }
-import ./day { FocusLength, Use, divide_day, free_time_is_focus, is_focus, is_free }
-import ./pieces { Piece, pieces }
+import ./day { FocusLength, Use, divide_day, is_focus, is_free }
+import ./pieces { pieces }
 import ./times { Day, Span, Times, every_day, slot_minutes, slots_a_day }
 
 part proofs/cost
@@ -54,6 +54,7 @@ pub fn compare_days(
     .flat_map(person => days.map(day => compare_day(person, meetings, others, day, length)))
 }
 
+// An unbroken run of focus time, from its first slot to its last.
 spec fn is_run(uses: [Use], start: Int, end: Int) -> Bool {
   0 <= start < end <= uses.size
     and every slot in start..end { uses[slot] == :focus }
@@ -86,16 +87,13 @@ fn count_broken(with_it: [Use], without_it: [Use], within: Span) -> Int {
     is_broken = piece.use == :focus
       and piece.span.overlaps(within)
       and not with_it[piece.span.start..piece.span.end].has(:focus)
+
+    // A run can only begin where a piece does, and then it is that piece.
     prove is_run(without_it, piece.span.start, piece.span.end) == (piece.use == :focus)
     prove every end in 0..=slots_a_day {
       if is_run(without_it, piece.span.start, end) { end == piece.span.end }
     }
 
-    prove if is_broken {
-      every slot in piece.span.start..piece.span.end { with_it[slot] != :focus }
-    }
-
-    prove is_broken == loses_run_from(piece.span.start, with_it, without_it, within)
     prove every start in piece.span.start + 1..piece.span.end {
       not loses_run_from(start, with_it, without_it, within)
     }
@@ -134,6 +132,7 @@ pub fn Comparison.cost(self, meeting: Meeting, within: Span) -> Cost {
   cost
 }
 
+// `others` is what's left of `meetings` once this one of them is taken out.
 spec fn is_rest(others: [Meeting], meeting: Meeting, meetings: [Meeting]) -> Bool {
   meetings.has(meeting)
     and every other in others { meetings.has(other) }
@@ -287,6 +286,7 @@ pub fn rank(
     }
   }
 
+  // A meeting is left out exactly when it costs these people nothing.
   claim if have_own_names(meetings) {
     every meeting in meetings {
       is_true_cost(Cost {}, meeting, people, meetings, region, length)

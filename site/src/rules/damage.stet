@@ -95,10 +95,6 @@ pub proof fn charges_are_fair(
   claim if stretches_broken(person, meetings, others, day, region, length) > 0 { lost > 0 }
 
   prove every slot in 0..slots_a_day {
-    if is_free(person, meetings, day, slot) { is_free(person, others, day, slot) }
-  }
-
-  prove every slot in 0..slots_a_day {
     if is_focus(person, meetings, day, slot, length) { is_focus(person, others, day, slot, length) }
   }
 
@@ -108,20 +104,8 @@ pub proof fn charges_are_fair(
     }
   }
 
+  // The first slot of a broken stretch that's in the region is one that has been lost.
   slots = range_list(0, slots_a_day)
-  count_the_loss(
-    slots,
-    slot => region.covers(day, slot) and is_focus(person, others, day, slot, length),
-    slot => region.covers(day, slot) and is_focus(person, meetings, day, slot, length),
-    slot => region.covers(day, slot)
-      and is_free(person, meetings, day, slot)
-      and not is_focus(person, meetings, day, slot, length)
-      and is_focus(person, others, day, slot, length),
-    slot => region.covers(day, slot)
-      and person.works(day, slot)
-      and person.attends(meeting)
-      and meeting.times.covers(day, slot),
-  )
   if slots.first_where(
     start => is_broken_from(start, person, meetings, others, day, region, length)
   ) is some(start) {
@@ -138,28 +122,5 @@ pub proof fn charges_are_fair(
       and is_focus(person, others, day, slot, length)
       and not is_focus(person, meetings, day, slot, length)
     prove slots[slot] == slot
-  }
-}
-
-proof fn count_the_loss(
-  slots: [Int],
-  had: fn(Int) -> Bool,
-  has: fn(Int) -> Bool,
-  is_scrap: fn(Int) -> Bool,
-  is_taken: fn(Int) -> Bool,
-) {
-  require every slot in slots {
-    Int(is_scrap(slot))
-      <= Int(had(slot)) - Int(has(slot))
-      <= Int(is_scrap(slot)) + Int(is_taken(slot))
-  }
-
-  claim slots.count(is_scrap)
-    <= slots.count(had) - slots.count(has)
-    <= slots.count(is_scrap) + slots.count(is_taken)
-  claim if any slot in slots { had(slot) and not has(slot) } { slots.count(had) > slots.count(has) }
-
-  if slots.size > 0 {
-    count_the_loss(slots[..slots.size - 1], had, has, is_scrap, is_taken)
   }
 }

@@ -110,7 +110,4 @@ pub proof fn free_time_is_focus(
   require 0 <= start <= slot < end <= slots_a_day and end - start >= length
   require every other in start..end { is_free(person, meetings, day, other) }
   claim is_focus(person, meetings, day, slot, length)
-
-  first = min(slot, end - length)
-  prove every other in first..first + length { is_free(person, meetings, day, other) }
 }

@@ -88,7 +88,6 @@ pub fn heat(people: [Person], meetings: [Meeting], length: FocusLength) -> List<
 
     spec before = columns
     for done, day in every_day {
-      invariant is_a_week(columns)
       invariant every weekday in 0..days_a_week {
         every slot in 0..slots_a_day {
           every use: Use {
