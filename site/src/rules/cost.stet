@@ -232,6 +232,20 @@ fn cost_to(
       == every_day.sum(day => scraps_made(person, meetings, others, day, region, length))
   }
 
+  // Most people don't attend most meetings, so it pays to skip their days all at once.
+  if not person.attends(meeting) {
+    prove every day in every_day {
+      if is_listed {
+        stretches_broken(person, meetings, others, day, region, length) == 0
+          and scraps_made(person, meetings, others, day, region, length) == 0
+      }
+    } by {
+      nothing_is_lost(meeting, person, meetings, others, day, region, length)
+    }
+
+    return Cost {}
+  }
+
   var total = Cost {}
   for day in every_day {
     total = total.plus(cost_on_day(meeting, person, meetings, others, day, region, length))
