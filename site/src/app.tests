@@ -64,6 +64,19 @@ test "the bars are drawn in proportion to their own people's time" {
   expect shares(tab, "[aria-label=Team] > :nth-child(3) .split-bar") == [4 * 135, 4 * 135, 4 * 1410]
 }
 
+test "a team's bar follows the plan and the focus length" {
+  bar = "[aria-label=Team] > :nth-child(2) .split-bar"
+  tab = open_with("""
+    person Ann | Web | Dev | Mon 09:00-12:00 13:00-15:30
+    meeting Sync | Mon 10:00-10:30 | Ann
+    meeting Demo | Mon 13:00-13:30 | Ann
+    """)
+  tab.click("Remove")
+  expect shares(tab, bar) == [4 * 30, 4 * 300]
+  tab.click("3h")
+  expect shares(tab, bar) == [4 * 30, 4 * 120, 4 * 180]
+}
+
 test "a change that clears someone's afternoon counts them" {
   tab = open_with("person Ann | Web | Dev | Mon 09:00-17:00\nmeeting Sync | Mon 16:00-16:30 | Ann")
   expect figures(tab)[3] == "0 of 1"

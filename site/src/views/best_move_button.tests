@@ -58,3 +58,35 @@ test "a search is dropped if another tab has changed the plan unheard" {
   expect moves(tab) == ["Removed from Mon 09:00–11:00"]
   expect tab.is_visible("Something changed during the search, so nothing was moved.")
 }
+
+test "nobody loses out, even if they're out of view" {
+  tab = open_with("""
+    person Ann | Web | Dev | Mon 09:00-11:00; Tue 09:00-09:30
+    person Cy | Ops | Dev | Mon 10:00-10:30; Tue 09:00-11:00
+    meeting Sync | Mon 10:00-10:30 | everyone
+    """)
+  tab.click("Web")
+  search(tab)
+  expect moves(tab) == [] and tab.is_visible(no_move)
+}
+
+// Without Planning, Monday morning is a long stretch, and no longer the place for Check-in.
+test "the best move takes the plan so far into account" {
+  tab = open_with(small_office)
+  tab.click("Remove")
+  search(tab)
+  expect moves(tab) == ["Removed from Mon 09:00–11:00", "Tue 14:45–15:15 → Thu 16:00–16:30"]
+}
+
+test "the best move is for the chosen focus length, and is dropped if that changes" {
+  tab = open_with("person Ann | Web | Dev | Mon 09:00-11:30\nmeeting Sync | Mon 09:45-10:15 | Ann")
+  tab.click("Make the best move")
+  tab.click("3h")
+  wait(1s)
+  expect tab.is_visible("Something changed during the search, so nothing was moved.")
+  search(tab)
+  expect moves(tab) == [] and tab.is_visible(no_move)
+  tab.click("2h")
+  search(tab)
+  expect moves(tab) == ["Mon 09:45–10:15 → Mon 09:00–09:30"]
+}

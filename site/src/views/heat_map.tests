@@ -121,3 +121,14 @@ test "the map follows the plan and the focus length" {
   tab.click("3h")
   expect tab.attribute(cell(3, 20), "data-tip") == "Thu 13:00: 0% meetings, 67% scraps, 33% focus"
 }
+
+// Without Crit, Bo's Thursday has three hours in the morning, 2h 30m before Demo and 1h after it.
+test "the brushed time follows the people, the plan and the focus length" {
+  tab = open_with(small_office)
+  for label in ["Designer", "Thu", "Crit", "Remove"] { tab.click(label) }
+  expect tab.texts(css(".brushed"))
+    == ["Thu 08:00–18:00: 30m of meetings, 1h of scraps and 5h 30m of focus time each."]
+  tab.click("3h")
+  expect tab.texts(css(".brushed"))
+    == ["Thu 08:00–18:00: 30m of meetings, 3h 30m of scraps and 3h of focus time each."]
+}

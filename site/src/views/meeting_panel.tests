@@ -89,3 +89,28 @@ test "what a time restores depends on the focus length" {
   tab.click("3h")
   expect tab.texts(css(".options .gain"))[0] == "±0h"
 }
+
+// Demo hits Bo hardest only while Crit is on, and 2h 30m is enough for focus.
+test "the hardest hit day follows the plan and the focus length" {
+  tab = open_with(small_office)
+  tab.click("Demo")
+  tab.click("3h")
+  expect tab.is_visible("Hardest hit: Ann, on Thursday of week 1")
+  tab.click("2h")
+  expect tab.is_visible("Hardest hit: Bo, on Thursday of week 1")
+  tab.click("Crit")
+  tab.click("Remove")
+  tab.click("Demo")
+  expect tab.is_visible("Hardest hit: Ann, on Thursday of week 1")
+}
+
+test "the hardest hit person is judged within the brushed hours" {
+  tab = open_with("""
+    person Ann | Web | Dev | Mon 09:00-12:00
+    person Bo | Web | Dev | Mon 13:00-15:00
+    meeting Lunch talk | Mon 11:30-13:30 | Web
+    """)
+  expect tab.is_visible("Hardest hit: Bo, on Monday of week 1")
+  tab.click("Mornings")
+  expect tab.is_visible("Hardest hit: Ann, on Monday of week 1")
+}

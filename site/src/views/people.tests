@@ -43,3 +43,10 @@ test "a strip is that person's day in that week, as the plan leaves it" {
   expect day_pieces(tab, 1, 0)[0] == "09:00–11:30: Planning and Check-in"
   expect sums(tab, 1) == ["3h", "1h 30m", "30h 30m", "35h", "4"]
 }
+
+test "a strip follows the focus length" {
+  tab = open_with(small_office)
+  expect day_pieces(tab, 1, 3)[1] == "13:00–15:30: 2h 30m of focus time"
+  tab.click("3h")
+  expect day_pieces(tab, 1, 3)[1] == "13:00–15:30: a scrap of 2h 30m"
+}
