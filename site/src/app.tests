@@ -86,20 +86,19 @@ test "a change that clears someone's afternoon counts them" {
 
 // The proofs stop at the rules, so this checks that the views hand them the right people, meetings,
 // hours and focus length.
-test "the page's figures match a count of every minute, whatever is chosen" (
-  seed: u32,
-  pick: u8,
-  is_filtered: Bool,
-  is_brushed: Bool,
-) {
+test "the page's figures match a count of every minute, whatever is chosen" {
   set_time_limit(120s)
-  calendar = random_calendar(seed)
+
+  // Each of the twelve ways to choose gets three calendars of its own.
+  seed = each(0..36)
+  (is_filtered, is_brushed) = (seed / 3 % 2 == 1, seed / 6 % 2 == 1)
+  calendar = random_calendar(u32(seed))
   everyone =
     calendar.people.map(it => Person { ..it, team: if it.id == 0 { "Ops" } else { "Web" } })
   original = calendar.meetings.filter(meeting => not meeting.attendees.is_empty())
   tab = open_with(written(everyone, original))
 
-  (label, length) = [("1h 30m", 90), ("2h", 120), ("3h", 180)][Int(pick) % 3]
+  (label, length) = [("1h 30m", 90), ("2h", 120), ("3h", 180)][seed % 3]
   tab.click(label)
   if is_filtered { tab.click("Web") }
   if is_brushed { tab.click("Afternoons") }
