@@ -31,19 +31,42 @@ The brief leaves these open, so they're this page's choices.
 - Weekly figures are averages of the four weeks, rounded to the minute. Those in "Everyone's week" are for one week, and are exact.
 - **Make the best move** picks from the ranked meetings, and only makes a move that leaves nobody with less focus time.
 - Putting a meeting back, or editing the calendars, can spoil an earlier move. The plan keeps that move and warns of it. Editing a meeting's name or times drops its change.
+- Tabs share one plan. A move is refused if another tab has spoiled it meanwhile, and another tab's change clears this one's Undo.
 
 ## The rules, and how they're checked
 
-These are proved for every calendar, in site/src/rules. They rest on the few short definitions in times.stet and calendar.stet of when someone works and whom a meeting books, which are only tested.
+### Proved
 
-- **Meetings, scraps and focus time add up exactly to each person's working minutes, with overlaps counted once.** That holds for any part of the four weeks, and a quarter hour is focus time exactly when it lies in a long enough free stretch. The rounded parts of an average week add up to its rounded total. (day.stet, split.stet)
-- **A suggested time fits every attendee's hours on every occurrence,** and clashes with none of their other meetings. Every such time is in the full list, which is in order of the figure for what each restores. Working out that figure, and who loses by it, is only tested. (suggest.stet)
+These hold for every calendar and focus length. The files are in site/src/rules.
+
+- **Meetings, scraps and focus time add up exactly to each person's working minutes, with overlaps counted once.** That holds for any part of the four weeks, and a quarter hour is focus time exactly when it lies in a long enough free stretch. The rounded parts of an average week add up to its rounded total, and none is negative. (day.stet, split.stet)
+- **A meeting's stretches broken, time taken and scraps made are as defined above,** added up over the chosen people and hours. The focus time that someone would get back there without it is at least the scraps that it's charged, and at most those plus the time taken. It's never charged with a broken stretch unless they'd get some back. (damage.stet, cost.stet)
+- **The ranking is in order of those costs,** and leaves out just the meetings that have none. (cost.stet)
+- **A suggested time fits every attendee's hours on every occurrence,** and clashes with none of their other meetings. Every such time is in the full list, best first. Its figure is the change in everyone's focus time, and it counts exactly the people who'd have less. The shortlist begins with the best time, and no two of its times overlap on the same days. (suggest.stet)
+- **A meeting's best move leaves nobody with less focus time,** and no other such time for it restores more. One is found if any restores something. Choosing among the meetings' best moves is only tested. (best_move.stet)
+- **A move is recorded exactly when it's one that would be suggested** for the plan that it's added to, and then gives each person the focus time that such a suggestion counts for them. Putting a meeting back or editing the calendars can still spoil it later. The warning of that is only tested. (steps.stet)
+- **Moving, removing or putting back one meeting leaves the others' changes alone.** Editing the calendars keeps the changes to just those meetings that have the same name and times. A step that's refused changes nothing, and calendars that can't be read are refused. (plan.stet, steps.stet)
 - **Removing several meetings is recalculated as a whole.** A plan's gain is the focus time with all its changes made, less the focus time with none. After any removals, just what the other meetings cover is still booked, and nobody has lost focus time. (plan.stet)
-- **The ranking is in order of its costs,** and leaves out no meeting that has one. Working out those costs is only tested. (cost.stet)
+- **The heat map counts each person's quarter hour once in each week,** under the use that it has. A brush stands for just the days and hours between its corners, and clear afternoons are counted as defined above. (heat.stet, brush.stet, split.stet)
 
-The splits, the costs and the gains are also compared, on generated calendars, with a plain model that counts every minute (rules/model.tests).
+The claims about costs and gains need each meeting to have its own name. That's proved of every calendar that's read, and of what any plan leaves of it. (calendar.stet, plan.stet)
 
-All the rest is only tested: reading the calendars, the heat map, the brush, clear afternoons, choosing the best move, saving, Undo, and all that the page draws. The page tests read its figures back from a small office that was worked out by hand (site/src/helpers.tests).
+The code and its claims share a few definitions, of when something recurs, when someone works and whom a meeting books. Each is proved equal to a second wording, by the clock, so a slip would have to be made in both. (definitions.stet)
+
+The compiler also checks that only three functions write to the browser's storage: the one that saves a step, Undo and Redo. (site/src/app.stet)
+
+### Where the proofs stop
+
+They're about the rules' answers for the values that they're given, in calls that return. They don't rule out a panic, and indexes and sums that the compiler can't prove safe are checked at run time. A plan that someone writes into the browser's storage by hand hasn't been through the steps, so its moves may not fit.
+
+### Only tested
+
+- That the views give the rules the right people, plan, hours and focus length, and draw their answers. The page tests read the figures back from a small office that was worked out by hand (site/src/helpers.tests).
+- That the reader understands calendars as they were meant. Generated ones are written out and read back.
+- Saving, Undo, and tabs that share a plan, including one that has missed another's change.
+- Moving the brush, choosing the hardest hit day, and putting figures into words.
+
+The splits, the ranking and the gains are also compared, on generated calendars, with a plain model that counts every minute (rules/model.tests). So are the page's own ranking, weekly sums and gains from removals.
 
 ## The code
 
