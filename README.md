@@ -53,7 +53,7 @@ The claims about costs and gains need each meeting to have its own name. That's 
 
 The code and its claims share a few definitions, of when something recurs, when someone works and whom a meeting books. Each is proved equal to a second wording, by the clock, so a slip would have to be made in both. (definitions.stet)
 
-The compiler also checks that only three functions write to the browser's storage: the one that saves a step, Undo and Redo. (site/src/app.stet)
+The compiler also checks that only three functions can save the plan or the calendars: the one that saves a step, Undo and Redo. (site/src/app.stet)
 
 ### Where the proofs stop
 
