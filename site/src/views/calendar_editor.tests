@@ -1,9 +1,18 @@
-import test_tabs { BrowserTab, css }
-import ../helpers { figures, open_with, small_office }
+import json
+import test_tabs { BrowserTab, css, open_tab }
+import ../helpers { figures, open_with, save_unheard, small_office }
+import ../rules/plan { Plan }
 
 with test_tabs
 
 // The code field needs a real browser, which is slow to start, so these tests are given longer.
+
+const solo = "person Di | Web | Dev | Mon 09:00-17:00"
+const pair = "{solo}\nperson Ed | Web | Dev | Mon 09:00-17:00"
+
+fn has_saved(tab: BrowserTab, text: Str) -> Bool {
+  (tab.stored(:local, "workspace") else "").contains(json.encode(text))
+}
 
 fn use_calendars(tab: BrowserTab, text: Str) {
   tab.click("Edit the calendars")
@@ -70,4 +79,23 @@ test "a chosen team and role may come to have nobody, or cease to exist" {
   expect figures(tab) == ["0h", "0h", "0h", "0 of 0"]
   use_calendars(tab, small_office.replace("Ops", "Support"))
   expect figures(tab)[3] == "2 of 2"
+}
+
+test "calendars that another tab saved while the editor was open are only replaced on request" {
+  set_time_limit(120s)
+  tab = open_with(small_office)
+  tab.click("Edit the calendars")
+  tab.type("Calendars", solo)
+  is_heard = each(true, false)
+  if is_heard { use_calendars(open_tab("/"), pair) } else { save_unheard(tab, pair, Plan {}) }
+
+  tab.click("Use these calendars")
+  expect has_saved(tab, pair)
+  tab.click("Keep editing")
+  expect has_saved(tab, pair) and tab.value("Calendars") == solo
+  tab.click("Use these calendars")
+  tab.click("Replace")
+  expect has_saved(tab, solo) and not tab.is_visible("Use these calendars")
+  tab.click("Undo")
+  expect has_saved(tab, pair)
 }
