@@ -12,12 +12,13 @@ import ./times { Times }
 // There's no text unless someone has edited the calendars.
 pub data Workspace is Json { text: Text? = none, plan: Plan = Plan {} }
 
+// A rewrite has the calendars that its author means to replace, and then the new ones.
 pub type Step =
   | move(name: Text, times: Times)
   | remove(name: Text)
   | put_back(name: Text)
   | put_all_back
-  | rewrite(text: Text)
+  | rewrite(seen: Text, text: Text)
 
 // Only text that reads is ever saved, but someone may have changed the browser's storage by hand.
 pub fn calendar_from(text: Text?) -> Calendar {
@@ -39,6 +40,10 @@ pub fn Workspace.take_step(edit self, step: Step) -> Bool {
     }
   }
 
+  // Whatever the step, calendars are only replaced by someone who knew of them.
+  claim (@text else sample_text) == (old @text else sample_text)
+    or (step is :rewrite(seen, _) and seen == (old @text else sample_text))
+
   // A step that names a meeting changes nothing else.
   claim if step is :move(name, _) | :remove(name) | :put_back(name) {
     @text == old @text and changes_only(name, old @plan, @plan)
@@ -51,7 +56,7 @@ pub fn Workspace.take_step(edit self, step: Step) -> Bool {
       and if result { @plan.changes.get(name) == some(Change.removed) }
     :put_back(name) => result and not @plan.changes.has(name)
     :put_all_back => result and @text == old @text and @plan.changes.is_empty()
-    :rewrite(text) => if read_calendar(text) returns after {
+    :rewrite(_, text) => if read_calendar(text) returns after {
       result and (@text else sample_text) == text and every name: Text {
         @plan.changes.get(name)
           == if is_unmoved(name, calendar.meetings, after.meetings) {
@@ -64,7 +69,7 @@ pub fn Workspace.take_step(edit self, step: Step) -> Bool {
   }
 
   // Text that can't be read is never saved.
-  claim if step is :rewrite(text) and read_calendar(text) fails { not result }
+  claim if step is :rewrite(_, text) and read_calendar(text) fails { not result }
 
   before = calendar_from(@text)
   match step {
@@ -75,7 +80,7 @@ pub fn Workspace.take_step(edit self, step: Step) -> Bool {
     }
     :put_back(name) => @plan.put_back(name)
     :put_all_back => @plan = Plan {}
-    :rewrite(text) => {
+    :rewrite(_, text) => {
       after = read_calendar(text) catch _ { return false }
       @text = if text == sample_text { none } else { text }
       @plan.carry_over(before.meetings, after.meetings)

@@ -54,7 +54,7 @@ test "a step that makes no sense is refused, and changes nothing" {
     Step.move("Crit", on([0], 1100, 1130)),
     Step.move("Unknown", on([0], 1100, 1130)),
     Step.remove("Unknown"),
-    Step.rewrite("nonsense"),
+    Step.rewrite(small_office, "nonsense"),
   )
 
   expect not workspace.take_step(step) and workspace == before

@@ -33,7 +33,9 @@ pub fn clear_plan() {
 }
 
 // The text has to be one that can be read.
-pub fn replace_calendars(written: Str) { update(:rewrite(written), "The calendars have changed.") }
+pub fn replace_calendars(seen: Str, written: Str) {
+  update(:rewrite(seen, written), "The calendars have changed.")
+}
 
 pub fn undo() {
   catch_up()

@@ -7,6 +7,7 @@ import ../sample { sample_text }
 import ../state/workspace
 
 var is_open = false
+var opened_with = ""
 var draft = ""
 
 live mistake = mistake_in(@draft)
@@ -21,13 +22,14 @@ fn whole_line(line: Size) -> Mark {
 }
 
 fn open() {
+  @opened_with = workspace.text
   @draft = workspace.text
   @is_open = true
 }
 
 fn save() {
   if @mistake is not none { return }
-  if @draft != workspace.text { workspace.replace_calendars(@draft) }
+  if @draft != workspace.text { workspace.replace_calendars(@opened_with, @draft) }
   @is_open = false
 }
 
