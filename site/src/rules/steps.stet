@@ -56,7 +56,8 @@ pub fn Workspace.take_step(edit self, step: Step) -> Bool {
       and if result { @plan.changes.get(name) == some(Change.removed) }
     :put_back(name) => result and not @plan.changes.has(name)
     :put_all_back => result and @text == old @text and @plan.changes.is_empty()
-    :rewrite(_, text) => if read_calendar(text) returns after {
+    :rewrite(seen, text) => if seen == (old @text else sample_text)
+        and read_calendar(text) returns after {
       result and (@text else sample_text) == text and every name: Text {
         @plan.changes.get(name)
           == if is_unmoved(name, calendar.meetings, after.meetings) {
@@ -68,7 +69,8 @@ pub fn Workspace.take_step(edit self, step: Step) -> Bool {
     }
   }
 
-  // Text that can't be read is never saved.
+  // A rewrite is refused if its text can't be read, or it was made from other calendars.
+  claim if step is :rewrite(seen, _) and seen != (old @text else sample_text) { not result }
   claim if step is :rewrite(_, text) and read_calendar(text) fails { not result }
 
   before = calendar_from(@text)
@@ -80,7 +82,8 @@ pub fn Workspace.take_step(edit self, step: Step) -> Bool {
     }
     :put_back(name) => @plan.put_back(name)
     :put_all_back => @plan = Plan {}
-    :rewrite(_, text) => {
+    :rewrite(seen, text) => {
+      if seen != (@text else sample_text) { return false }
       after = read_calendar(text) catch _ { return false }
       @text = if text == sample_text { none } else { text }
       @plan.carry_over(before.meetings, after.meetings)

@@ -55,6 +55,7 @@ test "a step that makes no sense is refused, and changes nothing" {
     Step.move("Unknown", on([0], 1100, 1130)),
     Step.remove("Unknown"),
     Step.rewrite(small_office, "nonsense"),
+    Step.rewrite(sample_text, small_office.replace("Crit", "Critique")),
   )
 
   expect not workspace.take_step(step) and workspace == before

@@ -32,8 +32,8 @@ pub fn clear_plan() {
   update(:put_all_back, "All the meetings are back where they began.")
 }
 
-// The text has to be one that can be read.
-pub fn replace_calendars(seen: Str, written: Str) {
+// The text has to be one that can be read. Returns false if the calendars are no longer `seen`.
+pub fn replace_calendars(seen: Str, written: Str) -> Bool {
   update(:rewrite(seen, written), "The calendars have changed.")
 }
 
@@ -53,15 +53,17 @@ pub fn redo() {
 
 // Saves a step so that it can be undone. The page only offers steps that can be taken, so one
 // that's refused was overtaken by another tab's.
-fn update(step: Step, message: Str) {
+fn update(step: Step, message: Str) -> ignorable Bool {
   catch_up()
   before = copy @saved.value
   if not @saved.change(it => it.take_step(step)) {
-    return toasts.show("Something changed in another tab, so that wasn't done.")
+    toasts.show("Something changed in another tab, so that wasn't done.")
+    return false
   }
 
   @history.record(before)
   announce(message)
+  true
 }
 
 // A tab that was frozen, or in the back/forward cache, hasn't heard what the others have saved.

@@ -27,16 +27,30 @@ fn open() {
   @is_open = true
 }
 
-fn save() {
+action save() {
+  skip if running
+
   if @mistake is not none { return }
-  if @draft != workspace.text { workspace.replace_calendars(@opened_with, @draft) }
-  @is_open = false
+  workspace.catch_up()
+  newest = copy workspace.text
+  if newest != @opened_with and newest != @draft {
+    is_meant = await dialog.confirm(
+      "Replace the newer calendars?",
+      detail: "They've changed since you began editing, perhaps in another tab.",
+      accept: "Replace",
+      decline: "Keep editing",
+      is_destructive: true,
+    )
+    if not is_meant { return }
+  }
+
+  if @draft == newest or workspace.replace_calendars(newest, @draft) { @is_open = false }
 }
 
 action close() {
   skip if running
 
-  if @draft == workspace.text
+  if @draft == @opened_with
       or await dialog.confirm(
         "Discard your edits?",
         accept: "Discard",
