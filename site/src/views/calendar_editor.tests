@@ -99,3 +99,31 @@ test "calendars that another tab saved while the editor was open are only replac
   tab.click("Undo")
   expect has_saved(tab, pair)
 }
+
+test "the browser asks before a reload only while the editor has edits" {
+  set_time_limit(120s)
+  tab = open_with(small_office)
+  tab.click("Edit the calendars")
+  tab.reload()
+  use_calendars(tab, solo)
+  tab.reload()
+  expect tab.browser_messages() == []
+  tab.click("Edit the calendars")
+  tab.type("Calendars", pair)
+  tab.reload()
+  expect tab.browser_messages() == ["Leave site?"]
+}
+
+test "the sample only takes the place of edits once they're discarded" {
+  set_time_limit(120s)
+  tab = open_with(small_office)
+  tab.click("Edit the calendars")
+  tab.type("Calendars", solo)
+  tab.click("Start from the sample")
+  expect tab.is_visible("Discard your edits?")
+  tab.click("Keep editing")
+  expect tab.value("Calendars") == solo
+  tab.click("Start from the sample")
+  tab.click("Discard")
+  expect tab.value("Calendars") == sample_text
+}
