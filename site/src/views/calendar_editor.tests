@@ -127,3 +127,34 @@ test "the sample only takes the place of edits once they're discarded" {
   tab.click("Discard")
   expect tab.value("Calendars") == sample_text
 }
+
+// The buttons are found on the page, so that one that's added later is tried too.
+test "whatever is done next, what's been typed is kept or the person is asked first" {
+  set_time_limit(120s)
+  tab = open_with(small_office)
+  buttons = ".editor footer button"
+  tab.set_storage_full(each(false, true))
+  tab.click("Edit the calendars")
+  tab.type("Calendars", solo)
+  match each("button", "escape", "outside", "other tab") {
+    "button" => tab.click(tab.texts(css(buttons))[each(0..tab.count(css(buttons)))])
+    "escape" => tab.press_in("Cancel", "escape")
+    "outside" => {
+      tab.point_at(css("html"), 2.0, 2.0)
+      tab.pointer_down()
+      tab.pointer_up()
+    }
+    else => tab.store(:local, "workspace", none)
+  }
+
+  if tab.is_visible("Keep editing") { tab.click("Keep editing") }
+  expect if tab.is_visible("Cancel") {
+    tab.value("Calendars") == solo
+  } else {
+    figures(tab)[3] == "1 of 1"
+  }
+
+  is_saved = has_saved(tab, solo)
+  tab.reload()
+  expect tab.browser_messages() == if is_saved { [] } else { ["Leave site?"] }
+}
