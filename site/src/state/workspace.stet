@@ -1,4 +1,5 @@
 // The calendars and the plan, which are kept in the browser.
+import router
 import storage
 import extra/undo { History }
 import widgets/toasts
@@ -20,6 +21,13 @@ var history = History<Workspace>.new()
 
 pub live can_undo = @history.can_undo()
 pub live can_redo = @history.can_redo()
+
+// After a save has failed, this tab has the only copy of the change.
+task protect_unsaved {
+  run while @saved.has_failed
+
+  await router.ask_before_leaving("Your latest changes couldn't be saved. Leave anyway?")
+}
 
 pub fn move(name: Str, times: Times) {
   update(:move(name, times), "{name} moved to {words.when(times)}.")

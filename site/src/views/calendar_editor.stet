@@ -1,5 +1,6 @@
 // A dialog in which to read the calendars, or write your own.
 import icons { Icon }
+import router
 import extra/code_view { CodeField, Mark }
 import widgets/dialog
 import ../rules/reader { Mistake, read_calendar }
@@ -10,6 +11,7 @@ var is_open = false
 var opened_with = ""
 var draft = ""
 
+live has_edits = @is_open and @draft != @opened_with
 live mistake = mistake_in(@draft)
 
 fn mistake_in(text: Str) -> Mistake? {
@@ -47,18 +49,32 @@ action save() {
   if @draft == newest or workspace.replace_calendars(newest, @draft) { @is_open = false }
 }
 
+fn may_discard() -> Bool {
+  not @has_edits
+    or await dialog.confirm(
+      "Discard your edits?",
+      accept: "Discard",
+      decline: "Keep editing",
+      is_destructive: true,
+    )
+}
+
 action close() {
   skip if running
 
-  if @draft == @opened_with
-      or await dialog.confirm(
-        "Discard your edits?",
-        accept: "Discard",
-        decline: "Keep editing",
-        is_destructive: true,
-      ) {
-    @is_open = false
-  }
+  if await may_discard() { @is_open = false }
+}
+
+action start_from_sample() {
+  skip if running
+
+  if await may_discard() { @draft = sample_text }
+}
+
+task protect_edits {
+  run while @has_edits
+
+  await router.ask_before_leaving("Discard your edits?")
 }
 
 pub view CalendarEditor() {
@@ -86,7 +102,7 @@ pub view CalendarEditor() {
             type="button"
             class="ghost"
             disabled={@draft == sample_text}
-            on.click={@draft = sample_text}
+            on.click={start_from_sample()}
           >
             "Start from the sample"
           </button>

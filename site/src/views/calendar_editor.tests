@@ -140,7 +140,7 @@ test "whatever is done next, what's been typed is kept or the person is asked fi
     "button" => tab.click(tab.texts(css(buttons))[each(0..tab.count(css(buttons)))])
     "escape" => tab.press_in("Cancel", "escape")
     "outside" => {
-      tab.point_at(css("html"), 2.0, 2.0)
+      tab.point_at(css("dialog.editor"), -10.0, 10.0)
       tab.pointer_down()
       tab.pointer_up()
     }
