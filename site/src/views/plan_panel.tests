@@ -143,6 +143,19 @@ test "undoing a change keeps what another tab had saved unheard before it" {
   expect changed(tab) == ["Demo"] and tab.is_disabled("Undo")
 }
 
+test "Undo and Redo don't erase what another tab has saved since a save of this one's failed" {
+  (first, second) = (open_with(small_office), open_tab("/"))
+  remove(first, "Crit")
+  remove(first, "Planning")
+  first.set_storage_full(true)
+  first.click("Undo")
+  first.set_storage_full(false)
+  remove(second, "Demo")
+  first.click(each("Undo", "Redo"))
+  second.reload()
+  expect changed(second) == ["Crit", "Planning", "Demo"]
+}
+
 test "with every meeting removed, all working time is focus time" {
   tab = open_with(small_office)
   for _ in 0..5 { tab.click("Remove") }
