@@ -1,6 +1,8 @@
+import json
 import test_tabs { BrowserTab, css, open_tab }
 import ../helpers { figures, open_with, ranking, save_unheard, small_office }
 import ../rules/fixtures { on }
+import ../rules/steps { Workspace }
 
 with test_tabs
 
@@ -154,6 +156,40 @@ test "Undo and Redo don't erase what another tab has saved since a save of this 
   first.click(each("Undo", "Redo"))
   second.reload()
   expect changed(second) == ["Crit", "Planning", "Demo"]
+}
+
+type Button = remove | put_back | undo | redo
+type Happening = press(Button, is_full: Bool) | other_tab_saves(is_heard: Bool)
+type Happenings = List<Happening> where it.size <= 6
+
+fn saved_in(tab: BrowserTab) -> Workspace {
+  json.decode<Workspace>(tab.stored(:local, "workspace") else "")
+}
+
+// This tab only ever changes Crit, and the other only ever changes the calendars.
+test "whatever is pressed, and whichever saves fail, another tab's work stays saved" (
+  happenings: Happenings,
+) {
+  set_time_limit(120s)
+  var theirs = "person Bo | Web | Dev | Mon 09:00-10:00\nmeeting Crit | Mon 09:00-10:00 | Bo"
+  tab = open_with(theirs)
+  for happening in happenings {
+    match happening {
+      :press(button, is_full) => {
+        label = ["Remove", "Put back Crit", "Undo", "Redo"][Int(button)]
+        tab.set_storage_full(is_full)
+        if tab.is_visible(label) and tab.is_enabled(label) { tab.click(label) }
+        tab.set_storage_full(false)
+      }
+      :other_tab_saves(is_heard) => {
+        theirs.add("\n# Edited again.")
+        newer = Workspace { ..saved_in(tab), text: theirs }
+        tab.store(:local, "workspace", json.encode(newer), is_heard: is_heard)
+      }
+    }
+
+    expect saved_in(tab).text == theirs
+  }
 }
 
 test "with every meeting removed, all working time is focus time" {
