@@ -48,16 +48,19 @@ pub fn replace_calendars(seen: Str, written: Str) -> Bool {
 pub fn undo() {
   catch_up()
   var now = copy @saved.value
-  if @history.undo(edit now) { @saved.set(now) }
+  if @history.undo(edit now) { restore(now) }
   announce.stop()
 }
 
 pub fn redo() {
   catch_up()
   var now = copy @saved.value
-  if @history.redo(edit now) { @saved.set(now) }
+  if @history.redo(edit now) { restore(now) }
   announce.stop()
 }
+
+// `set` would write over another tab's work, which this one stops hearing of once a save has failed.
+fn restore(version: Workspace) { @saved.change(it => it = copy version) }
 
 // Saves a step so that it can be undone. The page only offers steps that can be taken, so one
 // that's refused was overtaken by another tab's.
