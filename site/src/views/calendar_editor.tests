@@ -68,6 +68,9 @@ test "the plan keeps the changes that still make sense, and warns of a move that
   use_calendars(tab, edited)
   expect tab.texts(css(".plan .what strong")) == ["Check-in"]
   expect tab.is_visible("Not everyone is free then any more.")
+  expect tab.is_visible(
+    "The calendars have changed. Dropped from your plan: Crit and Demo. Not everyone is free any more for Check-in."
+  )
 }
 
 test "a chosen team and role may come to have nobody, or cease to exist" {

@@ -60,6 +60,7 @@ test "putting a meeting back warns if another has moved into its time" {
   expect not tab.is_visible(warning)
   tab.click("Put back Demo")
   expect tab.is_visible(warning)
+  expect tab.is_visible("Demo put back. Not everyone is free any more for Check-in.")
 
   // The half hour that Ann and Bo now have twice is counted once.
   expect figures(tab)[0] == "2h 35m"
