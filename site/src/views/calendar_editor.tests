@@ -1,6 +1,7 @@
 import json
 import test_tabs { BrowserTab, css, open_tab }
 import ../helpers { figures, open_with, save_unheard, small_office }
+import ../rules/fixtures { on }
 import ../rules/plan { Plan }
 
 with test_tabs
@@ -160,4 +161,32 @@ test "whatever is done next, what's been typed is kept or the person is asked fi
   is_saved = has_saved(tab, solo)
   tab.reload()
   expect tab.browser_messages() == if is_saved { [] } else { ["Leave site?"] }
+}
+
+const planned = "{pair}\nmeeting Sync | Mon 10:00-10:30 | Di\nmeeting Crit | Mon 11:00-11:30 | Ed"
+
+// Each is an edit to `planned`, as the old text and the new.
+const edits: List<(Text, Text)> = [
+  ("Sync", "Stand-up"),
+  ("11:00-11:30", "11:00-11:30 week 2"),
+  ("meeting", "# meeting"),
+  ("Mon 09:00", "Mon 09:15"),
+  ("| Ed", "| Ed\nmeeting Demo | Mon 09:00-09:15 week 4 | Web"),
+  ("Web", "Ops"),
+]
+
+test "an edit's message names just the changes that it has dropped or spoiled" {
+  set_time_limit(120s)
+  tab = open_with(planned)
+  var plan = Plan.of("Sync", :moved(on([0], 900, 930)))
+  plan.changes["Crit"] = :removed
+  save_unheard(tab, planned, plan)
+  tab.reload()
+
+  (from, to) = edits[each(0..edits.size)]
+  use_calendars(tab, planned.replace(from, to))
+  sound = tab.texts(css(".plan .what:not(:has(.danger)) strong"))
+  for name in ["Sync", "Crit"] {
+    expect (name, tab.has_text(css(".toasts"), name)) == (name, not sound.has(name))
+  }
 }
