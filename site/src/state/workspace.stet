@@ -3,6 +3,7 @@ import router
 import storage
 import extra/undo { History }
 import widgets/toasts
+import ../rules/setbacks { Setbacks, setbacks }
 import ../rules/steps { Step, Workspace, calendar_from }
 import ../rules/times { Times }
 import ../sample { sample_text }
@@ -59,7 +60,8 @@ pub fn redo() {
   announce.stop()
 }
 
-// `set` would write over another tab's work, which this one stops hearing of once a save has failed.
+// `set` would write over another tab's work, which this one stops hearing of once a save has
+// failed.
 fn restore(version: Workspace) { @saved.change(it => it = copy version) }
 
 // Saves a step so that it can be undone. The page only offers steps that can be taken, so one
@@ -73,8 +75,21 @@ fn update(step: Step, message: Str) -> ignorable Bool {
   }
 
   @history.record(before)
-  announce(message)
+  announce(with_warnings(message, setbacks(before, @saved.value)))
   true
+}
+
+fn with_warnings(message: Str, found: Setbacks) -> Text {
+  var said: Text = message
+  if not found.dropped.is_empty() {
+    said.add(" Dropped from your plan: {words.listed(found.dropped)}.")
+  }
+
+  if not found.spoiled.is_empty() {
+    said.add(" Not everyone is free any more for {words.listed(found.spoiled)}.")
+  }
+
+  said
 }
 
 // A tab that was frozen, or in the back/forward cache, hasn't heard what the others have saved.

@@ -2,7 +2,7 @@
 import icons { Icon }
 import ../rules/calendar { Meeting }
 import ../rules/plan { Change, Plan }
-import ../rules/suggest { fits }
+import ../rules/setbacks { spoiled_moves }
 import ../state/scope
 import ../state/workspace
 import ../words
@@ -24,6 +24,7 @@ fn entry_for(name: Str, change: Change) -> Entry? {
 pub view PlanPanel() {
   live entries =
     workspace.plan.changes.map((name, change) => entry_for(name, change)).filter_map(entry => entry)
+  live spoiled = spoiled_moves(workspace.plan, workspace.original)
 
   <section class="panel plan" aria-labelledby="plan-title" tabindex="-1">
     <div class="row">
@@ -52,7 +53,9 @@ pub view PlanPanel() {
       <div class="body">
         <Total entries={@entries}/>
         <ul>
-          for entry in @entries key entry.meeting.name { <Line entry={entry}/> }
+          for entry in @entries key entry.meeting.name {
+            <Line entry={entry} is_spoiled={@spoiled.has(entry.meeting.name)}/>
+          }
         </ul>
       </div>
     }
@@ -76,7 +79,7 @@ view Total(entries: [Entry]) {
   </div>
 }
 
-view Line(entry: Entry) {
+view Line(entry: Entry, is_spoiled: Bool) {
   meeting = entry.meeting
 
   <li>
@@ -87,9 +90,7 @@ view Line(entry: Entry) {
         :removed => <small>"Removed from {words.schedule(meeting.times)}"</small>
         :moved(times) => {
           <small>"{words.when(meeting.times)} → {words.schedule(times)}"</small>
-
-          // Putting another meeting back can take the time that this one moved into.
-          if not fits(meeting, times, workspace.original.people, workspace.meetings) {
+          if is_spoiled {
             <small class="danger">"Not everyone is free then any more."</small>
           }
         }
