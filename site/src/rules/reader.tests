@@ -27,6 +27,20 @@ test "attendees are people, teams, roles or everyone, and nobody is invited twic
   }
 }
 
+// Pasted text often has a no-break space, or an accent that's a character of its own.
+test "a team or a role is one group however it's typed, and keeps its first spelling" {
+  typed = each("Café\u{a0}", "\u{feff}Café", "Cafe\u{301}", "café")
+  (first, second) = each(("Café | Dev", "{typed} | Dev"), ("Web | Café", "Web | {typed}"))
+  calendar = read_calendar("""
+    person Ann | {first} | Mon 9:00-10:00
+    person Bo | {second} | Mon 9:00-10:00
+    person Cy | Cafe | Cafe | Mon 9:00-10:00
+    meeting Sync | Mon 9:00-9:30 | {each("Café", typed)}
+    """)
+  expect calendar.meetings[0].attendees == [0, 1]
+  expect "{calendar.people[1].team} | {calendar.people[1].role}" == first
+}
+
 test "a mistake in a line is explained" {
   sync = "meeting Sync | Mon 9:00-9:30 | Ann\n"
   expect mistake_in("") == "1: There has to be at least one person."
