@@ -1,4 +1,5 @@
 // Reads calendars from lines of text, like those in sample.txt.
+import unicode
 import ./calendar { Calendar, Meeting, Person }
 import ./times {
   Span, Times, Week, Weekday, every_week, every_weekday, first_hour, slots_a_day, slots_an_hour,
@@ -14,12 +15,20 @@ pub data Mistake { line: Size, message: Text }
 
 type Problem { message: Text }
 
+// How each team and role was first written, by its `name_key`. One that's typed again in another
+// case, or with an invisible difference, is the same group.
+type Spellings = Map<Text, Text>
+
+fn spelled(group: Str, edit spellings: Spellings) -> Text {
+  spellings.get_or_insert(unicode.name_key(group), group)
+}
+
 fn refuse(message: Str) -> never { fail Problem { message } }
 
 pub fn read_calendar(text: Str) -> Calendar {
-  var calendar = Calendar()
+  var calendar = Calendar(), spellings = Spellings()
   for index, line in text.lines() {
-    read_line(line.trim(), edit calendar) catch problem {
+    read_line(line.trim(), edit calendar, edit spellings) catch problem {
       fail Mistake { line: index + 1, message: problem.message }
     }
   }
@@ -31,23 +40,24 @@ pub fn read_calendar(text: Str) -> Calendar {
   calendar
 }
 
-fn read_line(line: Str, edit calendar: Calendar) {
+fn read_line(line: Str, edit calendar: Calendar, edit spellings: Spellings) {
   if line.is_empty() or line.starts_with("#") { return }
   (kind, rest) = line.cut(' ')
   fields = (rest else "").split('|').list().map(field => field.trim())
   match kind {
-    "person" => add_person(fields, edit calendar)
-    "meeting" => add_meeting(fields, edit calendar)
+    "person" => add_person(fields, edit calendar, edit spellings)
+    "meeting" => add_meeting(fields, edit calendar, spellings)
     else => refuse("A line has to begin with “person”, “meeting” or “#”.")
   }
 }
 
-fn add_person(fields: [Str], edit calendar: Calendar) {
+fn add_person(fields: [Str], edit calendar: Calendar, edit spellings: Spellings) {
   if fields.size != 4 or fields.has("") {
     refuse("Write a person as: person Name | team | role | hours")
   }
 
-  (name, team, role) = (fields[0], fields[1], fields[2])
+  name = fields[0]
+  (team, role) = (spelled(fields[1], edit spellings), spelled(fields[2], edit spellings))
   if not calendar.meetings.is_empty() { refuse("List all the people before the meetings.") }
   if calendar.people.any(other => other.name == name) {
     refuse("There's already a person called {name}.")
@@ -59,7 +69,7 @@ fn add_person(fields: [Str], edit calendar: Calendar) {
   calendar.add_person(Person { id: calendar.people.size, name, team, role, hours })
 }
 
-fn add_meeting(fields: [Str], edit calendar: Calendar) {
+fn add_meeting(fields: [Str], edit calendar: Calendar, spellings: Spellings) {
   if fields.size != 3 or fields.has("") {
     refuse("Write a meeting as: meeting Name | times | attendees")
   }
@@ -78,22 +88,27 @@ fn add_meeting(fields: [Str], edit calendar: Calendar) {
     refuse("A meeting has one time of day. Give the other its own line.")
   }
 
-  attendees = read_attendees(fields[2], calendar.people)
+  attendees = read_attendees(fields[2], calendar.people, spellings)
   calendar.add_meeting(Meeting { name, times: all_times[0], attendees })
 }
 
-fn read_attendees(text: Str, people: [Person]) -> List<Int> {
-  names = text.split(',').list().map(name => name.trim())
-  if names.first_where(name => not people.any(person => answers_to(person, name)))
-      is some(unknown) {
-    refuse("“{unknown}” isn't a person, a team, a role or “everyone”.")
+fn read_attendees(text: Str, people: [Person], spellings: Spellings) -> List<Int> {
+  var invited = Set<Int>()
+  for part in text.split(',') {
+    name = part.trim()
+    group = spellings.get(unicode.name_key(name))
+    named = people.filter(person => {
+      name == "everyone" or name == person.name or group == person.team or group == person.role
+    })
+
+    if named.is_empty() {
+      refuse("“{name}” isn't a person, a team, a role or “everyone”.")
+    }
+
+    for person in named { invited.add(person.id) }
   }
 
-  people.filter(person => names.any(name => answers_to(person, name))).map(person => person.id)
-}
-
-fn answers_to(person: Person, name: Str) -> Bool {
-  name == "everyone" or name == person.name or name == person.team or name == person.role
+  invited.keys().sorted()
 }
 
 // Reads text such as "Mon-Wed Fri 09:00-12:30 13:30-17:00 weeks 1 3", as one Times for each span.
