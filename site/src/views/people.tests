@@ -1,4 +1,4 @@
-import test_tabs { BrowserTab, css }
+import test_tabs { BrowserTab, css, role, wait }
 import ../helpers { open_with, small_office }
 
 with test_tabs
@@ -49,4 +49,12 @@ test "a strip follows the focus length" {
   expect day_pieces(tab, 1, 3)[1] == "13:00–15:30: 2h 30m of focus time"
   tab.click("3h")
   expect day_pieces(tab, 1, 3)[1] == "13:00–15:30: a scrap of 2h 30m"
+}
+
+test "the keyboard can find out what's in someone's day" {
+  tab = open_with(small_office)
+  tab.press_in("Clear afternoons", "tab")
+  wait(1s)
+  expect tab.texts(role(:tooltip))
+    == ["09:00–11:00: Planning; 11:00–12:00: a scrap of 1h; 13:00–17:00: 4h of focus time"]
 }
