@@ -52,6 +52,15 @@ test "the page fits a phone, and choosing a meeting brings its times into view" 
   expect not tab.overflows_horizontally(css("html"))
 }
 
+// A part of something can be told of in that thing's tooltip. The heat map's cells are left out,
+// since the keys can brush just one, and its figures are then shown below the map.
+test "the keyboard can reach every tooltip" {
+  tab = open_with(small_office)
+  tab.click("Remove")
+  reachable = "button, [tabindex='0'], [tabindex='0'][data-tip] > *, .heat-map .cell"
+  expect tab.count(css("[data-tip]")) > 0 and tab.count(css("[data-tip]:not({reachable})")) == 0
+}
+
 test "nothing that someone does at random breaks the page" {
   set_time_limit(120s)
   tab = open_with(small_office)
