@@ -18,10 +18,14 @@ fn describe(piece: Piece, meetings: [Meeting]) -> Text? {
 }
 
 // One person's day, from 08:00 on the left to 18:00 on the right. Their `meetings` that day are
-// only used to name the pieces.
+// only used to name the pieces. The keyboard can't point at a piece, so it's told of them all.
 pub view DayStrip(uses: [Use], meetings: [Meeting] = [], shows_lengths: Bool = false) {
-  <span class="day-strip">
-    for piece in pieces(uses) key piece.span.start {
+  parts = pieces(uses)
+  described = parts.filter_map(piece => describe(piece, meetings))
+  summary = if described.is_empty() { words.use_name(:off) } else { described.join("; ") }
+
+  <span class="day-strip" role="img" tabindex="0" aria-label={summary} data-tip={summary}>
+    for piece in parts key piece.span.start {
       <span
         class="piece use-{piece.use.name}"
         style.flex-grow={piece.span.size()}

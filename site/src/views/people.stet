@@ -63,7 +63,9 @@ pub view People() {
     <div class="row">
       <hgroup>
         <h2 id="people-title">"Everyone's week"</h2>
-        <p>"Each strip runs from 08:00 to 18:00. Point at a piece to see what it is."</p>
+        <p>
+          "Each strip runs from 08:00 to 18:00. Point at one, or Tab to it, to see what's in it."
+        </p>
       </hgroup>
       <tabs.Tabs
         id="weeks"
