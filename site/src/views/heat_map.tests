@@ -132,3 +132,19 @@ test "the brushed time follows the people, the plan and the focus length" {
   expect tab.texts(css(".brushed"))
     == ["Thu 08:00–18:00: 30m of meetings, 3h 30m of scraps and 3h of focus time each."]
 }
+
+// An office that works Monday afternoons. One of them also has `early` hours.
+fn brush_morning(head_count: Int, early: Str) -> Text {
+  lines = List.filled_by(head_count, n => {
+    "person P{n} | Web | Dev | Mon 13:00-17:00{if n == 0 { early } else { "" }}"
+  })
+
+  tab = open_with(lines.join("\n"))
+  tab.click("Mornings")
+  tab.texts(css(".brushed"))[0]
+}
+
+test "working time that rounds to nothing is still working time" {
+  expect brush_morning(9, "; Mon 08:00-08:15 week 1")
+    == "Mon–Fri 08:00–13:00: less than a minute of work each."
+}
