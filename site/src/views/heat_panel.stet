@@ -64,13 +64,15 @@ view Preset(brush: Brush?, label: Str, ...button) {
 }
 
 view BrushedTime() {
-  live split = split_people(scope.people, workspace.meetings, scope.region, scope.focus_length)
-    .weekly(max(scope.people.size, 1))
+  live exact = split_people(scope.people, workspace.meetings, scope.region, scope.focus_length)
+  live split = @exact.weekly(max(scope.people.size, 1))
 
   <p class="brushed" role="status">
     <strong>"{words.when(scope.region)}: "</strong>
-    if @split.total() == 0 {
+    if @exact.total() == 0 {
       "no working time."
+    } else if @split.total() == 0 {
+      "less than a minute of work each."
     } else {
       "{words.duration(@split.meetings)} of meetings, {words.duration(@split.scraps)} of scraps and "
       "{words.duration(@split.focus)} of focus time each."
