@@ -6,6 +6,10 @@ test "durations and counts" {
   expect [0, 1, 6, 11, 12].map(count => weekly_count(count)) == ["0", "¼", "1½", "2¾", "3"]
 }
 
+test "moving a meeting back loses just what moving it gained" {
+  expect [13530, -13530].map(minutes => weekly_gain(minutes)) == ["+56h 23m", "−56h 23m"]
+}
+
 test "days, hours and weeks" {
   expect when(on([2], 800, 1800)) == "Wed 08:00–18:00"
   expect when(on([0, 1, 2, 3], 915, 930)) == "Mon–Thu 09:15–09:30"
