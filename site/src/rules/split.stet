@@ -173,6 +173,12 @@ pub fn weekly(total: Int, head_count: Int = 1) -> Int {
   (total + shares / 2).floor_div(shares)
 }
 
+// A loss is shown as large as the gain that would undo it.
+pub proof fn losses_round_as_gains_do(total: Int, head_count: Int) {
+  require head_count > 0
+  claim weekly(-total, head_count) == -weekly(total, head_count)
+}
+
 // An afternoon is clear if it has no meeting, and at least two hours of work.
 spec fn is_clear_afternoon(person: Person, meetings: [Meeting], day: Day) -> Bool {
   booked_minutes(person, meetings, day, daily(afternoon)) == 0
