@@ -1,6 +1,6 @@
 // Puts times and figures into words.
 import ./rules/day { Use }
-import ./rules/split { weekly }
+import ./rules/split { weekly, weekly_change }
 import ./rules/times {
   Span, Times, Weekday, first_hour, slot_minutes, slots_an_hour, week_count, weekday_names,
 }
@@ -18,7 +18,7 @@ pub fn signed_duration(minutes: Int) -> Text {
 
 // These three take a total for the four weeks, and give it for one.
 pub fn weekly_duration(minutes: Int) -> Text { duration(weekly(minutes)) }
-pub fn weekly_gain(minutes: Int) -> Text { signed_duration(weekly(minutes)) }
+pub fn weekly_gain(minutes: Int) -> Text { signed_duration(weekly_change(minutes)) }
 
 pub fn weekly_count(count: Int) -> Text {
   (whole, quarters) = (count / week_count, count % week_count)

@@ -173,10 +173,17 @@ pub fn weekly(total: Int, head_count: Int = 1) -> Int {
   (total + shares / 2).floor_div(shares)
 }
 
+// The same for a gain or a loss.
+pub fn weekly_change(total: Int) -> Int {
+  claim (result * week_count - total).abs() * 2 <= week_count
+
+  if total < 0 { -weekly(-total) } else { weekly(total) }
+}
+
 // A loss is shown as large as the gain that would undo it.
-pub proof fn losses_round_as_gains_do(total: Int, head_count: Int) {
-  require head_count > 0
-  claim weekly(-total, head_count) == -weekly(total, head_count)
+pub proof fn losses_round_as_gains_do(gain: Int, loss: Int) {
+  require gain + loss == 0
+  claim weekly_change(gain) + weekly_change(loss) == 0
 }
 
 // An afternoon is clear if it has no meeting, and at least two hours of work.
