@@ -28,7 +28,10 @@ pub view Summary() {
       <Figure class="use-scrap" label="Scraps" now={@now.scraps} before={@before.scraps}/>
       <Figure class="use-focus" label="Focus time" now={@now.focus} before={@before.focus}/>
       <div class="afternoons">
-        <dt tabindex="0" data-tip="People who have an afternoon in the four weeks with two hours of work or more from 13:00, and no meeting in it">
+        <dt
+          tabindex="0"
+          data-tip="People who have an afternoon in the four weeks with two hours of work or more from 13:00, and no meeting in it"
+        >
           "Get a clear afternoon"
         </dt>
         <dd class="figure">"{@afternoons.count(count => count > 0)} of {scope.people.size}"</dd>
