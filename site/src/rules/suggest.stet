@@ -241,6 +241,17 @@ pub fn shortlist(suggestions: [Suggestion], size: Int) -> List<Suggestion> {
     result.size >= size or any kept in result { is_variation(kept.times, suggestion.times) }
   }
 
+  // If the best come first, no time is passed over for a worse one, unless one like it is as good.
+  claim if every i in 1..suggestions.size {
+    suggestions[i - 1].restores >= suggestions[i].restores
+  } {
+    every suggestion in suggestions {
+      (every kept in result { kept.restores >= suggestion.restores }) or any kept in result {
+        is_variation(kept.times, suggestion.times) and kept.restores >= suggestion.restores
+      }
+    }
+  }
+
   var chosen = List<Suggestion>()
   for suggestion in suggestions {
     if chosen.size >= size { break }
