@@ -2,6 +2,7 @@
 import json
 import test_tabs { BrowserTab, css, open_blank_tab }
 import ./rules/plan { Plan }
+import ./rules/steps { Workspace }
 
 // Ann and Bo work 35 hours a week. Cy works 28, and has Fridays off.
 //
@@ -34,6 +35,26 @@ pub fn save_unheard(tab: BrowserTab, calendars: Str, plan: Plan) {
   saved = json.fill(`{"text": ?, "plan": ?}`, calendars, plan)
   tab.store(:local, "workspace", saved, is_heard: false)
 }
+
+pub fn saved_in(tab: BrowserTab) -> Workspace {
+  json.decode<Workspace>(tab.stored(:local, "workspace") else "")
+}
+
+pub fn remove(tab: BrowserTab, name: Str) {
+  tab.click(name)
+  tab.click("Remove")
+}
+
+// This needs a real browser, which is slow to start.
+pub fn use_calendars(tab: BrowserTab, text: Str) {
+  tab.click("Edit the calendars")
+  tab.type("Calendars", text)
+  tab.click("Use these calendars")
+}
+
+// The meetings that the plan lists, and what it restores.
+pub fn changed(tab: BrowserTab) -> List<Text> { tab.texts(css(".plan .what strong")) }
+pub fn total(tab: BrowserTab) -> List<Text> { tab.texts(css(".plan .gain")) }
 
 // Meetings, scraps, focus time and who gets a clear afternoon.
 pub fn figures(tab: BrowserTab) -> List<Text> { tab.texts(css(".summary .figure")) }

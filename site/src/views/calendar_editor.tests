@@ -1,6 +1,6 @@
 import json
 import test_tabs { BrowserTab, css, open_tab }
-import ../helpers { figures, open_with, save_unheard, small_office }
+import ../helpers { figures, open_with, save_unheard, small_office, use_calendars }
 import ../rules/fixtures { on }
 import ../rules/plan { Plan }
 
@@ -13,12 +13,6 @@ const pair = "{solo}\nperson Ed | Web | Dev | Mon 09:00-17:00"
 
 fn has_saved(tab: BrowserTab, text: Str) -> Bool {
   (tab.stored(:local, "workspace") else "").contains(json.encode(text))
-}
-
-fn use_calendars(tab: BrowserTab, text: Str) {
-  tab.click("Edit the calendars")
-  tab.type("Calendars", text)
-  tab.click("Use these calendars")
 }
 
 test "edited calendars are used and kept, and the sample can come back" {

@@ -1,18 +1,12 @@
 import json
 import test_tabs { BrowserTab, css, open_tab }
-import ../helpers { figures, open_with, ranking, save_unheard, small_office }
+import ../helpers {
+  changed, figures, open_with, ranking, remove, save_unheard, saved_in, small_office, total,
+}
 import ../rules/fixtures { on }
 import ../rules/steps { Workspace }
 
 with test_tabs
-
-fn changed(tab: BrowserTab) -> List<Text> { tab.texts(css(".plan .what strong")) }
-fn total(tab: BrowserTab) -> List<Text> { tab.texts(css(".plan .gain")) }
-
-fn remove(tab: BrowserTab, name: Str) {
-  tab.click(name)
-  tab.click("Remove")
-}
 
 test "a move restores what it promised, everywhere on the page, and is kept" {
   tab = open_with(small_office)
@@ -162,10 +156,6 @@ test "Undo and Redo don't erase what another tab has saved since a save of this 
 type Button = remove | put_back | undo | redo
 type Happening = press(Button, is_full: Bool) | other_tab_saves(is_heard: Bool)
 type Happenings = List<Happening> where it.size <= 6
-
-fn saved_in(tab: BrowserTab) -> Workspace {
-  json.decode<Workspace>(tab.stored(:local, "workspace") else "")
-}
 
 // This tab only ever changes Crit, and the other only ever changes the calendars.
 test "whatever is pressed, and whichever saves fail, another tab's work stays saved" (
