@@ -30,6 +30,13 @@ pub fn open_with(calendars: Str) -> BrowserTab {
   tab
 }
 
+pub fn open_with_plan(calendars: Str, plan: Plan) -> BrowserTab {
+  tab = open_blank_tab()
+  save_unheard(tab, calendars, plan)
+  tab.visit("/")
+  tab
+}
+
 // A tab that's frozen, or in the back/forward cache, doesn't hear what the others save.
 pub fn save_unheard(tab: BrowserTab, calendars: Str, plan: Plan) {
   saved = json.fill(`{"text": ?, "plan": ?}`, calendars, plan)
