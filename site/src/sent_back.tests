@@ -1,8 +1,13 @@
 // Moves that stop fitting, as the page shows them.
+import json
 import test_tabs { BrowserTab, css }
-import ./helpers { changed, open_with, open_with_plan, remove, small_office, total, use_calendars }
+import ./helpers {
+  changed, figures, open_with, open_with_plan, remove, small_office, total, use_calendars,
+}
 import ./rules/fixtures { on }
-import ./rules/plan { Plan }
+import ./rules/plan { Change, Plan }
+import ./rules/steps { Workspace }
+import ./words
 
 with test_tabs
 
@@ -76,4 +81,63 @@ test "a saved move that doesn't fit goes back as the page opens, and can't be un
   tab = open_with_plan(small_office, onto_demo)
   expect changed(tab) == [] and tab.is_disabled("Undo")
   expect tab.is_visible("Your saved plan no longer fitted. {check_in_went_back}")
+}
+
+// Ann works for an hour a week, and has one quarter of it free.
+const crowded = """
+  person Ann | Web | Dev | Mon 09:00-10:00
+  meeting Sync | Mon 09:00-09:15 | Ann
+  meeting Crit | Mon 09:15-09:30 | Ann
+  meeting Demo | Mon 09:30-09:45 | Ann
+  """
+
+const names: List<Text> = ["Sync", "Crit", "Demo"]
+
+// Each number removes a meeting, or puts it in one of the five quarter hours from 09:00.
+type Choices = (u8, u8, u8)
+
+fn plan_from(choices: Choices) -> Plan {
+  var plan = Plan {}
+  for i, choice in [choices.0 % 6, choices.1 % 6, choices.2 % 6] {
+    (clocks, at) = ([900, 915, 930, 945, 1000, 1015], Int(choice))
+    if at == i { continue }
+    plan.changes[names[i]] = if at == 5 {
+      Change.removed
+    } else {
+      :moved(on([0], clocks[at], clocks[at + 1]))
+    }
+  }
+
+  plan
+}
+
+type Happening = press(u8) | reload | other_tab_saves(Choices, is_heard: Bool)
+type Happenings = List<Happening> where it.size <= 6
+
+// A meeting that overlaps another, or is outside Ann's hours, would add nothing to her total.
+test "whatever was saved, and whatever happens next, Ann can go to every meeting that's left" (
+  saved: Choices,
+  happenings: Happenings,
+) {
+  set_time_limit(120s)
+  tab = open_with_plan(crowded, plan_from(saved))
+  for happening in [Happening.reload] + happenings {
+    match happening {
+      :press(pick) => {
+        labels = (
+          ["Remove", "Undo", "Redo", "Move to Mon 09:45–10:00", "Move to Mon 09:00–09:15"]
+            + names.map(name => "Put back {name}")
+        ).filter(label => tab.is_visible(label) and tab.is_enabled(label))
+        tab.click(labels[Int(pick) % labels.size])
+      }
+      :reload => tab.reload()
+      :other_tab_saves(choices, is_heard) => {
+        theirs = json.encode(Workspace { text: crowded, plan: plan_from(choices) })
+        tab.store(:local, "workspace", theirs, is_heard: is_heard)
+      }
+    }
+
+    removals = tab.texts(css(".plan .what small")).count(line => line.starts_with("Removed"))
+    expect figures(tab)[0] == words.duration(15 * (3 - removals))
+  }
 }

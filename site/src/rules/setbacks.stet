@@ -16,6 +16,15 @@ spec fn is_spoiled(name: Str, plan: Plan, calendar: Calendar) -> Bool {
   }
 }
 
+// Everyone who attends a moved meeting is free for it.
+pub spec fn is_possible(plan: Plan, calendar: Calendar) -> Bool {
+  every meeting in calendar.meetings {
+    if plan.changes.get(meeting.name) is some(:moved(times)) {
+      suits_everyone(meeting, times, calendar.people, plan.apply(calendar.meetings))
+    }
+  }
+}
+
 pub fn spoiled_moves(plan: Plan, calendar: Calendar) -> List<Text> {
   claim every name: Text { result.has(name) == is_spoiled(name, plan, calendar) }
 

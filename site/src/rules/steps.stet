@@ -5,6 +5,7 @@ import ../sample { sample_text }
 import ./calendar { Calendar, Meeting, Person }
 import ./plan { Change, Plan, changes_only, is_unmoved }
 import ./reader { read_calendar }
+import ./setbacks { is_possible }
 import ./split { focus_of, same_bookings_same_focus }
 import ./suggest { can_move, gain_to, is_move_of, suits_everyone, with_move }
 import ./times { Times }
@@ -30,6 +31,9 @@ pub fn calendar_from(text: Text?) -> Calendar {
 // Returns false if the step can't be taken.
 pub fn Workspace.take_step(edit self, step: Step) -> Bool {
   claim result or identical(self, old self)
+
+  // Whatever the step, the plan that it leaves can be carried out.
+  claim if result { is_possible(@plan, calendar_from(@text)) }
 
   // Whatever the step, a meeting only gets new times if all who attend are free for them.
   spec calendar = calendar_from(old @text)
