@@ -11,14 +11,13 @@ It's a page with no server, written in Stet. Stet's pages are experimental, and 
 
 ## Open questions for the owner
 
-The brief doesn't settle these. The first two can make a plan look better than it is.
+The brief doesn't settle these. The first can make a plan look better than it is.
 
-1. **Should a move that has stopped fitting still count?** Remove one meeting, move another into its time and put the first back, and people are double-booked. Editing the calendars can do the same, or leave someone out. The page warns of it, but keeps the move and its whole gain. It could instead undo the move, or refuse the later step.
-2. **Should meetings that overlap, or fall outside someone's hours, be charged?** Two at the same time each break no stretch, since removing either frees nothing. One that's outside all its attendees' hours, as at lunch, isn't ranked, so can't be selected. They could share the charge, or be listed apart.
-3. **May a meeting with several days change them?** One on Tuesday and Thursday is never offered Monday and Wednesday, and the page may then say that no other time fits. Nor does a meeting change its weeks.
-4. **Should a name be allowed to mean two things?** If Design is both a team and a role, inviting it invites both. A name with a comma can't be invited, and is read as two. Refusing these would make some saved calendars unreadable.
-5. **How fast do the largest calendars have to be?** With 60 people in six teams and 120 meetings, a new brush takes about 0.25 s and **Make the best move** about 15 s. If everyone attends everything, they take about 1 s and nearly two minutes. The sample takes 0.03 s and 0.7 s. The limits could be lowered, or the search made faster.
-6. **Is the browser's ordinary storage safe enough?** A browser that's killed can lose the last minute of saves, and whatever is in the editor. Stet has a safer area, but what people have saved would have to be moved there.
+1. **Should meetings that overlap, or fall outside someone's hours, be charged?** Two at the same time each break no stretch, since removing either frees nothing. One that's outside all its attendees' hours, as at lunch, isn't ranked, so can't be selected. They could share the charge, or be listed apart.
+2. **May a meeting with several days change them?** One on Tuesday and Thursday is never offered Monday and Wednesday, and the page may then say that no other time fits. Nor does a meeting change its weeks.
+3. **Should a name be allowed to mean two things?** If Design is both a team and a role, inviting it invites both. A name with a comma can't be invited, and is read as two. Refusing these would make some saved calendars unreadable.
+4. **How fast do the largest calendars have to be?** With 60 people in six teams and 120 meetings, a new brush takes about 0.25 s and **Make the best move** about 15 s. If everyone attends everything, they take about 1 s and nearly two minutes. The sample takes 0.03 s and 0.7 s. The limits could be lowered, or the search made faster.
+5. **Is the browser's ordinary storage safe enough?** A browser that's killed can lose the last minute of saves, and whatever is in the editor. Stet has a safer area, but what people have saved would have to be moved there.
 
 ## Using it
 
@@ -41,7 +40,9 @@ The brief leaves these open, so they're this page's choices.
 - A **clear afternoon** has no meeting from 13:00, and at least two hours of work.
 - Weekly figures are averages of the four weeks, rounded to the minute. The parts are rounded so that they add up, which can shift one by a minute when another changes. Those in "Everyone's week" are for one week, and are exact.
 - **Make the best move** picks from the ranked meetings, and only makes a move that leaves nobody with less focus time.
-- Putting a meeting back, or editing the calendars, can spoil an earlier move. The plan keeps that move and warns of it. Editing a meeting's name or times drops its change. The step's message names whatever it has spoiled or dropped.
+- **A move that has stopped fitting goes back** to its meeting's time in the calendars, as can happen when another meeting is put back or the calendars are edited. All those that don't fit go together, then any that this spoils, and so on. Removals stay, and so do clashes that the calendars themselves have. The step's message gives one reason for each, and stays until it's dismissed or the plan changes again. One Undo restores it all.
+- A saved plan with such moves is treated the same way when the page opens, or hears of it from another tab. The page says so, and that can't be undone.
+- Editing a meeting's name or times drops its change, and the step's message names it.
 - Teams or roles whose names differ only in case, in space at the ends or in how an accent was typed are the same. People's names have to match exactly.
 - The page asks before edits to the calendars are discarded, and before it's left with a change that couldn't be saved.
 - Tabs share one plan. A move is refused if another tab has spoiled it meanwhile. One that still fits is made, even if it now restores less than a tab that was frozen had shown. Another tab's change clears this one's Undo, and the editor asks before it replaces calendars that were saved while it was open.
@@ -57,8 +58,10 @@ These hold for every calendar and focus length. The files are in site/src/rules.
 - **The ranking is in order of those costs,** and leaves out just the meetings that have none. (cost.stet)
 - **A suggested time fits every attendee's hours on every occurrence,** and clashes with none of their other meetings. Every such time with the meeting's length and weeks, and its days if it has several, is in the full list, best first. Its figure is the change in everyone's focus time, and it counts exactly the people who'd have less. The shortlist begins with the best time, and no two of its times overlap on the same days. It only passes over a time for a worse one if it has an overlapping time that's as good. (suggest.stet)
 - **A meeting's best move leaves nobody with less focus time,** and no other such time for it restores more. One is found if any restores something. Choosing among the meetings' best moves is only tested. (best_move.stet)
-- **A move is recorded exactly when it's one that would be suggested** for the plan that it's added to, and then gives each person the focus time that such a suggestion counts for them. Putting a meeting back or editing the calendars can still spoil it later. The moves that are found to be spoiled are exactly those that no longer fit, and the changes that are found to be dropped are exactly those that an edit removed. Showing those warnings is only tested. (steps.stet, setbacks.stet)
-- **Moving, removing or putting back one meeting leaves the others' changes alone.** Editing the calendars keeps the changes to just those meetings that have the same name and times. A step that's refused changes nothing, and new calendars are refused if they can't be read, or if the step was meant to replace others than the current ones. (plan.stet, steps.stet)
+- **A move is recorded exactly when it's one that would be suggested** for the plan that it's added to, and then gives each person the focus time that such a suggestion counts for them. (steps.stet)
+- **After any step, every move in the plan fits** all its attendees' hours on every occurrence, and clashes with none of their other meetings. So does every move that's left of a saved plan, whatever was saved. No step is refused to keep it so. (steps.stet, setbacks.stet)
+- **A move only goes back if it doesn't fit, and is listed with a true reason:** someone who attends isn't at work then, or has another meeting, either where the plan had it or where it has just gone back to. Two moves that clash both go. Any other change that a step loses is one that it was asked to, or is listed as dropped by an edit. Putting those lists into words and showing them is only tested. (setbacks.stet, steps.stet)
+- **Moving, removing or putting back one meeting leaves the others' changes alone,** apart from moves that go back. With the same exception, editing the calendars keeps the changes to just those meetings that have the same name and times. A step that's refused changes nothing, and new calendars are refused if they can't be read, or if the step was meant to replace others than the current ones. (plan.stet, steps.stet)
 - **Removing several meetings is recalculated as a whole.** A plan's gain is the focus time with all its changes made, less the focus time with none. After any removals, just what the other meetings cover is still booked, and nobody has lost focus time. (plan.stet)
 - **The heat map counts each person's quarter hour once in each week,** under the use that it has. A brush stands for just the days and hours between its corners, and clear afternoons are counted as defined above. (heat.stet, brush.stet, split.stet)
 
@@ -66,21 +69,21 @@ The claims about costs and gains need each meeting to have its own name. That's 
 
 The code and its claims share a few definitions, of when something recurs, when someone works and whom a meeting books. Each is proved equal to a second wording, by the clock, so a slip would have to be made in both. (definitions.stet)
 
-The compiler also checks that only three functions can save the plan or the calendars: the one that saves a step, Undo and Redo. What those last two save is only tested. (site/src/app.stet)
+The compiler also checks that only four functions can save the plan or the calendars: the one that saves a step, Undo, Redo and the one that sends back saved moves. What those last three save is only tested. (site/src/app.stet)
 
 ### Where the proofs stop
 
-They're about the rules' answers for the values that they're given, in calls that return. They don't rule out a panic, and indexes and sums that the compiler can't prove safe are checked at run time. A plan that someone writes into the browser's storage by hand hasn't been through the steps, so its moves may not fit. If calendars written there can't be read, the page shows the sample without saying so, and the editor shows the mistake.
+They're about the rules' answers for the values that they're given, in calls that return. They don't rule out a panic, and indexes and sums that the compiler can't prove safe are checked at run time. A move that someone writes into the browser's storage by hand has to fit, but may not have its meeting's length or weeks. If calendars written there can't be read, the page shows the sample without saying so, and the editor shows the mistake.
 
 ### Only tested
 
 - That the views give the rules the right people, plan, hours and focus length, and draw their answers. The page tests read the figures back from a small office that was worked out by hand (site/src/helpers.tests).
 - That the reader understands calendars as they were meant. Generated ones are written out and read back.
-- Saving, Undo, and tabs that share a plan, including one that has missed another's change or failed to save its own.
+- Saving, Undo, and tabs that share a plan, including one that has missed another's change or failed to save its own. That the page shows only moves that fit after Undo, Redo, a reload or another tab's save is tried on generated plans.
 - That the page asks before typed calendars are lost or another tab's are replaced, and that the keyboard can reach the tooltips.
 - Moving the brush, choosing the hardest hit day, and putting figures into words.
 
-The splits, the ranking and the gains are also compared, on generated calendars, with a plain model that counts every minute (rules/model.tests). So are the page's own ranking, weekly sums and gains from removals.
+The splits, the ranking, the gains and the moves that go back are also compared, on generated calendars, with a plain model that counts every minute (rules/model.tests). So are the page's own ranking, weekly sums and gains from removals.
 
 ## The code
 

@@ -14,9 +14,14 @@ import ./views/plan_panel { PlanPanel }
 import ./views/ranking { Ranking }
 import ./views/summary { Summary }
 
-// The plan and the calendars are only saved by a step (rules/steps.stet), or by undoing or redoing
-// one.
-claim never uses Storage.set except [workspace.update, workspace.undo, workspace.redo]
+// The plan and the calendars are only saved by a step (rules/steps.stet), by undoing or redoing
+// one, or by sending back the saved moves that don't fit.
+claim never uses Storage.set except [
+  workspace.update,
+  workspace.undo,
+  workspace.redo,
+  workspace.save_settled,
+]
 
 type Shortcut = undo | redo
 

@@ -1,8 +1,9 @@
 // Moves that stop fitting, as the page shows them.
 import json
-import test_tabs { BrowserTab, css }
+import test_tabs { BrowserTab, css, wait }
 import ./helpers {
-  changed, figures, open_with, open_with_plan, remove, small_office, total, use_calendars,
+  changed, figures, open_with, open_with_plan, remove, save_unheard, saved_in, small_office, total,
+  use_calendars,
 }
 import ./rules/fixtures { on }
 import ./rules/plan { Change, Plan }
@@ -28,6 +29,7 @@ test "putting a meeting back sends back the move that took its time, as one step
   move_to(tab, "Check-in", "Thu 15:30–16:00")
   tab.click("Put back Demo")
   expect changed(tab) == [] and tab.is_visible("Tue 14:45–15:15 · 2 people")
+  wait(1m)
   expect tab.is_visible("Demo put back. {check_in_went_back}")
   tab.click("Undo")
   expect changed(tab) == ["Demo", "Check-in"] and total(tab) == ["+8h"]
@@ -80,7 +82,38 @@ test "two moves that an edit makes clash both go back" {
 test "a saved move that doesn't fit goes back as the page opens, and can't be undone" {
   tab = open_with_plan(small_office, onto_demo)
   expect changed(tab) == [] and tab.is_disabled("Undo")
+  wait(1m)
   expect tab.is_visible("Your saved plan no longer fitted. {check_in_went_back}")
+  tab.reload()
+  expect saved_in(tab).plan == Plan {} and not tab.has_text(css("body"), "went back")
+}
+
+test "it goes back, and is told of, even if that can't be saved" {
+  tab = open_with(small_office)
+  save_unheard(tab, small_office, onto_demo)
+  tab.set_storage_full(true)
+  tab.reload()
+  expect changed(tab) == [] and tab.has_text(css(".toasts"), check_in_went_back)
+}
+
+test "each time that another tab saves a move that doesn't fit, it goes back and is told of" {
+  tab = open_with(small_office)
+  for name in ["Check-in", "Crit"] {
+    plan = Plan.of(name, :moved(on([3], 1530, 1600)))
+    tab.store(:local, "workspace", json.encode(Workspace { text: small_office, plan }))
+    expect saved_in(tab).plan == Plan {} and tab.has_text(css(".toasts"), "{name} went back")
+  }
+}
+
+test "a step tells of a saved move that this tab hadn't heard of, and doesn't revive it" {
+  tab = open_with(small_office)
+  tab.click("Demo")
+  save_unheard(tab, small_office, onto_demo)
+  tab.click("Remove")
+  expect changed(tab) == ["Demo"]
+  expect tab.is_visible("Your saved plan no longer fitted. {check_in_went_back} Demo removed.")
+  tab.click("Undo")
+  expect changed(tab) == [] and saved_in(tab).plan == Plan {}
 }
 
 // Ann works for an hour a week, and has one quarter of it free.
@@ -115,13 +148,19 @@ type Happening = press(u8) | reload | other_tab_saves(Choices, is_heard: Bool)
 type Happenings = List<Happening> where it.size <= 6
 
 // A meeting that overlaps another, or is outside Ann's hours, would add nothing to her total.
+fn can_go_to_all(tab: BrowserTab) -> Bool {
+  removals = tab.texts(css(".plan .what small")).count(line => line.starts_with("Removed"))
+  figures(tab)[0] == words.duration(15 * (3 - removals))
+}
+
 test "whatever was saved, and whatever happens next, Ann can go to every meeting that's left" (
   saved: Choices,
   happenings: Happenings,
 ) {
   set_time_limit(120s)
   tab = open_with_plan(crowded, plan_from(saved))
-  for happening in [Happening.reload] + happenings {
+  expect can_go_to_all(tab)
+  for happening in happenings {
     match happening {
       :press(pick) => {
         labels = (
@@ -137,7 +176,6 @@ test "whatever was saved, and whatever happens next, Ann can go to every meeting
       }
     }
 
-    removals = tab.texts(css(".plan .what small")).count(line => line.starts_with("Removed"))
-    expect figures(tab)[0] == words.duration(15 * (3 - removals))
+    expect can_go_to_all(tab)
   }
 }

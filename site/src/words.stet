@@ -1,5 +1,6 @@
 // Puts times and figures into words.
 import ./rules/day { Use }
+import ./rules/setbacks { Misfit }
 import ./rules/split { weekly, weekly_change }
 import ./rules/times {
   Span, Times, Weekday, first_hour, slot_minutes, slots_an_hour, week_count, weekday_names,
@@ -57,6 +58,19 @@ pub fn schedule(times: Times) -> Text {
 pub fn listed(items: [Text]) -> Text {
   last = items.last() else return ""
   if items.size == 1 { last } else { "{items[..items.size - 1].join(", ")} and {last}" }
+}
+
+pub fn sent_back(misfits: [Misfit]) -> Text {
+  misfits
+    .map(it => "{it.meeting.name} went back to {when(it.meeting.times)}, because {obstacle(it)}.")
+    .join(" ")
+}
+
+fn obstacle(misfit: Misfit) -> Text {
+  match misfit.clash {
+    none => "{when(misfit.times)} doesn't fit {misfit.person.name}'s hours"
+    some(other) => "{misfit.person.name} has {other.name} during {when(misfit.times)}"
+  }
 }
 
 pub table use_name(use: Use) -> Str {

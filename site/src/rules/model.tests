@@ -119,3 +119,31 @@ pub fn gain(people: [Person], before: [Meeting], after: [Meeting], focus_minutes
       - split(person, before, always, focus_minutes).2
   )
 }
+
+fn can_go(person: Person, meeting: Meeting, others: [Meeting]) -> Bool {
+  for day in 0..20 {
+    for minute in 0..600 {
+      if not is_invited(person, [meeting], day, minute) { continue }
+      if not is_working(person, day, minute) or is_invited(person, others, day, minute) {
+        return false
+      }
+    }
+  }
+
+  true
+}
+
+// `planned` has each of the original meetings in its place, or none if it's removed. All the moved
+// ones that don't fit go back together, until every one that's left fits.
+pub fn settled(people: [Person], original: [Meeting], planned: List<Meeting?>) -> List<Meeting?> {
+  held = planned.filter_map(meeting => meeting)
+  var next = copy planned
+  for at, entry in planned {
+    meeting = entry else continue
+    if meeting == original[at] { continue }
+    others = held.filter(other => other != meeting)
+    if not people.all(person => can_go(person, meeting, others)) { next[at] = original[at] }
+  }
+
+  if next == planned { next } else { settled(people, original, next) }
+}

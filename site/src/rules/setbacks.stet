@@ -1,63 +1,129 @@
-// What a step can do to the changes that were already in the plan, which the page has to tell of.
-import ./calendar { Calendar }
-import ./plan { Plan }
-import ./steps { Workspace, calendar_from }
-import ./suggest { fits, suits_everyone }
+// A move that has stopped fitting leaves the plan, and its meeting goes back to its own time.
+import ./calendar { Calendar, Meeting, Person, all_but }
+import ./plan { Change, Plan }
+import ./suggest { can_come, suits_everyone }
+import ./times { Day, Times, slots_a_day }
 
-// The names of the meetings whose changes have gone, and of those whose moves have stopped fitting.
-pub data Setbacks { dropped: List<Text>, spoiled: List<Text> }
-
-// The plan has moved this meeting to times when someone who attends isn't free.
-spec fn is_spoiled(name: Str, plan: Plan, calendar: Calendar) -> Bool {
-  any meeting in calendar.meetings {
-    meeting.name == name
-      and plan.changes.get(name) is some(:moved(times))
-      and not suits_everyone(meeting, times, calendar.people, plan.apply(calendar.meetings))
-  }
-}
+// A meeting as the calendars have it, the times that it was moved to, and someone who can't come
+// then. `clash` is the meeting that they're in, or none if they aren't at work.
+pub data Misfit { meeting: Meeting, times: Times, person: Person, clash: Meeting? }
 
 // Everyone who attends a moved meeting is free for it.
 pub spec fn is_possible(plan: Plan, calendar: Calendar) -> Bool {
-  every meeting in calendar.meetings {
-    if plan.changes.get(meeting.name) is some(:moved(times)) {
-      suits_everyone(meeting, times, calendar.people, plan.apply(calendar.meetings))
+  every meeting in calendar.meetings { not is_spoiled(meeting, plan, calendar) }
+}
+
+spec fn is_spoiled(meeting: Meeting, plan: Plan, calendar: Calendar) -> Bool {
+  plan.changes.get(meeting.name) is some(:moved(times))
+    and not suits_everyone(meeting, times, calendar.people, plan.apply(calendar.meetings))
+}
+
+// The plan has this move, and what's said to be wrong with it is so at some moment.
+spec fn is_true_of(misfit: Misfit, plan: Plan, calendar: Calendar) -> Bool {
+  calendar.meetings.has(misfit.meeting)
+    and plan.changes.get(misfit.meeting.name) == some(Change.moved(misfit.times))
+    and calendar.people.has(misfit.person)
+    and is_kept_away(misfit)
+}
+
+spec fn is_kept_away(misfit: Misfit) -> Bool {
+  misfit.person.attends(misfit.meeting) and any day: Day {
+    any slot in 0..slots_a_day {
+      misfit.times.covers(day, slot) and match misfit.clash {
+        none => not misfit.person.works(day, slot)
+        some(other) => other.name != misfit.meeting.name
+          and misfit.person.attends(other)
+          and other.times.covers(day, slot)
+      }
     }
   }
 }
 
-pub fn spoiled_moves(plan: Plan, calendar: Calendar) -> List<Text> {
-  claim every name: Text { result.has(name) == is_spoiled(name, plan, calendar) }
-
-  planned = plan.apply(calendar.meetings)
-  calendar.meetings
-    .filter(meeting => {
-      plan.changes.get(meeting.name) is some(:moved(times))
-        and not fits(meeting, times, calendar.people, planned)
-    })
-    .map(meeting => meeting.name)
+pub spec fn is_named(name: Str, misfits: [Misfit]) -> Bool {
+  any misfit in misfits { misfit.meeting.name == name }
 }
 
-pub fn setbacks(before: Workspace, after: Workspace) -> Setbacks {
-  // While the calendars stay the same, a change only goes because someone put it back.
-  claim every name: Text {
-    result.dropped.has(name)
-      == (before.text != after.text
-        and before.plan.changes.has(name)
-        and not after.plan.changes.has(name))
+// The only changes to have gone are moves that are named, and nothing else is different.
+pub spec fn only_sends_back(misfits: [Misfit], before: Plan, after: Plan) -> Bool {
+  every name: Text {
+    after.changes.get(name) == if is_named(name, misfits) { none } else { before.changes.get(name) }
+  }
+}
+
+// Each move went for a true reason. If that's a clash, the other meeting is where the plan had it,
+// or had already been sent back.
+pub spec fn have_cause(misfits: [Misfit], plan: Plan, calendar: Calendar) -> Bool {
+  every at, misfit in misfits {
+    is_true_of(misfit, plan, calendar)
+      and if misfit.clash is some(other) {
+        plan.apply(calendar.meetings).has(other)
+          or any earlier in 0..at { misfits[earlier].meeting == other }
+      }
+  }
+}
+
+spec fn names_all_spoiled(misfits: [Misfit], plan: Plan, calendar: Calendar) -> Bool {
+  every meeting in calendar.meetings {
+    if is_spoiled(meeting, plan, calendar) { is_named(meeting.name, misfits) }
+  }
+}
+
+// Sends back all the moves that don't fit, then all that this has spoiled, and so on.
+pub fn settle(edit plan: Plan, calendar: Calendar) -> List<Misfit> {
+  claim is_possible(plan, calendar)
+  claim only_sends_back(result, old plan, plan) and have_cause(result, old plan, calendar)
+
+  // Of two moves that clash, neither is spared because the other has gone.
+  claim names_all_spoiled(result, old plan, calendar)
+
+  var sent_back = List<Misfit>()
+  loop {
+    invariant only_sends_back(sent_back, old plan, plan)
+    invariant have_cause(sent_back, old plan, calendar)
+    invariant (sent_back.is_empty() and identical(plan, old plan))
+      or names_all_spoiled(sent_back, old plan, calendar)
+
+    found = misfits(plan, calendar)
+    if found.is_empty() { return sent_back }
+    plan.changes.retain((name, _) => not found.any(misfit => misfit.meeting.name == name))
+    sent_back.append(found)
+  }
+}
+
+fn misfits(plan: Plan, calendar: Calendar) -> List<Misfit> {
+  claim names_all_spoiled(result, plan, calendar)
+  claim every misfit in result {
+    is_true_of(misfit, plan, calendar)
+      and if misfit.clash is some(other) { plan.apply(calendar.meetings).has(other) }
   }
 
-  claim every name: Text {
-    result.spoiled.has(name)
-      == (is_spoiled(name, after.plan, calendar_from(after.text))
-        and not is_spoiled(name, before.plan, calendar_from(before.text)))
+  planned = plan.apply(calendar.meetings)
+  var found = List<Misfit>()
+  for meeting in calendar.meetings {
+    some(:moved(times)) = plan.changes.get(meeting.name) else continue
+    if misfit_of(meeting, times, calendar.people, planned) is some(misfit) { found.push(misfit) }
   }
 
-  is_rewritten = before.text != after.text
-  known = spoiled_moves(before.plan, calendar_from(before.text))
-  Setbacks {
-    dropped: before.plan.changes.keys()
-      .filter(name => is_rewritten and not after.plan.changes.has(name)),
-    spoiled: spoiled_moves(after.plan, calendar_from(after.text))
-      .filter(name => not known.has(name)),
+  found
+}
+
+fn misfit_of(meeting: Meeting, times: Times, people: [Person], planned: [Meeting]) -> Misfit? {
+  claim (result is none) == suits_everyone(meeting, times, people, planned)
+  claim if result is some(misfit) {
+    misfit.meeting == meeting
+      and misfit.times == times
+      and people.has(misfit.person)
+      and is_kept_away(misfit)
+      and if misfit.clash is some(other) { planned.has(other) }
   }
+
+  others = all_but(planned, meeting.name)
+  person = try people.first_where(it => it.attends(meeting) and not can_come(it, times, others))
+  clash = if can_come(person, times, []) {
+    others.first_where(other => not can_come(person, times, [other]))
+  } else {
+    none
+  }
+
+  Misfit { meeting, times, person, clash }
 }

@@ -5,7 +5,7 @@ import ../sample { sample_text }
 import ./calendar { Calendar, Meeting, Person }
 import ./plan { Change, Plan, changes_only, is_unmoved }
 import ./reader { read_calendar }
-import ./setbacks { is_possible }
+import ./setbacks { Misfit, have_cause, is_named, is_possible, only_sends_back, settle }
 import ./split { focus_of, same_bookings_same_focus }
 import ./suggest { can_move, gain_to, is_move_of, suits_everyone, with_move }
 import ./times { Times }
@@ -21,6 +21,14 @@ pub type Step =
   | put_all_back
   | rewrite(seen: Text, text: Text)
 
+// What a step did to the plan that wasn't asked for, which the page has to tell of.
+pub data Setbacks {
+  stale: List<Misfit>,  // Saved moves that had stopped fitting before the step.
+  // Meetings that had a change, until an edit deleted, renamed or retimed them.
+  dropped: List<Text>,
+  spoiled: List<Misfit>,  // Moves that the step has stopped fitting.
+}
+
 // Only text that reads is ever saved, but someone may have changed the browser's storage by hand.
 pub fn calendar_from(text: Text?) -> Calendar {
   read_calendar(text else sample_text) catch _ {
@@ -28,12 +36,69 @@ pub fn calendar_from(text: Text?) -> Calendar {
   }
 }
 
-// Returns false if the step can't be taken.
-pub fn Workspace.take_step(edit self, step: Step) -> Bool {
-  claim result or identical(self, old self)
+// Makes the change that's asked for, and sends back the moves that then don't fit. Returns none if
+// the step can't be taken.
+pub fn Workspace.take_step(edit self, step: Step) -> Setbacks? {
+  claim result is not none or identical(self, old self)
 
   // Whatever the step, the plan that it leaves can be carried out.
-  claim if result { is_possible(@plan, calendar_from(@text)) }
+  claim if result is not none { is_possible(@plan, calendar_from(@text)) }
+
+  // Whatever the step, no change is lost without a word, unless that's what was asked for.
+  claim every name, change in (old @plan).changes {
+    if result is some(found) and not is_about(step, name) {
+      @plan.changes.get(name) == change
+        or is_named(name, found.stale)
+        or found.dropped.has(name)
+        or is_named(name, found.spoiled)
+    }
+  }
+
+  // Sending moves back is all that it adds to `make_change`, and is never a reason to refuse.
+  spec asked = as_asked(old self, step)
+  claim (result is none) == (asked is none)
+  claim if result is some(found) and asked is some(changed) {
+    @text == changed.text and only_sends_back(found.spoiled, changed.plan, @plan)
+  }
+
+  // A move only goes back if it didn't fit before the change, or doesn't after it.
+  claim if result is some(found) and asked is some(changed) {
+    have_cause(found.stale, old @plan, calendar_from(old @text))
+      and have_cause(found.spoiled, changed.plan, calendar_from(@text))
+  }
+
+  claim if result is some(found) {
+    every name in found.dropped {
+      step is :rewrite(_, _) and (old @plan).changes.has(name) and not @plan.changes.has(name)
+    }
+  }
+
+  // A saved move that doesn't fit is never shown, so this step mustn't bring it back to life.
+  var next = copy self
+  stale = next.settle()
+  names = next.plan.changes.keys()
+  if not next.make_change(step) { return none }
+  dropped = names.filter(name => step is :rewrite(_, _) and not next.plan.changes.has(name))
+  spoiled = next.settle()
+  self = next
+  Setbacks { stale, dropped, spoiled }
+}
+
+pub fn Workspace.settle(edit self) -> List<Misfit> { settle(edit @plan, calendar_from(@text)) }
+
+spec fn is_about(step: Step, name: Str) -> Bool {
+  step is :put_all_back or (step is :move(it, _) | :remove(it) | :put_back(it) and it == name)
+}
+
+spec fn as_asked(workspace: Workspace, step: Step) -> Workspace? {
+  var changed = workspace
+  _ = changed.settle()
+  if changed.make_change(step) { changed } else { none }
+}
+
+// Returns false if the step can't be taken.
+fn Workspace.make_change(edit self, step: Step) -> Bool {
+  claim result or identical(self, old self)
 
   // Whatever the step, a meeting only gets new times if all who attend are free for them.
   spec calendar = calendar_from(old @text)

@@ -1,5 +1,6 @@
 import ../helpers { small_office }
 import ./fixtures { on }
+import ./model
 import ./suggest { suggest }
 
 // The numbers pick a meeting, and one of its suggestions.
@@ -23,19 +24,20 @@ test "a run of steps agrees with a plain list, and each move restores what it pr
         found = suggest(meeting, people, meetings, 8)
         suggestion = found[Int(pick) % found.size]
         restored = workspace.plan.restores(people, original, 8)
-        expect workspace.take_step(:move(meeting.name, suggestion.times))
+        expect workspace.take_step(:move(meeting.name, suggestion.times)) is not none
         expect workspace.plan.restores(people, original, 8) == restored + suggestion.restores
         expected[at] = Meeting { ..meeting, times: suggestion.times }
       }
       :remove(which) => {
         at = Int(which) % original.size
-        expect workspace.take_step(:remove(original[at].name))
+        expect workspace.take_step(:remove(original[at].name)) is not none
         expected[at] = none
       }
       :put_back(which) => {
         at = Int(which) % original.size
-        expect workspace.take_step(:put_back(original[at].name))
+        expect workspace.take_step(:put_back(original[at].name)) is not none
         expected[at] = original[at]
+        expected = model.settled(people, original, expected)
       }
     }
 
@@ -58,5 +60,5 @@ test "a step that makes no sense is refused, and changes nothing" {
     Step.rewrite(sample_text, small_office.replace("Crit", "Critique")),
   )
 
-  expect not workspace.take_step(step) and workspace == before
+  expect workspace.take_step(step) is none and workspace == before
 }

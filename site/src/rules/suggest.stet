@@ -1,6 +1,6 @@
 // Finds the other times at which a meeting could be held, and what each would restore.
 import ./calendar { Meeting, Person, all_but, is_one_of }
-import ./day { FocusLength }
+import ./day { FocusLength, is_free }
 import ./plan { Plan }
 import ./split { focus_of, same_bookings_same_focus }
 import ./times { Day, Span, Times, Weekday, day_count, every_weekday, slots_a_day }
@@ -37,7 +37,13 @@ pub fn fits(meeting: Meeting, times: Times, people: [Person], meetings: [Meeting
   people.all(person => not person.attends(meeting) or can_come(person, times, others))
 }
 
-fn can_come(person: Person, times: Times, others: [Meeting]) -> Bool {
+pub fn can_come(person: Person, times: Times, others: [Meeting]) -> Bool {
+  claim result == every day in 0..day_count {
+    every slot in times.span.start..times.span.end {
+      if times.falls_on(day) { is_free(person, others, day, slot) }
+    }
+  }
+
   for day in 0..day_count {
     if not times.falls_on(day) { continue }
     for slot in times.span.start..times.span.end {

@@ -3,8 +3,10 @@ import router
 import storage
 import extra/undo { History }
 import widgets/toasts
-import ../rules/setbacks { Setbacks, setbacks }
-import ../rules/steps { Step, Workspace, calendar_from }
+import ../rules/calendar { Calendar }
+import ../rules/plan { Plan }
+import ../rules/setbacks { Misfit, settle }
+import ../rules/steps { Setbacks, Step, Workspace, calendar_from }
 import ../rules/times { Times }
 import ../sample { sample_text }
 import ../words
@@ -12,11 +14,36 @@ import ../words
 live saved = storage.slot("workspace", Workspace {}, on.outside_change: forget_history())
 
 pub live text: Text = @saved.value.text else sample_text
-pub live plan = @saved.value.plan
 
 // The calendars as they were written, and their meetings as the plan leaves them.
 pub live original = calendar_from(@text)
 pub live meetings = @plan.apply(@original.meetings)
+
+// A saved plan may not have been through the steps, so it's only shown once its misfits have gone.
+live settled = settled_plan(@saved.value.plan, @original)
+pub live plan = @settled.0
+live misfits = @settled.1
+
+fn settled_plan(take given: Plan, calendar: Calendar) -> (Plan, List<Misfit>) {
+  sent_back = settle(edit given, calendar)
+  (given, sent_back)
+}
+
+task watch_saved_plan {
+  run while not @misfits.is_empty()
+
+  save_settled()
+}
+
+// There's no Undo for this, and nobody asked for it, so its toast stays until it's dismissed.
+fn save_settled() {
+  stale = @saved.change(it => it.settle())
+  if not stale.is_empty() { toasts.show(stale_warning(stale), duration: 0s) }
+}
+
+fn stale_warning(stale: [Misfit]) -> Text {
+  "Your saved plan no longer fitted. {words.sent_back(stale)}"
+}
 
 var history = History<Workspace>.new()
 
@@ -69,25 +96,25 @@ fn restore(version: Workspace) { @saved.change(it => it = copy version) }
 fn update(step: Step, message: Str) -> ignorable Bool {
   catch_up()
   before = copy @saved.value
-  if not @saved.change(it => it.take_step(step)) {
+  found = @saved.change(it => it.take_step(step)) else {
     toasts.show("Something changed in another tab, so that wasn't done.")
     return false
   }
 
   @history.record(before)
-  announce(with_warnings(message, setbacks(before, @saved.value)))
+  has_sent_back = not (found.stale.is_empty() and found.spoiled.is_empty())
+  announce(with_warnings(message, found), stays: has_sent_back)
   true
 }
 
 fn with_warnings(message: Str, found: Setbacks) -> Text {
   var said: Text = message
+  if not found.stale.is_empty() { said = "{stale_warning(found.stale)} {said}" }
   if not found.dropped.is_empty() {
     said.add(" Dropped from your plan: {words.listed(found.dropped)}.")
   }
 
-  if not found.spoiled.is_empty() {
-    said.add(" Not everyone is free any more for {words.listed(found.spoiled)}.")
-  }
+  if not found.spoiled.is_empty() { said.add(" {words.sent_back(found.spoiled)}") }
 
   said
 }
@@ -102,8 +129,9 @@ fn forget_history() {
 }
 
 // Each toast replaces the last, so its button always undoes the change that it names.
-action announce(message: Text) {
+action announce(message: Text, stays: Bool = false) {
   restart if running
 
-  if await toasts.show_with_button(message, "Undo that", duration: 6s) { undo() }
+  duration = if stays { 0s } else { 6s }
+  if await toasts.show_with_button(message, "Undo that", duration: duration) { undo() }
 }

@@ -46,7 +46,7 @@ test "a mistake is explained, and edits aren't lost without asking" {
   expect tab.value("Calendars") == small_office
 }
 
-test "the plan keeps the changes that still make sense, and warns of a move that no longer fits" {
+test "an edit can both drop changes and send a move back, and says which" {
   set_time_limit(120s)
   tab = open_with(small_office)
   for name in ["Crit", "Demo"] {
@@ -61,10 +61,9 @@ test "the plan keeps the changes that still make sense, and warns of a move that
     .replace("Thu 15:30", "Thu 15:00")
     .replace("Designer | Mon-Fri", "Designer | Tue-Fri")
   use_calendars(tab, edited)
-  expect tab.texts(css(".plan .what strong")) == ["Check-in"]
-  expect tab.is_visible("Not everyone is free then any more.")
+  expect tab.texts(css(".plan .what strong")) == []
   expect tab.is_visible(
-    "The calendars have changed. Dropped from your plan: Crit and Demo. Not everyone is free any more for Check-in."
+    "The calendars have changed. Dropped from your plan: Crit and Demo. Check-in went back to Tue 14:45–15:15, because Mon 11:30–12:00 doesn't fit Bo's hours."
   )
 }
 
@@ -169,7 +168,7 @@ const edits: List<(Text, Text)> = [
   ("Web", "Ops"),
 ]
 
-test "an edit's message names just the changes that it has dropped or spoiled" {
+test "an edit's message names just the changes that it has dropped or sent back" {
   set_time_limit(120s)
   tab = open_with(planned)
   var plan = Plan.of("Sync", :moved(on([0], 900, 930)))
@@ -179,8 +178,8 @@ test "an edit's message names just the changes that it has dropped or spoiled" {
 
   (from, to) = edits[each(0..edits.size)]
   use_calendars(tab, planned.replace(from, to))
-  sound = tab.texts(css(".plan .what:not(:has(.danger)) strong"))
+  kept = tab.texts(css(".plan .what strong"))
   for name in ["Sync", "Crit"] {
-    expect (name, tab.has_text(css(".toasts"), name)) == (name, not sound.has(name))
+    expect (name, tab.has_text(css(".toasts"), name)) == (name, not kept.has(name))
   }
 }

@@ -56,10 +56,6 @@ small {
 small,
 .alone {
   font-size: 0.8rem;
-}
-
-small:not(.danger),
-.alone {
   color: var(--muted-foreground);
 }
 

@@ -2,7 +2,6 @@
 import icons { Icon }
 import ../rules/calendar { Meeting }
 import ../rules/plan { Change, Plan }
-import ../rules/setbacks { spoiled_moves }
 import ../state/scope
 import ../state/workspace
 import ../words
@@ -24,7 +23,6 @@ fn entry_for(name: Str, change: Change) -> Entry? {
 pub view PlanPanel() {
   live entries =
     workspace.plan.changes.map((name, change) => entry_for(name, change)).filter_map(entry => entry)
-  live spoiled = spoiled_moves(workspace.plan, workspace.original)
 
   <section class="panel plan" aria-labelledby="plan-title" tabindex="-1">
     <div class="row">
@@ -54,7 +52,7 @@ pub view PlanPanel() {
         <Total entries={@entries}/>
         <ul>
           for entry in @entries key entry.meeting.name {
-            <Line entry={entry} is_spoiled={@spoiled.has(entry.meeting.name)}/>
+            <Line entry={entry}/>
           }
         </ul>
       </div>
@@ -79,7 +77,7 @@ view Total(entries: [Entry]) {
   </div>
 }
 
-view Line(entry: Entry, is_spoiled: Bool) {
+view Line(entry: Entry) {
   meeting = entry.meeting
 
   <li>
@@ -88,12 +86,7 @@ view Line(entry: Entry, is_spoiled: Bool) {
       <span class="alone">"{words.weekly_gain(entry.alone)} alone"</span>
       match entry.change {
         :removed => <small>"Removed from {words.schedule(meeting.times)}"</small>
-        :moved(times) => {
-          <small>"{words.when(meeting.times)} → {words.schedule(times)}"</small>
-          if is_spoiled {
-            <small class="danger">"Not everyone is free then any more."</small>
-          }
-        }
+        :moved(times) => <small>"{words.when(meeting.times)} → {words.schedule(times)}"</small>
       }
     </div>
     <OnceButton

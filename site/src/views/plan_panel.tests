@@ -44,19 +44,11 @@ test "several removals are recalculated as a whole" {
   expect total(tab) == ["+4h"]
 }
 
-test "putting a meeting back warns if another has moved into its time" {
-  warning = "Not everyone is free then any more."
-  tab = open_with(small_office)
+test "a clash that the calendars themselves have stays, and is counted once" {
+  tab = open_with(small_office.replace("Tue 14:45-15:15", "Thu 15:30-16:00"))
   remove(tab, "Demo")
-  tab.click("Check-in")
-  tab.click("Show all 118 times")
-  tab.click("Move to Thu 15:30–16:00")
-  expect not tab.is_visible(warning)
   tab.click("Put back Demo")
-  expect tab.is_visible(warning)
-  expect tab.is_visible("Demo put back. Not everyone is free any more for Check-in.")
-
-  // The half hour that Ann and Bo now have twice is counted once.
+  expect tab.is_visible("Demo put back.") and ranking(tab).size == 5
   expect figures(tab)[0] == "2h 35m"
 }
 

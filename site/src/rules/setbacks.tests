@@ -1,0 +1,46 @@
+import random
+import ./fixtures { full_timer, meeting, on }
+import ./model
+import ./times { Week }
+
+// Each meeting is moved onto another's time, so clashes are common and run in chains.
+test "the moves that go back are those that a count of every minute sends back" (seed: u32) {
+  set_time_limit(120s)
+  var rng = random.new(seed), calendar = Calendar()
+  for id in 0..2 { calendar.add_person(full_timer(id)) }
+
+  // The last is at lunch.
+  starts = [900, 930, 1000, 1030, 1100, 1130, 1200]
+  for at in 0..6 {
+    weeks: List<Week> = match rng.below(4) {
+      0 => [0, 2]
+      1 => [1, 3]
+      else => [0, 1, 2, 3]
+    }
+
+    attendees: List<Int> = match rng.below(4) {
+      0 => [0]
+      1 => [1]
+      else => [0, 1]
+    }
+
+    calendar.add_meeting(
+      meeting("Meeting {at}", on([0], starts[at], starts[at] + 15, weeks: weeks), attendees)
+    )
+  }
+
+  var plan = Plan {}, planned = List<Meeting?>()
+  for it in calendar.meetings {
+    start = starts[rng.below(starts.size)]
+    times = on([0], start, start + 15, weeks: it.times.weeks)
+    is_removed = rng.below(5) == 0
+    plan.set(it, if is_removed { :removed } else { :moved(times) })
+    planned.push(if is_removed { none } else { Meeting { ..it, times } })
+  }
+
+  expected = model.settled(calendar.people, calendar.meetings, planned)
+  sent_back = settle(edit plan, calendar)
+  expect plan.apply(calendar.meetings) == expected.filter_map(it => it)
+  expect sent_back.map(it => it.meeting.name).sorted()
+    == [0, 1, 2, 3, 4, 5].filter(at => expected[at] != planned[at]).map(at => "Meeting {at}")
+}
