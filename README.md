@@ -40,7 +40,7 @@ The brief leaves these open, so they're this page's choices.
 - A **clear afternoon** has no meeting from 13:00, and at least two hours of work.
 - Weekly figures are averages of the four weeks, rounded to the minute. The parts are rounded so that they add up, which can shift one by a minute when another changes. Those in "Everyone's week" are for one week, and are exact.
 - **Make the best move** picks from the ranked meetings, and only makes a move that leaves nobody with less focus time.
-- **A move that has stopped fitting goes back** to its meeting's time in the calendars, as can happen when another meeting is put back or the calendars are edited. All those that don't fit go together, then any that this spoils, and so on. Removals stay, and so do clashes that the calendars themselves have. The step's message gives one reason for each, and stays until it's dismissed or the plan changes again. One Undo restores it all.
+- **A move that has stopped fitting goes back** to its meeting's time in the calendars, as can happen when another meeting is put back or the calendars are edited. All those that don't fit go together, then any that this spoils, and so on. Removals stay, and so do clashes that the calendars themselves have. The step's message gives one reason for each, and stays until it's dismissed or the plan changes again. One Undo restores it all, and Redo repeats the message.
 - A saved plan with such moves is treated the same way when the page opens, or hears of it from another tab. The page says so, and that can't be undone.
 - Editing a meeting's name or times drops its change, and the step's message names it.
 - Teams or roles whose names differ only in case, in space at the ends or in how an accent was typed are the same. People's names have to match exactly.

@@ -37,6 +37,21 @@ test "putting a meeting back sends back the move that took its time, as one step
   expect changed(tab) == []
 }
 
+test "Redo tells again of a move that it sends back, and Undo doesn't" {
+  tab = open_with(small_office)
+  remove(tab, "Demo")
+  move_to(tab, "Check-in", "Thu 15:30–16:00")
+  tab.click("Put back Demo")
+  remove(tab, "Crit")
+  for (label, tells) in [
+    ("Undo", false), ("Undo", false), ("Undo", false), ("Redo", false), ("Redo", true),
+    ("Redo", false),
+  ] {
+    tab.click(label)
+    expect tab.is_visible("Demo put back. {check_in_went_back}") == tells
+  }
+}
+
 test "a move that goes back takes with it the move that had taken its own time" {
   tab = open_with(small_office)
   remove(tab, "Demo")

@@ -45,7 +45,13 @@ fn stale_warning(stale: [Misfit]) -> Text {
   "Your saved plan no longer fitted. {words.sent_back(stale)}"
 }
 
-var history = History<Workspace>.new()
+// If the step that made a version sent moves back, `warning` is its message, for Redo to repeat.
+data Version { workspace: Workspace, warning: Text? }
+
+var history = History<Version>.new()
+var warning: Text? = none
+
+fn current() -> Version { Version { workspace: @saved.value, warning: @warning } }
 
 pub live can_undo = @history.can_undo()
 pub live can_redo = @history.can_redo()
@@ -75,27 +81,32 @@ pub fn replace_calendars(seen: Str, written: Str) -> Bool {
 
 pub fn undo() {
   catch_up()
-  var now = copy @saved.value
+  var now = current()
   if @history.undo(edit now) { restore(now) }
   announce.stop()
 }
 
 pub fn redo() {
   catch_up()
-  var now = copy @saved.value
-  if @history.redo(edit now) { restore(now) }
+  var now = current()
   announce.stop()
+  if not @history.redo(edit now) { return }
+  restore(now)
+  if now.warning is some(message) { announce(message, stays: true) }
 }
 
 // `set` would write over another tab's work, which this one stops hearing of once a save has
 // failed.
-fn restore(version: Workspace) { @saved.change(it => it = copy version) }
+fn restore(version: Version) {
+  @saved.change(it => it = copy version.workspace)
+  @warning = version.warning
+}
 
 // Saves a step so that it can be undone. The page only offers steps that can be taken, so one
 // that's refused was overtaken by another tab's.
 fn update(step: Step, message: Str) -> ignorable Bool {
   catch_up()
-  before = copy @saved.value
+  before = current()
   found = @saved.change(it => it.take_step(step)) else {
     toasts.show("Something changed in another tab, so that wasn't done.")
     return false
@@ -103,7 +114,9 @@ fn update(step: Step, message: Str) -> ignorable Bool {
 
   @history.record(before)
   has_sent_back = not (found.stale.is_empty() and found.spoiled.is_empty())
-  announce(with_warnings(message, found), stays: has_sent_back)
+  said = with_warnings(message, found)
+  @warning = if has_sent_back { said } else { none }
+  announce(said, stays: has_sent_back)
   true
 }
 
