@@ -23,6 +23,13 @@ pub const small_office = """
   meeting Demo | Thu 15:30-16:00 | Web
   """
 
+// Design is both a team and a role.
+pub const two_designs = """
+  person Ann | Design | Researcher | Mon-Fri 09:00-17:00
+  person Bo | Web | Design | Mon-Fri 09:00-17:00
+  meeting Crit | Tue 10:00-11:00 | Design
+  """
+
 pub fn open_with(calendars: Str) -> BrowserTab {
   tab = open_blank_tab()
   tab.store(:local, "workspace", json.fill(`{"text": ?}`, calendars))

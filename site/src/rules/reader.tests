@@ -1,3 +1,4 @@
+import ../helpers { two_designs }
 import ./fixtures { on, random_calendar, written }
 
 const people = "person Ann | Web | Dev | Mon 9:00-10:00\nperson Bo | Ops | Dev | Mon 9:00-10:00\nperson Cy | Ops | Lead | Mon 9:00-10:00\n"
@@ -53,6 +54,31 @@ test "a mistake in a line is explained" {
   expect mistake_in("{people}{sync}{people}") == "5: List all the people before the meetings."
   expect mistake_in("{people}meeting Sync | Mon 9:00-9:30 | Ann, Di")
     == "4: “Di” isn't a person, a team, a role or “everyone”."
+}
+
+const rename = "Rename a person, team or role so that it has just one meaning."
+
+test "an attendee that could mean different people is refused, with its meanings" {
+  expect mistake_in(two_designs) == "3: “Design” could mean a team (Ann) or a role (Bo). {rename}"
+  expect mistake_in("{people.replace("Ann", "Ops")}meeting Sync | Mon 9:00-9:30 | Bo, Ops")
+    == "4: “Ops” could mean a person (Ops) or a team (Bo, Cy). {rename}"
+  expect mistake_in("{people.replace("Lead", "Everyone")}meeting Sync | Mon 9:00-9:30 | everyone")
+    == "4: “everyone” could mean everyone (Ann, Bo, Cy) or a role (Cy). {rename}"
+}
+
+test "a shared name is accepted if no meeting uses it, or it's all the same people" {
+  by_name = two_designs.replace("Crit", "Crit, weekly").replace("11:00 | Design", "11:00 | Ann, Bo")
+  expect read_calendar(by_name).meetings.map(it => (it.name, it.attendees))
+    == [("Crit, weekly", [0, 1])]
+  swapped = two_designs.replace("Ann | Design", "Ann | Web").replace("Bo | Web", "Bo | Design")
+  expect read_calendar(swapped).meetings[0].attendees == [1]
+}
+
+test "a comma in a person's, team's or role's name is refused at that person's line" {
+  (from, to) =
+    each(("Bo |", "Data, AI |"), ("| Web", "| Data, AI"), ("Web | Design", "Web | Data, AI"))
+  expect mistake_in(two_designs.replace(from, to))
+    == "2: “Data, AI” has a comma, which is what separates a meeting's attendees. Write it without one."
 }
 
 test "a mistake in some times is explained" {
