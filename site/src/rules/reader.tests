@@ -118,3 +118,39 @@ test "a calendar that's written out reads back the same" (seed: u32) {
   read_back = read_calendar(written(calendar.people, meetings))
   expect read_back.people == calendar.people and read_back.meetings == meetings
 }
+
+// With so few names, they're often shared. The last is often read as two that exist.
+const few_names: List<Text> = ["Data", "AI", "Ops", "everyone", "Data, AI"]
+
+// The first person's name, team and role, and then the second's.
+type Picks = [u8; 6]
+
+test "calendars are accepted just when the name that's invited has one meaning, and it's kept to" (
+  picks: Picks,
+) {
+  fields = picks.map(pick => few_names[Int(pick) % few_names.size])
+  (first, second) = (fields[..3], fields[3..])
+  if first[0] == second[0] { return }
+  for invited in fields {
+    text = """
+      person {first.join(" | ")} | Mon 9:00-10:00
+      person {second.join(" | ")} | Mon 9:00-10:00
+      meeting Sync | Mon 9:00-9:30 | {invited}
+      """
+
+    var meanings = Set<List<Int>>()
+    if invited == "everyone" { meanings.add([0, 1]) }
+    for column in 0..3 {
+      ids = [0, 1].filter(id => fields[3 * id + column] == invited)
+      if not ids.is_empty() { meanings.add(ids) }
+    }
+
+    if fields.find("Data, AI") is some(at) {
+      expect mistake_in(text).starts_with("{at / 3 + 1}: ")
+    } else if meanings.size > 1 {
+      expect mistake_in(text).starts_with("3: ")
+    } else {
+      expect [read_calendar(text).meetings[0].attendees] == meanings.keys()
+    }
+  }
+}
