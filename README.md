@@ -15,9 +15,8 @@ The brief doesn't settle these. The first can make a plan look better than it is
 
 1. **Should meetings that overlap, or fall outside someone's hours, be charged?** Two at the same time each break no stretch, since removing either frees nothing. One that's outside all its attendees' hours, as at lunch, isn't ranked, so can't be selected. They could share the charge, or be listed apart.
 2. **May a meeting with several days change them?** One on Tuesday and Thursday is never offered Monday and Wednesday, and the page may then say that no other time fits. Nor does a meeting change its weeks.
-3. **Should a name be allowed to mean two things?** If Design is both a team and a role, inviting it invites both. A name with a comma can't be invited, and is read as two. Refusing these would make some saved calendars unreadable.
-4. **How fast do the largest calendars have to be?** With 60 people in six teams and 120 meetings, a new brush takes about 0.25 s and **Make the best move** about 15 s. If everyone attends everything, they take about 1 s and nearly two minutes. The sample takes 0.03 s and 0.7 s. The limits could be lowered, or the search made faster.
-5. **Is the browser's ordinary storage safe enough?** A browser that's killed can lose the last minute of saves, and whatever is in the editor. Stet has a safer area, but what people have saved would have to be moved there.
+3. **How fast do the largest calendars have to be?** With 60 people in six teams and 120 meetings, a new brush takes about 0.25 s and **Make the best move** about 15 s. If everyone attends everything, they take about 1 s and nearly two minutes. The sample takes 0.03 s and 0.7 s. The limits could be lowered, or the search made faster.
+4. **Is the browser's ordinary storage safe enough?** A browser that's killed can lose the last minute of saves, and whatever is in the editor. Stet has a safer area, but what people have saved would have to be moved there.
 
 ## Using it
 
@@ -43,7 +42,8 @@ The brief leaves these open, so they're this page's choices.
 - **A move that has stopped fitting goes back** to its meeting's time in the calendars, as can happen when another meeting is put back or the calendars are edited. All those that don't fit go together, then any that this spoils, and so on. Removals stay, and so do clashes that the calendars themselves have. The step's message gives one reason for each, and stays until it's dismissed or the plan changes again. One Undo restores it all, and Redo repeats the message.
 - A saved plan with such moves is treated the same way when the page opens, or hears of it from another tab. The page says so, and that can't be undone.
 - Editing a meeting's name or times drops its change, and the step's message names it.
-- Teams or roles whose names differ only in case, in space at the ends or in how an accent was typed are the same. People's names have to match exactly.
+- Teams or roles whose names differ only in case, in space at the ends or in how an accent was typed are the same. People's names, and "everyone", have to match exactly.
+- **An attendee's name has to mean just one set of people.** One that could mean two, as a person, a team, a role or "everyone", is refused at the meeting's line. It's accepted if they're all the same people, or no meeting uses it. A person's, team's or role's name can't have a comma, though a meeting's can.
 - The page asks before edits to the calendars are discarded, and before it's left with a change that couldn't be saved.
 - Tabs share one plan. A move is refused if another tab has spoiled it meanwhile. One that still fits is made, even if it now restores less than a tab that was frozen had shown. Another tab's change clears this one's Undo, and the editor asks before it replaces calendars that were saved while it was open.
 
@@ -63,6 +63,7 @@ These hold for every calendar and focus length. The files are in site/src/rules.
 - **A move only goes back if it doesn't fit, and is listed with a true reason:** someone who attends isn't at work then, or has another meeting, either where the plan had it or where it has just gone back to. Two moves that clash both go. Any other change that a step loses is one that it was asked to, or is listed as dropped by an edit. Putting those lists into words and showing them is only tested. (setbacks.stet, steps.stet)
 - **Moving, removing or putting back one meeting leaves the others' changes alone,** apart from moves that go back. With the same exception, editing the calendars keeps the changes to just those meetings that have the same name and times. A step that's refused changes nothing, and new calendars are refused if they can't be read, or if the step was meant to replace others than the current ones. (plan.stet, steps.stet)
 - **Removing several meetings is recalculated as a whole.** A plan's gain is the focus time with all its changes made, less the focus time with none. After any removals, just what the other meetings cover is still booked, and nobody has lost focus time. (plan.stet)
+- **An attendee is only accepted if each of its meanings that fits anyone fits the same people,** and those are the ones that are returned for it. Splitting a line into names, matching their spellings, refusing commas and accepting every name that has one meaning are only tested. (reader.stet)
 - **The heat map counts each person's quarter hour once in each week,** under the use that it has. A brush stands for just the days and hours between its corners, and clear afternoons are counted as defined above. (heat.stet, brush.stet, split.stet)
 
 The claims about costs and gains need each meeting to have its own name. That's proved of every calendar that's read, and of what any plan leaves of it. (calendar.stet, plan.stet)

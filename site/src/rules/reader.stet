@@ -56,6 +56,12 @@ fn add_person(fields: [Str], edit calendar: Calendar, edit spellings: Spellings)
     refuse("Write a person as: person Name | team | role | hours")
   }
 
+  if fields[..3].first_where(field => field.has(',')) is some(field) {
+    refuse(
+      "“{field}” has a comma, which is what separates a meeting's attendees. Write it without one."
+    )
+  }
+
   name = fields[0]
   (team, role) = (spelled(fields[1], edit spellings), spelled(fields[2], edit spellings))
   if not calendar.meetings.is_empty() { refuse("List all the people before the meetings.") }
@@ -97,18 +103,54 @@ fn read_attendees(text: Str, people: [Person], spellings: Spellings) -> List<Int
   for part in text.split(',') {
     name = part.trim()
     group = spellings.get(unicode.name_key(name))
-    named = people.filter(person => {
-      name == "everyone" or name == person.name or group == person.team or group == person.role
-    })
-
-    if named.is_empty() {
-      refuse("“{name}” isn't a person, a team, a role or “everyone”.")
-    }
-
-    for person in named { invited.add(person.id) }
+    for person in people_called(name, group, people) { invited.add(person.id) }
   }
 
   invited.keys().sorted()
+}
+
+// What an attendee's name may stand for.
+table Meaning | label: Str {
+  everyone    | "everyone"
+  person      | "a person"
+  team        | "a team"
+  role        | "a role"
+}
+
+// `group` is how the name is spelled as a team or a role, if it is one.
+fn Meaning.among(self, people: [Person], name: Str, group: read Text?) -> List<Person> {
+  people.filter(person => match self {
+    :everyone => name == "everyone"
+    :person => name == person.name
+    :team => group == person.team
+    :role => group == person.role
+  })
+}
+
+fn people_called(name: Str, group: read Text?, people: [Person]) -> List<Person> {
+  // However the name is taken, it means these people or nobody.
+  claim if succeeds {
+    not result.is_empty() and every meaning: Meaning {
+      meaning.among(people, name, group).is_empty() or meaning.among(people, name, group) == result
+    }
+  }
+
+  meanings = Meaning.all
+    .map(meaning => (meaning, meaning.among(people, name, group)))
+    .filter(((_, meant)) => not meant.is_empty())
+  (_, named) =
+    meanings.first() else refuse("“{name}” isn't a person, a team, a role or “everyone”.")
+  if meanings.any(((_, meant)) => meant != named) {
+    choices = meanings.map(((meaning, meant)) => {
+      "{meaning.label} ({meant.map(person => person.name).join(", ")})"
+    })
+
+    refuse(
+      "“{name}” could mean {choices.join(" or ")}. Rename a person, team or role so that it has just one meaning."
+    )
+  }
+
+  named
 }
 
 // Reads text such as "Mon-Wed Fri 09:00-12:30 13:30-17:00 weeks 1 3", as one Times for each span.

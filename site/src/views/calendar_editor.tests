@@ -1,6 +1,6 @@
 import json
 import test_tabs { BrowserTab, css, open_tab }
-import ../helpers { figures, open_with, save_unheard, small_office, use_calendars }
+import ../helpers { figures, open_with, save_unheard, small_office, two_designs, use_calendars }
 import ../rules/fixtures { on }
 import ../rules/plan { Plan }
 
@@ -44,6 +44,15 @@ test "a mistake is explained, and edits aren't lost without asking" {
   tab.click("Discard")
   tab.click("Edit the calendars")
   expect tab.value("Calendars") == small_office
+}
+
+test "the editor refuses an attendee with two meanings" {
+  set_time_limit(120s)
+  tab = open_with(small_office)
+  tab.click("Edit the calendars")
+  tab.type("Calendars", two_designs)
+  expect tab.has_text(css(".mistake"), "Line 3: “Design” could mean a team (Ann) or a role (Bo).")
+  expect tab.is_disabled("Use these calendars")
 }
 
 test "an edit can both drop changes and send a move back, and says which" {
