@@ -1,5 +1,5 @@
 import test_tabs { BrowserTab, css }
-import ../helpers { changed, figures, open_with, saved_in, two_designs }
+import ../helpers { changed, figures, open_with, saved_in, small_office, two_designs }
 
 with test_tabs
 
@@ -25,4 +25,25 @@ test "the page says why it shows the sample, until the saved calendars are mende
   expect figures(tab)[3] == "2 of 2" and notices(tab) == []
   tab.click("Undo")
   expect notices(tab) == why
+}
+
+// The first three have a mistake in the calendars, the next two in the JSON, and the last has none.
+const saves: List<Text> = [
+  `{"text": ""}`,
+  `{"text": "nonsense"}`,
+  `{"text": "person Di | Data, AI | Dev | Mon 09:00-17:00"}`,
+  `{"text": "person Di | Web | Dev | Mon 09:00-17:00"`,
+  `{"text": "person Di | Web | Dev | Mon 09:00-17:00", "plan": 7}`,
+  `{"text": "person Di | Web | Dev | Mon 09:00-17:00"}`,
+]
+
+test "whatever has been saved, there's a notice just when the sample is shown in its place" {
+  set_time_limit(120s)
+  tab = open_with(small_office)
+  is_heard = each(true, false)
+  tab.store(:local, "workspace", saves[each(0..saves.size)], is_heard: is_heard)
+  if not is_heard { tab.reload() }
+  expect notices(tab).is_empty() == (figures(tab)[3] != "0 of 18")
+  tab.store(:local, "workspace", none)
+  expect notices(tab).is_empty()
 }
