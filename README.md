@@ -44,6 +44,7 @@ The brief leaves these open, so they're this page's choices.
 - Editing a meeting's name or times drops its change, and the step's message names it.
 - Teams or roles whose names differ only in case, in space at the ends or in how an accent was typed are the same. People's names, and "everyone", have to match exactly.
 - **An attendee's name has to mean just one set of people.** One that could mean two, as a person, a team, a role or "everyone", is refused at the meeting's line. It's accepted if they're all the same people, or no meeting uses it. A person's, team's or role's name can't have a comma, though a meeting's can.
+- **If the saved calendars can't be read,** the page shows the sample and says so, with the line and the mistake, until they're mended or replaced. Their text is kept, and the editor opens on it. If what's saved is too damaged to find the text in, the page says that instead, until the next change.
 - The page asks before edits to the calendars are discarded, and before it's left with a change that couldn't be saved.
 - Tabs share one plan. A move is refused if another tab has spoiled it meanwhile. One that still fits is made, even if it now restores less than a tab that was frozen had shown. Another tab's change clears this one's Undo, and the editor asks before it replaces calendars that were saved while it was open.
 
@@ -74,13 +75,14 @@ The compiler also checks that only four functions can save the plan or the calen
 
 ### Where the proofs stop
 
-They're about the rules' answers for the values that they're given, in calls that return. They don't rule out a panic, and indexes and sums that the compiler can't prove safe are checked at run time. A move that someone writes into the browser's storage by hand has to fit, but may not have its meeting's length or weeks. If calendars written there can't be read, the page shows the sample without saying so, and the editor shows the mistake.
+They're about the rules' answers for the values that they're given, in calls that return. They don't rule out a panic, and indexes and sums that the compiler can't prove safe are checked at run time. A move that someone writes into the browser's storage by hand has to fit, but may not have its meeting's length or weeks.
 
 ### Only tested
 
 - That the views give the rules the right people, plan, hours and focus length, and draw their answers. The page tests read the figures back from a small office that was worked out by hand (site/src/helpers.tests).
 - That the reader understands calendars as they were meant. Generated ones are written out and read back.
 - Saving, Undo, and tabs that share a plan, including one that has missed another's change or failed to save its own. That the page shows only moves that fit after Undo, Redo, a reload or another tab's save is tried on generated plans.
+- That the page says when the sample is standing in, and keeps the saved text.
 - That the page asks before typed calendars are lost or another tab's are replaced, and that the keyboard can reach the tooltips.
 - Moving the brush, choosing the hardest hit day, and putting figures into words.
 

@@ -12,6 +12,7 @@ import ./views/meeting_panel { MeetingPanel }
 import ./views/people { People }
 import ./views/plan_panel { PlanPanel }
 import ./views/ranking { Ranking }
+import ./views/sample_notice { SampleNotice }
 import ./views/summary { Summary }
 
 // The plan and the calendars are only saved by a step (rules/steps.stet), by undoing or redoing
@@ -42,6 +43,7 @@ fn press(event: KeyEvent) {
 
 view Page() {
   <main on.keydown={press(event)}>
+    <SampleNotice/>
     <header class="masthead">
       <div class="stack">
         <h1>"Meetings that " <span class="broken">"bre" <span>"ak"</span></span> " the day"</h1>

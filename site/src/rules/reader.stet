@@ -40,6 +40,11 @@ pub fn read_calendar(text: Str) -> Calendar {
   calendar
 }
 
+pub fn first_mistake(text: Str) -> Mistake? {
+  _ = read_calendar(text) catch found { return found }
+  none
+}
+
 fn read_line(line: Str, edit calendar: Calendar, edit spellings: Spellings) {
   if line.is_empty() or line.starts_with("#") { return }
   (kind, rest) = line.cut(' ')

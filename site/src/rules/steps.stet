@@ -29,7 +29,7 @@ pub data Setbacks {
   spoiled: List<Misfit>,  // Moves that the step has stopped fitting.
 }
 
-// Only text that reads is ever saved, but someone may have changed the browser's storage by hand.
+// Only text that reads is ever saved, but an earlier version of the page accepted more.
 pub fn calendar_from(text: Text?) -> Calendar {
   read_calendar(text else sample_text) catch _ {
     read_calendar(sample_text) catch _ { panic("the sample is tested") }

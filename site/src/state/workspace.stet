@@ -5,6 +5,7 @@ import extra/undo { History }
 import widgets/toasts
 import ../rules/calendar { Calendar }
 import ../rules/plan { Plan }
+import ../rules/reader { first_mistake }
 import ../rules/setbacks { Misfit, settle }
 import ../rules/steps { Setbacks, Step, Workspace, calendar_from }
 import ../rules/times { Times }
@@ -14,6 +15,11 @@ import ../words
 live saved = storage.slot("workspace", Workspace {}, on.outside_change: forget_history())
 
 pub live text: Text = @saved.value.text else sample_text
+
+// The sample stands in while the text has a mistake, or what's saved isn't a workspace at all. In
+// the second case, a tab that was already open goes on with the calendars that it had.
+pub live mistake = first_mistake(@text)
+pub live is_damaged = @saved.is_unreadable and @saved.value.text is none
 
 // The calendars as they were written, and their meetings as the plan leaves them.
 pub live original = calendar_from(@text)

@@ -3,7 +3,7 @@ import icons { Icon }
 import router
 import extra/code_view { CodeField, Mark }
 import widgets/dialog
-import ../rules/reader { Mistake, read_calendar }
+import ../rules/reader { first_mistake }
 import ../sample { sample_text }
 import ../state/workspace
 
@@ -12,12 +12,7 @@ var opened_with = ""
 var draft = ""
 
 live has_edits = @is_open and @draft != @opened_with
-live mistake = mistake_in(@draft)
-
-fn mistake_in(text: Str) -> Mistake? {
-  _ = read_calendar(text) catch found { return found }
-  none
-}
+live mistake = first_mistake(@draft)
 
 fn whole_line(line: Size) -> Mark {
   Mark { line, start: 0, end: @draft.lines().get(line - 1)?.size else 0 }

@@ -1,0 +1,5 @@
+.sample-notice {
+  display: grid;
+  gap: 4px;
+  overflow-wrap: anywhere;
+}
