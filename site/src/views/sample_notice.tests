@@ -1,5 +1,10 @@
 import test_tabs { BrowserTab, css }
-import ../helpers { changed, figures, open_with, saved_in, small_office, two_designs }
+import ../helpers {
+  changed, figures, open_with, open_with_plan, saved_in, small_office, two_designs, use_calendars,
+}
+import ../rules/fixtures { on }
+import ../rules/plan { Plan }
+import ../sample { sample_text }
 
 with test_tabs
 
@@ -46,4 +51,26 @@ test "whatever has been saved, there's a notice just when the sample is shown in
   expect notices(tab).is_empty() == (figures(tab)[3] != "0 of 18")
   tab.store(:local, "workspace", none)
   expect notices(tab).is_empty()
+}
+
+test "the plan that was saved with the calendars is there once they're mended" {
+  set_time_limit(120s)
+  tab = open_with_plan(two_designs, Plan.of("Crit", :moved(on([2], 900, 1000))))
+  tab.click("Remove")
+  tab.click("Put all back")
+  expect changed(tab) == []
+  use_calendars(tab, two_designs.replace("11:00 | Design", "11:00 | Ann"))
+  expect changed(tab) == ["Crit"] and tab.is_visible("The calendars have changed.")
+}
+
+test "a move that fits the saved calendars but not the sample is told of, and isn't lost" {
+  set_time_limit(120s)
+  mended = sample_text.replace("meeting Directorate", "# meeting Directorate")
+  plan = Plan.of("Policy catch-up", :moved(on([2], 1500, 1600)))
+  tab = open_with_plan(mended.replace("| Grants |", "| Grants, loans |"), plan)
+  expect changed(tab) == [] and saved_in(tab).plan == plan
+  expect notices(tab).last()
+    == "Not all of your plan fits the sample. Policy catch-up went back to Wed 10:30–11:30, because Amara Okafor has Directorate update during Wed 15:00–16:00."
+  use_calendars(tab, mended)
+  expect changed(tab) == ["Policy catch-up"] and not tab.has_text(css("body"), "went back")
 }
