@@ -1,5 +1,5 @@
 import ../helpers { small_office }
-import ./fixtures { on }
+import ./fixtures { on, random_calendar, written }
 import ./model
 import ./suggest { suggest }
 
@@ -61,4 +61,27 @@ test "a step that makes no sense is refused, and changes nothing" {
   )
 
   expect workspace.take_step(step) is none and workspace == before
+}
+
+test "whichever line had a mistake, mending it keeps the plan" (seed: u32, pick: u8) {
+  set_time_limit(120s)
+  calendar = random_calendar(seed)
+  meetings = calendar.meetings.filter(meeting => not meeting.attendees.is_empty())
+  mended = written(calendar.people, meetings)
+  var sound = Workspace { text: mended }
+  for meeting in meetings {
+    best = suggest(meeting, calendar.people, sound.plan.apply(meetings), 8).first()
+    _ = sound.take_step(
+      if best is some(found) { :move(meeting.name, found.times) } else { :remove(meeting.name) }
+    )
+  }
+
+  // This gives a person a time that can't be read, or a meeting an attendee who doesn't exist.
+  var lines = mended.lines().map(line => "{line}")
+  lines[Int(pick) % lines.size].add(", Nobody")
+  damaged = lines.join("\n")
+  expect read_calendar(damaged) fails
+
+  var workspace = Workspace { ..sound, text: damaged }
+  expect workspace.take_step(:rewrite(damaged, mended)) is not none and workspace == sound
 }
