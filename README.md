@@ -45,6 +45,7 @@ The brief leaves these open, so they're this page's choices.
 - Teams or roles whose names differ only in case, in space at the ends or in how an accent was typed are the same. People's names, and "everyone", have to match exactly.
 - **An attendee's name has to mean just one set of people.** One that could mean two, as a person, a team, a role or "everyone", is refused at the meeting's line. It's accepted if they're all the same people, or no meeting uses it. A person's, team's or role's name can't have a comma, though a meeting's can.
 - **If the saved calendars can't be read,** the page shows the sample and says so, with the line and the mistake, until they're mended or replaced. Their text is kept, and the editor opens on it. If what's saved is too damaged to find the text in, the page says that instead, until the next change.
+- The plan that was saved with unreadable calendars is kept for when they're mended. Meanwhile, its changes to meetings that have the same name as the sample's are shown on the sample. Such a move is lost, with a message, if it doesn't fit the sample and the plan is changed meanwhile. Such a change is dropped on mending if the two meetings' times differ.
 - The page asks before edits to the calendars are discarded, and before it's left with a change that couldn't be saved.
 - Tabs share one plan. A move is refused if another tab has spoiled it meanwhile. One that still fits is made, even if it now restores less than a tab that was frozen had shown. Another tab's change clears this one's Undo, and the editor asks before it replaces calendars that were saved while it was open.
 
@@ -82,7 +83,7 @@ They're about the rules' answers for the values that they're given, in calls tha
 - That the views give the rules the right people, plan, hours and focus length, and draw their answers. The page tests read the figures back from a small office that was worked out by hand (site/src/helpers.tests).
 - That the reader understands calendars as they were meant. Generated ones are written out and read back.
 - Saving, Undo, and tabs that share a plan, including one that has missed another's change or failed to save its own. That the page shows only moves that fit after Undo, Redo, a reload or another tab's save is tried on generated plans.
-- That the page says when the sample is standing in, and keeps the saved text.
+- That the page says when the sample is standing in, and keeps the saved text. Finding the meetings in that text, so as to keep their changes, is only tested too.
 - That the page asks before typed calendars are lost or another tab's are replaced, and that the keyboard can reach the tooltips.
 - Moving the brush, choosing the hardest hit day, and putting figures into words.
 

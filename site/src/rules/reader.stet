@@ -45,10 +45,27 @@ pub fn first_mistake(text: Str) -> Mistake? {
   none
 }
 
+// The names and times of a text's meetings, whatever else is wrong with it. Nobody is invited.
+pub fn skim_meetings(text: Str) -> List<Meeting> {
+  var meetings = List<Meeting>()
+  for line in text.lines() {
+    ("meeting", [name, when, _]) = split_line(line.trim()) else continue
+    all_times = read_times(when) catch _ { continue }
+    meetings.push(Meeting { name, times: all_times[0], attendees: [] })
+  }
+
+  meetings
+}
+
+// A line's first word, and then its fields.
+fn split_line(line: Str) -> (Str, List<Str>) {
+  (kind, rest) = line.cut(' ')
+  (kind, (rest else "").split('|').list().map(field => field.trim()))
+}
+
 fn read_line(line: Str, edit calendar: Calendar, edit spellings: Spellings) {
   if line.is_empty() or line.starts_with("#") { return }
-  (kind, rest) = line.cut(' ')
-  fields = (rest else "").split('|').list().map(field => field.trim())
+  (kind, fields) = split_line(line)
   match kind {
     "person" => add_person(fields, edit calendar, edit spellings)
     "meeting" => add_meeting(fields, edit calendar, spellings)

@@ -4,7 +4,7 @@ import json { Json }
 import ../sample { sample_text }
 import ./calendar { Calendar, Meeting, Person }
 import ./plan { Change, Plan, changes_only, is_unmoved }
-import ./reader { read_calendar }
+import ./reader { first_mistake, read_calendar, skim_meetings }
 import ./setbacks { Misfit, have_cause, is_named, is_possible, only_sends_back, settle }
 import ./split { focus_of, same_bookings_same_focus }
 import ./suggest { can_move, gain_to, is_move_of, suits_everyone, with_move }
@@ -34,6 +34,23 @@ pub fn calendar_from(text: Text?) -> Calendar {
   read_calendar(text else sample_text) catch _ {
     read_calendar(sample_text) catch _ { panic("the sample is tested") }
   }
+}
+
+fn is_unreadable(text: Text?) -> Bool {
+  claim result == (read_calendar(text else sample_text) fails)
+
+  first_mistake(text else sample_text) is not none
+}
+
+// The meetings that a plan's changes were made to. While the sample stands in, those may be its own
+// or the saved text's. If the two give one name different times, there's no telling which it was.
+fn changeable_meetings(text: Text?) -> List<Meeting> {
+  claim if not is_unreadable(text) { result == calendar_from(text).meetings }
+
+  shown = calendar_from(text).meetings
+  if not is_unreadable(text) { return shown }
+  both = shown + skim_meetings(text else sample_text)
+  both.filter(one => both.all(other => other.name != one.name or other.times == one.times))
 }
 
 // Makes the change that's asked for, and sends back the moves that then don't fit. Returns none if
@@ -73,9 +90,8 @@ pub fn Workspace.take_step(edit self, step: Step) -> Setbacks? {
     }
   }
 
-  // A saved move that doesn't fit is never shown, so this step mustn't bring it back to life.
   var next = copy self
-  stale = next.settle()
+  stale = next.settle_before(step)
   names = next.plan.changes.keys()
   if not next.make_change(step) { return none }
   dropped = names.filter(name => step is :rewrite(_, _) and not next.plan.changes.has(name))
@@ -86,13 +102,19 @@ pub fn Workspace.take_step(edit self, step: Step) -> Setbacks? {
 
 pub fn Workspace.settle(edit self) -> List<Misfit> { settle(edit @plan, calendar_from(@text)) }
 
+// A saved move that doesn't fit is never shown, so a step mustn't bring it back to life. But one
+// that only failed to fit the sample may fit the saved calendars once they're mended.
+fn Workspace.settle_before(edit self, step: Step) -> List<Misfit> {
+  if step is :rewrite(_, _) and is_unreadable(@text) { [] } else { @settle() }
+}
+
 spec fn is_about(step: Step, name: Str) -> Bool {
   step is :put_all_back or (step is :move(it, _) | :remove(it) | :put_back(it) and it == name)
 }
 
 spec fn as_asked(workspace: Workspace, step: Step) -> Workspace? {
   var changed = workspace
-  _ = changed.settle()
+  _ = changed.settle_before(step)
   if changed.make_change(step) { changed } else { none }
 }
 
@@ -124,12 +146,25 @@ fn Workspace.make_change(edit self, step: Step) -> Bool {
     :remove(name) => result == (any meeting in calendar.meetings { meeting.name == name })
       and if result { @plan.changes.get(name) == some(Change.removed) }
     :put_back(name) => result and not @plan.changes.has(name)
-    :put_all_back => result and @text == old @text and @plan.changes.is_empty()
+    :put_all_back => result
+      and @text == old @text
+      and if is_unreadable(@text) {
+        every name: Text {
+          @plan.changes.get(name)
+            == if calendar.meetings.any(it => it.name == name) {
+              none
+            } else {
+              (old @plan).changes.get(name)
+            }
+        }
+      } else {
+        @plan.changes.is_empty()
+      }
     :rewrite(seen, text) => if seen == (old @text else sample_text)
         and read_calendar(text) returns after {
       result and (@text else sample_text) == text and every name: Text {
         @plan.changes.get(name)
-          == if is_unmoved(name, calendar.meetings, after.meetings) {
+          == if is_unmoved(name, changeable_meetings(old @text), after.meetings) {
             (old @plan).changes.get(name)
           } else {
             none
@@ -150,12 +185,15 @@ fn Workspace.make_change(edit self, step: Step) -> Bool {
       @plan.set(meeting, :removed)
     }
     :put_back(name) => @plan.put_back(name)
+    // The changes to unreadable calendars aren't shown, so nobody has asked to lose those.
+    :put_all_back if is_unreadable(@text) =>
+      @plan.changes.retain((name, _) => not before.meetings.any(it => it.name == name))
     :put_all_back => @plan = Plan {}
     :rewrite(seen, text) => {
       if seen != (@text else sample_text) { return false }
       after = read_calendar(text) catch _ { return false }
+      @plan.carry_over(changeable_meetings(@text), after.meetings)
       @text = if text == sample_text { none } else { text }
-      @plan.carry_over(before.meetings, after.meetings)
     }
   }
 

@@ -63,6 +63,15 @@ test "a step that makes no sense is refused, and changes nothing" {
   expect workspace.take_step(step) is none and workspace == before
 }
 
+test "a change isn't carried over if it could be to the sample's meeting of that name" {
+  mended = small_office.replace("Crit", "Design crit")
+  damaged = mended.replace("Ops", "Ops, IT")
+  var workspace = Workspace { text: damaged, plan: Plan.of("Demo", :removed) }
+  expect workspace.take_step(:remove("Design crit")) is not none
+  expect workspace.take_step(:rewrite(damaged, mended))?.dropped == ["Design crit"]
+  expect workspace.plan == Plan.of("Demo", :removed)
+}
+
 test "whichever line had a mistake, mending it keeps the plan" (seed: u32, pick: u8) {
   set_time_limit(120s)
   calendar = random_calendar(seed)

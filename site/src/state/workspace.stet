@@ -28,15 +28,16 @@ pub live meetings = @plan.apply(@original.meetings)
 // A saved plan may not have been through the steps, so it's only shown once its misfits have gone.
 live settled = settled_plan(@saved.value.plan, @original)
 pub live plan = @settled.0
-live misfits = @settled.1
+pub live misfits = @settled.1
 
 fn settled_plan(take given: Plan, calendar: Calendar) -> (Plan, List<Misfit>) {
   sent_back = settle(edit given, calendar)
   (given, sent_back)
 }
 
+// While the sample stands in, they stay saved, since they may fit the calendars once those are mended.
 task watch_saved_plan {
-  run while not @misfits.is_empty()
+  run while @mistake is none and not @misfits.is_empty()
 
   save_settled()
 }

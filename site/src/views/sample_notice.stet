@@ -1,5 +1,6 @@
 // Says so for as long as the sample is standing in for what was saved.
 import ../state/workspace
+import ../words
 
 pub view SampleNotice() {
   if workspace.mistake is some(found) {
@@ -9,6 +10,9 @@ pub view SampleNotice() {
         "kept, and you can mend them in “Edit the calendars”."
       </p>
       <p>"Line {found.line}: {found.message}"</p>
+      if not workspace.misfits.is_empty() {
+        <p>"Not all of your plan fits the sample. {words.sent_back(workspace.misfits)}"</p>
+      }
     </div>
   } else if workspace.is_damaged {
     <div class="alert warning sample-notice" role="alert">
