@@ -72,6 +72,14 @@ test "a meeting with nowhere to go says so" {
   expect options(tab) == [] and tab.has_text(css("#meeting"), "No other time fits")
 }
 
+test "a meeting with several days only says that no other time fits on those" {
+  tab = open_with(
+    "person Ann | Web | Dev | Mon-Fri 09:00-10:00\nmeeting Sync | Tue Thu 09:00-10:00 | Ann"
+  )
+  expect options(tab) == []
+  expect tab.has_text(css("#meeting .empty"), "No other time fits on Tuesday and Thursday,")
+}
+
 test "the hardest hit day is one that's brushed, and its pieces are to scale" {
   tab = open_with(
     "person Ann | Web | Dev | Mon-Tue 09:00-17:00\nmeeting Sync | Mon-Tue 10:00-10:30 | Ann"
