@@ -80,6 +80,25 @@ test "a meeting with several days only says that no other time fits on those" {
   expect tab.has_text(css("#meeting .empty"), "No other time fits on Tuesday and Thursday,")
 }
 
+test "whatever a meeting's days, the list names them just when it hasn't tried the others" {
+  set_time_limit(120s)
+  (picks, has_room) = (each(1..32), each(false, true))
+  names = ["Monday", "Tuesday", "Wednesday", "Thursday", "Friday"]
+  days = [0, 1, 2, 3, 4].filter(at => (picks >> at) & 1 == 1).map(at => names[at])
+  written = days.map(day => day.first_bytes(3)).join(" ")
+  tab = open_with("""
+    person Ann | Web | Dev | {written} 09:00-{if has_room { "10:15" } else { "10:00" }}
+    meeting Sync | {written} 09:00-10:00 | Ann
+    """)
+  expect options(tab).is_empty() == not has_room
+  expect tab.has_text(css("#meeting .heading"), "It keeps its days") == (days.size > 1)
+  for name in names {
+    is_kept = days.size > 1 and days.has(name)
+    expect tab.has_text(css("#meeting .heading"), name) == is_kept
+    if not has_room { expect tab.has_text(css("#meeting .empty"), name) == is_kept }
+  }
+}
+
 test "the hardest hit day is one that's brushed, and its pieces are to scale" {
   tab = open_with(
     "person Ann | Web | Dev | Mon-Tue 09:00-17:00\nmeeting Sync | Mon-Tue 10:00-10:30 | Ann"
