@@ -14,9 +14,8 @@ It's a page with no server, written in Stet. Stet's pages are experimental, and 
 The brief doesn't settle these. The first can make a plan look better than it is.
 
 1. **Should meetings that overlap, or fall outside someone's hours, be charged?** Two at the same time each break no stretch, since removing either frees nothing. One that's outside all its attendees' hours, as at lunch, isn't ranked, so can't be selected. They could share the charge, or be listed apart.
-2. **May a meeting with several days change them?** One on Tuesday and Thursday is never offered Monday and Wednesday, and the page may then say that no other time fits. Nor does a meeting change its weeks.
-3. **How fast do the largest calendars have to be?** With 60 people in six teams and 120 meetings, a new brush takes about 0.25 s and **Make the best move** about 15 s. If everyone attends everything, they take about 1 s and nearly two minutes. The sample takes 0.03 s and 0.7 s. The limits could be lowered, or the search made faster.
-4. **Is the browser's ordinary storage safe enough?** A browser that's killed can lose the last minute of saves, and whatever is in the editor. Stet has a safer area, but what people have saved would have to be moved there.
+2. **How fast do the largest calendars have to be?** With 60 people in six teams and 120 meetings, a new brush takes about 0.25 s and **Make the best move** about 15 s. If everyone attends everything, they take about 1 s and nearly two minutes. The sample takes 0.03 s and 0.7 s. The limits could be lowered, or the search made faster.
+3. **Is the browser's ordinary storage safe enough?** A browser that's killed can lose the last minute of saves, and whatever is in the editor. Stet has a safer area, but what people have saved would have to be moved there.
 
 ## Using it
 
@@ -34,7 +33,7 @@ The brief leaves these open, so they're this page's choices.
 - A meeting **breaks** a stretch that would be focus time without it, and has none left with it. The ranking goes by stretches broken, and then by time taken plus scraps made.
 - Each meeting is charged as if it alone were removed. So two on the same afternoon can hide each other's damage, and the rows don't add up.
 - A brush counts the damage within its hours, even from a meeting outside them. What a move or a removal restores is always for all the attendees and the whole week.
-- A moved meeting keeps its length and its weeks, and also its days if it has several.
+- A moved meeting keeps its length and its weeks, and also its days if it has several. Its list of times then names those days, and so does the message when no other time fits.
 - A meeting outside someone's hours costs them nothing. So a move can add to meeting time, by letting a part-timer come or by ending an overlap.
 - A **clear afternoon** has no meeting from 13:00, and at least two hours of work.
 - Weekly figures are averages of the four weeks, rounded to the minute. The parts are rounded so that they add up, which can shift one by a minute when another changes. Those in "Everyone's week" are for one week, and are exact.

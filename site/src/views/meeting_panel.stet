@@ -20,7 +20,7 @@ pub view MeetingPanel() {
         <p>"{words.schedule(meeting.times)} · {words.head_count(meeting.attendees.size)}"</p>
       </hgroup>
       <WorstDay meeting={meeting}/>
-      <Suggestions key={meeting.name} name={meeting.name}/>
+      <Suggestions key={meeting.name} name={meeting.name} weekdays={meeting.times.weekdays}/>
       <Removal name={meeting.name}/>
     } else {
       <p class="empty">"There's no meeting to look at. Try other people, or other hours."</p>

@@ -1,24 +1,34 @@
 // The other times when all of a meeting's attendees are free.
 import ../rules/suggest { Suggestion }
+import ../rules/times { Weekday, weekday_names }
 import ../state/selection
 import ../state/workspace
 import ../words
 import ./gain { Gain }
 import ./once_button { OnceButton }
 
-pub view Suggestions(name: Str) {
+pub view Suggestions(name: Str, weekdays: [Weekday]) {
   var shows_all = false
 
   live total = selection.suggestions.size
 
+  // A meeting with several days is only tried on those.
+  live kept_days: Text? =
+    if weekdays.size > 1 { words.listed(weekdays.map(day => weekday_names[day])) } else { none }
+
   <div class="heading">
     <h3>"Other times when everyone is free"</h3>
+    if @kept_days is some(days) { <small>"It keeps its days, {days}."</small> }
     <small>"Focus time restored a week, for all who attend."</small>
   </div>
   if @total == 0 {
     <p class="empty">
-      "No other time fits every attendee's hours and meetings on every occurrence. Moving or "
-      "removing another meeting may open one up."
+      if @kept_days is some(days) {
+        "No other time fits on {days}, given every attendee's hours and meetings. "
+      } else {
+        "No other time fits every attendee's hours and meetings on every occurrence. "
+      }
+      "Moving or removing another meeting may open one up."
     </p>
   } else {
     <ol class="options">
