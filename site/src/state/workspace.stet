@@ -35,7 +35,8 @@ fn settled_plan(take given: Plan, calendar: Calendar) -> (Plan, List<Misfit>) {
   (given, sent_back)
 }
 
-// While the sample stands in, they stay saved, since they may fit the calendars once those are mended.
+// While the sample stands in, they stay saved, since they may fit the calendars once those are
+// mended.
 task watch_saved_plan {
   run while @mistake is none and not @misfits.is_empty()
 

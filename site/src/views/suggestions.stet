@@ -13,12 +13,15 @@ pub view Suggestions(name: Str, weekdays: [Weekday]) {
   live total = selection.suggestions.size
 
   // A meeting with several days is only tried on those.
-  live kept_days: Text? =
-    if weekdays.size > 1 { words.listed(weekdays.map(day => weekday_names[day])) } else { none }
+  live kept_days: Text? = if weekdays.size > 1 {
+    words.listed(weekdays.map(day => weekday_names[day]))
+  } else {
+    none
+  }
 
   <div class="heading">
     <h3>"Other times when everyone is free"</h3>
-    if @kept_days is some(days) { <small>"It keeps its days, {days}."</small> }
+    if @kept_days is some(days) { <small>"It keeps its days: {days}."</small> }
     <small>"Focus time restored a week, for all who attend."</small>
   </div>
   if @total == 0 {
