@@ -127,6 +127,12 @@ main {
   --toasts-inset: auto auto 1rem 1rem;
 }
 
+/* A message can name any number of meetings, and mustn't push its own buttons off the screen. */
+.toast > span {
+  max-height: 40dvh;
+  overflow-y: auto;
+}
+
 /* views/ranking.stet scrolls to the selected meeting at this width. */
 @media (max-width: 1199px) {
   .board {

@@ -131,6 +131,21 @@ test "a step tells of a saved move that this tab hadn't heard of, and doesn't re
   expect changed(tab) == [] and saved_in(tab).plan == Plan {}
 }
 
+test "however many moves go back, the message's buttons stay on a phone's screen" {
+  set_time_limit(120s)
+  var text = "person Ann | Web | Dev | Mon 09:00-10:00", plan = Plan {}
+  for number in 0..30 {
+    text.add("\nmeeting Sync {number} | Mon 09:00-09:15 | Ann")
+    plan.changes["Sync {number}"] = :moved(on([1], 900, 915))
+  }
+
+  tab = open_with_plan(text, plan)
+  tab.resize(360, 740)
+  wait(1s)
+  expect tab.has_text(css(".toast"), "Sync 29 went back")
+  expect 0.0 < tab.bounding_box(css(".toast button")).y < 700.0
+}
+
 // Ann works for an hour a week, and has one quarter of it free.
 const crowded = """
   person Ann | Web | Dev | Mon 09:00-10:00
