@@ -61,7 +61,7 @@ These hold for every calendar and focus length. The files are in site/src/rules.
 - **A meeting's best move leaves nobody with less focus time,** and no other such time for it restores more. One is found if any restores something. Choosing among the meetings' best moves is only tested. (best_move.stet)
 - **A move is recorded exactly when it's one that would be suggested** for the plan that it's added to, and then gives each person the focus time that such a suggestion counts for them. (steps.stet)
 - **After any step, every move in the plan fits** all its attendees' hours on every occurrence, and clashes with none of their other meetings. So does every move that's left of a saved plan, whatever was saved. No step is refused to keep it so. (steps.stet, setbacks.stet)
-- **A move only goes back if it doesn't fit, and is listed with a true reason:** someone who attends isn't at work then, or has another meeting, either where the plan had it or where it has just gone back to. Two moves that clash both go. Any other change that a step loses is one that it was asked to, or is listed as dropped by an edit. Putting those lists into words and showing them is only tested. (setbacks.stet, steps.stet)
+- **A move only goes back if it doesn't fit, and is listed with a true reason:** someone who attends isn't at work then, or has another meeting, either where the plan had it or where it has just gone back to. Two moves that clash both go. Moving or removing a meeting spoils no move. Any other change that a step loses is one that it was asked to, or is listed as dropped by an edit. Putting those lists into words and showing them is only tested. (setbacks.stet, steps.stet)
 - **Moving, removing or putting back one meeting leaves the others' changes alone,** apart from moves that go back. With the same exception, editing the calendars keeps the changes to just those meetings that have the same name and times. A step that's refused changes nothing, and new calendars are refused if they can't be read, or if the step was meant to replace others than the current ones. (plan.stet, steps.stet)
 - **Removing several meetings is recalculated as a whole.** A plan's gain is the focus time with all its changes made, less the focus time with none. After any removals, just what the other meetings cover is still booked, and nobody has lost focus time. (plan.stet)
 - **An attendee is only accepted if each of its meanings that fits anyone fits the same people,** and those are the ones that are returned for it. Splitting a line into names, matching their spellings, refusing commas and accepting every name that has one meaning are only tested. (reader.stet)

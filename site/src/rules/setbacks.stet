@@ -71,6 +71,7 @@ spec fn names_all_spoiled(misfits: [Misfit], plan: Plan, calendar: Calendar) -> 
 // Sends back all the moves that don't fit, then all that this has spoiled, and so on.
 pub fn settle(edit plan: Plan, calendar: Calendar) -> List<Misfit> {
   claim is_possible(plan, calendar)
+  claim result.is_empty() == is_possible(old plan, calendar)
   claim only_sends_back(result, old plan, plan) and have_cause(result, old plan, calendar)
 
   // Of two moves that clash, neither is spared because the other has gone.

@@ -23,10 +23,12 @@ pub type Step =
 
 // What a step did to the plan that wasn't asked for, which the page has to tell of.
 pub data Setbacks {
-  stale: List<Misfit>,  // Saved moves that had stopped fitting before the step.
+  // Saved moves that had stopped fitting before the step.
+  stale: List<Misfit>,
   // Meetings that had a change, until an edit deleted, renamed or retimed them.
   dropped: List<Text>,
-  spoiled: List<Misfit>,  // Moves that the step has stopped fitting.
+  // Moves that stopped fitting because of the step.
+  spoiled: List<Misfit>,
 }
 
 // Only text that reads is ever saved, but an earlier version of the page accepted more.
@@ -84,6 +86,10 @@ pub fn Workspace.take_step(edit self, step: Step) -> Setbacks? {
       and have_cause(found.spoiled, changed.plan, calendar_from(@text))
   }
 
+  // Moving or removing a meeting spoils nothing, so a move that's made stays as it was promised.
+  claim if result is some(found) and step is :move(_, _) | :remove(_) { found.spoiled.is_empty() }
+
+  // Only an edit drops a change, and what's said to be dropped has gone.
   claim if result is some(found) {
     every name in found.dropped {
       step is :rewrite(_, _) and (old @plan).changes.has(name) and not @plan.changes.has(name)
@@ -93,7 +99,16 @@ pub fn Workspace.take_step(edit self, step: Step) -> Setbacks? {
   var next = copy self
   stale = next.settle_before(step)
   names = next.plan.changes.keys()
+  spec before = next.plan
   if not next.make_change(step) { return none }
+  prove if step is :move(_, _) | :remove(_) {
+    is_possible(next.plan, calendar_from(next.text))
+  } by {
+    if step is :move(name, _) | :remove(name) {
+      a_free_change_spoils_nothing(name, before, next.plan, calendar_from(next.text))
+    }
+  }
+
   dropped = names.filter(name => step is :rewrite(_, _) and not next.plan.changes.has(name))
   spoiled = next.settle()
   self = next
@@ -105,6 +120,11 @@ pub fn Workspace.settle(edit self) -> List<Misfit> { settle(edit @plan, calendar
 // A saved move that doesn't fit is never shown, so a step mustn't bring it back to life. But one
 // that only failed to fit the sample may fit the saved calendars once they're mended.
 fn Workspace.settle_before(edit self, step: Step) -> List<Misfit> {
+  claim @text == old @text and only_sends_back(result, old @plan, @plan)
+  claim have_cause(result, old @plan, calendar_from(@text))
+  claim is_possible(@plan, calendar_from(@text))
+    or (step is :rewrite(_, _) and is_unreadable(@text))
+
   if step is :rewrite(_, _) and is_unreadable(@text) { [] } else { @settle() }
 }
 
@@ -253,4 +273,16 @@ pub proof fn a_move_keeps_its_promise(
     == gain_to(person, meeting, times, was, length)
 
   same_bookings_same_focus(person, now, with_move(was, meeting, times), length)
+}
+
+// A clash takes two, so a meeting that's removed, or moved to where it fits, is in nobody's way.
+proof fn a_free_change_spoils_nothing(name: Str, before: Plan, after: Plan, calendar: Calendar) {
+  require is_possible(before, calendar) and changes_only(name, before, after)
+  require every meeting in calendar.meetings {
+    if meeting.name == name and after.times_for(meeting) is some(times) {
+      suits_everyone(meeting, times, calendar.people, after.apply(calendar.meetings))
+    }
+  }
+
+  claim is_possible(after, calendar)
 }
