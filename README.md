@@ -9,14 +9,6 @@ It's a page with no server, written in Stet. Stet's pages are experimental, and 
     stet prove
     stet release        # writes the site to site/dist
 
-## Open questions for the owner
-
-The brief doesn't settle these. The first can make a plan look better than it is.
-
-1. **Should meetings that overlap, or fall outside someone's hours, be charged?** Two at the same time each break no stretch, since removing either frees nothing. One that's outside all its attendees' hours, as at lunch, isn't ranked, so can't be selected. They could share the charge, or be listed apart.
-2. **How fast do the largest calendars have to be?** With 60 people in six teams and 120 meetings, a new brush takes about 0.25 s and **Make the best move** about 15 s. If everyone attends everything, they take about 1 s and nearly two minutes. The sample takes 0.03 s and 0.7 s. The limits could be lowered, or the search made faster.
-3. **Is the browser's ordinary storage safe enough?** A browser that's killed can lose the last minute of saves, and whatever is in the editor. Stet has a safer area, but what people have saved would have to be moved there.
-
 ## Using it
 
 1. **Click a team or a role, or drag across the heat map,** to rerank the meetings. On the map, the arrow keys move the brush, Shift resizes it and Escape clears it.
@@ -26,27 +18,37 @@ The brief doesn't settle these. The first can make a plan look better than it is
 
 ## What the figures mean
 
-The brief leaves these open, so they're this page's choices.
-
-- Calendars repeat every four weeks, Monday to Friday, in quarter hours from 08:00 to 18:00. They can have up to 60 people and 120 meetings.
+- Calendars repeat every four weeks, Monday to Friday, in quarter hours from 08:00 to 18:00.
 - **Focus time** is working time in a free stretch of at least two hours, or 1h 30m or 3h if you choose. Other free working time is **scraps**. Lunch ends a stretch.
 - A meeting **breaks** a stretch that would be focus time without it, and has none left with it. The ranking goes by stretches broken, and then by time taken plus scraps made.
-- Each meeting is charged as if it alone were removed. So two on the same afternoon can hide each other's damage, and the rows don't add up.
+- Each meeting is charged as if it alone were removed. So two on the same afternoon can hide each other's damage, and the rows don't add up. Two at the same time each break no stretch, since removing either frees nothing.
 - A brush counts the damage within its hours, even from a meeting outside them. What a move or a removal restores is always for all the attendees and the whole week.
 - A moved meeting keeps its length and its weeks, and also its days if it has several. Its list of times then names those days, and so does the message when no other time fits.
-- A meeting outside someone's hours costs them nothing. So a move can add to meeting time, by letting a part-timer come or by ending an overlap.
+- A meeting outside someone's hours costs them nothing. So a move can add to meeting time, by letting a part-timer come or by ending an overlap. One that's outside all its attendees' hours, as at lunch, isn't ranked, so can't be selected.
 - A **clear afternoon** has no meeting from 13:00, and at least two hours of work.
 - Weekly figures are averages of the four weeks, rounded to the minute. The parts are rounded so that they add up, which can shift one by a minute when another changes. Those in "Everyone's week" are for one week, and are exact.
 - **Make the best move** picks from the ranked meetings, and only makes a move that leaves nobody with less focus time.
+
+## The plan
+
 - **A move that has stopped fitting goes back** to its meeting's time in the calendars, as can happen when another meeting is put back or the calendars are edited. All those that don't fit go together, then any that this spoils, and so on. Removals stay, and so do clashes that the calendars themselves have. The step's message gives one reason for each, and stays until it's dismissed or the plan changes again. One Undo restores it all, and Redo repeats the message.
 - A saved plan with such moves is treated the same way when the page opens, or hears of it from another tab. The page says so, and that can't be undone.
 - Editing a meeting's name or times drops its change, and the step's message names it.
+- Tabs share one plan. A move is refused if another tab has spoiled it meanwhile. One that still fits is made, even if it now restores less than a tab that was frozen had shown. Another tab's change clears this one's Undo, and the editor asks before it replaces calendars that were saved while it was open.
+
+## The calendars
+
 - Teams or roles whose names differ only in case, in space at the ends or in how an accent was typed are the same. People's names, and "everyone", have to match exactly.
 - **An attendee's name has to mean just one set of people.** One that could mean two, as a person, a team, a role or "everyone", is refused at the meeting's line. It's accepted if they're all the same people, or no meeting uses it. A person's, team's or role's name can't have a comma, though a meeting's can.
 - **If the saved calendars can't be read,** the page shows the sample and says so, with the line and the mistake, until they're mended or replaced. Their text is kept, and the editor opens on it. If what's saved is too damaged to find the text in, the page says that instead, until the next change.
-- The plan that was saved with unreadable calendars is kept for when they're mended. Meanwhile, its changes to meetings that have the same name as the sample's are shown on the sample. Such a move is lost, with a message, if it doesn't fit the sample and the plan is changed meanwhile. Such a change is dropped on mending if the two meetings' times differ.
+- The plan that was saved with unreadable calendars is kept for when they're mended. The exception is a change to a meeting that has the name of one of the sample's, which is shown on the sample meanwhile. If it's a move that doesn't fit there, it goes back for good at the next change to the plan. If the two meetings' times differ, it's dropped on mending. The page says so both times.
 - The page asks before edits to the calendars are discarded, and before it's left with a change that couldn't be saved.
-- Tabs share one plan. A move is refused if another tab has spoiled it meanwhile. One that still fits is made, even if it now restores less than a tab that was frozen had shown. Another tab's change clears this one's Undo, and the editor asks before it replaces calendars that were saved while it was open.
+
+## Limits
+
+- Calendars can have up to 60 people and 120 meetings.
+- With 60 people in six teams and 120 meetings, a new brush takes about 0.25 s and **Make the best move** about 15 s. If everyone attends everything, they take about 1 s and nearly two minutes, and sending back a chain of 119 moves, each spoiled by the last, adds about 10 s to a step. The sample takes 0.03 s for a brush and 0.7 s for the best move.
+- The plan and the calendars are kept in the browser's ordinary storage. A browser that's killed can lose the last minute of saves, and whatever is in the editor.
 
 ## The rules, and how they're checked
 
@@ -62,9 +64,9 @@ These hold for every calendar and focus length. The files are in site/src/rules.
 - **A move is recorded exactly when it's one that would be suggested** for the plan that it's added to, and then gives each person the focus time that such a suggestion counts for them. (steps.stet)
 - **After any step, every move in the plan fits** all its attendees' hours on every occurrence, and clashes with none of their other meetings. So does every move that's left of a saved plan, whatever was saved. No step is refused to keep it so. (steps.stet, setbacks.stet)
 - **A move only goes back if it doesn't fit, and is listed with a true reason:** someone who attends isn't at work then, or has another meeting, either where the plan had it or where it has just gone back to. Two moves that clash both go. Moving or removing a meeting spoils no move. Any other change that a step loses is one that it was asked to, or is listed as dropped by an edit. Putting those lists into words and showing them is only tested. (setbacks.stet, steps.stet)
-- **Moving, removing or putting back one meeting leaves the others' changes alone,** apart from moves that go back. With the same exception, editing the calendars keeps the changes to just those meetings that have the same name and times. A step that's refused changes nothing, and new calendars are refused if they can't be read, or if the step was meant to replace others than the current ones. (plan.stet, steps.stet)
+- **Moving, removing or putting back one meeting leaves the others' changes alone,** apart from moves that go back. With the same exception, editing the calendars keeps the changes to just those meetings that have the same name and times. Where the old calendars can't be read, finding their meetings is only tested. A step that's refused changes nothing, and new calendars are refused if they can't be read, or if the step was meant to replace others than the current ones. (plan.stet, steps.stet)
 - **Removing several meetings is recalculated as a whole.** A plan's gain is the focus time with all its changes made, less the focus time with none. After any removals, just what the other meetings cover is still booked, and nobody has lost focus time. (plan.stet)
-- **An attendee is only accepted if each of its meanings that fits anyone fits the same people,** and those are the ones that are returned for it. Splitting a line into names, matching their spellings, refusing commas and accepting every name that has one meaning are only tested. (reader.stet)
+- **An attendee's name is only accepted if it means the same people however it's taken,** as a person, a team, a role or "everyone". Finding who has the name, inviting them, refusing commas and accepting every name that has one meaning are only tested. (reader.stet)
 - **The heat map counts each person's quarter hour once in each week,** under the use that it has. A brush stands for just the days and hours between its corners, and clear afternoons are counted as defined above. (heat.stet, brush.stet, split.stet)
 
 The claims about costs and gains need each meeting to have its own name. That's proved of every calendar that's read, and of what any plan leaves of it. (calendar.stet, plan.stet)
@@ -82,7 +84,7 @@ They're about the rules' answers for the values that they're given, in calls tha
 - That the views give the rules the right people, plan, hours and focus length, and draw their answers. The page tests read the figures back from a small office that was worked out by hand (site/src/helpers.tests).
 - That the reader understands calendars as they were meant. Generated ones are written out and read back.
 - Saving, Undo, and tabs that share a plan, including one that has missed another's change or failed to save its own. That the page shows only moves that fit after Undo, Redo, a reload or another tab's save is tried on generated plans.
-- That the page says when the sample is standing in, and keeps the saved text. Finding the meetings in that text, so as to keep their changes, is only tested too.
+- That the page says when the sample is standing in, and keeps the saved text.
 - That the page asks before typed calendars are lost or another tab's are replaced, and that the keyboard can reach the tooltips.
 - Moving the brush, choosing the hardest hit day, and putting figures into words.
 
