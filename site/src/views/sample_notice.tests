@@ -4,7 +4,6 @@ import ../helpers {
 }
 import ../rules/fixtures { on }
 import ../rules/plan { Plan }
-import ../sample { sample_text }
 
 with test_tabs
 
@@ -65,7 +64,10 @@ test "the plan that was saved with the calendars is there once they're mended" {
 
 test "a move that fits the saved calendars but not the sample is told of, and isn't lost" {
   set_time_limit(120s)
-  mended = sample_text.replace("meeting Directorate", "# meeting Directorate")
+  mended = """
+    person Di | Grants | Dev | Wed 09:00-17:00
+    meeting Policy catch-up | Wed 10:30-11:30 | Di
+    """
   plan = Plan.of("Policy catch-up", :moved(on([2], 1500, 1600)))
   tab = open_with_plan(mended.replace("| Grants |", "| Grants, loans |"), plan)
   expect changed(tab) == [] and saved_in(tab).plan == plan
