@@ -13,8 +13,8 @@ It's a page with no server, written in Stet. Stet's pages are experimental, and 
 
 1. **Click a team or a role, or drag across the heat map,** to rerank the meetings. On the map, the arrow keys move the brush, Shift resizes it and Escape clears it.
 2. **Select a meeting** to see a day with it and without it, the other times when everyone is free, and the focus time that each would restore. The best of those are lettered on the map.
-3. **Move it or remove it,** or press **Make the best move**. Your plan lists the changes and what they restore together. It's kept in the browser, and has Undo (Ctrl or ⌘ Z).
-4. **Edit the calendars** to try your own team. They're lines of text, as in [site/src/sample.txt](site/src/sample.txt).
+3. **Move it or remove it,** or press **Make the best move** or **Make a whole plan**. Your plan lists the changes and what they restore together. It's kept in the browser, and has Undo (Ctrl or ⌘ Z).
+4. **Edit the calendars** to try your own team, or to set ground rules. They're lines of text, as in [site/src/sample.txt](site/src/sample.txt).
 
 ## What the figures mean
 
@@ -27,12 +27,34 @@ It's a page with no server, written in Stet. Stet's pages are experimental, and 
 - A meeting outside someone's hours costs them nothing. So a move can add to meeting time, by letting a part-timer come or by ending an overlap. One that's outside all its attendees' hours, as at lunch, isn't ranked, so can't be selected.
 - A **clear afternoon** has no meeting from 13:00, and at least two hours of work.
 - Weekly figures are averages of the four weeks, rounded to the minute. The parts are rounded so that they add up, which can shift one by a minute when another changes. Those in "Everyone's week" are for one week, and are exact.
-- **Make the best move** picks from the ranked meetings, and only makes a move that leaves nobody with less focus time.
+- Someone **loses out** if they have less focus time, or fewer clear afternoons, over the four weeks. Each listed time says who would lose what, and can still be chosen. Of two times that restore the same, the one where fewer people lose out comes first, and then the nearer.
+- **Make the best move** picks from the ranked meetings, and only makes a move where nobody loses out. A tie goes to the meeting that's ranked higher.
+
+## Ground rules
+
+    meeting Supplier review | Fri 13:30-14:30 | Grants | fixed
+    meeting Grants stand-up | Mon-Thu 10:30-10:45 | Grants | within Mon-Fri 09:00-11:00
+    protect Wed 13:00-18:00 | everyone
+
+- A **fixed** meeting can't be moved or removed. It's still ranked, and is marked as fixed.
+- A meeting with a **window** can only move to where every occurrence lies wholly inside it. Parts of a window that touch or overlap count as one. A meeting can't be both fixed and have a window.
+- No meeting can move onto any part of an attendee's **protected time**. That's still working time, and "Everyone's week" marks it.
+- Windows and protected times are written like a person's hours, and those protected are named like attendees. So `protect` lines come after all the people, as meetings do.
+- A meeting may already be outside its window or in protected time. It can stay, and **Put back** always returns it there. Its list of times only has those that keep the rules, so doesn't offer that one.
+- A meeting's panel gives its own rule and all its attendees' protected times. If its list is empty, it says whether the rules leave no time at all, or just none of those when everyone is free.
+- Ground rules by themselves change nobody's meetings, scraps or focus time, and no meeting's cost.
+
+## A whole plan
+
+- It starts from your plan and makes one best move after another, until its limit or until none is left. The limit is from 1 to 120 meetings, and is 8 whenever the page opens. It reranks each time, with the team, role and brush that were chosen when it began.
+- It passes over any meeting that has a change, yours or its own, and removes nothing. Nobody loses out by it, even if it's stopped.
+- **Stop** keeps the moves that have been found so far. They all enter the plan as one step, with one Undo, and there's no step if there are none. The message says how many moved, what they restore together and why it ended.
+- If the plan or the calendars change meanwhile, in any tab, or the focus length does, nothing is moved and the page says so. Each tab has its own focus length, so choosing one in another tab changes nothing here.
 
 ## The plan
 
-- **A move that has stopped fitting goes back** to its meeting's time in the calendars, as can happen when another meeting is put back or the calendars are edited. All those that don't fit go together, then any that this spoils, and so on. Removals stay, and so do clashes that the calendars themselves have. The step's message gives one reason for each, and stays until it's dismissed or the plan changes again. One Undo restores it all, and Redo repeats the message.
-- A saved plan with such moves is treated the same way when the page opens, or hears of it from another tab. The page says so, and that can't be undone.
+- **A move that has stopped fitting goes back** to its meeting's time in the calendars, as can happen when another meeting is put back or the calendars are edited. All those that don't fit go together, then any that this spoils, and so on. A move or a removal that breaks a ground rule goes back in the same way, and its message names the rule. Other removals stay, and so do clashes that the calendars themselves have. The step's message gives one reason for each, and stays until it's dismissed or the plan changes again. One Undo restores it all, and Redo repeats the message.
+- A saved plan with such changes is treated the same way when the page opens, or hears of it from another tab. The page says so, and that can't be undone.
 - Editing a meeting's name or times drops its change, and the step's message names it.
 - Tabs share one plan. A move is refused if another tab has spoiled it meanwhile. One that still fits is made, even if it now restores less than a tab that was frozen had shown. Another tab's change clears this one's Undo, and the editor asks before it replaces calendars that were saved while it was open.
 
@@ -41,12 +63,12 @@ It's a page with no server, written in Stet. Stet's pages are experimental, and 
 - Teams or roles whose names differ only in case, in space at the ends or in how an accent was typed are the same. People's names, and "everyone", have to match exactly.
 - **An attendee's name has to mean just one set of people.** One that could mean two, as a person, a team, a role or "everyone", is refused at the meeting's line. It's accepted if they're all the same people, or no meeting uses it. A person's, team's or role's name can't have a comma, though a meeting's can.
 - **If the saved calendars can't be read,** the page shows the sample and says so, with the line and the mistake, until they're mended or replaced. Their text is kept, and the editor opens on it. If what's saved is too damaged to find the text in, the page says that instead, until the next change.
-- The plan that was saved with unreadable calendars is kept for when they're mended. The exception is a change to a meeting that has the name of one of the sample's, which is shown on the sample meanwhile. If it's a move that doesn't fit there, it goes back for good at the next change to the plan. If the two meetings' times differ, it's dropped on mending. The page says so both times.
+- The plan that was saved with unreadable calendars is kept for when they're mended. The exception is a change to a meeting that has the name of one of the sample's, which is shown on the sample meanwhile. If it doesn't fit there, or breaks one of the sample's ground rules, it goes back for good at the next change to the plan. If the two meetings' times differ, it's dropped on mending. The page says so both times.
 - The page asks before edits to the calendars are discarded, and before it's left with a change that couldn't be saved.
 
 ## Limits
 
-- Calendars can have up to 60 people and 120 meetings.
+- Calendars can have up to 60 people, 120 meetings and 60 `protect` lines.
 - With 60 people in six teams and 120 meetings, a new brush takes about 0.25 s and **Make the best move** about 15 s. If everyone attends everything, they take about 1 s and nearly two minutes, and sending back a chain of 119 moves, each spoiled by the last, adds about 10 s to a step. The sample takes 0.03 s for a brush and 0.7 s for the best move.
 - The plan and the calendars are kept in the browser's ordinary storage. A browser that's killed can lose the last minute of saves, and whatever is in the editor.
 
