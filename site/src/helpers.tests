@@ -23,6 +23,14 @@ pub const small_office = """
   meeting Demo | Thu 15:30-16:00 | Web
   """
 
+// The small office, with a ground rule at the end of one meeting's line.
+pub fn office_with(name: Str, rule: Str) -> Text {
+  small_office
+    .lines()
+    .map(line => if line.starts_with("meeting {name} |") { "{line} | {rule}" } else { "{line}" })
+    .join("\n")
+}
+
 // Design is both a team and a role.
 pub const two_designs = """
   person Ann | Design | Researcher | Mon-Fri 09:00-17:00

@@ -1,11 +1,22 @@
 // Who works when, and which meetings they're invited to.
 import ./times { Day, Times }
 
-// A person works whenever any of their `hours` says so. Lunch is a gap between two of them.
-pub data Person { key id: Int, name: Text, team: Text, role: Text, hours: List<Times> }
+// A person works whenever any of their `hours` says so. Lunch is a gap between two of them. No
+// meeting of theirs may be moved onto their `protected` times.
+pub data Person {
+  key id: Int,
+  name: Text,
+  team: Text,
+  role: Text,
+  hours: List<Times>,
+  protected: List<Times> = [],
+}
+
+// How far a plan may change a meeting. A window is all the time that any of its parts covers.
+pub type Leeway = free | fixed | within(window: List<Times>)
 
 // A recurring meeting is known by its name. `attendees` has people's ids.
-pub data Meeting { key name: Text, times: Times, attendees: List<Int> }
+pub data Meeting { key name: Text, times: Times, attendees: List<Int>, leeway: Leeway = :free }
 
 pub type Calendar { pub readonly people: List<Person>, pub readonly meetings: List<Meeting> }
   // Views look people up by their ids, and plans and costs pick out a meeting by its name.
@@ -36,6 +47,8 @@ pub fn Calendar.add_meeting(edit self, meeting: Meeting) {
 
   @meetings.push(meeting)
 }
+
+pub fn Calendar.protect(edit self, id: Int, times: [Times]) { @people[id].protected.extend(times) }
 
 pub fn Person.works(self, day: Day, slot: Int) -> Bool {
   @hours.any(times => times.covers(day, slot))

@@ -1,6 +1,6 @@
 // Short ways to write calendars in tests.
 import random
-import ./calendar { Calendar, Meeting, Person }
+import ./calendar { Calendar, Leeway, Meeting, Person }
 import ./times { Span, Times, Week, Weekday, every_week, every_weekday }
 
 // Takes times as they're spoken, so `span(930, 1400)` is 09:30 to 14:00.
@@ -41,6 +41,27 @@ pub fn random_calendar(seed: u32) -> Calendar {
   calendar
 }
 
+// The same calendar, with some of its meetings fixed or given windows, and some time protected.
+pub fn with_random_rules(plain: Calendar, seed: u32) -> Calendar {
+  var rng = random.new(seed), calendar = Calendar()
+  for it in plain.people {
+    protected = List.filled_by(rng.below(3), _ => random_times(edit rng, 12, 3))
+    calendar.add_person(Person { ..it, protected })
+  }
+
+  for it in plain.meetings {
+    leeway: Leeway = match rng.below(5) {
+      0 => :fixed
+      1 | 2 => :within(List.filled_by(1 + rng.below(3), _ => random_times(edit rng, 30, 8)))
+      else => :free
+    }
+
+    calendar.add_meeting(Meeting { ..it, leeway })
+  }
+
+  calendar
+}
+
 // Each week and weekday is likely to be included, by `tenths`.
 fn random_times(edit rng: random.Rng, longest: Int, tenths: Int) -> Times {
   (week, weekday) = (rng.below(4), rng.below(5))
@@ -57,17 +78,28 @@ fn random_times(edit rng: random.Rng, longest: Int, tenths: Int) -> Times {
 pub fn written(people: [Person], meetings: [Meeting]) -> Text {
   var text = ""
   for it in people {
-    hours = it.hours.map(times => written_times(times)).join("; ")
-    text.add("person {it.name} | {it.team} | {it.role} | {hours}\n")
+    text.add("person {it.name} | {it.team} | {it.role} | {written_hours(it.hours)}\n")
   }
 
   for it in meetings {
     names = it.attendees.map(id => people[id].name).join(", ")
-    text.add("meeting {it.name} | {written_times(it.times)} | {names}\n")
+    rule: Text = match it.leeway {
+      :free => ""
+      :fixed => " | fixed"
+      :within(window) => " | within {written_hours(window)}"
+    }
+
+    text.add("meeting {it.name} | {written_times(it.times)} | {names}{rule}\n")
+  }
+
+  for it in people {
+    if not it.protected.is_empty() { text.add("protect {written_hours(it.protected)} | {it.name}\n") }
   }
 
   text
 }
+
+fn written_hours(hours: [Times]) -> Text { hours.map(times => written_times(times)).join("; ") }
 
 fn written_times(times: Times) -> Text {
   days = times.weekdays.map(weekday => ["Mon", "Tue", "Wed", "Thu", "Fri"][weekday]).join(" ")

@@ -1,6 +1,6 @@
 // Reads calendars from lines of text, like those in sample.txt.
 import unicode
-import ./calendar { Calendar, Meeting, Person }
+import ./calendar { Calendar, Leeway, Meeting, Person }
 import ./times {
   Span, Times, Week, Weekday, every_week, every_weekday, first_hour, slots_a_day, slots_an_hour,
   weekday_names,
@@ -9,6 +9,7 @@ import ./times {
 // Everything is recalculated as the pointer moves, which would lag with more than these.
 pub const max_people = 60
 pub const max_meetings = 120
+const max_protect_lines = 60
 
 // Lines count from 1.
 pub data Mistake { line: Size, message: Text }
@@ -26,9 +27,9 @@ fn spelled(group: Str, edit spellings: Spellings) -> Text {
 fn refuse(message: Str) -> never { fail Problem { message } }
 
 pub fn read_calendar(text: Str) -> Calendar {
-  var calendar = Calendar(), spellings = Spellings()
+  var calendar = Calendar(), spellings = Spellings(), protect_lines = 0
   for index, line in text.lines() {
-    read_line(line.trim(), edit calendar, edit spellings) catch problem {
+    read_line(line.trim(), edit calendar, edit spellings, edit protect_lines) catch problem {
       fail Mistake { line: index + 1, message: problem.message }
     }
   }
@@ -49,7 +50,7 @@ pub fn first_mistake(text: Str) -> Mistake? {
 pub fn skim_meetings(text: Str) -> List<Meeting> {
   var meetings = List<Meeting>()
   for line in text.lines() {
-    ("meeting", [name, when, _]) = split_line(line.trim()) else continue
+    ("meeting", [name, when, _, ..]) = split_line(line.trim()) else continue
     all_times = read_times(when) catch _ { continue }
     meetings.push(Meeting { name, times: all_times[0], attendees: [] })
   }
@@ -63,13 +64,30 @@ fn split_line(line: Str) -> (Str, List<Str>) {
   (kind, (rest else "").split('|').list().map(field => field.trim()))
 }
 
-fn read_line(line: Str, edit calendar: Calendar, edit spellings: Spellings) {
+// Someone who was listed later would be left out of their team's protected time.
+const people_first = "List all the people before the protected times."
+
+fn read_line(
+  line: Str,
+  edit calendar: Calendar,
+  edit spellings: Spellings,
+  edit protect_lines: Int,
+) {
   if line.is_empty() or line.starts_with("#") { return }
   (kind, fields) = split_line(line)
   match kind {
+    "person" if protect_lines > 0 => refuse(people_first)
     "person" => add_person(fields, edit calendar, edit spellings)
     "meeting" => add_meeting(fields, edit calendar, spellings)
-    else => refuse("A line has to begin with “person”, “meeting” or “#”.")
+    "protect" => {
+      if protect_lines >= max_protect_lines {
+        refuse("The page takes up to {max_protect_lines} “protect” lines.")
+      }
+
+      add_protection(fields, edit calendar, spellings)
+      protect_lines += 1
+    }
+    else => refuse("A line has to begin with “person”, “meeting”, “protect” or “#”.")
   }
 }
 
@@ -93,12 +111,12 @@ fn add_person(fields: [Str], edit calendar: Calendar, edit spellings: Spellings)
 
   if calendar.people.size >= max_people { refuse("The page takes up to {max_people} people.") }
 
-  hours = fields[3].split(';').list().flat_map(part => read_times(part))
+  hours = read_hours(fields[3])
   calendar.add_person(Person { id: calendar.people.size, name, team, role, hours })
 }
 
 fn add_meeting(fields: [Str], edit calendar: Calendar, spellings: Spellings) {
-  if fields.size != 3 or fields.has("") {
+  if fields.size < 3 or fields[..3].has("") {
     refuse("Write a meeting as: meeting Name | times | attendees")
   }
 
@@ -117,7 +135,34 @@ fn add_meeting(fields: [Str], edit calendar: Calendar, spellings: Spellings) {
   }
 
   attendees = read_attendees(fields[2], calendar.people, spellings)
-  calendar.add_meeting(Meeting { name, times: all_times[0], attendees })
+  leeway = read_leeway(fields[3..])
+  calendar.add_meeting(Meeting { name, times: all_times[0], attendees, leeway })
+}
+
+// Reads the fields that follow a meeting's attendees.
+fn read_leeway(fields: [Str]) -> Leeway {
+  rule = fields.first() else return :free
+  if fields.size > 1 {
+    refuse("A meeting can have one ground rule: “fixed” or “within”.")
+  }
+
+  match rule.words().list() {
+    ["fixed"] => :fixed
+    ["within", ..] => :within(read_hours(rule["within".size..]))
+    else => refuse(
+      "After its attendees, a meeting can have “fixed”, or a window such as “within Mon-Fri 09:00-11:00”."
+    )
+  }
+}
+
+fn add_protection(fields: [Str], edit calendar: Calendar, spellings: Spellings) {
+  if fields.size != 2 or fields.has("") {
+    refuse("Write protected time as: protect times | people")
+  }
+
+  if calendar.people.is_empty() { refuse(people_first) }
+  times = read_hours(fields[0])
+  for id in read_attendees(fields[1], calendar.people, spellings) { calendar.protect(id, times) }
 }
 
 fn read_attendees(text: Str, people: [Person], spellings: Spellings) -> List<Int> {
@@ -175,6 +220,10 @@ fn people_called(name: Str, group: read Text?, people: [Person]) -> List<Person>
   named
 }
 
+fn read_hours(text: Str) -> List<Times> {
+  text.split(';').list().flat_map(part => read_times(part))
+}
+
 // Reads text such as "Mon-Wed Fri 09:00-12:30 13:30-17:00 weeks 1 3", as one Times for each span.
 fn read_times(text: Str) -> List<Times> {
   words = text.words().list()
@@ -189,7 +238,7 @@ fn read_times(text: Str) -> List<Times> {
       named_days.append(read_weekdays(word))
     } else {
       refuse(
-        "“{word}” comes after the times. Put days first, and “;” between a person's different hours."
+        "“{word}” comes after the times. Put days first, and “;” between different days' hours."
       )
     }
   }

@@ -1,5 +1,5 @@
-import ../helpers { two_designs }
-import ./fixtures { on, random_calendar, written }
+import ../helpers { office_with, small_office, two_designs }
+import ./fixtures { on, random_calendar, with_random_rules, written }
 
 const people = "person Ann | Web | Dev | Mon 9:00-10:00\nperson Bo | Ops | Dev | Mon 9:00-10:00\nperson Cy | Ops | Lead | Mon 9:00-10:00\n"
 
@@ -45,7 +45,7 @@ test "a team or a role is one group however it's typed, and keeps its first spel
 test "a mistake in a line is explained" {
   sync = "meeting Sync | Mon 9:00-9:30 | Ann\n"
   expect mistake_in("") == "1: There has to be at least one person."
-  expect mistake_in("\nAnn") == "2: A line has to begin with “person”, “meeting” or “#”."
+  expect mistake_in("\nAnn") == "2: A line has to begin with “person”, “meeting”, “protect” or “#”."
   expect mistake_in("person Ann | | Dev | Mon 9:00-10:00")
     == "1: Write a person as: person Name | team | role | hours"
   expect mistake_in("{people}meeting") == "4: Write a meeting as: meeting Name | times | attendees"
@@ -106,14 +106,72 @@ test "there's a limit on people and on meetings" {
   expect mistake_in("{people}{meetings}") == "124: The page takes up to 120 meetings."
 }
 
+test "ground rules are written like hours, and those protected are named like attendees" {
+  calendar = read_calendar(
+    people + """
+      protect Wed 13:00-18:00; Fri 8:00-9:00 week 2 | Ops
+      meeting Sync | Mon 9:00-9:30 | Ann | within Mon-Tue 9:00-10:00 14:00-15:00; Fri 9:00-9:30 week 1
+      meeting Board | Mon 9:30-10:00 | Ann | fixed
+      meeting fixed | Mon 9:30-10:00 | Bo
+      protect Mon 9:00-9:15 | Lead, Cy
+      """
+  )
+  window = [on([0, 1], 900, 1000), on([0, 1], 1400, 1500), on([4], 900, 930, weeks: [0])]
+  expect calendar.meetings.map(it => it.leeway) == [Leeway.within(window), :fixed, :free]
+  ops = [on([2], 1300, 1800), on([4], 800, 900, weeks: [1])].list()
+  expect calendar.people.map(it => it.protected) == [[], ops, ops + [on([0], 900, 915)]]
+}
+
+test "a mistake in a meeting's ground rule is refused at its line" {
+  for rule in ["sometimes", "", "fixed Mon 09:00-12:00", "withinMon 09:00-12:00"] {
+    expect mistake_in(office_with("Check-in", rule))
+      == "5: After its attendees, a meeting can have “fixed”, or a window such as “within Mon-Fri 09:00-11:00”."
+  }
+
+  expect mistake_in(office_with("Check-in", "within"))
+    == "5: Give days and times, as in Mon-Fri 09:00-12:30."
+  expect mistake_in(office_with("Check-in", "fixed | within Mon 09:00-12:00"))
+    == "5: A meeting can have one ground rule: “fixed” or “within”."
+}
+
+test "a mistake in a protected time is refused at its line" {
+  expect mistake_in("{small_office}\nprotect Wed 13:10-14:00 | Web")
+    == "9: “13:10” isn't a quarter hour from 08:00 to 18:00."
+  expect mistake_in("{small_office}\nprotect Wed 13:00-14:00 | Nobody")
+    == "9: “Nobody” isn't a person, a team, a role or “everyone”."
+  expect mistake_in("{small_office}\nprotect Wed 13:00-14:00")
+    == "9: Write protected time as: protect times | people"
+  expect mistake_in(two_designs.replace("meeting Crit |", "protect"))
+    == "3: “Design” could mean a team (Ann) or a role (Bo). {rename}"
+}
+
+test "nobody can be listed after a protected time, which would leave them out of it" {
+  protect = "protect Wed 13:00-14:00 | everyone\n"
+  expect mistake_in("{protect}{people}") == "1: List all the people before the protected times."
+  expect mistake_in("{people}{protect}person Di | Web | Dev | Mon 9:00-10:00")
+    == "5: List all the people before the protected times."
+}
+
+test "there can be 60 protect lines, however many times each has" {
+  line = "protect Mon 9:00-9:15 9:30-9:45; Tue 9:00-9:15 | everyone\n"
+  expect mistake_in("{people}{line.repeat(60)}") == "none"
+  expect mistake_in("{people}{line.repeat(61)}") == "64: The page takes up to 60 “protect” lines."
+}
+
 test "no text makes the reader panic" (text: Text) {
-  for tried in [text, "person A | B | C | {text}", "person A | B | C | Mon 9{text}-{text}"] {
+  for tried in [
+    text,
+    "person A | B | C | {text}",
+    "person A | B | C | Mon 9{text}-{text}",
+    "{people}meeting M | Mon 9:00-9:30 | Ann | {text}within{text}",
+    "{people}protect {text} | {text}",
+  ] {
     _ = mistake_in(tried)
   }
 }
 
 test "a calendar that's written out reads back the same" (seed: u32) {
-  calendar = random_calendar(seed)
+  calendar = with_random_rules(random_calendar(seed), seed)
   meetings = calendar.meetings.filter(meeting => not meeting.attendees.is_empty())
   read_back = read_calendar(written(calendar.people, meetings))
   expect read_back.people == calendar.people and read_back.meetings == meetings

@@ -1,4 +1,4 @@
-import ../helpers { small_office }
+import ../helpers { office_with, small_office }
 import ./fixtures { on, random_calendar, written }
 import ./model
 import ./suggest { suggest }
@@ -93,4 +93,12 @@ test "whichever line had a mistake, mending it keeps the plan" (seed: u32, pick:
 
   var workspace = Workspace { ..sound, text: damaged }
   expect workspace.take_step(:rewrite(damaged, mended)) is not none and workspace == sound
+}
+
+test "mending the calendars keeps the change to a meeting that has a ground rule" {
+  mended = office_with("Crit", "within Mon 09:00-12:00")
+  damaged = mended.replace("Ops", "Ops, IT")
+  plan = Plan.of("Crit", :moved(on([0], 1100, 1130)))
+  var workspace = Workspace { text: damaged, plan }
+  expect workspace.take_step(:rewrite(damaged, mended)) is not none and workspace.plan == plan
 }
