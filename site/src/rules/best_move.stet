@@ -2,7 +2,7 @@
 import ./calendar { Meeting, Person, is_one_of }
 import ./day { FocusLength }
 import ./split { focus_of }
-import ./suggest { Suggestion, fits, gain_to, is_move_of, suggest, suits_everyone, with_move }
+import ./suggest { Suggestion, gain_to, is_open, suggest, with_move }
 import ./times { Times }
 
 pub data Move { name: Text, suggestion: Suggestion }
@@ -14,8 +14,7 @@ spec fn is_harmless(
   meetings: [Meeting],
   length: Int,
 ) -> Bool {
-  is_move_of(meeting.times, times)
-    and suits_everyone(meeting, times, people, meetings)
+  is_open(meeting, times, people, meetings)
     and every person in people { gain_to(person, meeting, times, meetings, length) >= 0 }
 }
 
@@ -30,7 +29,7 @@ pub fn best_move_of(
     move.name == meeting.name
       and move.suggestion.restores > 0
       and move.suggestion.losers == 0
-      and fits(meeting, move.suggestion.times, people, meetings)
+      and is_open(meeting, move.suggestion.times, people, meetings)
   }
 
   // Nobody has less focus time afterward, and between them they have as much more as it says.

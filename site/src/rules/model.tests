@@ -133,6 +133,23 @@ fn can_go(person: Person, meeting: Meeting, others: [Meeting]) -> Bool {
   true
 }
 
+// Whether the ground rules let a meeting be moved to where it is.
+pub fn is_allowed(meeting: Meeting, people: [Person]) -> Bool {
+  if meeting.leeway == :fixed { return false }
+  protected = people.filter(it => meeting.attendees.has(it.id)).flat_map(it => it.protected)
+  for day in 0..20 {
+    for minute in meeting.times.span.start * 15..meeting.times.span.end * 15 {
+      if not includes(meeting.times, day, minute) { continue }
+      if protected.any(times => includes(times, day, minute)) { return false }
+      if meeting.leeway is :within(window) and not window.any(it => includes(it, day, minute)) {
+        return false
+      }
+    }
+  }
+
+  true
+}
+
 // `planned` has each of the original meetings in its place, or none if it's removed. All the moved
 // ones that don't fit go back together, until every one that's left fits.
 pub fn settled(people: [Person], original: [Meeting], planned: List<Meeting?>) -> List<Meeting?> {

@@ -7,7 +7,7 @@ import ./plan { Change, Plan, changes_only, is_unmoved }
 import ./reader { first_mistake, read_calendar, skim_meetings }
 import ./setbacks { Misfit, have_cause, is_named, is_possible, only_sends_back, settle }
 import ./split { focus_of, same_bookings_same_focus }
-import ./suggest { can_move, gain_to, is_move_of, suits_everyone, with_move }
+import ./suggest { can_move, gain_to, is_open, suits_everyone, with_move }
 import ./times { Times }
 
 // There's no text unless someone has edited the calendars.
@@ -163,7 +163,8 @@ fn Workspace.make_change(edit self, step: Step) -> Bool {
   claim match step {
     :move(name, times) => result == is_offered(name, times, old @plan, calendar)
       and if result { is_moved(name, times, @plan, calendar) }
-    :remove(name) => result == (any meeting in calendar.meetings { meeting.name == name })
+    :remove(name) => result
+        == (any meeting in calendar.meetings { meeting.name == name and meeting.leeway != :fixed })
       and if result { @plan.changes.get(name) == some(Change.removed) }
     :put_back(name) => result and not @plan.changes.has(name)
     :put_all_back => result
@@ -202,6 +203,7 @@ fn Workspace.make_change(edit self, step: Step) -> Bool {
     :move(name, times) => return move_meeting(edit @plan, name, times, before)
     :remove(name) => {
       meeting = before.meetings.first_where(it => it.name == name) else return false
+      if meeting.leeway == :fixed { return false }
       @plan.set(meeting, :removed)
     }
     :put_back(name) => @plan.put_back(name)
@@ -224,9 +226,7 @@ fn Workspace.make_change(edit self, step: Step) -> Bool {
 spec fn is_offered(name: Str, times: Times, plan: Plan, calendar: Calendar) -> Bool {
   planned = plan.apply(calendar.meetings)
   any meeting in planned {
-    meeting.name == name
-      and is_move_of(meeting.times, times)
-      and suits_everyone(meeting, times, calendar.people, planned)
+    meeting.name == name and is_open(meeting, times, calendar.people, planned)
   }
 }
 

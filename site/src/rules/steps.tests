@@ -63,6 +63,20 @@ test "a step that makes no sense is refused, and changes nothing" {
   expect workspace.take_step(step) is none and workspace == before
 }
 
+test "a step that would break a ground rule is refused, and changes nothing" {
+  to_monday = Step.move("Check-in", on([0], 1100, 1130))
+  (text, step) = each(
+    (office_with("Check-in", "fixed"), to_monday),
+    (office_with("Check-in", "fixed"), Step.remove("Check-in")),
+    (office_with("Check-in", "within Mon 11:15-12:00"), to_monday),
+    ("{small_office}\nprotect Mon 11:15-11:30 week 4 | Bo", to_monday),
+  )
+
+  var workspace = Workspace { text }, unruled = Workspace { text: small_office }
+  expect workspace.take_step(step) is none and workspace == Workspace { text }
+  expect unruled.take_step(step) is not none
+}
+
 test "a change isn't carried over if it could be to the sample's meeting of that name" {
   mended = small_office.replace("Crit", "Design crit")
   damaged = mended.replace("Ops", "Ops, IT")

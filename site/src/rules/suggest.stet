@@ -1,6 +1,7 @@
 // Finds the other times at which a meeting could be held, and what each would restore.
 import ./calendar { Meeting, Person, all_but, is_one_of }
 import ./day { FocusLength, is_free }
+import ./ground_rules { breach_of, keeps_rules }
 import ./plan { Plan }
 import ./split { focus_of, same_bookings_same_focus }
 import ./times { Day, Span, Times, Weekday, day_count, every_weekday, slots_a_day }
@@ -97,12 +98,27 @@ fn possible_moves(now: Times) -> List<Times> {
   moves
 }
 
+// The times that a meeting's ground rules would let it move to, if everyone were always free.
+fn allowed_moves(meeting: Meeting, people: [Person]) -> List<Times> {
+  claim every moved: Times {
+    result.has(moved) == (is_move_of(meeting.times, moved) and keeps_rules(meeting, moved, people))
+  }
+
+  possible_moves(meeting.times).filter(times => breach_of(meeting, times, people) is none)
+}
+
+// The meeting may be moved to these times: they keep its ground rules, and everyone is free.
+pub spec fn is_open(meeting: Meeting, times: Times, people: [Person], meetings: [Meeting]) -> Bool {
+  is_move_of(meeting.times, times)
+    and keeps_rules(meeting, times, people)
+    and suits_everyone(meeting, times, people, meetings)
+}
+
 // Whether `suggest` would offer these times.
 pub fn can_move(meeting: Meeting, times: Times, people: [Person], meetings: [Meeting]) -> Bool {
-  claim result
-    == (is_move_of(meeting.times, times) and suits_everyone(meeting, times, people, meetings))
+  claim result == is_open(meeting, times, people, meetings)
 
-  possible_moves(meeting.times).has(times) and fits(meeting, times, people, meetings)
+  allowed_moves(meeting, people).has(times) and fits(meeting, times, people, meetings)
 }
 
 // The calendar with one meeting held at other times.
@@ -188,21 +204,18 @@ fn gain_for(
   gain
 }
 
-// All the other times when everyone is free, with those that restore the most first. A tie goes to
-// the one that hurts fewer people, and then to the one that's nearer to the meeting's time now.
+// All the other times that keep the ground rules and when everyone is free, with those that restore
+// the most first. A tie goes to the one that hurts fewer people, and then to the one that's nearer
+// to the meeting's time now.
 pub fn suggest(
   meeting: Meeting,
   people: [Person],
   meetings: [Meeting],
   length: FocusLength,
 ) -> List<Suggestion> {
-  claim every suggestion in result {
-    is_move_of(meeting.times, suggestion.times)
-      and suits_everyone(meeting, suggestion.times, people, meetings)
-  }
-
+  claim every suggestion in result { is_open(meeting, suggestion.times, people, meetings) }
   claim every times: Times {
-    if is_move_of(meeting.times, times) and suits_everyone(meeting, times, people, meetings) {
+    if is_open(meeting, times, people, meetings) {
       any suggestion in result { suggestion.times == times }
     }
   }
@@ -218,7 +231,7 @@ pub fn suggest(
     }
   }
 
-  possible_moves(meeting.times)
+  allowed_moves(meeting, people)
     .filter(times => fits(meeting, times, people, meetings))
     .map(times => weigh(meeting, times, people, meetings, length))
     .sorted_by(it => (-it.restores, it.losers, distance(meeting.times, it.times)))
