@@ -67,6 +67,12 @@ pub fn remove(tab: BrowserTab, name: Str) {
   tab.click("Remove")
 }
 
+pub fn move_to(tab: BrowserTab, name: Str, time: Str) {
+  tab.click(name)
+  tab.click(css("#meeting .more"))
+  tab.click("Move to {time}")
+}
+
 // This needs a real browser, which is slow to start.
 pub fn use_calendars(tab: BrowserTab, text: Str) {
   tab.click("Edit the calendars")

@@ -1,8 +1,8 @@
-// Moves that stop fitting, as the page shows them.
+// Changes that stop fitting or break a ground rule, as the page shows them.
 import json
 import test_tabs { BrowserTab, css, wait }
 import ./helpers {
-  changed, figures, open_with, open_with_plan, remove, save_unheard, saved_in, small_office, total,
+  changed, figures, move_to, office_with, open_with, open_with_plan, remove, save_unheard, saved_in, small_office, total,
   use_calendars,
 }
 import ./rules/fixtures { on }
@@ -11,12 +11,6 @@ import ./rules/steps { Workspace }
 import ./words
 
 with test_tabs
-
-fn move_to(tab: BrowserTab, name: Str, time: Str) {
-  tab.click(name)
-  tab.click(css("#meeting .more"))
-  tab.click("Move to {time}")
-}
 
 const onto_demo = Plan.of("Check-in", :moved(on([3], 1530, 1600)))
 
@@ -92,6 +86,60 @@ test "two moves that an edit makes clash both go back" {
   expect tab.is_visible(
     "The calendars have changed. Supplier call went back to Wed 10:15–10:45, because Cy has Crit during Mon 11:30–12:00. Crit went back to Thu 14:00–14:30, because Cy has Supplier call during Mon 11:30–12:00."
   )
+}
+
+test "editing ground rules keeps the plan, apart from the changes that break them" {
+  set_time_limit(120s)
+  tab = open_with(small_office)
+  remove(tab, "Demo")
+  move_to(tab, "Check-in", "Thu 15:30–16:00")
+  move_to(tab, "Supplier call", "Wed 11:30–12:00")
+  expect total(tab) == ["+9h 15m"]
+
+  fixed = office_with("Demo", "fixed")
+  use_calendars(tab, fixed)
+  expect changed(tab) == ["Supplier call"] and total(tab) == ["+1h 15m"]
+  expect tab.is_visible(
+    "The calendars have changed. Demo went back to Thu 15:30–16:00, because it's fixed. {check_in_went_back}"
+  )
+
+  use_calendars(tab, "{fixed}\nprotect Wed 11:45-12:00 week 2 | Ops")
+  expect changed(tab) == ["Supplier call"] and tab.is_visible("The calendars have changed.")
+  use_calendars(tab, "{fixed}\nprotect Wed 11:45-12:00 week 3 | Ops")
+  said =
+    "The calendars have changed. Supplier call went back to Wed 10:15–10:45, because Wed 11:30–12:00 runs into Cy's protected time, Wed 11:45–12:00, week 3."
+  expect changed(tab) == [] and tab.is_visible(said)
+
+  for _ in 0..3 { tab.click("Undo") }
+  expect total(tab) == ["+9h 15m"]
+  for _ in 0..3 { tab.click("Redo") }
+  expect changed(tab) == [] and tab.is_visible(said)
+}
+
+// Demo is in the way too, but removing it wouldn't help.
+test "a saved move that breaks its meeting's rule goes back, and the message names the rule" {
+  (rule, reason) = each(
+    ("fixed", "it's fixed"),
+    (
+      "within Thu 15:00-15:45; Fri 09:00-10:00 weeks 1 3",
+      "Thu 15:30–16:00 isn't within its window, Thu 15:00–15:45; Fri 09:00–10:00, weeks 1 and 3",
+    ),
+  )
+
+  tab = open_with_plan(office_with("Check-in", rule), onto_demo)
+  expect changed(tab) == [] and saved_in(tab).plan == Plan {}
+  expect tab.is_visible(
+    "Your saved plan no longer fitted. Check-in went back to Tue 14:45–15:15, because {reason}."
+  )
+}
+
+test "a meeting that another tab has fixed unheard isn't changed" {
+  tab = open_with(small_office)
+  tab.click("Check-in")
+  save_unheard(tab, office_with("Check-in", "fixed"), Plan {})
+  tab.click(each("Remove", "Move to Mon 11:30–12:00"))
+  expect changed(tab) == []
+  expect tab.is_visible("Something changed in another tab, so that wasn't done.")
 }
 
 test "a saved move that doesn't fit goes back as the page opens, and can't be undone" {

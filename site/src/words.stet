@@ -1,6 +1,6 @@
 // Puts times and figures into words.
 import ./rules/day { Use }
-import ./rules/setbacks { Misfit }
+import ./rules/setbacks { Cause, Misfit }
 import ./rules/split { weekly, weekly_change }
 import ./rules/times {
   Span, Times, Weekday, first_hour, slot_minutes, slots_an_hour, week_count, weekday_names,
@@ -55,6 +55,8 @@ pub fn schedule(times: Times) -> Text {
   "{when(times)}, {if numbers.size == 1 { "week" } else { "weeks" }} {listed(numbers)}"
 }
 
+pub fn schedules(parts: [Times]) -> Text { parts.map(times => schedule(times)).join("; ") }
+
 pub fn listed(items: [Text]) -> Text {
   last = items.last() else return ""
   if items.size == 1 { last } else { "{items[..items.size - 1].join(", ")} and {last}" }
@@ -62,14 +64,18 @@ pub fn listed(items: [Text]) -> Text {
 
 pub fn sent_back(misfits: [Misfit]) -> Text {
   misfits
-    .map(it => "{it.meeting.name} went back to {when(it.meeting.times)}, because {obstacle(it)}.")
+    .map(it => "{it.meeting.name} went back to {when(it.meeting.times)}, because {obstacle(it.cause)}.")
     .join(" ")
 }
 
-fn obstacle(misfit: Misfit) -> Text {
-  match misfit.clash {
-    none => "{when(misfit.times)} doesn't fit {misfit.person.name}'s hours"
-    some(other) => "{misfit.person.name} has {other.name} during {when(misfit.times)}"
+fn obstacle(cause: Cause) -> Text {
+  match cause {
+    :removed_though_fixed | :barred(_, :fixed) => "it's fixed"
+    :barred(times, :outside(window)) => "{when(times)} isn't within its window, {schedules(window)}"
+    :barred(times, :protected(person, kept)) =>
+      "{when(times)} runs into {person.name}'s protected time, {schedule(kept)}"
+    :kept_away(times, person, none) => "{when(times)} doesn't fit {person.name}'s hours"
+    :kept_away(times, person, some(other)) => "{person.name} has {other.name} during {when(times)}"
   }
 }
 

@@ -150,16 +150,17 @@ pub fn is_allowed(meeting: Meeting, people: [Person]) -> Bool {
   true
 }
 
-// `planned` has each of the original meetings in its place, or none if it's removed. All the moved
-// ones that don't fit go back together, until every one that's left fits.
+// `planned` has each of the original meetings in its place, or none if it's removed. All those that
+// don't fit or that break a ground rule go back together, until there are none.
 pub fn settled(people: [Person], original: [Meeting], planned: List<Meeting?>) -> List<Meeting?> {
   held = planned.filter_map(meeting => meeting)
   var next = copy planned
   for at, entry in planned {
+    if original[at].leeway == :fixed { next[at] = original[at] }
     meeting = entry else continue
     if meeting == original[at] { continue }
     others = held.filter(other => other != meeting)
-    if not people.all(person => can_go(person, meeting, others)) { next[at] = original[at] }
+    if not (is_allowed(meeting, people) and people.all(person => can_go(person, meeting, others))) { next[at] = original[at] }
   }
 
   if next == planned { next } else { settled(people, original, next) }

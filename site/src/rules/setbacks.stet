@@ -1,39 +1,67 @@
-// A move that has stopped fitting leaves the plan, and its meeting goes back to its own time.
+// A move that has stopped fitting leaves the plan, and so does a change that breaks a ground rule.
+// Its meeting goes back to its own time.
 import ./calendar { Calendar, Meeting, Person, all_but }
+import ./ground_rules { Breach, breach_of, is_breached, keeps_rules }
 import ./plan { Change, Plan }
 import ./suggest { can_come, suits_everyone }
 import ./times { Day, Times, slots_a_day }
 
-// A meeting as the calendars have it, the times that it was moved to, and someone who can't come
-// then. `clash` is the meeting that they're in, or none if they aren't at work.
-pub data Misfit { meeting: Meeting, times: Times, person: Person, clash: Meeting? }
+// A meeting as the calendars have it, and what's wrong with its change.
+pub data Misfit { meeting: Meeting, cause: Cause }
 
-// Everyone who attends a moved meeting is free for it.
+// `times` is where the meeting was moved to. `clash` is the meeting that someone is in then, or
+// none if they aren't at work.
+pub type Cause =
+  | removed_though_fixed
+  | barred(times: Times, breach: Breach)
+  | kept_away(times: Times, person: Person, clash: Meeting?)
+
+// No change breaks a ground rule, and everyone who attends a moved meeting is free for it.
 pub spec fn is_possible(plan: Plan, calendar: Calendar) -> Bool {
   every meeting in calendar.meetings { not is_spoiled(meeting, plan, calendar) }
 }
 
 spec fn is_spoiled(meeting: Meeting, plan: Plan, calendar: Calendar) -> Bool {
-  plan.changes.get(meeting.name) is some(:moved(times))
-    and not suits_everyone(meeting, times, calendar.people, plan.apply(calendar.meetings))
+  match plan.changes.get(meeting.name) {
+    none => false
+    some(:removed) => meeting.leeway == :fixed
+    some(:moved(times)) => not keeps_rules(meeting, times, calendar.people)
+      or not suits_everyone(meeting, times, calendar.people, plan.apply(calendar.meetings))
+  }
 }
 
-// The plan has this move, and what's said to be wrong with it is so at some moment.
+// The plan has this change, and what's said to be wrong with it is so.
 spec fn is_true_of(misfit: Misfit, plan: Plan, calendar: Calendar) -> Bool {
   calendar.meetings.has(misfit.meeting)
-    and plan.changes.get(misfit.meeting.name) == some(Change.moved(misfit.times))
-    and calendar.people.has(misfit.person)
-    and is_kept_away(misfit)
+    and plan.changes.get(misfit.meeting.name) == some(change_in(misfit.cause))
+    and holds(misfit.cause, misfit.meeting, calendar.people)
 }
 
-spec fn is_kept_away(misfit: Misfit) -> Bool {
-  misfit.person.attends(misfit.meeting) and any day: Day {
+spec fn change_in(cause: Cause) -> Change {
+  match cause {
+    :removed_though_fixed => :removed
+    :barred(times, _) | :kept_away(times, _, _) => :moved(times)
+  }
+}
+
+// If a move breaks a ground rule, that's the reason that's given.
+spec fn holds(cause: Cause, meeting: Meeting, people: [Person]) -> Bool {
+  match cause {
+    :removed_though_fixed => meeting.leeway == :fixed
+    :barred(times, breach) => is_breached(breach, meeting, times, people)
+    :kept_away(times, person, clash) => keeps_rules(meeting, times, people)
+      and people.has(person)
+      and is_kept_away(person, meeting, times, clash)
+  }
+}
+
+spec fn is_kept_away(person: Person, meeting: Meeting, times: Times, clash: Meeting?) -> Bool {
+  person.attends(meeting) and any day: Day {
     any slot in 0..slots_a_day {
-      misfit.times.covers(day, slot) and match misfit.clash {
-        none => not misfit.person.works(day, slot)
-        some(other) => other.name != misfit.meeting.name
-          and misfit.person.attends(other)
-          and other.times.covers(day, slot)
+      times.covers(day, slot) and match clash {
+        none => not person.works(day, slot)
+        some(other) =>
+          other.name != meeting.name and person.attends(other) and other.times.covers(day, slot)
       }
     }
   }
@@ -43,19 +71,19 @@ pub spec fn is_named(name: Str, misfits: [Misfit]) -> Bool {
   any misfit in misfits { misfit.meeting.name == name }
 }
 
-// The only changes to have gone are moves that are named, and nothing else is different.
+// The only changes to have gone are those that are named, and nothing else is different.
 pub spec fn only_sends_back(misfits: [Misfit], before: Plan, after: Plan) -> Bool {
   every name: Text {
     after.changes.get(name) == if is_named(name, misfits) { none } else { before.changes.get(name) }
   }
 }
 
-// Each move went for a true reason. If that's a clash, the other meeting is where the plan had it,
-// or had already been sent back.
+// Each change went for a true reason. If that's a clash, the other meeting is where the plan had
+// it, or had already been sent back.
 pub spec fn have_cause(misfits: [Misfit], plan: Plan, calendar: Calendar) -> Bool {
   every at, misfit in misfits {
     is_true_of(misfit, plan, calendar)
-      and if misfit.clash is some(other) {
+      and if misfit.cause is :kept_away(_, _, some(other)) {
         plan.apply(calendar.meetings).has(other)
           or any earlier in 0..at { misfits[earlier].meeting == other }
       }
@@ -68,7 +96,8 @@ spec fn names_all_spoiled(misfits: [Misfit], plan: Plan, calendar: Calendar) -> 
   }
 }
 
-// Sends back all the moves that don't fit, then all that this has spoiled, and so on.
+// Sends back all the changes that don't fit or that break a ground rule, then all that this has
+// spoiled, and so on.
 pub fn settle(edit plan: Plan, calendar: Calendar) -> List<Misfit> {
   claim is_possible(plan, calendar)
   claim result.is_empty() == is_possible(old plan, calendar)
@@ -95,29 +124,36 @@ fn misfits(plan: Plan, calendar: Calendar) -> List<Misfit> {
   claim names_all_spoiled(result, plan, calendar)
   claim every misfit in result {
     is_true_of(misfit, plan, calendar)
-      and if misfit.clash is some(other) { plan.apply(calendar.meetings).has(other) }
+      and if misfit.cause is :kept_away(_, _, some(other)) {
+        plan.apply(calendar.meetings).has(other)
+      }
   }
 
   planned = plan.apply(calendar.meetings)
   var found = List<Misfit>()
   for meeting in calendar.meetings {
-    some(:moved(times)) = plan.changes.get(meeting.name) else continue
-    if misfit_of(meeting, times, calendar.people, planned) is some(misfit) { found.push(misfit) }
+    cause = match plan.changes.get(meeting.name) {
+      some(:moved(times)) => objection_to(meeting, times, calendar.people, planned) else continue
+      some(:removed) if meeting.leeway == :fixed => Cause.removed_though_fixed
+      else => continue
+    }
+
+    found.push(Misfit { meeting, cause })
   }
 
   found
 }
 
-fn misfit_of(meeting: Meeting, times: Times, people: [Person], planned: [Meeting]) -> Misfit? {
-  claim (result is none) == suits_everyone(meeting, times, people, planned)
-  claim if result is some(misfit) {
-    misfit.meeting == meeting
-      and misfit.times == times
-      and people.has(misfit.person)
-      and is_kept_away(misfit)
-      and if misfit.clash is some(other) { planned.has(other) }
+fn objection_to(meeting: Meeting, times: Times, people: [Person], planned: [Meeting]) -> Cause? {
+  claim (result is none)
+    == (keeps_rules(meeting, times, people) and suits_everyone(meeting, times, people, planned))
+  claim if result is some(cause) {
+    change_in(cause) == :moved(times)
+      and holds(cause, meeting, people)
+      and if cause is :kept_away(_, _, some(other)) { planned.has(other) }
   }
 
+  if breach_of(meeting, times, people) is some(breach) { return Cause.barred(times, breach) }
   others = all_but(planned, meeting.name)
   person = try people.first_where(it => it.attends(meeting) and not can_come(it, times, others))
   clash = if can_come(person, times, []) {
@@ -126,5 +162,5 @@ fn misfit_of(meeting: Meeting, times: Times, people: [Person], planned: [Meeting
     none
   }
 
-  Misfit { meeting, times, person, clash }
+  Cause.kept_away(times, person, clash)
 }

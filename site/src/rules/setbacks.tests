@@ -1,4 +1,5 @@
 import random
+import ./calendar { Leeway }
 import ./fixtures { full_timer, meeting, on }
 import ./model
 import ./times { Week }
@@ -6,8 +7,12 @@ import ./times { Week }
 // Each meeting is moved onto another's time, so clashes are common and run in chains.
 test "the moves that go back are those that a count of every minute sends back" (seed: u32) {
   set_time_limit(120s)
+  has_rules = each(false, true)
   var rng = random.new(seed), calendar = Calendar()
   for id in 0..2 { calendar.add_person(full_timer(id)) }
+  if has_rules {
+    calendar.protect(rng.below(2), [on([0], 945, 1015, weeks: [Week(rng.below(4))])])
+  }
 
   // The last is at lunch.
   starts = [900, 930, 1000, 1030, 1100, 1130, 1200]
@@ -24,9 +29,14 @@ test "the moves that go back are those that a count of every minute sends back" 
       else => [0, 1]
     }
 
-    calendar.add_meeting(
-      meeting("Meeting {at}", on([0], starts[at], starts[at] + 15, weeks: weeks), attendees)
-    )
+    leeway: Leeway = match if has_rules { rng.below(5) } else { -1 } {
+      0 => :fixed
+      1 => :within([on([0], 900, 1045), on([0], 1100, 1115, weeks: [0, 2])])
+      else => :free
+    }
+
+    times = on([0], starts[at], starts[at] + 15, weeks: weeks)
+    calendar.add_meeting(Meeting { ..meeting("Meeting {at}", times, attendees), leeway })
   }
 
   var plan = Plan {}, planned = List<Meeting?>()

@@ -3,6 +3,7 @@
 import json { Json }
 import ../sample { sample_text }
 import ./calendar { Calendar, Meeting, Person }
+import ./ground_rules { keeps_rules }
 import ./plan { Change, Plan, changes_only, is_unmoved }
 import ./reader { first_mistake, read_calendar, skim_meetings }
 import ./setbacks { Misfit, have_cause, is_named, is_possible, only_sends_back, settle }
@@ -23,11 +24,11 @@ pub type Step =
 
 // What a step did to the plan that wasn't asked for, which the page has to tell of.
 pub data Setbacks {
-  // Saved moves that had stopped fitting before the step.
+  // Saved changes that had stopped fitting, or broke a ground rule, before the step.
   stale: List<Misfit>,
   // Meetings that had a change, until an edit deleted, renamed or retimed them.
   dropped: List<Text>,
-  // Moves that stopped fitting because of the step.
+  // Changes that stopped fitting, or came to break a ground rule, because of the step.
   spoiled: List<Misfit>,
 }
 
@@ -55,12 +56,12 @@ fn changeable_meetings(text: Text?) -> List<Meeting> {
   both.filter(one => both.all(other => other.name != one.name or other.times == one.times))
 }
 
-// Makes the change that's asked for, and sends back the moves that then don't fit. Returns none if
-// the step can't be taken.
+// Makes the change that's asked for, and sends back the changes that then don't fit or break a
+// ground rule. Returns none if the step can't be taken.
 pub fn Workspace.take_step(edit self, step: Step) -> Setbacks? {
   claim result is not none or identical(self, old self)
 
-  // Whatever the step, the plan that it leaves can be carried out.
+  // Whatever the step, the plan that it leaves can be carried out, and keeps the ground rules.
   claim if result is not none { is_possible(@plan, calendar_from(@text)) }
 
   // Whatever the step, no change is lost without a word, unless that's what was asked for.
@@ -80,7 +81,7 @@ pub fn Workspace.take_step(edit self, step: Step) -> Setbacks? {
     @text == changed.text and only_sends_back(found.spoiled, changed.plan, @plan)
   }
 
-  // A move only goes back if it didn't fit before the change, or doesn't after it.
+  // A change only goes back if something was wrong with it before the step, or is after it.
   claim if result is some(found) and asked is some(changed) {
     have_cause(found.stale, old @plan, calendar_from(old @text))
       and have_cause(found.spoiled, changed.plan, calendar_from(@text))
@@ -234,6 +235,7 @@ spec fn is_moved(name: Str, times: Times, plan: Plan, calendar: Calendar) -> Boo
   every meeting in calendar.meetings {
     if meeting.name == name {
       plan.times_for(meeting) == times
+        and keeps_rules(meeting, times, calendar.people)
         and suits_everyone(meeting, times, calendar.people, plan.apply(calendar.meetings))
     }
   }
@@ -279,8 +281,12 @@ pub proof fn a_move_keeps_its_promise(
 proof fn a_free_change_spoils_nothing(name: Str, before: Plan, after: Plan, calendar: Calendar) {
   require is_possible(before, calendar) and changes_only(name, before, after)
   require every meeting in calendar.meetings {
-    if meeting.name == name and after.times_for(meeting) is some(times) {
-      suits_everyone(meeting, times, calendar.people, after.apply(calendar.meetings))
+    if meeting.name == name {
+      match after.times_for(meeting) {
+        none => meeting.leeway != :fixed
+        some(times) => keeps_rules(meeting, times, calendar.people)
+          and suits_everyone(meeting, times, calendar.people, after.apply(calendar.meetings))
+      }
     }
   }
 
