@@ -237,6 +237,28 @@ pub fn suggest(
     .sorted_by(it => (-it.restores, it.losers, distance(meeting.times, it.times)))
 }
 
+// Why a meeting may have no other time: its ground rules allow none whoever is free, or none of those
+// when everyone is, or there's no time when everyone is free.
+pub type Shortage = none_allowed | free_times_barred | none_free
+
+// This is only meaningful when there's nothing to suggest.
+pub fn shortage(meeting: Meeting, people: [Person], meetings: [Meeting]) -> Shortage {
+  spec has_moves = any times: Times { is_move_of(meeting.times, times) }
+  spec has_allowed = any times: Times {
+    is_move_of(meeting.times, times) and keeps_rules(meeting, times, people)
+  }
+  spec has_free = any times: Times {
+    is_move_of(meeting.times, times) and suits_everyone(meeting, times, people, meetings)
+  }
+
+  claim (result == :none_allowed) == (has_moves and not has_allowed)
+  claim (result == :free_times_barred) == (has_allowed and has_free)
+
+  moves = possible_moves(meeting.times)
+  if not moves.is_empty() and allowed_moves(meeting, people).is_empty() { return :none_allowed }
+  if moves.any(times => fits(meeting, times, people, meetings)) { :free_times_barred } else { :none_free }
+}
+
 fn distance(from: Times, to: Times) -> Int {
   (to.weekdays[0] - from.weekdays[0]).abs() * slots_a_day + (to.span.start - from.span.start).abs()
 }

@@ -9,6 +9,7 @@ import ../state/workspace
 import ../words
 import ./day_strip { DayStrip }
 import ./gain { Gain }
+import ./ground_rules { GroundRules }
 import ./once_button { OnceButton }
 import ./suggestions { Suggestions }
 
@@ -20,8 +21,11 @@ pub view MeetingPanel() {
         <p>"{words.schedule(meeting.times)} · {words.head_count(meeting.attendees.size)}"</p>
       </hgroup>
       <WorstDay meeting={meeting}/>
-      <Suggestions key={meeting.name} name={meeting.name} weekdays={meeting.times.weekdays}/>
-      <Removal name={meeting.name}/>
+      <GroundRules meeting={meeting}/>
+      if meeting.leeway != :fixed {
+        <Suggestions key={meeting.name} meeting={meeting}/>
+        <Removal name={meeting.name}/>
+      }
     } else {
       <p class="empty">"There's no meeting to look at. Try other people, or other hours."</p>
     }

@@ -53,6 +53,12 @@
   color: var(--muted-foreground);
 }
 
+.title .badge {
+  padding-block: 0;
+  font-size: 0.7rem;
+  line-height: 1.3;
+}
+
 .cost {
   display: flex;
   height: 5px;

@@ -7,7 +7,16 @@ import ../state/scope
 import ../state/selection
 import ../words
 
-data Row { rank: Int, name: Text, schedule: Text, broken: Int, occupied: Int, scraps: Int }
+data Row {
+  rank: Int,
+  name: Text,
+  schedule: Text,
+  is_fixed: Bool,
+  broken: Int,
+  occupied: Int,
+  scraps: Int,
+}
+
 Row is fields.Fields
 
 fn row_for(charge: Charge, rank: Int) -> Row {
@@ -17,6 +26,7 @@ fn row_for(charge: Charge, rank: Int) -> Row {
     rank,
     name: charge.meeting.name,
     schedule,
+    is_fixed: charge.meeting.leeway == :fixed,
     broken: cost.broken,
     occupied: cost.occupied,
     scraps: cost.scraps,
@@ -85,7 +95,10 @@ view Title(row: Row, dearest: Int) {
     >
       {row.name}
     </button>
-    <small>{row.schedule}</small>
+    <small>
+      {row.schedule}
+      if row.is_fixed { " " <span class="badge">"Fixed"</span> }
+    </small>
     <span class="cost" aria-hidden="true">
       <span class="use-meeting" style.width="{(F64(row.occupied) * scale).round_to(1)}%"></span>
       <span class="use-scrap" style.width="{(F64(row.scraps) * scale).round_to(1)}%"></span>

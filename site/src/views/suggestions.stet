@@ -1,20 +1,21 @@
-// The other times when all of a meeting's attendees are free.
-import ../rules/suggest { Suggestion }
-import ../rules/times { Weekday, weekday_names }
+// The other times that keep a meeting's ground rules, when all its attendees are free.
+import ../rules/calendar { Meeting }
+import ../rules/suggest { Suggestion, shortage }
+import ../rules/times { weekday_names }
 import ../state/selection
 import ../state/workspace
 import ../words
 import ./gain { Gain }
 import ./once_button { OnceButton }
 
-pub view Suggestions(name: Str, weekdays: [Weekday]) {
+pub view Suggestions(meeting: Meeting) {
   var shows_all = false
 
   live total = selection.suggestions.size
 
   // A meeting with several days is only tried on those.
-  live kept_days: Text? = if weekdays.size > 1 {
-    words.listed(weekdays.map(day => weekday_names[day]))
+  live kept_days: Text? = if meeting.times.weekdays.size > 1 {
+    words.listed(meeting.times.weekdays.map(day => weekday_names[day]))
   } else {
     none
   }
@@ -25,19 +26,12 @@ pub view Suggestions(name: Str, weekdays: [Weekday]) {
     <small>"Focus time restored a week, for all who attend."</small>
   </div>
   if @total == 0 {
-    <p class="empty">
-      if @kept_days is some(days) {
-        "No other time fits on {days}, given every attendee's hours and meetings. "
-      } else {
-        "No other time fits every attendee's hours and meetings on every occurrence. "
-      }
-      "Moving or removing another meeting may open one up."
-    </p>
+    <NoTimes meeting={meeting} kept_days={@kept_days}/>
   } else {
     <ol class="options">
       for suggestion in if @shows_all { selection.suggestions } else { selection.shortlist }
           key suggestion.times {
-        <Option name={name} suggestion={suggestion}/>
+        <Option name={meeting.name} suggestion={suggestion}/>
       }
     </ol>
   }
@@ -46,6 +40,23 @@ pub view Suggestions(name: Str, weekdays: [Weekday]) {
       if @shows_all { "Show only the best" } else { "Show all {@total} times" }
     </button>
   }
+}
+
+view NoTimes(meeting: Meeting, kept_days: Text?) {
+  live reason = shortage(meeting, workspace.original.people, workspace.meetings)
+
+  on_days = if kept_days is some(days) { " on {days}" } else { "" }
+
+  <p class="empty">
+    match @reason {
+      :none_allowed => "Its ground rules leave no other time{on_days}."
+      :free_times_barred => "Its ground rules leave none of the other times{on_days} when everyone is free."
+      :none_free if kept_days is none =>
+        "No other time fits every attendee's hours and meetings on every occurrence."
+      :none_free => "No other time fits{on_days}, given every attendee's hours and meetings."
+    }
+    if @reason != :none_allowed { " Moving or removing another meeting may open one up." }
+  </p>
 }
 
 view Option(name: Str, suggestion: Suggestion) {
