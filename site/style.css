@@ -12,6 +12,7 @@
   --meeting: light-dark(#33406b, #93a2e0);
   --scrap: light-dark(#ee7b30, #f08a45);
   --focus: light-dark(#35ad97, #35ad97);
+  --hatch: repeating-linear-gradient(135deg, #161310 0 1.5px, #fffdf8 1.5px 4px);
 }
 
 html,
@@ -24,6 +25,7 @@ body {
 .use-scrap { --use: var(--scrap); --use-text: light-dark(#b4480a, #f59a5c) }
 .use-focus { --use: var(--focus); --use-text: light-dark(#0b7263, #56cdb7) }
 .use-off { --use: transparent }
+.protected-key { --use: var(--hatch) }
 
 .key::before {
   content: "";

@@ -1,6 +1,6 @@
 // Where the calendars let a meeting be moved to, whoever is free.
 import ./calendar { Meeting, Person }
-import ./times { Day, Times, day_count, slots_a_day }
+import ./times { Day, Span, Times, day_count, slots_a_day }
 
 // The rule that a change would break.
 pub type Breach = fixed | outside(window: List<Times>) | protected(person: Person, times: Times)
@@ -86,4 +86,19 @@ fn overlap(one: Times, other: Times) -> Bool {
   }
 
   false
+}
+
+// The unbroken runs of someone's protected time on one day, in order.
+pub fn protected_spans(person: Person, day: Day) -> List<Span> {
+  spans = person.protected.filter(times => times.falls_on(day)).map(times => times.span)
+  var runs = List<Span>()
+  for span in spans.sorted_by(it => it.start) {
+    if edit runs.last() is some(run) and span.start <= run.end {
+      run.end = max(run.end, span.end)
+    } else {
+      runs.push(span)
+    }
+  }
+
+  runs
 }

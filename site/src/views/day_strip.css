@@ -1,4 +1,5 @@
 .day-strip {
+  position: relative;
   display: flex;
   height: var(--strip-height, 20px);
   overflow: hidden;
@@ -21,4 +22,12 @@
 
 .piece.use-meeting {
   color: var(--card);
+}
+
+/* It's a band along the bottom, so that what the time is used for still shows. */
+.protected-time {
+  position: absolute;
+  bottom: 0;
+  height: 40%;
+  background: var(--hatch);
 }

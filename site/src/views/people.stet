@@ -4,6 +4,7 @@ import extra/data_table
 import widgets/tabs
 import ../rules/calendar { Person }
 import ../rules/day { divide_day }
+import ../rules/ground_rules { protected_spans }
 import ../rules/reader { max_people }
 import ../rules/split { Split, clear_afternoons, split_person }
 import ../rules/times { Times, Week, Weekday, day_of, every_week, every_weekday, whole_week }
@@ -65,6 +66,9 @@ pub view People() {
         <h2 id="people-title">"Everyone's week"</h2>
         <p>
           "Each strip runs from 08:00 to 18:00. Point at one, or Tab to it, to see what's in it."
+          if scope.people.any(person => not person.protected.is_empty()) {
+            " " <span class="key protected-key">"Protected time is still working time."</span>
+          }
         </p>
       </hgroup>
       <tabs.Tabs
@@ -101,7 +105,11 @@ view Cell(row: Row, field: Str, week: Week) {
     else => if day_fields.find(field) is some(weekday) {
       day = day_of(week, Weekday(weekday))
       booked = workspace.meetings.filter(it => person.attends(it) and it.times.falls_on(day))
-      <DayStrip uses={divide_day(person, booked, day, scope.focus_length)} meetings={booked}/>
+      <DayStrip
+        uses={divide_day(person, booked, day, scope.focus_length)}
+        meetings={booked}
+        protected={protected_spans(person, day)}
+      />
     }
   }
 }
