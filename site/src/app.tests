@@ -9,8 +9,7 @@ import ./words
 with test_tabs
 
 test "the page opens on ten hours of meetings each, and no clear afternoon" {
-  shown = figures(open_tab("/"))
-  expect shown[0] == "10h" and shown[3] == "0 of 18"
+  expect figures(open_tab("/")) == ["10h", "20h 25m", "6h 35m", "0 of 18"]
 }
 
 // In a week, Ann has 180 minutes of meetings and 60 + 210 + 60 of scraps. Bo has 210 and

@@ -20,13 +20,16 @@ person Ruth Adler | Licensing | Researcher | Mon-Thu 09:00-12:30 13:30-17:30
 person Gareth Moss | Licensing | Product manager | Mon-Fri 08:30-12:30 13:30-17:00
 person Zara Malik | Licensing | Delivery manager | Mon-Fri 09:00-12:30 13:30-17:30
 
-# meeting Name | times | attendees
+# protect times | people
+protect Wed 13:00-18:00 | everyone
+
+# meeting Name | times | attendees, and optionally | fixed or | within times
 meeting Directorate update | Wed 15:00-15:30 | everyone
 meeting Show and tell | Fri 14:45-15:45 weeks 2 4 | everyone
 meeting Security briefing | Fri 15:15-15:45 weeks 1 3 | everyone
-meeting All-staff call | Mon 11:00-12:00 week 1 | everyone
+meeting All-staff call | Mon 11:00-12:00 week 1 | everyone | fixed
 
-meeting Passports stand-up | Mon-Fri 09:30-09:45 | Passports
+meeting Passports stand-up | Mon-Fri 09:30-09:45 | Passports | within Mon-Fri 09:00-11:00
 meeting Passports planning | Tue 10:00-12:00 weeks 1 3 | Passports
 meeting Passports retro | Tue 11:00-12:00 weeks 2 4 | Passports
 meeting Passports refinement | Mon 14:45-15:45 | Passports
@@ -34,15 +37,15 @@ meeting Passports risk review | Thu 15:15-15:45 | Passports
 meeting Passports playback | Thu 11:45-12:30 | Passports
 meeting Policy catch-up | Wed 10:30-11:30 | Passports
 
-meeting Grants stand-up | Mon-Thu 10:30-10:45 | Grants
+meeting Grants stand-up | Mon-Thu 10:30-10:45 | Grants | within Mon-Fri 09:00-11:00
 meeting Grants planning | Mon 13:30-15:30 weeks 1 3 | Grants
 meeting Grants retro | Mon 15:00-16:00 weeks 2 4 | Grants
 meeting Grants refinement | Thu 14:45-15:45 | Grants
 meeting Grants playback | Fri 09:00-10:00 | Grants
 meeting Finance check-in | Wed 16:00-16:30 | Grants
-meeting Supplier review | Fri 13:30-14:30 | Grants
+meeting Supplier review | Fri 13:30-14:30 | Grants | fixed
 
-meeting Licensing stand-up | Mon-Thu 09:15-09:30 | Licensing
+meeting Licensing stand-up | Mon-Thu 09:15-09:30 | Licensing | within Mon-Fri 09:00-11:00
 meeting Licensing planning | Wed 09:30-11:30 weeks 2 4 | Licensing
 meeting Licensing retro | Wed 11:00-12:00 weeks 1 3 | Licensing
 meeting Licensing refinement | Thu 14:00-15:00 | Licensing
@@ -56,7 +59,7 @@ meeting Release board | Thu 10:45-11:30 | Developer
 meeting Incident review | Mon 16:00-16:45 | Developer
 meeting Design crit | Tue 14:30-16:00 | Designer, Researcher
 meeting Accessibility clinic | Thu 10:45-11:45 | Designer, Researcher
-meeting Portfolio board | Tue 14:00-15:30 | Product manager, Delivery manager
+meeting Portfolio board | Tue 14:00-15:30 | Product manager, Delivery manager | fixed
 meeting Dependencies sync | Fri 10:30-11:00 | Product manager, Delivery manager
 meeting Spend control | Thu 11:00-11:30 | Product manager, Delivery manager
 meeting Mentoring | Tue 10:15-10:45 | Kenji Sato, Ruth Adler

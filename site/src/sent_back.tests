@@ -1,6 +1,6 @@
 // Changes that stop fitting or break a ground rule, as the page shows them.
 import json
-import test_tabs { BrowserTab, css, wait }
+import test_tabs { BrowserTab, css, open_blank_tab, wait }
 import ./helpers {
   changed, figures, move_to, office_with, open_with, open_with_plan, remove, save_unheard, saved_in, small_office, total,
   use_calendars,
@@ -131,6 +131,14 @@ test "a saved move that breaks its meeting's rule goes back, and the message nam
   expect tab.is_visible(
     "Your saved plan no longer fitted. Check-in went back to Tue 14:45–15:15, because {reason}."
   )
+}
+
+test "a plan that was saved before the sample had ground rules opens, less what breaks them" {
+  tab = open_blank_tab()
+  tab.store(:local, "workspace", `{"plan":{"changes":{"Supplier review":"removed","Mentoring":"removed"}}}`)
+  tab.visit("/")
+  expect changed(tab) == ["Mentoring"]
+  expect tab.has_text(css(".toasts"), "Supplier review went back to Fri 13:30–14:30, because it's fixed.")
 }
 
 test "a meeting that another tab has fixed unheard isn't changed" {

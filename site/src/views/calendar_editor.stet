@@ -84,6 +84,7 @@ pub view CalendarEditor() {
           "They repeat every four weeks, Monday to Friday, in quarter hours from 08:00 to 18:00. "
           "Invite people, teams, roles or everyone. What you write stays in this browser."
         </p>
+        <GroundRulesHelp/>
         <CodeField
           aria-label="Calendars"
           value={edit @draft}
@@ -107,4 +108,22 @@ pub view CalendarEditor() {
       </form>
     </dialog.Dialog>
   }
+}
+
+view GroundRulesHelp() {
+  <section class="help" aria-labelledby="help-title">
+    <p>
+      <strong id="help-title">"Ground rules"</strong>
+      " limit what a plan may change. Write their times like a person's hours. A meeting that's "
+      "already outside its window or in protected time can stay, and can be put back there."
+    </p>
+    <dl>
+      <dt><code>"meeting … | fixed"</code></dt>
+      <dd>"It can't be moved or removed."</dd>
+      <dt><code>"meeting … | within Mon-Fri 09:00-11:00"</code></dt>
+      <dd>"It can only move to where every occurrence is wholly inside that window."</dd>
+      <dt><code>"protect Wed 13:00-18:00 | everyone"</code></dt>
+      <dd>"No meeting of theirs can move onto that time. Name them like attendees, below the people."</dd>
+    </dl>
+  </section>
 }

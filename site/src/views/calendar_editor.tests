@@ -55,6 +55,20 @@ test "the editor refuses an attendee with two meanings" {
   expect tab.is_disabled("Use these calendars")
 }
 
+test "the editor explains each ground rule, and refuses a mistake in one" {
+  set_time_limit(120s)
+  tab = open_with(small_office)
+  tab.click("Edit the calendars")
+  expect tab.texts(css(".help code")) == [
+    "meeting … | fixed", "meeting … | within Mon-Fri 09:00-11:00",
+    "protect Wed 13:00-18:00 | everyone",
+  ]
+
+  tab.type("Calendars", "{small_office} | sometimes")
+  expect tab.has_text(css(".mistake"), "Line 8: After its attendees, a meeting can have “fixed”")
+  expect tab.is_disabled("Use these calendars")
+}
+
 test "an edit can both drop changes and send a move back, and says which" {
   set_time_limit(120s)
   tab = open_with(small_office)

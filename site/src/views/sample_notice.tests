@@ -65,14 +65,22 @@ test "the plan that was saved with the calendars is there once they're mended" {
 test "a move that fits the saved calendars but not the sample is told of, and isn't lost" {
   set_time_limit(120s)
   mended = """
-    person Di | Grants | Dev | Wed 09:00-17:00
+    person Di | Grants | Dev | Mon-Wed 09:00-17:00
     meeting Policy catch-up | Wed 10:30-11:30 | Di
     """
-  plan = Plan.of("Policy catch-up", :moved(on([2], 1500, 1600)))
+  (times, reason) = each(
+    (on([0], 1500, 1600), "Amara Okafor has Passports refinement during Mon 15:00–16:00"),
+    (
+      on([2], 1500, 1600),
+      "Wed 15:00–16:00 runs into Amara Okafor's protected time, Wed 13:00–18:00",
+    ),
+  )
+
+  plan = Plan.of("Policy catch-up", :moved(times))
   tab = open_with_plan(mended.replace("| Grants |", "| Grants, loans |"), plan)
   expect changed(tab) == [] and saved_in(tab).plan == plan
   expect notices(tab).last()
-    == "Not all of your plan fits the sample. Policy catch-up went back to Wed 10:30–11:30, because Amara Okafor has Directorate update during Wed 15:00–16:00."
+    == "Not all of your plan fits the sample. Policy catch-up went back to Wed 10:30–11:30, because {reason}."
   use_calendars(tab, mended)
   expect changed(tab) == ["Policy catch-up"] and not tab.has_text(css("body"), "went back")
 }
