@@ -2,6 +2,7 @@
 import ./rules/day { Use }
 import ./rules/setbacks { Cause, Misfit }
 import ./rules/split { weekly, weekly_change }
+import ./rules/suggest { Effect }
 import ./rules/times {
   Span, Times, Weekday, first_hour, slot_minutes, slots_an_hour, week_count, weekday_names,
 }
@@ -62,9 +63,35 @@ pub fn listed(items: [Text]) -> Text {
   if items.size == 1 { last } else { "{items[..items.size - 1].join(", ")} and {last}" }
 }
 
+// A sentence for each set of people who would lose the same.
+pub fn losses(losers: [Effect]) -> List<Text> {
+  var names = Map<Text, List<Text>>()
+  for loser in losers { names.get_or_insert(loss(loser), []).push(loser.name) }
+  names.map(
+    (lost, whose) => "{listed(whose)} would {if whose.size > 1 { "each " } else { "" }}lose {lost}."
+  )
+}
+
+fn loss(effect: Effect) -> Text {
+  var parts = List<Text>()
+  if effect.focus < 0 {
+    parts.push("{weekly_duration(-effect.focus)} of focus time a week")
+  }
+
+  if effect.afternoons < 0 {
+    parts.push(
+      "{(-effect.afternoons).with_noun("clear afternoon", "clear afternoons")} in the four weeks"
+    )
+  }
+
+  listed(parts)
+}
+
 pub fn sent_back(misfits: [Misfit]) -> Text {
   misfits
-    .map(it => "{it.meeting.name} went back to {when(it.meeting.times)}, because {obstacle(it.cause)}.")
+    .map(
+      it => "{it.meeting.name} went back to {when(it.meeting.times)}, because {obstacle(it.cause)}."
+    )
     .join(" ")
 }
 

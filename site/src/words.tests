@@ -18,3 +18,17 @@ test "days, hours and weeks" {
   expect schedule(on([0], 900, 1000, weeks: [3])) == "Mon 09:00–10:00, week 4"
   expect schedule(on([0], 900, 1000, weeks: [0, 1, 3])) == "Mon 09:00–10:00, weeks 1, 2 and 4"
 }
+
+test "those who lose the same share a sentence, which leaves out what they gain" {
+  expect losses([
+    Effect { name: "Ann", focus: -120, afternoons: 4 },
+    Effect { name: "Bo", focus: -15, afternoons: -1 },
+    Effect { name: "Cy", focus: -120, afternoons: 0 },
+    Effect { name: "Di", focus: 300, afternoons: -2 },
+  ])
+    == [
+      "Ann and Cy would each lose 30m of focus time a week.",
+      "Bo would lose 4m of focus time a week and 1 clear afternoon in the four weeks.",
+      "Di would lose 2 clear afternoons in the four weeks.",
+    ]
+}

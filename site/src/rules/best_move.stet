@@ -1,7 +1,7 @@
 // The moves that the page may make for someone, without their choosing a time.
 import ./calendar { Meeting, Person, is_one_of }
 import ./day { FocusLength }
-import ./split { focus_of }
+import ./split { focus_of, loses_out }
 import ./suggest { Suggestion, gain_to, is_open, suggest, with_move }
 import ./times { Times }
 
@@ -14,11 +14,12 @@ spec fn is_harmless(
   meetings: [Meeting],
   length: Int,
 ) -> Bool {
-  is_open(meeting, times, people, meetings)
-    and every person in people { gain_to(person, meeting, times, meetings, length) >= 0 }
+  is_open(meeting, times, people, meetings) and every person in people {
+    not loses_out(person, meetings, with_move(meetings, meeting, times), length)
+  }
 }
 
-// A meeting's best time, among those that restore something and take focus time from nobody.
+// A meeting's best time, among those that restore something and where nobody loses out.
 pub fn best_move_of(
   meeting: Meeting,
   people: [Person],
@@ -28,16 +29,14 @@ pub fn best_move_of(
   claim if result is some(move) {
     move.name == meeting.name
       and move.suggestion.restores > 0
-      and move.suggestion.losers == 0
+      and move.suggestion.losers.is_empty()
       and is_open(meeting, move.suggestion.times, people, meetings)
   }
 
-  // Nobody has less focus time afterward, and between them they have as much more as it says.
+  // Nobody loses out, and between them they have as much more focus time as it says.
   claim if is_one_of(meeting, meetings) and result is some(move) {
     after = with_move(meetings, meeting, move.suggestion.times)
-    every person in people {
-      focus_of(person, after, length) >= focus_of(person, meetings, length)
-    }
+    every person in people { not loses_out(person, meetings, after, length) }
       and move.suggestion.restores == people.sum(
         person => focus_of(person, after, length) - focus_of(person, meetings, length)
       )
@@ -52,6 +51,6 @@ pub fn best_move_of(
   }
 
   suggestions = suggest(meeting, people, meetings, length)
-  suggestion = try suggestions.first_where(it => it.restores > 0 and it.losers == 0)
+  suggestion = try suggestions.first_where(it => it.restores > 0 and it.losers.is_empty())
   Move { name: meeting.name, suggestion }
 }

@@ -120,6 +120,23 @@ pub fn gain(people: [Person], before: [Meeting], after: [Meeting], focus_minutes
   )
 }
 
+// The days with two hours of work from 13:00, and no meeting in any of it.
+pub fn clear_afternoons(person: Person, meetings: [Meeting]) -> Int {
+  var clear = 0
+  for day in 0..20 {
+    var worked = 0, booked = 0
+    for minute in 300..600 {
+      if not is_working(person, day, minute) { continue }
+      worked += 1
+      if is_invited(person, meetings, day, minute) { booked += 1 }
+    }
+
+    if worked >= 120 and booked == 0 { clear += 1 }
+  }
+
+  clear
+}
+
 fn can_go(person: Person, meeting: Meeting, others: [Meeting]) -> Bool {
   for day in 0..20 {
     for minute in 0..600 {

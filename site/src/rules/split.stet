@@ -49,7 +49,19 @@ pub spec fn focus_of(person: Person, meetings: [Meeting], length: Int) -> Int {
   every_day.sum(day => focus_minutes(person, meetings, day, whole_week, length))
 }
 
-// Someone's focus time depends on when they're booked, and on nothing else about the meetings.
+// All of someone's clear afternoons in the four weeks.
+pub spec fn afternoons_of(person: Person, meetings: [Meeting]) -> Int {
+  every_day.count(day => is_clear_afternoon(person, meetings, day))
+}
+
+// With the meetings `after`, someone has less focus time or fewer clear afternoons than `before`.
+pub spec fn loses_out(person: Person, before: [Meeting], after: [Meeting], length: Int) -> Bool {
+  focus_of(person, after, length) < focus_of(person, before, length)
+    or afternoons_of(person, after) < afternoons_of(person, before)
+}
+
+// Someone's focus time and clear afternoons depend on when they're booked, and on nothing else about
+// the meetings.
 pub proof fn same_bookings_same_focus(
   person: Person,
   these: [Meeting],
@@ -63,6 +75,7 @@ pub proof fn same_bookings_same_focus(
   }
 
   claim focus_of(person, these, length) == focus_of(person, those, length)
+  claim afternoons_of(person, these) == afternoons_of(person, those)
 
   prove every day in every_day {
     focus_minutes(person, these, day, whole_week, length)

@@ -3,12 +3,16 @@ import ./calendar { Meeting, Person, all_but, is_one_of }
 import ./day { FocusLength, is_free }
 import ./ground_rules { breach_of, keeps_rules }
 import ./plan { Plan }
-import ./split { focus_of, same_bookings_same_focus }
+import ./split { afternoons_of, clear_afternoons, focus_of, loses_out, same_bookings_same_focus }
 import ./times { Day, Span, Times, Weekday, day_count, every_weekday, slots_a_day }
 
+// What a move does to one person over the four weeks: the minutes of focus time and the clear
+// afternoons that they'd gain. A loss is negative.
+pub data Effect { name: Text, focus: Int, afternoons: Int }
+
 // A time for a meeting, with the minutes of focus time that its attendees would gain between them
-// over the four weeks, and the number of them who would have less than now.
-pub data Suggestion { times: Times, restores: Int, losers: Int }
+// over the four weeks, and what it would do to each of them who would lose out.
+pub data Suggestion { times: Times, restores: Int, losers: List<Effect> }
 
 // On every occurrence, every attendee is at work and has no other meeting.
 pub spec fn suits_everyone(
@@ -137,7 +141,20 @@ pub spec fn gain_to(
   focus_of(person, with_move(meetings, meeting, times), length) - focus_of(person, meetings, length)
 }
 
-// Its figures are for everyone, though the code only looks at those who attend.
+spec fn is_effect_on(
+  effect: Effect,
+  person: Person,
+  before: [Meeting],
+  after: [Meeting],
+  length: Int,
+) -> Bool {
+  effect.name == person.name
+    and effect.focus == focus_of(person, after, length) - focus_of(person, before, length)
+    and effect.afternoons == afternoons_of(person, after) - afternoons_of(person, before)
+}
+
+// Its figures are for everyone, though the code only looks at those who attend. It names just those
+// who lose out, with what each would lose.
 pub spec fn is_weighed_truly(
   suggestion: Suggestion,
   meeting: Meeting,
@@ -145,10 +162,14 @@ pub spec fn is_weighed_truly(
   meetings: [Meeting],
   length: Int,
 ) -> Bool {
+  after = with_move(meetings, meeting, suggestion.times)
+  losers = people.filter(person => loses_out(person, meetings, after, length))
   suggestion.restores
       == people.sum(person => gain_to(person, meeting, suggestion.times, meetings, length))
-    and suggestion.losers
-      == people.count(person => gain_to(person, meeting, suggestion.times, meetings, length) < 0)
+    and suggestion.losers.size == losers.size
+    and every at, person in losers {
+      is_effect_on(suggestion.losers[at], person, meetings, after, length)
+    }
 }
 
 fn weigh(
@@ -163,45 +184,45 @@ fn weigh(
     is_weighed_truly(result, meeting, people, meetings, length)
   }
 
-  var suggestion = Suggestion { times, restores: 0, losers: 0 }
+  var suggestion = Suggestion { times, restores: 0, losers: [] }
   for person in people {
-    gain = gain_for(person, meeting, times, meetings, length)
-    suggestion.restores += gain
-    if gain < 0 { suggestion.losers += 1 }
+    effect = effect_on(person, meeting, times, meetings, length)
+    suggestion.restores += effect.focus
+    if effect.focus < 0 or effect.afternoons < 0 { suggestion.losers.push(effect) }
   }
 
   suggestion
 }
 
-fn gain_for(
+fn effect_on(
   person: Person,
   meeting: Meeting,
   times: Times,
   meetings: [Meeting],
   length: FocusLength,
-) -> Int {
-  claim if is_one_of(meeting, meetings) {
-    result == gain_to(person, meeting, times, meetings, length)
-  }
-
+) -> Effect {
   spec moved = with_move(meetings, meeting, times)
+  claim if is_one_of(meeting, meetings) { is_effect_on(result, person, meetings, moved, length) }
+
   if not person.attends(meeting) {
     proof same_bookings_same_focus(person, moved, meetings, length)
-    return 0
+    return Effect { name: person.name, focus: 0, afternoons: 0 }
   }
 
   // Other people's meetings make no difference, and are most of a large calendar.
   own = meetings.filter(other => person.attends(other))
   plan = Plan.of(meeting.name, :moved(times))
-  gain = plan.restores([person], own, length)
+  focus = plan.restores([person], own, length)
+  afternoons = clear_afternoons(person, plan.apply(own)) - clear_afternoons(person, own)
   proof same_bookings_same_focus(person, own, meetings, length)
   prove if is_one_of(meeting, meetings) {
     focus_of(person, plan.apply(own), length) == focus_of(person, moved, length)
+      and afternoons_of(person, plan.apply(own)) == afternoons_of(person, moved)
   } by {
     same_bookings_same_focus(person, plan.apply(own), moved, length)
   }
 
-  gain
+  Effect { name: person.name, focus, afternoons }
 }
 
 // All the other times that keep the ground rules and when everyone is free, with those that restore
@@ -222,7 +243,8 @@ pub fn suggest(
 
   claim every i in 1..result.size { result[i - 1].restores >= result[i].restores }
   claim every i in 1..result.size {
-    result[i - 1].restores > result[i].restores or result[i - 1].losers <= result[i].losers
+    result[i - 1].restores > result[i].restores
+      or result[i - 1].losers.size <= result[i].losers.size
   }
 
   claim if is_one_of(meeting, meetings) {
@@ -234,11 +256,11 @@ pub fn suggest(
   allowed_moves(meeting, people)
     .filter(times => fits(meeting, times, people, meetings))
     .map(times => weigh(meeting, times, people, meetings, length))
-    .sorted_by(it => (-it.restores, it.losers, distance(meeting.times, it.times)))
+    .sorted_by(it => (-it.restores, it.losers.size, distance(meeting.times, it.times)))
 }
 
-// Why a meeting may have no other time: its ground rules allow none whoever is free, or none of those
-// when everyone is, or there's no time when everyone is free.
+// Why a meeting may have no other time: its ground rules allow none whoever is free, or none of
+// those when everyone is, or there's no time when everyone is free.
 pub type Shortage = none_allowed | free_times_barred | none_free
 
 // This is only meaningful when there's nothing to suggest.
@@ -247,6 +269,7 @@ pub fn shortage(meeting: Meeting, people: [Person], meetings: [Meeting]) -> Shor
   spec has_allowed = any times: Times {
     is_move_of(meeting.times, times) and keeps_rules(meeting, times, people)
   }
+
   spec has_free = any times: Times {
     is_move_of(meeting.times, times) and suits_everyone(meeting, times, people, meetings)
   }
@@ -256,7 +279,11 @@ pub fn shortage(meeting: Meeting, people: [Person], meetings: [Meeting]) -> Shor
 
   moves = possible_moves(meeting.times)
   if not moves.is_empty() and allowed_moves(meeting, people).is_empty() { return :none_allowed }
-  if moves.any(times => fits(meeting, times, people, meetings)) { :free_times_barred } else { :none_free }
+  if moves.any(times => fits(meeting, times, people, meetings)) {
+    :free_times_barred
+  } else {
+    :none_free
+  }
 }
 
 fn distance(from: Times, to: Times) -> Int {

@@ -30,10 +30,15 @@ test "the best time comes first, and a time that hurts someone says so" {
   people = [full_timer(0), person(1, [on([0], 1300, 1700), on([1], 900, 1100)])]
   sync = meeting("Sync", on([0], 1400, 1430), [0, 1])
   found = suggest(sync, people, [sync], 8)
-  expect found[0] == Suggestion { times: on([0], 1300, 1330), restores: 2 * 4 * 60, losers: 0 }
+  expect found[0] == Suggestion { times: on([0], 1300, 1330), restores: 2 * 4 * 60, losers: [] }
 
   // This saves the first person's hour of scraps. It costs the second 120 minutes, for 90 back.
-  expect found.has(Suggestion { times: on([1], 900, 930), restores: 4 * (60 - 30), losers: 1 })
+  loser = Effect { name: "Person 1", focus: -4 * 30, afternoons: 4 }
+  expect found.has(Suggestion {
+    times: on([1], 900, 930),
+    restores: 4 * (60 - 30),
+    losers: [loser],
+  })
 }
 
 test "a shortlist leaves out times that overlap a better one" {
@@ -44,7 +49,7 @@ test "a shortlist leaves out times that overlap a better one" {
     on([0], 1000, 1100),
     on([2], 900, 1000),
   ]
-  suggestions = times.map(each_times => Suggestion { times: each_times, restores: 0, losers: 0 })
+  suggestions = times.map(each_times => Suggestion { times: each_times, restores: 0, losers: [] })
   expect shortlist(suggestions, 3).map(it => it.times) == [times[0], times[2], times[3]]
 }
 
@@ -64,10 +69,13 @@ test "a suggestion is checked against every minute of the four weeks" (
       moved = Meeting { ..moving, times: suggestion.times }
       others = meetings.filter(other => other != moving)
 
-      var gains = List<Int>()
+      var effects = List<Effect>()
       for worker in people {
         after = model.split(worker, others + [moved], whole_week, length * 15)
-        gains.push(after.2 - model.split(worker, meetings, whole_week, length * 15).2)
+        focus = after.2 - model.split(worker, meetings, whole_week, length * 15).2
+        afternoons = model.clear_afternoons(worker, others + [moved])
+          - model.clear_afternoons(worker, meetings)
+        effects.push(Effect { name: worker.name, focus, afternoons })
 
         // Every minute of the moved meeting is working time that no other meeting had.
         held = moved.times.span.size() * 15 * every_day.count(day => moved.times.falls_on(day))
@@ -75,8 +83,8 @@ test "a suggestion is checked against every minute of the four weeks" (
         expect added == if moved.attendees.has(worker.id) { held } else { 0 }
       }
 
-      expect suggestion.restores == gains.sum()
-        and suggestion.losers == gains.count(gain => gain < 0)
+      expect suggestion.restores == effects.sum(it => it.focus)
+        and suggestion.losers == effects.filter(it => it.focus < 0 or it.afternoons < 0)
     }
   }
 }

@@ -20,7 +20,7 @@ action make_best_move() {
     await sleep(1ms)
   }
 
-  // What was found may no longer fit, or may now cost someone focus time.
+  // What was found may no longer fit, or may now make someone lose out.
   workspace.catch_up()
   if (workspace.original, workspace.meetings, scope.focus_length) != (calendar, meetings, length) {
     return toasts.show("Something changed during the search, so nothing was moved.")

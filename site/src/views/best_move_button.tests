@@ -1,5 +1,5 @@
 import test_tabs { BrowserTab, css, wait }
-import ../helpers { open_with, save_unheard, small_office }
+import ../helpers { office_with, open_with, total, save_unheard, small_office }
 import ../rules/plan { Plan }
 
 with test_tabs
@@ -39,6 +39,20 @@ test "a gain at someone's expense isn't taken" {
   expect tab.texts(css(".options .gain")) == ["+2h"] and tab.is_visible("Worse for 1 person")
   search(tab)
   expect moves(tab) == [] and tab.is_visible(no_move)
+}
+
+test "a time that costs clear afternoons says whose, and is only taken by hand" {
+  tab = open_with(office_with("Supplier call", "within Wed 13:00-17:00"))
+  tab.click("Ops")
+  tab.click("Supplier call")
+  best = ".options li:first-child"
+  expect tab.texts(css("{best} :is(.when, .gain)")) == ["Wed 13:00–13:30", "+1h 15m"]
+  expect tab.texts(css("{best} .losers small"))
+    == ["Cy would lose 2 clear afternoons in the four weeks."]
+  search(tab)
+  expect moves(tab) == [] and tab.is_visible(no_move)
+  tab.click("Move to Wed 13:00–13:30")
+  expect total(tab) == ["+1h 15m"]
 }
 
 test "a search is dropped if the plan changes under it" {

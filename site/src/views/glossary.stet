@@ -22,6 +22,10 @@ pub view Glossary() {
       <dd>"One that would be focus time without the meeting, and has none left with it."</dd>
     </div>
     <div>
+      <dt>"Losing out"</dt>
+      <dd>"Having less focus time, or fewer clear afternoons, over the four weeks."</dd>
+    </div>
+    <div>
       <dt>"Weekly figures"</dt>
       <dd>
         "Averages over four weeks. Each meeting is charged as if it alone were removed, so the rows don't add up."

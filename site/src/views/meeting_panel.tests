@@ -62,9 +62,19 @@ test "a time has to suit attendees who are out of view, and says whom it hurts" 
   tab.click("Show all 32 times")
   expect options(tab).size == 32 and not options(tab).any(option => option.starts_with("Fri"))
   expect options(tab).first() == "Mon 13:00–15:00 +3h"
-  expect tab.has_text(css(".options li:first-child"), "Nobody loses out")
+  tab.click(css(".options li:first-child summary"))
+  expect tab.texts(css(".options li:first-child .losers small"))
+    == ["Ann, Bo and Cy would each lose 4 clear afternoons in the four weeks."]
+  expect tab.has_text(
+    css(".options li:has([aria-label='Move to Mon 10:00–12:00'])"),
+    "Nobody loses out",
+  )
   expect options(tab).last() == "Wed 14:45–16:45 −3h"
   expect tab.has_text(css(".options li:last-child"), "Worse for 3 people")
+  tab.click(css(".options li:last-child summary"))
+  expect tab.texts(css(".options li:last-child .losers small")) == [
+    "Ann, Bo and Cy would each lose 1h of focus time a week and 4 clear afternoons in the four weeks.",
+  ]
 }
 
 test "a meeting with nowhere to go says so" {

@@ -9,11 +9,8 @@ h3 {
 
 small {
   display: block;
-  font-size: 0.8rem;
-}
-
-small:not(.warning) {
   color: var(--muted-foreground);
+  font-size: 0.8rem;
 }
 
 .options {
@@ -54,6 +51,20 @@ li {
 .when {
   font-size: 0.87rem;
   font-weight: 600;
+}
+
+.losers {
+  margin: 0;
+  padding: 0;
+  border: 0;
+  overflow-wrap: anywhere;
+}
+
+summary {
+  margin: 0;
+  padding: 0;
+  font-size: 0.8rem;
+  font-weight: 400;
 }
 
 .more {

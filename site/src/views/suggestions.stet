@@ -1,6 +1,6 @@
 // The other times that keep a meeting's ground rules, when all its attendees are free.
 import ../rules/calendar { Meeting }
-import ../rules/suggest { Suggestion, shortage }
+import ../rules/suggest { Effect, Suggestion, shortage }
 import ../rules/times { weekday_names }
 import ../state/selection
 import ../state/workspace
@@ -66,13 +66,11 @@ view Option(name: Str, suggestion: Suggestion) {
     </span>
     <div class="what">
       <span class="when">{words.when(suggestion.times)}</span>
-      <small class.warning={suggestion.losers > 0}>
-        if suggestion.losers == 0 {
-          "Nobody loses out"
-        } else {
-          "Worse for {words.head_count(suggestion.losers)}"
-        }
-      </small>
+      if suggestion.losers.is_empty() {
+        <small>"Nobody loses out"</small>
+      } else {
+        <Losers losers={suggestion.losers}/>
+      }
     </div>
     <Gain minutes={suggestion.restores}/>
     <OnceButton
@@ -83,4 +81,12 @@ view Option(name: Str, suggestion: Suggestion) {
       "Move"
     </OnceButton>
   </li>
+}
+
+// A large meeting can have dozens, so more than a couple are folded away.
+view Losers(losers: [Effect]) {
+  <details class="losers" open={losers.size <= 2}>
+    <summary class="warning">"Worse for {words.head_count(losers.size)}"</summary>
+    for sentence in words.losses(losers) { <small>{sentence}</small> }
+  </details>
 }
