@@ -54,3 +54,15 @@ pub fn best_move_of(
   suggestion = try suggestions.first_where(it => it.restores > 0 and it.losers.is_empty())
   Move { name: meeting.name, suggestion }
 }
+
+// The candidates' best move that restores the most. A tie goes to the one that's listed first.
+pub fn best_move_among(
+  candidates: [Meeting],
+  people: [Person],
+  meetings: [Meeting],
+  length: FocusLength,
+) -> Move? {
+  candidates
+    .filter_map(meeting => best_move_of(meeting, people, meetings, length))
+    .max_by(move => move.suggestion.restores)
+}
