@@ -3,6 +3,7 @@
 import json { Json }
 import ../sample { sample_text }
 import ./calendar { Calendar, Meeting, Person }
+import ./draft { Draft, harms_nobody, only_adds_moves }
 import ./ground_rules { keeps_rules }
 import ./plan { Change, Plan, changes_only, is_unmoved }
 import ./reader { first_mistake, read_calendar, skim_meetings }
@@ -20,6 +21,7 @@ pub type Step =
   | remove(name: Text)
   | put_back(name: Text)
   | put_all_back
+  | adopt(Draft)
   | rewrite(seen: Text, text: Text)
 
 // What a step did to the plan that wasn't asked for, which the page has to tell of.
@@ -88,7 +90,15 @@ pub fn Workspace.take_step(edit self, step: Step) -> Setbacks? {
   }
 
   // Moving or removing a meeting spoils nothing, so a move that's made stays as it was promised.
-  claim if result is some(found) and step is :move(_, _) | :remove(_) { found.spoiled.is_empty() }
+  claim if result is some(found) and step is :move(_, _) | :remove(_) | :adopt(_) {
+    found.spoiled.is_empty()
+  }
+
+  // A whole plan only adds moves to the plan that was shown, and nobody loses out by them.
+  spec shown = as_shown(old self)
+  claim if result is not none and step is :adopt(draft) {
+    only_adds_moves(shown, @plan) and harms_nobody(shown, @plan, calendar_from(@text), draft.length)
+  }
 
   // Only an edit drops a change, and what's said to be dropped has gone.
   claim if result is some(found) {
@@ -102,7 +112,7 @@ pub fn Workspace.take_step(edit self, step: Step) -> Setbacks? {
   names = next.plan.changes.keys()
   spec before = next.plan
   if not next.make_change(step) { return none }
-  prove if step is :move(_, _) | :remove(_) {
+  prove if step is :move(_, _) | :remove(_) | :adopt(_) {
     is_possible(next.plan, calendar_from(next.text))
   } by {
     if step is :move(name, _) | :remove(name) {
@@ -131,6 +141,12 @@ fn Workspace.settle_before(edit self, step: Step) -> List<Misfit> {
 
 spec fn is_about(step: Step, name: Str) -> Bool {
   step is :put_all_back or (step is :move(it, _) | :remove(it) | :put_back(it) and it == name)
+}
+
+spec fn as_shown(workspace: Workspace) -> Plan {
+  var settled = workspace
+  _ = settled.settle()
+  settled.plan
 }
 
 spec fn as_asked(workspace: Workspace, step: Step) -> Workspace? {
@@ -168,6 +184,10 @@ fn Workspace.make_change(edit self, step: Step) -> Bool {
         == (any meeting in calendar.meetings { meeting.name == name and meeting.leeway != :fixed })
       and if result { @plan.changes.get(name) == some(Change.removed) }
     :put_back(name) => result and not @plan.changes.has(name)
+    :adopt(draft) => result
+        == (draft.moved > 0 and draft.calendar == calendar and draft.start == old @plan)
+      and @text == old @text
+      and if result { identical(@plan, draft.plan) }
     :put_all_back => result
       and @text == old @text
       and if is_unreadable(@text) {
@@ -212,6 +232,10 @@ fn Workspace.make_change(edit self, step: Step) -> Bool {
     :put_all_back if is_unreadable(@text) =>
       @plan.changes.retain((name, _) => not before.meetings.any(it => it.name == name))
     :put_all_back => @plan = Plan {}
+    :adopt(draft) => {
+      if draft.moved == 0 or draft.calendar != before or draft.start != @plan { return false }
+      @plan = draft.plan
+    }
     :rewrite(seen, text) => {
       if seen != (@text else sample_text) { return false }
       after = read_calendar(text) catch _ { return false }

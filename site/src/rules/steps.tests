@@ -2,6 +2,7 @@ import ../helpers { office_with, small_office }
 import ./fixtures { on, random_calendar, written }
 import ./model
 import ./suggest { suggest }
+import ./times { whole_week }
 
 // The numbers pick a meeting, and one of its suggestions.
 type Press = move(u8, u8) | remove(u8) | put_back(u8)
@@ -115,4 +116,24 @@ test "mending the calendars keeps the change to a meeting that has a ground rule
   plan = Plan.of("Crit", :moved(on([0], 1100, 1130)))
   var workspace = Workspace { text: damaged, plan }
   expect workspace.take_step(:rewrite(damaged, mended)) is not none and workspace.plan == plan
+}
+
+test "a whole plan is only adopted if it moves something, from the same plan and calendars" {
+  (calendar, start) = (read_calendar(small_office), Plan.of("Crit", :removed))
+  empty = Draft(calendar, start, 8, 8)
+  draft = empty.extended(calendar.people, whole_week) else panic("Check-in has a better time")
+  var workspace = Workspace { text: small_office, plan: start }
+  expect workspace.take_step(:adopt(empty)) is none
+
+  for other in [
+    Workspace { text: small_office },
+    Workspace { text: small_office, plan: Plan.of("Demo", :removed) },
+    Workspace { text: office_with("Planning", "fixed"), plan: start },
+  ] {
+    var changed = copy other
+    expect changed.take_step(:adopt(draft)) is none and changed == other
+  }
+
+  expect workspace.take_step(:adopt(draft)) is not none
+  expect workspace.plan.changes.keys() == ["Crit", "Check-in"]
 }
