@@ -14,6 +14,7 @@ import ./views/plan_panel { PlanPanel }
 import ./views/ranking { Ranking }
 import ./views/sample_notice { SampleNotice }
 import ./views/summary { Summary }
+import ./views/whole_plan_form { WholePlanForm }
 
 // The plan and the calendars are only saved by a step (rules/steps.stet), by undoing or redoing
 // one, or by sending back the saved moves that don't fit.
@@ -58,9 +59,10 @@ view Page() {
       </div>
       <Summary/>
     </header>
+    <Filters/>
     <div class="toolbar">
-      <Filters/>
       <BestMoveButton/>
+      <WholePlanForm/>
     </div>
     <div class="board">
       <HeatPanel/>

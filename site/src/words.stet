@@ -30,6 +30,8 @@ pub fn weekly_count(count: Int) -> Text {
 
 pub fn head_count(count: Int) -> Text { count.with_noun("person", "people") }
 
+pub fn meeting_count(count: Int) -> Text { count.with_noun("meeting", "meetings") }
+
 pub fn letter(place: Int) -> Text { "{Char(u8(65 + place))}" }
 
 pub fn clock(slot: Int) -> Text {

@@ -4,6 +4,7 @@ import storage
 import extra/undo { History }
 import widgets/toasts
 import ../rules/calendar { Calendar }
+import ../rules/draft { Draft }
 import ../rules/plan { Plan }
 import ../rules/reader { first_mistake }
 import ../rules/setbacks { Misfit, settle }
@@ -82,6 +83,9 @@ pub fn clear_plan() {
   update(:put_all_back, "All the meetings are back where they began.")
 }
 
+// A whole plan can take a while, so its message stays for someone who has looked away.
+pub fn adopt(draft: Draft, message: Str) { update(:adopt(draft), message, stays: true) }
+
 // The text has to be one that can be read. Returns false if the calendars are no longer `seen`.
 pub fn replace_calendars(seen: Str, written: Str) -> Bool {
   update(:rewrite(seen, written), "The calendars have changed.")
@@ -112,7 +116,7 @@ fn restore(version: Version) {
 
 // Saves a step so that it can be undone. The page only offers steps that can be taken, so one
 // that's refused was overtaken by another tab's.
-fn update(step: Step, message: Str) -> ignorable Bool {
+fn update(step: Step, message: Str, stays: Bool = false) -> ignorable Bool {
   catch_up()
   before = current()
   found = @saved.change(it => it.take_step(step)) else {
@@ -124,7 +128,7 @@ fn update(step: Step, message: Str) -> ignorable Bool {
   has_sent_back = not (found.stale.is_empty() and found.spoiled.is_empty())
   said = with_warnings(message, found)
   @warning = if has_sent_back { said } else { none }
-  announce(said, stays: has_sent_back)
+  announce(said, stays: stays or has_sent_back)
   true
 }
 
