@@ -25,8 +25,7 @@ pub const small_office = """
 
 // The small office, with a ground rule at the end of one meeting's line.
 pub fn office_with(name: Str, rule: Str) -> Text {
-  small_office
-    .lines()
+  small_office.lines()
     .map(line => if line.starts_with("meeting {name} |") { "{line} | {rule}" } else { "{line}" })
     .join("\n")
 }

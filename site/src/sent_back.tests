@@ -2,8 +2,8 @@
 import json
 import test_tabs { BrowserTab, css, open_blank_tab, wait }
 import ./helpers {
-  changed, figures, move_to, office_with, open_with, open_with_plan, remove, save_unheard, saved_in, small_office, total,
-  use_calendars,
+  changed, figures, move_to, office_with, open_with, open_with_plan, remove, save_unheard, saved_in,
+  small_office, total, use_calendars,
 }
 import ./rules/fixtures { on }
 import ./rules/plan { Change, Plan }
@@ -106,8 +106,7 @@ test "editing ground rules keeps the plan, apart from the changes that break the
   use_calendars(tab, "{fixed}\nprotect Wed 11:45-12:00 week 2 | Ops")
   expect changed(tab) == ["Supplier call"] and tab.is_visible("The calendars have changed.")
   use_calendars(tab, "{fixed}\nprotect Wed 11:45-12:00 week 3 | Ops")
-  said =
-    "The calendars have changed. Supplier call went back to Wed 10:15–10:45, because Wed 11:30–12:00 runs into Cy's protected time, Wed 11:45–12:00, week 3."
+  said = "The calendars have changed. Supplier call went back to Wed 10:15–10:45, because Wed 11:30–12:00 runs into Cy's protected time, Wed 11:45–12:00, week 3."
   expect changed(tab) == [] and tab.is_visible(said)
 
   for _ in 0..3 { tab.click("Undo") }
@@ -135,10 +134,17 @@ test "a saved move that breaks its meeting's rule goes back, and the message nam
 
 test "a plan that was saved before the sample had ground rules opens, less what breaks them" {
   tab = open_blank_tab()
-  tab.store(:local, "workspace", `{"plan":{"changes":{"Supplier review":"removed","Mentoring":"removed"}}}`)
+  tab.store(
+    :local,
+    "workspace",
+    `{"plan":{"changes":{"Supplier review":"removed","Mentoring":"removed"}}}`,
+  )
   tab.visit("/")
   expect changed(tab) == ["Mentoring"]
-  expect tab.has_text(css(".toasts"), "Supplier review went back to Fri 13:30–14:30, because it's fixed.")
+  expect tab.has_text(
+    css(".toasts"),
+    "Supplier review went back to Fri 13:30–14:30, because it's fixed.",
+  )
 }
 
 test "a meeting that another tab has fixed unheard isn't changed" {

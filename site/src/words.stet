@@ -1,8 +1,8 @@
 // Puts times and figures into words.
 import ./rules/day { Use }
+import ./rules/effect { Effect }
 import ./rules/setbacks { Cause, Misfit }
 import ./rules/split { weekly, weekly_change }
-import ./rules/suggest { Effect }
 import ./rules/times {
   Span, Times, Weekday, first_hour, slot_minutes, slots_an_hour, week_count, weekday_names,
 }

@@ -1,8 +1,9 @@
 // The moves that the page may make for someone, without their choosing a time.
 import ./calendar { Meeting, Person, is_one_of }
 import ./day { FocusLength }
+import ./effect { with_move }
 import ./split { focus_of, loses_out }
-import ./suggest { Suggestion, gain_to, is_open, suggest, with_move }
+import ./suggest { Suggestion, gain_to, is_open, suggest }
 import ./times { Times }
 
 pub data Move { name: Text, suggestion: Suggestion }

@@ -1,5 +1,5 @@
+import ./effect { Effect }
 import ./fixtures { full_timer, meeting, on, person }
-import ./suggest { Effect }
 
 const sync = meeting("Sync", on([0], 1000, 1030), [0, 1, 2])
 

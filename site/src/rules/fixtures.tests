@@ -93,7 +93,9 @@ pub fn written(people: [Person], meetings: [Meeting]) -> Text {
   }
 
   for it in people {
-    if not it.protected.is_empty() { text.add("protect {written_hours(it.protected)} | {it.name}\n") }
+    if not it.protected.is_empty() {
+      text.add("protect {written_hours(it.protected)} | {it.name}\n")
+    }
   }
 
   text

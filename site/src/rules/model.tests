@@ -177,7 +177,9 @@ pub fn settled(people: [Person], original: [Meeting], planned: List<Meeting?>) -
     meeting = entry else continue
     if meeting == original[at] { continue }
     others = held.filter(other => other != meeting)
-    if not (is_allowed(meeting, people) and people.all(person => can_go(person, meeting, others))) { next[at] = original[at] }
+    if not (is_allowed(meeting, people) and people.all(person => can_go(person, meeting, others))) {
+      next[at] = original[at]
+    }
   }
 
   if next == planned { next } else { settled(people, original, next) }

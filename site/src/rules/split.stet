@@ -60,8 +60,8 @@ pub spec fn loses_out(person: Person, before: [Meeting], after: [Meeting], lengt
     or afternoons_of(person, after) < afternoons_of(person, before)
 }
 
-// Someone's focus time and clear afternoons depend on when they're booked, and on nothing else about
-// the meetings.
+// Someone's focus time and clear afternoons depend on when they're booked, and on nothing else
+// about the meetings.
 pub proof fn same_bookings_same_focus(
   person: Person,
   these: [Meeting],
@@ -218,4 +218,31 @@ pub fn clear_afternoons(
     split = split_day(person, meetings, day, region, 1)
     split.meetings == 0 and split.total() >= 120
   })
+}
+
+// What nobody should lose: minutes of focus time, and clear afternoons.
+pub data Worth { focus: Int, afternoons: Int }
+
+pub spec fn is_worth_of_day(
+  worth: Worth,
+  person: Person,
+  meetings: [Meeting],
+  day: Day,
+  length: Int,
+) -> Bool {
+  worth.focus == focus_minutes(person, meetings, day, whole_week, length)
+    and worth.afternoons == Int(is_clear_afternoon(person, meetings, day))
+}
+
+pub fn worth_of_day(person: Person, meetings: [Meeting], day: Day, length: FocusLength) -> Worth {
+  claim is_worth_of_day(result, person, meetings, day, length)
+
+  var focus = 0, worked = 0, booked = 0
+  for slot, use in divide_day(person, meetings, day, length) {
+    if use == :focus { focus += slot_minutes }
+    if afternoon.has(slot) and use != :off { worked += slot_minutes }
+    if afternoon.has(slot) and use == :meeting { booked += slot_minutes }
+  }
+
+  Worth { focus, afternoons: Int(booked == 0 and worked >= 120) }
 }

@@ -4,12 +4,13 @@ import json { Json }
 import ../sample { sample_text }
 import ./calendar { Calendar, Meeting, Person }
 import ./draft { Draft, harms_nobody, only_adds_moves }
+import ./effect { with_move }
 import ./ground_rules { keeps_rules }
 import ./plan { Change, Plan, changes_only, is_unmoved }
 import ./reader { first_mistake, read_calendar, skim_meetings }
 import ./setbacks { Misfit, have_cause, is_named, is_possible, only_sends_back, settle }
 import ./split { focus_of, same_bookings_same_focus }
-import ./suggest { can_move, gain_to, is_open, suits_everyone, with_move }
+import ./suggest { can_move, gain_to, is_open, suits_everyone }
 import ./times { Times }
 
 // There's no text unless someone has edited the calendars.

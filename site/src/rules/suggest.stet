@@ -1,14 +1,10 @@
 // Finds the other times at which a meeting could be held, and what each would restore.
-import ./calendar { Meeting, Person, all_but, is_one_of }
+import ./calendar { Meeting, Person, is_one_of }
 import ./day { FocusLength, is_free }
+import ./effect { Effect, effects_on, is_effect_on, with_move }
 import ./ground_rules { breach_of, keeps_rules }
-import ./plan { Plan }
-import ./split { afternoons_of, clear_afternoons, focus_of, loses_out, same_bookings_same_focus }
+import ./split { focus_of, loses_out }
 import ./times { Day, Span, Times, Weekday, day_count, every_weekday, slots_a_day }
-
-// What a move does to one person over the four weeks: the minutes of focus time and the clear
-// afternoons that they'd gain. A loss is negative.
-pub data Effect { name: Text, focus: Int, afternoons: Int }
 
 // A time for a meeting, with the minutes of focus time that its attendees would gain between them
 // over the four weeks, and what it would do to each of them who would lose out.
@@ -38,7 +34,8 @@ pub spec fn suits_everyone(
 pub fn fits(meeting: Meeting, times: Times, people: [Person], meetings: [Meeting]) -> Bool {
   claim result == suits_everyone(meeting, times, people, meetings)
 
-  others = all_but(meetings, meeting.name)
+  others =
+    meetings.filter(other => other.times.span.overlaps(times.span) and other.name != meeting.name)
   people.all(person => not person.attends(meeting) or can_come(person, times, others))
 }
 
@@ -125,11 +122,6 @@ pub fn can_move(meeting: Meeting, times: Times, people: [Person], meetings: [Mee
   allowed_moves(meeting, people).has(times) and fits(meeting, times, people, meetings)
 }
 
-// The calendar with one meeting held at other times.
-pub spec fn with_move(meetings: [Meeting], meeting: Meeting, times: Times) -> [Meeting] {
-  meetings.map(other => if other == meeting { Meeting { ..meeting, times } } else { other })
-}
-
 // The focus time that someone would have after the move, less what they have now.
 pub spec fn gain_to(
   person: Person,
@@ -139,18 +131,6 @@ pub spec fn gain_to(
   length: Int,
 ) -> Int {
   focus_of(person, with_move(meetings, meeting, times), length) - focus_of(person, meetings, length)
-}
-
-spec fn is_effect_on(
-  effect: Effect,
-  person: Person,
-  before: [Meeting],
-  after: [Meeting],
-  length: Int,
-) -> Bool {
-  effect.name == person.name
-    and effect.focus == focus_of(person, after, length) - focus_of(person, before, length)
-    and effect.afternoons == afternoons_of(person, after) - afternoons_of(person, before)
 }
 
 // Its figures are for everyone, though the code only looks at those who attend. It names just those
@@ -174,55 +154,33 @@ pub spec fn is_weighed_truly(
 
 fn weigh(
   meeting: Meeting,
-  times: Times,
+  options: [Times],
   people: [Person],
   meetings: [Meeting],
   length: FocusLength,
-) -> Suggestion {
-  claim result.times == times
+) -> List<Suggestion> {
+  claim result.size == options.size and every at, times in options { result[at].times == times }
   claim if is_one_of(meeting, meetings) {
-    is_weighed_truly(result, meeting, people, meetings, length)
+    every suggestion in result {
+      is_weighed_truly(suggestion, meeting, people, meetings, length)
+    }
   }
 
-  var suggestion = Suggestion { times, restores: 0, losers: [] }
-  for person in people {
-    effect = effect_on(person, meeting, times, meetings, length)
-    suggestion.restores += effect.focus
-    if effect.focus < 0 or effect.afternoons < 0 { suggestion.losers.push(effect) }
+  // There's a row for each person, and a column for each option.
+  rows = people.map(person => effects_on(person, meeting, options, meetings, length))
+  var suggestions = List<Suggestion>()
+  for at, times in options {
+    var suggestion = Suggestion { times, restores: 0, losers: [] }
+    for row in rows {
+      effect = row[at]
+      suggestion.restores += effect.focus
+      if effect.focus < 0 or effect.afternoons < 0 { suggestion.losers.push(effect) }
+    }
+
+    suggestions.push(suggestion)
   }
 
-  suggestion
-}
-
-fn effect_on(
-  person: Person,
-  meeting: Meeting,
-  times: Times,
-  meetings: [Meeting],
-  length: FocusLength,
-) -> Effect {
-  spec moved = with_move(meetings, meeting, times)
-  claim if is_one_of(meeting, meetings) { is_effect_on(result, person, meetings, moved, length) }
-
-  if not person.attends(meeting) {
-    proof same_bookings_same_focus(person, moved, meetings, length)
-    return Effect { name: person.name, focus: 0, afternoons: 0 }
-  }
-
-  // Other people's meetings make no difference, and are most of a large calendar.
-  own = meetings.filter(other => person.attends(other))
-  plan = Plan.of(meeting.name, :moved(times))
-  focus = plan.restores([person], own, length)
-  afternoons = clear_afternoons(person, plan.apply(own)) - clear_afternoons(person, own)
-  proof same_bookings_same_focus(person, own, meetings, length)
-  prove if is_one_of(meeting, meetings) {
-    focus_of(person, plan.apply(own), length) == focus_of(person, moved, length)
-      and afternoons_of(person, plan.apply(own)) == afternoons_of(person, moved)
-  } by {
-    same_bookings_same_focus(person, plan.apply(own), moved, length)
-  }
-
-  Effect { name: person.name, focus, afternoons }
+  suggestions
 }
 
 // All the other times that keep the ground rules and when everyone is free, with those that restore
@@ -253,9 +211,8 @@ pub fn suggest(
     }
   }
 
-  allowed_moves(meeting, people)
-    .filter(times => fits(meeting, times, people, meetings))
-    .map(times => weigh(meeting, times, people, meetings, length))
+  options = allowed_moves(meeting, people).filter(times => fits(meeting, times, people, meetings))
+  weigh(meeting, options, people, meetings, length)
     .sorted_by(it => (-it.restores, it.losers.size, distance(meeting.times, it.times)))
 }
 

@@ -18,10 +18,10 @@ live is_outdated = @search is some(begun)
     != (workspace.text, workspace.plan, scope.focus_length)
 
 table Ending | reason: Str {
-  full      | "It reached the limit."
-  exhausted | "No more could be found."
-  stopped   | "You stopped it."
-  no_worker | "The search couldn't be loaded. Check your connection, or reload the page."
+  full       | "It reached the limit."
+  exhausted  | "No more could be found."
+  stopped    | "You stopped it."
+  no_worker  | "The search couldn't be loaded. Check your connection, or reload the page."
 }
 
 pub action make_plan(limit: MoveLimit) {

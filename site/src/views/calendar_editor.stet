@@ -123,7 +123,9 @@ view GroundRulesHelp() {
       <dt><code>"meeting … | within Mon-Fri 09:00-11:00"</code></dt>
       <dd>"It can only move to where every occurrence is wholly inside that window."</dd>
       <dt><code>"protect Wed 13:00-18:00 | everyone"</code></dt>
-      <dd>"No meeting of theirs can move onto that time. Name them like attendees, below the people."</dd>
+      <dd>
+        "No meeting of theirs can move onto that time. Name them like attendees, below the people."
+      </dd>
     </dl>
   </section>
 }

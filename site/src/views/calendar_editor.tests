@@ -60,7 +60,8 @@ test "the editor explains each ground rule, and refuses a mistake in one" {
   tab = open_with(small_office)
   tab.click("Edit the calendars")
   expect tab.texts(css(".help code")) == [
-    "meeting … | fixed", "meeting … | within Mon-Fri 09:00-11:00",
+    "meeting … | fixed",
+    "meeting … | within Mon-Fri 09:00-11:00",
     "protect Wed 13:00-18:00 | everyone",
   ]
 

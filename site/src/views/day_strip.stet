@@ -23,7 +23,12 @@ fn percent_of_day(slots: Int) -> F64 { F64(slots * 100) / F64(slots_a_day) }
 
 // One person's day, from 08:00 on the left to 18:00 on the right. Their `meetings` that day are
 // only used to name the pieces. The keyboard can't point at a piece, so it's told of them all.
-pub view DayStrip(uses: [Use], meetings: [Meeting] = [], protected: [Span] = [], shows_lengths: Bool = false) {
+pub view DayStrip(
+  uses: [Use],
+  meetings: [Meeting] = [],
+  protected: [Span] = [],
+  shows_lengths: Bool = false,
+) {
   parts = pieces(uses)
   described = parts.filter_map(piece => describe(piece, meetings))
   working = if described.is_empty() { words.use_name(:off) } else { described.join("; ") }

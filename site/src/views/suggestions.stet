@@ -1,6 +1,7 @@
 // The other times that keep a meeting's ground rules, when all its attendees are free.
 import ../rules/calendar { Meeting }
-import ../rules/suggest { Effect, Suggestion, shortage }
+import ../rules/effect { Effect }
+import ../rules/suggest { Suggestion, shortage }
 import ../rules/times { weekday_names }
 import ../state/selection
 import ../state/workspace
@@ -51,8 +52,9 @@ view NoTimes(meeting: Meeting, kept_days: Text?) {
     match @reason {
       :none_allowed => "Its ground rules leave no other time{on_days}."
       :free_times_barred => "Its ground rules leave none of the other times{on_days} when everyone is free."
-      :none_free if kept_days is none =>
-        "No other time fits every attendee's hours and meetings on every occurrence."
+      :none_free
+        if kept_days
+          is none => "No other time fits every attendee's hours and meetings on every occurrence."
       :none_free => "No other time fits{on_days}, given every attendee's hours and meetings."
     }
     if @reason != :none_allowed { " Moving or removing another meeting may open one up." }
