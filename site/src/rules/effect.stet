@@ -52,7 +52,7 @@ pub fn effects_on(
   without_it = every_day.map(day => worth_of_day(person, rest, day, length))
   now = worth_with(meeting, person, rest, without_it, length)
   options.map(times => {
-    then = worth_with(Meeting { ..meeting, times }, person, rest, without_it, length)
+    then = worth_with(Meeting { ..copy meeting, times }, person, rest, without_it, length)
     Effect {
       name: person.name,
       focus: then.focus - now.focus,

@@ -38,3 +38,7 @@
 .sum {
   color: var(--use-text, inherit);
 }
+
+.protected-key {
+  margin-left: 0.75em;
+}

@@ -15,7 +15,7 @@ small {
 
 .options {
   --gain-size: 1.05rem;
-  max-height: 19rem;
+  max-height: 25rem;
   margin: 0;
   padding: 0;
   overflow-y: auto;
@@ -23,16 +23,21 @@ small {
 }
 
 li {
-  display: flex;
+  display: grid;
+  grid-template-columns: auto minmax(0, 1fr) auto auto;
   align-items: center;
-  gap: 7px;
+  gap: 0 7px;
   margin: 0;
-  padding: 7px 2px 7px 0;
+  padding: 5px 2px 5px 0;
   border-top: 1px solid var(--border);
+  line-height: 1.3;
+}
+
+li > :is(small, .losers) {
+  grid-column: 2 / -1;
 }
 
 .letter {
-  flex: none;
   width: 22px;
   border-radius: 4px;
   background: var(--focus);
@@ -41,11 +46,6 @@ li {
   font-weight: 700;
   line-height: 22px;
   text-align: center;
-}
-
-.what {
-  flex: 1;
-  line-height: 1.3;
 }
 
 .when {
@@ -61,6 +61,8 @@ li {
 }
 
 summary {
+  width: fit-content;
+  min-height: 0;
   margin: 0;
   padding: 0;
   font-size: 0.8rem;

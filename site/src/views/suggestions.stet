@@ -66,14 +66,7 @@ view Option(name: Str, suggestion: Suggestion) {
     <span class="letter">
       if selection.shortlist.find(suggestion) is some(place) { {words.letter(place)} }
     </span>
-    <div class="what">
-      <span class="when">{words.when(suggestion.times)}</span>
-      if suggestion.losers.is_empty() {
-        <small>"Nobody loses out"</small>
-      } else {
-        <Losers losers={suggestion.losers}/>
-      }
-    </div>
+    <span class="when">{words.when(suggestion.times)}</span>
     <Gain minutes={suggestion.restores}/>
     <OnceButton
       class="small"
@@ -82,6 +75,11 @@ view Option(name: Str, suggestion: Suggestion) {
     >
       "Move"
     </OnceButton>
+    if suggestion.losers.is_empty() {
+      <small>"Nobody loses out"</small>
+    } else {
+      <Losers losers={suggestion.losers}/>
+    }
   </li>
 }
 

@@ -20,15 +20,15 @@ pub view WholePlanForm() {
       <input inputmode="numeric" required value={edit @limit}/>
     </label>
     <div class="progress">
+      if planner.progress is some(draft) {
+        <OnceButton type="button" class="small" on.press={planner.stop()}>"Stop"</OnceButton>
+        <progress aria-label="Moves found" max={draft.limit} value={draft.moved}></progress>
+      }
       <span role="status">
         if planner.progress is some(draft) {
           "Found {draft.moved} of up to {draft.limit}, for {words.weekly_gain(draft.restores)}"
         }
       </span>
-      if planner.progress is some(draft) {
-        <progress aria-label="Moves found" max={draft.limit} value={draft.moved}></progress>
-        <OnceButton type="button" class="small" on.press={planner.stop()}>"Stop"</OnceButton>
-      }
     </div>
   </form>
 }
