@@ -8,7 +8,7 @@ import ./times { Times }
 
 pub data Move { name: Text, suggestion: Suggestion }
 
-spec fn is_harmless(
+pub spec fn is_harmless(
   meeting: Meeting,
   times: Times,
   people: [Person],
@@ -18,6 +18,16 @@ spec fn is_harmless(
   is_open(meeting, times, people, meetings) and every person in people {
     not loses_out(person, meetings, with_move(meetings, meeting, times), length)
   }
+}
+
+pub spec fn total_gain(
+  meeting: Meeting,
+  times: Times,
+  people: [Person],
+  meetings: [Meeting],
+  length: Int,
+) -> Int {
+  people.sum(person => gain_to(person, meeting, times, meetings, length))
 }
 
 // A meeting's best time, among those that restore something and where nobody loses out.
@@ -46,8 +56,7 @@ pub fn best_move_of(
   // No such time restores more, and there's only no move if no such time restores anything.
   claim every times: Times {
     if is_one_of(meeting, meetings) and is_harmless(meeting, times, people, meetings, length) {
-      people.sum(person => gain_to(person, meeting, times, meetings, length))
-        <= (result?.suggestion.restores else 0)
+      total_gain(meeting, times, people, meetings, length) <= (result?.suggestion.restores else 0)
     }
   }
 
@@ -63,6 +72,24 @@ pub fn best_move_among(
   meetings: [Meeting],
   length: FocusLength,
 ) -> Move? {
+  proved require every meeting in candidates { is_one_of(meeting, meetings) }
+  claim if result is some(move) {
+    move.suggestion.restores > 0 and any meeting in candidates {
+      meeting.name == move.name
+        and is_harmless(meeting, move.suggestion.times, people, meetings, length)
+        and move.suggestion.restores
+          == total_gain(meeting, move.suggestion.times, people, meetings, length)
+    }
+  }
+
+  claim every meeting in candidates {
+    every times: Times {
+      if is_harmless(meeting, times, people, meetings, length) {
+        total_gain(meeting, times, people, meetings, length) <= (result?.suggestion.restores else 0)
+      }
+    }
+  }
+
   candidates
     .filter_map(meeting => best_move_of(meeting, people, meetings, length))
     .max_by(move => move.suggestion.restores)

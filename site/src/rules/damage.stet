@@ -1,7 +1,7 @@
 // What a meeting's cost means, for one person's day. cost.stet is proved against this, so it speaks
 // only of who is free when, and shares none of that code. `others` is the rest of the meetings.
-import ./calendar { Meeting, Person }
-import ./day { FocusLength, free_time_is_focus, is_focus, is_free }
+import ./calendar { Meeting, Person, have_own_names }
+import ./day { FocusLength, divide_day, free_time_is_focus, is_focus, is_free }
 import ./split { focus_minutes }
 import ./times { Day, Times, slot_minutes, slots_a_day }
 
@@ -122,5 +122,55 @@ pub proof fn charges_are_fair(
       and is_focus(person, others, day, slot, length)
       and not is_focus(person, meetings, day, slot, length)
     prove slots[slot] == slot
+  }
+}
+
+spec fn differ_only_in_rules(these: [Meeting], those: [Meeting]) -> Bool {
+  these.size == those.size
+    and every at, meeting in these { those[at] == Meeting { ..meeting, leeway: those[at].leeway } }
+}
+
+// Whatever ground rules are added, changed or taken away, someone's day is divided as it was, and
+// the meeting at `place` costs them the same.
+pub proof fn ground_rules_change_no_figure(
+  person: Person,
+  ruled_person: Person,
+  meetings: [Meeting],
+  ruled: [Meeting],
+  place: Int,
+  day: Day,
+  region: Times,
+  length: FocusLength,
+) {
+  require ruled_person == Person { ..person, protected: ruled_person.protected }
+  require differ_only_in_rules(meetings, ruled)
+    and have_own_names(meetings)
+    and 0 <= place < meetings.size
+
+  spec others = meetings.filter(other => other != meetings[place])
+  spec ruled_others = ruled.filter(other => other != ruled[place])
+  claim divide_day(person, meetings, day, length) == divide_day(ruled_person, ruled, day, length)
+  claim stretches_broken(person, meetings, others, day, region, length)
+    == stretches_broken(ruled_person, ruled, ruled_others, day, region, length)
+  claim minutes_taken(meetings[place], person, day, region)
+    == minutes_taken(ruled[place], ruled_person, day, region)
+  claim scraps_made(person, meetings, others, day, region, length)
+    == scraps_made(ruled_person, ruled, ruled_others, day, region, length)
+
+  prove every slot in 0..slots_a_day {
+    is_free(person, meetings, day, slot) == is_free(ruled_person, ruled, day, slot)
+      and is_free(person, others, day, slot) == is_free(ruled_person, ruled_others, day, slot)
+  }
+
+  prove every slot in 0..slots_a_day {
+    is_focus(person, meetings, day, slot, length)
+        == is_focus(ruled_person, ruled, day, slot, length)
+      and is_focus(person, others, day, slot, length)
+        == is_focus(ruled_person, ruled_others, day, slot, length)
+  }
+
+  prove every start in 0..slots_a_day {
+    is_broken_from(start, person, meetings, others, day, region, length)
+      == is_broken_from(start, ruled_person, ruled, ruled_others, day, region, length)
   }
 }

@@ -1,12 +1,13 @@
 // A whole plan, which is drafted one best move at a time, apart from the plan that's saved.
-import ./best_move { Move, best_move_among }
+import ./best_move { best_move_among, is_harmless, total_gain }
 import ./calendar { Calendar, Meeting, Person }
 import ./cost { rank }
 import ./day { FocusLength }
-import ./plan { Plan }
+import ./effect { with_move }
+import ./plan { Change, Plan, changes_only }
 import ./reader { max_meetings }
-import ./setbacks { is_possible, settle }
-import ./split { focus_of, loses_out }
+import ./setbacks { a_free_change_spoils_nothing, is_possible, settle }
+import ./split { afternoons_of, focus_of, loses_out, same_bookings_same_focus }
 import ./times { Times }
 
 pub type MoveLimit = Int where 1 <= it <= max_meetings, "Choose from 1 to 120 meetings."
@@ -51,6 +52,9 @@ pub fn Draft.new(
   length: FocusLength,
   limit: MoveLimit,
 ) -> Draft {
+  claim result.calendar == calendar and result.length == length and result.limit == limit
+  claim result.moved == 0 and if is_possible(old start, calendar) { result.start == old start }
+
   _ = settle(edit start, calendar)
   Draft { calendar, length, limit, start, plan: start, moved: 0, restores: 0 }
 }
@@ -61,6 +65,28 @@ pub fn Draft.is_full(self) -> Bool { @moved == @limit }
 // ranked afresh for the `chosen` people and the region, and those that have a change are passed
 // over.
 pub fn Draft.extended(self, chosen: [Person], region: Times) -> Draft? {
+  spec now = @plan.apply(@calendar.meetings)
+  spec ranked = rank(chosen, now, region, @length)
+  claim if result is some(next) {
+    identical(next, Draft { ..self, plan: next.plan, moved: @moved + 1, restores: next.restores })
+      and next.restores > @restores
+      and only_adds_moves(@plan, next.plan)
+      and any charge in ranked { changes_only(charge.meeting.name, @plan, next.plan) }
+  }
+
+  // No move that it could have made restores more, and it only ends early if none restores
+  // anything.
+  claim every charge in ranked {
+    every times: Times {
+      if @moved < @limit
+          and not @plan.changes.has(charge.meeting.name)
+          and is_harmless(charge.meeting, times, @calendar.people, now, @length) {
+        @restores + total_gain(charge.meeting, times, @calendar.people, now, @length)
+          <= (result?.restores else @restores)
+      }
+    }
+  }
+
   if @is_full() { return none }
   planned = @plan.apply(@calendar.meetings)
   candidates = rank(chosen, planned, region, @length)
@@ -69,6 +95,70 @@ pub fn Draft.extended(self, chosen: [Person], region: Times) -> Draft? {
   move = try best_move_among(candidates, @calendar.people, planned, @length)
 
   var plan = copy @plan
-  plan.changes[move.name] = :moved(move.suggestion.times)
+  plan.changes[move.name] = :moved(copy move.suggestion.times)
+  prove is_possible(plan, @calendar)
+      and harms_nobody(@plan, plan, @calendar, @length)
+      and focus_with(plan, @calendar, @length) - focus_with(@plan, @calendar, @length)
+        == move.suggestion.restores by {
+    if candidates.first_where(it => it.name == move.name) is some(meeting) {
+      a_harmless_move(meeting, move.suggestion.times, @plan, plan, @calendar, @length)
+    }
+  }
+
   Draft { ..self, plan, moved: @moved + 1, restores: @restores + move.suggestion.restores }
+}
+
+// Recording a harmless move in a plan does just what was worked out for it.
+proof fn a_harmless_move(
+  meeting: Meeting,
+  times: Times,
+  before: Plan,
+  after: Plan,
+  calendar: Calendar,
+  length: Int,
+) {
+  spec was = before.apply(calendar.meetings)
+  spec now = after.apply(calendar.meetings)
+
+  require is_possible(before, calendar) and was.has(meeting)
+  require is_harmless(meeting, times, calendar.people, was, length)
+  require changes_only(meeting.name, before, after)
+    and after.changes.get(meeting.name) == some(Change.moved(times))
+
+  claim is_possible(after, calendar) and harms_nobody(before, after, calendar, length)
+  claim focus_with(after, calendar, length) - focus_with(before, calendar, length)
+    == total_gain(meeting, times, calendar.people, was, length)
+
+  a_free_change_spoils_nothing(meeting.name, before, after, calendar)
+  spec moved = with_move(was, meeting, times)
+  prove every person in calendar.people {
+    focus_of(person, now, length) == focus_of(person, moved, length)
+      and afternoons_of(person, now) == afternoons_of(person, moved)
+  } by {
+    same_bookings_same_focus(person, now, moved, length)
+  }
+}
+
+// The order in which a plan's changes were made makes no difference to anyone.
+pub proof fn equal_plans_are_alike(
+  one: Plan,
+  other: Plan,
+  after: Plan,
+  calendar: Calendar,
+  length: Int,
+) {
+  require one == other
+    and only_adds_moves(one, after)
+    and harms_nobody(one, after, calendar, length)
+  claim only_adds_moves(other, after) and harms_nobody(other, after, calendar, length)
+
+  spec these = one.apply(calendar.meetings)
+  spec those = other.apply(calendar.meetings)
+  prove every name: Text { one.changes.get(name) == other.changes.get(name) }
+  prove every person in calendar.people {
+    focus_of(person, these, length) == focus_of(person, those, length)
+      and afternoons_of(person, these) == afternoons_of(person, those)
+  } by {
+    same_bookings_same_focus(person, these, those, length)
+  }
 }

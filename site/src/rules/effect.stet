@@ -3,7 +3,8 @@
 import ./calendar { Meeting, Person, is_one_of }
 import ./day { FocusLength }
 import ./split {
-  Worth, afternoons_of, focus_of, is_worth_of_day, same_bookings_same_focus, worth_of_day,
+  Worth, afternoons_of, focus_of, is_worth_of_day, same_bookings_same_day, same_bookings_same_focus,
+  worth_of_day,
 }
 import ./times { Times, every_day }
 
@@ -44,6 +45,18 @@ pub fn effects_on(
   }
 
   if not person.attends(meeting) {
+    prove every times in options {
+      is_effect_on(
+        Effect { name: person.name, focus: 0, afternoons: 0 },
+        person,
+        meetings,
+        with_move(meetings, meeting, times),
+        length,
+      )
+    } by {
+      same_bookings_same_focus(person, with_move(meetings, meeting, times), meetings, length)
+    }
+
     return List.filled(options.size, Effect { name: person.name, focus: 0, afternoons: 0 })
   }
 
@@ -51,14 +64,40 @@ pub fn effects_on(
   rest = meetings.filter(other => other.name != meeting.name and person.attends(other))
   without_it = every_day.map(day => worth_of_day(person, rest, day, length))
   now = worth_with(meeting, person, rest, without_it, length)
-  options.map(times => {
-    then = worth_with(Meeting { ..copy meeting, times }, person, rest, without_it, length)
-    Effect {
+  var effects = List<Effect>()
+  for at, times in options {
+    invariant effects.size == at
+    invariant if is_one_of(meeting, meetings) {
+      every done in 0..at {
+        is_effect_on(
+          effects[done],
+          person,
+          meetings,
+          with_move(meetings, meeting, options[done]),
+          length,
+        )
+      }
+    }
+
+    moved = Meeting { ..copy meeting, times }
+    then = worth_with(moved, person, rest, without_it, length)
+    effect = Effect {
       name: person.name,
       focus: then.focus - now.focus,
       afternoons: then.afternoons - now.afternoons,
     }
-  })
+
+    prove if is_one_of(meeting, meetings) {
+      is_effect_on(effect, person, meetings, with_move(meetings, meeting, times), length)
+    } by {
+      same_bookings_same_focus(person, rest + [meeting], meetings, length)
+      same_bookings_same_focus(person, rest + [moved], with_move(meetings, meeting, times), length)
+    }
+
+    effects.push(effect)
+  }
+
+  effects
 }
 
 // The four weeks with one meeting added to the rest. `without_it` has each day's worth before that.
@@ -81,6 +120,10 @@ fn worth_with(
       worth_of_day(person, all, day, length)
     } else {
       without_it[day]
+    }
+
+    prove is_worth_of_day(worth, person, all, day, length) by {
+      if not meeting.times.falls_on(day) { same_bookings_same_day(person, rest, all, day, length) }
     }
 
     total.focus += worth.focus

@@ -90,9 +90,24 @@ fn overlap(one: Times, other: Times) -> Bool {
 
 // The unbroken runs of someone's protected time on one day, in order.
 pub fn protected_spans(person: Person, day: Day) -> List<Span> {
-  spans = person.protected.filter(times => times.falls_on(day)).map(times => times.span)
+  claim every slot in 0..slots_a_day {
+    (any run in result { run.has(slot) }) == any kept in person.protected { kept.covers(day, slot) }
+  }
+
+  spans = person.protected
+    .filter(times => times.falls_on(day))
+    .map(times => times.span)
+    .sorted_by(span => span.start)
   var runs = List<Span>()
-  for span in spans.sorted_by(it => it.start) {
+  for at, span in spans {
+    invariant every slot in 0..slots_a_day {
+      (any run in runs { run.has(slot) }) == any done in spans[..at] { done.has(slot) }
+    }
+
+    invariant every run in runs {
+      every later in spans[at..] { run.start <= later.start }
+    }
+
     if edit runs.last() is some(run) and span.start <= run.end {
       run.end = max(run.end, span.end)
     } else {

@@ -2,7 +2,7 @@
 // Its meeting goes back to its own time.
 import ./calendar { Calendar, Meeting, Person, all_but }
 import ./ground_rules { Breach, breach_of, is_breached, keeps_rules }
-import ./plan { Change, Plan }
+import ./plan { Change, Plan, changes_only }
 import ./suggest { can_come, suits_everyone }
 import ./times { Day, Times, slots_a_day }
 
@@ -101,6 +101,7 @@ spec fn names_all_spoiled(misfits: [Misfit], plan: Plan, calendar: Calendar) -> 
 pub fn settle(edit plan: Plan, calendar: Calendar) -> List<Misfit> {
   claim is_possible(plan, calendar)
   claim result.is_empty() == is_possible(old plan, calendar)
+  claim if result.is_empty() { identical(plan, old plan) }
   claim only_sends_back(result, old plan, plan) and have_cause(result, old plan, calendar)
 
   // Of two moves that clash, neither is spared because the other has gone.
@@ -163,4 +164,25 @@ fn objection_to(meeting: Meeting, times: Times, people: [Person], planned: [Meet
   }
 
   Cause.kept_away(times, person, clash)
+}
+
+// A clash takes two, so a meeting that's removed, or moved to where it fits, is in nobody's way.
+pub proof fn a_free_change_spoils_nothing(
+  name: Str,
+  before: Plan,
+  after: Plan,
+  calendar: Calendar,
+) {
+  require is_possible(before, calendar) and changes_only(name, before, after)
+  require every meeting in calendar.meetings {
+    if meeting.name == name {
+      match after.times_for(meeting) {
+        none => meeting.leeway != :fixed
+        some(times) => keeps_rules(meeting, times, calendar.people)
+          and suits_everyone(meeting, times, calendar.people, after.apply(calendar.meetings))
+      }
+    }
+  }
+
+  claim is_possible(after, calendar)
 }

@@ -77,14 +77,42 @@ pub proof fn same_bookings_same_focus(
   claim focus_of(person, these, length) == focus_of(person, those, length)
   claim afternoons_of(person, these) == afternoons_of(person, those)
 
-  prove every day in every_day {
-    focus_minutes(person, these, day, whole_week, length)
-      == focus_minutes(person, those, day, whole_week, length)
-  } by {
-    prove every slot in 0..slots_a_day {
-      is_focus(person, these, day, slot, length) == is_focus(person, those, day, slot, length)
-    }
+  prove every day in every_day { is_same_day(person, these, those, day, length) } by {
+    same_bookings_same_day(person, these, those, day, length)
   }
+}
+
+spec fn is_same_day(
+  person: Person,
+  these: [Meeting],
+  those: [Meeting],
+  day: Day,
+  length: Int,
+) -> Bool {
+  focus_minutes(person, these, day, whole_week, length)
+      == focus_minutes(person, those, day, whole_week, length)
+    and is_clear_afternoon(person, these, day) == is_clear_afternoon(person, those, day)
+}
+
+pub proof fn same_bookings_same_day(
+  person: Person,
+  these: [Meeting],
+  those: [Meeting],
+  day: Day,
+  length: Int,
+) {
+  require every slot in 0..slots_a_day {
+    person.is_booked(these, day, slot) == person.is_booked(those, day, slot)
+  }
+
+  claim is_same_day(person, these, those, day, length)
+
+  prove every slot in 0..slots_a_day {
+    is_focus(person, these, day, slot, length) == is_focus(person, those, day, slot, length)
+  }
+
+  prove booked_minutes(person, these, day, daily(afternoon))
+    == booked_minutes(person, those, day, daily(afternoon))
 }
 
 fn split_day(

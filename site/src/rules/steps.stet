@@ -3,13 +3,15 @@
 import json { Json }
 import ../sample { sample_text }
 import ./calendar { Calendar, Meeting, Person }
-import ./draft { Draft, harms_nobody, only_adds_moves }
+import ./draft { Draft, equal_plans_are_alike, harms_nobody, only_adds_moves }
 import ./effect { with_move }
 import ./ground_rules { keeps_rules }
 import ./plan { Change, Plan, changes_only, is_unmoved }
 import ./reader { first_mistake, read_calendar, skim_meetings }
-import ./setbacks { Misfit, have_cause, is_named, is_possible, only_sends_back, settle }
-import ./split { focus_of, same_bookings_same_focus }
+import ./setbacks {
+  Misfit, a_free_change_spoils_nothing, have_cause, is_named, is_possible, only_sends_back, settle,
+}
+import ./split { afternoons_of, focus_of, same_bookings_same_focus }
 import ./suggest { can_move, gain_to, is_open, suits_everyone }
 import ./times { Times }
 
@@ -112,6 +114,7 @@ pub fn Workspace.take_step(edit self, step: Step) -> Setbacks? {
   stale = next.settle_before(step)
   names = next.plan.changes.keys()
   spec before = next.plan
+  prove if step is :adopt(_) { identical(before, shown) }
   if not next.make_change(step) { return none }
   prove if step is :move(_, _) | :remove(_) | :adopt(_) {
     is_possible(next.plan, calendar_from(next.text))
@@ -119,6 +122,12 @@ pub fn Workspace.take_step(edit self, step: Step) -> Setbacks? {
     if step is :move(name, _) | :remove(name) {
       a_free_change_spoils_nothing(name, before, next.plan, calendar_from(next.text))
     }
+  }
+
+  prove every name, change in before.changes {
+    is_about(step, name)
+      or next.plan.changes.get(name) == change
+      or (step is :rewrite(_, _) and not next.plan.changes.has(name))
   }
 
   dropped = names.filter(name => step is :rewrite(_, _) and not next.plan.changes.has(name))
@@ -188,7 +197,11 @@ fn Workspace.make_change(edit self, step: Step) -> Bool {
     :adopt(draft) => result
         == (draft.moved > 0 and draft.calendar == calendar and draft.start == old @plan)
       and @text == old @text
-      and if result { identical(@plan, draft.plan) }
+      and if result {
+        identical(@plan, draft.plan)
+          and only_adds_moves(old @plan, @plan)
+          and harms_nobody(old @plan, @plan, calendar, draft.length)
+      }
     :put_all_back => result
       and @text == old @text
       and if is_unreadable(@text) {
@@ -235,6 +248,7 @@ fn Workspace.make_change(edit self, step: Step) -> Bool {
     :put_all_back => @plan = Plan {}
     :adopt(draft) => {
       if draft.moved == 0 or draft.calendar != before or draft.start != @plan { return false }
+      proof equal_plans_are_alike(draft.start, @plan, draft.plan, before, draft.length)
       @plan = draft.plan
     }
     :rewrite(seen, text) => {
@@ -298,22 +312,7 @@ pub proof fn a_move_keeps_its_promise(
 
   claim focus_of(person, now, length) - focus_of(person, was, length)
     == gain_to(person, meeting, times, was, length)
+  claim afternoons_of(person, now) == afternoons_of(person, with_move(was, meeting, times))
 
   same_bookings_same_focus(person, now, with_move(was, meeting, times), length)
-}
-
-// A clash takes two, so a meeting that's removed, or moved to where it fits, is in nobody's way.
-proof fn a_free_change_spoils_nothing(name: Str, before: Plan, after: Plan, calendar: Calendar) {
-  require is_possible(before, calendar) and changes_only(name, before, after)
-  require every meeting in calendar.meetings {
-    if meeting.name == name {
-      match after.times_for(meeting) {
-        none => meeting.leeway != :fixed
-        some(times) => keeps_rules(meeting, times, calendar.people)
-          and suits_everyone(meeting, times, calendar.people, after.apply(calendar.meetings))
-      }
-    }
-  }
-
-  claim is_possible(after, calendar)
 }
