@@ -118,6 +118,7 @@ pub proof fn charges_are_fair(
       free_time_is_focus(person, others, day, start, end, slot, length)
     }
 
+    // So that slot is focus time without the meeting, and isn't with it.
     prove region.covers(day, slot)
       and is_focus(person, others, day, slot, length)
       and not is_focus(person, meetings, day, slot, length)

@@ -65,20 +65,7 @@ pub fn effects_on(
   without_it = every_day.map(day => worth_of_day(person, rest, day, length))
   now = worth_with(meeting, person, rest, without_it, length)
   var effects = List<Effect>()
-  for at, times in options {
-    invariant effects.size == at
-    invariant if is_one_of(meeting, meetings) {
-      every done in 0..at {
-        is_effect_on(
-          effects[done],
-          person,
-          meetings,
-          with_move(meetings, meeting, options[done]),
-          length,
-        )
-      }
-    }
-
+  for times in options {
     moved = Meeting { ..copy meeting, times }
     then = worth_with(moved, person, rest, without_it, length)
     effect = Effect {

@@ -116,6 +116,13 @@ pub fn settle(edit plan: Plan, calendar: Calendar) -> List<Misfit> {
 
     found = misfits(plan, calendar)
     if found.is_empty() { return sent_back }
+
+    // Whatever is in the way now was there in the first place, or has been sent back since.
+    prove every other in plan.apply(calendar.meetings) {
+      (old plan).apply(calendar.meetings).has(other)
+        or any earlier in sent_back { earlier.meeting == other }
+    }
+
     plan.changes.retain((name, _) => not found.any(misfit => misfit.meeting.name == name))
     sent_back.append(found)
   }

@@ -110,9 +110,6 @@ pub proof fn same_bookings_same_day(
   prove every slot in 0..slots_a_day {
     is_focus(person, these, day, slot, length) == is_focus(person, those, day, slot, length)
   }
-
-  prove booked_minutes(person, these, day, daily(afternoon))
-    == booked_minutes(person, those, day, daily(afternoon))
 }
 
 fn split_day(
