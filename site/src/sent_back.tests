@@ -271,3 +271,74 @@ test "whatever was saved, and whatever happens next, Ann can go to every meeting
     expect can_go_to_all(tab)
   }
 }
+
+// Ann has room for focus once Sync is out of her morning. Each of these rules bars one way to that.
+const roomy = """
+  person Ann | Web | Dev | Mon 09:00-11:15; Tue 09:00-09:15
+  meeting Sync | Mon 10:00-10:15 | Ann
+  """
+
+// What's added to Sync's line, and the lines in the plan that are then allowed.
+table Rule | suffix: Str                            | allows: Str {
+  free     | ""                                     | "Removed Mon Tue"
+  fixed    | " | fixed"                             | ""
+  window   | " | within Tue 09:00-10:00"            | "Removed Tue"
+  protect  | "\nprotect Tue 9:00-9:15 week 3 | Ann" | "Removed Mon"
+}
+
+type Saved = nothing | removal | move_on_monday | move_to_tuesday
+type Event = press(u8) | reload | other_tab_saves(Rule, Saved, is_heard: Bool)
+type Events = List<Event> where it.size <= 5
+
+fn workspace_for(rule: Rule, saved: Saved) -> Workspace {
+  plan = match saved {
+    :nothing => Plan {}
+    :removal => Plan.of("Sync", :removed)
+    :move_on_monday => Plan.of("Sync", :moved(on([0], 900, 915)))
+    :move_to_tuesday => Plan.of("Sync", :moved(on([1], 900, 915)))
+  }
+
+  Workspace { text: "{roomy}{rule.suffix}", plan }
+}
+
+test "whatever is saved and pressed, the plan that's shown keeps the ground rules" (
+  first_rule: Rule,
+  first_saved: Saved,
+  events: Events,
+) {
+  set_time_limit(120s)
+  tab = open_with_plan("{roomy}{first_rule.suffix}", workspace_for(first_rule, first_saved).plan)
+
+  // What another tab has saved unheard is in force from this one's next step or reload.
+  var shown = first_rule, newest = first_rule
+  for event in events {
+    match event {
+      :press(pick) => {
+        labels = [
+          "Make a whole plan",
+          "Remove",
+          "Undo",
+          "Redo",
+          "Put back Sync",
+          "Move to Tue 09:00–09:15",
+        ].filter(label => tab.is_visible(label) and tab.is_enabled(label))
+        tab.click(labels[Int(pick) % labels.size])
+        wait(100ms)
+        shown = newest
+      }
+      :reload => {
+        tab.reload()
+        shown = newest
+      }
+      :other_tab_saves(rule, saved, is_heard) => {
+        tab.store(:local, "workspace", json.encode(workspace_for(rule, saved)), is_heard: is_heard)
+        newest = rule
+        if is_heard { shown = rule }
+      }
+    }
+
+    for line in tab.texts(css(".plan .what small")) {
+      expect shown.allows.contains((line.cut_text("→ ").1 else line).cut(' ').0)
+    }
+  }
+}

@@ -1,6 +1,10 @@
-import ./fixtures { full_timer, meeting, on, random_calendar, with_random_rules }
+import ./cost { rank }
+import ./fixtures { full_timer, meeting, on, random_calendar, with_random_rules, written }
 import ./model
+import ./reader { read_calendar }
+import ./split { clear_afternoons, split_person }
 import ./suggest { suggest }
+import ./times { whole_week }
 
 const sync = meeting("Sync", on([0], 900, 1000, weeks: [0, 2]), [0])
 
@@ -37,4 +41,19 @@ test "ground rules take away just the times that break them, by a count of every
       == suggest(plain.meetings[at], plain.people, plain.meetings, 8)
         .filter(it => model.is_allowed(Meeting { ..bound, times: it.times }, ruled.people))
   }
+}
+
+test "writing ground rules in the calendars changes no figure" (seed: u32) {
+  plain = random_calendar(seed)
+  figures = [plain, with_random_rules(plain, seed)].map(given => {
+    invited = given.meetings.filter(it => not it.attendees.is_empty())
+    calendar = read_calendar(written(given.people, invited))
+    (people, meetings) = (calendar.people, calendar.meetings)
+    (
+      people.map(it => (split_person(it, meetings, whole_week, 8), clear_afternoons(it, meetings))),
+      rank(people, meetings, whole_week, 8).map(it => (it.meeting.name, it.cost)),
+    )
+  })
+
+  expect figures[0] == figures[1]
 }
