@@ -8,7 +8,12 @@ import ./once_button { OnceButton }
 pub view WholePlanForm() {
   var limit: MoveLimit? = 8
 
-  <form class="whole-plan" on.submit={if @limit is some(chosen) { planner.make_plan(chosen) }}>
+  <form
+    class="whole-plan"
+    aria-label="Whole plan"
+    tabindex="-1"
+    on.submit={if @limit is some(chosen) { planner.make_plan(chosen) }}
+  >
     <button
       aria-busy={planner.progress is not none}
       data-tip="Makes one best move after another, and leaves your own changes alone"

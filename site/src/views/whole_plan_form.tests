@@ -117,6 +117,17 @@ test "it shows its progress, and Stop keeps the moves found so far" {
   expect changed(tab) == [] and tab.is_disabled("Undo")
 }
 
+test "the keyboard can start a whole plan, stop it and undo it" {
+  set_time_limit(120s)
+  tab = open_with(small_office)
+  tab.press_in(limit_field, "enter")
+  wait(15ms)
+  tab.press_in("Stop", "enter")
+  expect changed(tab) == ["Check-in"] and tab.is_focused(css(".whole-plan"))
+  tab.press("ctrl+z")
+  expect changed(tab) == []
+}
+
 test "if it's stopped before it has found a move, there's no step" {
   tab = open_with(small_office)
   find_moves(tab, 0)
