@@ -69,7 +69,9 @@ It's a page with no server, written in Stet. Stet's pages are experimental, and 
 ## Limits
 
 - Calendars can have up to 60 people, 120 meetings and 60 `protect` lines.
-- With 60 people in six teams and 120 meetings, a new brush takes about 0.25 s and **Make the best move** about 15 s. If everyone attends everything, they take about 1 s and nearly two minutes, and sending back a chain of 119 moves, each spoiled by the last, adds about 10 s to a step. The sample takes 0.03 s for a brush and 0.7 s for the best move.
+- The sample takes under 0.1 s for a new brush, 0.4 s for **Make the best move** and about 1 s for a whole plan of eight moves. With 60 people in six teams and 120 meetings, those take about 0.25 s, 2 s and 5 to 10 s, and a whole plan of 45 moves took 30 s.
+- If everyone attends everything, a brush takes up to 1 s and each best move about 17 s. Sending back a chain of 119 moves, each spoiled by the last, then adds about 10 s to a step.
+- A whole plan is searched for in a Web Worker, whose script is fetched when it's needed. If it can't be, the page says so.
 - The plan and the calendars are kept in the browser's ordinary storage. A browser that's killed can lose the last minute of saves, and whatever is in the editor.
 
 ## The rules, and how they're checked
@@ -81,13 +83,15 @@ These hold for every calendar and focus length. The files are in site/src/rules.
 - **Meetings, scraps and focus time add up exactly to each person's working minutes, with overlaps counted once.** That holds for any part of the four weeks, and a quarter hour is focus time exactly when it lies in a long enough free stretch. The rounded parts of an average week add up to its rounded total, and none is negative. A loss rounds as the same gain does. (day.stet, split.stet)
 - **A meeting's stretches broken, time taken and scraps made are as defined above,** added up over the chosen people and hours. The focus time that someone would get back there without it is at least the scraps that it's charged, and at most those plus the time taken. It's never charged with a broken stretch unless they'd get some back. (damage.stet, cost.stet)
 - **The ranking is in order of those costs,** and leaves out just the meetings that have none. (cost.stet)
-- **A suggested time fits every attendee's hours on every occurrence,** and clashes with none of their other meetings. Every such time with the meeting's length and weeks, and its days if it has several, is in the full list, best first. Its figure is the change in everyone's focus time, and it counts exactly the people who'd have less. The shortlist begins with the best time, and no two of its times overlap on the same days. It only passes over a time for a worse one if it has an overlapping time that's as good. (suggest.stet)
-- **A meeting's best move leaves nobody with less focus time,** and no other such time for it restores more. One is found if any restores something. Choosing among the meetings' best moves is only tested. (best_move.stet)
-- **A move is recorded exactly when it's one that would be suggested** for the plan that it's added to, and then gives each person the focus time that such a suggestion counts for them. (steps.stet)
-- **After any step, every move in the plan fits** all its attendees' hours on every occurrence, and clashes with none of their other meetings. So does every move that's left of a saved plan, whatever was saved. No step is refused to keep it so. (steps.stet, setbacks.stet)
-- **A move only goes back if it doesn't fit, and is listed with a true reason:** someone who attends isn't at work then, or has another meeting, either where the plan had it or where it has just gone back to. Two moves that clash both go. Moving or removing a meeting spoils no move. Any other change that a step loses is one that it was asked to, or is listed as dropped by an edit. Putting those lists into words and showing them is only tested. (setbacks.stet, steps.stet)
-- **Moving, removing or putting back one meeting leaves the others' changes alone,** apart from moves that go back. With the same exception, editing the calendars keeps the changes to just those meetings that have the same name and times. Where the old calendars can't be read, finding their meetings is only tested. A step that's refused changes nothing, and new calendars are refused if they can't be read, or if the step was meant to replace others than the current ones. (plan.stet, steps.stet)
+- **A suggested time fits every attendee's hours on every occurrence,** clashes with none of their other meetings, and keeps the meeting's ground rules. Every such time with the meeting's length and weeks, and its days if it has several, is in the full list, best first. Its figure is the change in everyone's focus time, and it names exactly the people who'd lose out, with what each would lose. The shortlist begins with the best time, and no two of its times overlap on the same days. It only passes over a time for a worse one if it has an overlapping time that's as good. The reason that's given for an empty list is true. (suggest.stet, effect.stet, ground_rules.stet)
+- **Nobody loses out by a meeting's best move,** and no other such time for it restores more. One is found if any restores something. How the button chooses among the meetings' best moves is only tested. (best_move.stet)
+- **A whole plan, wherever it's stopped, leaves nobody with less focus time or fewer clear afternoons,** leaves the earlier changes alone and removes nothing. It's only adopted onto the plan and the calendars that it began from. Its count of moves and what they restore are exact, and it keeps to its limit. Each move is to a time that would be suggested, and restores at least as much as any where nobody loses out, among the ranked meetings that have no change. It only runs out if none of those restores anything. How ties fall is only tested. (draft.stet, steps.stet)
+- **A single move is recorded exactly when it's one that would be suggested** for the plan that it's added to, and then gives each person the focus time and clear afternoons that such a suggestion counts for them. (steps.stet)
+- **After any step, no change in the plan breaks a ground rule, and every move fits** all its attendees' hours on every occurrence, and clashes with none of their other meetings. The same goes for what's left of a saved plan, whatever was saved. Putting a meeting back is never refused, and no step is refused for what it would send back. (steps.stet, setbacks.stet)
+- **A change only goes back if it breaks a ground rule or doesn't fit, and is listed with a true reason.** That's a rule that it breaks, if there is one. Otherwise someone who attends isn't at work then, or has another meeting, either where the plan had it or where it has just gone back to. Two moves that clash both go. Moving or removing a meeting spoils no move, and nor does a whole plan. Any other change that a step loses is one that it was asked to, or is listed as dropped by an edit. Putting those lists into words and showing them is only tested. (setbacks.stet, steps.stet)
+- **Moving, removing or putting back one meeting leaves the others' changes alone,** apart from those that go back. With the same exception, editing the calendars keeps the changes to just those meetings that have the same name and times. Where the old calendars can't be read, finding their meetings is only tested. A step that's refused changes nothing, and new calendars are refused if they can't be read, or if the step was meant to replace others than the current ones. (plan.stet, steps.stet)
 - **Removing several meetings is recalculated as a whole.** A plan's gain is the focus time with all its changes made, less the focus time with none. After any removals, just what the other meetings cover is still booked, and nobody has lost focus time. (plan.stet)
+- **Ground rules change neither how anyone's day is divided, nor what a meeting costs them.** Someone's protected time on a day is found exactly. That writing a rule changes nothing else in the calendars is only tested. (damage.stet, ground_rules.stet)
 - **An attendee's name is only accepted if it means the same people however it's taken,** as a person, a team, a role or "everyone". Finding who has the name, inviting them, refusing commas and accepting every name that has one meaning are only tested. (reader.stet)
 - **The heat map counts each person's quarter hour once in each week,** under the use that it has. A brush stands for just the days and hours between its corners, and clear afternoons are counted as defined above. (heat.stet, brush.stet, split.stet)
 
@@ -104,19 +108,21 @@ They're about the rules' answers for the values that they're given, in calls tha
 ### Only tested
 
 - That the views give the rules the right people, plan, hours and focus length, and draw their answers. The page tests read the figures back from a small office that was worked out by hand (site/src/helpers.tests).
-- That the reader understands calendars as they were meant. Generated ones are written out and read back.
-- Saving, Undo, and tabs that share a plan, including one that has missed another's change or failed to save its own. That the page shows only moves that fit after Undo, Redo, a reload or another tab's save is tried on generated plans.
+- That the reader understands calendars and their ground rules as they were meant. Generated ones are written out and read back.
+- Saving, Undo, and tabs that share a plan, including one that has missed another's change or failed to save its own. That the page shows only changes that fit and keep the ground rules after Undo, Redo, a reload or another tab's save is tried on generated plans.
+- That a whole plan is given the team, role, brush and focus length that were chosen, shows its progress, stops, and is dropped when something changes under it. Its speed, and its message when the worker can't be loaded, were only tried by hand.
+- That the page shows the ground rules, the fixed meetings, the protected time and who would lose what.
 - That the page says when the sample is standing in, and keeps the saved text.
 - That the page asks before typed calendars are lost or another tab's are replaced, and that the keyboard can reach the tooltips.
 - Moving the brush, choosing the hardest hit day, and putting figures into words.
 
-The splits, the ranking, the gains and the moves that go back are also compared, on generated calendars, with a plain model that counts every minute (rules/model.tests). So are the page's own ranking, weekly sums and gains from removals.
+The splits, the ranking, the gains and losses, the ground rules, whole plans and the changes that go back are also compared, on generated calendars, with a plain model that counts every minute (rules/model.tests). So are the page's own ranking, weekly sums and gains from removals.
 
 ## The code
 
 In site/src, rules/ has plain functions and their claims, state/ has what the page remembers, and views/ has what it draws.
 
-It uses Stet's look, data tables, code field, dialogs, toasts, tabs, tooltips, shortcuts, undo and icons. It leaves these parts:
+It uses Stet's look, data tables, code field, dialogs, toasts, tabs, tooltips, shortcuts, undo and icons, and a worker. It leaves these parts:
 
 - range_slider and gestures, since the brush is a rectangle of days and hours, and the map doesn't pan or zoom.
 - combobox, since the teams and roles are few, and each one's button shows its own split.

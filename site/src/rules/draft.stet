@@ -71,7 +71,11 @@ pub fn Draft.extended(self, chosen: [Person], region: Times) -> Draft? {
     identical(next, Draft { ..self, plan: next.plan, moved: @moved + 1, restores: next.restores })
       and next.restores > @restores
       and only_adds_moves(@plan, next.plan)
-      and any charge in ranked { changes_only(charge.meeting.name, @plan, next.plan) }
+      and any charge in ranked {
+        changes_only(charge.meeting.name, @plan, next.plan)
+          and next.plan.changes.get(charge.meeting.name) is some(:moved(times))
+          and is_harmless(charge.meeting, times, @calendar.people, now, @length)
+      }
   }
 
   // No move that it could have made restores more, and it only ends early if none restores
