@@ -61,7 +61,22 @@ pub fn best_move_of(
   }
 
   suggestions = suggest(meeting, people, meetings, length)
-  suggestion = try suggestions.first_where(it => it.restores > 0 and it.losers.is_empty())
+  best = suggestions.find_where(it => it.restores > 0 and it.losers.is_empty())
+
+  // The list has the best first, and says truly whether anyone loses out.
+  prove every it in suggestions {
+    if it.losers.is_empty() {
+      it.restores <= if best is some(at) { suggestions[at].restores } else { 0 }
+    }
+  }
+
+  prove every it in suggestions {
+    if is_one_of(meeting, meetings) and is_harmless(meeting, it.times, people, meetings, length) {
+      it.losers.is_empty()
+    }
+  }
+
+  suggestion = suggestions[try best]
   Move { name: meeting.name, suggestion }
 }
 
