@@ -13,7 +13,7 @@ It's a page with no server, written in Stet. Stet's pages are experimental, and 
 
 1. **Click a team or a role, or drag across the heat map,** to rerank the meetings. On the map, the arrow keys move the brush, Shift resizes it and Escape clears it.
 2. **Select a meeting** to see a day with it and without it, the other times when everyone is free, and the focus time that each would restore. The best of those are lettered on the map.
-3. **Move it or remove it,** or press **Make the best move** or **Make a whole plan**. Your plan lists the changes and what they restore together. It's kept in the browser, and has Undo (Ctrl or ⌘ Z).
+3. **Move it, remove it or excuse someone from it,** or press **Make the best move** or **Make a whole plan**. Your plan lists the changes and what they restore together. It's kept in the browser, and has Undo (Ctrl or ⌘ Z).
 4. **Edit the calendars** to try your own team, or to set ground rules. They're lines of text, as in [site/src/sample.txt](site/src/sample.txt).
 
 ## What the figures mean
@@ -44,16 +44,28 @@ It's a page with no server, written in Stet. Stet's pages are experimental, and 
 - A meeting's panel gives its own rule and all its attendees' protected times. If its list is empty, it says whether the rules leave no time at all, or just none of those when everyone is free.
 - Ground rules by themselves change nobody's meetings, scraps or focus time, and no meeting's cost.
 
+## Excusing someone
+
+- A meeting's panel lists everyone who's invited, in the calendars' order, and folds a list of more than six. Beside **Excuse** is the focus time a week that this would give that person, with the rest of the plan as it is.
+- Someone who's excused attends none of the meeting's occurrences, and counts as not invited in every figure, head count, listed time and ground rule. They stay in the list, with **Invite back**.
+- A meeting's last attendee can't be excused. People can be excused from a fixed meeting.
+- Excusing and inviting back are each a step in the plan, and leave the calendars' text alone. Either one keeps that meeting selected for as long as it's ranked. If it stops being ranked for anyone, **Put back** is the way to invite people back.
+- A meeting has one line in the plan, whose "alone" figure is for its move and its excused people together. Those that only have people excused are listed last. Removing the meeting replaces both, and **Put back** restores its time and its people.
+- **Inviting someone back can spoil a move,** of that meeting or of another of theirs. The move then goes back, as under "The plan". People stay excused when their meeting goes back, or is moved to its own time.
+- "Make the best move" and a whole plan excuse nobody and invite nobody back.
+- Editing the calendars keeps someone excused while the meeting has the same name and times, and still invites a person of that name. If nobody would be left attending, everyone is invited back. The step's message names each person who's dropped, and their meeting.
+- A saved plan may excuse someone who isn't invited, or all who are, as when the sample stands in for calendars that can't be read. That has no effect and isn't shown. It stays saved until that meeting's people are next changed, or it's removed or put back, or the calendars are edited.
+
 ## A whole plan
 
 - It starts from your plan and makes one best move after another, until its limit or until none is left. The limit is from 1 to 120 meetings, and is 8 whenever the page opens. It reranks each time, with the team, role and brush that were chosen when it began.
-- It passes over any meeting that has a change, yours or its own, and removes nothing. Nobody loses out by it, even if it's stopped.
+- It passes over any meeting that has been moved, by you or by itself, and removes nothing. It may move one whose only change is that people are excused. Nobody loses out by it, even if it's stopped.
 - **Stop** keeps the moves that have been found so far. They all enter the plan as one step, with one Undo, and there's no step if there are none. The message says how many moved, what they restore together and why it ended.
 - If the plan or the calendars change meanwhile, in any tab, or the focus length does, nothing is moved and the page says so. Each tab has its own focus length, so choosing one in another tab changes nothing here.
 
 ## The plan
 
-- **A move that has stopped fitting goes back** to its meeting's time in the calendars, as can happen when another meeting is put back or the calendars are edited. All those that don't fit go together, then any that this spoils, and so on. A move or a removal that breaks a ground rule goes back in the same way, and its message names the rule. Other removals stay, and so do clashes that the calendars themselves have. The step's message gives one reason for each, and stays until it's dismissed or the plan changes again. One Undo restores it all, and Redo repeats the message.
+- **A move that has stopped fitting goes back** to its meeting's time in the calendars, as can happen when another meeting is put back, someone is invited back or the calendars are edited. All those that don't fit go together, then any that this spoils, and so on. A move or a removal that breaks a ground rule goes back in the same way, and its message names the rule. Other removals stay, and so do clashes that the calendars themselves have. The step's message gives one reason for each, and stays until it's dismissed or the plan changes again. One Undo restores it all, and Redo repeats the message.
 - A saved plan with such changes is treated the same way when the page opens, or hears of it from another tab. The page says so, and that can't be undone.
 - Editing a meeting's name or times drops its change, and the step's message names it.
 - Tabs share one plan. A move is refused if another tab has spoiled it meanwhile. One that still fits is made, even if it now restores less than a tab that was frozen had shown. Another tab's change clears this one's Undo, and the editor asks before it replaces calendars that were saved while it was open.
