@@ -38,12 +38,19 @@ pub spec fn only_adds_moves(before: Plan, after: Plan) -> Bool {
 
 pub spec fn harms_nobody(before: Plan, after: Plan, calendar: Calendar, length: Int) -> Bool {
   every person in calendar.people {
-    not loses_out(person, before.apply(calendar.meetings), after.apply(calendar.meetings), length)
+    not loses_out(
+      person,
+      before.apply(calendar.people, calendar.meetings),
+      after.apply(calendar.people, calendar.meetings),
+      length,
+    )
   }
 }
 
 spec fn focus_with(plan: Plan, calendar: Calendar, length: Int) -> Int {
-  calendar.people.sum(person => focus_of(person, plan.apply(calendar.meetings), length))
+  calendar.people.sum(
+    person => focus_of(person, plan.apply(calendar.people, calendar.meetings), length)
+  )
 }
 
 pub fn Draft.new(
@@ -65,7 +72,7 @@ pub fn Draft.is_full(self) -> Bool { @moved == @limit }
 // ranked afresh for the `chosen` people and the region, and those that have a change are passed
 // over.
 pub fn Draft.extended(self, chosen: [Person], region: Times) -> Draft? {
-  spec now = @plan.apply(@calendar.meetings)
+  spec now = @plan.apply(@calendar.people, @calendar.meetings)
   spec ranked = rank(chosen, now, region, @length)
   claim if result is some(next) {
     identical(next, Draft { ..self, plan: next.plan, moved: @moved + 1, restores: next.restores })
@@ -92,7 +99,7 @@ pub fn Draft.extended(self, chosen: [Person], region: Times) -> Draft? {
   }
 
   if @is_full() { return none }
-  planned = @plan.apply(@calendar.meetings)
+  planned = @plan.apply(@calendar.people, @calendar.meetings)
   candidates = rank(chosen, planned, region, @length)
     .map(charge => charge.meeting)
     .filter(meeting => not @plan.changes.has(meeting.name))
@@ -121,8 +128,8 @@ proof fn a_harmless_move(
   calendar: Calendar,
   length: Int,
 ) {
-  spec was = before.apply(calendar.meetings)
-  spec now = after.apply(calendar.meetings)
+  spec was = before.apply(calendar.people, calendar.meetings)
+  spec now = after.apply(calendar.people, calendar.meetings)
 
   require is_possible(before, calendar) and was.has(meeting)
   require is_harmless(meeting, times, calendar.people, was, length)
@@ -156,8 +163,8 @@ pub proof fn equal_plans_are_alike(
     and harms_nobody(one, after, calendar, length)
   claim only_adds_moves(other, after) and harms_nobody(other, after, calendar, length)
 
-  spec these = one.apply(calendar.meetings)
-  spec those = other.apply(calendar.meetings)
+  spec these = one.apply(calendar.people, calendar.meetings)
+  spec those = other.apply(calendar.people, calendar.meetings)
   prove every name: Text { one.changes.get(name) == other.changes.get(name) }
   prove every person in calendar.people {
     focus_of(person, these, length) == focus_of(person, those, length)

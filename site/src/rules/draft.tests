@@ -40,6 +40,18 @@ test "it passes over a meeting that has a change, though that has a better time"
   ]
 }
 
+test "it may move a meeting that people are excused from, and they stay excused" {
+  calendar = read_calendar(small_office)
+  var start = Plan {}
+  start.set_excused("Check-in", ["Ann"])
+  expect drafted(small_office, start: start) == [
+    "Check-in Mon 11:30–12:00", "Demo Mon 11:00–11:30", "Supplier call Mon 11:00–11:30",
+    "Crit Thu 13:00–13:30", "+10h 30m",
+  ]
+
+  expect finished(Draft(calendar, start, 8, 8), calendar.people).plan.excused == start.excused
+}
+
 test "it leaves a fixed meeting where it is" {
   expect drafted(office_with("Check-in", "fixed"))
     == ["Demo Tue 15:30–16:00", "Supplier call Mon 11:00–11:30", "Crit Tue 14:00–14:30", "+7h"]
@@ -58,7 +70,8 @@ test "a tie goes to the meeting that's ranked higher, wherever it's written" {
 
 // Looks at every time of every meeting. The list of times has its own tests against the model.
 fn plain_best(draft: Draft, chosen: [Person], region: Times) -> (Text, Times)? {
-  (people, now) = (draft.calendar.people, draft.plan.apply(draft.calendar.meetings))
+  (people, now) =
+    (draft.calendar.people, draft.plan.apply(draft.calendar.people, draft.calendar.meetings))
   var best: (Text, Times)? = none, most = 0
   for (name, _, _, _) in model.ranking(chosen, now, region, 15 * draft.length) {
     if draft.plan.changes.has(name) { continue }
@@ -82,14 +95,14 @@ test "each move is the best, and wherever it's stopped nobody has lost a minute 
   chosen = people[Int(seed / 3 % 2)..]
   region = if seed / 6 % 2 == 0 { whole_week } else { on(every_weekday, 1300, 1800) }
   var draft = Draft(calendar, Plan.of("Meeting 2", :removed), length, 120)
-  before = draft.plan.apply(calendar.meetings)
+  before = draft.plan.apply(calendar.people, calendar.meetings)
   while plain_best(draft, chosen, region) is some((name, times)) {
     var expected = copy draft.plan
     expected.changes[name] = Change.moved(times)
     draft = draft.extended(chosen, region) else panic("there's a move to make")
     expect draft.plan == expected
 
-    after = draft.plan.apply(calendar.meetings)
+    after = draft.plan.apply(calendar.people, calendar.meetings)
     expect draft.restores == model.gain(people, before, after, 15 * length)
     for person in people {
       expect model.gain([person], before, after, 15 * length) >= 0

@@ -1,15 +1,16 @@
-// A plan removes or moves some meetings. It only records those choices, and never what each was
-// worth, since that depends on all the others.
+// A plan removes or moves some meetings, and excuses people from some. It only records those
+// choices, and never what each was worth, since that depends on all the others.
 import json { Json }
 import ./calendar { Meeting, Person, have_own_names }
 import ./day { FocusLength, is_focus }
+import ./excuses { without }
 import ./split { focus_of, split_people }
 import ./times { Day, Times, whole_week }
 
 pub type Change is Json = removed | moved(Times)
 
-// The changes, by the name of their meeting.
-pub data Plan is Json { changes: Map<Text, Change> = Map() }
+// The changes, and the names of the people who are excused, by the name of their meeting.
+pub data Plan is Json { changes: Map<Text, Change> = Map(), excused: Map<Text, List<Text>> = Map() }
 
 pub fn Plan.of(name: Str, change: Change) -> Plan {
   claim every other: Text {
@@ -21,7 +22,8 @@ pub fn Plan.of(name: Str, change: Change) -> Plan {
   plan
 }
 
-// Replaces any earlier change to a meeting. Moving it to where it began is no change at all.
+// Replaces any earlier change to a meeting. Moving it to where it began is no change at all. People
+// stay excused from it unless it's removed.
 pub fn Plan.set(edit self, original: Meeting, change: Change) {
   claim @changes.get(original.name)
     == if change == :moved(original.times) { none } else { some(change) }
@@ -29,9 +31,19 @@ pub fn Plan.set(edit self, original: Meeting, change: Change) {
   claim changes_only(original.name, old self, self)
 
   if change == :moved(original.times) {
-    @put_back(original.name)
+    @changes.retain((name, _) => name != original.name)
   } else {
     @changes[original.name] = change
+  }
+
+  if change == :removed { @set_excused(original.name, []) }
+}
+
+pub fn Plan.set_excused(edit self, name: Str, names: [Text]) {
+  if names.is_empty() {
+    @excused.retain((other, _) => other != name)
+  } else {
+    @excused[name] = names
   }
 }
 
@@ -40,6 +52,7 @@ pub fn Plan.put_back(edit self, name: Str) {
   claim changes_only(name, old self, self)
 
   @changes.retain((other, _) => other != name)
+  @set_excused(name, [])
 }
 
 // Every other meeting has the same change in both plans, or none in either.
@@ -81,15 +94,23 @@ pub fn Plan.times_for(self, meeting: Meeting) -> Times? {
   }
 }
 
+// A meeting at its own times, with just the people whom the plan leaves in it.
+pub fn Plan.attended(self, meeting: Meeting, people: [Person]) -> Meeting {
+  without(meeting, @excused.get(meeting.name) else [], people)
+}
+
 // The meetings that are left once all the changes are made.
-pub fn Plan.apply(self, meetings: [Meeting]) -> List<Meeting> {
+pub fn Plan.apply(self, people: [Person], meetings: [Meeting]) -> List<Meeting> {
   claim every meeting in meetings {
-    if @times_for(meeting) is some(times) { result.has(Meeting { ..meeting, times }) }
+    if @times_for(meeting) is some(times) {
+      result.has(Meeting { ..@attended(meeting, people), times })
+    }
   }
 
   claim every kept in result {
     any meeting in meetings {
-      @times_for(meeting) == kept.times and kept == Meeting { ..meeting, times: kept.times }
+      @times_for(meeting) == kept.times
+        and kept == Meeting { ..@attended(meeting, people), times: kept.times }
     }
   }
 
@@ -98,7 +119,7 @@ pub fn Plan.apply(self, meetings: [Meeting]) -> List<Meeting> {
   var planned = List<Meeting>()
   for meeting in meetings {
     times = @times_for(meeting) else continue
-    planned.push(Meeting { ..meeting, times })
+    planned.push(Meeting { ..@attended(meeting, people), times })
   }
 
   planned
@@ -107,13 +128,13 @@ pub fn Plan.apply(self, meetings: [Meeting]) -> List<Meeting> {
 // The minutes of focus time that the whole plan restores over the four weeks. It may be negative.
 pub fn Plan.restores(self, people: [Person], meetings: [Meeting], length: FocusLength) -> Int {
   claim result
-    == split_people(people, @apply(meetings), whole_week, length).focus
+    == split_people(people, @apply(people, meetings), whole_week, length).focus
       - split_people(people, meetings, whole_week, length).focus
   claim result
-    == people.sum(person => focus_of(person, @apply(meetings), length))
+    == people.sum(person => focus_of(person, @apply(people, meetings), length))
       - people.sum(person => focus_of(person, meetings, length))
 
-  focus_time(people, @apply(meetings), length) - focus_time(people, meetings, length)
+  focus_time(people, @apply(people, meetings), length) - focus_time(people, meetings, length)
 }
 
 fn focus_time(people: [Person], meetings: [Meeting], length: FocusLength) -> Int {
@@ -126,6 +147,7 @@ fn focus_time(people: [Person], meetings: [Meeting], length: FocusLength) -> Int
 // just what the other meetings cover.
 pub proof fn removing_meetings(
   plan: Plan,
+  people: [Person],
   meetings: [Meeting],
   person: Person,
   day: Day,
@@ -133,13 +155,13 @@ pub proof fn removing_meetings(
   length: Int,
 ) {
   require every _, change in plan.changes { change == :removed }
-  claim person.is_booked(plan.apply(meetings), day, slot) == any meeting in meetings {
+  claim person.is_booked(plan.apply(people, meetings), day, slot) == any meeting in meetings {
     not plan.changes.has(meeting.name)
-      and person.attends(meeting)
+      and person.attends(plan.attended(meeting, people))
       and meeting.times.covers(day, slot)
   }
 
   claim if is_focus(person, meetings, day, slot, length) {
-    is_focus(person, plan.apply(meetings), day, slot, length)
+    is_focus(person, plan.apply(people, meetings), day, slot, length)
   }
 }

@@ -27,7 +27,7 @@ test "a meeting has one change at most, and none once it's back where it began" 
   sync = meeting("Sync", on([0], 1400, 1500), [0])
   var plan = Plan.of("Sync", :removed)
   plan.set(sync, :moved(on([1], 900, 1000)))
-  expect plan.apply([sync]) == [meeting("Sync", on([1], 900, 1000), [0])]
+  expect plan.apply(alone, [sync]) == [meeting("Sync", on([1], 900, 1000), [0])]
   plan.set(sync, :moved(sync.times))
   expect plan == Plan {}
 }
@@ -58,4 +58,31 @@ test "an edit keeps the changes to meetings that have the same name and times, a
   plan.set(before[0], :moved(tuesday))
   plan.carry_over(before, after)
   expect plan == Plan.of("Kept", :moved(tuesday))
+}
+
+const three = [full_timer(0), full_timer(1), full_timer(2)]
+
+fn excusing(name: Str, names: List<Text>) -> Plan {
+  Plan { excused: Map.of([name], it => ("{it}", names)) }
+}
+
+test "people stay excused wherever their meeting moves, until it's removed or put back" {
+  sync = meeting("Sync", on([0], 1400, 1500), [0, 1, 2])
+  crit = meeting("Crit", on([2], 1400, 1500), [0, 1])
+  var plan = excusing("Sync", ["Person 1"])
+  plan.set(sync, :moved(on([1], 900, 1000)))
+  expect plan.apply(three, [sync, crit]) == [meeting("Sync", on([1], 900, 1000), [0, 2]), crit]
+  plan.set(sync, :moved(sync.times))
+  expect plan == excusing("Sync", ["Person 1"])
+
+  var removed = copy plan
+  removed.set(sync, :removed)
+  plan.put_back("Sync")
+  expect removed == Plan.of("Sync", :removed) and plan == Plan {}
+}
+
+test "a plan that excuses all of a meeting's people, or none of them, leaves it as it is" {
+  sync = meeting("Sync", on([0], 1400, 1500), [0, 1])
+  expect excusing("Sync", ["Person 0", "Person 1"]).apply(three, [sync]) == [sync]
+  expect excusing("Sync", ["Person 2", "Unknown"]).apply(three, [sync]) == [sync]
 }

@@ -6,7 +6,7 @@ import ./plan { Change, Plan, changes_only }
 import ./suggest { can_come, suits_everyone }
 import ./times { Day, Times, slots_a_day }
 
-// A meeting as the calendars have it, and what's wrong with its change.
+// A meeting at its own times, with those who attend it, and what's wrong with its change.
 pub data Misfit { meeting: Meeting, cause: Cause }
 
 // `times` is where the meeting was moved to. `clash` is the meeting that someone is in then, or
@@ -25,14 +25,25 @@ spec fn is_spoiled(meeting: Meeting, plan: Plan, calendar: Calendar) -> Bool {
   match plan.changes.get(meeting.name) {
     none => false
     some(:removed) => meeting.leeway == :fixed
-    some(:moved(times)) => not keeps_rules(meeting, times, calendar.people)
-      or not suits_everyone(meeting, times, calendar.people, plan.apply(calendar.meetings))
+    some(:moved(times)) => not may_be_held(meeting, times, plan, calendar)
   }
+}
+
+// These times keep the ground rules of those whom the plan leaves in the meeting, and they're free.
+pub spec fn may_be_held(meeting: Meeting, times: Times, plan: Plan, calendar: Calendar) -> Bool {
+  attended = plan.attended(meeting, calendar.people)
+  keeps_rules(attended, times, calendar.people)
+    and suits_everyone(
+      attended,
+      times,
+      calendar.people,
+      plan.apply(calendar.people, calendar.meetings),
+    )
 }
 
 // The plan has this change, and what's said to be wrong with it is so.
 spec fn is_true_of(misfit: Misfit, plan: Plan, calendar: Calendar) -> Bool {
-  calendar.meetings.has(misfit.meeting)
+  (any meeting in calendar.meetings { misfit.meeting == plan.attended(meeting, calendar.people) })
     and plan.changes.get(misfit.meeting.name) == some(change_in(misfit.cause))
     and holds(misfit.cause, misfit.meeting, calendar.people)
 }
@@ -84,7 +95,7 @@ pub spec fn have_cause(misfits: [Misfit], plan: Plan, calendar: Calendar) -> Boo
   every at, misfit in misfits {
     is_true_of(misfit, plan, calendar)
       and if misfit.cause is :kept_away(_, _, some(other)) {
-        plan.apply(calendar.meetings).has(other)
+        plan.apply(calendar.people, calendar.meetings).has(other)
           or any earlier in 0..at { misfits[earlier].meeting == other }
       }
   }
@@ -118,8 +129,8 @@ pub fn settle(edit plan: Plan, calendar: Calendar) -> List<Misfit> {
     if found.is_empty() { return sent_back }
 
     // Whatever is in the way now was there in the first place, or has been sent back since.
-    prove every other in plan.apply(calendar.meetings) {
-      (old plan).apply(calendar.meetings).has(other)
+    prove every other in plan.apply(calendar.people, calendar.meetings) {
+      (old plan).apply(calendar.people, calendar.meetings).has(other)
         or any earlier in sent_back { earlier.meeting == other }
     }
 
@@ -133,13 +144,14 @@ fn misfits(plan: Plan, calendar: Calendar) -> List<Misfit> {
   claim every misfit in result {
     is_true_of(misfit, plan, calendar)
       and if misfit.cause is :kept_away(_, _, some(other)) {
-        plan.apply(calendar.meetings).has(other)
+        plan.apply(calendar.people, calendar.meetings).has(other)
       }
   }
 
-  planned = plan.apply(calendar.meetings)
+  planned = plan.apply(calendar.people, calendar.meetings)
   var found = List<Misfit>()
-  for meeting in calendar.meetings {
+  for original in calendar.meetings {
+    meeting = plan.attended(original, calendar.people)
     cause = match plan.changes.get(meeting.name) {
       some(:moved(times)) => objection_to(meeting, times, calendar.people, planned) else continue
       some(:removed) if meeting.leeway == :fixed => Cause.removed_though_fixed
@@ -185,8 +197,7 @@ pub proof fn a_free_change_spoils_nothing(
     if meeting.name == name {
       match after.times_for(meeting) {
         none => meeting.leeway != :fixed
-        some(times) => keeps_rules(meeting, times, calendar.people)
-          and suits_everyone(meeting, times, calendar.people, after.apply(calendar.meetings))
+        some(times) => may_be_held(meeting, times, after, calendar)
       }
     }
   }

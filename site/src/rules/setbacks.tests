@@ -7,7 +7,7 @@ import ./times { Week }
 // Each meeting is moved onto another's time, so clashes are common and run in chains.
 test "the moves that go back are those that a count of every minute sends back" (seed: u32) {
   set_time_limit(120s)
-  has_rules = each(false, true)
+  (has_rules, has_excused) = (each(false, true), each(false, true))
   var rng = random.new(seed), calendar = Calendar()
   for id in 0..2 { calendar.add_person(full_timer(id)) }
   if has_rules {
@@ -39,8 +39,20 @@ test "the moves that go back are those that a count of every minute sends back" 
     calendar.add_meeting(Meeting { ..meeting("Meeting {at}", times, attendees), leeway })
   }
 
-  var plan = Plan {}, planned = List<Meeting?>()
+  // The model is given calendars that never invited the people who are excused.
+  var plan = Plan {}, attended = List<Meeting>()
   for it in calendar.meetings {
+    if has_excused and it.attendees.size == 2 and rng.below(2) == 0 {
+      id = rng.below(2)
+      plan.set_excused(it.name, ["Person {id}"])
+      attended.push(Meeting { ..it, attendees: [1 - id] })
+    } else {
+      attended.push(it)
+    }
+  }
+
+  var planned = List<Meeting?>()
+  for it in attended {
     start = starts[rng.below(starts.size)]
     times = on([0], start, start + 15, weeks: it.times.weeks)
     is_removed = rng.below(5) == 0
@@ -48,9 +60,16 @@ test "the moves that go back are those that a count of every minute sends back" 
     planned.push(if is_removed { none } else { Meeting { ..it, times } })
   }
 
-  expected = model.settled(calendar.people, calendar.meetings, planned)
+  // A meeting that was removed comes back with everyone.
+  own = List.filled_by(6, at => if planned[at] is none {
+    calendar.meetings[at]
+  } else {
+    attended[at]
+  })
+
+  expected = model.settled(calendar.people, own, planned)
   sent_back = settle(edit plan, calendar)
-  expect plan.apply(calendar.meetings) == expected.filter_map(it => it)
+  expect plan.apply(calendar.people, calendar.meetings) == expected.filter_map(it => it)
   expect sent_back.map(it => it.meeting.name).sorted()
     == [0, 1, 2, 3, 4, 5].filter(at => expected[at] != planned[at]).map(at => "Meeting {at}")
 }

@@ -5,11 +5,11 @@ import ../sample { sample_text }
 import ./calendar { Calendar, Meeting, Person }
 import ./draft { Draft, equal_plans_are_alike, harms_nobody, only_adds_moves }
 import ./effect { with_move }
-import ./ground_rules { keeps_rules }
 import ./plan { Change, Plan, changes_only, is_unmoved }
 import ./reader { first_mistake, read_calendar, skim_meetings }
 import ./setbacks {
-  Misfit, a_free_change_spoils_nothing, have_cause, is_named, is_possible, only_sends_back, settle,
+  Misfit, a_free_change_spoils_nothing, have_cause, is_named, is_possible, may_be_held,
+  only_sends_back, settle,
 }
 import ./split { afternoons_of, focus_of, same_bookings_same_focus }
 import ./suggest { can_move, gain_to, is_open, suits_everyone }
@@ -174,7 +174,12 @@ fn Workspace.make_change(edit self, step: Step) -> Bool {
   claim every meeting in calendar.meetings {
     if @plan.changes.get(meeting.name) is some(:moved(times)) {
       (old @plan).changes.get(meeting.name) == some(Change.moved(times))
-        or suits_everyone(meeting, times, calendar.people, @plan.apply(calendar.meetings))
+        or suits_everyone(
+          @plan.attended(meeting, calendar.people),
+          times,
+          calendar.people,
+          @plan.apply(calendar.people, calendar.meetings),
+        )
     }
   }
 
@@ -264,7 +269,7 @@ fn Workspace.make_change(edit self, step: Step) -> Bool {
 
 // The times are among those that would be suggested for the meeting, as the plan leaves things.
 spec fn is_offered(name: Str, times: Times, plan: Plan, calendar: Calendar) -> Bool {
-  planned = plan.apply(calendar.meetings)
+  planned = plan.apply(calendar.people, calendar.meetings)
   any meeting in planned {
     meeting.name == name and is_open(meeting, times, calendar.people, planned)
   }
@@ -273,9 +278,7 @@ spec fn is_offered(name: Str, times: Times, plan: Plan, calendar: Calendar) -> B
 spec fn is_moved(name: Str, times: Times, plan: Plan, calendar: Calendar) -> Bool {
   every meeting in calendar.meetings {
     if meeting.name == name {
-      plan.times_for(meeting) == times
-        and keeps_rules(meeting, times, calendar.people)
-        and suits_everyone(meeting, times, calendar.people, plan.apply(calendar.meetings))
+      plan.times_for(meeting) == times and may_be_held(meeting, times, plan, calendar)
     }
   }
 }
@@ -286,8 +289,15 @@ fn move_meeting(edit plan: Plan, name: Str, times: Times, calendar: Calendar) ->
   claim changes_only(name, old plan, plan)
 
   original = calendar.meetings.first_where(it => it.name == name) else return false
-  now = Meeting { ..original, times: plan.times_for(original) else return false }
-  if not can_move(now, times, calendar.people, plan.apply(calendar.meetings)) { return false }
+  now = Meeting {
+    ..plan.attended(original, calendar.people),
+    times: plan.times_for(original) else return false,
+  }
+
+  if not can_move(now, times, calendar.people, plan.apply(calendar.people, calendar.meetings)) {
+    return false
+  }
+
   plan.set(original, :moved(times))
   true
 }
@@ -303,8 +313,8 @@ pub proof fn a_move_keeps_its_promise(
   person: Person,
   length: Int,
 ) {
-  spec was = before.apply(calendar.meetings)
-  spec now = after.apply(calendar.meetings)
+  spec was = before.apply(calendar.people, calendar.meetings)
+  spec now = after.apply(calendar.people, calendar.meetings)
 
   require was.has(meeting)
   require changes_only(meeting.name, before, after)

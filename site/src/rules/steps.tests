@@ -42,7 +42,7 @@ test "a run of steps agrees with a plain list, and each move restores what it pr
       }
     }
 
-    expect workspace.plan.apply(original) == expected.filter_map(meeting => meeting)
+    expect workspace.plan.apply(people, original) == expected.filter_map(meeting => meeting)
   }
 }
 
@@ -94,7 +94,7 @@ test "whichever line had a mistake, mending it keeps the plan" (seed: u32, pick:
   mended = written(calendar.people, meetings)
   var sound = Workspace { text: mended }
   for meeting in meetings {
-    best = suggest(meeting, calendar.people, sound.plan.apply(meetings), 8).first()
+    best = suggest(meeting, calendar.people, sound.plan.apply(calendar.people, meetings), 8).first()
     _ = sound.take_step(
       if best is some(found) { :move(meeting.name, found.times) } else { :remove(meeting.name) }
     )
