@@ -1,6 +1,6 @@
 import ../helpers { office_with, small_office }
 import ../words
-import ./fixtures { on, random_calendar, with_random_rules }
+import ./fixtures { excusing, on, random_calendar, with_random_rules }
 import ./model
 import ./plan { Change }
 import ./reader { read_calendar }
@@ -42,8 +42,7 @@ test "it passes over a meeting that has a change, though that has a better time"
 
 test "it may move a meeting that people are excused from, and they stay excused" {
   calendar = read_calendar(small_office)
-  var start = Plan {}
-  start.set_excused("Check-in", ["Ann"])
+  start = excusing("Check-in", ["Ann"])
   expect drafted(small_office, start: start) == [
     "Check-in Mon 11:30–12:00", "Demo Mon 11:00–11:30", "Supplier call Mon 11:00–11:30",
     "Crit Thu 13:00–13:30", "+10h 30m",

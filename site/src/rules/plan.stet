@@ -99,6 +99,12 @@ pub fn Plan.attended(self, meeting: Meeting, people: [Person]) -> Meeting {
   without(meeting, @excused.get(meeting.name) else [], people)
 }
 
+// The names of those who are invited to a meeting and don't attend it, in the calendars' order.
+pub fn Plan.excused_from(self, meeting: Meeting, people: [Person]) -> List<Text> {
+  attended = @attended(meeting, people)
+  people.filter(it => it.attends(meeting) and not it.attends(attended)).map(it => it.name)
+}
+
 // The meetings that are left once all the changes are made.
 pub fn Plan.apply(self, people: [Person], meetings: [Meeting]) -> List<Meeting> {
   claim every meeting in meetings {

@@ -1,4 +1,4 @@
-import ./fixtures { full_timer, meeting, on, random_calendar }
+import ./fixtures { excusing, full_timer, meeting, on, random_calendar }
 import ./model
 
 const alone = [full_timer(0)]
@@ -61,10 +61,6 @@ test "an edit keeps the changes to meetings that have the same name and times, a
 }
 
 const three = [full_timer(0), full_timer(1), full_timer(2)]
-
-fn excusing(name: Str, names: List<Text>) -> Plan {
-  Plan { excused: Map.of([name], it => ("{it}", names)) }
-}
 
 test "people stay excused wherever their meeting moves, until it's removed or put back" {
   sync = meeting("Sync", on([0], 1400, 1500), [0, 1, 2])

@@ -5,6 +5,7 @@ import ../sample { sample_text }
 import ./calendar { Calendar, Meeting, Person }
 import ./draft { Draft, equal_plans_are_alike, harms_nobody, only_adds_moves }
 import ./effect { with_move }
+import ./excuses { can_excuse }
 import ./plan { Change, Plan, changes_only, is_unmoved }
 import ./reader { first_mistake, read_calendar, skim_meetings }
 import ./setbacks {
@@ -22,6 +23,8 @@ pub data Workspace is Json { text: Text? = none, plan: Plan = Plan {} }
 pub type Step =
   | move(name: Text, times: Times)
   | remove(name: Text)
+  | excuse(name: Text, person: Text)
+  | invite_back(name: Text, person: Text)
   | put_back(name: Text)
   | put_all_back
   | adopt(Draft)
@@ -198,6 +201,7 @@ fn Workspace.make_change(edit self, step: Step) -> Bool {
     :remove(name) => result
         == (any meeting in calendar.meetings { meeting.name == name and meeting.leeway != :fixed })
       and if result { @plan.changes.get(name) == some(Change.removed) }
+    :excuse(_, _) | :invite_back(_, _) => true
     :put_back(name) => result and not @plan.changes.has(name)
     :adopt(draft) => result
         == (draft.moved > 0 and draft.calendar == calendar and draft.start == old @plan)
@@ -246,10 +250,15 @@ fn Workspace.make_change(edit self, step: Step) -> Bool {
       if meeting.leeway == :fixed { return false }
       @plan.set(meeting, :removed)
     }
+    :excuse(name, person) => return excuse(edit @plan, name, person, before)
+    :invite_back(name, person) => return invite_back(edit @plan, name, person, before)
     :put_back(name) => @plan.put_back(name)
     // The changes to unreadable calendars aren't shown, so nobody has asked to lose those.
-    :put_all_back if is_unreadable(@text) =>
+    :put_all_back if is_unreadable(@text) => {
+      thinned = before.meetings.filter(it => @plan.attended(it, before.people) != it)
       @plan.changes.retain((name, _) => not before.meetings.any(it => it.name == name))
+      @plan.excused.retain((name, _) => not thinned.any(it => it.name == name))
+    }
     :put_all_back => @plan = Plan {}
     :adopt(draft) => {
       if draft.moved == 0 or draft.calendar != before or draft.start != @plan { return false }
@@ -299,6 +308,23 @@ fn move_meeting(edit plan: Plan, name: Str, times: Times, calendar: Calendar) ->
   }
 
   plan.set(original, :moved(times))
+  true
+}
+
+fn excuse(edit plan: Plan, name: Str, person_name: Str, calendar: Calendar) -> Bool {
+  original = calendar.meetings.first_where(it => it.name == name) else return false
+  person = calendar.people.first_where(it => it.name == person_name) else return false
+  if plan.times_for(original) is none { return false }
+  if not can_excuse(person, plan.attended(original, calendar.people)) { return false }
+  plan.set_excused(name, plan.excused_from(original, calendar.people) + [person.name])
+  true
+}
+
+fn invite_back(edit plan: Plan, name: Str, person_name: Str, calendar: Calendar) -> Bool {
+  original = calendar.meetings.first_where(it => it.name == name) else return false
+  excused = plan.excused_from(original, calendar.people)
+  if not excused.has(person_name) { return false }
+  plan.set_excused(name, excused.filter(other => other != person_name))
   true
 }
 

@@ -1,14 +1,15 @@
 import ../helpers { office_with, small_office }
-import ./fixtures { on, random_calendar, written }
+import ./excuses { gain_if_excused }
+import ./fixtures { excusing, on, random_calendar, written }
 import ./model
 import ./suggest { suggest }
 import ./times { whole_week }
 
-// The numbers pick a meeting, and one of its suggestions.
-type Press = move(u8, u8) | remove(u8) | put_back(u8)
+// The numbers pick a meeting, and one of its suggestions or of the people whom it invites.
+type Press = move(u8, u8) | remove(u8) | put_back(u8) | excuse_or_invite(u8, u8)
 type Presses = List<Press> where it.size <= 8
 
-test "a run of steps agrees with a plain list, and each move restores what it promised" (
+test "a run of steps agrees with a plain list, and each move or excuse restores what it promised" (
   presses: Presses,
 ) {
   set_time_limit(120s)
@@ -16,6 +17,9 @@ test "a run of steps agrees with a plain list, and each move restores what it pr
   (people, original) = (calendar.people, calendar.meetings)
   var workspace = Workspace { text: small_office }
   var expected = original.map(meeting => some(meeting))
+
+  // Each meeting at its own time, with those who now attend it.
+  var own = copy original
   for press in presses {
     meetings = expected.filter_map(meeting => meeting)
     match press {
@@ -32,13 +36,39 @@ test "a run of steps agrees with a plain list, and each move restores what it pr
       :remove(which) => {
         at = Int(which) % original.size
         expect workspace.take_step(:remove(original[at].name)) is not none
-        expected[at] = none
+        (expected[at], own[at]) = (none, original[at])
       }
       :put_back(which) => {
         at = Int(which) % original.size
         expect workspace.take_step(:put_back(original[at].name)) is not none
-        expected[at] = original[at]
-        expected = model.settled(people, original, expected)
+        (expected[at], own[at]) = (original[at], original[at])
+        expected = model.settled(people, own, expected)
+      }
+      :excuse_or_invite(which, pick) => {
+        at = Int(which) % original.size
+        meeting = copy expected[at] else continue
+        person = people[original[at].attendees[Int(pick) % original[at].attendees.size]]
+        if meeting.attendees == [person.id] {
+          expect workspace.take_step(:excuse(meeting.name, person.name)) is none
+          continue
+        }
+
+        is_excusing = meeting.attendees.has(person.id)
+        step: Step = if is_excusing {
+          :excuse(meeting.name, person.name)
+        } else {
+          :invite_back(meeting.name, person.name)
+        }
+
+        expect workspace.take_step(step) is not none
+        own[at].attendees =
+          original[at].attendees.filter(id => meeting.attendees.has(id) != (id == person.id))
+        expected[at] = Meeting { ..own[at], times: meeting.times }
+        expected = model.settled(people, own, expected)
+        if is_excusing {
+          expect gain_if_excused(person, meeting, meetings, 8)
+            == model.gain([person], meetings, expected.filter_map(it => it), 120)
+        }
       }
     }
 
@@ -57,6 +87,12 @@ test "a step that makes no sense is refused, and changes nothing" {
     Step.move("Crit", on([0], 1100, 1130)),
     Step.move("Unknown", on([0], 1100, 1130)),
     Step.remove("Unknown"),
+    Step.excuse("Unknown", "Ann"),
+    Step.excuse("Demo", "Unknown"),
+    Step.excuse("Demo", "Cy"),
+    Step.excuse("Supplier call", "Cy"),
+    Step.invite_back("Demo", "Ann"),
+    Step.invite_back("Demo", "Cy"),
     Step.rewrite(small_office, "nonsense"),
     Step.rewrite(sample_text, small_office.replace("Crit", "Critique")),
   )
@@ -136,4 +172,37 @@ test "a whole plan is only adopted if it moves something, from the same plan and
 
   expect workspace.take_step(:adopt(draft)) is not none
   expect workspace.plan.changes.keys() == ["Crit", "Check-in"]
+}
+
+test "nobody is excused twice, or from a meeting that has been removed" {
+  var workspace = Workspace { text: small_office }
+  expect workspace.take_step(each(Step.excuse("Planning", "Cy"), Step.remove("Planning")))
+    is not none
+  expect workspace.take_step(:excuse("Planning", "Cy")) is none
+}
+
+test "inviting someone back sends back the move that this spoils, and the others stay excused" {
+  (name, times) =
+    each(("Planning", on([4], 900, 1100)), ("Supplier call", on([0], 900, 930, weeks: [0, 2])))
+  var workspace = Workspace { text: small_office }
+  for step in [Step.excuse("Planning", "Bo"), :excuse("Planning", "Cy"), :move(name, times)] {
+    expect workspace.take_step(step)?.spoiled == []
+  }
+
+  expect workspace.take_step(:invite_back("Planning", "Cy"))?.spoiled.map(it => it.meeting.name)
+    == [name]
+  expect workspace.plan == excusing("Planning", ["Bo"])
+}
+
+test "if a saved plan excuses everyone, excusing one of them excuses just that one" {
+  var workspace = Workspace { text: small_office, plan: excusing("Demo", ["Ann", "Bo"]) }
+  expect workspace.take_step(:excuse("Demo", "Bo")) is not none
+  expect workspace.plan == excusing("Demo", ["Bo"])
+}
+
+test "while the sample stands in, putting all back only invites back those who are shown" {
+  plan = excusing(each("Planning", "Design crit"), ["Cy"])
+  var workspace = Workspace { text: "nonsense", plan }
+  expect workspace.take_step(:excuse("Mentoring", "Ruth Adler")) is not none
+  expect workspace.take_step(:put_all_back) is not none and workspace.plan == plan
 }
