@@ -63,7 +63,8 @@ pub spec fn changes_only(name: Str, before: Plan, after: Plan) -> Bool {
 }
 
 // When the calendars are edited, a change is kept only if its meeting is still at the same times.
-pub fn Plan.carry_over(edit self, before: [Meeting], after: [Meeting]) {
+// So is someone's being excused, if it still invites them and somebody else attends.
+pub fn Plan.carry_over(edit self, before: [Meeting], after: [Meeting], people: [Person]) {
   claim every name: Text {
     @changes.get(name)
       == if is_unmoved(name, before, after) { (old @changes).get(name) } else { none }
@@ -71,6 +72,25 @@ pub fn Plan.carry_over(edit self, before: [Meeting], after: [Meeting]) {
 
   unmoved = after.filter(now => before.any(was => was.name == now.name and was.times == now.times))
   @changes.retain((name, _) => unmoved.any(meeting => meeting.name == name))
+  @excused.retain((name, _) => unmoved.any(meeting => meeting.name == name))
+  for meeting in unmoved { @set_excused(meeting.name, @excused_from(meeting, people)) }
+}
+
+// Some people who are, or were, excused from a meeting.
+pub data Excuse { meeting: Text, people: List<Text> }
+
+// Those whom an earlier plan excused, and this one doesn't.
+pub fn Plan.excuses_lost_since(self, earlier: Plan) -> List<Excuse> {
+  earlier.excused
+    .map((meeting, names) => Excuse {
+      meeting,
+      people: names.filter(name => not @excuses(meeting, name)),
+    })
+    .filter(lost => not lost.people.is_empty())
+}
+
+pub fn Plan.excuses(self, meeting: Str, person: Str) -> Bool {
+  @excused.get(meeting) is some(names) and names.has(person)
 }
 
 pub spec fn is_unmoved(name: Str, before: [Meeting], after: [Meeting]) -> Bool {

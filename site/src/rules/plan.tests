@@ -56,7 +56,7 @@ test "an edit keeps the changes to meetings that have the same name and times, a
 
   var plan = removing(["Retimed", "Renamed", "Deleted", "New name"])
   plan.set(before[0], :moved(tuesday))
-  plan.carry_over(before, after)
+  plan.carry_over(before, after, alone)
   expect plan == Plan.of("Kept", :moved(tuesday))
 }
 

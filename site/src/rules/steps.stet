@@ -6,7 +6,7 @@ import ./calendar { Calendar, Meeting, Person }
 import ./draft { Draft, equal_plans_are_alike, harms_nobody, only_adds_moves }
 import ./effect { with_move }
 import ./excuses { can_excuse }
-import ./plan { Change, Plan, changes_only, is_unmoved }
+import ./plan { Change, Excuse, Plan, changes_only, is_unmoved }
 import ./reader { first_mistake, read_calendar, skim_meetings }
 import ./setbacks {
   Misfit, a_free_change_spoils_nothing, have_cause, is_named, is_possible, may_be_held,
@@ -36,6 +36,8 @@ pub data Setbacks {
   stale: List<Misfit>,
   // Meetings that had a change, until an edit deleted, renamed or retimed them.
   dropped: List<Text>,
+  // People who were excused, until an edit dropped that.
+  dropped_excuses: List<Excuse>,
   // Changes that stopped fitting, or came to break a ground rule, because of the step.
   spoiled: List<Misfit>,
 }
@@ -134,9 +136,10 @@ pub fn Workspace.take_step(edit self, step: Step) -> Setbacks? {
   }
 
   dropped = names.filter(name => step is :rewrite(_, _) and not next.plan.changes.has(name))
+  dropped_excuses = if step is :rewrite(_, _) { next.plan.excuses_lost_since(@plan) } else { [] }
   spoiled = next.settle()
   self = next
-  Setbacks { stale, dropped, spoiled }
+  Setbacks { stale, dropped, dropped_excuses, spoiled }
 }
 
 pub fn Workspace.settle(edit self) -> List<Misfit> { settle(edit @plan, calendar_from(@text)) }
@@ -268,7 +271,7 @@ fn Workspace.make_change(edit self, step: Step) -> Bool {
     :rewrite(seen, text) => {
       if seen != (@text else sample_text) { return false }
       after = read_calendar(text) catch _ { return false }
-      @plan.carry_over(changeable_meetings(@text), after.meetings)
+      @plan.carry_over(changeable_meetings(@text), after.meetings, after.people)
       @text = if text == sample_text { none } else { text }
     }
   }

@@ -206,3 +206,40 @@ test "while the sample stands in, putting all back only invites back those who a
   expect workspace.take_step(:excuse("Mentoring", "Ruth Adler")) is not none
   expect workspace.take_step(:put_all_back) is not none and workspace.plan == plan
 }
+
+// Each is an edit to the small office, and which of Bo and Cy then stay excused from Planning.
+const edits: List<(Text, Text, List<Text>)> = [
+  ("| everyone", "| everyone | fixed", ["Bo", "Cy"]),
+  ("person Ann", "person Al | HR | Lead | Mon 09:00-12:00\nperson Ann", ["Bo", "Cy"]),
+  ("| everyone", "| Web", ["Bo"]),
+  ("Cy", "Cyrus", ["Bo"]),
+  ("| everyone", "| Bo, Cy", []),
+  ("| everyone", "| Ops", []),
+  ("| everyone", "| Ann", []),
+  ("Planning", "Plans", []),
+  ("09:00-11:00", "09:00-11:00 week 1", []),
+  ("meeting Planning", "# meeting Planning", []),
+]
+
+test "an edit keeps those excused who still can be, and lists the others" {
+  (from, to, kept) = edits[each(0..edits.size)]
+  var workspace = Workspace { text: small_office, plan: excusing("Planning", ["Bo", "Cy"]) }
+  found = workspace.take_step(:rewrite(small_office, small_office.replace(from, to)))
+  lost: List<Text> = ["Bo", "Cy"].filter(name => not kept.has(name)).map(name => "{name}")
+  expect workspace.plan == if kept.is_empty() { Plan {} } else { excusing("Planning", kept) }
+  expect found?.dropped_excuses
+    == if lost.is_empty() { [] } else { [Excuse { meeting: "Planning", people: lost }] }
+}
+
+test "mending the calendars keeps people excused, and the move that this made room for" {
+  damaged = small_office.replace("Ops", "Ops, IT")
+  plan = Plan {
+    ..excusing("Planning", ["Cy"]),
+    changes: Plan.of("Planning", :moved(on([4], 900, 1100))).changes,
+  }
+
+  var workspace = Workspace { text: damaged, plan }
+  expect workspace.take_step(:remove("Mentoring")) is not none
+  expect workspace.take_step(:rewrite(damaged, small_office))?.dropped_excuses == []
+  expect workspace.plan == plan
+}

@@ -1,7 +1,10 @@
 import json
 import test_tabs { BrowserTab, css, open_tab }
-import ../helpers { figures, open_with, save_unheard, small_office, two_designs, use_calendars }
-import ../rules/fixtures { on }
+import ../helpers {
+  figures, open_with, open_with_plan, save_unheard, saved_in, small_office, two_designs,
+  use_calendars,
+}
+import ../rules/fixtures { excusing, on }
 import ../rules/plan { Plan }
 
 with test_tabs
@@ -206,4 +209,18 @@ test "an edit's message names just the changes that it has dropped or sent back"
   for name in ["Sync", "Crit"] {
     expect (name, tab.has_text(css(".toasts"), name)) == (name, not kept.has(name))
   }
+}
+
+test "an edit's message names the people who are no longer excused, beside the dropped changes" {
+  set_time_limit(120s)
+  var plan = excusing("Planning", ["Bo", "Cy"])
+  plan.changes["Crit"] = :removed
+  tab = open_with_plan(small_office, plan)
+  use_calendars(tab, small_office.replace("Crit", "Critique").replace("Planning", "Plans"))
+  expect saved_in(tab).plan == Plan {}
+  expect tab.is_visible(
+    "The calendars have changed. Dropped from your plan: Crit and excusing Bo and Cy from Planning."
+  )
+  tab.click("Undo")
+  expect saved_in(tab).plan == plan
 }
