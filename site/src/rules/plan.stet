@@ -22,6 +22,14 @@ pub fn Plan.of(name: Str, change: Change) -> Plan {
   plan
 }
 
+// Just what the plan does to one meeting.
+pub fn Plan.only(self, name: Str) -> Plan {
+  Plan {
+    changes: @changes.filter((other, _) => other == name),
+    excused: @excused.filter((other, _) => other == name),
+  }
+}
+
 // Replaces any earlier change to a meeting. Moving it to where it began is no change at all. People
 // stay excused from it unless it's removed.
 pub fn Plan.set(edit self, original: Meeting, change: Change) {

@@ -8,21 +8,24 @@ import ../words
 import ./gain { Gain }
 import ./once_button { OnceButton }
 
-// `alone` is what the change would restore if it were the only one.
-data Entry { meeting: Meeting, change: Change, alone: Int }
+// All that the plan does to one meeting. `alone` is what that would restore if it did nothing else.
+data Entry { meeting: Meeting, change: Change?, excused: List<Text>, alone: Int }
 
 fn restored_by(plan: Plan) -> Int {
   plan.restores(workspace.original.people, workspace.original.meetings, scope.focus_length)
 }
 
-fn entry_for(name: Str, change: Change) -> Entry? {
+fn entry_for(name: Str) -> Entry? {
   meeting = try workspace.original.meetings.first_where(other => other.name == name)
-  Entry { meeting, change, alone: restored_by(Plan.of(name, change)) }
+  change = workspace.plan.changes.get(name)
+  excused = workspace.plan.excused_from(meeting, workspace.original.people)
+  if change is none and excused.is_empty() { return none }
+  Entry { meeting, change, excused, alone: restored_by(workspace.plan.only(name)) }
 }
 
 pub view PlanPanel() {
-  live entries =
-    workspace.plan.changes.map((name, change) => entry_for(name, change)).filter_map(entry => entry)
+  live names = Set.of(workspace.plan.changes.keys() + workspace.plan.excused.keys()).keys()
+  live entries = @names.filter_map(name => entry_for(name))
 
   <section class="panel plan" aria-labelledby="plan-title" tabindex="-1">
     <div class="row">
@@ -45,7 +48,7 @@ pub view PlanPanel() {
     </div>
     if @entries.is_empty() {
       <p class="muted">
-        "Move or remove some meetings, and see here what the changes restore together."
+        "Move or remove some meetings, or excuse people, and see here what the changes restore together."
       </p>
     } else {
       <div class="body">
@@ -85,9 +88,13 @@ view Line(entry: Entry) {
       <strong>{meeting.name}</strong>
       <span class="alone">"{words.weekly_gain(entry.alone)} alone"</span>
       match entry.change {
-        :removed => <small>"Removed from {words.schedule(meeting.times)}"</small>
-        :moved(times) => <small>"{words.when(meeting.times)} → {words.schedule(times)}"</small>
+        none => {}
+        some(:removed) => <small>"Removed from {words.schedule(meeting.times)}"</small>
+        some(:moved(times)) => <small>
+          "{words.when(meeting.times)} → {words.schedule(times)}"
+        </small>
       }
+      if not entry.excused.is_empty() { <small>"Excused: {words.listed(entry.excused)}"</small> }
     </div>
     <OnceButton
       class="small"

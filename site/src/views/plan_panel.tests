@@ -1,9 +1,10 @@
 import json
 import test_tabs { BrowserTab, css, open_tab }
 import ../helpers {
-  changed, figures, open_with, ranking, remove, save_unheard, saved_in, small_office, total,
+  changed, figures, open_with, open_with_plan, ranking, remove, save_unheard, saved_in,
+  small_office, total,
 }
-import ../rules/fixtures { on }
+import ../rules/fixtures { excusing, on }
 import ../rules/steps { Workspace }
 
 with test_tabs
@@ -188,4 +189,26 @@ test "a removal's gain counts the attendees who are out of view" {
   expect tab.texts(css(".removal .gain")) == ["+4h"]
   tab.click("Remove")
   expect total(tab) == ["+4h"]
+}
+
+test "a meeting has one line, whose figure is for its move and its excused people together" {
+  var plan = excusing("Planning", ["Cy", "Ann"])
+  plan.excused["Check-in"] = ["Ann"]
+  plan.changes["Check-in"] = :moved(on([1], 1300, 1330))
+  tab = open_with_plan(small_office, plan)
+  expect changed(tab) == ["Check-in", "Planning"] and total(tab) == ["+13h 30m"]
+  expect tab.texts(css(".alone")) == ["+7h 30m alone", "+6h alone"]
+  expect tab.texts(css(".plan .what small"))
+    == ["Tue 14:45–15:15 → Tue 13:00–13:30", "Excused: Ann", "Excused: Ann and Cy"]
+  tab.click("Put back Check-in")
+  expect changed(tab) == ["Planning"] and total(tab) == ["+6h"]
+  tab.click("Put all back")
+  expect saved_in(tab).plan == Plan {}
+}
+
+test "a saved plan that excuses all of a meeting's people, or a stranger, shows no change" {
+  plan =
+    each(excusing("Demo", ["Ann", "Bo"]), excusing("Demo", ["Cy"]), excusing("Unknown", ["Cy"]))
+  tab = open_with_plan(small_office, plan)
+  expect changed(tab) == [] and figures(tab) == ["2h 55m", "5h 5m", "24h 40m", "3 of 3"]
 }
