@@ -79,6 +79,14 @@ pub fn move(name: Str, times: Times) {
 pub fn remove(name: Str) { update(:remove(name), "{name} removed.") }
 pub fn put_back(name: Str) { update(:put_back(name), "{name} put back.") }
 
+pub fn excuse(name: Str, person: Str) {
+  update(:excuse(name, person), "{person} excused from {name}.")
+}
+
+pub fn invite_back(name: Str, person: Str) {
+  update(:invite_back(name, person), "{person} invited back to {name}.")
+}
+
 pub fn clear_plan() {
   update(:put_all_back, "All the meetings are back where they began.")
 }

@@ -24,7 +24,8 @@ test "a fixed meeting is ranked as before and marked, and offers neither a move 
   expect fixed.texts(css(".ranking .badge")) == ["Fixed"]
   fixed.click("Check-in")
   expect rules(fixed) == ["Fixed: it can't be moved or removed."]
-  expect fixed.count(css("#meeting button")) == 0 and fixed.texts(css(".marker")) == ["Now"]
+  expect fixed.texts(css("#meeting button")) == ["Excuse", "Excuse"]
+  expect fixed.texts(css(".marker")) == ["Now"]
   fixed.click("Demo")
   expect rules(fixed) == [] and fixed.is_visible("Remove")
 }

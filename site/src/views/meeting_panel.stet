@@ -1,4 +1,4 @@
-// The selected meeting: what it does to a day, and when else it could be.
+// The selected meeting: what it does to a day, who attends it, and when else it could be.
 import ../rules/calendar { Meeting }
 import ../rules/cost { compare_days }
 import ../rules/plan { Plan }
@@ -7,6 +7,7 @@ import ../state/scope
 import ../state/selection
 import ../state/workspace
 import ../words
+import ./attendees { Attendees }
 import ./day_strip { DayStrip }
 import ./gain { Gain }
 import ./ground_rules { GroundRules }
@@ -21,6 +22,7 @@ pub view MeetingPanel() {
         <p>"{words.schedule(meeting.times)} · {words.head_count(meeting.attendees.size)}"</p>
       </hgroup>
       <WorstDay meeting={meeting}/>
+      <Attendees key={meeting.name} meeting={meeting}/>
       <GroundRules meeting={meeting}/>
       if meeting.leeway != :fixed {
         <Suggestions key={meeting.name} meeting={meeting}/>

@@ -17,7 +17,7 @@ fn restored_by(plan: Plan) -> Int {
 
 fn entry_for(name: Str) -> Entry? {
   meeting = try workspace.original.meetings.first_where(other => other.name == name)
-  change = workspace.plan.changes.get(name)
+  change = copy workspace.plan.changes.get(name)
   excused = workspace.plan.excused_from(meeting, workspace.original.people)
   if change is none and excused.is_empty() { return none }
   Entry { meeting, change, excused, alone: restored_by(workspace.plan.only(name)) }
