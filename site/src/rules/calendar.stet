@@ -20,8 +20,16 @@ pub data Meeting { key name: Text, times: Times, attendees: List<Int>, leeway: L
 
 pub type Calendar { pub readonly people: List<Person>, pub readonly meetings: List<Meeting> }
   // Views look people up by their ids, and plans and costs pick out a meeting by its name.
-  claim every place, person in @people { person.id == place }
+  claim are_numbered(@people)
   claim have_own_names(@meetings)
+  // A plan excuses people by their names.
+  claim every one in @people {
+    every other in @people { one.name != other.name or one.id == other.id }
+  }
+
+pub spec fn are_numbered(people: [Person]) -> Bool {
+  every place, person in people { person.id == place }
+}
 
 pub spec fn have_own_names(meetings: [Meeting]) -> Bool {
   every i, one in meetings {
@@ -34,10 +42,18 @@ pub spec fn is_one_of(meeting: Meeting, meetings: [Meeting]) -> Bool {
   meetings.has(meeting) and have_own_names(meetings)
 }
 
+// Each meeting has an attendee, and its attendees are all people on the list.
+pub spec fn are_attended(meetings: [Meeting], head_count: Int) -> Bool {
+  every meeting in meetings {
+    not meeting.attendees.is_empty() and every id in meeting.attendees { 0 <= id < head_count }
+  }
+}
+
 pub fn Calendar.new() -> Calendar { Calendar { people: [], meetings: [] } }
 
 pub fn Calendar.add_person(edit self, person: Person) {
   proved require person.id == @people.size
+  proved require every other in @people { other.name != person.name }
 
   @people.push(person)
 }

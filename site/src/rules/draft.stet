@@ -28,9 +28,9 @@ pub type Draft {
   claim @moved == @plan.changes.size - @start.changes.size and 0 <= @moved <= @limit
   claim @restores == focus_with(@plan, @calendar, @length) - focus_with(@start, @calendar, @length)
 
-// The earlier changes are as they were, and nothing more is removed.
+// The earlier changes are as they were, nothing more is removed, and the same people are excused.
 pub spec fn only_adds_moves(before: Plan, after: Plan) -> Bool {
-  every name: Text {
+  after.excused == before.excused and every name: Text {
     after.changes.get(name) == before.changes.get(name)
       or (not before.changes.has(name) and after.changes.get(name) is some(:moved(_)))
   }
@@ -134,6 +134,7 @@ proof fn a_harmless_move(
   require is_possible(before, calendar) and was.has(meeting)
   require is_harmless(meeting, times, calendar.people, was, length)
   require changes_only(meeting.name, before, after)
+    and identical(after.excused, before.excused)
     and after.changes.get(meeting.name) == some(Change.moved(times))
 
   claim is_possible(after, calendar) and harms_nobody(before, after, calendar, length)
@@ -142,6 +143,8 @@ proof fn a_harmless_move(
 
   a_free_change_spoils_nothing(meeting.name, before, after, calendar)
   spec moved = with_move(was, meeting, times)
+  prove every it in now { moved.has(it) }
+  prove every it in moved { now.has(it) }
   prove every person in calendar.people {
     focus_of(person, now, length) == focus_of(person, moved, length)
       and afternoons_of(person, now) == afternoons_of(person, moved)

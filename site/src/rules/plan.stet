@@ -1,7 +1,7 @@
 // A plan removes or moves some meetings, and excuses people from some. It only records those
 // choices, and never what each was worth, since that depends on all the others.
 import json { Json }
-import ./calendar { Meeting, Person, have_own_names }
+import ./calendar { Calendar, Meeting, Person, are_attended, are_numbered, have_own_names }
 import ./day { FocusLength, is_focus }
 import ./excuses { without }
 import ./split { focus_of, split_people }
@@ -37,6 +37,11 @@ pub fn Plan.set(edit self, original: Meeting, change: Change) {
     == if change == :moved(original.times) { none } else { some(change) }
   claim @times_for(original) == if change is :moved(times) { some(times) } else { none }
   claim changes_only(original.name, old self, self)
+  claim if change == :removed {
+    not @excused.has(original.name)
+  } else {
+    identical(@excused, old @excused)
+  }
 
   if change == :moved(original.times) {
     @changes.retain((name, _) => name != original.name)
@@ -48,6 +53,9 @@ pub fn Plan.set(edit self, original: Meeting, change: Change) {
 }
 
 pub fn Plan.set_excused(edit self, name: Str, names: [Text]) {
+  claim if names.is_empty() { not @excused.has(name) } else { @excused.get(name) == names }
+  claim changes_only(name, old self, self) and identical(@changes, old @changes)
+
   if names.is_empty() {
     @excused.retain((other, _) => other != name)
   } else {
@@ -56,18 +64,44 @@ pub fn Plan.set_excused(edit self, name: Str, names: [Text]) {
 }
 
 pub fn Plan.put_back(edit self, name: Str) {
-  claim not @changes.has(name)
+  claim not @changes.has(name) and not @excused.has(name)
   claim changes_only(name, old self, self)
 
   @changes.retain((other, _) => other != name)
   @set_excused(name, [])
 }
 
-// Every other meeting has the same change in both plans, or none in either.
+// Every other meeting has the same change in both plans, or none in either, and the same people
+// excused.
 pub spec fn changes_only(name: Str, before: Plan, after: Plan) -> Bool {
   every other: Text {
-    other == name or after.changes.get(other) == before.changes.get(other)
+    other == name
+      or (after.changes.get(other) == before.changes.get(other)
+        and after.excused.get(other) == before.excused.get(other))
   }
+}
+
+// The plans differ just in whether the person of this name attends the meeting of this name.
+pub spec fn only_sets_attendance(
+  name: Str,
+  person_name: Str,
+  attends: Bool,
+  before: Plan,
+  after: Plan,
+  calendar: Calendar,
+) -> Bool {
+  identical(after.changes, before.changes)
+    and changes_only(name, before, after)
+    and every meeting in calendar.meetings {
+      every person in calendar.people {
+        person.attends(after.attended(meeting, calendar.people))
+          == if meeting.name == name and person.name == person_name {
+            attends
+          } else {
+            person.attends(before.attended(meeting, calendar.people))
+          }
+      }
+    }
 }
 
 // When the calendars are edited, a change is kept only if its meeting is still at the same times.
@@ -78,10 +112,52 @@ pub fn Plan.carry_over(edit self, before: [Meeting], after: [Meeting], people: [
       == if is_unmoved(name, before, after) { (old @changes).get(name) } else { none }
   }
 
+  claim if have_own_names(after) and are_numbered(people) {
+    carries_excuses(old self, self, before, after, people)
+  }
+
   unmoved = after.filter(now => before.any(was => was.name == now.name and was.times == now.times))
   @changes.retain((name, _) => unmoved.any(meeting => meeting.name == name))
-  @excused.retain((name, _) => unmoved.any(meeting => meeting.name == name))
-  for meeting in unmoved { @set_excused(meeting.name, @excused_from(meeting, people)) }
+
+  var kept = Map<Text, List<Text>>()
+  meeting_names = @excused.keys()
+  for at, name in meeting_names {
+    invariant every other: Text {
+      every person: Text {
+        if have_own_names(after) {
+          (kept.get(other) is some(names) and names.has(person))
+            == (meeting_names[..at].has(other) and any meeting in unmoved {
+              meeting.name == other and (old self).excused_from(meeting, people).has(person)
+            })
+        }
+      }
+    }
+
+    meeting = unmoved.first_where(it => it.name == name) else continue
+    names = @excused_from(meeting, people)
+    if not names.is_empty() { kept[name] = names }
+  }
+
+  @excused = kept
+}
+
+// Someone is excused after an edit just if their meeting is unmoved, and the earlier plan would
+// excuse them from it as it now is.
+pub spec fn carries_excuses(
+  earlier: Plan,
+  later: Plan,
+  before: [Meeting],
+  after: [Meeting],
+  people: [Person],
+) -> Bool {
+  every name: Text {
+    every person: Text {
+      later.excuses(name, person)
+        == (is_unmoved(name, before, after) and any meeting in after {
+          meeting.name == name and earlier.excused_from(meeting, people).has(person)
+        })
+    }
+  }
 }
 
 // Some people who are, or were, excused from a meeting.
@@ -89,12 +165,23 @@ pub data Excuse { meeting: Text, people: List<Text> }
 
 // Those whom an earlier plan excused, and this one doesn't.
 pub fn Plan.excuses_lost_since(self, earlier: Plan) -> List<Excuse> {
+  claim every name: Text {
+    every person: Text {
+      is_listed(name, person, result)
+        == (earlier.excuses(name, person) and not @excuses(name, person))
+    }
+  }
+
   earlier.excused
     .map((meeting, names) => Excuse {
       meeting,
       people: names.filter(name => not @excuses(meeting, name)),
     })
     .filter(lost => not lost.people.is_empty())
+}
+
+pub spec fn is_listed(meeting: Str, person: Str, excuses: [Excuse]) -> Bool {
+  any excuse in excuses { excuse.meeting == meeting and excuse.people.has(person) }
 }
 
 pub fn Plan.excuses(self, meeting: Str, person: Str) -> Bool {
@@ -129,6 +216,18 @@ pub fn Plan.attended(self, meeting: Meeting, people: [Person]) -> Meeting {
 
 // The names of those who are invited to a meeting and don't attend it, in the calendars' order.
 pub fn Plan.excused_from(self, meeting: Meeting, people: [Person]) -> List<Text> {
+  claim every name: Text {
+    result.has(name) == any person in people {
+      person.name == name
+        and person.attends(meeting)
+        and not person.attends(@attended(meeting, people))
+    }
+  }
+
+  claim if are_numbered(people) {
+    every name in result { @excuses(meeting.name, name) }
+  }
+
   attended = @attended(meeting, people)
   people.filter(it => it.attends(meeting) and not it.attends(attended)).map(it => it.name)
 }
@@ -149,6 +248,9 @@ pub fn Plan.apply(self, people: [Person], meetings: [Meeting]) -> List<Meeting> 
   }
 
   claim if have_own_names(meetings) { have_own_names(result) }
+
+  // Whatever the plan, even one that was saved by hand, it leaves no meeting with nobody in it.
+  claim if are_attended(meetings, people.size) { are_attended(result, people.size) }
 
   var planned = List<Meeting>()
   for meeting in meetings {

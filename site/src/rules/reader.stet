@@ -1,6 +1,6 @@
 // Reads calendars from lines of text, like those in sample.txt.
 import unicode
-import ./calendar { Calendar, Leeway, Meeting, Person }
+import ./calendar { Calendar, Leeway, Meeting, Person, are_attended }
 import ./times {
   Span, Times, Week, Weekday, every_week, every_weekday, first_hour, slots_a_day, slots_an_hour,
   weekday_names,
@@ -27,8 +27,12 @@ fn spelled(group: Str, edit spellings: Spellings) -> Text {
 fn refuse(message: Str) -> never { fail Problem { message } }
 
 pub fn read_calendar(text: Str) -> Calendar {
+  claim if succeeds { are_attended(result.meetings, result.people.size) }
+
   var calendar = Calendar(), spellings = Spellings(), protect_lines = 0
   for index, line in text.lines() {
+    invariant are_attended(calendar.meetings, calendar.people.size)
+
     read_line(line.trim(), edit calendar, edit spellings, edit protect_lines) catch problem {
       fail Mistake { line: index + 1, message: problem.message }
     }
@@ -73,6 +77,10 @@ fn read_line(
   edit spellings: Spellings,
   edit protect_lines: Int,
 ) {
+  claim if succeeds and are_attended(old calendar.meetings, old calendar.people.size) {
+    are_attended(calendar.meetings, calendar.people.size)
+  }
+
   if line.is_empty() or line.starts_with("#") { return }
   (kind, fields) = split_line(line)
   match kind {
@@ -166,8 +174,19 @@ fn add_protection(fields: [Str], edit calendar: Calendar, spellings: Spellings) 
 }
 
 fn read_attendees(text: Str, people: [Person], spellings: Spellings) -> List<Int> {
+  claim if succeeds {
+    not result.is_empty() and every id in result {
+      any person in people { person.id == id }
+    }
+  }
+
   var invited = Set<Int>()
-  for part in text.split(',') {
+  for at, part in text.split(',').list() {
+    invariant at == 0 or any person in people { invited.has(person.id) }
+    invariant every id in invited {
+      any person in people { person.id == id }
+    }
+
     name = part.trim()
     group = spellings.get(unicode.name_key(name))
     for person in people_called(name, group, people) { invited.add(person.id) }
@@ -195,6 +214,10 @@ fn Meaning.among(self, people: [Person], name: Str, group: read Text?) -> List<P
 }
 
 fn people_called(name: Str, group: read Text?, people: [Person]) -> List<Person> {
+  claim if succeeds {
+    every person in result { people.has(person) }
+  }
+
   // However the name is taken, it means these people or nobody.
   claim if succeeds {
     not result.is_empty() and every meaning: Meaning {

@@ -2,7 +2,7 @@
 // Its meeting goes back to its own time.
 import ./calendar { Calendar, Meeting, Person, all_but }
 import ./ground_rules { Breach, breach_of, is_breached, keeps_rules }
-import ./plan { Change, Plan, changes_only }
+import ./plan { Change, Plan, changes_only, only_sets_attendance }
 import ./suggest { can_come, suits_everyone }
 import ./times { Day, Times, slots_a_day }
 
@@ -84,7 +84,7 @@ pub spec fn is_named(name: Str, misfits: [Misfit]) -> Bool {
 
 // The only changes to have gone are those that are named, and nothing else is different.
 pub spec fn only_sends_back(misfits: [Misfit], before: Plan, after: Plan) -> Bool {
-  every name: Text {
+  identical(after.excused, before.excused) and every name: Text {
     after.changes.get(name) == if is_named(name, misfits) { none } else { before.changes.get(name) }
   }
 }
@@ -202,5 +202,18 @@ pub proof fn a_free_change_spoils_nothing(
     }
   }
 
+  claim is_possible(after, calendar)
+}
+
+// Someone who's excused is in nobody's way, and their hours and protected time no longer matter.
+pub proof fn an_excuse_spoils_nothing(
+  name: Str,
+  person_name: Str,
+  before: Plan,
+  after: Plan,
+  calendar: Calendar,
+) {
+  require is_possible(before, calendar)
+    and only_sets_attendance(name, person_name, false, before, after, calendar)
   claim is_possible(after, calendar)
 }

@@ -2,19 +2,22 @@
 // that it changes, which may be newer than the one that was drawn.
 import json { Json }
 import ../sample { sample_text }
-import ./calendar { Calendar, Meeting, Person }
+import ./calendar { Calendar, Meeting, Person, all_but, are_attended }
+import ./day { FocusLength, divide_day, is_focus }
 import ./draft { Draft, equal_plans_are_alike, harms_nobody, only_adds_moves }
 import ./effect { with_move }
-import ./excuses { can_excuse }
-import ./plan { Change, Excuse, Plan, changes_only, is_unmoved }
+import ./excuses { can_excuse, gain_if_excused, is_called }
+import ./plan {
+  Change, Excuse, Plan, carries_excuses, changes_only, is_listed, is_unmoved, only_sets_attendance,
+}
 import ./reader { first_mistake, read_calendar, skim_meetings }
 import ./setbacks {
-  Misfit, a_free_change_spoils_nothing, have_cause, is_named, is_possible, may_be_held,
-  only_sends_back, settle,
+  Misfit, a_free_change_spoils_nothing, an_excuse_spoils_nothing, have_cause, is_named, is_possible,
+  may_be_held, only_sends_back, settle,
 }
 import ./split { afternoons_of, focus_of, same_bookings_same_focus }
 import ./suggest { can_move, gain_to, is_open, suits_everyone }
-import ./times { Times }
+import ./times { Day, Times, every_day, slots_a_day }
 
 // There's no text unless someone has edited the calendars.
 pub data Workspace is Json { text: Text? = none, plan: Plan = Plan {} }
@@ -44,6 +47,8 @@ pub data Setbacks {
 
 // Only text that reads is ever saved, but an earlier version of the page accepted more.
 pub fn calendar_from(text: Text?) -> Calendar {
+  claim are_attended(result.meetings, result.people.size)
+
   read_calendar(text else sample_text) catch _ {
     read_calendar(sample_text) catch _ { panic("the sample is tested") }
   }
@@ -84,6 +89,16 @@ pub fn Workspace.take_step(edit self, step: Step) -> Setbacks? {
     }
   }
 
+  // Nor does anyone stop being excused without a word, unless it's their meeting that's changed.
+  claim every name: Text {
+    every person: Text {
+      if result is some(found) and not sets_people(step, name) {
+        is_listed(name, person, found.dropped_excuses)
+          == ((old @plan).excuses(name, person) and not @plan.excuses(name, person))
+      }
+    }
+  }
+
   // Sending moves back is all that it adds to `make_change`, and is never a reason to refuse.
   spec asked = as_asked(old self, step)
   claim (result is none) == (asked is none)
@@ -97,8 +112,9 @@ pub fn Workspace.take_step(edit self, step: Step) -> Setbacks? {
       and have_cause(found.spoiled, changed.plan, calendar_from(@text))
   }
 
-  // Moving or removing a meeting spoils nothing, so a move that's made stays as it was promised.
-  claim if result is some(found) and step is :move(_, _) | :remove(_) | :adopt(_) {
+  // Moving or removing a meeting spoils nothing, and nor does excusing someone, so each gives what
+  // was promised.
+  claim if result is some(found) and step is :move(_, _) | :remove(_) | :excuse(_, _) | :adopt(_) {
     found.spoiled.is_empty()
   }
 
@@ -121,11 +137,15 @@ pub fn Workspace.take_step(edit self, step: Step) -> Setbacks? {
   spec before = next.plan
   prove if step is :adopt(_) { identical(before, shown) }
   if not next.make_change(step) { return none }
-  prove if step is :move(_, _) | :remove(_) | :adopt(_) {
+  prove if step is :move(_, _) | :remove(_) | :excuse(_, _) | :adopt(_) {
     is_possible(next.plan, calendar_from(next.text))
   } by {
     if step is :move(name, _) | :remove(name) {
       a_free_change_spoils_nothing(name, before, next.plan, calendar_from(next.text))
+    }
+
+    if step is :excuse(name, person) {
+      an_excuse_spoils_nothing(name, person, before, next.plan, calendar_from(next.text))
     }
   }
 
@@ -137,7 +157,15 @@ pub fn Workspace.take_step(edit self, step: Step) -> Setbacks? {
 
   dropped = names.filter(name => step is :rewrite(_, _) and not next.plan.changes.has(name))
   dropped_excuses = if step is :rewrite(_, _) { next.plan.excuses_lost_since(@plan) } else { [] }
+  spec changed = next.plan
   spoiled = next.settle()
+  prove every name, change in (old @plan).changes {
+    is_about(step, name)
+      or is_named(name, stale)
+      or dropped.has(name)
+      or changed.changes.get(name) == change
+  }
+
   self = next
   Setbacks { stale, dropped, dropped_excuses, spoiled }
 }
@@ -157,6 +185,11 @@ fn Workspace.settle_before(edit self, step: Step) -> List<Misfit> {
 
 spec fn is_about(step: Step, name: Str) -> Bool {
   step is :put_all_back or (step is :move(it, _) | :remove(it) | :put_back(it) and it == name)
+}
+
+spec fn sets_people(step: Step, name: Str) -> Bool {
+  step is :put_all_back
+    or (step is :remove(it) | :put_back(it) | :excuse(it, _) | :invite_back(it, _) and it == name)
 }
 
 spec fn as_shown(workspace: Workspace) -> Plan {
@@ -194,18 +227,32 @@ fn Workspace.make_change(edit self, step: Step) -> Bool {
     or (step is :rewrite(seen, _) and seen == (old @text else sample_text))
 
   // A step that names a meeting changes nothing else.
-  claim if step is :move(name, _) | :remove(name) | :put_back(name) {
+  claim if step is :move(name, _)
+      | :remove(name)
+      | :put_back(name)
+      | :excuse(name, _)
+      | :invite_back(name, _) {
     @text == old @text and changes_only(name, old @plan, @plan)
   }
 
   claim match step {
     :move(name, times) => result == is_offered(name, times, old @plan, calendar)
       and if result { is_moved(name, times, @plan, calendar) }
+      and identical(@plan.excused, (old @plan).excused)
     :remove(name) => result
         == (any meeting in calendar.meetings { meeting.name == name and meeting.leeway != :fixed })
-      and if result { @plan.changes.get(name) == some(Change.removed) }
-    :excuse(_, _) | :invite_back(_, _) => true
-    :put_back(name) => result and not @plan.changes.has(name)
+      and if result {
+        @plan.changes.get(name) == some(Change.removed) and not @plan.excused.has(name)
+      }
+    :excuse(name, person) => result == may_excuse(name, person, old @plan, calendar)
+      and if result {
+        only_sets_attendance(name, person, false, old @plan, @plan, calendar)
+      }
+    :invite_back(name, person) => result == is_excused(name, person, old @plan, calendar)
+      and if result {
+        only_sets_attendance(name, person, true, old @plan, @plan, calendar)
+      }
+    :put_back(name) => result and not @plan.changes.has(name) and not @plan.excused.has(name)
     :adopt(draft) => result
         == (draft.moved > 0 and draft.calendar == calendar and draft.start == old @plan)
       and @text == old @text
@@ -226,18 +273,27 @@ fn Workspace.make_change(edit self, step: Step) -> Bool {
             }
         }
       } else {
-        @plan.changes.is_empty()
+        @plan.changes.is_empty() and @plan.excused.is_empty()
       }
     :rewrite(seen, text) => if seen == (old @text else sample_text)
         and read_calendar(text) returns after {
-      result and (@text else sample_text) == text and every name: Text {
-        @plan.changes.get(name)
-          == if is_unmoved(name, changeable_meetings(old @text), after.meetings) {
-            (old @plan).changes.get(name)
-          } else {
-            none
-          }
-      }
+      result
+        and (@text else sample_text) == text
+        and carries_excuses(
+          old @plan,
+          @plan,
+          changeable_meetings(old @text),
+          after.meetings,
+          after.people,
+        )
+        and every name: Text {
+          @plan.changes.get(name)
+            == if is_unmoved(name, changeable_meetings(old @text), after.meetings) {
+              (old @plan).changes.get(name)
+            } else {
+              none
+            }
+        }
     }
   }
 
@@ -298,7 +354,7 @@ spec fn is_moved(name: Str, times: Times, plan: Plan, calendar: Calendar) -> Boo
 fn move_meeting(edit plan: Plan, name: Str, times: Times, calendar: Calendar) -> Bool {
   claim result == is_offered(name, times, old plan, calendar)
   claim if result { is_moved(name, times, plan, calendar) } else { identical(plan, old plan) }
-  claim changes_only(name, old plan, plan)
+  claim changes_only(name, old plan, plan) and identical(plan.excused, (old plan).excused)
 
   original = calendar.meetings.first_where(it => it.name == name) else return false
   now = Meeting {
@@ -314,16 +370,66 @@ fn move_meeting(edit plan: Plan, name: Str, times: Times, calendar: Calendar) ->
   true
 }
 
+// The meeting is held, and this person attends it with somebody else. It may be fixed.
+spec fn may_excuse(name: Str, person_name: Str, plan: Plan, calendar: Calendar) -> Bool {
+  any meeting in plan.apply(calendar.people, calendar.meetings) {
+    any person in calendar.people {
+      meeting.name == name
+        and person.name == person_name
+        and person.attends(meeting)
+        and any id in meeting.attendees { id != person.id }
+    }
+  }
+}
+
+spec fn is_excused(name: Str, person_name: Str, plan: Plan, calendar: Calendar) -> Bool {
+  any meeting in calendar.meetings {
+    any person in calendar.people {
+      meeting.name == name
+        and person.name == person_name
+        and person.attends(meeting)
+        and not person.attends(plan.attended(meeting, calendar.people))
+    }
+  }
+}
+
 fn excuse(edit plan: Plan, name: Str, person_name: Str, calendar: Calendar) -> Bool {
+  claim result == may_excuse(name, person_name, old plan, calendar)
+  claim if result {
+    only_sets_attendance(name, person_name, false, old plan, plan, calendar)
+  } else {
+    identical(plan, old plan)
+  }
+
   original = calendar.meetings.first_where(it => it.name == name) else return false
   person = calendar.people.first_where(it => it.name == person_name) else return false
   if plan.times_for(original) is none { return false }
   if not can_excuse(person, plan.attended(original, calendar.people)) { return false }
-  plan.set_excused(name, plan.excused_from(original, calendar.people) + [person.name])
+  names = plan.excused_from(original, calendar.people) + [person.name]
+  spec attended = plan.attended(original, calendar.people)
+  prove every it in calendar.people {
+    names.has(it.name)
+      == (it.id == person.id or (it.attends(original) and not it.attends(attended)))
+  }
+
+  prove any id in attended.attendees { not is_called(id, names, calendar.people) }
+  plan.set_excused(name, names)
+  prove every it in calendar.people {
+    it.attends(plan.attended(original, calendar.people))
+      == (it.id != person.id and it.attends(attended))
+  }
+
   true
 }
 
 fn invite_back(edit plan: Plan, name: Str, person_name: Str, calendar: Calendar) -> Bool {
+  claim result == is_excused(name, person_name, old plan, calendar)
+  claim if result {
+    only_sets_attendance(name, person_name, true, old plan, plan, calendar)
+  } else {
+    identical(plan, old plan)
+  }
+
   original = calendar.meetings.first_where(it => it.name == name) else return false
   excused = plan.excused_from(original, calendar.people)
   if not excused.has(person_name) { return false }
@@ -347,6 +453,7 @@ pub proof fn a_move_keeps_its_promise(
 
   require was.has(meeting)
   require changes_only(meeting.name, before, after)
+    and identical(after.excused, before.excused)
     and is_moved(meeting.name, times, after, calendar)
 
   claim focus_of(person, now, length) - focus_of(person, was, length)
@@ -354,4 +461,46 @@ pub proof fn a_move_keeps_its_promise(
   claim afternoons_of(person, now) == afternoons_of(person, with_move(was, meeting, times))
 
   same_bookings_same_focus(person, now, with_move(was, meeting, times), length)
+}
+
+// Someone who's excused gains just what was shown for them, which is never a loss, and everyone
+// else's days are divided as they were.
+pub proof fn an_excuse_keeps_its_promise(
+  before: Plan,
+  after: Plan,
+  calendar: Calendar,
+  meeting: Meeting,
+  person: Person,
+  length: FocusLength,
+) {
+  spec was = before.apply(calendar.people, calendar.meetings)
+  spec now = after.apply(calendar.people, calendar.meetings)
+
+  require was.has(meeting) and calendar.people.has(person)
+  require only_sets_attendance(meeting.name, person.name, false, before, after, calendar)
+
+  claim focus_of(person, now, length) - focus_of(person, was, length)
+    == gain_if_excused(person, meeting, was, length)
+  claim focus_of(person, now, length) >= focus_of(person, was, length)
+  claim every other in calendar.people {
+    every day: Day {
+      other.id == person.id
+        or divide_day(other, now, day, length) == divide_day(other, was, day, length)
+    }
+  }
+
+  same_bookings_same_focus(person, now, all_but(was, meeting.name), length)
+  prove every day in every_day {
+    every slot in 0..slots_a_day {
+      if is_focus(person, was, day, slot, length) { is_focus(person, now, day, slot, length) }
+    }
+  }
+
+  prove every other in calendar.people {
+    every day: Day {
+      every slot in 0..slots_a_day {
+        other.id == person.id or other.is_booked(now, day, slot) == other.is_booked(was, day, slot)
+      }
+    }
+  }
 }

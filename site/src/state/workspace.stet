@@ -143,8 +143,12 @@ fn update(step: Step, message: Str, stays: Bool = false) -> ignorable Bool {
 fn with_warnings(message: Str, found: Setbacks) -> Text {
   var said: Text = message
   if not found.stale.is_empty() { said = "{stale_warning(found.stale)} {said}" }
-  dropped = found.dropped + found.dropped_excuses.map(it => "excusing {words.listed(it.people)} from {it.meeting}")
-  if not dropped.is_empty() { said.add(" Dropped from your plan: {words.listed(dropped)}.") }
+  dropped = found.dropped
+    + found.dropped_excuses.map(it => "excusing {words.listed(it.people)} from {it.meeting}")
+  if not dropped.is_empty() {
+    said.add(" Dropped from your plan: {words.listed(dropped)}.")
+  }
+
   if not found.spoiled.is_empty() { said.add(" {words.sent_back(found.spoiled)}") }
 
   said
