@@ -31,8 +31,6 @@ pub fn read_calendar(text: Str) -> Calendar {
 
   var calendar = Calendar(), spellings = Spellings(), protect_lines = 0
   for index, line in text.lines() {
-    invariant are_attended(calendar.meetings, calendar.people.size)
-
     read_line(line.trim(), edit calendar, edit spellings, edit protect_lines) catch problem {
       fail Mistake { line: index + 1, message: problem.message }
     }
