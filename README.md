@@ -67,7 +67,7 @@ It's a page with no server, written in Stet. Stet's pages are experimental, and 
 
 - **A move that has stopped fitting goes back** to its meeting's time in the calendars, as can happen when another meeting is put back, someone is invited back or the calendars are edited. All those that don't fit go together, then any that this spoils, and so on. A move or a removal that breaks a ground rule goes back in the same way, and its message names the rule. Other removals stay, and so do clashes that the calendars themselves have. The step's message gives one reason for each, and stays until it's dismissed or the plan changes again. One Undo restores it all, and Redo repeats the message.
 - A saved plan with such changes is treated the same way when the page opens, or hears of it from another tab. The page says so, and that can't be undone.
-- Editing a meeting's name or times drops its change, and the step's message names it.
+- Editing a meeting's name or times drops its change and its excuses, and the step's message names it.
 - Tabs share one plan. A move is refused if another tab has spoiled it meanwhile. One that still fits is made, even if it now restores less than a tab that was frozen had shown. Another tab's change clears this one's Undo, and the editor asks before it replaces calendars that were saved while it was open.
 
 ## The calendars
@@ -83,6 +83,7 @@ It's a page with no server, written in Stet. Stet's pages are experimental, and 
 - Calendars can have up to 60 people, 120 meetings and 60 `protect` lines.
 - The sample takes under 0.1 s for a new brush, 0.4 s for **Make the best move** and about 1 s for a whole plan of eight moves. With 60 people in six teams and 120 meetings, those take about 0.25 s, 2 s and 5 to 10 s, and a whole plan of 45 moves took 30 s.
 - If everyone attends everything, a brush takes up to 1 s and each best move about 17 s. Sending back a chain of 119 moves, each spoiled by the last, then adds about 10 s to a step.
+- Excusing someone takes under 0.1 s on the sample, and up to about 1 s with 60 people and 120 meetings, even with nearly everyone excused from everything.
 - A whole plan is searched for in a Web Worker, whose script is fetched when it's needed. If it can't be, the page says so.
 - The plan and the calendars are kept in the browser's ordinary storage. A browser that's killed can lose the last minute of saves, and whatever is in the editor.
 
@@ -90,14 +91,17 @@ It's a page with no server, written in Stet. Stet's pages are experimental, and 
 
 ### Proved
 
-These hold for every calendar and focus length. The files are in site/src/rules.
+These hold for every calendar and focus length. A meeting's attendees are those who aren't excused. The files are in site/src/rules.
 
 - **Meetings, scraps and focus time add up exactly to each person's working minutes, with overlaps counted once.** That holds for any part of the four weeks, and a quarter hour is focus time exactly when it lies in a long enough free stretch. The rounded parts of an average week add up to its rounded total, and none is negative. A loss rounds as the same gain does. (day.stet, split.stet)
 - **A meeting's stretches broken, time taken and scraps made are as defined above,** added up over the chosen people and hours. The focus time that someone would get back there without it is at least the scraps that it's charged, and at most those plus the time taken. It's never charged with a broken stretch unless they'd get some back. (damage.stet, cost.stet)
 - **The ranking is in order of those costs,** and leaves out just the meetings that have none. (cost.stet)
 - **A suggested time fits every attendee's hours on every occurrence,** clashes with none of their other meetings, and keeps the meeting's ground rules. Every such time with the meeting's length and weeks, and its days if it has several, is in the full list, best first. Its figure is the change in everyone's focus time, and it names exactly the people who'd lose out, with what each would lose. The shortlist begins with the best time, and no two of its times overlap on the same days. It only passes over a time for a worse one if it has an overlapping time that's as good. The reason that's given for an empty list is true. (suggest.stet, effect.stet, ground_rules.stet)
+- **Excusing someone never lessens their focus time, and changes nobody else's meetings, scraps or focus time.** They gain exactly the figure that's worked out for them, and no move goes back. It's accepted just when the meeting is held and they attend it with somebody else, and inviting back just when they're excused. Neither changes who else attends what. (excuses.stet, steps.stet)
+- **Every meeting that's held has at least one attendee,** in any calendars that can be read and with any plan, even one that was saved by hand. (reader.stet, plan.stet)
+- **An edit keeps someone excused just if** the meeting has the same name and times, still invites them and has somebody left. Anyone else who was excused is listed as dropped. No other step changes who's excused from a meeting, unless it removes it, puts it back, or excuses or invites back one of its people. (plan.stet, steps.stet)
 - **Nobody loses out by a meeting's best move,** and no other such time for it restores more. One is found if any restores something. How the button chooses among the meetings' best moves is only tested. (best_move.stet)
-- **A whole plan, wherever it's stopped, leaves nobody with less focus time or fewer clear afternoons,** leaves the earlier changes alone and removes nothing. It's only adopted onto the plan and the calendars that it began from. Its count of moves and what they restore are exact, and it keeps to its limit. Each move is to a time that would be suggested, and restores at least as much as any where nobody loses out, among the ranked meetings that have no change. It only runs out if none of those restores anything. How ties fall is only tested. (draft.stet, steps.stet)
+- **A whole plan, wherever it's stopped, leaves nobody with less focus time or fewer clear afternoons,** leaves the earlier changes alone, removes nothing, excuses nobody and invites nobody back. It's only adopted onto the plan and the calendars that it began from. Its count of moves and what they restore are exact, and it keeps to its limit. Each move is to a time that would be suggested, and restores at least as much as any where nobody loses out, among the ranked meetings that haven't been moved. It only runs out if none of those restores anything. How ties fall is only tested. (draft.stet, steps.stet)
 - **A single move is recorded exactly when it's one that would be suggested** for the plan that it's added to, and then gives each person the focus time and clear afternoons that such a suggestion counts for them. (steps.stet)
 - **After any step, no change in the plan breaks a ground rule, and every move fits** all its attendees' hours on every occurrence, and clashes with none of their other meetings. The same goes for what's left of a saved plan, whatever was saved. Putting a meeting back is never refused, and no step is refused for what it would send back. (steps.stet, setbacks.stet)
 - **A change only goes back if it breaks a ground rule or doesn't fit, and is listed with a true reason.** That's a rule that it breaks, if there is one. Otherwise someone who attends isn't at work then, or has another meeting, either where the plan had it or where it has just gone back to. Two moves that clash both go. Moving or removing a meeting spoils no move, and nor does a whole plan. Any other change that a step loses is one that it was asked to, or is listed as dropped by an edit. Putting those lists into words and showing them is only tested. (setbacks.stet, steps.stet)
@@ -123,12 +127,14 @@ They're about the rules' answers for the values that they're given, in calls tha
 - That the reader understands calendars and their ground rules as they were meant. Generated ones are written out and read back.
 - Saving, Undo, and tabs that share a plan, including one that has missed another's change or failed to save its own. That the page shows only changes that fit and keep the ground rules after Undo, Redo, a reload or another tab's save is tried on generated plans.
 - That a whole plan is given the team, role, brush and focus length that were chosen, shows its progress, stops, and is dropped when something changes under it. Its speed, and its message when the worker can't be loaded, were only tried by hand.
+- That the page lists a meeting's people with their figures, gives each meeting one line in the plan with its "alone" figure, and names those whom an edit drops.
+- That **Put all back** only invites back the people who are shown as excused, while the sample stands in.
 - That the page shows the ground rules, the fixed meetings, the protected time and who would lose what.
 - That the page says when the sample is standing in, and keeps the saved text.
 - That the page asks before typed calendars are lost or another tab's are replaced, and that the keyboard can reach the tooltips.
 - Moving the brush, choosing the hardest hit day, and putting figures into words.
 
-The splits, the ranking, the gains and losses, the ground rules, whole plans and the changes that go back are also compared, on generated calendars, with a plain model that counts every minute (rules/model.tests). So are the page's own ranking, weekly sums and gains from removals.
+The splits, the ranking, the gains and losses, the ground rules, whole plans, excuses and the changes that go back are also compared, on generated calendars, with a plain model that counts every minute (rules/model.tests). So are the page's own ranking, weekly sums and gains from removals.
 
 ## The code
 
@@ -138,5 +144,6 @@ It uses Stet's look, data tables, code field, dialogs, toasts, tabs, tooltips, s
 
 - range_slider and gestures, since the brush is a rectangle of days and hours, and the map doesn't pan or zoom.
 - combobox, since the teams and roles are few, and each one's button shows its own split.
+- data_table for a meeting's people and times, which are short lists of buttons in a set order, with nothing to sort or page.
 - panes, since the three panels rearrange themselves for the window.
 - uploads, since calendars are typed or pasted, and nothing is sent.
