@@ -27,7 +27,7 @@ It's a page with no server, written in Stet. Stet's pages are experimental, and 
 - A meeting outside someone's hours costs them nothing. So a move can add to meeting time, by letting a part-timer come or by ending an overlap. One that's outside all its attendees' hours, as at lunch, isn't ranked, so can't be selected.
 - A **clear afternoon** has no meeting from 13:00, and at least two hours of work.
 - Weekly figures are averages of the four weeks, rounded to the minute. The parts are rounded so that they add up, which can shift one by a minute when another changes. Those in "Everyone's week" are for one week, and are exact.
-- Someone **loses out** if they have less focus time, or fewer clear afternoons, over the four weeks. Each listed time says who would lose what, and can still be chosen. Of two times that restore the same, the one where fewer people lose out comes first, and then the nearer.
+- Someone **loses out** if they have less focus time at the chosen focus length, or fewer clear afternoons, over the four weeks. Each listed time says who would lose what, and can still be chosen. Of two times that restore the same, the one where fewer people lose out comes first, and then the nearer.
 - **Make the best move** picks from the ranked meetings, and only makes a move where nobody loses out. A tie goes to the meeting that's ranked higher.
 
 ## Ground rules
@@ -91,43 +91,61 @@ It's a page with no server, written in Stet. Stet's pages are experimental, and 
 
 ### Proved
 
-These hold for every calendar and focus length. A meeting's attendees are those who aren't excused. The files are in site/src/rules.
+These hold for any calendars, at whichever focus length is chosen. A meeting's attendees are those who aren't excused. A **step** is a move, a removal, an excuse, inviting or putting back, a whole plan or an edit to the calendars. The files are in site/src/rules.
 
-- **Meetings, scraps and focus time add up exactly to each person's working minutes, with overlaps counted once.** That holds for any part of the four weeks, and a quarter hour is focus time exactly when it lies in a long enough free stretch. The rounded parts of an average week add up to its rounded total, and none is negative. A loss rounds as the same gain does. (day.stet, split.stet)
-- **A meeting's stretches broken, time taken and scraps made are as defined above,** added up over the chosen people and hours. The focus time that someone would get back there without it is at least the scraps that it's charged, and at most those plus the time taken. It's never charged with a broken stretch unless they'd get some back. (damage.stet, cost.stet)
-- **The ranking is in order of those costs,** and leaves out just the meetings that have none. (cost.stet)
-- **A suggested time fits every attendee's hours on every occurrence,** clashes with none of their other meetings, and keeps the meeting's ground rules. Every such time with the meeting's length and weeks, and its days if it has several, is in the full list, best first. Its figure is the change in everyone's focus time, and it names exactly the people who'd lose out, with what each would lose. The shortlist begins with the best time, and no two of its times overlap on the same days. It only passes over a time for a worse one if it has an overlapping time that's as good. The reason that's given for an empty list is true. (suggest.stet, effect.stet, ground_rules.stet)
-- **Excusing someone never lessens their focus time, and changes nobody else's meetings, scraps or focus time.** They gain exactly the figure that's worked out for them, and no move goes back. It's accepted just when the meeting is held and they attend it with somebody else, and inviting back just when they're excused. Neither changes who else attends what. (excuses.stet, steps.stet)
-- **Every meeting that's held has at least one attendee,** in any calendars that can be read and with any plan, even one that was saved by hand. (reader.stet, plan.stet)
-- **An edit keeps someone excused just if** the meeting has the same name and times, still invites them and has somebody left. Anyone else who was excused is listed as dropped. No other step changes who's excused from a meeting, unless it removes it, puts it back, or excuses or invites back one of its people. (plan.stet, steps.stet)
-- **Nobody loses out by a meeting's best move,** and no other such time for it restores more. One is found if any restores something. How the button chooses among the meetings' best moves is only tested. (best_move.stet)
-- **A whole plan, wherever it's stopped, leaves nobody with less focus time or fewer clear afternoons,** leaves the earlier changes alone, removes nothing, excuses nobody and invites nobody back. It's only adopted onto the plan and the calendars that it began from. Its count of moves and what they restore are exact, and it keeps to its limit. Each move is to a time that would be suggested, and restores at least as much as any where nobody loses out, among the ranked meetings that haven't been moved. It only runs out if none of those restores anything. How ties fall is only tested. (draft.stet, steps.stet)
-- **A single move is recorded exactly when it's one that would be suggested** for the plan that it's added to, and then gives each person the focus time and clear afternoons that such a suggestion counts for them. (steps.stet)
-- **After any step, no change in the plan breaks a ground rule, and every move fits** all its attendees' hours on every occurrence, and clashes with none of their other meetings. The same goes for what's left of a saved plan, whatever was saved. Putting a meeting back is never refused, and no step is refused for what it would send back. (steps.stet, setbacks.stet)
-- **A change only goes back if it breaks a ground rule or doesn't fit, and is listed with a true reason.** That's a rule that it breaks, if there is one. Otherwise someone who attends isn't at work then, or has another meeting, either where the plan had it or where it has just gone back to. Two moves that clash both go. Moving or removing a meeting spoils no move, and nor does a whole plan. Any other change that a step loses is one that it was asked to, or is listed as dropped by an edit. Putting those lists into words and showing them is only tested. (setbacks.stet, steps.stet)
-- **Moving, removing or putting back one meeting leaves the others' changes alone,** apart from those that go back. With the same exception, editing the calendars keeps the changes to just those meetings that have the same name and times. Where the old calendars can't be read, finding their meetings is only tested. A step that's refused changes nothing, and new calendars are refused if they can't be read, or if the step was meant to replace others than the current ones. (plan.stet, steps.stet)
-- **Removing several meetings is recalculated as a whole.** A plan's gain is the focus time with all its changes made, less the focus time with none. After any removals, just what the other meetings cover is still booked, and nobody has lost focus time. (plan.stet)
-- **Ground rules change neither how anyone's day is divided, nor what a meeting costs them.** Someone's protected time on a day is found exactly. That writing a rule changes nothing else in the calendars is only tested. (damage.stet, ground_rules.stet)
-- **An attendee's name is only accepted if it means the same people however it's taken,** as a person, a team, a role or "everyone". Finding who has the name, inviting them, refusing commas and accepting every name that has one meaning are only tested. (reader.stet)
-- **The heat map counts each person's quarter hour once in each week,** under the use that it has. A brush stands for just the days and hours between its corners, and clear afternoons are counted as defined above. (heat.stet, brush.stet, split.stet)
+#### The figures
 
-The claims about costs and gains need each meeting to have its own name. That's proved of every calendar that's read, and of what any plan leaves of it. (calendar.stet, plan.stet)
+- **Meetings, scraps and focus time add up exactly to each person's working minutes, with overlaps counted once.** So do the figures for a brush, and the rounded parts of an average week. Focus time and clear afternoons are counted as defined above. (day.stet, split.stet)
+- **A meeting's stretches broken, time taken and scraps made are as defined above,** for the chosen people and hours. It's never charged for a stretch or a scrap unless removing it would give focus time back. (damage.stet, cost.stet)
+- **The ranking is in order of those costs,** and only leaves out meetings that cost nothing. (cost.stet)
+- **Removing several meetings is recalculated as a whole.** A plan's gain is the focus time with all its changes, less the focus time with none. Removals never lessen anyone's focus time. (plan.stet)
+- **The heat map counts each person's quarter hour once in each week,** under the right use. A brush covers just the days and hours between its corners. (heat.stet, brush.stet)
+- **Ground rules change nobody's meetings, scraps or focus time, and no meeting's cost.** (damage.stet)
 
-The code and its claims share a few definitions, of when something recurs, when someone works and whom a meeting books. Each is proved equal to a second wording, by the clock, so a slip would have to be made in both. (definitions.stet)
+#### Moving a meeting
 
-The compiler also checks that only four functions can save the plan or the calendars: the one that saves a step, Undo, Redo and the one that sends back saved moves. What those last three save is only tested. (site/src/app.stet)
+- **A suggested time fits every attendee's hours on every occurrence,** clashes with none of their other meetings, and keeps the ground rules. The full list has every such time that the meeting could move to, best first. If there's none, the reason that's given is true. (suggest.stet, ground_rules.stet)
+- **The lettered times begin with the best, and don't overlap.** A better time is only left out if it overlaps a lettered one that's at least as good. (suggest.stet)
+- **A move does what its listing says.** It restores that much focus time, and just the people who are named lose out, by the amounts given. A move is accepted if its time would be listed, and otherwise refused. (suggest.stet, effect.stet, steps.stet)
+- **Nobody loses out by a meeting's best move.** It restores the most of any time where nobody loses out, and is found whenever such a time restores anything. Choosing which meeting **Make the best move** moves is only tested. (best_move.stet)
+- **Nobody loses out by a whole plan, wherever it's stopped.** It only adds moves, to the plan and the calendars that it began from. It keeps to its limit, and its count and its gain are exact. Each move is the best among the ranked meetings that haven't been moved, and it only runs out when none of those has a best move. (draft.stet, steps.stet)
+
+#### Excusing someone
+
+- **Excusing someone never lessens their focus time, and changes nobody else's meetings, scraps or focus time.** They gain exactly the figure that's worked out for them. (excuses.stet, steps.stet)
+- **Any attendee but the last can be excused, and anyone who's excused can be invited back.** Neither changes who else attends what. The page only offers either while the meeting is ranked. (steps.stet)
+- **Every meeting that's held has at least one attendee,** whatever the plan. That may be someone who isn't at work then. (reader.stet, plan.stet)
+- **People stay excused** until they're invited back, their meeting is removed or put back, or an edit drops them. An edit keeps them if the meeting has the same name and times, still invites them and has somebody left. It lists everyone else as dropped. (plan.stet, steps.stet)
+
+#### The plan and the calendars
+
+- **After any step, the plan keeps the ground rules, and every move fits** its attendees' hours and other meetings. So does a saved plan, once the changes that don't fit have gone back. (steps.stet, setbacks.stet)
+- **A change only goes back if it breaks a ground rule or doesn't fit, and is listed with a true reason.** Two moves that clash both go. Moving, removing, excusing and a whole plan never spoil another change. (setbacks.stet, steps.stet)
+- **No change is lost without a word.** A step on one meeting leaves the others' changes alone, and an edit keeps those whose meetings have the same name and times. The exceptions are the changes that go back. Those, and any that an edit drops, are listed. (plan.stet, steps.stet)
+- **A step that's refused changes nothing.** Putting back is never refused, and no step is refused for what it would send back. An edit is refused if it can't be read, or would replace calendars other than those it was meant to. (steps.stet)
+- **An attendee's name is only accepted if it means just one set of people,** whether it's taken as a person, a team, a role or "everyone". Finding those people and inviting them is only tested. (reader.stet)
+
+The proofs also cover what these rules rest on: no two meetings share a name (calendar.stet), and the definitions of who works and who's booked agree with a second wording, by the clock (definitions.stet).
+
+The compiler checks that only a step, Undo, Redo and sending back saved moves can save the plan or the calendars. What those last three save is only tested. (site/src/app.stet)
 
 ### Where the proofs stop
 
-They're about the rules' answers for the values that they're given, in calls that return. They don't rule out a panic, and indexes and sums that the compiler can't prove safe are checked at run time. A move that someone writes into the browser's storage by hand has to fit, but may not have its meeting's length or weeks.
+- **"Nobody loses out" is for the focus length that was chosen at the time.** Someone may have less focus time at another length, and may spend longer in meetings.
+- **A figure is exact for the plan that it was worked out from.** In a tab that has missed another's change, a move or an excuse may give more or less than was shown.
+- A move that's written into the browser's storage by hand has to fit, but may not have its meeting's length or weeks.
+- The proofs are about the rules' answers, and not what the page draws. They don't rule out a crash, or a calculation that never ends.
 
 ### Only tested
 
 - That the views give the rules the right people, plan, hours and focus length, and draw their answers. The page tests read the figures back from a small office that was worked out by hand (site/src/helpers.tests).
-- That the reader understands calendars and their ground rules as they were meant. Generated ones are written out and read back.
+- That calendars and their ground rules are read as they were meant. Generated ones are written out and read back.
+- Which of two equally good moves is made.
+- That a step's message names what went back and why, and what an edit dropped.
+- Which meetings count as the same when unreadable calendars are mended, and so which changes and excuses are kept.
 - Saving, Undo, and tabs that share a plan, including one that has missed another's change or failed to save its own. That the page shows only changes that fit and keep the ground rules after Undo, Redo, a reload or another tab's save is tried on generated plans.
 - That a whole plan is given the team, role, brush and focus length that were chosen, shows its progress, stops, and is dropped when something changes under it. Its speed, and its message when the worker can't be loaded, were only tried by hand.
-- That the page lists a meeting's people with their figures, gives each meeting one line in the plan with its "alone" figure, and names those whom an edit drops.
+- That the page lists a meeting's people with their figures, and gives each meeting one line in the plan with its "alone" figure.
 - That **Put all back** only invites back the people who are shown as excused, while the sample stands in.
 - That the page shows the ground rules, the fixed meetings, the protected time and who would lose what.
 - That the page says when the sample is standing in, and keeps the saved text.
