@@ -31,3 +31,31 @@ Each was seen, and those likeliest to hurt come first. The small office is the o
    - If a tab's save fails and another tab then saves, the first goes on failing even once there's room. It says that it couldn't save, and offers no way to save that work.
 
 Also, a limit of 0 or 121 for a whole plan gets just "This isn't valid.", which doesn't give the range.
+
+## 2027-01-09, at 0f4af54
+
+**No bug found.** This review looked where the one above didn't. The code is the same, so that one's gaps are still open.
+
+### What was tried
+
+All of it was on the built page, in Chromium. Touch, dark mode and high contrast were emulated.
+
+- 63 random sessions of 45 actions, which mixed teams, roles, dragged brushes, focus lengths, weeks and sorted columns with moves, removals, excuses, edits, Undo and Redo. After each action, a separate model checked the ranking, the average week, the brushed time, every cell and letter of the heat map, the bars of the teams and roles, "Everyone's week", the hardest hit day, the figure beside Remove, and who'd lose what at the first five listed times and a sample of the rest. Nothing differed.
+- The editor: typing key by key, an input method, Undo from a message while it's open, Back with edits, and pasted text with other line ends, tabs, a byte order mark or control characters.
+- Taps, double taps, drags and two fingers, on screens from 320 pixels wide. Dark mode, high contrast, and long or right-to-left names.
+- Coming Back to a tab after another has saved, leaving during a whole plan, whole plans in two tabs at once, twelve quick Stops, a hidden tab, storage that's blocked or cleared, and a tab of the last ticket's version left open.
+- 60 people and 120 meetings, with different hours on all twenty days, 60 teams and roles, and 60 `protect` lines. A best move took at most about 2 s, and a whole plan of eight moves under 6 s.
+
+### Gaps for the owner to decide
+
+Each was seen, and those likeliest to hurt come first.
+
+1. **The keyboard only reaches Use these calendars by way of "Discard your edits?".** Type a line in the editor. Tab and Shift Tab just change the indent, and Escape offers to discard the edits. Only after **Keep editing** does Tab leave the text, and nothing says so.
+2. **A second Enter on Remove removes another meeting.** On the sample, put the focus on Remove and press Enter twice. Grants stand-up goes, and so does Passports stand-up, which nobody chose. The message names just the second, though the plan lists both and Undo works. A double click or a double tap removes only one.
+3. **In high contrast (forced colours), the heat map and the day strips have no colour at all.** The map is an empty grid, the days in "Everyone's week" are blank, and the selected meeting's name is dark on dark.
+4. **An "alone" figure can be for a plan that nobody could carry out.** In the small office, remove Demo and move Check-in to Thu 15:30–16:00. Check-in shows "+8h alone", though alone it would put Ann and Bo in two meetings at once. The plan's total of +8h is right.
+5. **The page can suggest making room where no room would help.** Add `meeting Stand-up | Mon-Fri 16:00-16:15 | everyone` to the small office. Its list is empty, and says "Moving or removing another meeting may open one up." None can, since Cy doesn't work on Fridays, and the page doesn't name Cy.
+6. **Make the best move nearly stops while its tab is hidden.** On the sample it took 35 s. With 60 people it takes 1 s, but hadn't finished after three minutes hidden. It finishes at its usual speed once the tab is shown.
+7. **A touch screen can't show what's in a day strip or a cell of the map.** Neither a tap nor a long press brings up the tooltip, which is the only place that names a strip's meetings.
+
+Also, "Everyone's week" cuts a name off after about 21 letters, with no mark, so two long names can look the same. And a double click on **Make the best move** makes two moves in the small office.
