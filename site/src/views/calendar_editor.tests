@@ -152,6 +152,28 @@ test "the sample only takes the place of edits once they're discarded" {
   expect tab.value("Calendars") == sample_text
 }
 
+test "starting from the sample asks once if calendars of one's own are saved, readable or not" {
+  set_time_limit(120s)
+  own = each(small_office, two_designs)
+  typed: Text = if each(false, true) { "{own}\n# A note" } else { own }
+  tab = open_with(own)
+  tab.click("Edit the calendars")
+  if typed != own { tab.type("Calendars", typed) }
+  tab.click("Start from the sample")
+  expect tab.has_text(css("dialog"), "Your saved calendars would be replaced when you use the new")
+  expect tab.has_text(css("dialog"), "Your edits would be discarded.") == (typed != own)
+  tab.click("Keep editing")
+  expect tab.value("Calendars") == typed
+
+  tab.click("Start from the sample")
+  tab.click("Load the sample")
+  expect tab.count(css("dialog")) == 1 and tab.value("Calendars") == sample_text
+  tab.click("Cancel")
+  tab.click("Discard")
+  tab.reload()
+  expect saved_in(tab).text == own
+}
+
 // The buttons are found on the page, so that one that's added later is tried too.
 test "whatever is done next, what's been typed is kept or the person is asked first" {
   set_time_limit(120s)
