@@ -246,3 +246,43 @@ test "an edit's message names the people who are no longer excused, beside the d
   tab.click("Undo")
   expect saved_in(tab).plan == plan
 }
+
+// All that can be done to the calendars. The editor is opened first if it's needed.
+type Deed = start_from_sample | paste_the_sample | type_a_line | undo | other_tab_saves
+
+fn carry_out(tab: BrowserTab, deed: Deed) {
+  is_editing = tab.is_visible("Cancel")
+  if deed is :start_from_sample | :paste_the_sample | :type_a_line and not is_editing {
+    tab.click("Edit the calendars")
+  }
+
+  match deed {
+    :start_from_sample => if tab.is_enabled("Start from the sample") {
+      tab.click("Start from the sample")
+    }
+    :paste_the_sample => {
+      tab.press_in("Calendars", "ctrl+a")
+      tab.paste("Calendars", sample_text)
+    }
+    :type_a_line => tab.press_in("Calendars", "enter")
+    :undo => if not is_editing { tab.press("ctrl+z") }
+    :other_tab_saves => save_unheard(tab, pair, Plan {})
+  }
+
+  // "Discard your edits?" says nothing of what's saved, so it's the one question that gets a yes.
+  for answer in ["Discard", "Keep editing", "Keep mine"] {
+    if tab.is_visible(answer) { tab.click(answer) }
+  }
+}
+
+test "whatever is done, one's own calendars only give way to the sample if that's agreed to" {
+  set_time_limit(240s)
+  tab = open_with(each(small_office, two_designs, sample_text))
+  if saved_in(tab).text == sample_text { use_calendars(tab, solo) }
+  for _ in 0..2 { carry_out(tab, Deed.all[each(0..Deed.all.size)]) }
+  if tab.is_visible("Cancel") and tab.is_enabled("Use these calendars") {
+    tab.click("Use these calendars")
+  }
+
+  expect (saved_in(tab).text else sample_text) != sample_text
+}
