@@ -76,6 +76,7 @@ It's a page with no server, written in Stet. Stet's pages are experimental, and 
 - **An attendee's name has to mean just one set of people.** One that could mean two, as a person, a team, a role or "everyone", is refused at the meeting's line. It's accepted if they're all the same people, or no meeting uses it. A person's, team's or role's name can't have a comma, though a meeting's can.
 - **If the saved calendars can't be read,** the page shows the sample and says so, with the line and the mistake, until they're mended or replaced. Their text is kept, and the editor opens on it. If what's saved is too damaged to find the text in, the page says that instead, until the next change.
 - The plan that was saved with unreadable calendars is kept for when they're mended. The exception is a change to a meeting that has the name of one of the sample's, which is shown on the sample meanwhile. If it doesn't fit there, or breaks one of the sample's ground rules, it goes back for good at the next change to the plan. If the two meetings' times differ, it's dropped on mending. The page says so both times.
+- **The sample never replaces your own calendars without a question,** whether or not they can be read. **Start from the sample** asks once, and yours stay saved until you use the new ones. The page also asks if you use the sample's text without that button, and before an Undo that would go back to the sample. Redo doesn't ask again.
 - The page asks before edits to the calendars are discarded, and before it's left with a change that couldn't be saved.
 
 ## Limits
@@ -149,7 +150,7 @@ The compiler checks that only a step, Undo, Redo and sending back saved moves ca
 - That **Put all back** only invites back the people who are shown as excused, while the sample stands in.
 - That the page shows the ground rules, the fixed meetings, the protected time and who would lose what.
 - That the page says when the sample is standing in, and keeps the saved text.
-- That the page asks before typed calendars are lost or another tab's are replaced, and that the keyboard can reach the tooltips.
+- That the page asks before typed calendars are lost, another tab's are replaced or the sample replaces your own, and that the keyboard can reach the tooltips.
 - Moving the brush, choosing the hardest hit day, and putting figures into words.
 
 The splits, the ranking, the gains and losses, the ground rules, whole plans, excuses and the changes that go back are also compared, on generated calendars, with a plain model that counts every minute (rules/model.tests). So are the page's own ranking, weekly sums and gains from removals.

@@ -2,6 +2,7 @@
 import router
 import storage
 import extra/undo { History }
+import widgets/dialog
 import widgets/toasts
 import ../rules/calendar { Calendar }
 import ../rules/draft { Draft }
@@ -21,6 +22,9 @@ pub live text: Text = @saved.value.text else sample_text
 // the second case, a tab that was already open goes on with the calendars that it had.
 pub live mistake = first_mistake(@text)
 pub live is_damaged = @saved.is_unreadable and @saved.value.text is none
+
+// Whether or not they can be read.
+pub live has_own_calendars = @text != sample_text or @is_damaged
 
 // The calendars as they were written, and their meetings as the plan leaves them.
 pub live original = calendar_from(@text)
@@ -99,8 +103,35 @@ pub fn replace_calendars(seen: Str, written: Str) -> Bool {
   update(:rewrite(seen, written), "The calendars have changed.")
 }
 
-pub fn undo() {
+pub fn may_lose_own() -> Bool {
+  await dialog.confirm(
+    "Replace your calendars with the sample?",
+    accept: "Replace",
+    decline: "Keep mine",
+    is_destructive: true,
+  )
+}
+
+// The calendars that Undo would leave.
+fn text_before() -> Text {
+  var version = current()
+  if not @history.undo(edit version) { return @text }
+  text_then = copy version.workspace.text
+  @history.redo(edit version)
+  text_then else sample_text
+}
+
+pub action undo() {
+  skip if running
+
   catch_up()
+
+  // Redo would then have the only copy, which a reload or the next step erases.
+  if @text != sample_text and text_before() == sample_text {
+    if not await may_lose_own() { return }
+    catch_up()
+  }
+
   var now = current()
   if @history.undo(edit now) { restore(now) }
   announce.stop()

@@ -11,6 +11,9 @@ var is_open = false
 var opened_with = ""
 var draft = ""
 
+// Since the editor opened, they've been told that their calendars would be replaced, and agreed.
+var has_agreed = false
+
 live has_edits = @is_open and @draft != @opened_with
 live mistake = first_mistake(@draft)
 
@@ -21,6 +24,7 @@ fn whole_line(line: Size) -> Mark {
 fn open() {
   @opened_with = workspace.text
   @draft = workspace.text
+  @has_agreed = false
   @is_open = true
 }
 
@@ -39,6 +43,8 @@ action save() {
       is_destructive: true,
     )
     if not is_meant { return }
+  } else if @draft == sample_text and newest != sample_text and not @has_agreed {
+    if not await workspace.may_lose_own() { return }
   }
 
   if @draft == newest or workspace.replace_calendars(newest, @draft) { @is_open = false }
@@ -63,7 +69,23 @@ action close() {
 action start_from_sample() {
   skip if running
 
-  if await may_discard() { @draft = sample_text }
+  workspace.catch_up()
+  if workspace.has_own_calendars {
+    edits = if @has_edits { " Your edits would be discarded." } else { "" }
+    is_meant = await dialog.confirm(
+      "Start from the sample?",
+      detail: "Your saved calendars would be replaced when you use the new ones.{edits}",
+      accept: "Load the sample",
+      decline: "Keep editing",
+      is_destructive: true,
+    )
+    if not is_meant { return }
+    @has_agreed = true
+  } else if not await may_discard() {
+    return
+  }
+
+  @draft = sample_text
 }
 
 task protect_edits {

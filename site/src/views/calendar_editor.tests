@@ -26,6 +26,7 @@ test "edited calendars are used and kept, and the sample can come back" {
   expect figures(tab) == ["30m", "1h", "6h 30m", "1 of 1"]
   tab.click("Edit the calendars")
   tab.click("Start from the sample")
+  tab.click("Load the sample")
   tab.click("Use these calendars")
   expect figures(tab)[3] == "0 of 18"
   tab.click("Undo")
@@ -140,7 +141,7 @@ test "the browser asks before a reload only while the editor has edits" {
 
 test "the sample only takes the place of edits once they're discarded" {
   set_time_limit(120s)
-  tab = open_with(small_office)
+  tab = open_tab("/")
   tab.click("Edit the calendars")
   tab.type("Calendars", solo)
   tab.click("Start from the sample")
@@ -172,6 +173,35 @@ test "starting from the sample asks once if calendars of one's own are saved, re
   tab.click("Discard")
   tab.reload()
   expect saved_in(tab).text == own
+}
+
+test "it also asks about calendars that another tab has saved unheard, or that are damaged" {
+  set_time_limit(120s)
+  tab = open_tab("/")
+  tab.click("Edit the calendars")
+  tab.type("Calendars", solo)
+  tab.store(
+    :local,
+    "workspace",
+    each(json.fill(`{"text": ?}`, pair), `{"text": "`),
+    is_heard: false,
+  )
+  tab.click("Start from the sample")
+  expect tab.is_visible("Start from the sample?")
+}
+
+test "Undo asks before it goes back to the sample, and Redo brings one's own back" {
+  set_time_limit(120s)
+  tab = open_tab("/")
+  use_calendars(tab, solo)
+  tab.click(each("Undo", "Undo that"))
+  tab.click("Keep mine")
+  expect has_saved(tab, solo) and tab.is_disabled("Redo")
+  tab.click("Undo")
+  tab.click("Replace")
+  expect saved_in(tab).text is none
+  tab.click("Redo")
+  expect has_saved(tab, solo)
 }
 
 // The buttons are found on the page, so that one that's added later is tried too.
