@@ -4,6 +4,7 @@ import ./rules/calendar { Person }
 import ./rules/fixtures { on, random_calendar, written }
 import ./rules/model
 import ./rules/times { every_weekday }
+import ./sample { sample_text }
 import ./words
 
 with test_tabs
@@ -28,6 +29,23 @@ test "the summary is the average week of the chosen team and role" {
   tab.click("Ops")
   tab.click("All roles")
   expect figures(tab) == ["2h 55m", "5h 5m", "24h 40m", "3 of 3"]
+}
+
+test "a stray space in a role's name makes no second role, and leaves nobody out" {
+  set_time_limit(120s)
+  (from, to) = each(
+    ("Grants | Product manager", "Grants | Product  manager"),
+    ("Grants | Product manager", "Grants | Product\tmanager"),
+    ("Grants | Product manager", "Grants | Product\u{a0}manager"),
+    ("15:30 | Product manager", "15:30 | Product  manager"),
+  )
+
+  tab = open_with(sample_text.replace(from, to))
+  expect not tab.is_visible(css(".sample-notice"))
+  expect tab.texts(css(".filter")).count(label => label.starts_with("Product")) == 1
+  expect figures(tab) == ["10h", "20h 25m", "6h 35m", "0 of 18"]
+  tab.click("Portfolio board")
+  expect tab.is_visible("Tue 14:00–15:30 · 6 people")
 }
 
 test "the focus length decides what's a scrap" {

@@ -1,4 +1,5 @@
 import ../helpers { office_with, small_office, two_designs }
+import ../sample { sample_text }
 import ./fixtures { on, random_calendar, with_random_rules, written }
 
 const people = "person Ann | Web | Dev | Mon 9:00-10:00\nperson Bo | Ops | Dev | Mon 9:00-10:00\nperson Cy | Ops | Lead | Mon 9:00-10:00\n"
@@ -40,6 +41,12 @@ test "a team or a role is one group however it's typed, and keeps its first spel
     """)
   expect calendar.meetings[0].attendees == [0, 1]
   expect "{calendar.people[1].team} | {calendar.people[1].role}" == first
+}
+
+test "a protected role can have a stray space" {
+  calendar = read_calendar("{sample_text}\nprotect Fri 15:00-18:00 | Product  manager")
+  expect calendar.people.filter(it => it.protected.has(on([4], 1500, 1800))).map(it => it.name)
+    == ["Helen Zhou", "Yasmin Haddad", "Gareth Moss"]
 }
 
 test "a mistake in a line is explained" {
