@@ -43,6 +43,54 @@ test "a team or a role is one group however it's typed, and keeps its first spel
   expect "{calendar.people[1].team} | {calendar.people[1].role}" == first
 }
 
+// The last two are the narrow and the figure-width no-break spaces.
+const blanks: List<Text> = [" ", "\t", "\u{a0}", "\u{202f}", "\u{2007}"]
+
+type Run = List<u8> where 1 <= it.size <= 3
+
+// Each _ is a gap between two words of a team's or a role's name.
+const gapped = """
+  person Ann | Web_and_app | Tech_lead | Mon 9:00-10:00
+  person Bo | Web_and_app | Designer | Mon 9:00-10:00
+  person Cy | Ops | Tech_lead | Mon 9:00-10:00
+  meeting Sync | Mon 9:00-9:30 | Web_and_app
+  meeting Board | Mon 9:30-10:00 | Bo, Tech_lead
+  protect Tue 9:00-10:00 | Web_and_app
+  protect Wed 9:00-10:00 | Tech_lead
+  """
+
+test "however teams and roles are spaced, and wherever, the calendars are the same" (
+  runs: [Run; 12],
+) {
+  var text = ""
+  for at, part in gapped.split('_').list() {
+    if at > 0 {
+      text.add(runs[at - 1].map(pick => blanks[Int(pick) % blanks.size]).join(""))
+    }
+
+    text.add(part)
+  }
+
+  expect read_calendar(text) == read_calendar(gapped.replace("_", " "))
+}
+
+test "any other slip makes a different team or role" {
+  slip = each("Techlead", "Tech-lead", "Te ch lead", "Tech\u{2003}lead", "Tech \u{200b}lead")
+  calendar = read_calendar(gapped.replace("Ops | Tech_lead", "Ops | {slip}").replace("_", " "))
+  expect calendar.people[2].role == slip and calendar.meetings[1].attendees == [0, 1]
+}
+
+test "the spacing of a person's or a meeting's name still matters" {
+  calendar = read_calendar("""
+    person Ann Lee | Web | Dev | Mon 9:00-10:00
+    person Ann  Lee | Web | Dev | Mon 9:00-10:00
+    meeting Big sync | Mon 9:00-9:30 | Ann Lee
+    meeting Big  sync | Mon 9:00-9:30 | Ann  Lee
+    """)
+  expect calendar.meetings.map(it => (it.name, it.attendees))
+    == [("Big sync", [0]), ("Big  sync", [1])]
+}
+
 test "a protected role can have a stray space" {
   calendar = read_calendar("{sample_text}\nprotect Fri 15:00-18:00 | Product  manager")
   expect calendar.people.filter(it => it.protected.has(on([4], 1500, 1800))).map(it => it.name)
