@@ -72,7 +72,7 @@ It's a page with no server, written in Stet. Stet's pages are experimental, and 
 
 ## The calendars
 
-- Teams or roles whose names differ only in case, in space at the ends or in how an accent was typed are the same. People's names, and "everyone", have to match exactly.
+- Teams or roles whose names differ only in case, in space at the ends or in how an accent was typed are the same. Inside such a name, wherever it's written, any run of spaces, tabs or no-break spaces counts as one space. **Any other slip still makes a different team or role,** such as `Productmanager`. People's and meetings' names, and "everyone", have to match exactly.
 - **An attendee's name has to mean just one set of people.** One that could mean two, as a person, a team, a role or "everyone", is refused at the meeting's line. It's accepted if they're all the same people, or no meeting uses it. A person's, team's or role's name can't have a comma, though a meeting's can.
 - **If the saved calendars can't be read,** the page shows the sample and says so, with the line and the mistake, until they're mended or replaced. Their text is kept, and the editor opens on it. If what's saved is too damaged to find the text in, the page says that instead, until the next change.
 - The plan that was saved with unreadable calendars is kept for when they're mended. The exception is a change to a meeting that has the name of one of the sample's, which is shown on the sample meanwhile. If it doesn't fit there, or breaks one of the sample's ground rules, it goes back for good at the next change to the plan. If the two meetings' times differ, it's dropped on mending. The page says so both times.
@@ -141,6 +141,7 @@ The compiler checks that only a step, Undo, Redo and sending back saved moves ca
 
 - That the views give the rules the right people, plan, hours and focus length, and draw their answers. The page tests read the figures back from a small office that was worked out by hand (site/src/helpers.tests).
 - That calendars and their ground rules are read as they were meant. Generated ones are written out and read back.
+- That a team or a role is the same however it's spaced, which is tried on generated runs of spaces.
 - Which of two equally good moves is made.
 - That a step's message names what went back and why, and what an edit dropped.
 - Which meetings count as the same when unreadable calendars are mended, and so which changes and excuses are kept.

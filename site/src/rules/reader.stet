@@ -16,12 +16,21 @@ pub data Mistake { line: Size, message: Text }
 
 type Problem { message: Text }
 
-// How each team and role was first written, by its `name_key`. One that's typed again in another
-// case, or with an invisible difference, is the same group.
+// How each team and role was first written, by its `group_key`. One that's typed again in another
+// case, or with other spacing, is the same group.
 type Spellings = Map<Text, Text>
 
+fn group_key(name: Str) -> Text { unicode.name_key(single_spaced(name)) }
+
 fn spelled(group: Str, edit spellings: Spellings) -> Text {
-  spellings.get_or_insert(unicode.name_key(group), group)
+  spellings.get_or_insert(group_key(group), single_spaced(group))
+}
+
+// Unicode has three no-break spaces: the usual one, a narrow one and one as wide as a figure.
+fn single_spaced(name: Str) -> Text {
+  var spaced: Text = name
+  for blank in ["\t", "\u{a0}", "\u{202f}", "\u{2007}"] { spaced = spaced.replace(blank, " ") }
+  spaced.split(' ').list().filter(word => not word.is_empty()).join(" ")
 }
 
 fn refuse(message: Str) -> never { fail Problem { message } }
@@ -186,7 +195,7 @@ fn read_attendees(text: Str, people: [Person], spellings: Spellings) -> List<Int
     }
 
     name = part.trim()
-    group = spellings.get(unicode.name_key(name))
+    group = spellings.get(group_key(name))
     for person in people_called(name, group, people) { invited.add(person.id) }
   }
 
