@@ -1,7 +1,7 @@
 import test_tabs { BrowserTab, css, open_tab, wait }
 import ../helpers {
-  changed, figures, move_to, office_with, open_with, ranking, remove, save_unheard, saved_in,
-  small_office, total, use_calendars,
+  changed, figures, move_to, office_with, open_with, open_with_plan, ranking, remove, save_unheard,
+  saved_in, small_office, total, use_calendars,
 }
 import ../rules/fixtures { excusing }
 import ../rules/plan { Plan }
@@ -67,6 +67,58 @@ test "the last attendee can't be excused" {
   expect tab.is_disabled("Excuse Bo") and tab.is_visible("The last attendee can't be excused.")
   tab.click("Supplier call")
   expect tab.is_disabled("Excuse Cy")
+}
+
+// Cy doesn't work on Fridays.
+const with_retro = "{small_office}\nmeeting Retro | Fri 14:00-15:00 | everyone"
+
+const nobody_else =
+  "Can't be excused, since no other attendee is at work at its time in the calendars."
+
+test "the last attendee who's at work can't be excused, and the page says why" {
+  tab = open_with("{with_retro} | fixed")
+  tab.click("Retro")
+  expect listed(tab) == ["Ann +2h", "Bo +2h", "Cy ±0h"] and not tab.is_visible(nobody_else)
+  tab.click("Excuse Ann")
+  expect total(tab) == ["+2h"] and tab.is_disabled("Excuse Bo") and tab.is_visible(nobody_else)
+  expect tab.texts(css(".ranking .name")).has("Retro") and tab.is_enabled("Invite back Ann")
+  tab.click("Excuse Cy")
+  expect listed(tab) == ["Ann Excused", "Bo +2h", "Cy Excused"] and tab.is_disabled("Excuse Bo")
+}
+
+test "a saved plan that leaves nobody at work in a meeting excuses nobody from it" {
+  tab = open_with_plan("{with_retro} | fixed", excusing("Retro", ["Ann", "Bo"]))
+  expect changed(tab) == [] and total(tab) == []
+  tab.click("Retro")
+  expect listed(tab) == ["Ann +2h", "Bo +2h", "Cy ±0h"]
+}
+
+test "who's at work goes by a meeting's time in the calendars, even once it's moved" {
+  tab = open_with(with_retro)
+  move_to(tab, "Retro", "Mon 11:00–12:00")
+  excuse(tab, "Retro", "Ann")
+  expect tab.is_disabled("Excuse Bo") and tab.is_visible(nobody_else)
+}
+
+test "it's enough that another attendee is at work for some of the occurrences" {
+  tab = open_with("{small_office}\nmeeting Stand-up | Mon-Fri 16:45-17:00 | Ann, Cy")
+  excuse(tab, "Stand-up", "Ann")
+  expect total(tab) == ["+45m"]
+}
+
+test "an edit that leaves nobody at work in a meeting invites everyone back, and says so" {
+  set_time_limit(120s)
+  with_wrap = "{small_office}\nmeeting Wrap | Thu 10:00-11:00 | Ann, Cy"
+  tab = open_with(with_wrap)
+  excuse(tab, "Wrap", "Ann")
+  expect total(tab) == ["+3h"]
+  use_calendars(tab, with_wrap.replace("Mon-Thu", "Mon-Wed"))
+  expect saved_in(tab).plan == Plan {} and listed(tab) == ["Ann +3h", "Cy ±0h"]
+  expect tab.is_visible(
+    "The calendars have changed. Dropped from your plan: excusing Ann from Wrap."
+  )
+  tab.click("Undo")
+  expect saved_in(tab).text == with_wrap and details(tab) == ["Excused: Ann"]
 }
 
 test "the figure beside Excuse follows the rest of the plan, and is what's then gained" {
