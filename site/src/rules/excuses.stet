@@ -3,7 +3,7 @@
 import ./calendar { Meeting, Person, all_but }
 import ./day { FocusLength }
 import ./split { focus_of, split_person }
-import ./times { whole_week }
+import ./times { Day, Times, slots_a_day, whole_week }
 
 // The meeting without the people of these names. Somebody has to attend, so if they're all the
 // people that it has, nobody is excused.
@@ -24,6 +24,17 @@ pub fn without(meeting: Meeting, names: [Text], people: [Person]) -> Meeting {
 
 pub spec fn is_called(id: Int, names: [Text], people: [Person]) -> Bool {
   any person in people { person.id == id and names.has(person.name) }
+}
+
+// One of the meeting's attendees is at work for some part of some occurrence of these times.
+pub spec fn has_someone_there(meeting: Meeting, times: Times, people: [Person]) -> Bool {
+  any person in people { person.attends(meeting) and works_during(person, times) }
+}
+
+pub spec fn works_during(person: Person, times: Times) -> Bool {
+  any day: Day {
+    any slot in 0..slots_a_day { times.covers(day, slot) and person.works(day, slot) }
+  }
 }
 
 pub fn can_excuse(person: Person, meeting: Meeting) -> Bool {

@@ -3,7 +3,7 @@
 import json { Json }
 import ./calendar { Calendar, Meeting, Person, are_attended, are_numbered, have_own_names }
 import ./day { FocusLength, is_focus }
-import ./excuses { without }
+import ./excuses { has_someone_there, without }
 import ./split { focus_of, split_people }
 import ./times { Day, Times, whole_week }
 
@@ -251,6 +251,17 @@ pub fn Plan.apply(self, people: [Person], meetings: [Meeting]) -> List<Meeting> 
 
   // Whatever the plan, even one that was saved by hand, it leaves no meeting with nobody in it.
   claim if are_attended(meetings, people.size) { are_attended(result, people.size) }
+
+  // Nor with nobody there at its time in the calendars, if anyone who's invited is at work then.
+  claim every meeting in meetings {
+    every kept in result {
+      if have_own_names(meetings)
+          and kept.name == meeting.name
+          and has_someone_there(meeting, meeting.times, people) {
+        has_someone_there(kept, meeting.times, people)
+      }
+    }
+  }
 
   var planned = List<Meeting>()
   for meeting in meetings {
