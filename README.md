@@ -48,13 +48,14 @@ It's a page with no server, written in Stet. Stet's pages are experimental, and 
 
 - A meeting's panel lists everyone who's invited, in the calendars' order, and folds a list of more than six. Beside **Excuse** is the focus time a week that this would give that person, with the rest of the plan as it is.
 - Someone who's excused attends none of the meeting's occurrences, and counts as not invited in every figure, head count, listed time and ground rule. They stay in the list, with **Invite back**.
-- A meeting's last attendee can't be excused. People can be excused from a fixed meeting.
+- **Someone can only be excused if another attendee is at work** for some part of some occurrence, and the page says why not. That goes by the meeting's time in the calendars, even if it's been moved, since it may go back. A single occurrence may still have nobody there.
+- If none of those invited is at work at that time, anyone but the last attendee can be excused. People can be excused from a fixed meeting.
 - Excusing and inviting back are each a step in the plan, and leave the calendars' text alone. Either one keeps that meeting selected for as long as it's ranked. If it stops being ranked for anyone, **Put back** is the way to invite people back.
 - A meeting has one line in the plan, whose "alone" figure is for its move and its excused people together. Those that only have people excused are listed last. Removing the meeting replaces both, and **Put back** restores its time and its people.
 - **Inviting someone back can spoil a move,** of that meeting or of another of theirs. The move then goes back, as under "The plan". People stay excused when their meeting goes back, or is moved to its own time.
 - "Make the best move" and a whole plan excuse nobody and invite nobody back.
-- Editing the calendars keeps someone excused while the meeting has the same name and times, and still invites a person of that name. If nobody would be left attending, everyone is invited back. The step's message names each person who's dropped, and their meeting.
-- A saved plan may excuse someone who isn't invited, or all who are, as when the sample stands in for calendars that can't be read. That has no effect and isn't shown. It stays saved until that meeting's people are next changed, or it's removed or put back, or the calendars are edited.
+- Editing the calendars keeps someone excused while the meeting has the same name and times, and still invites a person of that name. If that wouldn't leave the attendee that the rules above ask for, everyone is invited back. The step's message names each person who's dropped, and their meeting.
+- A saved plan may excuse someone who isn't invited, as when the sample stands in for calendars that can't be read, or so many that it doesn't leave that attendee. That has no effect and isn't shown. It stays saved until that meeting's people are next changed, or it's removed or put back, or the calendars are edited.
 
 ## A whole plan
 
@@ -114,9 +115,10 @@ These hold for any calendars, at whichever focus length is chosen. A meeting's a
 #### Excusing someone
 
 - **Excusing someone never lessens their focus time, and changes nobody else's meetings, scraps or focus time.** They gain exactly the figure that's worked out for them. (excuses.stet, steps.stet)
-- **Any attendee but the last can be excused, and anyone who's excused can be invited back.** Neither changes who else attends what. The page only offers either while the meeting is ranked. (steps.stet)
-- **Every meeting that's held has at least one attendee,** whatever the plan. That may be someone who isn't at work then. (reader.stet, plan.stet)
-- **People stay excused** until they're invited back, their meeting is removed or put back, or an edit drops them. An edit keeps them if the meeting has the same name and times, still invites them and has somebody left. It lists everyone else as dropped. (plan.stet, steps.stet)
+- **An attendee can be excused just when another is left, who's at work during the meeting if anyone invited is. Anyone who's excused can be invited back.** Neither changes who else attends what. The page only offers either while the meeting is ranked. (steps.stet)
+- **Every meeting that's held has at least one attendee,** whatever the plan. (reader.stet, plan.stet)
+- **If anyone who's invited to a meeting is at work during it in the calendars, so is one of its attendees,** whatever the plan. That may be for just part of one occurrence. (plan.stet)
+- **People stay excused** until they're invited back, their meeting is removed or put back, or an edit drops them. An edit keeps them if the meeting has the same name and times, still invites them and has such an attendee left. It lists everyone else as dropped. (plan.stet, steps.stet)
 
 #### The plan and the calendars
 
@@ -147,7 +149,7 @@ The compiler checks that only a step, Undo, Redo and sending back saved moves ca
 - Which meetings count as the same when unreadable calendars are mended, and so which changes and excuses are kept.
 - Saving, Undo, and tabs that share a plan, including one that has missed another's change or failed to save its own. That the page shows only changes that fit and keep the ground rules after Undo, Redo, a reload or another tab's save is tried on generated plans.
 - That a whole plan is given the team, role, brush and focus length that were chosen, shows its progress, stops, and is dropped when something changes under it. Its speed, and its message when the worker can't be loaded, were only tried by hand.
-- That the page lists a meeting's people with their figures, and gives each meeting one line in the plan with its "alone" figure.
+- That the page lists a meeting's people with their figures, says who can't be excused and why, and gives each meeting one line in the plan with its "alone" figure.
 - That **Put all back** only invites back the people who are shown as excused, while the sample stands in.
 - That the page shows the ground rules, the fixed meetings, the protected time and who would lose what.
 - That the page says when the sample is standing in, and keeps the saved text.

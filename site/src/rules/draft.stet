@@ -141,6 +141,11 @@ proof fn a_harmless_move(
   claim focus_with(after, calendar, length) - focus_with(before, calendar, length)
     == total_gain(meeting, times, calendar.people, was, length)
 
+  prove every it in calendar.meetings {
+    after.attended(it, calendar.people) == before.attended(it, calendar.people)
+  }
+
+  prove every it in now { it.name == meeting.name or was.has(it) }
   a_free_change_spoils_nothing(meeting.name, before, after, calendar)
   spec moved = with_move(was, meeting, times)
   prove every it in now { moved.has(it) }

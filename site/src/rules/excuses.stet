@@ -2,24 +2,44 @@
 // change when the calendars' lines are reordered.
 import ./calendar { Meeting, Person, all_but }
 import ./day { FocusLength }
+import ./ground_rules { overlap }
 import ./split { focus_of, split_person }
 import ./times { Day, Times, slots_a_day, whole_week }
 
-// The meeting without the people of these names. Somebody has to attend, so if they're all the
-// people that it has, nobody is excused.
+// The meeting without the people of these names, or as it is if that wouldn't leave enough. It has
+// to be at its own times, since one that's been moved may go back.
 pub fn without(meeting: Meeting, names: [Text], people: [Person]) -> Meeting {
-  spec leaves_someone = any id in meeting.attendees { not is_called(id, names, people) }
   claim result == Meeting { ..meeting, attendees: result.attendees }
   claim every id: Int {
     result.attendees.has(id)
-      == (meeting.attendees.has(id) and not (leaves_someone and is_called(id, names, people)))
+      == (meeting.attendees.has(id)
+        and not (leaves_enough(meeting, names, people) and is_called(id, names, people)))
   }
 
   claim result.attendees.is_empty() == meeting.attendees.is_empty()
+  claim has_someone_there(result, meeting.times, people)
+    == has_someone_there(meeting, meeting.times, people)
 
   if names.is_empty() { return meeting }
   left = meeting.attendees.filter(id => not people.any(it => it.id == id and names.has(it.name)))
-  if left.is_empty() { meeting } else { Meeting { ..meeting, attendees: left } }
+  thinned = Meeting { ..meeting, attendees: left }
+  is_enough = not left.is_empty()
+    and (is_anyone_at_work(thinned, people) or not is_anyone_at_work(meeting, people))
+  if is_enough { thinned } else { meeting }
+}
+
+// Somebody has to be left. If any attendee is at work during the meeting, one of those has to be.
+pub spec fn leaves_enough(meeting: Meeting, names: [Text], people: [Person]) -> Bool {
+  opaque
+
+  (any id in meeting.attendees { not is_called(id, names, people) })
+    and if has_someone_there(meeting, meeting.times, people) {
+      any person in people {
+        person.attends(meeting)
+          and not is_called(person.id, names, people)
+          and works_during(person, meeting.times)
+      }
+    }
 }
 
 pub spec fn is_called(id: Int, names: [Text], people: [Person]) -> Bool {
@@ -32,13 +52,22 @@ pub spec fn has_someone_there(meeting: Meeting, times: Times, people: [Person]) 
 }
 
 pub spec fn works_during(person: Person, times: Times) -> Bool {
+  opaque
+
   any day: Day {
     any slot in 0..slots_a_day { times.covers(day, slot) and person.works(day, slot) }
   }
 }
 
-pub fn can_excuse(person: Person, meeting: Meeting) -> Bool {
-  person.attends(meeting) and meeting.attendees.any(id => id != person.id)
+fn is_anyone_at_work(meeting: Meeting, people: [Person]) -> Bool {
+  claim result == has_someone_there(meeting, meeting.times, people)
+
+  people.any(it => it.attends(meeting) and it.hours.any(hours => overlap(hours, meeting.times)))
+}
+
+// `meeting` is at its own times, with those who now attend it.
+pub fn can_excuse(person: Person, meeting: Meeting, people: [Person]) -> Bool {
+  person.attends(meeting) and not person.attends(without(meeting, [person.name], people))
 }
 
 // The minutes of focus time over the four weeks that someone would gain by not attending.

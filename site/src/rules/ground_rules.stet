@@ -77,7 +77,7 @@ fn lies_inside(times: Times, window: [Times]) -> Bool {
   true
 }
 
-fn overlap(one: Times, other: Times) -> Bool {
+pub fn overlap(one: Times, other: Times) -> Bool {
   claim result == share_time(one, other)
 
   if not one.span.overlaps(other.span) { return false }

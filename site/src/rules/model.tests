@@ -150,6 +150,20 @@ fn can_go(person: Person, meeting: Meeting, others: [Meeting]) -> Bool {
   true
 }
 
+// Whether just these people would be enough for a meeting that's as the calendars have it.
+pub fn are_enough(left: [Person], meeting: Meeting, people: [Person]) -> Bool {
+  var present = List<Person>()
+  for day in 0..20 {
+    for minute in meeting.times.span.start * 15..meeting.times.span.end * 15 {
+      present.append(
+        people.filter(it => is_invited(it, [meeting], day, minute) and is_working(it, day, minute))
+      )
+    }
+  }
+
+  left.any(person => present.is_empty() or present.has(person))
+}
+
 // Whether the ground rules let a meeting be moved to where it is.
 pub fn is_allowed(meeting: Meeting, people: [Person]) -> Bool {
   if meeting.leeway == :fixed { return false }

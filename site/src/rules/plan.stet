@@ -105,7 +105,7 @@ pub spec fn only_sets_attendance(
 }
 
 // When the calendars are edited, a change is kept only if its meeting is still at the same times.
-// So is someone's being excused, if it still invites them and somebody else attends.
+// So is someone's being excused, if it still invites them and enough others attend.
 pub fn Plan.carry_over(edit self, before: [Meeting], after: [Meeting], people: [Person]) {
   claim every name: Text {
     @changes.get(name)

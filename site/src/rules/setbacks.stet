@@ -203,6 +203,59 @@ pub proof fn a_free_change_spoils_nothing(
   }
 
   claim is_possible(after, calendar)
+
+  prove every meeting in calendar.meetings {
+    meeting.name == name
+      or after.attended(meeting, calendar.people) == before.attended(meeting, calendar.people)
+  }
+
+  prove every other in after.apply(calendar.people, calendar.meetings) {
+    other.name == name or before.apply(calendar.people, calendar.meetings).has(other)
+  }
+
+  spec now = after.apply(calendar.people, calendar.meetings)
+  prove every it in now {
+    it.name != name or suits_everyone(it, it.times, calendar.people, now)
+  }
+
+  prove every meeting in calendar.meetings {
+    if meeting.name != name and after.changes.get(meeting.name) is some(:moved(times)) {
+      may_be_held(meeting, times, before, calendar)
+        and now.has(Meeting { ..after.attended(meeting, calendar.people), times })
+    }
+  }
+
+  prove every meeting in calendar.meetings {
+    if meeting.name != name and after.changes.get(meeting.name) is some(:moved(times)) {
+      suits_everyone(after.attended(meeting, calendar.people), times, calendar.people, now)
+    }
+  } by {
+    if meeting.name != name and after.changes.get(meeting.name) is some(:moved(times)) {
+      a_clash_takes_two(
+        after.attended(meeting, calendar.people),
+        times,
+        calendar.people,
+        before.apply(calendar.people, calendar.meetings),
+        now,
+      )
+    }
+  }
+}
+
+// A meeting goes on fitting while each of the others is as it was, or else fits.
+proof fn a_clash_takes_two(
+  meeting: Meeting,
+  times: Times,
+  people: [Person],
+  was: [Meeting],
+  now: [Meeting],
+) {
+  require suits_everyone(meeting, times, people, was) and now.has(Meeting { ..meeting, times })
+  require every other in now {
+    was.has(other) or suits_everyone(other, other.times, people, now)
+  }
+
+  claim suits_everyone(meeting, times, people, now)
 }
 
 // Someone who's excused is in nobody's way, and their hours and protected time no longer matter.

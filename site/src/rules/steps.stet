@@ -6,7 +6,9 @@ import ./calendar { Calendar, Meeting, Person, all_but, are_attended }
 import ./day { FocusLength, divide_day, is_focus }
 import ./draft { Draft, equal_plans_are_alike, harms_nobody, only_adds_moves }
 import ./effect { with_move }
-import ./excuses { can_excuse, gain_if_excused, is_called }
+import ./excuses {
+  can_excuse, gain_if_excused, has_someone_there, is_called, leaves_enough, works_during,
+}
 import ./plan {
   Change, Excuse, Plan, carries_excuses, changes_only, is_listed, is_unmoved, only_sets_attendance,
 }
@@ -370,16 +372,28 @@ fn move_meeting(edit plan: Plan, name: Str, times: Times, calendar: Calendar) ->
   true
 }
 
-// The meeting is held, and this person attends it with somebody else. It may be fixed.
+// The meeting is held, and can do without this person. It may be fixed.
 spec fn may_excuse(name: Str, person_name: Str, plan: Plan, calendar: Calendar) -> Bool {
-  any meeting in plan.apply(calendar.people, calendar.meetings) {
+  any original in calendar.meetings {
     any person in calendar.people {
-      meeting.name == name
+      original.name == name
         and person.name == person_name
-        and person.attends(meeting)
-        and any id in meeting.attendees { id != person.id }
+        and plan.times_for(original) is not none
+        and can_spare(person, original, plan.attended(original, calendar.people), calendar.people)
     }
   }
+}
+
+// They attend with somebody else. If anyone who's invited is at work at its time in the calendars,
+// then another attendee is.
+spec fn can_spare(person: Person, original: Meeting, attended: Meeting, people: [Person]) -> Bool {
+  person.attends(attended)
+    and (any id in attended.attendees { id != person.id })
+    and if has_someone_there(original, original.times, people) {
+      any other in people {
+        other.id != person.id and other.attends(attended) and works_during(other, original.times)
+      }
+    }
 }
 
 spec fn is_excused(name: Str, person_name: Str, plan: Plan, calendar: Calendar) -> Bool {
@@ -404,15 +418,24 @@ fn excuse(edit plan: Plan, name: Str, person_name: Str, calendar: Calendar) -> B
   original = calendar.meetings.first_where(it => it.name == name) else return false
   person = calendar.people.first_where(it => it.name == person_name) else return false
   if plan.times_for(original) is none { return false }
-  if not can_excuse(person, plan.attended(original, calendar.people)) { return false }
+  attended = plan.attended(original, calendar.people)
+  prove has_someone_there(attended, original.times, calendar.people)
+    == has_someone_there(original, original.times, calendar.people)
+  prove every it in calendar.people {
+    is_called(it.id, [person.name], calendar.people) == (it.id == person.id)
+  }
+
+  prove can_excuse(person, attended, calendar.people)
+    == can_spare(person, original, attended, calendar.people)
+  if not can_excuse(person, attended, calendar.people) { return false }
   names = plan.excused_from(original, calendar.people) + [person.name]
-  spec attended = plan.attended(original, calendar.people)
   prove every it in calendar.people {
     names.has(it.name)
       == (it.id == person.id or (it.attends(original) and not it.attends(attended)))
   }
 
   prove any id in attended.attendees { not is_called(id, names, calendar.people) }
+  prove leaves_enough(original, names, calendar.people)
   plan.set_excused(name, names)
   prove every it in calendar.people {
     it.attends(plan.attended(original, calendar.people))
@@ -433,7 +456,16 @@ fn invite_back(edit plan: Plan, name: Str, person_name: Str, calendar: Calendar)
   original = calendar.meetings.first_where(it => it.name == name) else return false
   excused = plan.excused_from(original, calendar.people)
   if not excused.has(person_name) { return false }
-  plan.set_excused(name, excused.filter(other => other != person_name))
+  names = excused.filter(other => other != person_name)
+  spec attended = plan.attended(original, calendar.people)
+  prove every id in attended.attendees { not is_called(id, names, calendar.people) }
+  prove leaves_enough(original, names, calendar.people)
+  plan.set_excused(name, names)
+  prove every it in calendar.people {
+    it.attends(plan.attended(original, calendar.people))
+      == (it.name == person_name or it.attends(attended))
+  }
+
   true
 }
 

@@ -181,6 +181,17 @@ test "nobody is excused twice, or from a meeting that has been removed" {
   expect workspace.take_step(:excuse("Planning", "Cy")) is none
 }
 
+test "the last attendee at work in the calendars isn't excused, even if the meeting has moved" {
+  text = "{small_office}\nmeeting Retro | Fri 14:00-15:00 | everyone"
+  var workspace = Workspace { text, plan: excusing("Retro", ["Ann"]) }
+  if each(false, true) {
+    expect workspace.take_step(:move("Retro", on([0], 1100, 1200))) is not none
+  }
+
+  expect workspace.take_step(:excuse("Retro", "Bo")) is none
+  expect workspace.take_step(:excuse("Retro", "Cy")) is not none
+}
+
 test "inviting someone back sends back the move that this spoils, and the others stay excused" {
   (name, times) =
     each(("Planning", on([4], 900, 1100)), ("Supplier call", on([0], 900, 930, weeks: [0, 2])))
@@ -215,6 +226,9 @@ const edits: List<(Text, Text, List<Text>)> = [
   ("Cy", "Cyrus", ["Bo"]),
   ("| everyone", "| Bo, Cy", []),
   ("| everyone", "| Ops", []),
+  ("Web | Developer | Mon-Fri", "Web | Developer | Tue-Fri", []),
+  ("Web | Developer | Mon-Fri 09:00", "Web | Developer | Mon-Fri 10:45", ["Bo", "Cy"]),
+  ("09:00-12:00", "11:00-12:00", ["Bo", "Cy"]),
   ("| everyone", "| Ann", []),
   ("Planning", "Plans", []),
   ("09:00-11:00", "09:00-11:00 week 1", []),

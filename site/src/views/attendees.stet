@@ -15,6 +15,7 @@ pub view Attendees(meeting: Meeting) {
   live invited =
     workspace.original.people.filter(person => @original is some(it) and person.attends(it))
 
+  unmoved = Meeting { ..meeting, times: @original?.times else return }
   excused = @invited.size - meeting.attendees.size
 
   <details class="attendees" open={@invited.size <= most_unfolded}>
@@ -24,15 +25,16 @@ pub view Attendees(meeting: Meeting) {
     </summary>
     <small>"Focus time a week that each would gain if excused."</small>
     <ul>
-      for person in @invited { <Attendee person={person} meeting={meeting}/> }
+      for person in @invited { <Attendee person={person} meeting={unmoved}/> }
     </ul>
   </details>
 }
 
-// One button does both, so that the keyboard keeps its place.
+// `meeting` is at its time in the calendars. One button does both, so that the keyboard keeps its
+// place.
 view Attendee(person: Person, meeting: Meeting) {
   live attends = person.attends(meeting)
-  live is_last = @attends and not can_excuse(person, meeting)
+  live is_needed = @attends and not can_excuse(person, meeting, workspace.original.people)
   live gain = gain_if_excused(person, meeting, workspace.meetings, scope.focus_length)
 
   // The meeting may fall in the ranking, and the panel mustn't move on to the new worst.
@@ -53,11 +55,19 @@ view Attendee(person: Person, meeting: Meeting) {
     <OnceButton
       class="small"
       aria-label="{label} {person.name}"
-      disabled={@is_last}
+      disabled={@is_needed}
       on.press={press()}
     >
       {label}
     </OnceButton>
-    if @is_last { <small>"The last attendee can't be excused."</small> }
+    if @is_needed {
+      <small>
+        if meeting.attendees.size == 1 {
+          "The last attendee can't be excused."
+        } else {
+          "Can't be excused, since no other attendee is at work at its time in the calendars."
+        }
+      </small>
+    }
   </li>
 }
