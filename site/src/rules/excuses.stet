@@ -48,6 +48,8 @@ pub spec fn is_called(id: Int, names: [Text], people: [Person]) -> Bool {
 
 // One of the meeting's attendees is at work for some part of some occurrence of these times.
 pub spec fn has_someone_there(meeting: Meeting, times: Times, people: [Person]) -> Bool {
+  opaque
+
   any person in people { person.attends(meeting) and works_during(person, times) }
 }
 

@@ -204,11 +204,6 @@ pub proof fn a_free_change_spoils_nothing(
 
   claim is_possible(after, calendar)
 
-  prove every meeting in calendar.meetings {
-    meeting.name == name
-      or after.attended(meeting, calendar.people) == before.attended(meeting, calendar.people)
-  }
-
   prove every other in after.apply(calendar.people, calendar.meetings) {
     other.name == name or before.apply(calendar.people, calendar.meetings).has(other)
   }
@@ -216,13 +211,6 @@ pub proof fn a_free_change_spoils_nothing(
   spec now = after.apply(calendar.people, calendar.meetings)
   prove every it in now {
     it.name != name or suits_everyone(it, it.times, calendar.people, now)
-  }
-
-  prove every meeting in calendar.meetings {
-    if meeting.name != name and after.changes.get(meeting.name) is some(:moved(times)) {
-      may_be_held(meeting, times, before, calendar)
-        and now.has(Meeting { ..after.attended(meeting, calendar.people), times })
-    }
   }
 
   prove every meeting in calendar.meetings {
@@ -269,4 +257,19 @@ pub proof fn an_excuse_spoils_nothing(
   require is_possible(before, calendar)
     and only_sets_attendance(name, person_name, false, before, after, calendar)
   claim is_possible(after, calendar)
+
+  prove every other in after.apply(calendar.people, calendar.meetings) {
+    any earlier in before.apply(calendar.people, calendar.meetings) {
+      earlier.name == other.name
+        and earlier.times == other.times
+        and every person in calendar.people { not person.attends(other) or person.attends(earlier) }
+    }
+  }
+
+  prove every meeting in calendar.meetings {
+    every person in calendar.people {
+      not person.attends(after.attended(meeting, calendar.people))
+        or person.attends(before.attended(meeting, calendar.people))
+    }
+  }
 }

@@ -434,7 +434,11 @@ fn excuse(edit plan: Plan, name: Str, person_name: Str, calendar: Calendar) -> B
       == (it.id == person.id or (it.attends(original) and not it.attends(attended)))
   }
 
-  prove any id in attended.attendees { not is_called(id, names, calendar.people) }
+  // Whoever else attends is left, so one who's at work is.
+  prove every id in attended.attendees {
+    id == person.id or (original.attendees.has(id) and not is_called(id, names, calendar.people))
+  }
+
   prove leaves_enough(original, names, calendar.people)
   plan.set_excused(name, names)
   prove every it in calendar.people {
