@@ -204,6 +204,33 @@ test "Undo asks before it goes back to the sample, and Redo brings one's own bac
   expect has_saved(tab, solo)
 }
 
+test "the keyboard alone can add a meeting, or pass through the text, and nothing is asked" {
+  set_time_limit(120s)
+  sync = "meeting Sync | Fri 09:00-09:30 | Web"
+  tab = open_with(small_office)
+  tab.press_in("Edit the calendars", "enter")
+  expect tab.is_focused("Calendars")
+  for key in ["ctrl+end", "enter"] { tab.press(key) }
+  tab.paste("Calendars", sync)
+  for button in ["Start from the sample", "Cancel", "Use these calendars"] {
+    tab.press("tab")
+    expect tab.is_focused(button)
+  }
+
+  tab.press("enter")
+  expect tab.count(css("dialog")) == 0 and tab.texts(css(".ranking .name")).has("Sync")
+  expect saved_in(tab).text == "{small_office}\n{sync}"
+
+  tab.press_in("Edit the calendars", "enter")
+  for (key, is_in_text) in [("tab", false), ("shift+tab", true), ("shift+tab", false)] {
+    tab.press(key)
+    expect tab.is_focused("Calendars") == is_in_text
+  }
+
+  tab.press_in("Calendars", "escape")
+  expect tab.count(css("dialog")) == 0
+}
+
 // The buttons are found on the page, so that one that's added later is tried too.
 test "whatever is done next, what's been typed is kept or the person is asked first" {
   set_time_limit(120s)
