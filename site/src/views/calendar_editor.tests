@@ -231,6 +231,28 @@ test "the keyboard alone can add a meeting, or pass through the text, and nothin
   expect tab.count(css("dialog")) == 0
 }
 
+// The controls are found on the page, so that one that's added later is tried too.
+test "Tab alone, or Shift Tab, reaches every button and changes nothing, in the editor or out" {
+  set_time_limit(120s)
+  (key, is_editing) = (each("tab", "shift+tab"), each(true, false))
+  indented = "  {solo}\n  meeting Sync | Mon 09:00-17:00 | Di"
+  tab = open_with(indented)
+  if is_editing { tab.click("Edit the calendars") }
+  area = if is_editing { ".editor" } else { "main" }
+
+  // Going round also stops at the browser's own controls.
+  var reached = Set<Text>()
+  for _ in 0..=tab.count(css("{area} :is(button, input, textarea, summary, [tabindex])")) {
+    tab.press(key)
+    for label in tab.texts(css("button:focus")) { reached.add(label) }
+    expect not is_editing or tab.value("Calendars") == indented
+  }
+
+  buttons = tab.texts(css("{area} button:not(:disabled, [tabindex='-1'])"))
+  expect buttons.size >= 3 and buttons.filter(label => not reached.has(label)) == []
+  expect tab.count(css("dialog")) == if is_editing { 1 } else { 0 }
+}
+
 // The buttons are found on the page, so that one that's added later is tried too.
 test "whatever is done next, what's been typed is kept or the person is asked first" {
   set_time_limit(120s)
