@@ -14,7 +14,7 @@ It's a page with no server, written in Stet. Stet's pages are experimental, and 
 1. **Click a team or a role, or drag across the heat map,** to rerank the meetings. On the map, the arrow keys move the brush, Shift resizes it and Escape clears it.
 2. **Select a meeting** to see a day with it and without it, the other times when everyone is free, and the focus time that each would restore. The best of those are lettered on the map.
 3. **Move it, remove it or excuse someone from it,** or press **Make the best move** or **Make a whole plan**. Your plan lists the changes and what they restore together. It's kept in the browser, and has Undo (Ctrl or ⌘ Z).
-4. **Edit the calendars** to try your own team, or to set ground rules. They're lines of text, as in [site/src/sample.txt](site/src/sample.txt).
+4. **Edit the calendars** to try your own team, or to set ground rules. They're lines of text, as in [site/src/sample.txt](site/src/sample.txt). Tab and Shift Tab leave the text, and don't indent it.
 
 ## What the figures mean
 
@@ -153,7 +153,7 @@ The compiler checks that only a step, Undo, Redo and sending back saved moves ca
 - That **Put all back** only invites back the people who are shown as excused, while the sample stands in.
 - That the page shows the ground rules, the fixed meetings, the protected time and who would lose what.
 - That the page says when the sample is standing in, and keeps the saved text.
-- That the page asks before typed calendars are lost, another tab's are replaced or the sample replaces your own, and that the keyboard can reach the tooltips.
+- That the page asks before typed calendars are lost, another tab's are replaced or the sample replaces your own, and that the keyboard can reach the tooltips and every button, in the editor too.
 - Moving the brush, choosing the hardest hit day, and putting figures into words.
 
 The splits, the ranking, the gains and losses, the ground rules, whole plans, excuses and the changes that go back are also compared, on generated calendars, with a plain model that counts every minute (rules/model.tests). So are the page's own ranking, weekly sums and gains from removals.

@@ -1,4 +1,5 @@
 // A dialog in which to read the calendars, or write your own.
+import browser
 import icons { Icon }
 import router
 import extra/code_view { CodeField, Mark }
@@ -94,13 +95,19 @@ task protect_edits {
   await router.ask_before_leaving("Discard your edits?")
 }
 
+// The code field takes Tab for indenting, and only frees it after Escape, which closes this dialog.
+// Calendars have no indents, so the field never hears the key, and the browser moves the focus.
+fn let_tab_leave(form: HTMLElement) {
+  form.on_keydown(event => if event.key == "Tab" { event.stop_propagation() }, capture: true)
+}
+
 pub view CalendarEditor() {
   <button class="ghost" on.click={open()}>
     <Icon name={icons.calendar_cog}/>"Edit the calendars"
   </button>
   if @is_open {
     <dialog.Dialog class="editor" aria-labelledby="editor-title" on.close={close()}>
-      <form on.submit={save()}>
+      <form on.submit={save()} on.mount={let_tab_leave(element)}>
         <h2 id="editor-title">"The calendars"</h2>
         <p class="muted">
           "They repeat every four weeks, Monday to Friday, in quarter hours from 08:00 to 18:00. "
