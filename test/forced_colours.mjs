@@ -132,6 +132,50 @@ async function checkSample(scheme) {
   assert.deepEqual(await shades(wednesday), before.inside, "the brush leaves what's inside it");
 }
 
+// The background of everything that has no words to speak for it. These are found on the page, so
+// that a picture that's added later is tried too. Fields are the browser's to draw.
+const pictures = () => inPage(() => [...document.querySelectorAll("main *:not(input)")]
+  .flatMap((element) => [null, "::before", "::after"].map((part) => {
+    const style = getComputedStyle(element, part);
+    const isWordless = part ? style.content === '""' : element.textContent === "";
+    const paint = `${style.backgroundColor} ${style.backgroundImage}`;
+    const name = `${element.parentElement.className} > ${element.className}${part ?? ""}`;
+    return isWordless && !/, 0\) none$/.test(paint) && { name, paint };
+  })));
+
+// The colour of each piece of text that isn't disabled, and that of what it's written on.
+const writing = () => inPage(() => {
+  const pen = new OffscreenCanvas(1, 1).getContext("2d");
+  function paint(colour) {
+    pen.fillStyle = colour;
+    pen.fillRect(0, 0, 1, 1);
+    return String(pen.getImageData(0, 0, 1, 1).data.slice(0, 3));
+  }
+
+  function ground(element) {
+    if (element.parentElement) ground(element.parentElement);
+    return paint(getComputedStyle(element).backgroundColor);
+  }
+
+  return [...document.querySelectorAll("main *:not(:disabled)")]
+    .filter((element) => [...element.childNodes].some((node) => node.data?.trim()))
+    .map((it) => ({ text: it.textContent, colours: [ground(it), paint(getComputedStyle(it).color)] }));
+});
+
+async function checkEverything(scheme) {
+  await open(scheme, false);
+  await brushWednesdayAfternoon();
+  const usual = await pictures();
+  await open(scheme, true);
+  await brushWednesdayAfternoon();
+  const forced = await pictures();
+  assert.ok(usual.filter(Boolean).length > 500 && forced.length === usual.length);
+
+  const lost = usual.filter((it, i) => it && it.paint !== forced[i].paint).map((it) => it.name);
+  const faint = (await writing()).filter((it) => contrast(it.colours) < 4.5).map((it) => it.text);
+  assert.deepEqual({ lost: [...new Set(lost)], faint }, { lost: [], faint: [] });
+}
+
 try {
   const { targetId } = await send("Target.createTarget", { url: "about:blank" });
   ({ sessionId } = await send("Target.attachToTarget", { targetId, flatten: true }));
@@ -139,6 +183,7 @@ try {
   await send("Emulation.setDeviceMetricsOverride", size);
   for (const scheme of ["light", "dark"]) {
     console.log(`Forced colours, ${scheme}`);
+    await checkEverything(scheme);
     await checkSample(scheme);
   }
 } finally {
