@@ -5,7 +5,7 @@ A calendar dashboard that charges recurring meetings for the long working stretc
 It's a page with no server, written in Stet. Stet's pages are experimental, and this one has only been tried in Chromium.
 
     stet run --watch    # serves it at http://127.0.0.1:8080, with Node 22.15 or later
-    stet test           # some of the tests need Chromium
+    stet test --scripts # some of the tests need Chromium
     stet prove
     stet release        # writes the site to site/dist
 
@@ -15,6 +15,8 @@ It's a page with no server, written in Stet. Stet's pages are experimental, and 
 2. **Select a meeting** to see a day with it and without it, the other times when everyone is free, and the focus time that each would restore. The best of those are lettered on the map.
 3. **Move it, remove it or excuse someone from it,** or press **Make the best move** or **Make a whole plan**. Your plan lists the changes and what they restore together. It's kept in the browser, and has Undo (Ctrl or ⌘ Z).
 4. **Edit the calendars** to try your own team, or to set ground rules. They're lines of text, as in [site/src/sample.txt](site/src/sample.txt). Tab and Shift Tab leave the text, and don't indent it.
+
+With forced colours (high contrast), the heat map, the day strips, the bars and their keys keep their usual light or dark colours, and the rest of the page takes yours.
 
 ## What the figures mean
 
@@ -154,6 +156,7 @@ The compiler checks that only a step, Undo, Redo and sending back saved moves ca
 - That the page shows the ground rules, the fixed meetings, the protected time and who would lose what.
 - That the page says when the sample is standing in, and keeps the saved text.
 - That the page asks before typed calendars are lost, another tab's are replaced or the sample replaces your own, and that the keyboard can reach the tooltips and every button, in the editor too.
+- That the pictures show and the text can be read with forced colours, light and dark, as Chromium emulates them (test/forced_colours.mjs).
 - Moving the brush, choosing the hardest hit day, and putting figures into words.
 
 The splits, the ranking, the gains and losses, the ground rules, whole plans, excuses and the changes that go back are also compared, on generated calendars, with a plain model that counts every minute (rules/model.tests). So are the page's own ranking, weekly sums and gains from removals.

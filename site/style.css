@@ -37,6 +37,17 @@ body {
   background: var(--use);
 }
 
+/* The colours of the pictures and their keys are what they say, so forced colours leave them be. */
+.heat-map,
+.scale span,
+.letter,
+.day-strip,
+.split-bar,
+.cost,
+.key::before {
+  forced-color-adjust: none;
+}
+
 main {
   display: grid;
   grid-template-columns: minmax(0, 1fr);

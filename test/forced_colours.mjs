@@ -99,8 +99,11 @@ function contrast(colours) {
 const shades = async (selector) => new Set((await look(selector)).map((it) => it.colours[0]));
 
 async function brushWednesdayAfternoon() {
-  const box = await inPage(() => document.querySelector(".heat-map").getBoundingClientRect().toJSON());
-  for (const [type, part] of [["mousePressed", 0.51], ["mouseMoved", 0.99], ["mouseReleased", 0.99]]) {
+  const box = await inPage(() => {
+    return document.querySelector(".heat-map").getBoundingClientRect().toJSON();
+  });
+  const drag = { mousePressed: 0.51, mouseMoved: 0.99, mouseReleased: 0.99 };
+  for (const [type, part] of Object.entries(drag)) {
     const [x, y] = [box.x + box.width / 2, box.y + box.height * part];
     await send("Input.dispatchMouseEvent", { type, x, y, button: "left", clickCount: 1 });
   }
@@ -125,7 +128,9 @@ async function checkSample(scheme) {
   const [band] = await look(`${amara(4)} .protected-time`);
   assert.ok(contrast(band.colours) >= 7, "her protected time is hatched");
 
-  const [monday, wednesday] = [".column:nth-child(1) .cell", ".column:nth-child(3) .cell:nth-child(30)"];
+  // No marker covers Wednesday at 13:45.
+  const monday = ".column:nth-child(1) .cell";
+  const wednesday = ".column:nth-child(3) .cell:nth-child(24)";
   const before = { outside: await shades(monday), inside: await shades(wednesday) };
   await brushWednesdayAfternoon();
   assert.notDeepEqual(await shades(monday), before.outside, "the brush veils what's outside it");
@@ -133,14 +138,14 @@ async function checkSample(scheme) {
 }
 
 // The background of everything that has no words to speak for it. These are found on the page, so
-// that a picture that's added later is tried too. Fields are the browser's to draw.
-const pictures = () => inPage(() => [...document.querySelectorAll("main *:not(input)")]
+// that a picture that's added later is tried too. A field's or a table's is just its ground.
+const pictures = () => inPage(() => [...document.querySelectorAll("main *:not(input, td)")]
   .flatMap((element) => [null, "::before", "::after"].map((part) => {
     const style = getComputedStyle(element, part);
     const isWordless = part ? style.content === '""' : element.textContent === "";
     const paint = `${style.backgroundColor} ${style.backgroundImage}`;
-    const name = `${element.parentElement.className} > ${element.className}${part ?? ""}`;
-    return isWordless && !/, 0\) none$/.test(paint) && { name, paint };
+    const name = `${element.localName}.${element.className}${part ?? ""}`;
+    return isWordless && !/^rgba\(.*, 0\) none$/.test(paint) && { name, paint };
   })));
 
 // The colour of each piece of text that isn't disabled, and that of what it's written on.
@@ -159,7 +164,10 @@ const writing = () => inPage(() => {
 
   return [...document.querySelectorAll("main *:not(:disabled)")]
     .filter((element) => [...element.childNodes].some((node) => node.data?.trim()))
-    .map((it) => ({ text: it.textContent, colours: [ground(it), paint(getComputedStyle(it).color)] }));
+    .map((element) => ({
+      text: element.textContent,
+      colours: [ground(element), paint(getComputedStyle(element).color)],
+    }));
 });
 
 async function checkEverything(scheme) {
@@ -187,7 +195,8 @@ try {
     await checkSample(scheme);
   }
 } finally {
-  chromium.kill();
-  await once(chromium, "exit");
-  fs.rmSync(profile, { recursive: true, force: true, maxRetries: 10 });
+  // Chromium shuts down in good order when its pipe ends.
+  chromium.stdio[3].end();
+  await once(chromium, "close");
+  await fs.promises.rm(profile, { recursive: true, maxRetries: 10 });
 }

@@ -48,6 +48,13 @@
   white-space: inherit;
 }
 
+/* The look highlights it, but a plain button keeps its usual text colour. */
+@media (forced-colors: active) {
+  .name[aria-current="true"] {
+    color: HighlightText;
+  }
+}
+
 .title small {
   font-size: 0.76rem;
   color: var(--muted-foreground);
