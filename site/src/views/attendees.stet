@@ -65,7 +65,7 @@ view Attendee(person: Person, meeting: Meeting) {
         if meeting.attendees.size == 1 {
           "The last attendee can't be excused."
         } else {
-          "Can't be excused, since no other attendee is at work at its time in the calendars."
+          "{person.name} can't be excused. No other attendee is at work at this meeting's time in the calendars."
         }
       </small>
     }

@@ -73,7 +73,7 @@ test "the last attendee can't be excused" {
 const with_retro = "{small_office}\nmeeting Retro | Fri 14:00-15:00 | everyone"
 
 const nobody_else =
-  "Can't be excused, since no other attendee is at work at its time in the calendars."
+  "Bo can't be excused. No other attendee is at work at this meeting's time in the calendars."
 
 test "the last attendee who's at work can't be excused, and the page says why" {
   tab = open_with("{with_retro} | fixed")
