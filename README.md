@@ -4,10 +4,10 @@ A calendar dashboard that charges recurring meetings for the long working stretc
 
 It's a page with no server, written in Stet. Stet's pages are experimental, and this one has only been tried in Chromium.
 
-    stet run --watch    # serves it at http://127.0.0.1:8080, with Node 22.15 or later
-    stet test --scripts # some of the tests need Chromium
+    stet run --watch       # serves it at http://127.0.0.1:8080, with Node 22.15 or later
+    stet test --scripts    # some of the tests need Chromium
     stet prove
-    stet release        # writes the site to site/dist
+    stet release           # writes the site to site/dist
 
 ## Using it
 
@@ -77,9 +77,9 @@ With forced colours (high contrast), the heat map, the day strips, the bars and 
 
 - Teams or roles whose names differ only in case, in space at the ends or in how an accent was typed are the same. Inside such a name, wherever it's written, any run of spaces, tabs or no-break spaces counts as one space. **Any other slip still makes a different team or role,** such as `Productmanager`. People's and meetings' names, and "everyone", have to match exactly.
 - **An attendee's name has to mean just one set of people.** One that could mean two, as a person, a team, a role or "everyone", is refused at the meeting's line. It's accepted if they're all the same people, or no meeting uses it. A person's, team's or role's name can't have a comma, though a meeting's can.
-- **If the saved calendars can't be read,** the page shows the sample and says so, with the line and the mistake, until they're mended or replaced. Their text is kept, and the editor opens on it. If what's saved is too damaged to find the text in, the page says that instead, until the next change.
+- **If the saved calendars can't be read,** the page shows the sample and says so, with the line and the mistake, until they're mended or replaced. Their text is kept, and the editor opens on it. If what's saved is too damaged to find the text in, the page says that instead, until the next change. That takes its place without a question, but a copy stays in the browser's storage, as `workspace.unread`.
 - The plan that was saved with unreadable calendars is kept for when they're mended. The exception is a change to a meeting that has the name of one of the sample's, which is shown on the sample meanwhile. If it doesn't fit there, or breaks one of the sample's ground rules, it goes back for good at the next change to the plan. If the two meetings' times differ, it's dropped on mending. The page says so both times.
-- **The sample never replaces your own calendars without a question,** whether or not they can be read. **Start from the sample** asks once, and yours stay saved until you use the new ones. The page also asks if you use the sample's text without that button, and before an Undo that would go back to the sample. Redo doesn't ask again.
+- **The sample never replaces your own calendars without a question,** even if they have a mistake. **Start from the sample** asks once, and yours stay saved until you use the new ones. The page also asks if you use the sample's text without that button, and before an Undo that would go back to the sample. Redo doesn't ask again.
 - The page asks before edits to the calendars are discarded, and before it's left with a change that couldn't be saved.
 
 ## Limits
@@ -87,7 +87,7 @@ With forced colours (high contrast), the heat map, the day strips, the bars and 
 - Calendars can have up to 60 people, 120 meetings and 60 `protect` lines.
 - The sample takes under 0.1 s for a new brush, 0.4 s for **Make the best move** and about 1 s for a whole plan of eight moves. With 60 people in six teams and 120 meetings, those take about 0.25 s, 2 s and 5 to 10 s, and a whole plan of 45 moves took 30 s.
 - If everyone attends everything, a brush takes up to 1 s and each best move about 17 s. Sending back a chain of 119 moves, each spoiled by the last, then adds about 10 s to a step.
-- Excusing someone takes under 0.1 s on the sample, and up to about 1 s with 60 people and 120 meetings, even with nearly everyone excused from everything.
+- Excusing someone takes under 0.1 s on the sample, and up to about 1 s with 60 people and 120 meetings, even with nearly everyone excused from everything. If everyone attends everything and has different hours each day, it takes about 2.5 s.
 - A whole plan is searched for in a Web Worker, whose script is fetched when it's needed. If it can't be, the page says so.
 - The plan and the calendars are kept in the browser's ordinary storage. A browser that's killed can lose the last minute of saves, and whatever is in the editor.
 

@@ -52,6 +52,14 @@ test "whatever has been saved, there's a notice just when the sample is shown in
   expect notices(tab).is_empty()
 }
 
+test "a save that's too damaged to open is kept aside when the next change takes its place" {
+  tab = open_with(small_office)
+  tab.store(:local, "workspace", saves[4])
+  tab.reload()
+  tab.click("Remove")
+  expect notices(tab) == [] and tab.stored(:local, "workspace.unread") == saves[4]
+}
+
 test "the plan that was saved with the calendars is there once they're mended" {
   set_time_limit(120s)
   tab = open_with_plan(two_designs, Plan.of("Crit", :moved(on([2], 900, 1000))))
