@@ -57,7 +57,7 @@ With forced colours (high contrast), the heat map, the day strips, the bars and 
 - **Inviting someone back can spoil a move,** of that meeting or of another of theirs. The move then goes back, as under "The plan". People stay excused when their meeting goes back, or is moved to its own time.
 - "Make the best move" and a whole plan excuse nobody and invite nobody back.
 - Editing the calendars keeps someone excused while the meeting has the same name and times, and still invites a person of that name. If that wouldn't leave the attendee that the rules above ask for, everyone is invited back. The step's message names each person who's dropped, and their meeting.
-- A saved plan may excuse someone who isn't invited, as when the sample stands in for calendars that can't be read, or so many that it doesn't leave that attendee. That has no effect and isn't shown. It stays saved until that meeting's people are next changed, or it's removed or put back, or the calendars are edited.
+- A saved plan may excuse someone who isn't invited, as when the sample stands in for calendars that can't be read, or so many that it doesn't leave that attendee. That has no effect and isn't shown. It stays saved until that meeting's people are next changed, or it's removed or put back, or the calendars are edited. If that edit leaves the attendee that's asked for, the excuse applies again, without a message.
 
 ## A whole plan
 
