@@ -1,5 +1,5 @@
 import test_tabs { css, open_tab, wait }
-import ./helpers { figures, open_with, ranking, shares, small_office }
+import ./helpers { figures, open_with, ranking, shares, small_office, total }
 import ./rules/calendar { Person }
 import ./rules/fixtures { on, random_calendar, written }
 import ./rules/model
@@ -152,8 +152,7 @@ test "the page's figures match a count of every minute, whatever is chosen" {
     expect tab.texts(css(".removal .gain"))
       == [words.weekly_gain(model.gain(everyone, meetings, rest, length))]
     tab.click("Remove")
-    expect tab.texts(css(".plan .gain"))
-      == [words.weekly_gain(model.gain(everyone, original, rest, length))]
+    expect total(tab) == [words.weekly_gain(model.gain(everyone, original, rest, length))]
     meetings = rest
   }
 }

@@ -38,32 +38,43 @@ pub const two_designs = """
   """
 
 pub fn open_with(calendars: Str) -> BrowserTab {
-  tab = open_blank_tab()
-  tab.store(:local, "workspace", json.fill(`{"text": ?}`, calendars))
-  tab.visit("/")
-  tab
+  open_with_json(json.fill(`{"text": ?}`, calendars))
 }
 
 pub fn open_with_plan(calendars: Str, plan: Plan) -> BrowserTab {
+  open_with_json(json.encode(Workspace { text: calendars, plan }))
+}
+
+pub fn open_with_json(saved: Str) -> BrowserTab {
   tab = open_blank_tab()
-  save_unheard(tab, calendars, plan)
+  other_tab_stores(tab, saved)
   tab.visit("/")
   tab
 }
 
 // A tab that's frozen, or in the back/forward cache, doesn't hear what the others save.
-pub fn save_unheard(tab: BrowserTab, calendars: Str, plan: Plan) {
-  saved = json.fill(`{"text": ?, "plan": ?}`, calendars, plan)
-  tab.store(:local, "workspace", saved, is_heard: false)
+pub fn other_tab_saves(tab: BrowserTab, calendars: Str, plan: Plan, is_heard: Bool = true) {
+  other_tab_stores(tab, json.encode(Workspace { text: calendars, plan }), is_heard: is_heard)
 }
 
-pub fn saved_in(tab: BrowserTab) -> Workspace {
-  json.decode<Workspace>(tab.stored(:local, "workspace") else "")
+// The same for any text, such as a damaged save. With none, the save is erased.
+pub fn other_tab_stores(tab: BrowserTab, saved: Text?, is_heard: Bool = true) {
+  tab.store(:local, "workspace", saved, is_heard: is_heard)
 }
+
+pub fn saved_json(tab: BrowserTab) -> Text? { tab.stored(:local, "workspace") }
+
+// This fails if nothing is saved.
+pub fn saved_in(tab: BrowserTab) -> Workspace { json.decode<Workspace>(saved_json(tab) else "") }
 
 pub fn remove(tab: BrowserTab, name: Str) {
   tab.click(name)
   tab.click("Remove")
+}
+
+pub fn excuse(tab: BrowserTab, name: Str, person: Str) {
+  tab.click(name)
+  tab.click("Excuse {person}")
 }
 
 pub fn move_to(tab: BrowserTab, name: Str, time: Str) {
@@ -82,6 +93,17 @@ pub fn use_calendars(tab: BrowserTab, text: Str) {
 // The meetings that the plan lists, and what it restores.
 pub fn changed(tab: BrowserTab) -> List<Text> { tab.texts(css(".plan .what strong")) }
 pub fn total(tab: BrowserTab) -> List<Text> { tab.texts(css(".plan .gain")) }
+
+// What the plan says of those meetings: each move or removal, and each list of excused people.
+pub fn plan_lines(tab: BrowserTab) -> List<Text> { tab.texts(css(".plan .what small")) }
+
+// The same lines, with each move cut down to where it went.
+pub fn new_times(tab: BrowserTab) -> List<Text> {
+  plan_lines(tab).map(line => "{line.cut_text(" → ").1 else line}")
+}
+
+// What each of those meetings would restore if the plan did nothing else.
+pub fn gains_alone(tab: BrowserTab) -> List<Text> { tab.texts(css(".plan .alone")) }
 
 // Meetings, scraps, focus time and who gets a clear afternoon.
 pub fn figures(tab: BrowserTab) -> List<Text> { tab.texts(css(".summary .figure")) }

@@ -2,8 +2,8 @@
 import json
 import test_tabs { BrowserTab, css, open_blank_tab, wait }
 import ./helpers {
-  changed, figures, move_to, office_with, open_with, open_with_plan, remove, save_unheard, saved_in,
-  small_office, total, use_calendars,
+  changed, figures, move_to, new_times, office_with, open_with, open_with_json, open_with_plan,
+  other_tab_saves, plan_lines, remove, saved_in, small_office, total, use_calendars,
 }
 import ./rules/fixtures { on }
 import ./rules/plan { Change, Plan }
@@ -133,13 +133,7 @@ test "a saved move that breaks its meeting's rule goes back, and the message nam
 }
 
 test "a plan that was saved before the sample had ground rules opens, less what breaks them" {
-  tab = open_blank_tab()
-  tab.store(
-    :local,
-    "workspace",
-    `{"plan":{"changes":{"Supplier review":"removed","Mentoring":"removed"}}}`,
-  )
-  tab.visit("/")
+  tab = open_with_json(`{"plan":{"changes":{"Supplier review":"removed","Mentoring":"removed"}}}`)
   expect changed(tab) == ["Mentoring"]
   expect tab.has_text(
     css(".toasts"),
@@ -150,7 +144,7 @@ test "a plan that was saved before the sample had ground rules opens, less what 
 test "a meeting that another tab has fixed unheard isn't changed" {
   tab = open_with(small_office)
   tab.click("Check-in")
-  save_unheard(tab, office_with("Check-in", "fixed"), Plan {})
+  other_tab_saves(tab, office_with("Check-in", "fixed"), Plan {}, is_heard: false)
   tab.click(each("Remove", "Move to Mon 11:30–12:00"))
   expect changed(tab) == []
   expect tab.is_visible("Something changed in another tab, so that wasn't done.")
@@ -167,7 +161,7 @@ test "a saved move that doesn't fit goes back as the page opens, and can't be un
 
 test "it goes back, and is told of, even if that can't be saved" {
   tab = open_with(small_office)
-  save_unheard(tab, small_office, onto_demo)
+  other_tab_saves(tab, small_office, onto_demo, is_heard: false)
   tab.set_storage_full(true)
   tab.reload()
   expect changed(tab) == [] and tab.has_text(css(".toasts"), check_in_went_back)
@@ -176,8 +170,7 @@ test "it goes back, and is told of, even if that can't be saved" {
 test "each time that another tab saves a move that doesn't fit, it goes back and is told of" {
   tab = open_with(small_office)
   for name in ["Check-in", "Crit"] {
-    plan = Plan.of(name, :moved(on([3], 1530, 1600)))
-    tab.store(:local, "workspace", json.encode(Workspace { text: small_office, plan }))
+    other_tab_saves(tab, small_office, Plan.of(name, :moved(on([3], 1530, 1600))))
     expect saved_in(tab).plan == Plan {} and tab.has_text(css(".toasts"), "{name} went back")
   }
 }
@@ -185,7 +178,7 @@ test "each time that another tab saves a move that doesn't fit, it goes back and
 test "a step tells of a saved move that this tab hadn't heard of, and doesn't revive it" {
   tab = open_with(small_office)
   tab.click("Demo")
-  save_unheard(tab, small_office, onto_demo)
+  other_tab_saves(tab, small_office, onto_demo, is_heard: false)
   tab.click("Remove")
   expect changed(tab) == ["Demo"]
   expect tab.is_visible("Your saved plan no longer fitted. {check_in_went_back} Demo removed.")
@@ -241,7 +234,7 @@ type Happenings = List<Happening> where it.size <= 6
 
 // A meeting that overlaps another, or is outside Ann's hours, would add nothing to her total.
 fn can_go_to_all(tab: BrowserTab) -> Bool {
-  removals = tab.texts(css(".plan .what small")).count(line => line.starts_with("Removed"))
+  removals = plan_lines(tab).count(line => line.starts_with("Removed"))
   figures(tab)[0] == words.duration(15 * (3 - removals))
 }
 
@@ -263,8 +256,7 @@ test "whatever was saved, and whatever happens next, Ann can go to every meeting
       }
       :reload => tab.reload()
       :other_tab_saves(choices, is_heard) => {
-        theirs = json.encode(Workspace { text: crowded, plan: plan_from(choices) })
-        tab.store(:local, "workspace", theirs, is_heard: is_heard)
+        other_tab_saves(tab, crowded, plan_from(choices), is_heard: is_heard)
       }
     }
 
@@ -290,15 +282,13 @@ type Saved = nothing | removal | move_on_monday | move_to_tuesday
 type Event = press(u8) | reload | other_tab_saves(Rule, Saved, is_heard: Bool)
 type Events = List<Event> where it.size <= 5
 
-fn workspace_for(rule: Rule, saved: Saved) -> Workspace {
-  plan = match saved {
+fn plan_with(saved: Saved) -> Plan {
+  match saved {
     :nothing => Plan {}
     :removal => Plan.of("Sync", :removed)
     :move_on_monday => Plan.of("Sync", :moved(on([0], 900, 915)))
     :move_to_tuesday => Plan.of("Sync", :moved(on([1], 900, 915)))
   }
-
-  Workspace { text: "{roomy}{rule.suffix}", plan }
 }
 
 test "whatever is saved and pressed, the plan that's shown keeps the ground rules" (
@@ -307,7 +297,7 @@ test "whatever is saved and pressed, the plan that's shown keeps the ground rule
   events: Events,
 ) {
   set_time_limit(120s)
-  tab = open_with_plan("{roomy}{first_rule.suffix}", workspace_for(first_rule, first_saved).plan)
+  tab = open_with_plan("{roomy}{first_rule.suffix}", plan_with(first_saved))
 
   // What another tab has saved unheard is in force from this one's next step or reload.
   var shown = first_rule, newest = first_rule
@@ -331,14 +321,12 @@ test "whatever is saved and pressed, the plan that's shown keeps the ground rule
         shown = newest
       }
       :other_tab_saves(rule, saved, is_heard) => {
-        tab.store(:local, "workspace", json.encode(workspace_for(rule, saved)), is_heard: is_heard)
+        other_tab_saves(tab, "{roomy}{rule.suffix}", plan_with(saved), is_heard: is_heard)
         newest = rule
         if is_heard { shown = rule }
       }
     }
 
-    for line in tab.texts(css(".plan .what small")) {
-      expect shown.allows.contains((line.cut_text("→ ").1 else line).cut(' ').0)
-    }
+    for line in new_times(tab) { expect shown.allows.contains(line.cut(' ').0) }
   }
 }

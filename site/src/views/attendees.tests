@@ -1,7 +1,7 @@
 import test_tabs { BrowserTab, css, open_tab, wait }
 import ../helpers {
-  changed, figures, move_to, office_with, open_with, open_with_plan, ranking, remove, save_unheard,
-  saved_in, small_office, total, use_calendars,
+  changed, excuse, figures, move_to, new_times, office_with, open_with, open_with_plan,
+  other_tab_saves, plan_lines, ranking, remove, saved_in, small_office, total, use_calendars,
 }
 import ../rules/fixtures { excusing }
 import ../rules/plan { Plan }
@@ -15,13 +15,6 @@ fn listed(tab: BrowserTab) -> List<Text> {
   List.filled_by(names.size, i => "{names[i]} {notes[i]}")
 }
 
-fn details(tab: BrowserTab) -> List<Text> { tab.texts(css(".plan .what small")) }
-
-fn excuse(tab: BrowserTab, name: Str, person: Str) {
-  tab.click(name)
-  tab.click("Excuse {person}")
-}
-
 test "someone who's excused counts as not invited, until they're invited back" {
   tab = open_with(small_office)
   expect listed(tab) == ["Ann +3h", "Bo +3h", "Cy +3h"]
@@ -31,7 +24,7 @@ test "someone who's excused counts as not invited, until they're invited back" {
     expect tab.is_visible("Mon 09:00–11:00 · 2 people")
     expect listed(tab) == ["Ann +3h", "Bo +3h", "Cy Excused"]
     expect changed(tab) == ["Planning"]
-      and details(tab) == ["Excused: Cy"]
+      and plan_lines(tab) == ["Excused: Cy"]
       and total(tab) == ["+3h"]
     expect figures(tab)[..3] == ["2h 15m", "4h 45m", "25h 40m"]
     expect ranking(tab)[1] == "Planning: 2, 4h, 2h"
@@ -44,7 +37,7 @@ test "someone who's excused counts as not invited, until they're invited back" {
   tab.click("Invite back Cy")
   expect changed(tab) == [] and tab.is_visible("Cy invited back to Planning.")
   tab.click("Undo")
-  expect details(tab) == ["Excused: Cy"] and listed(tab)[2] == "Cy Excused"
+  expect plan_lines(tab) == ["Excused: Cy"] and listed(tab)[2] == "Cy Excused"
 }
 
 test "a meeting's times needn't suit someone who's excused" {
@@ -118,7 +111,7 @@ test "an edit that leaves nobody at work in a meeting invites everyone back, and
     "The calendars have changed. Dropped from your plan: excusing Ann from Wrap."
   )
   tab.click("Undo")
-  expect saved_in(tab).text == with_wrap and details(tab) == ["Excused: Ann"]
+  expect saved_in(tab).text == with_wrap and plan_lines(tab) == ["Excused: Ann"]
 }
 
 test "the figure beside Excuse follows the rest of the plan, and is what's then gained" {
@@ -151,7 +144,7 @@ test "a meeting can be moved and have someone excused, in either order" {
   }
 
   expect changed(tab) == ["Check-in"] and total(tab) == ["+7h 30m"]
-  expect details(tab) == ["Tue 14:45–15:15 → Tue 13:00–13:30", "Excused: Ann"]
+  expect plan_lines(tab) == ["Tue 14:45–15:15 → Tue 13:00–13:30", "Excused: Ann"]
   tab.click("Put back Check-in")
   expect changed(tab) == [] and tab.is_visible("Tue 14:45–15:15 · 2 people")
 }
@@ -161,7 +154,7 @@ test "removing a meeting replaces its excuses" {
   tab.click("Excuse Cy")
   expect tab.texts(css(".removal .gain")) == ["+6h"]
   tab.click("Remove")
-  expect details(tab) == ["Removed from Mon 09:00–11:00"] and total(tab) == ["+9h"]
+  expect plan_lines(tab) == ["Removed from Mon 09:00–11:00"] and total(tab) == ["+9h"]
   tab.click("Put back Planning")
   expect listed(tab) == ["Ann +3h", "Bo +3h", "Cy +3h"]
 }
@@ -172,7 +165,7 @@ test "a whole plan moves a meeting that someone is excused from, and leaves them
   tab.click("Make a whole plan")
   wait(2s)
   expect changed(tab) == ["Check-in", "Demo", "Supplier call", "Crit"]
-  expect details(tab).map(line => "{line.cut_text(" → ").1 else line}") == [
+  expect new_times(tab) == [
     "Mon 11:30–12:00",
     "Excused: Ann",
     "Mon 11:00–11:30",
@@ -185,7 +178,7 @@ test "a whole plan moves a meeting that someone is excused from, and leaves them
     "Moved 4 meetings, for +10h 30m of focus time a week. No more could be found."
   )
   tab.click("Undo")
-  expect changed(tab) == ["Check-in"] and details(tab) == ["Excused: Ann"]
+  expect changed(tab) == ["Check-in"] and plan_lines(tab) == ["Excused: Ann"]
 }
 
 test "the best move leaves people excused" {
@@ -193,7 +186,7 @@ test "the best move leaves people excused" {
   excuse(tab, "Check-in", "Ann")
   tab.click("Make the best move")
   wait(1s)
-  expect details(tab) == ["Tue 14:45–15:15 → Mon 11:30–12:00", "Excused: Ann"]
+  expect plan_lines(tab) == ["Tue 14:45–15:15 → Mon 11:30–12:00", "Excused: Ann"]
 }
 
 test "someone stays excused through an edit while they're invited and another attends" {
@@ -206,7 +199,7 @@ test "someone stays excused through an edit while they're invited and another at
     (lines[2..3] + lines[..2] + lines[3..]).join("\n"),
   ] {
     use_calendars(tab, kept)
-    expect details(tab) == ["Excused: Cy"] and total(tab) == ["+3h"]
+    expect plan_lines(tab) == ["Excused: Cy"] and total(tab) == ["+3h"]
   }
 
   expect listed(tab) == ["Cy Excused", "Ann +3h", "Bo +3h"]
@@ -229,7 +222,7 @@ test "people can be excused from a fixed meeting" {
   tab.click("Excuse Helen Zhou")
   tab.click("Excuse Dev Mistry")
   expect changed(tab) == ["Portfolio board"] and total(tab) == ["+7h 30m"]
-  expect details(tab) == ["Excused: Helen Zhou and Dev Mistry"]
+  expect plan_lines(tab) == ["Excused: Helen Zhou and Dev Mistry"]
 }
 
 test "a long list is folded, and stays open while people are excused" {
@@ -262,10 +255,10 @@ test "an excused person's protected time doesn't bind the meeting, until they're
 test "tabs share who's excused, and can't excuse the last two attendees between them" {
   (first, second) = (open_with(small_office), open_tab("/"))
   excuse(second, "Planning", "Cy")
-  expect details(first) == ["Excused: Cy"]
+  expect plan_lines(first) == ["Excused: Cy"]
 
   first.click("Demo")
-  save_unheard(first, small_office, excusing("Demo", ["Ann"]))
+  other_tab_saves(first, small_office, excusing("Demo", ["Ann"]), is_heard: false)
   first.click("Excuse Bo")
   expect first.is_visible("Something changed in another tab, so that wasn't done.")
   expect listed(first) == ["Ann Excused", "Bo +2h 30m"]
@@ -276,14 +269,14 @@ test "a whole plan moves nothing if someone is excused meanwhile" {
   tab.click("Make a whole plan")
   tab.click("Excuse Cy")
   wait(2s)
-  expect details(tab) == ["Excused: Cy"] and tab.is_visible("Start again")
+  expect plan_lines(tab) == ["Excused: Cy"] and tab.is_visible("Start again")
 }
 
 test "a double click excuses someone once, and the keyboard keeps its place" {
   set_time_limit(120s)
   tab = open_with(small_office)
   tab.double_click("Excuse Cy")
-  expect details(tab) == ["Excused: Cy"]
+  expect plan_lines(tab) == ["Excused: Cy"]
   tab.press_in("Invite back Cy", "enter")
   expect saved_in(tab).plan == Plan {} and tab.is_focused("Excuse Cy")
 }

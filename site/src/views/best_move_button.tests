@@ -1,12 +1,12 @@
 import test_tabs { BrowserTab, css, wait }
-import ../helpers { office_with, open_with, total, save_unheard, small_office }
+import ../helpers {
+  changed, office_with, open_with, other_tab_saves, plan_lines, small_office, total,
+}
 import ../rules/plan { Plan }
 
 with test_tabs
 
 const no_move = "None of these meetings has a better time where nobody loses out."
-
-fn moves(tab: BrowserTab) -> List<Text> { tab.texts(css(".plan .what small")) }
 
 fn search(tab: BrowserTab) {
   tab.click("Make the best move")
@@ -16,16 +16,16 @@ fn search(tab: BrowserTab) {
 test "the best move is the one that restores most, and not that of the top meeting" {
   tab = open_with(small_office)
   search(tab)
-  expect moves(tab) == ["Tue 14:45–15:15 → Mon 11:30–12:00"]
+  expect plan_lines(tab) == ["Tue 14:45–15:15 → Mon 11:30–12:00"]
 }
 
 test "only the ranked meetings are moved" {
   tab = open_with(small_office)
   tab.click("Wed")
   search(tab)
-  expect tab.texts(css(".plan .what strong")) == ["Supplier call"]
+  expect changed(tab) == ["Supplier call"]
   search(tab)
-  expect moves(tab).size == 1 and tab.is_visible(no_move)
+  expect plan_lines(tab).size == 1 and tab.is_visible(no_move)
 }
 
 // Any Tuesday time would give Ann and Bo two hours each, and take Cy's only long stretch.
@@ -38,7 +38,7 @@ test "a gain at someone's expense isn't taken" {
     """)
   expect tab.texts(css(".options .gain")) == ["+2h"] and tab.is_visible("Worse for 1 person")
   search(tab)
-  expect moves(tab) == [] and tab.is_visible(no_move)
+  expect plan_lines(tab) == [] and tab.is_visible(no_move)
 }
 
 test "a time that costs clear afternoons says whose, and is only taken by hand" {
@@ -50,7 +50,7 @@ test "a time that costs clear afternoons says whose, and is only taken by hand" 
   expect tab.texts(css("{best} .losers small"))
     == ["Cy would lose 2 clear afternoons in the four weeks."]
   search(tab)
-  expect moves(tab) == [] and tab.is_visible(no_move)
+  expect plan_lines(tab) == [] and tab.is_visible(no_move)
   tab.click("Move to Wed 13:00–13:30")
   expect total(tab) == ["+1h 15m"]
 }
@@ -60,16 +60,16 @@ test "a search is dropped if the plan changes under it" {
   tab.click("Make the best move")
   tab.click("Remove")
   wait(1s)
-  expect moves(tab) == ["Removed from Mon 09:00–11:00"]
+  expect plan_lines(tab) == ["Removed from Mon 09:00–11:00"]
   expect tab.is_visible("Something changed during the search, so nothing was moved.")
 }
 
 // Monday at 11:30 is still free without Planning, but is then the end of a long stretch.
 test "a search is dropped if another tab has changed the plan unheard" {
   tab = open_with(small_office)
-  save_unheard(tab, small_office, Plan.of("Planning", :removed))
+  other_tab_saves(tab, small_office, Plan.of("Planning", :removed), is_heard: false)
   search(tab)
-  expect moves(tab) == ["Removed from Mon 09:00–11:00"]
+  expect plan_lines(tab) == ["Removed from Mon 09:00–11:00"]
   expect tab.is_visible("Something changed during the search, so nothing was moved.")
 }
 
@@ -81,7 +81,7 @@ test "nobody loses out, even if they're out of view" {
     """)
   tab.click("Web")
   search(tab)
-  expect moves(tab) == [] and tab.is_visible(no_move)
+  expect plan_lines(tab) == [] and tab.is_visible(no_move)
 }
 
 // Without Planning, Monday morning is a long stretch, and no longer the place for Check-in.
@@ -89,7 +89,7 @@ test "the best move takes the plan so far into account" {
   tab = open_with(small_office)
   tab.click("Remove")
   search(tab)
-  expect moves(tab) == ["Removed from Mon 09:00–11:00", "Tue 14:45–15:15 → Thu 16:00–16:30"]
+  expect plan_lines(tab) == ["Removed from Mon 09:00–11:00", "Tue 14:45–15:15 → Thu 16:00–16:30"]
 }
 
 test "the best move is for the chosen focus length, and is dropped if that changes" {
@@ -99,8 +99,8 @@ test "the best move is for the chosen focus length, and is dropped if that chang
   wait(1s)
   expect tab.is_visible("Something changed during the search, so nothing was moved.")
   search(tab)
-  expect moves(tab) == [] and tab.is_visible(no_move)
+  expect plan_lines(tab) == [] and tab.is_visible(no_move)
   tab.click("2h")
   search(tab)
-  expect moves(tab) == ["Mon 09:45–10:15 → Mon 09:00–09:30"]
+  expect plan_lines(tab) == ["Mon 09:45–10:15 → Mon 09:00–09:30"]
 }

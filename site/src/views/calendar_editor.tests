@@ -1,8 +1,8 @@
 import json
 import test_tabs { BrowserTab, css, open_tab }
 import ../helpers {
-  figures, open_with, open_with_plan, save_unheard, saved_in, small_office, two_designs,
-  use_calendars,
+  changed, figures, open_with, open_with_plan, other_tab_saves, other_tab_stores, saved_in,
+  saved_json, small_office, two_designs, use_calendars,
 }
 import ../rules/fixtures { excusing, on }
 import ../rules/plan { Plan }
@@ -13,10 +13,6 @@ with test_tabs
 
 const solo = "person Di | Web | Dev | Mon 09:00-17:00"
 const pair = "{solo}\nperson Ed | Web | Dev | Mon 09:00-17:00"
-
-fn has_saved(tab: BrowserTab, text: Str) -> Bool {
-  (tab.stored(:local, "workspace") else "").contains(json.encode(text))
-}
 
 test "edited calendars are used and kept, and the sample can come back" {
   set_time_limit(120s)
@@ -89,7 +85,7 @@ test "an edit can both drop changes and send a move back, and says which" {
     .replace("Thu 15:30", "Thu 15:00")
     .replace("Designer | Mon-Fri", "Designer | Tue-Fri")
   use_calendars(tab, edited)
-  expect tab.texts(css(".plan .what strong")) == []
+  expect changed(tab) == []
   expect tab.is_visible(
     "The calendars have changed. Dropped from your plan: Crit and Demo. Check-in went back to Tue 14:45–15:15, because Mon 11:30–12:00 doesn't fit Bo's hours."
   )
@@ -112,17 +108,21 @@ test "calendars that another tab saved while the editor was open are only replac
   tab.click("Edit the calendars")
   tab.type("Calendars", solo)
   is_heard = each(true, false)
-  if is_heard { use_calendars(open_tab("/"), pair) } else { save_unheard(tab, pair, Plan {}) }
+  if is_heard {
+    use_calendars(open_tab("/"), pair)
+  } else {
+    other_tab_saves(tab, pair, Plan {}, is_heard: false)
+  }
 
   tab.click("Use these calendars")
-  expect has_saved(tab, pair)
+  expect saved_in(tab).text == pair
   tab.click("Keep editing")
-  expect has_saved(tab, pair) and tab.value("Calendars") == solo
+  expect saved_in(tab).text == pair and tab.value("Calendars") == solo
   tab.click("Use these calendars")
   tab.click("Replace")
-  expect has_saved(tab, solo) and not tab.is_visible("Use these calendars")
+  expect saved_in(tab).text == solo and not tab.is_visible("Use these calendars")
   tab.click("Undo")
-  expect has_saved(tab, pair)
+  expect saved_in(tab).text == pair
 }
 
 test "the browser asks before a reload only while the editor has edits" {
@@ -180,12 +180,7 @@ test "it also asks about calendars that another tab has saved unheard, or that a
   tab = open_tab("/")
   tab.click("Edit the calendars")
   tab.type("Calendars", solo)
-  tab.store(
-    :local,
-    "workspace",
-    each(json.fill(`{"text": ?}`, pair), `{"text": "`),
-    is_heard: false,
-  )
+  other_tab_stores(tab, each(json.fill(`{"text": ?}`, pair), `{"text": "`), is_heard: false)
   tab.click("Start from the sample")
   expect tab.is_visible("Start from the sample?")
 }
@@ -196,12 +191,12 @@ test "Undo asks before it goes back to the sample, and Redo brings one's own bac
   use_calendars(tab, solo)
   tab.click(each("Undo", "Undo that"))
   tab.click("Keep mine")
-  expect has_saved(tab, solo) and tab.is_disabled("Redo")
+  expect saved_in(tab).text == solo and tab.is_disabled("Redo")
   tab.click("Undo")
   tab.click("Replace")
   expect saved_in(tab).text is none
   tab.click("Redo")
-  expect has_saved(tab, solo)
+  expect saved_in(tab).text == solo
 }
 
 test "the keyboard alone can add a meeting, or pass through the text, and nothing is asked" {
@@ -269,7 +264,7 @@ test "whatever is done next, what's been typed is kept or the person is asked fi
       tab.pointer_down()
       tab.pointer_up()
     }
-    else => tab.store(:local, "workspace", none)
+    else => other_tab_stores(tab, none)
   }
 
   if tab.is_visible("Keep editing") { tab.click("Keep editing") }
@@ -279,7 +274,7 @@ test "whatever is done next, what's been typed is kept or the person is asked fi
     figures(tab)[3] == "1 of 1"
   }
 
-  is_saved = has_saved(tab, solo)
+  is_saved = saved_json(tab) is not none and saved_in(tab).text == solo
   tab.reload()
   expect tab.browser_messages() == if is_saved { [] } else { ["Leave site?"] }
 }
@@ -298,15 +293,13 @@ const edits: List<(Text, Text)> = [
 
 test "an edit's message names just the changes that it has dropped or sent back" {
   set_time_limit(120s)
-  tab = open_with(planned)
   var plan = Plan.of("Sync", :moved(on([0], 900, 930)))
   plan.changes["Crit"] = :removed
-  save_unheard(tab, planned, plan)
-  tab.reload()
+  tab = open_with_plan(planned, plan)
 
   (from, to) = edits[each(0..edits.size)]
   use_calendars(tab, planned.replace(from, to))
-  kept = tab.texts(css(".plan .what strong"))
+  kept = changed(tab)
   for name in ["Sync", "Crit"] {
     expect (name, tab.has_text(css(".toasts"), name)) == (name, not kept.has(name))
   }
@@ -345,7 +338,7 @@ fn carry_out(tab: BrowserTab, deed: Deed) {
     }
     :type_a_line => tab.press_in("Calendars", "enter")
     :undo => if not is_editing { tab.press("ctrl+z") }
-    :other_tab_saves => save_unheard(tab, pair, Plan {})
+    :other_tab_saves => other_tab_saves(tab, pair, Plan {}, is_heard: false)
   }
 
   // "Discard your edits?" says nothing of what's saved, so it's the one question that gets a yes.

@@ -1,11 +1,9 @@
-import json
 import test_tabs { BrowserTab, css, open_tab }
 import ../helpers {
-  changed, figures, open_with, open_with_plan, ranking, remove, save_unheard, saved_in,
-  small_office, total,
+  changed, figures, gains_alone, open_with, open_with_plan, other_tab_saves, plan_lines, ranking,
+  remove, saved_in, small_office, total,
 }
 import ../rules/fixtures { excusing, on }
-import ../rules/steps { Workspace }
 
 with test_tabs
 
@@ -39,7 +37,7 @@ test "several removals are recalculated as a whole" {
   expect tab.texts(css(".removal .gain")) == ["+3h"]
   tab.click("Remove")
   expect total(tab) == ["+5h 30m"]
-  expect tab.texts(css(".alone")) == ["+2h 30m alone", "+4h alone"]
+  expect gains_alone(tab) == ["+2h 30m alone", "+4h alone"]
   expect tab.has_text(css(".plan .sum"), "would seem to make +6h 30m.")
   tab.click("Put back Crit")
   expect total(tab) == ["+4h"]
@@ -97,7 +95,7 @@ test "a move is refused if it has stopped making sense in another tab, even unhe
   (calendars, plan) = spoilers[each(0..4)]
   tab = open_with(small_office)
   tab.click("Check-in")
-  save_unheard(tab, calendars, plan)
+  other_tab_saves(tab, calendars, plan, is_heard: false)
   tab.click("Move to Mon 11:30–12:00")
   expect tab.is_visible("Something changed in another tab, so that wasn't done.")
   expect changed(tab) == plan.changes.keys() and tab.is_disabled("Undo")
@@ -107,7 +105,7 @@ test "a move is refused if it has stopped making sense in another tab, even unhe
 test "a move that still fits is added to what another tab has saved unheard" {
   tab = open_with(small_office)
   tab.click("Check-in")
-  save_unheard(tab, small_office, Plan.of("Demo", :removed))
+  other_tab_saves(tab, small_office, Plan.of("Demo", :removed), is_heard: false)
   tab.click("Move to Mon 11:30–12:00")
   expect changed(tab) == ["Demo", "Check-in"]
   expect tab.is_visible("Tue 14:45–15:15 → Mon 11:30–12:00")
@@ -118,7 +116,7 @@ test "Undo and Redo don't erase what another tab has saved unheard" {
   remove(tab, "Crit")
   remove(tab, "Planning")
   tab.click("Undo")
-  save_unheard(tab, small_office, Plan.of("Demo", :removed))
+  other_tab_saves(tab, small_office, Plan.of("Demo", :removed), is_heard: false)
   tab.click(each("Undo", "Redo"))
   expect changed(tab) == ["Demo"] and tab.is_disabled("Undo") and tab.is_disabled("Redo")
 }
@@ -126,7 +124,7 @@ test "Undo and Redo don't erase what another tab has saved unheard" {
 test "undoing a change keeps what another tab had saved unheard before it" {
   tab = open_with(small_office)
   remove(tab, "Planning")
-  save_unheard(tab, small_office, Plan.of("Demo", :removed))
+  other_tab_saves(tab, small_office, Plan.of("Demo", :removed), is_heard: false)
   remove(tab, "Crit")
   expect changed(tab) == ["Demo", "Crit"]
   tab.click("Undo")
@@ -167,8 +165,7 @@ test "whatever is pressed, and whichever saves fail, another tab's work stays sa
       }
       :other_tab_saves(is_heard) => {
         theirs.add("\n# Edited again.")
-        newer = Workspace { ..saved_in(tab), text: theirs }
-        tab.store(:local, "workspace", json.encode(newer), is_heard: is_heard)
+        other_tab_saves(tab, theirs, saved_in(tab).plan, is_heard: is_heard)
       }
     }
 
@@ -197,8 +194,8 @@ test "a meeting has one line, whose figure is for its move and its excused peopl
   plan.changes["Check-in"] = :moved(on([1], 1300, 1330))
   tab = open_with_plan(small_office, plan)
   expect changed(tab) == ["Check-in", "Planning"] and total(tab) == ["+13h 30m"]
-  expect tab.texts(css(".alone")) == ["+7h 30m alone", "+6h alone"]
-  expect tab.texts(css(".plan .what small"))
+  expect gains_alone(tab) == ["+7h 30m alone", "+6h alone"]
+  expect plan_lines(tab)
     == ["Tue 14:45–15:15 → Tue 13:00–13:30", "Excused: Ann", "Excused: Ann and Cy"]
   tab.click("Put back Check-in")
   expect changed(tab) == ["Planning"] and total(tab) == ["+6h"]

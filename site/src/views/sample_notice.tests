@@ -1,6 +1,7 @@
 import test_tabs { BrowserTab, css }
 import ../helpers {
-  changed, figures, open_with, open_with_plan, saved_in, small_office, two_designs, use_calendars,
+  changed, figures, open_with, open_with_plan, other_tab_stores, saved_in, small_office,
+  two_designs, use_calendars,
 }
 import ../rules/fixtures { on }
 import ../rules/plan { Plan }
@@ -45,16 +46,16 @@ test "whatever has been saved, there's a notice just when the sample is shown in
   set_time_limit(120s)
   tab = open_with(small_office)
   is_heard = each(true, false)
-  tab.store(:local, "workspace", saves[each(0..saves.size)], is_heard: is_heard)
+  other_tab_stores(tab, saves[each(0..saves.size)], is_heard: is_heard)
   if not is_heard { tab.reload() }
   expect notices(tab).is_empty() == (figures(tab)[3] != "0 of 18")
-  tab.store(:local, "workspace", none)
+  other_tab_stores(tab, none)
   expect notices(tab).is_empty()
 }
 
 test "a save that's too damaged to open is kept aside when the next change takes its place" {
   tab = open_with(small_office)
-  tab.store(:local, "workspace", saves[4])
+  other_tab_stores(tab, saves[4])
   tab.reload()
   tab.click("Remove")
   expect notices(tab) == [] and tab.stored(:local, "workspace.unread") == saves[4]

@@ -1,6 +1,7 @@
 import test_tabs { BrowserTab, css, open_tab, wait }
 import ../helpers {
-  changed, figures, move_to, office_with, open_with, remove, save_unheard, small_office, total,
+  changed, figures, move_to, new_times, office_with, open_with, other_tab_saves, remove,
+  small_office, total,
 }
 import ../rules/plan { Plan }
 
@@ -27,10 +28,6 @@ fn find_moves(tab: BrowserTab, count: Int) {
   }
 
   panic("it never said that it had found {count}")
-}
-
-fn new_times(tab: BrowserTab) -> List<Text> {
-  tab.texts(css(".plan .what small")).map(line => "{line.cut_text(" → ").1 else line}")
 }
 
 test "a whole plan is one step, and says what it did and why it ended" {
@@ -167,7 +164,7 @@ test "nothing is moved after a change that this tab hasn't heard of, even by Sto
 
   tab = open_with(small_office)
   find_moves(tab, 1)
-  save_unheard(tab, text, plan)
+  other_tab_saves(tab, text, plan, is_heard: false)
   if each(false, true) { tab.click("Stop") }
   wait(2s)
   expect changed(tab) == plan.changes.keys() and tab.is_visible(outdated)
