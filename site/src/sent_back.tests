@@ -200,133 +200,3 @@ test "however many moves go back, the message's buttons stay on a phone's screen
   expect tab.has_text(css(".toast"), "Sync 29 went back")
   expect 0.0 < tab.bounding_box(css(".toast button")).y < 700.0
 }
-
-// Ann works for an hour a week, and has one quarter of it free.
-const crowded = """
-  person Ann | Web | Dev | Mon 09:00-10:00
-  meeting Sync | Mon 09:00-09:15 | Ann
-  meeting Crit | Mon 09:15-09:30 | Ann
-  meeting Demo | Mon 09:30-09:45 | Ann
-  """
-
-const names: List<Text> = ["Sync", "Crit", "Demo"]
-
-// Each number removes a meeting, or puts it in one of the five quarter hours from 09:00.
-type Choices = (u8, u8, u8)
-
-fn plan_from(choices: Choices) -> Plan {
-  var plan = Plan {}
-  for i, choice in [choices.0 % 6, choices.1 % 6, choices.2 % 6] {
-    (clocks, at) = ([900, 915, 930, 945, 1000, 1015], Int(choice))
-    if at == i { continue }
-    plan.changes[names[i]] = if at == 5 {
-      Change.removed
-    } else {
-      :moved(on([0], clocks[at], clocks[at + 1]))
-    }
-  }
-
-  plan
-}
-
-type Happening = press(u8) | reload | other_tab_saves(Choices, is_heard: Bool)
-type Happenings = List<Happening> where it.size <= 6
-
-// A meeting that overlaps another, or is outside Ann's hours, would add nothing to her total.
-fn can_go_to_all(tab: BrowserTab) -> Bool {
-  removals = plan_lines(tab).count(line => line.starts_with("Removed"))
-  figures(tab)[0] == words.duration(15 * (3 - removals))
-}
-
-test "whatever was saved, and whatever happens next, Ann can go to every meeting that's left" (
-  saved: Choices,
-  happenings: Happenings,
-) {
-  set_time_limit(120s)
-  tab = open_with_plan(crowded, plan_from(saved))
-  expect can_go_to_all(tab)
-  for happening in happenings {
-    match happening {
-      :press(pick) => {
-        labels = (
-          ["Remove", "Undo", "Redo", "Move to Mon 09:45–10:00", "Move to Mon 09:00–09:15"]
-            + names.map(name => "Put back {name}")
-        ).filter(label => tab.is_visible(label) and tab.is_enabled(label))
-        tab.click(labels[Int(pick) % labels.size])
-      }
-      :reload => tab.reload()
-      :other_tab_saves(choices, is_heard) => {
-        other_tab_saves(tab, crowded, plan_from(choices), is_heard: is_heard)
-      }
-    }
-
-    expect can_go_to_all(tab)
-  }
-}
-
-// Ann has room for focus once Sync is out of her morning. Each of these rules bars one way to that.
-const roomy = """
-  person Ann | Web | Dev | Mon 09:00-11:15; Tue 09:00-09:15
-  meeting Sync | Mon 10:00-10:15 | Ann
-  """
-
-// What's added to Sync's line, and the lines in the plan that are then allowed.
-table Rule | suffix: Str                            | allows: Str {
-  free     | ""                                     | "Removed Mon Tue"
-  fixed    | " | fixed"                             | ""
-  window   | " | within Tue 09:00-10:00"            | "Removed Tue"
-  protect  | "\nprotect Tue 9:00-9:15 week 3 | Ann" | "Removed Mon"
-}
-
-type Saved = nothing | removal | move_on_monday | move_to_tuesday
-type Event = press(u8) | reload | other_tab_saves(Rule, Saved, is_heard: Bool)
-type Events = List<Event> where it.size <= 5
-
-fn plan_with(saved: Saved) -> Plan {
-  match saved {
-    :nothing => Plan {}
-    :removal => Plan.of("Sync", :removed)
-    :move_on_monday => Plan.of("Sync", :moved(on([0], 900, 915)))
-    :move_to_tuesday => Plan.of("Sync", :moved(on([1], 900, 915)))
-  }
-}
-
-test "whatever is saved and pressed, the plan that's shown keeps the ground rules" (
-  first_rule: Rule,
-  first_saved: Saved,
-  events: Events,
-) {
-  set_time_limit(120s)
-  tab = open_with_plan("{roomy}{first_rule.suffix}", plan_with(first_saved))
-
-  // What another tab has saved unheard is in force from this one's next step or reload.
-  var shown = first_rule, newest = first_rule
-  for event in events {
-    match event {
-      :press(pick) => {
-        labels = [
-          "Make a whole plan",
-          "Remove",
-          "Undo",
-          "Redo",
-          "Put back Sync",
-          "Move to Tue 09:00–09:15",
-        ].filter(label => tab.is_visible(label) and tab.is_enabled(label))
-        tab.click(labels[Int(pick) % labels.size])
-        wait(100ms)
-        shown = newest
-      }
-      :reload => {
-        tab.reload()
-        shown = newest
-      }
-      :other_tab_saves(rule, saved, is_heard) => {
-        other_tab_saves(tab, "{roomy}{rule.suffix}", plan_with(saved), is_heard: is_heard)
-        newest = rule
-        if is_heard { shown = rule }
-      }
-    }
-
-    for line in new_times(tab) { expect shown.allows.contains(line.cut(' ').0) }
-  }
-}

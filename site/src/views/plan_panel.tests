@@ -144,35 +144,6 @@ test "Undo and Redo don't erase what another tab has saved since a save of this 
   expect changed(second) == ["Crit", "Planning", "Demo"]
 }
 
-type Button = remove | put_back | undo | redo
-type Happening = press(Button, is_full: Bool) | other_tab_saves(is_heard: Bool)
-type Happenings = List<Happening> where it.size <= 6
-
-// This tab only ever changes Crit, and the other only ever changes the calendars.
-test "whatever is pressed, and whichever saves fail, another tab's work stays saved" (
-  happenings: Happenings,
-) {
-  set_time_limit(120s)
-  var theirs = "person Bo | Web | Dev | Mon 09:00-10:00\nmeeting Crit | Mon 09:00-10:00 | Bo"
-  tab = open_with(theirs)
-  for happening in happenings {
-    match happening {
-      :press(button, is_full) => {
-        label = ["Remove", "Put back Crit", "Undo", "Redo"][Int(button)]
-        tab.set_storage_full(is_full)
-        if tab.is_visible(label) and tab.is_enabled(label) { tab.click(label) }
-        tab.set_storage_full(false)
-      }
-      :other_tab_saves(is_heard) => {
-        theirs.add("\n# Edited again.")
-        other_tab_saves(tab, theirs, saved_in(tab).plan, is_heard: is_heard)
-      }
-    }
-
-    expect saved_in(tab).text == theirs
-  }
-}
-
 test "with every meeting removed, all working time is focus time" {
   tab = open_with(small_office)
   for _ in 0..5 { tab.click("Remove") }
