@@ -105,6 +105,13 @@ pub fn new_times(tab: BrowserTab) -> List<Text> {
 // What each of those meetings would restore if the plan did nothing else.
 pub fn gains_alone(tab: BrowserTab) -> List<Text> { tab.texts(css(".plan .alone")) }
 
+// Each person whom the selected meeting invites, with what they'd gain or else their mark.
+pub fn invited(tab: BrowserTab) -> List<Text> {
+  names = tab.texts(css(".attendees .who"))
+  notes = tab.texts(css(".attendees :is(.gain, em)"))
+  List.filled_by(names.size, i => "{names[i]} {notes[i]}")
+}
+
 // Meetings, scraps, focus time and who gets a clear afternoon.
 pub fn figures(tab: BrowserTab) -> List<Text> { tab.texts(css(".summary .figure")) }
 

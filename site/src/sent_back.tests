@@ -1,4 +1,5 @@
-// Changes that stop fitting or break a ground rule, as the page shows them.
+// Changes that stop fitting or break a ground rule, as the page shows them. Those that an edit
+// sends back are in edit_messages.tests.
 import json
 import test_tabs { BrowserTab, css, open_blank_tab, wait }
 import ./helpers {
@@ -58,61 +59,6 @@ test "a move that goes back takes with it the move that had taken its own time" 
   expect tab.is_visible(
     "Demo put back. {check_in_went_back} Crit went back to Thu 14:00–14:30, because Bo has Check-in during Tue 14:45–15:15."
   )
-}
-
-test "an edit that leaves a move outside someone's hours sends it back, and keeps a removal" {
-  set_time_limit(120s)
-  tab = open_with(small_office)
-  move_to(tab, "Check-in", "Mon 11:30–12:00")
-  remove(tab, "Crit")
-  expect total(tab) == ["+10h 30m"]
-  use_calendars(tab, small_office.replace("Designer | Mon-Fri", "Designer | Tue-Fri"))
-  expect changed(tab) == ["Crit"] and total(tab) == ["+2h 30m"]
-  expect tab.is_visible(
-    "The calendars have changed. Check-in went back to Tue 14:45–15:15, because Mon 11:30–12:00 doesn't fit Bo's hours."
-  )
-  tab.click("Undo")
-  expect changed(tab) == ["Check-in", "Crit"] and total(tab) == ["+10h 30m"]
-}
-
-test "two moves that an edit makes clash both go back" {
-  set_time_limit(120s)
-  tab = open_with(small_office)
-  move_to(tab, "Crit", "Mon 11:30–12:00")
-  move_to(tab, "Supplier call", "Mon 11:30–12:00")
-  expect total(tab) == ["+4h"]
-  use_calendars(tab, small_office.replace("14:30 | Bo", "14:30 | Bo, Cy"))
-  expect changed(tab) == []
-  expect tab.is_visible(
-    "The calendars have changed. Supplier call went back to Wed 10:15–10:45, because Cy has Crit during Mon 11:30–12:00. Crit went back to Thu 14:00–14:30, because Cy has Supplier call during Mon 11:30–12:00."
-  )
-}
-
-test "editing ground rules keeps the plan, apart from the changes that break them" {
-  set_time_limit(120s)
-  tab = open_with(small_office)
-  remove(tab, "Demo")
-  move_to(tab, "Check-in", "Thu 15:30–16:00")
-  move_to(tab, "Supplier call", "Wed 11:30–12:00")
-  expect total(tab) == ["+9h 15m"]
-
-  fixed = office_with("Demo", "fixed")
-  use_calendars(tab, fixed)
-  expect changed(tab) == ["Supplier call"] and total(tab) == ["+1h 15m"]
-  expect tab.is_visible(
-    "The calendars have changed. Demo went back to Thu 15:30–16:00, because it's fixed. {check_in_went_back}"
-  )
-
-  use_calendars(tab, "{fixed}\nprotect Wed 11:45-12:00 week 2 | Ops")
-  expect changed(tab) == ["Supplier call"] and tab.is_visible("The calendars have changed.")
-  use_calendars(tab, "{fixed}\nprotect Wed 11:45-12:00 week 3 | Ops")
-  said = "The calendars have changed. Supplier call went back to Wed 10:15–10:45, because Wed 11:30–12:00 runs into Cy's protected time, Wed 11:45–12:00, week 3."
-  expect changed(tab) == [] and tab.is_visible(said)
-
-  for _ in 0..3 { tab.click("Undo") }
-  expect total(tab) == ["+9h 15m"]
-  for _ in 0..3 { tab.click("Redo") }
-  expect changed(tab) == [] and tab.is_visible(said)
 }
 
 // Demo is in the way too, but removing it wouldn't help.

@@ -1,6 +1,6 @@
 import test_tabs { BrowserTab, css, open_tab, wait }
 import ../helpers {
-  changed, excuse, figures, move_to, new_times, office_with, open_with, open_with_plan,
+  changed, excuse, figures, invited, move_to, new_times, office_with, open_with, open_with_plan,
   other_tab_saves, plan_lines, ranking, remove, saved_in, small_office, total, use_calendars,
 }
 import ../rules/fixtures { excusing }
@@ -8,21 +8,14 @@ import ../rules/plan { Plan }
 
 with test_tabs
 
-// Each person, with what they'd gain or else their mark.
-fn listed(tab: BrowserTab) -> List<Text> {
-  names = tab.texts(css(".attendees .who"))
-  notes = tab.texts(css(".attendees :is(.gain, em)"))
-  List.filled_by(names.size, i => "{names[i]} {notes[i]}")
-}
-
 test "someone who's excused counts as not invited, until they're invited back" {
   tab = open_with(small_office)
-  expect listed(tab) == ["Ann +3h", "Bo +3h", "Cy +3h"]
+  expect invited(tab) == ["Ann +3h", "Bo +3h", "Cy +3h"]
   tab.click("Excuse Cy")
   expect tab.is_visible("Cy excused from Planning.") and saved_in(tab).text == small_office
   for _ in 0..2 {
     expect tab.is_visible("Mon 09:00–11:00 · 2 people")
-    expect listed(tab) == ["Ann +3h", "Bo +3h", "Cy Excused"]
+    expect invited(tab) == ["Ann +3h", "Bo +3h", "Cy Excused"]
     expect changed(tab) == ["Planning"]
       and plan_lines(tab) == ["Excused: Cy"]
       and total(tab) == ["+3h"]
@@ -37,7 +30,7 @@ test "someone who's excused counts as not invited, until they're invited back" {
   tab.click("Invite back Cy")
   expect changed(tab) == [] and tab.is_visible("Cy invited back to Planning.")
   tab.click("Undo")
-  expect plan_lines(tab) == ["Excused: Cy"] and listed(tab)[2] == "Cy Excused"
+  expect plan_lines(tab) == ["Excused: Cy"] and invited(tab)[2] == "Cy Excused"
 }
 
 test "a meeting's times needn't suit someone who's excused" {
@@ -55,7 +48,7 @@ test "a meeting's times needn't suit someone who's excused" {
 test "the last attendee can't be excused" {
   tab = open_with(small_office)
   tab.click("Demo")
-  expect listed(tab) == ["Ann +1h 30m", "Bo +2h 30m"] and tab.is_enabled("Excuse Bo")
+  expect invited(tab) == ["Ann +1h 30m", "Bo +2h 30m"] and tab.is_enabled("Excuse Bo")
   tab.click("Excuse Ann")
   expect tab.is_disabled("Excuse Bo") and tab.is_visible("The last attendee can't be excused.")
   tab.click("Supplier call")
@@ -71,19 +64,19 @@ const nobody_else =
 test "the last attendee who's at work can't be excused, and the page says why" {
   tab = open_with("{with_retro} | fixed")
   tab.click("Retro")
-  expect listed(tab) == ["Ann +2h", "Bo +2h", "Cy ±0h"] and not tab.is_visible(nobody_else)
+  expect invited(tab) == ["Ann +2h", "Bo +2h", "Cy ±0h"] and not tab.is_visible(nobody_else)
   tab.click("Excuse Ann")
   expect total(tab) == ["+2h"] and tab.is_disabled("Excuse Bo") and tab.is_visible(nobody_else)
   expect tab.texts(css(".ranking .name")).has("Retro") and tab.is_enabled("Invite back Ann")
   tab.click("Excuse Cy")
-  expect listed(tab) == ["Ann Excused", "Bo +2h", "Cy Excused"] and tab.is_disabled("Excuse Bo")
+  expect invited(tab) == ["Ann Excused", "Bo +2h", "Cy Excused"] and tab.is_disabled("Excuse Bo")
 }
 
 test "a saved plan that leaves nobody at work in a meeting excuses nobody from it" {
   tab = open_with_plan("{with_retro} | fixed", excusing("Retro", ["Ann", "Bo"]))
   expect changed(tab) == [] and total(tab) == []
   tab.click("Retro")
-  expect listed(tab) == ["Ann +2h", "Bo +2h", "Cy ±0h"]
+  expect invited(tab) == ["Ann +2h", "Bo +2h", "Cy ±0h"]
 }
 
 test "who's at work goes by a meeting's time in the calendars, even once it's moved" {
@@ -99,27 +92,12 @@ test "it's enough that another attendee is at work for some of the occurrences" 
   expect total(tab) == ["+45m"]
 }
 
-test "an edit that leaves nobody at work in a meeting invites everyone back, and says so" {
-  set_time_limit(120s)
-  with_wrap = "{small_office}\nmeeting Wrap | Thu 10:00-11:00 | Ann, Cy"
-  tab = open_with(with_wrap)
-  excuse(tab, "Wrap", "Ann")
-  expect total(tab) == ["+3h"]
-  use_calendars(tab, with_wrap.replace("Mon-Thu", "Mon-Wed"))
-  expect saved_in(tab).plan == Plan {} and listed(tab) == ["Ann +3h", "Cy ±0h"]
-  expect tab.is_visible(
-    "The calendars have changed. Dropped from your plan: excusing Ann from Wrap."
-  )
-  tab.click("Undo")
-  expect saved_in(tab).text == with_wrap and plan_lines(tab) == ["Excused: Ann"]
-}
-
 test "the figure beside Excuse follows the rest of the plan, and is what's then gained" {
   tab = open_with(small_office)
   remove(tab, "Crit")
   expect total(tab) == ["+2h 30m"]
   tab.click("Demo")
-  expect listed(tab)[1] == "Bo +1h 30m"
+  expect invited(tab)[1] == "Bo +1h 30m"
   tab.click("Excuse Bo")
   expect total(tab) == ["+4h"]
 }
@@ -127,9 +105,9 @@ test "the figure beside Excuse follows the rest of the plan, and is what's then 
 test "the figure follows the focus length, and not the chosen people or hours" {
   tab = open_with(small_office)
   for label in ["Demo", "Developer", "Afternoons"] { tab.click(label) }
-  expect listed(tab) == ["Ann +1h 30m", "Bo +2h 30m"]
+  expect invited(tab) == ["Ann +1h 30m", "Bo +2h 30m"]
   tab.click("3h")
-  expect listed(tab) == ["Ann +4h", "Bo ±0h"]
+  expect invited(tab) == ["Ann +4h", "Bo ±0h"]
 }
 
 test "a meeting can be moved and have someone excused, in either order" {
@@ -156,7 +134,7 @@ test "removing a meeting replaces its excuses" {
   tab.click("Remove")
   expect plan_lines(tab) == ["Removed from Mon 09:00–11:00"] and total(tab) == ["+9h"]
   tab.click("Put back Planning")
-  expect listed(tab) == ["Ann +3h", "Bo +3h", "Cy +3h"]
+  expect invited(tab) == ["Ann +3h", "Bo +3h", "Cy +3h"]
 }
 
 test "a whole plan moves a meeting that someone is excused from, and leaves them excused" {
@@ -189,32 +167,10 @@ test "the best move leaves people excused" {
   expect plan_lines(tab) == ["Tue 14:45–15:15 → Mon 11:30–12:00", "Excused: Ann"]
 }
 
-test "someone stays excused through an edit while they're invited and another attends" {
-  set_time_limit(120s)
-  tab = open_with(small_office)
-  tab.click("Excuse Cy")
-  lines = small_office.lines()
-  for kept in [
-    office_with("Planning", "fixed"),
-    (lines[2..3] + lines[..2] + lines[3..]).join("\n"),
-  ] {
-    use_calendars(tab, kept)
-    expect plan_lines(tab) == ["Excused: Cy"] and total(tab) == ["+3h"]
-  }
-
-  expect listed(tab) == ["Cy Excused", "Ann +3h", "Bo +3h"]
-  (team, attending) = each(("Web", "Ann +3h, Bo +3h"), ("Ops", "Cy +3h"))
-  use_calendars(tab, small_office.replace("everyone", team))
-  expect changed(tab) == [] and listed(tab).join(", ") == attending
-  expect tab.is_visible(
-    "The calendars have changed. Dropped from your plan: excusing Cy from Planning."
-  )
-}
-
 test "people can be excused from a fixed meeting" {
   tab = open_tab("/")
   tab.click("Portfolio board")
-  expect listed(tab) == [
+  expect invited(tab) == [
     "Helen Zhou +4h", "Dev Mistry +3h 30m", "Yasmin Haddad +2h", "Marcus Lowe +2h",
     "Gareth Moss +3h 30m", "Zara Malik +2h",
   ]
@@ -231,7 +187,7 @@ test "a long list is folded, and stays open while people are excused" {
   expect not tab.is_visible("Excuse Zara Malik")
   tab.click(css(".attendees summary"))
   tab.click("Excuse Zara Malik")
-  expect listed(tab).size == 18 and tab.is_visible("Invite back Zara Malik")
+  expect invited(tab).size == 18 and tab.is_visible("Invite back Zara Malik")
   expect tab.texts(css(".attendees summary")) == ["Who attends (1 excused)"]
 }
 
@@ -261,7 +217,7 @@ test "tabs share who's excused, and can't excuse the last two attendees between 
   other_tab_saves(first, small_office, excusing("Demo", ["Ann"]), is_heard: false)
   first.click("Excuse Bo")
   expect first.is_visible("Something changed in another tab, so that wasn't done.")
-  expect listed(first) == ["Ann Excused", "Bo +2h 30m"]
+  expect invited(first) == ["Ann Excused", "Bo +2h 30m"]
 }
 
 test "a whole plan moves nothing if someone is excused meanwhile" {

@@ -4,7 +4,6 @@ import ../helpers {
   changed, figures, open_with, open_with_plan, other_tab_saves, other_tab_stores, saved_in,
   saved_json, small_office, two_designs, use_calendars,
 }
-import ../rules/fixtures { excusing, on }
 import ../rules/plan { Plan }
 
 with test_tabs
@@ -68,27 +67,6 @@ test "the editor explains each ground rule, and refuses a mistake in one" {
   tab.type("Calendars", "{small_office} | sometimes")
   expect tab.has_text(css(".mistake"), "Line 8: After its attendees, a meeting can have “fixed”")
   expect tab.is_disabled("Use these calendars")
-}
-
-test "an edit can both drop changes and send a move back, and says which" {
-  set_time_limit(120s)
-  tab = open_with(small_office)
-  for name in ["Crit", "Demo"] {
-    tab.click(name)
-    tab.click("Remove")
-  }
-
-  tab.click("Check-in")
-  tab.click("Move to Mon 11:30–12:00")
-  edited = small_office
-    .replace("Crit", "Critique")
-    .replace("Thu 15:30", "Thu 15:00")
-    .replace("Designer | Mon-Fri", "Designer | Tue-Fri")
-  use_calendars(tab, edited)
-  expect changed(tab) == []
-  expect tab.is_visible(
-    "The calendars have changed. Dropped from your plan: Crit and Demo. Check-in went back to Tue 14:45–15:15, because Mon 11:30–12:00 doesn't fit Bo's hours."
-  )
 }
 
 test "a chosen team and role may come to have nobody, or cease to exist" {
@@ -277,46 +255,6 @@ test "whatever is done next, what's been typed is kept or the person is asked fi
   is_saved = saved_json(tab) is not none and saved_in(tab).text == solo
   tab.reload()
   expect tab.browser_messages() == if is_saved { [] } else { ["Leave site?"] }
-}
-
-const planned = "{pair}\nmeeting Sync | Mon 10:00-10:30 | Di\nmeeting Crit | Mon 11:00-11:30 | Ed"
-
-// Each is an edit to `planned`, as the old text and the new.
-const edits: List<(Text, Text)> = [
-  ("Sync", "Stand-up"),
-  ("11:00-11:30", "11:00-11:30 week 2"),
-  ("meeting", "# meeting"),
-  ("Mon 09:00", "Mon 09:15"),
-  ("| Ed", "| Ed\nmeeting Demo | Mon 09:00-09:15 week 4 | Web"),
-  ("Web", "Ops"),
-]
-
-test "an edit's message names just the changes that it has dropped or sent back" {
-  set_time_limit(120s)
-  var plan = Plan.of("Sync", :moved(on([0], 900, 930)))
-  plan.changes["Crit"] = :removed
-  tab = open_with_plan(planned, plan)
-
-  (from, to) = edits[each(0..edits.size)]
-  use_calendars(tab, planned.replace(from, to))
-  kept = changed(tab)
-  for name in ["Sync", "Crit"] {
-    expect (name, tab.has_text(css(".toasts"), name)) == (name, not kept.has(name))
-  }
-}
-
-test "an edit's message names the people who are no longer excused, beside the dropped changes" {
-  set_time_limit(120s)
-  var plan = excusing("Planning", ["Bo", "Cy"])
-  plan.changes["Crit"] = :removed
-  tab = open_with_plan(small_office, plan)
-  use_calendars(tab, small_office.replace("Crit", "Critique").replace("Planning", "Plans"))
-  expect saved_in(tab).plan == Plan {}
-  expect tab.is_visible(
-    "The calendars have changed. Dropped from your plan: Crit and excusing Bo and Cy from Planning."
-  )
-  tab.click("Undo")
-  expect saved_in(tab).plan == plan
 }
 
 // All that can be done to the calendars. The editor is opened first if it's needed.
