@@ -32,7 +32,6 @@ test "the summary is the average week of the chosen team and role" {
 }
 
 test "a stray space in a role's name makes no second role, and leaves nobody out" {
-  set_time_limit(120s)
   (from, to) = each(
     ("Grants | Product manager", "Grants | Product  manager"),
     ("Grants | Product manager", "Grants | Product\tmanager"),
@@ -79,7 +78,7 @@ test "the keyboard can reach every tooltip" {
 }
 
 test "nothing that someone does at random breaks the page" {
-  set_time_limit(120s)
+  set_time_limit(120s)  // Sixty steps in Chromium can take half of the usual 30 s.
   tab = open_with(small_office)
   tab.run_random_steps(60)
 }
@@ -113,8 +112,6 @@ test "a change that clears someone's afternoon counts them" {
 // The proofs stop at the rules, so this checks that the views hand them the right people, meetings,
 // hours and focus length.
 test "the page's figures match a count of every minute, whatever is chosen" {
-  set_time_limit(120s)
-
   // Each of the twelve ways to choose gets three calendars of its own.
   seed = each(0..36)
   (is_filtered, is_brushed) = (seed / 3 % 2 == 1, seed / 6 % 2 == 1)

@@ -10,7 +10,6 @@ import ./rules/plan { Plan }
 with test_tabs
 
 test "an edit that leaves a move outside someone's hours sends it back, and keeps a removal" {
-  set_time_limit(120s)
   tab = open_with(small_office)
   move_to(tab, "Check-in", "Mon 11:30–12:00")
   remove(tab, "Crit")
@@ -25,7 +24,6 @@ test "an edit that leaves a move outside someone's hours sends it back, and keep
 }
 
 test "two moves that an edit makes clash both go back" {
-  set_time_limit(120s)
   tab = open_with(small_office)
   move_to(tab, "Crit", "Mon 11:30–12:00")
   move_to(tab, "Supplier call", "Mon 11:30–12:00")
@@ -38,7 +36,7 @@ test "two moves that an edit makes clash both go back" {
 }
 
 test "editing ground rules keeps the plan, apart from the changes that break them" {
-  set_time_limit(120s)
+  set_time_limit(120s)  // Three edits in Chromium can take half of the usual 30 s.
   tab = open_with(small_office)
   remove(tab, "Demo")
   move_to(tab, "Check-in", "Thu 15:30–16:00")
@@ -65,7 +63,6 @@ test "editing ground rules keeps the plan, apart from the changes that break the
 }
 
 test "an edit can both drop changes and send a move back, and says which" {
-  set_time_limit(120s)
   tab = open_with(small_office)
   for name in ["Crit", "Demo"] { remove(tab, name) }
   tab.click("Check-in")
@@ -99,7 +96,6 @@ const edits: List<(Text, Text)> = [
 ]
 
 test "an edit's message names just the changes that it has dropped or sent back" {
-  set_time_limit(120s)
   var plan = Plan.of("Sync", :moved(on([0], 900, 930)))
   plan.changes["Crit"] = :removed
   tab = open_with_plan(planned, plan)
@@ -113,7 +109,6 @@ test "an edit's message names just the changes that it has dropped or sent back"
 }
 
 test "an edit's message names the people who are no longer excused, beside the dropped changes" {
-  set_time_limit(120s)
   var plan = excusing("Planning", ["Bo", "Cy"])
   plan.changes["Crit"] = :removed
   tab = open_with_plan(small_office, plan)
@@ -127,7 +122,6 @@ test "an edit's message names the people who are no longer excused, beside the d
 }
 
 test "an edit that leaves nobody at work in a meeting invites everyone back, and says so" {
-  set_time_limit(120s)
   with_wrap = "{small_office}\nmeeting Wrap | Thu 10:00-11:00 | Ann, Cy"
   tab = open_with(with_wrap)
   excuse(tab, "Wrap", "Ann")
@@ -142,7 +136,7 @@ test "an edit that leaves nobody at work in a meeting invites everyone back, and
 }
 
 test "someone stays excused through an edit while they're invited and another attends" {
-  set_time_limit(120s)
+  set_time_limit(120s)  // Three edits in Chromium can take half of the usual 30 s.
   tab = open_with(small_office)
   tab.click("Excuse Cy")
   lines = small_office.lines()

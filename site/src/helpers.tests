@@ -83,11 +83,16 @@ pub fn move_to(tab: BrowserTab, name: Str, time: Str) {
   tab.click("Move to {time}")
 }
 
-// This needs a real browser, which is slow to start.
 pub fn use_calendars(tab: BrowserTab, text: Str) {
   tab.click("Edit the calendars")
-  tab.type("Calendars", text)
+  paste_calendars(tab, text)
   tab.click("Use these calendars")
+}
+
+// Replaces the editor's text. Typing a whole office, key by key, is several times slower.
+pub fn paste_calendars(tab: BrowserTab, text: Str) {
+  tab.press_in("Calendars", "ctrl+a")
+  tab.paste("Calendars", text)
 }
 
 // The meetings that the plan lists, and what it restores.

@@ -133,7 +133,6 @@ test "a step tells of a saved move that this tab hadn't heard of, and doesn't re
 }
 
 test "however many moves go back, the message's buttons stay on a phone's screen" {
-  set_time_limit(120s)
   var text = "person Ann | Web | Dev | Mon 09:00-10:00", plan = Plan {}
   for number in 0..30 {
     text.add("\nmeeting Sync {number} | Mon 09:00-09:15 | Ann")

@@ -73,7 +73,6 @@ test "whatever was saved, and whatever happens next, Ann can go to every meeting
   saved: Choices,
   walk: CrowdedWalk,
 ) {
-  set_time_limit(120s)
   labels = ["Remove", "Undo", "Redo", "Move to Mon 09:45–10:00", "Move to Mon 09:00–09:15"]
     + names.map(name => "Put back {name}")
   tab = open_with_plan(crowded, plan_from(saved))
@@ -118,7 +117,6 @@ test "whatever is saved and pressed, the plan that's shown keeps the ground rule
   first_saved: Saved,
   walk: RuledWalk,
 ) {
-  set_time_limit(120s)
   labels: List<Text> = [
     "Make a whole plan",
     "Remove",
@@ -148,7 +146,6 @@ type FailingWalk = List<(Happening<()>, Bool)> where it.size <= 8
 test "whatever is pressed, and whichever saves fail, another tab's work stays saved" (
   walk: FailingWalk,
 ) {
-  set_time_limit(120s)
   labels: List<Text> = ["Remove", "Put back Crit", "Undo", "Redo"]
   var theirs = "person Bo | Web | Dev | Mon 09:00-10:00\nmeeting Crit | Mon 09:00-10:00 | Bo"
   tab = open_with(theirs)

@@ -57,7 +57,6 @@ test "the whole ranking matches a count of everyone's minutes" (
   is_brushed: Bool,
   size: u8,
 ) {
-  set_time_limit(120s)
   calendar = random_calendar(seed)
   (people, meetings) = (calendar.people, calendar.meetings)
   (within, length) = (if is_brushed { region } else { whole_week }, 1 + Int(size) % 16)

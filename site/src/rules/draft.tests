@@ -88,7 +88,6 @@ fn plain_best(draft: Draft, chosen: [Person], region: Times) -> (Text, Times)? {
 test "each move is the best, and wherever it's stopped nobody has lost a minute or an afternoon" (
   seed: u32,
 ) {
-  set_time_limit(120s)
   calendar = with_random_rules(random_calendar(seed), seed)
   (people, length) = (calendar.people, [6, 8, 12][Int(seed % 3)])
   chosen = people[Int(seed / 3 % 2)..]

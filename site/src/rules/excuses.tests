@@ -2,7 +2,6 @@ import ./fixtures { full_timer, on, random_calendar }
 import ./model
 
 test "an excused person gains what was promised, and nobody else's time changes" (seed: u32) {
-  set_time_limit(120s)
   calendar = random_calendar(seed)
   (people, before, length) = (calendar.people, calendar.meetings, [6, 8, 12][Int(seed % 3)])
   (meeting, excused) = (before[0], people[Int(seed / 3 % 3)])
@@ -20,7 +19,6 @@ test "people are excused just when enough are left, by a count of every minute" 
   seed: u32,
   picks: [Bool; 3],
 ) {
-  set_time_limit(120s)
   calendar = random_calendar(seed)
   (people, meeting) = (calendar.people, calendar.meetings[0])
   invited = people.filter(it => meeting.attendees.has(it.id))

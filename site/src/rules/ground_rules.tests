@@ -33,7 +33,6 @@ test "protected time only binds its own people, in its own weeks, and may be tou
 test "ground rules take away just the times that break them, by a count of every minute" (
   seed: u32,
 ) {
-  set_time_limit(120s)
   plain = random_calendar(seed)
   ruled = with_random_rules(plain, seed)
   for at, bound in ruled.meetings {

@@ -6,7 +6,6 @@ import ./times { Week }
 
 // Each meeting is moved onto another's time, so clashes are common and run in chains.
 test "the moves that go back are those that a count of every minute sends back" (seed: u32) {
-  set_time_limit(120s)
   (has_rules, has_excused) = (each(false, true), each(false, true))
   var rng = random.new(seed), calendar = Calendar()
   for id in 0..2 { calendar.add_person(full_timer(id)) }

@@ -12,7 +12,6 @@ type Presses = List<Press> where it.size <= 8
 test "a run of steps agrees with a plain list, and each move or excuse restores what it promised" (
   presses: Presses,
 ) {
-  set_time_limit(120s)
   calendar = read_calendar(small_office)
   (people, original) = (calendar.people, calendar.meetings)
   var workspace = Workspace { text: small_office }
@@ -124,7 +123,6 @@ test "a change isn't carried over if it could be to the sample's meeting of that
 }
 
 test "whichever line had a mistake, mending it keeps the plan" (seed: u32, pick: u8) {
-  set_time_limit(120s)
   calendar = random_calendar(seed)
   meetings = calendar.meetings.filter(meeting => not meeting.attendees.is_empty())
   mended = written(calendar.people, meetings)

@@ -58,7 +58,6 @@ test "a suggestion is checked against every minute of the four weeks" (
   pick: u8,
   size: u8,
 ) {
-  set_time_limit(120s)
   calendar = random_calendar(seed)
   (people, meetings) = (calendar.people, calendar.meetings)
   for length in [8, 1 + Int(size) % 16] {

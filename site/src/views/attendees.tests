@@ -229,7 +229,6 @@ test "a whole plan moves nothing if someone is excused meanwhile" {
 }
 
 test "a double click excuses someone once, and the keyboard keeps its place" {
-  set_time_limit(120s)
   tab = open_with(small_office)
   tab.double_click("Excuse Cy")
   expect plan_lines(tab) == ["Excused: Cy"]

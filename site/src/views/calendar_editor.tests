@@ -1,20 +1,17 @@
 import json
 import test_tabs { BrowserTab, css, open_tab }
 import ../helpers {
-  changed, figures, open_with, open_with_plan, other_tab_saves, other_tab_stores, saved_in,
-  saved_json, small_office, two_designs, use_calendars,
+  changed, figures, open_with, open_with_plan, other_tab_saves, other_tab_stores, paste_calendars,
+  saved_in, saved_json, small_office, two_designs, use_calendars,
 }
 import ../rules/plan { Plan }
 
 with test_tabs
 
-// The code field needs a real browser, which is slow to start, so these tests are given longer.
-
 const solo = "person Di | Web | Dev | Mon 09:00-17:00"
 const pair = "{solo}\nperson Ed | Web | Dev | Mon 09:00-17:00"
 
 test "edited calendars are used and kept, and the sample can come back" {
-  set_time_limit(120s)
   tab = open_with(small_office)
   use_calendars(tab, "person Di | Web | Dev | Mon 09:00-17:00\nmeeting Sync | Mon 10:00-10:30 | Di")
   tab.reload()
@@ -29,7 +26,6 @@ test "edited calendars are used and kept, and the sample can come back" {
 }
 
 test "a mistake is explained, and edits aren't lost without asking" {
-  set_time_limit(120s)
   tab = open_with(small_office)
   tab.click("Edit the calendars")
   tab.type("Calendars", "\nperson Di | Web | Dev | Sun 09:00-17:00")
@@ -46,7 +42,6 @@ test "a mistake is explained, and edits aren't lost without asking" {
 }
 
 test "the editor refuses an attendee with two meanings" {
-  set_time_limit(120s)
   tab = open_with(small_office)
   tab.click("Edit the calendars")
   tab.type("Calendars", two_designs)
@@ -55,7 +50,6 @@ test "the editor refuses an attendee with two meanings" {
 }
 
 test "the editor explains each ground rule, and refuses a mistake in one" {
-  set_time_limit(120s)
   tab = open_with(small_office)
   tab.click("Edit the calendars")
   expect tab.texts(css(".help code")) == [
@@ -64,13 +58,12 @@ test "the editor explains each ground rule, and refuses a mistake in one" {
     "protect Wed 13:00-18:00 | everyone",
   ]
 
-  tab.type("Calendars", "{small_office} | sometimes")
+  paste_calendars(tab, "{small_office} | sometimes")
   expect tab.has_text(css(".mistake"), "Line 8: After its attendees, a meeting can have “fixed”")
   expect tab.is_disabled("Use these calendars")
 }
 
 test "a chosen team and role may come to have nobody, or cease to exist" {
-  set_time_limit(120s)
   tab = open_with(small_office)
   tab.click("Ops")
   tab.click("Developer")
@@ -81,7 +74,6 @@ test "a chosen team and role may come to have nobody, or cease to exist" {
 }
 
 test "calendars that another tab saved while the editor was open are only replaced on request" {
-  set_time_limit(120s)
   tab = open_with(small_office)
   tab.click("Edit the calendars")
   tab.type("Calendars", solo)
@@ -104,7 +96,6 @@ test "calendars that another tab saved while the editor was open are only replac
 }
 
 test "the browser asks before a reload only while the editor has edits" {
-  set_time_limit(120s)
   tab = open_with(small_office)
   tab.click("Edit the calendars")
   tab.reload()
@@ -118,7 +109,6 @@ test "the browser asks before a reload only while the editor has edits" {
 }
 
 test "the sample only takes the place of edits once they're discarded" {
-  set_time_limit(120s)
   tab = open_tab("/")
   tab.click("Edit the calendars")
   tab.type("Calendars", solo)
@@ -132,12 +122,11 @@ test "the sample only takes the place of edits once they're discarded" {
 }
 
 test "starting from the sample asks once if calendars of one's own are saved, readable or not" {
-  set_time_limit(120s)
   own = each(small_office, two_designs)
   typed: Text = if each(false, true) { "{own}\n# A note" } else { own }
   tab = open_with(own)
   tab.click("Edit the calendars")
-  if typed != own { tab.type("Calendars", typed) }
+  if typed != own { paste_calendars(tab, typed) }
   tab.click("Start from the sample")
   expect tab.has_text(css("dialog"), "Your saved calendars would be replaced when you use the new")
   expect tab.has_text(css("dialog"), "Your edits would be discarded.") == (typed != own)
@@ -154,7 +143,6 @@ test "starting from the sample asks once if calendars of one's own are saved, re
 }
 
 test "it also asks about calendars that another tab has saved unheard, or that are damaged" {
-  set_time_limit(120s)
   tab = open_tab("/")
   tab.click("Edit the calendars")
   tab.type("Calendars", solo)
@@ -164,7 +152,6 @@ test "it also asks about calendars that another tab has saved unheard, or that a
 }
 
 test "Undo asks before it goes back to the sample, and Redo brings one's own back" {
-  set_time_limit(120s)
   tab = open_tab("/")
   use_calendars(tab, solo)
   tab.click(each("Undo", "Undo that"))
@@ -178,7 +165,6 @@ test "Undo asks before it goes back to the sample, and Redo brings one's own bac
 }
 
 test "the keyboard alone can add a meeting, or pass through the text, and nothing is asked" {
-  set_time_limit(120s)
   sync = "meeting Sync | Fri 09:00-09:30 | Web"
   tab = open_with(small_office)
   tab.press_in("Edit the calendars", "enter")
@@ -206,7 +192,6 @@ test "the keyboard alone can add a meeting, or pass through the text, and nothin
 
 // The controls are found on the page, so that one that's added later is tried too.
 test "Tab alone, or Shift Tab, reaches every button and changes nothing, in the editor or out" {
-  set_time_limit(120s)
   (key, is_editing) = (each("tab", "shift+tab"), each(true, false))
   indented = "  {solo}\n  meeting Sync | Mon 09:00-17:00 | Di"
   tab = open_with(indented)
@@ -228,7 +213,6 @@ test "Tab alone, or Shift Tab, reaches every button and changes nothing, in the 
 
 // The buttons are found on the page, so that one that's added later is tried too.
 test "whatever is done next, what's been typed is kept or the person is asked first" {
-  set_time_limit(120s)
   tab = open_with(small_office)
   buttons = ".editor footer button"
   tab.set_storage_full(each(false, true))
@@ -270,10 +254,7 @@ fn carry_out(tab: BrowserTab, deed: Deed) {
     :start_from_sample => if tab.is_enabled("Start from the sample") {
       tab.click("Start from the sample")
     }
-    :paste_the_sample => {
-      tab.press_in("Calendars", "ctrl+a")
-      tab.paste("Calendars", sample_text)
-    }
+    :paste_the_sample => paste_calendars(tab, sample_text)
     :type_a_line => tab.press_in("Calendars", "enter")
     :undo => if not is_editing { tab.press("ctrl+z") }
     :other_tab_saves => other_tab_saves(tab, pair, Plan {}, is_heard: false)
@@ -286,7 +267,6 @@ fn carry_out(tab: BrowserTab, deed: Deed) {
 }
 
 test "whatever is done, one's own calendars only give way to the sample if that's agreed to" {
-  set_time_limit(240s)
   tab = open_with(each(small_office, two_designs, sample_text))
   if saved_in(tab).text == sample_text { use_calendars(tab, solo) }
   for _ in 0..2 { carry_out(tab, Deed.all[each(0..Deed.all.size)]) }

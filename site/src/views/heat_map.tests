@@ -150,7 +150,6 @@ test "working time that rounds to nothing is still working time" {
 }
 
 test "the brush says that there's no working time exactly when nobody works in it" {
-  set_time_limit(120s)
   early = each("", "; Mon 08:00-08:15 week 1", "; Fri 12:45-13:00", "; Mon-Fri 09:00-12:00")
   expect brush_morning(each(1, 9, 31), early).ends_with("no working time.") == early.is_empty()
 }

@@ -91,7 +91,6 @@ test "a meeting with several days only says that no other time fits on those" {
 }
 
 test "whatever a meeting's days, the list names them just when it hasn't tried the others" {
-  set_time_limit(120s)
   (picks, has_room) = (each(1..32), each(false, true))
   names = ["Monday", "Tuesday", "Wednesday", "Thursday", "Friday"]
   days = [0, 1, 2, 3, 4].filter(at => (picks >> at) & 1 == 1).map(at => names[at])

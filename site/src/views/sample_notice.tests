@@ -11,7 +11,7 @@ with test_tabs
 fn notices(tab: BrowserTab) -> List<Text> { tab.texts(css(".sample-notice p")) }
 
 test "the page says why it shows the sample, until the saved calendars are mended" {
-  set_time_limit(120s)
+  set_time_limit(120s)  // Typing in Chromium, over the sample, can take the usual 30 s.
   why: List<Text> = [
     "This is the sample, in place of your saved calendars, which can't be read. They've been kept, and you can mend them in “Edit the calendars”.",
     "Line 3: “Design” could mean a team (Ann) or a role (Bo). Rename a person, team or role so that it has just one meaning.",
@@ -43,7 +43,6 @@ const saves: List<Text> = [
 ]
 
 test "whatever has been saved, there's a notice just when the sample is shown in its place" {
-  set_time_limit(120s)
   tab = open_with(small_office)
   is_heard = each(true, false)
   other_tab_stores(tab, saves[each(0..saves.size)], is_heard: is_heard)
@@ -62,7 +61,6 @@ test "a save that's too damaged to open is kept aside when the next change takes
 }
 
 test "the plan that was saved with the calendars is there once they're mended" {
-  set_time_limit(120s)
   tab = open_with_plan(two_designs, Plan.of("Crit", :moved(on([2], 900, 1000))))
   tab.click("Remove")
   tab.click("Put all back")
@@ -72,7 +70,6 @@ test "the plan that was saved with the calendars is there once they're mended" {
 }
 
 test "a move that fits the saved calendars but not the sample is told of, and isn't lost" {
-  set_time_limit(120s)
   mended = """
     person Di | Grants | Dev | Mon-Wed 09:00-17:00
     meeting Policy catch-up | Wed 10:30-11:30 | Di

@@ -115,7 +115,6 @@ test "it shows its progress, and Stop keeps the moves found so far" {
 }
 
 test "the keyboard can start a whole plan, stop it and undo it" {
-  set_time_limit(120s)
   tab = open_with(small_office)
   tab.press_in(limit_field, "enter")
   wait(15ms)
@@ -180,7 +179,6 @@ test "of two tabs that make a whole plan at once, only the first to finish moves
 }
 
 test "eight moves give everyone in the sample a clear afternoon" {
-  set_time_limit(120s)
   tab = open_tab("/")
   make_plan(tab)
   expect changed(tab) == [
@@ -198,7 +196,6 @@ test "eight moves give everyone in the sample a clear afternoon" {
 }
 
 test "with no limit to speak of, it makes 23 moves in the sample" {
-  set_time_limit(120s)
   tab = open_tab("/")
   tab.type(limit_field, "120")
   make_plan(tab)
