@@ -1,7 +1,7 @@
 import test_tabs { css, open_tab, wait }
 import ./helpers { figures, open_with, ranking, shares, small_office, total }
 import ./rules/calendar { Person }
-import ./rules/fixtures { on, random_calendar, written }
+import ./rules/fixtures { on, writable_calendar, written }
 import ./rules/model
 import ./rules/times { every_weekday }
 import ./sample { sample_text }
@@ -115,10 +115,10 @@ test "the page's figures match a count of every minute, whatever is chosen" {
   // Each of the twelve ways to choose gets three calendars of its own.
   seed = each(0..36)
   (is_filtered, is_brushed) = (seed / 3 % 2 == 1, seed / 6 % 2 == 1)
-  calendar = random_calendar(u32(seed))
+  calendar = writable_calendar(u32(seed))
   everyone =
     calendar.people.map(it => Person { ..it, team: if it.id == 0 { "Ops" } else { "Web" } })
-  original = calendar.meetings.filter(meeting => not meeting.attendees.is_empty())
+  original = calendar.meetings
   tab = open_with(written(everyone, original))
 
   (label, length) = [("1h 30m", 90), ("2h", 120), ("3h", 180)][seed % 3]

@@ -48,6 +48,18 @@ pub fn random_calendar(seed: u32) -> Calendar {
   calendar
 }
 
+// A random calendar that can be written out, since it leaves out the meetings with no attendees.
+pub fn writable_calendar(seed: u32) -> Calendar {
+  drawn = random_calendar(seed)
+  var calendar = Calendar()
+  for it in drawn.people { calendar.add_person(it) }
+  for it in drawn.meetings {
+    if not it.attendees.is_empty() { calendar.add_meeting(it) }
+  }
+
+  calendar
+}
+
 // The same calendar, with some of its meetings fixed or given windows, and some time protected.
 pub fn with_random_rules(plain: Calendar, seed: u32) -> Calendar {
   var rng = random.new(seed), calendar = Calendar()

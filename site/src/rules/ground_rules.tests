@@ -1,5 +1,7 @@
 import ./cost { rank }
-import ./fixtures { full_timer, meeting, on, random_calendar, with_random_rules, written }
+import ./fixtures {
+  full_timer, meeting, on, random_calendar, with_random_rules, writable_calendar, written,
+}
 import ./model
 import ./reader { read_calendar }
 import ./split { clear_afternoons, split_person }
@@ -43,10 +45,9 @@ test "ground rules take away just the times that break them, by a count of every
 }
 
 test "writing ground rules in the calendars changes no figure" (seed: u32) {
-  plain = random_calendar(seed)
+  plain = writable_calendar(seed)
   figures = [plain, with_random_rules(plain, seed)].map(given => {
-    invited = given.meetings.filter(it => not it.attendees.is_empty())
-    calendar = read_calendar(written(given.people, invited))
+    calendar = read_calendar(written(given.people, given.meetings))
     (people, meetings) = (calendar.people, calendar.meetings)
     (
       people.map(it => (split_person(it, meetings, whole_week, 8), clear_afternoons(it, meetings))),

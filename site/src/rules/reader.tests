@@ -1,6 +1,6 @@
 import ../helpers { office_with, small_office, two_designs }
 import ../sample { sample_text }
-import ./fixtures { on, random_calendar, with_random_rules, written }
+import ./fixtures { on, with_random_rules, writable_calendar, written }
 
 const people = "person Ann | Web | Dev | Mon 9:00-10:00\nperson Bo | Ops | Dev | Mon 9:00-10:00\nperson Cy | Ops | Lead | Mon 9:00-10:00\n"
 
@@ -226,10 +226,9 @@ test "no text makes the reader panic" (text: Text) {
 }
 
 test "a calendar that's written out reads back the same" (seed: u32) {
-  calendar = with_random_rules(random_calendar(seed), seed)
-  meetings = calendar.meetings.filter(meeting => not meeting.attendees.is_empty())
-  read_back = read_calendar(written(calendar.people, meetings))
-  expect read_back.people == calendar.people and read_back.meetings == meetings
+  calendar = with_random_rules(writable_calendar(seed), seed)
+  read_back = read_calendar(written(calendar.people, calendar.meetings))
+  expect read_back.people == calendar.people and read_back.meetings == calendar.meetings
 }
 
 // With so few names, they're often shared. The last is often read as two that exist.

@@ -1,6 +1,6 @@
 import ../helpers { office_with, small_office }
 import ./excuses { gain_if_excused }
-import ./fixtures { excusing, on, random_calendar, written }
+import ./fixtures { excusing, on, writable_calendar, written }
 import ./model
 import ./suggest { suggest }
 import ./times { whole_week }
@@ -123,8 +123,8 @@ test "a change isn't carried over if it could be to the sample's meeting of that
 }
 
 test "whichever line had a mistake, mending it keeps the plan" (seed: u32, pick: u8) {
-  calendar = random_calendar(seed)
-  meetings = calendar.meetings.filter(meeting => not meeting.attendees.is_empty())
+  calendar = writable_calendar(seed)
+  meetings = calendar.meetings
   mended = written(calendar.people, meetings)
   var sound = Workspace { text: mended }
   for meeting in meetings {
