@@ -2,7 +2,7 @@
 import test_tabs { css }
 import ./helpers {
   changed, excuse, invited, move_to, office_with, open_with, open_with_plan, plan_lines, remove,
-  saved_in, small_office, total, use_calendars,
+  saved_in, small_office, total, use_calendars, with_retro,
 }
 import ./rules/fixtures { excusing, on }
 import ./rules/plan { Plan }
@@ -155,4 +155,12 @@ test "someone stays excused through an edit while they're invited and another at
   expect tab.is_visible(
     "The calendars have changed. Dropped from your plan: excusing Cy from Planning."
   )
+}
+
+test "a saved excuse that was ignored applies again once an edit leaves someone at work" {
+  tab = open_with_plan(with_retro, excusing("Retro", ["Ann", "Bo"]))
+  expect changed(tab) == [] and total(tab) == []
+  use_calendars(tab, with_retro.replace("Mon-Thu", "Mon-Fri"))
+  expect changed(tab) == ["Retro"] and plan_lines(tab) == ["Excused: Ann and Bo"]
+  expect total(tab) == ["+4h"] and tab.is_visible("The calendars have changed.")
 }

@@ -30,6 +30,17 @@ pub fn office_with(name: Str, rule: Str) -> Text {
     .join("\n")
 }
 
+// Either move restores Ann's two hours. Both also take Bo's time, and the longer one takes more.
+pub const tied_moves = """
+  person Ann | Web | Dev | Mon-Tue 09:00-11:00; Wed 09:00-09:30
+  person Bo | Web | Dev | Mon 10:00-10:15; Tue 10:00-10:30; Wed 09:00-09:30
+  meeting Short | Mon 10:00-10:15 | Web | within Wed 09:00-09:30
+  meeting Long | Tue 10:00-10:30 | Web | within Wed 09:00-09:30
+  """
+
+// Cy doesn't work on Fridays.
+pub const with_retro = "{small_office}\nmeeting Retro | Fri 14:00-15:00 | everyone"
+
 // Design is both a team and a role.
 pub const two_designs = """
   person Ann | Design | Researcher | Mon-Fri 09:00-17:00

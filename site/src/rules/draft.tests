@@ -1,4 +1,4 @@
-import ../helpers { office_with, small_office }
+import ../helpers { office_with, small_office, tied_moves }
 import ../words
 import ./fixtures { excusing, on, random_calendar, with_random_rules }
 import ./model
@@ -56,15 +56,8 @@ test "it leaves a fixed meeting where it is" {
     == ["Demo Tue 15:30–16:00", "Supplier call Mon 11:00–11:30", "Crit Tue 14:00–14:30", "+7h"]
 }
 
-// Either move restores Ann's two hours. Both also take Bo's time, and the longer one takes more.
 test "a tie goes to the meeting that's ranked higher, wherever it's written" {
-  text = """
-    person Ann | Web | Dev | Mon-Tue 09:00-11:00; Wed 09:00-09:30
-    person Bo | Web | Dev | Mon 10:00-10:15; Tue 10:00-10:30; Wed 09:00-09:30
-    meeting Short | Mon 10:00-10:15 | Web | within Wed 09:00-09:30
-    meeting Long | Tue 10:00-10:30 | Web | within Wed 09:00-09:30
-    """
-  expect drafted(text, limit: 1) == ["Long Wed 09:00–09:30", "+2h"]
+  expect drafted(tied_moves, limit: 1) == ["Long Wed 09:00–09:30", "+2h"]
 }
 
 // Looks at every time of every meeting. The list of times has its own tests against the model.

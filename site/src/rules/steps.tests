@@ -1,4 +1,4 @@
-import ../helpers { office_with, small_office }
+import ../helpers { office_with, small_office, with_retro }
 import ./excuses { gain_if_excused }
 import ./fixtures { excusing, on, writable_calendar, written }
 import ./model
@@ -180,8 +180,7 @@ test "nobody is excused twice, or from a meeting that has been removed" {
 }
 
 test "the last attendee at work in the calendars isn't excused, even if the meeting has moved" {
-  text = "{small_office}\nmeeting Retro | Fri 14:00-15:00 | everyone"
-  var workspace = Workspace { text, plan: excusing("Retro", ["Ann"]) }
+  var workspace = Workspace { text: with_retro, plan: excusing("Retro", ["Ann"]) }
   if each(false, true) {
     expect workspace.take_step(:move("Retro", on([0], 1100, 1200))) is not none
   }

@@ -2,6 +2,7 @@ import test_tabs { BrowserTab, css, open_tab, wait }
 import ../helpers {
   changed, excuse, figures, invited, move_to, new_times, office_with, open_with, open_with_plan,
   other_tab_saves, plan_lines, ranking, remove, saved_in, small_office, total, use_calendars,
+  with_retro,
 }
 import ../rules/fixtures { excusing }
 import ../rules/plan { Plan }
@@ -55,9 +56,6 @@ test "the last attendee can't be excused" {
   expect tab.is_disabled("Excuse Cy")
 }
 
-// Cy doesn't work on Fridays.
-const with_retro = "{small_office}\nmeeting Retro | Fri 14:00-15:00 | everyone"
-
 const nobody_else =
   "Bo can't be excused. No other attendee is at work at this meeting's time in the calendars."
 
@@ -90,6 +88,16 @@ test "it's enough that another attendee is at work for some of the occurrences" 
   tab = open_with("{small_office}\nmeeting Stand-up | Mon-Fri 16:45-17:00 | Ann, Cy")
   excuse(tab, "Stand-up", "Ann")
   expect total(tab) == ["+45m"]
+}
+
+test "a quarter of an hour at work in one week is enough to be needed, until one is the last" {
+  tab = open_with("{small_office}\nmeeting Late | Fri 16:45-17:30 week 2 | Ann, Cy")
+  tab.click("Late")
+  expect invited(tab) == ["Ann +4m", "Cy ±0h"] and tab.is_disabled("Excuse Ann")
+  expect tab.texts(css(".attendees li small")) == [nobody_else.replace("Bo", "Ann")]
+  tab.click("Excuse Cy")
+  expect total(tab) == ["±0h"] and tab.is_disabled("Excuse Ann")
+  expect tab.texts(css(".attendees li small")) == ["The last attendee can't be excused."]
 }
 
 test "the figure beside Excuse follows the rest of the plan, and is what's then gained" {

@@ -1,6 +1,7 @@
 import test_tabs { BrowserTab, css, wait }
 import ../helpers {
-  changed, office_with, open_with, other_tab_saves, plan_lines, small_office, total,
+  changed, figures, move_to, new_times, office_with, open_with, other_tab_saves, plan_lines,
+  small_office, tied_moves, total,
 }
 import ../rules/plan { Plan }
 
@@ -103,4 +104,52 @@ test "the best move is for the chosen focus length, and is dropped if that chang
   tab.click("2h")
   search(tab)
   expect plan_lines(tab) == ["Mon 09:45–10:15 → Mon 09:00–09:30"]
+}
+
+test "the best move may move a meeting again, where a whole plan passes it over" {
+  tab = open_with(small_office)
+  move_to(tab, "Check-in", "Tue 13:00–13:30")
+  expect total(tab) == ["+7h"]
+  tab.click("Tue")
+  tab.click("Make a whole plan")
+  wait(2s)
+  expect tab.has_text(css(".toasts"), "Nothing was moved.")
+  expect plan_lines(tab) == ["Tue 14:45–15:15 → Tue 13:00–13:30"] and total(tab) == ["+7h"]
+  search(tab)
+  expect plan_lines(tab) == ["Tue 14:45–15:15 → Mon 11:30–12:00"] and total(tab) == ["+8h"]
+}
+
+test "of two moves that restore the same, the one whose meeting is ranked higher is made" {
+  tab = open_with(tied_moves)
+  expect tab.texts(css(".ranking .name")) == ["Long", "Short"]
+  tab.click("Short")
+  expect tab.texts(css(".options .gain"))[0] == "+2h"
+  search(tab)
+  expect changed(tab) == ["Long"]
+    and new_times(tab) == ["Wed 09:00–09:30"]
+    and total(tab) == ["+2h"]
+}
+
+const just_two_hours = """
+  person Di | Web | Dev | Mon 09:00-12:00 13:00-15:00
+  meeting Sync | Mon 10:00-10:30 | Di | within Mon 13:00-13:30
+  """
+
+test "an afternoon of just two hours is clear, both in the summary and for the best move" {
+  tab = open_with(just_two_hours)
+  expect figures(tab)[3] == "1 of 1"
+  expect tab.texts(css(".options :is(.when, .gain)")) == ["Mon 13:00–13:30", "+1h"]
+  expect tab.texts(css(".options .losers small"))
+    == ["Di would lose 4 clear afternoons in the four weeks."]
+  search(tab)
+  expect plan_lines(tab) == [] and tab.is_visible(no_move)
+}
+
+test "an afternoon that's a quarter of an hour shorter is clear for neither" {
+  tab = open_with(just_two_hours.replace("15:00", "14:45"))
+  expect figures(tab)[3] == "0 of 1"
+  expect tab.texts(css(".options :is(.when, .gain)")) == ["Mon 13:00–13:30", "+3h"]
+  expect tab.is_visible("Nobody loses out")
+  search(tab)
+  expect new_times(tab) == ["Mon 13:00–13:30"] and total(tab) == ["+3h"]
 }

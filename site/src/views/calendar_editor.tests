@@ -151,6 +151,31 @@ test "it also asks about calendars that another tab has saved unheard, or that a
   expect tab.is_visible("Start from the sample?")
 }
 
+test "using the sample's pasted text asks, whatever was agreed when the editor was last open" {
+  tab = open_with(small_office)
+  for label in [
+    "Edit the calendars",
+    "Start from the sample",
+    "Load the sample",
+    "Cancel",
+    "Discard",
+  ] {
+    tab.click(label)
+  }
+
+  use_calendars(tab, sample_text)
+  expect tab.is_visible("Replace your calendars with the sample?")
+  tab.click("Keep mine")
+  expect tab.value("Calendars") == sample_text and saved_in(tab).text == small_office
+  tab.click("Use these calendars")
+  tab.click("Replace")
+  expect figures(tab)[3] == "0 of 18" and tab.count(css("dialog")) == 0
+  for (label, afternoons) in [("Undo", "3 of 3"), ("Redo", "0 of 18")] {
+    tab.click(label)
+    expect figures(tab)[3] == afternoons and tab.count(css("dialog")) == 0
+  }
+}
+
 test "Undo asks before it goes back to the sample, and Redo brings one's own back" {
   tab = open_tab("/")
   use_calendars(tab, solo)

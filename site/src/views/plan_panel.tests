@@ -1,7 +1,8 @@
+import json
 import test_tabs { BrowserTab, css, open_tab }
 import ../helpers {
-  changed, figures, gains_alone, open_with, open_with_plan, other_tab_saves, plan_lines, ranking,
-  remove, saved_in, small_office, total,
+  changed, excuse, figures, gains_alone, move_to, open_with, open_with_json, open_with_plan,
+  other_tab_saves, plan_lines, ranking, remove, saved_in, saved_json, small_office, total,
 }
 import ../rules/fixtures { excusing, on }
 
@@ -179,4 +180,21 @@ test "a saved plan that excuses all of a meeting's people, or a stranger, shows 
     each(excusing("Demo", ["Ann", "Bo"]), excusing("Demo", ["Cy"]), excusing("Unknown", ["Cy"]))
   tab = open_with_plan(small_office, plan)
   expect changed(tab) == [] and figures(tab) == ["2h 55m", "5h 5m", "24h 40m", "3 of 3"]
+}
+
+test "a plan is saved in just this form, and one that's written so by hand opens the same" {
+  plan = `{"changes":{"Demo":"removed","Check-in":{"moved":{"weeks":[0,1,2,3],"weekdays":[1],"span":{"start":20,"end":22}}}},"excused":{"Planning":["Cy"]}}`
+  saved = `{"text":` + json.encode(small_office) + `,"plan":` + plan + "}"
+  is_by_hand = each(false, true)
+  tab = if is_by_hand { open_with_json(saved) } else { open_with(small_office) }
+  if not is_by_hand {
+    excuse(tab, "Planning", "Cy")
+    remove(tab, "Demo")
+    move_to(tab, "Check-in", "Tue 13:00–13:30")
+    tab.reload()
+  }
+
+  expect changed(tab) == ["Demo", "Check-in", "Planning"] and total(tab) == ["+14h"]
+  expect gains_alone(tab) == ["+4h alone", "+7h alone", "+3h alone"]
+  expect saved_json(tab) == saved
 }
