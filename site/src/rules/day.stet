@@ -44,7 +44,7 @@ pub fn divide_day(person: Person, meetings: [Meeting], day: Day, length: FocusLe
 }
 
 // The day with all its free time marked as scraps.
-fn lay_out(person: Person, meetings: [Meeting], day: Day) -> List<Use> {
+pub fn lay_out(person: Person, meetings: [Meeting], day: Day) -> List<Use> {
   claim result.size == slots_a_day
   claim every slot, use in result { (use == :off) == not person.works(day, slot) }
   claim every slot, use in result { (use == :scrap) == is_free(person, meetings, day, slot) }

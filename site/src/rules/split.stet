@@ -1,9 +1,9 @@
 // Adds up working time. A `region` is the part of the four weeks to count.
 import ./calendar { Meeting, Person }
-import ./day { FocusLength, divide_day, is_focus }
+import ./day { FocusLength, Use, divide_day, is_focus, lay_out }
 import ./times {
   Day, Times, Week, afternoon, daily, every_day, every_week, slot_minutes, slots_a_day, week_count,
-  whole_week,
+  week_of, whole_week,
 }
 
 // Working time, in minutes.
@@ -230,6 +230,19 @@ spec fn is_clear_afternoon(person: Person, meetings: [Meeting], day: Day) -> Boo
     and working_minutes(person, day, daily(afternoon)) >= 2 * 60
 }
 
+const clear_afternoon_minutes = 2 * 60
+
+// `uses` is a whole day. It makes no difference which of its free time is marked as focus time.
+fn has_clear_afternoon(uses: [Use]) -> Bool {
+  var worked = 0
+  for slot in afternoon.start..afternoon.end {
+    if uses[slot] == :meeting { return false }
+    if uses[slot] != :off { worked += slot_minutes }
+  }
+
+  worked >= clear_afternoon_minutes
+}
+
 pub fn clear_afternoons(
   person: Person,
   meetings: [Meeting],
@@ -238,11 +251,9 @@ pub fn clear_afternoons(
   claim result
     == every_day.count(day => weeks.has(day / 5) and is_clear_afternoon(person, meetings, day))
 
-  region = Times { ..daily(afternoon), weeks }
-  every_day.count(day => {
-    split = split_day(person, meetings, day, region, 1)
-    split.meetings == 0 and split.total() >= 120
-  })
+  every_day.count(
+    day => weeks.has(week_of(day)) and has_clear_afternoon(lay_out(person, meetings, day))
+  )
 }
 
 // What nobody should lose: minutes of focus time, and clear afternoons.
@@ -262,12 +273,9 @@ pub spec fn is_worth_of_day(
 pub fn worth_of_day(person: Person, meetings: [Meeting], day: Day, length: FocusLength) -> Worth {
   claim is_worth_of_day(result, person, meetings, day, length)
 
-  var focus = 0, worked = 0, booked = 0
-  for slot, use in divide_day(person, meetings, day, length) {
-    if use == :focus { focus += slot_minutes }
-    if afternoon.has(slot) and use != :off { worked += slot_minutes }
-    if afternoon.has(slot) and use == :meeting { booked += slot_minutes }
+  uses = divide_day(person, meetings, day, length)
+  Worth {
+    focus: slot_minutes * uses.count(use => use == :focus),
+    afternoons: Int(has_clear_afternoon(uses)),
   }
-
-  Worth { focus, afternoons: Int(booked == 0 and worked >= 120) }
 }
