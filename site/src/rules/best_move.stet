@@ -80,7 +80,10 @@ pub fn best_move_of(
   Move { name: meeting.name, suggestion }
 }
 
-// The candidates' best move that restores the most. A tie goes to the one that's listed first.
+// The move that restores the most. A tie goes to the one that's listed first.
+pub fn choose_move(moves: [Move]) -> Move? { moves.max_by(move => move.suggestion.restores) }
+
+// The chosen one of the candidates' best moves.
 pub fn best_move_among(
   candidates: [Meeting],
   people: [Person],
@@ -105,7 +108,5 @@ pub fn best_move_among(
     }
   }
 
-  candidates
-    .filter_map(meeting => best_move_of(meeting, people, meetings, length))
-    .max_by(move => move.suggestion.restores)
+  choose_move(candidates.filter_map(meeting => best_move_of(meeting, people, meetings, length)))
 }
