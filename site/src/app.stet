@@ -19,7 +19,7 @@ import ./views/whole_plan_form { WholePlanForm }
 // The plan and the calendars are only saved by a step (rules/steps.stet), by undoing or redoing
 // one, or by sending back the saved moves that don't fit.
 claim never uses Storage.set except [
-  workspace.update,
+  workspace.take_step,
   workspace.undo,
   workspace.redo,
   workspace.save_settled,

@@ -1,7 +1,6 @@
 // Puts times and figures into words.
 import ./rules/day { Use }
 import ./rules/effect { Effect }
-import ./rules/setbacks { Cause, Misfit }
 import ./rules/split { weekly, weekly_change }
 import ./rules/times {
   Span, Times, Weekday, first_hour, slot_minutes, slots_an_hour, week_count, weekday_names,
@@ -87,25 +86,6 @@ fn loss(effect: Effect) -> Text {
   }
 
   listed(parts)
-}
-
-pub fn sent_back(misfits: [Misfit]) -> Text {
-  misfits
-    .map(
-      it => "{it.meeting.name} went back to {when(it.meeting.times)}, because {obstacle(it.cause)}."
-    )
-    .join(" ")
-}
-
-fn obstacle(cause: Cause) -> Text {
-  match cause {
-    :removed_though_fixed | :barred(_, :fixed) => "it's fixed"
-    :barred(times, :outside(window)) => "{when(times)} isn't within its window, {schedules(window)}"
-    :barred(times, :protected(person, kept)) =>
-      "{when(times)} runs into {person.name}'s protected time, {schedule(kept)}"
-    :kept_away(times, person, none) => "{when(times)} doesn't fit {person.name}'s hours"
-    :kept_away(times, person, some(other)) => "{person.name} has {other.name} during {when(times)}"
-  }
 }
 
 pub table use_name(use: Use) -> Str {

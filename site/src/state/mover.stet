@@ -28,6 +28,6 @@ pub action make_best_move() {
 
   match choose_move(moves) {
     none => toasts.show("None of these meetings has a better time where nobody loses out.")
-    some(best) => workspace.move(best.name, best.suggestion.times)
+    some(best) => workspace.take_step(:move(best.name, best.suggestion.times))
   }
 }

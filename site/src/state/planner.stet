@@ -2,7 +2,6 @@
 import worker
 import widgets/toasts
 import ../rules/draft { Draft, MoveLimit }
-import ../words
 import ./scope
 import ./workspace
 
@@ -57,10 +56,7 @@ fn finish(ending: Ending) {
   draft = (@search.take() else return).draft
   if has_changed { return offer_again(draft.limit) }
   if draft.moved > 0 {
-    workspace.adopt(
-      draft,
-      "Moved {words.meeting_count(draft.moved)}, for {words.weekly_gain(draft.restores)} of focus time a week. {ending.reason}",
-    )
+    workspace.take_step(:adopt(draft), remark: ending.reason)
   } else if ending == :exhausted {
     toasts.show(
       "Nothing was moved. Of these meetings, none that's still unchanged has a better time where nobody loses out."

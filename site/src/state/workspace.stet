@@ -4,6 +4,7 @@ import storage
 import extra/undo { History }
 import widgets/dialog
 import widgets/toasts
+import ../messages
 import ../rules/calendar { Calendar }
 import ../rules/draft { Draft }
 import ../rules/plan { Plan }
@@ -12,7 +13,6 @@ import ../rules/setbacks { Misfit, settle }
 import ../rules/steps { Setbacks, Step, Workspace, calendar_from }
 import ../rules/times { Times }
 import ../sample { sample_text }
-import ../words
 
 live saved = storage.slot("workspace", Workspace {}, on.outside_change: forget_history())
 
@@ -51,11 +51,7 @@ task watch_saved_plan {
 // There's no Undo for this, and nobody asked for it, so its toast stays until it's dismissed.
 fn save_settled() {
   stale = @saved.change(it => it.settle())
-  if not stale.is_empty() { toasts.show(stale_warning(stale), duration: 0s) }
-}
-
-fn stale_warning(stale: [Misfit]) -> Text {
-  "Your saved plan no longer fitted. {words.sent_back(stale)}"
+  if not stale.is_empty() { toasts.show(messages.stale_plan(stale), duration: 0s) }
 }
 
 // If the step that made a version sent moves back, `warning` is its message, for Redo to repeat.
@@ -74,33 +70,6 @@ task protect_unsaved {
   run while @saved.has_failed
 
   await router.ask_before_leaving("Your latest changes couldn't be saved. Leave anyway?")
-}
-
-pub fn move(name: Str, times: Times) {
-  update(:move(name, times), "{name} moved to {words.when(times)}.")
-}
-
-pub fn remove(name: Str) { update(:remove(name), "{name} removed.") }
-pub fn put_back(name: Str) { update(:put_back(name), "{name} put back.") }
-
-pub fn excuse(name: Str, person: Str) {
-  update(:excuse(name, person), "{person} excused from {name}.")
-}
-
-pub fn invite_back(name: Str, person: Str) {
-  update(:invite_back(name, person), "{person} invited back to {name}.")
-}
-
-pub fn clear_plan() {
-  update(:put_all_back, "All the meetings are back where they began.")
-}
-
-// A whole plan can take a while, so its message stays for someone who has looked away.
-pub fn adopt(draft: Draft, message: Str) { update(:adopt(draft), message, stays: true) }
-
-// The text has to be one that can be read. Returns false if the calendars are no longer `seen`.
-pub fn replace_calendars(seen: Str, written: Str) -> Bool {
-  update(:rewrite(seen, written), "The calendars have changed.")
 }
 
 pub fn may_lose_own() -> Bool {
@@ -153,36 +122,23 @@ fn restore(version: Version) {
   @warning = version.warning
 }
 
-// Saves a step so that it can be undone. The page only offers steps that can be taken, so one
-// that's refused was overtaken by another tab's.
-fn update(step: Step, message: Str, stays: Bool = false) -> ignorable Bool {
+// Saves a step so that it can be undone, and tells of it. Returns false if it's refused.
+pub fn take_step(step: Step, remark: Text? = none) -> ignorable Bool {
   catch_up()
   before = current()
   found = @saved.change(it => it.take_step(step)) else {
-    toasts.show("Something changed in another tab, so that wasn't done.")
+    toasts.show(messages.step_refused)
     return false
   }
 
   @history.record(before)
   has_sent_back = not (found.stale.is_empty() and found.spoiled.is_empty())
-  said = with_warnings(message, found)
-  @warning = if has_sent_back { said } else { none }
-  announce(said, stays: stays or has_sent_back)
+  message = messages.step_taken(step, found, remark)
+  @warning = if has_sent_back { message } else { none }
+
+  // A whole plan can take a while, so its message stays for someone who has looked away.
+  announce(message, stays: has_sent_back or step is :adopt(_))
   true
-}
-
-fn with_warnings(message: Str, found: Setbacks) -> Text {
-  var said: Text = message
-  if not found.stale.is_empty() { said = "{stale_warning(found.stale)} {said}" }
-  dropped = found.dropped
-    + found.dropped_excuses.map(it => "excusing {words.listed(it.people)} from {it.meeting}")
-  if not dropped.is_empty() {
-    said.add(" Dropped from your plan: {words.listed(dropped)}.")
-  }
-
-  if not found.spoiled.is_empty() { said.add(" {words.sent_back(found.spoiled)}") }
-
-  said
 }
 
 // A tab that was frozen, or in the back/forward cache, hasn't heard what the others have saved.

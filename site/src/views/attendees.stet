@@ -41,9 +41,9 @@ view Attendee(person: Person, meeting: Meeting) {
   fn press() {
     selection.choose(meeting.name)
     if @attends {
-      workspace.excuse(meeting.name, person.name)
+      workspace.take_step(:excuse(meeting.name, person.name))
     } else {
-      workspace.invite_back(meeting.name, person.name)
+      workspace.take_step(:invite_back(meeting.name, person.name))
     }
   }
 

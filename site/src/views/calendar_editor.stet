@@ -48,7 +48,7 @@ action save() {
     if not await workspace.may_lose_own() { return }
   }
 
-  if @draft == newest or workspace.replace_calendars(newest, @draft) { @is_open = false }
+  if @draft == newest or workspace.take_step(:rewrite(newest, @draft)) { @is_open = false }
 }
 
 fn may_discard() -> Bool {

@@ -41,7 +41,7 @@ view Removal(name: Str) {
   <div class="removal">
     <span>"Or stop holding it"</span>
     <Gain minutes={@restored}/>
-    <OnceButton class="small" on.press={workspace.remove(name)}>"Remove"</OnceButton>
+    <OnceButton class="small" on.press={workspace.take_step(:remove(name))}>"Remove"</OnceButton>
   </div>
 }
 

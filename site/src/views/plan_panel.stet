@@ -40,7 +40,7 @@ pub view PlanPanel() {
         <button
           class="ghost small"
           disabled={@entries.is_empty()}
-          on.click={workspace.clear_plan()}
+          on.click={workspace.take_step(:put_all_back)}
         >
           "Put all back"
         </button>
@@ -99,7 +99,7 @@ view Line(entry: Entry) {
     <OnceButton
       class="small"
       aria-label="Put back {meeting.name}"
-      on.press={workspace.put_back(meeting.name)}
+      on.press={workspace.take_step(:put_back(meeting.name))}
     >
       "Put back"
     </OnceButton>

@@ -1,6 +1,6 @@
 // Says so for as long as the sample is standing in for what was saved.
+import ../messages
 import ../state/workspace
-import ../words
 
 pub view SampleNotice() {
   if workspace.mistake is some(found) {
@@ -11,7 +11,7 @@ pub view SampleNotice() {
       </p>
       <p>"Line {found.line}: {found.message}"</p>
       if not workspace.misfits.is_empty() {
-        <p>"Not all of your plan fits the sample. {words.sent_back(workspace.misfits)}"</p>
+        <p>"Not all of your plan fits the sample. {messages.sent_back(workspace.misfits)}"</p>
       }
     </div>
   } else if workspace.is_damaged {

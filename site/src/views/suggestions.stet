@@ -71,7 +71,7 @@ view Option(name: Str, suggestion: Suggestion) {
     <OnceButton
       class="small"
       aria-label="Move to {words.when(suggestion.times)}"
-      on.press={workspace.move(name, suggestion.times)}
+      on.press={workspace.take_step(:move(name, suggestion.times))}
     >
       "Move"
     </OnceButton>
