@@ -2,6 +2,7 @@ import widgets/dialog
 import widgets/shortcuts { Command }
 import widgets/toasts
 import widgets/tooltips
+import ./state/history
 import ./state/workspace
 import ./views/best_move_button { BestMoveButton }
 import ./views/calendar_editor { CalendarEditor }
@@ -19,9 +20,9 @@ import ./views/whole_plan_form { WholePlanForm }
 // The plan and the calendars are only saved by a step (rules/steps.stet), by undoing or redoing
 // one, or by sending back the saved moves that don't fit.
 claim never uses Storage.set except [
-  workspace.take_step,
-  workspace.undo,
-  workspace.redo,
+  history.take_step,
+  history.undo,
+  history.redo,
   workspace.save_settled,
 ]
 
@@ -36,8 +37,8 @@ var listener = shortcuts.Listener()
 
 fn press(event: KeyEvent) {
   match @listener.press(event, commands) {
-    some(:undo) => workspace.undo()
-    some(:redo) => workspace.redo()
+    some(:undo) => history.undo()
+    some(:redo) => history.redo()
     none => {}
   }
 }

@@ -3,13 +3,11 @@
 import json
 import test_tabs { BrowserTab, css, open_blank_tab, wait }
 import ./helpers {
-  changed, figures, move_to, new_times, office_with, open_with, open_with_json, open_with_plan,
-  other_tab_saves, plan_lines, remove, saved_in, small_office, total, use_calendars,
+  changed, move_to, office_with, open_with, open_with_json, open_with_plan, other_tab_saves, remove,
+  saved_in, small_office, total,
 }
 import ./rules/fixtures { on }
-import ./rules/plan { Change, Plan }
-import ./rules/steps { Workspace }
-import ./words
+import ./rules/plan { Plan }
 
 with test_tabs
 

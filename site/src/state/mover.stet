@@ -2,6 +2,7 @@
 // the page can draw between them.
 import widgets/toasts
 import ../rules/best_move { Move, best_move_of, choose_move }
+import ./history
 import ./scope
 import ./selection
 import ./workspace
@@ -28,6 +29,6 @@ pub action make_best_move() {
 
   match choose_move(moves) {
     none => toasts.show("None of these meetings has a better time where nobody loses out.")
-    some(best) => workspace.take_step(:move(best.name, best.suggestion.times))
+    some(best) => history.take_step(:move(best.name, best.suggestion.times))
   }
 }

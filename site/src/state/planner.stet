@@ -2,6 +2,7 @@
 import worker
 import widgets/toasts
 import ../rules/draft { Draft, MoveLimit }
+import ./history
 import ./scope
 import ./workspace
 
@@ -56,7 +57,7 @@ fn finish(ending: Ending) {
   draft = (@search.take() else return).draft
   if has_changed { return offer_again(draft.limit) }
   if draft.moved > 0 {
-    workspace.take_step(:adopt(draft), remark: ending.reason)
+    history.take_step(:adopt(draft), remark: ending.reason)
   } else if ending == :exhausted {
     toasts.show(
       "Nothing was moved. Of these meetings, none that's still unchanged has a better time where nobody loses out."

@@ -1,20 +1,18 @@
 // The calendars and the plan, which are kept in the browser.
 import router
 import storage
-import extra/undo { History }
 import widgets/dialog
 import widgets/toasts
 import ../messages
 import ../rules/calendar { Calendar }
-import ../rules/draft { Draft }
 import ../rules/plan { Plan }
 import ../rules/reader { first_mistake }
 import ../rules/setbacks { Misfit, settle }
 import ../rules/steps { Setbacks, Step, Workspace, calendar_from }
-import ../rules/times { Times }
 import ../sample { sample_text }
+import ./history
 
-live saved = storage.slot("workspace", Workspace {}, on.outside_change: forget_history())
+live saved = storage.slot("workspace", Workspace {}, on.outside_change: history.forget())
 
 pub live text: Text = @saved.value.text else sample_text
 
@@ -54,17 +52,6 @@ fn save_settled() {
   if not stale.is_empty() { toasts.show(messages.stale_plan(stale), duration: 0s) }
 }
 
-// If the step that made a version sent moves back, `warning` is its message, for Redo to repeat.
-data Version { workspace: Workspace, warning: Text? }
-
-var history = History<Version>.new()
-var warning: Text? = none
-
-fn current() -> Version { Version { workspace: @saved.value, warning: @warning } }
-
-pub live can_undo = @history.can_undo()
-pub live can_redo = @history.can_redo()
-
 // After a save has failed, this tab has the only copy of the change.
 task protect_unsaved {
   run while @saved.has_failed
@@ -81,79 +68,15 @@ pub fn may_lose_own() -> Bool {
   )
 }
 
-// The calendars that Undo would leave.
-fn text_before() -> Text {
-  var version = current()
-  if not @history.undo(edit version) { return @text }
-  text_then = copy version.workspace.text
-  @history.redo(edit version)
-  text_then else sample_text
-}
+// This and the next two are for history.stet. The claim in app.stet stops others saving with them.
+pub fn contents() -> Workspace { @saved.value }
 
-pub action undo() {
-  skip if running
-
-  catch_up()
-
-  // Redo would then have the only copy, which a reload or the next step erases.
-  if @text != sample_text and text_before() == sample_text {
-    if not await may_lose_own() { return }
-    catch_up()
-  }
-
-  var now = current()
-  if @history.undo(edit now) { restore(now) }
-  announce.stop()
-}
-
-pub fn redo() {
-  catch_up()
-  var now = current()
-  announce.stop()
-  if not @history.redo(edit now) { return }
-  restore(now)
-  if now.warning is some(message) { announce(message, stays: true) }
-}
+// Returns none if the step is refused.
+pub fn save_step(step: Step) -> Setbacks? { @saved.change(it => it.take_step(step)) }
 
 // `set` would write over another tab's work, which this one stops hearing of once a save has
 // failed.
-fn restore(version: Version) {
-  @saved.change(it => it = copy version.workspace)
-  @warning = version.warning
-}
-
-// Saves a step so that it can be undone, and tells of it. Returns false if it's refused.
-pub fn take_step(step: Step, remark: Text? = none) -> ignorable Bool {
-  catch_up()
-  before = current()
-  found = @saved.change(it => it.take_step(step)) else {
-    toasts.show(messages.step_refused)
-    return false
-  }
-
-  @history.record(before)
-  has_sent_back = not (found.stale.is_empty() and found.spoiled.is_empty())
-  message = messages.step_taken(step, found, remark)
-  @warning = if has_sent_back { message } else { none }
-
-  // A whole plan can take a while, so its message stays for someone who has looked away.
-  announce(message, stays: has_sent_back or step is :adopt(_))
-  true
-}
+pub fn restore(version: Workspace) { @saved.change(it => it = copy version) }
 
 // A tab that was frozen, or in the back/forward cache, hasn't heard what the others have saved.
 pub fn catch_up() { @saved.read_again() }
-
-// Undoing past another tab's change would erase it.
-fn forget_history() {
-  @history.clear()
-  announce.stop()
-}
-
-// Each toast replaces the last, so its button always undoes the change that it names.
-action announce(message: Text, stays: Bool = false) {
-  restart if running
-
-  duration = if stays { 0s } else { 6s }
-  if await toasts.show_with_button(message, "Undo that", duration: duration) { undo() }
-}

@@ -1,6 +1,7 @@
 // The people who are invited to a meeting, and what each would gain by being excused.
 import ../rules/calendar { Meeting, Person }
 import ../rules/excuses { can_excuse, gain_if_excused }
+import ../state/history
 import ../state/scope
 import ../state/selection
 import ../state/workspace
@@ -41,9 +42,9 @@ view Attendee(person: Person, meeting: Meeting) {
   fn press() {
     selection.choose(meeting.name)
     if @attends {
-      workspace.take_step(:excuse(meeting.name, person.name))
+      history.take_step(:excuse(meeting.name, person.name))
     } else {
-      workspace.take_step(:invite_back(meeting.name, person.name))
+      history.take_step(:invite_back(meeting.name, person.name))
     }
   }
 

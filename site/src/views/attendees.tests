@@ -1,8 +1,7 @@
 import test_tabs { BrowserTab, css, open_tab, wait }
 import ../helpers {
-  changed, excuse, figures, invited, move_to, new_times, office_with, open_with, open_with_plan,
-  other_tab_saves, plan_lines, ranking, remove, saved_in, small_office, total, use_calendars,
-  with_retro,
+  changed, excuse, figures, invited, move_to, new_times, open_with, open_with_plan, other_tab_saves,
+  plan_lines, ranking, remove, saved_in, small_office, total, with_retro,
 }
 import ../rules/fixtures { excusing }
 import ../rules/plan { Plan }

@@ -6,6 +6,7 @@ import extra/code_view { CodeField, Mark }
 import widgets/dialog
 import ../rules/reader { first_mistake }
 import ../sample { sample_text }
+import ../state/history
 import ../state/workspace
 
 var is_open = false
@@ -48,7 +49,7 @@ action save() {
     if not await workspace.may_lose_own() { return }
   }
 
-  if @draft == newest or workspace.take_step(:rewrite(newest, @draft)) { @is_open = false }
+  if @draft == newest or history.take_step(:rewrite(newest, @draft)) { @is_open = false }
 }
 
 fn may_discard() -> Bool {

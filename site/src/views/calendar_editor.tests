@@ -1,8 +1,8 @@
 import json
 import test_tabs { BrowserTab, css, open_tab }
 import ../helpers {
-  changed, figures, open_with, open_with_plan, other_tab_saves, other_tab_stores, paste_calendars,
-  saved_in, saved_json, small_office, two_designs, use_calendars,
+  figures, open_with, other_tab_saves, other_tab_stores, paste_calendars, saved_in, saved_json,
+  small_office, two_designs, use_calendars,
 }
 import ../rules/plan { Plan }
 

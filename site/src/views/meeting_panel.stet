@@ -3,6 +3,7 @@ import ../rules/calendar { Meeting }
 import ../rules/cost { compare_days }
 import ../rules/plan { Plan }
 import ../rules/times { week_of, weekday_names, weekday_of }
+import ../state/history
 import ../state/scope
 import ../state/selection
 import ../state/workspace
@@ -41,7 +42,7 @@ view Removal(name: Str) {
   <div class="removal">
     <span>"Or stop holding it"</span>
     <Gain minutes={@restored}/>
-    <OnceButton class="small" on.press={workspace.take_step(:remove(name))}>"Remove"</OnceButton>
+    <OnceButton class="small" on.press={history.take_step(:remove(name))}>"Remove"</OnceButton>
   </div>
 }
 

@@ -2,6 +2,7 @@
 import icons { Icon }
 import ../rules/calendar { Meeting }
 import ../rules/plan { Change, Plan }
+import ../state/history
 import ../state/scope
 import ../state/workspace
 import ../words
@@ -31,16 +32,16 @@ pub view PlanPanel() {
     <div class="row">
       <h2 id="plan-title">"Your plan"</h2>
       <div class="row end buttons">
-        <button class="ghost small" disabled={not workspace.can_undo} on.click={workspace.undo()}>
+        <button class="ghost small" disabled={not history.can_undo} on.click={history.undo()}>
           <Icon name={icons.undo_2}/>"Undo"
         </button>
-        <button class="ghost small" disabled={not workspace.can_redo} on.click={workspace.redo()}>
+        <button class="ghost small" disabled={not history.can_redo} on.click={history.redo()}>
           <Icon name={icons.redo_2}/>"Redo"
         </button>
         <button
           class="ghost small"
           disabled={@entries.is_empty()}
-          on.click={workspace.take_step(:put_all_back)}
+          on.click={history.take_step(:put_all_back)}
         >
           "Put all back"
         </button>
@@ -99,7 +100,7 @@ view Line(entry: Entry) {
     <OnceButton
       class="small"
       aria-label="Put back {meeting.name}"
-      on.press={workspace.take_step(:put_back(meeting.name))}
+      on.press={history.take_step(:put_back(meeting.name))}
     >
       "Put back"
     </OnceButton>

@@ -3,6 +3,7 @@ import ../rules/calendar { Meeting }
 import ../rules/effect { Effect }
 import ../rules/suggest { Suggestion, shortage }
 import ../rules/times { weekday_names }
+import ../state/history
 import ../state/selection
 import ../state/workspace
 import ../words
@@ -71,7 +72,7 @@ view Option(name: Str, suggestion: Suggestion) {
     <OnceButton
       class="small"
       aria-label="Move to {words.when(suggestion.times)}"
-      on.press={workspace.take_step(:move(name, suggestion.times))}
+      on.press={history.take_step(:move(name, suggestion.times))}
     >
       "Move"
     </OnceButton>

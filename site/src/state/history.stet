@@ -1,0 +1,92 @@
+// Takes steps, tells of them, and undoes and redoes them.
+import extra/undo { History }
+import widgets/toasts
+import ../messages
+import ../rules/steps { Step, Workspace }
+import ../sample { sample_text }
+import ./workspace
+
+// If the step that made a version sent moves back, `warning` is its message, for Redo to repeat.
+data Version { workspace: Workspace, warning: Text? }
+
+var versions = History<Version>.new()
+var warning: Text? = none
+
+fn current() -> Version {
+  Version { workspace: workspace.contents(), warning: @warning }
+}
+
+pub live can_undo = @versions.can_undo()
+pub live can_redo = @versions.can_redo()
+
+// Saves a step so that it can be undone, and tells of it. Returns false if it's refused.
+pub fn take_step(step: Step, remark: Text? = none) -> ignorable Bool {
+  workspace.catch_up()
+  before = current()
+  found = workspace.save_step(step) else {
+    toasts.show(messages.step_refused)
+    return false
+  }
+
+  @versions.record(before)
+  has_sent_back = not (found.stale.is_empty() and found.spoiled.is_empty())
+  message = messages.step_taken(step, found, remark)
+  @warning = if has_sent_back { message } else { none }
+
+  // A whole plan can take a while, so its message stays for someone who has looked away.
+  announce(message, stays: has_sent_back or step is :adopt(_))
+  true
+}
+
+// The calendars that Undo would leave.
+fn text_before() -> Text {
+  var version = current()
+  if not @versions.undo(edit version) { return workspace.text }
+  text_then = copy version.workspace.text
+  @versions.redo(edit version)
+  text_then else sample_text
+}
+
+pub action undo() {
+  skip if running
+
+  workspace.catch_up()
+
+  // Redo would then have the only copy, which a reload or the next step erases.
+  if workspace.text != sample_text and text_before() == sample_text {
+    if not await workspace.may_lose_own() { return }
+    workspace.catch_up()
+  }
+
+  var now = current()
+  if @versions.undo(edit now) { restore(now) }
+  announce.stop()
+}
+
+pub fn redo() {
+  workspace.catch_up()
+  var now = current()
+  announce.stop()
+  if not @versions.redo(edit now) { return }
+  restore(now)
+  if now.warning is some(message) { announce(message, stays: true) }
+}
+
+fn restore(version: Version) {
+  workspace.restore(version.workspace)
+  @warning = version.warning
+}
+
+// Undoing past another tab's change would erase it.
+pub fn forget() {
+  @versions.clear()
+  announce.stop()
+}
+
+// Each toast replaces the last, so its button always undoes the change that it names.
+action announce(message: Text, stays: Bool = false) {
+  restart if running
+
+  duration = if stays { 0s } else { 6s }
+  if await toasts.show_with_button(message, "Undo that", duration: duration) { undo() }
+}
