@@ -3,18 +3,20 @@ import extra/undo { History }
 import widgets/toasts
 import ../messages
 import ../rules/steps { Step, Workspace }
-import ../sample { sample_text }
+import ./own_calendars
 import ./workspace
 
-// If the step that made a version sent moves back, `warning` is its message, for Redo to repeat.
-data Version { workspace: Workspace, warning: Text? }
+// What has to be known of the step that made a version: the calendars that undoing it would leave,
+// and its message if it sent moves back, for Redo to repeat.
+data Origin { text_before: Text, warning: Text? }
+
+// The version that the page opened with has no origin.
+data Version { workspace: Workspace, origin: Origin? }
 
 var versions = History<Version>.new()
-var warning: Text? = none
+var origin: Origin? = none
 
-fn current() -> Version {
-  Version { workspace: workspace.contents(), warning: @warning }
-}
+fn current() -> Version { Version { workspace: workspace.contents(), origin: @origin } }
 
 pub live can_undo = @versions.can_undo()
 pub live can_redo = @versions.can_redo()
@@ -22,7 +24,7 @@ pub live can_redo = @versions.can_redo()
 // Saves a step so that it can be undone, and tells of it. Returns false if it's refused.
 pub fn take_step(step: Step, remark: Text? = none) -> ignorable Bool {
   workspace.catch_up()
-  before = current()
+  (before, text_before) = (current(), copy workspace.text)
   found = workspace.save_step(step) else {
     toasts.show(messages.step_refused)
     return false
@@ -31,20 +33,11 @@ pub fn take_step(step: Step, remark: Text? = none) -> ignorable Bool {
   @versions.record(before)
   has_sent_back = not (found.stale.is_empty() and found.spoiled.is_empty())
   message = messages.step_taken(step, found, remark)
-  @warning = if has_sent_back { message } else { none }
+  @origin = Origin { text_before, warning: if has_sent_back { message } else { none } }
 
   // A whole plan can take a while, so its message stays for someone who has looked away.
   announce(message, stays: has_sent_back or step is :adopt(_))
   true
-}
-
-// The calendars that Undo would leave.
-fn text_before() -> Text {
-  var version = current()
-  if not @versions.undo(edit version) { return workspace.text }
-  text_then = copy version.workspace.text
-  @versions.redo(edit version)
-  text_then else sample_text
 }
 
 pub action undo() {
@@ -53,8 +46,8 @@ pub action undo() {
   workspace.catch_up()
 
   // Redo would then have the only copy, which a reload or the next step erases.
-  if workspace.text != sample_text and text_before() == sample_text {
-    if not await workspace.may_lose_own() { return }
+  if @can_undo and @origin is some(step) and own_calendars.are_lost_by_saving(step.text_before) {
+    if not await own_calendars.ask_to_replace() { return }
     workspace.catch_up()
   }
 
@@ -69,12 +62,12 @@ pub fn redo() {
   announce.stop()
   if not @versions.redo(edit now) { return }
   restore(now)
-  if now.warning is some(message) { announce(message, stays: true) }
+  if now.origin?.warning is some(message) { announce(message, stays: true) }
 }
 
 fn restore(version: Version) {
   workspace.restore(version.workspace)
-  @warning = version.warning
+  @origin = version.origin
 }
 
 // Undoing past another tab's change would erase it.

@@ -1,7 +1,6 @@
 // The calendars and the plan, which are kept in the browser.
 import router
 import storage
-import widgets/dialog
 import widgets/toasts
 import ../messages
 import ../rules/calendar { Calendar }
@@ -20,9 +19,6 @@ pub live text: Text = @saved.value.text else sample_text
 // the second case, a tab that was already open goes on with the calendars that it had.
 pub live mistake = first_mistake(@text)
 pub live is_damaged = @saved.is_unreadable and @saved.value.text is none
-
-// Whether or not they can be read.
-pub live has_own_calendars = @text != sample_text or @is_damaged
 
 // The calendars as they were written, and their meetings as the plan leaves them.
 pub live original = calendar_from(@text)
@@ -57,15 +53,6 @@ task protect_unsaved {
   run while @saved.has_failed
 
   await router.ask_before_leaving("Your latest changes couldn't be saved. Leave anyway?")
-}
-
-pub fn may_lose_own() -> Bool {
-  await dialog.confirm(
-    "Replace your calendars with the sample?",
-    accept: "Replace",
-    decline: "Keep mine",
-    is_destructive: true,
-  )
 }
 
 // This and the next two are for history.stet. The claim in app.stet stops others saving with them.

@@ -7,25 +7,26 @@ import widgets/dialog
 import ../rules/reader { first_mistake }
 import ../sample { sample_text }
 import ../state/history
+import ../state/own_calendars
 import ../state/workspace
 
 var is_open = false
 var opened_with = ""
-var draft = ""
+var typed = ""
 
 // Since the editor opened, they've been told that their calendars would be replaced, and agreed.
 var has_agreed = false
 
-live has_edits = @is_open and @draft != @opened_with
-live mistake = first_mistake(@draft)
+live has_edits = @is_open and @typed != @opened_with
+live mistake = first_mistake(@typed)
 
 fn whole_line(line: Size) -> Mark {
-  Mark { line, start: 0, end: @draft.lines().get(line - 1)?.size else 0 }
+  Mark { line, start: 0, end: @typed.lines().get(line - 1)?.size else 0 }
 }
 
 fn open() {
   @opened_with = workspace.text
-  @draft = workspace.text
+  @typed = workspace.text
   @has_agreed = false
   @is_open = true
 }
@@ -36,7 +37,7 @@ action save() {
   if @mistake is not none { return }
   workspace.catch_up()
   newest = copy workspace.text
-  if newest != @opened_with and newest != @draft {
+  if newest != @opened_with and newest != @typed {
     is_meant = await dialog.confirm(
       "Replace the newer calendars?",
       detail: "They've changed since you began editing, perhaps in another tab.",
@@ -45,11 +46,11 @@ action save() {
       is_destructive: true,
     )
     if not is_meant { return }
-  } else if @draft == sample_text and newest != sample_text and not @has_agreed {
-    if not await workspace.may_lose_own() { return }
+  } else if own_calendars.are_lost_by_saving(@typed) and not @has_agreed {
+    if not await own_calendars.ask_to_replace() { return }
   }
 
-  if @draft == newest or history.take_step(:rewrite(newest, @draft)) { @is_open = false }
+  if @typed == newest or history.take_step(:rewrite(newest, @typed)) { @is_open = false }
 }
 
 fn may_discard() -> Bool {
@@ -72,22 +73,16 @@ action start_from_sample() {
   skip if running
 
   workspace.catch_up()
-  if workspace.has_own_calendars {
-    edits = if @has_edits { " Your edits would be discarded." } else { "" }
-    is_meant = await dialog.confirm(
-      "Start from the sample?",
-      detail: "Your saved calendars would be replaced when you use the new ones.{edits}",
-      accept: "Load the sample",
-      decline: "Keep editing",
-      is_destructive: true,
-    )
-    if not is_meant { return }
+
+  // A save that's too damaged to open may have had calendars in it.
+  if own_calendars.are_lost_by_saving(sample_text) or workspace.is_damaged {
+    if not await own_calendars.ask_to_start_from_sample(@has_edits) { return }
     @has_agreed = true
   } else if not await may_discard() {
     return
   }
 
-  @draft = sample_text
+  @typed = sample_text
 }
 
 task protect_edits {
@@ -117,7 +112,7 @@ pub view CalendarEditor() {
         <GroundRulesHelp/>
         <CodeField
           aria-label="Calendars"
-          value={edit @draft}
+          value={edit @typed}
           marks={if @mistake is some(found) { [whole_line(found.line)] } else { [] }}
         />
         <p class="danger mistake" role="status">
@@ -127,7 +122,7 @@ pub view CalendarEditor() {
           <button
             type="button"
             class="ghost"
-            disabled={@draft == sample_text}
+            disabled={@typed == sample_text}
             on.click={start_from_sample()}
           >
             "Start from the sample"

@@ -123,15 +123,15 @@ test "the sample only takes the place of edits once they're discarded" {
 
 test "starting from the sample asks once if calendars of one's own are saved, readable or not" {
   own = each(small_office, two_designs)
-  typed: Text = if each(false, true) { "{own}\n# A note" } else { own }
+  edited: Text = if each(false, true) { "{own}\n# A note" } else { own }
   tab = open_with(own)
   tab.click("Edit the calendars")
-  if typed != own { paste_calendars(tab, typed) }
+  if edited != own { paste_calendars(tab, edited) }
   tab.click("Start from the sample")
   expect tab.has_text(css("dialog"), "Your saved calendars would be replaced when you use the new")
-  expect tab.has_text(css("dialog"), "Your edits would be discarded.") == (typed != own)
+  expect tab.has_text(css("dialog"), "Your edits would be discarded.") == (edited != own)
   tab.click("Keep editing")
-  expect tab.value("Calendars") == typed
+  expect tab.value("Calendars") == edited
 
   tab.click("Start from the sample")
   tab.click("Load the sample")
