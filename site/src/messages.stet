@@ -42,7 +42,7 @@ pub fn stale_plan(stale: [Misfit]) -> Text {
 pub fn sent_back(misfits: [Misfit]) -> Text {
   misfits
     .map(
-      it => "{it.meeting.name} went back to {when(it.meeting.times)}, because {obstacle(it.cause)}."
+      it => "{it.attended.name} went back to {when(it.attended.times)}, because {obstacle(it.cause)}."
     )
     .join(" ")
 }

@@ -148,16 +148,16 @@ fn cost_on_day(
   region: Times,
   length: FocusLength,
 ) -> Cost {
-  spec is_listed = is_rest(others, meeting, meetings)
-  claim if is_listed {
+  spec has_the_rest = is_rest(others, meeting, meetings)
+  claim if has_the_rest {
     result.broken == stretches_broken(person, meetings, others, day, region, length)
   }
 
-  claim if is_listed {
+  claim if has_the_rest {
     result.occupied == minutes_taken(meeting, person, day, region)
   }
 
-  claim if is_listed {
+  claim if has_the_rest {
     result.scraps == scraps_made(person, meetings, others, day, region, length)
   }
 
@@ -217,17 +217,17 @@ fn cost_to(
   region: Times,
   length: FocusLength,
 ) -> Cost {
-  spec is_listed = is_rest(others, meeting, meetings)
-  claim if is_listed {
+  spec has_the_rest = is_rest(others, meeting, meetings)
+  claim if has_the_rest {
     result.broken
       == every_day.sum(day => stretches_broken(person, meetings, others, day, region, length))
   }
 
-  claim if is_listed {
+  claim if has_the_rest {
     result.occupied == every_day.sum(day => minutes_taken(meeting, person, day, region))
   }
 
-  claim if is_listed {
+  claim if has_the_rest {
     result.scraps
       == every_day.sum(day => scraps_made(person, meetings, others, day, region, length))
   }
@@ -235,7 +235,7 @@ fn cost_to(
   // Most people don't attend most meetings, so it pays to skip their days all at once.
   if not person.attends(meeting) {
     prove every day in every_day {
-      if is_listed {
+      if has_the_rest {
         stretches_broken(person, meetings, others, day, region, length) == 0
           and scraps_made(person, meetings, others, day, region, length) == 0
       }

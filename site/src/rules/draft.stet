@@ -30,7 +30,7 @@ pub type Draft {
 
 // The earlier changes are as they were, nothing more is removed, and the same people are excused.
 pub spec fn only_adds_moves(before: Plan, after: Plan) -> Bool {
-  after.excused == before.excused and every name: Text {
+  after.saved_excuses == before.saved_excuses and every name: Text {
     after.changes.get(name) == before.changes.get(name)
       or (not before.changes.has(name) and after.changes.get(name) is some(:moved(_)))
   }
@@ -134,7 +134,7 @@ proof fn a_harmless_move(
   require is_possible(before, calendar) and was.has(meeting)
   require is_harmless(meeting, times, calendar.people, was, length)
   require changes_only(meeting.name, before, after)
-    and identical(after.excused, before.excused)
+    and identical(after.saved_excuses, before.saved_excuses)
     and after.changes.get(meeting.name) == some(Change.moved(times))
 
   claim is_possible(after, calendar) and harms_nobody(before, after, calendar, length)
@@ -142,7 +142,7 @@ proof fn a_harmless_move(
     == total_gain(meeting, times, calendar.people, was, length)
 
   prove every it in calendar.meetings {
-    after.attended(it, calendar.people) == before.attended(it, calendar.people)
+    after.as_attended(it, calendar.people) == before.as_attended(it, calendar.people)
   }
 
   prove every it in now { it.name == meeting.name or was.has(it) }

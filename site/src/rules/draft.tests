@@ -48,7 +48,8 @@ test "it may move a meeting that people are excused from, and they stay excused"
     "Crit Thu 13:00–13:30", "+10h 30m",
   ]
 
-  expect finished(Draft(calendar, start, 8, 8), calendar.people).plan.excused == start.excused
+  expect finished(Draft(calendar, start, 8, 8), calendar.people).plan.saved_excuses
+    == start.saved_excuses
 }
 
 test "it leaves a fixed meeting where it is" {

@@ -2,18 +2,17 @@
 // change when the calendars' lines are reordered.
 import ./calendar { Meeting, Person, all_but }
 import ./day { FocusLength }
-import ./ground_rules { overlap }
 import ./split { focus_of, split_person }
 import ./times { Day, Times, slots_a_day, whole_week }
 
 // The meeting without the people of these names, or as it is if that wouldn't leave enough. It has
 // to be at its own times, since one that's been moved may go back.
-pub fn without(meeting: Meeting, names: [Text], people: [Person]) -> Meeting {
+pub fn without_excused(meeting: Meeting, names: [Text], people: [Person]) -> Meeting {
   claim result == Meeting { ..meeting, attendees: result.attendees }
   claim every id: Int {
     result.attendees.has(id)
       == (meeting.attendees.has(id)
-        and not (leaves_enough(meeting, names, people) and is_called(id, names, people)))
+        and not (leaves_enough(meeting, names, people) and has_name_in(id, names, people)))
   }
 
   claim result.attendees.is_empty() == meeting.attendees.is_empty()
@@ -32,17 +31,17 @@ pub fn without(meeting: Meeting, names: [Text], people: [Person]) -> Meeting {
 pub spec fn leaves_enough(meeting: Meeting, names: [Text], people: [Person]) -> Bool {
   opaque
 
-  (any id in meeting.attendees { not is_called(id, names, people) })
+  (any id in meeting.attendees { not has_name_in(id, names, people) })
     and if has_someone_there(meeting, meeting.times, people) {
       any person in people {
         person.attends(meeting)
-          and not is_called(person.id, names, people)
+          and not has_name_in(person.id, names, people)
           and works_during(person, meeting.times)
       }
     }
 }
 
-pub spec fn is_called(id: Int, names: [Text], people: [Person]) -> Bool {
+pub spec fn has_name_in(id: Int, names: [Text], people: [Person]) -> Bool {
   any person in people { person.id == id and names.has(person.name) }
 }
 
@@ -64,12 +63,12 @@ pub spec fn works_during(person: Person, times: Times) -> Bool {
 fn is_anyone_at_work(meeting: Meeting, people: [Person]) -> Bool {
   claim result == has_someone_there(meeting, meeting.times, people)
 
-  people.any(it => it.attends(meeting) and it.hours.any(hours => overlap(hours, meeting.times)))
+  people.any(it => it.attends(meeting) and it.hours.any(hours => hours.overlaps(meeting.times)))
 }
 
 // `meeting` is at its own times, with those who now attend it.
 pub fn can_excuse(person: Person, meeting: Meeting, people: [Person]) -> Bool {
-  person.attends(meeting) and not person.attends(without(meeting, [person.name], people))
+  person.attends(meeting) and not person.attends(without_excused(meeting, [person.name], people))
 }
 
 // The minutes of focus time over the four weeks that someone would gain by not attending.

@@ -6,7 +6,7 @@ test "an excused person gains what was promised, and nobody else's time changes"
   (people, before, length) = (calendar.people, calendar.meetings, [6, 8, 12][Int(seed % 3)])
   (meeting, excused) = (before[0], people[Int(seed / 3 % 3)])
   if not can_excuse(excused, meeting, people) { return }
-  after = [without(meeting, [excused.name], people)].list() + before[1..]
+  after = [without_excused(meeting, [excused.name], people)].list() + before[1..]
   gain = gain_if_excused(excused, meeting, before, length)
   expect gain >= 0 and gain == model.gain([excused], before, after, 15 * length)
   for other in people.filter(it => it != excused) {
@@ -24,7 +24,7 @@ test "people are excused just when enough are left, by a count of every minute" 
   invited = people.filter(it => meeting.attendees.has(it.id))
   left = invited.filter(it => not picks[it.id])
   attending = if model.are_enough(left, meeting, people) { left } else { invited }
-  attended = without(meeting, people.filter(it => picks[it.id]).map(it => it.name), people)
+  attended = without_excused(meeting, people.filter(it => picks[it.id]).map(it => it.name), people)
   expect attended.attendees == attending.map(it => it.id)
   for person in attending {
     expect can_excuse(person, attended, people)
@@ -35,7 +35,7 @@ test "people are excused just when enough are left, by a count of every minute" 
 test "if nobody who's invited is at work then, anyone but the last can be excused" {
   people = [full_timer(0), full_timer(1), full_timer(2)]
   lunch = Meeting { name: "Lunch", times: on([0], 1200, 1300), attendees: [0, 1] }
-  thinned = without(lunch, ["Person 0"], people)
+  thinned = without_excused(lunch, ["Person 0"], people)
   expect can_excuse(people[0], lunch, people) and thinned.attendees == [1]
   expect not can_excuse(people[1], thinned, people)
 }

@@ -28,7 +28,7 @@ pub fn meeting(name: Str, times: Times, attendees: List<Int>) -> Meeting {
 
 pub fn excusing(name: Str, names: List<Text>) -> Plan {
   var plan = Plan {}
-  plan.excused[name] = names
+  plan.saved_excuses[name] = names
   plan
 }
 

@@ -1,6 +1,6 @@
 // Where the calendars let a meeting be moved to, whoever is free.
 import ./calendar { Meeting, Person }
-import ./times { Day, Span, Times, day_count, slots_a_day }
+import ./times { Day, Span, Times, day_count, share_time, slots_a_day }
 
 // The rule that a change would break.
 pub type Breach = fixed | outside(window: List<Times>) | protected(person: Person, times: Times)
@@ -22,12 +22,6 @@ spec fn is_inside(times: Times, window: [Times]) -> Bool {
         any part in window { part.covers(day, slot) }
       }
     }
-  }
-}
-
-spec fn share_time(one: Times, other: Times) -> Bool {
-  any day: Day {
-    any slot in 0..slots_a_day { one.covers(day, slot) and other.covers(day, slot) }
   }
 }
 
@@ -56,7 +50,7 @@ pub fn breach_of(meeting: Meeting, times: Times, people: [Person]) -> Breach? {
 
   for person in people {
     if not person.attends(meeting) { continue }
-    if person.protected.first_where(it => overlap(times, it)) is some(kept) {
+    if person.protected.first_where(it => times.overlaps(it)) is some(kept) {
       return Breach.protected(person, kept)
     }
   }
@@ -75,17 +69,6 @@ fn lies_inside(times: Times, window: [Times]) -> Bool {
   }
 
   true
-}
-
-pub fn overlap(one: Times, other: Times) -> Bool {
-  claim result == share_time(one, other)
-
-  if not one.span.overlaps(other.span) { return false }
-  for day in 0..day_count {
-    if one.falls_on(day) and other.falls_on(day) { return true }
-  }
-
-  false
 }
 
 // The unbroken runs of someone's protected time on one day, in order.

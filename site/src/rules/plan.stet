@@ -3,14 +3,16 @@
 import json { Json }
 import ./calendar { Calendar, Meeting, Person, are_attended, are_numbered, have_own_names }
 import ./day { FocusLength, is_focus }
-import ./excuses { has_someone_there, without }
+import ./excuses { has_someone_there, without_excused }
 import ./split { focus_of, split_people }
 import ./times { Day, Times, whole_week }
 
 pub type Change is Json = removed | moved(Times)
 
-// The changes, and the names of the people who are excused, by the name of their meeting.
-pub data Plan is Json { changes: Map<Text, Change> = Map(), excused: Map<Text, List<Text>> = Map() }
+// The changes, and the names of the people who have a saved excuse, by the name of their meeting.
+// Not every saved excuse has an effect. excuses.stet says who is excused.
+pub data Plan { changes: Map<Text, Change> = Map(), saved_excuses: Map<Text, List<Text>> = Map() }
+pub Plan is Json { saved_excuses as "excused" }
 
 pub fn Plan.of(name: Str, change: Change) -> Plan {
   claim every other: Text {
@@ -26,7 +28,7 @@ pub fn Plan.of(name: Str, change: Change) -> Plan {
 pub fn Plan.only(self, name: Str) -> Plan {
   Plan {
     changes: @changes.filter((other, _) => other == name),
-    excused: @excused.filter((other, _) => other == name),
+    saved_excuses: @saved_excuses.filter((other, _) => other == name),
   }
 }
 
@@ -38,9 +40,9 @@ pub fn Plan.set(edit self, original: Meeting, change: Change) {
   claim @times_for(original) == if change is :moved(times) { some(times) } else { none }
   claim changes_only(original.name, old self, self)
   claim if change == :removed {
-    not @excused.has(original.name)
+    not @saved_excuses.has(original.name)
   } else {
-    identical(@excused, old @excused)
+    identical(@saved_excuses, old @saved_excuses)
   }
 
   if change == :moved(original.times) {
@@ -49,26 +51,31 @@ pub fn Plan.set(edit self, original: Meeting, change: Change) {
     @changes[original.name] = change
   }
 
-  if change == :removed { @set_excused(original.name, []) }
+  if change == :removed { @save_excuses(original.name, []) }
 }
 
-pub fn Plan.set_excused(edit self, name: Str, names: [Text]) {
-  claim if names.is_empty() { not @excused.has(name) } else { @excused.get(name) == names }
+pub fn Plan.save_excuses(edit self, name: Str, names: [Text]) {
+  claim if names.is_empty() {
+    not @saved_excuses.has(name)
+  } else {
+    @saved_excuses.get(name) == names
+  }
+
   claim changes_only(name, old self, self) and identical(@changes, old @changes)
 
   if names.is_empty() {
-    @excused.retain((other, _) => other != name)
+    @saved_excuses.retain((other, _) => other != name)
   } else {
-    @excused[name] = names
+    @saved_excuses[name] = names
   }
 }
 
 pub fn Plan.put_back(edit self, name: Str) {
-  claim not @changes.has(name) and not @excused.has(name)
+  claim not @changes.has(name) and not @saved_excuses.has(name)
   claim changes_only(name, old self, self)
 
   @changes.retain((other, _) => other != name)
-  @set_excused(name, [])
+  @save_excuses(name, [])
 }
 
 // Every other meeting has the same change in both plans, or none in either, and the same people
@@ -77,7 +84,7 @@ pub spec fn changes_only(name: Str, before: Plan, after: Plan) -> Bool {
   every other: Text {
     other == name
       or (after.changes.get(other) == before.changes.get(other)
-        and after.excused.get(other) == before.excused.get(other))
+        and after.saved_excuses.get(other) == before.saved_excuses.get(other))
   }
 }
 
@@ -94,11 +101,11 @@ pub spec fn only_sets_attendance(
     and changes_only(name, before, after)
     and every meeting in calendar.meetings {
       every person in calendar.people {
-        person.attends(after.attended(meeting, calendar.people))
+        person.attends(after.as_attended(meeting, calendar.people))
           == if meeting.name == name and person.name == person_name {
             attends
           } else {
-            person.attends(before.attended(meeting, calendar.people))
+            person.attends(before.as_attended(meeting, calendar.people))
           }
       }
     }
@@ -109,7 +116,7 @@ pub spec fn only_sets_attendance(
 pub fn Plan.carry_over(edit self, before: [Meeting], after: [Meeting], people: [Person]) {
   claim every name: Text {
     @changes.get(name)
-      == if is_unmoved(name, before, after) { (old @changes).get(name) } else { none }
+      == if has_same_times(name, before, after) { (old @changes).get(name) } else { none }
   }
 
   claim if have_own_names(after) and are_numbered(people) {
@@ -120,7 +127,7 @@ pub fn Plan.carry_over(edit self, before: [Meeting], after: [Meeting], people: [
   @changes.retain((name, _) => unmoved.any(meeting => meeting.name == name))
 
   var kept = Map<Text, List<Text>>()
-  meeting_names = @excused.keys()
+  meeting_names = @saved_excuses.keys()
   for at, name in meeting_names {
     invariant every other: Text {
       every person: Text {
@@ -138,7 +145,7 @@ pub fn Plan.carry_over(edit self, before: [Meeting], after: [Meeting], people: [
     if not names.is_empty() { kept[name] = names }
   }
 
-  @excused = kept
+  @saved_excuses = kept
 }
 
 // Someone is excused after an edit just if their meeting is unmoved, and the earlier plan would
@@ -152,8 +159,8 @@ pub spec fn carries_excuses(
 ) -> Bool {
   every name: Text {
     every person: Text {
-      later.excuses(name, person)
-        == (is_unmoved(name, before, after) and any meeting in after {
+      later.has_saved_excuse(name, person)
+        == (has_same_times(name, before, after) and any meeting in after {
           meeting.name == name and earlier.excused_from(meeting, people).has(person)
         })
     }
@@ -167,28 +174,28 @@ pub data Excuse { meeting: Text, people: List<Text> }
 pub fn Plan.excuses_lost_since(self, earlier: Plan) -> List<Excuse> {
   claim every name: Text {
     every person: Text {
-      is_listed(name, person, result)
-        == (earlier.excuses(name, person) and not @excuses(name, person))
+      lists_excuse(name, person, result)
+        == (earlier.has_saved_excuse(name, person) and not @has_saved_excuse(name, person))
     }
   }
 
-  earlier.excused
+  earlier.saved_excuses
     .map((meeting, names) => Excuse {
       meeting,
-      people: names.filter(name => not @excuses(meeting, name)),
+      people: names.filter(name => not @has_saved_excuse(meeting, name)),
     })
     .filter(lost => not lost.people.is_empty())
 }
 
-pub spec fn is_listed(meeting: Str, person: Str, excuses: [Excuse]) -> Bool {
+pub spec fn lists_excuse(meeting: Str, person: Str, excuses: [Excuse]) -> Bool {
   any excuse in excuses { excuse.meeting == meeting and excuse.people.has(person) }
 }
 
-pub fn Plan.excuses(self, meeting: Str, person: Str) -> Bool {
-  @excused.get(meeting) is some(names) and names.has(person)
+pub fn Plan.has_saved_excuse(self, meeting: Str, person: Str) -> Bool {
+  @saved_excuses.get(meeting) is some(names) and names.has(person)
 }
 
-pub spec fn is_unmoved(name: Str, before: [Meeting], after: [Meeting]) -> Bool {
+pub spec fn has_same_times(name: Str, before: [Meeting], after: [Meeting]) -> Bool {
   any was in before {
     any now in after {
       was.name == name and now.name == name and was.times == now.times
@@ -210,8 +217,8 @@ pub fn Plan.times_for(self, meeting: Meeting) -> Times? {
 }
 
 // A meeting at its own times, with just the people whom the plan leaves in it.
-pub fn Plan.attended(self, meeting: Meeting, people: [Person]) -> Meeting {
-  without(meeting, @excused.get(meeting.name) else [], people)
+pub fn Plan.as_attended(self, meeting: Meeting, people: [Person]) -> Meeting {
+  without_excused(meeting, @saved_excuses.get(meeting.name) else [], people)
 }
 
 // The names of those who are invited to a meeting and don't attend it, in the calendars' order.
@@ -220,15 +227,15 @@ pub fn Plan.excused_from(self, meeting: Meeting, people: [Person]) -> List<Text>
     result.has(name) == any person in people {
       person.name == name
         and person.attends(meeting)
-        and not person.attends(@attended(meeting, people))
+        and not person.attends(@as_attended(meeting, people))
     }
   }
 
   claim if are_numbered(people) {
-    every name in result { @excuses(meeting.name, name) }
+    every name in result { @has_saved_excuse(meeting.name, name) }
   }
 
-  attended = @attended(meeting, people)
+  attended = @as_attended(meeting, people)
   people.filter(it => it.attends(meeting) and not it.attends(attended)).map(it => it.name)
 }
 
@@ -236,14 +243,14 @@ pub fn Plan.excused_from(self, meeting: Meeting, people: [Person]) -> List<Text>
 pub fn Plan.apply(self, people: [Person], meetings: [Meeting]) -> List<Meeting> {
   claim every meeting in meetings {
     if @times_for(meeting) is some(times) {
-      result.has(Meeting { ..@attended(meeting, people), times })
+      result.has(Meeting { ..@as_attended(meeting, people), times })
     }
   }
 
   claim every kept in result {
     any meeting in meetings {
       @times_for(meeting) == kept.times
-        and kept == Meeting { ..@attended(meeting, people), times: kept.times }
+        and kept == Meeting { ..@as_attended(meeting, people), times: kept.times }
     }
   }
 
@@ -266,7 +273,7 @@ pub fn Plan.apply(self, people: [Person], meetings: [Meeting]) -> List<Meeting> 
   var planned = List<Meeting>()
   for meeting in meetings {
     times = @times_for(meeting) else continue
-    planned.push(Meeting { ..@attended(meeting, people), times })
+    planned.push(Meeting { ..@as_attended(meeting, people), times })
   }
 
   planned
@@ -304,7 +311,7 @@ pub proof fn removing_meetings(
   require every _, change in plan.changes { change == :removed }
   claim person.is_booked(plan.apply(people, meetings), day, slot) == any meeting in meetings {
     not plan.changes.has(meeting.name)
-      and person.attends(plan.attended(meeting, people))
+      and person.attends(plan.as_attended(meeting, people))
       and meeting.times.covers(day, slot)
   }
 

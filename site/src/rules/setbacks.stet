@@ -7,7 +7,7 @@ import ./suggest { can_come, suits_everyone }
 import ./times { Day, Times, slots_a_day }
 
 // A meeting at its own times, with those who attend it, and what's wrong with its change.
-pub data Misfit { meeting: Meeting, cause: Cause }
+pub data Misfit { attended: Meeting, cause: Cause }
 
 // `times` is where the meeting was moved to. `clash` is the meeting that someone is in then, or
 // none if they aren't at work.
@@ -31,7 +31,7 @@ spec fn is_spoiled(meeting: Meeting, plan: Plan, calendar: Calendar) -> Bool {
 
 // These times keep the ground rules of those whom the plan leaves in the meeting, and they're free.
 pub spec fn may_be_held(meeting: Meeting, times: Times, plan: Plan, calendar: Calendar) -> Bool {
-  attended = plan.attended(meeting, calendar.people)
+  attended = plan.as_attended(meeting, calendar.people)
   keeps_rules(attended, times, calendar.people)
     and suits_everyone(
       attended,
@@ -43,9 +43,11 @@ pub spec fn may_be_held(meeting: Meeting, times: Times, plan: Plan, calendar: Ca
 
 // The plan has this change, and what's said to be wrong with it is so.
 spec fn is_true_of(misfit: Misfit, plan: Plan, calendar: Calendar) -> Bool {
-  (any meeting in calendar.meetings { misfit.meeting == plan.attended(meeting, calendar.people) })
-    and plan.changes.get(misfit.meeting.name) == some(change_in(misfit.cause))
-    and holds(misfit.cause, misfit.meeting, calendar.people)
+  (any meeting in calendar.meetings {
+    misfit.attended == plan.as_attended(meeting, calendar.people)
+  })
+    and plan.changes.get(misfit.attended.name) == some(change_in(misfit.cause))
+    and holds(misfit.cause, misfit.attended, calendar.people)
 }
 
 spec fn change_in(cause: Cause) -> Change {
@@ -78,14 +80,15 @@ spec fn is_kept_away(person: Person, meeting: Meeting, times: Times, clash: Meet
   }
 }
 
-pub spec fn is_named(name: Str, misfits: [Misfit]) -> Bool {
-  any misfit in misfits { misfit.meeting.name == name }
+pub spec fn goes_back(name: Str, misfits: [Misfit]) -> Bool {
+  any misfit in misfits { misfit.attended.name == name }
 }
 
 // The only changes to have gone are those that are named, and nothing else is different.
 pub spec fn only_sends_back(misfits: [Misfit], before: Plan, after: Plan) -> Bool {
-  identical(after.excused, before.excused) and every name: Text {
-    after.changes.get(name) == if is_named(name, misfits) { none } else { before.changes.get(name) }
+  identical(after.saved_excuses, before.saved_excuses) and every name: Text {
+    after.changes.get(name)
+      == if goes_back(name, misfits) { none } else { before.changes.get(name) }
   }
 }
 
@@ -96,14 +99,14 @@ pub spec fn have_cause(misfits: [Misfit], plan: Plan, calendar: Calendar) -> Boo
     is_true_of(misfit, plan, calendar)
       and if misfit.cause is :kept_away(_, _, some(other)) {
         plan.apply(calendar.people, calendar.meetings).has(other)
-          or any earlier in 0..at { misfits[earlier].meeting == other }
+          or any earlier in 0..at { misfits[earlier].attended == other }
       }
   }
 }
 
 spec fn names_all_spoiled(misfits: [Misfit], plan: Plan, calendar: Calendar) -> Bool {
   every meeting in calendar.meetings {
-    if is_spoiled(meeting, plan, calendar) { is_named(meeting.name, misfits) }
+    if is_spoiled(meeting, plan, calendar) { goes_back(meeting.name, misfits) }
   }
 }
 
@@ -131,10 +134,10 @@ pub fn settle(edit plan: Plan, calendar: Calendar) -> List<Misfit> {
     // Whatever is in the way now was there in the first place, or has been sent back since.
     prove every other in plan.apply(calendar.people, calendar.meetings) {
       (old plan).apply(calendar.people, calendar.meetings).has(other)
-        or any earlier in sent_back { earlier.meeting == other }
+        or any earlier in sent_back { earlier.attended == other }
     }
 
-    plan.changes.retain((name, _) => not found.any(misfit => misfit.meeting.name == name))
+    plan.changes.retain((name, _) => not found.any(misfit => misfit.attended.name == name))
     sent_back.append(found)
   }
 }
@@ -151,14 +154,14 @@ fn misfits(plan: Plan, calendar: Calendar) -> List<Misfit> {
   planned = plan.apply(calendar.people, calendar.meetings)
   var found = List<Misfit>()
   for original in calendar.meetings {
-    meeting = plan.attended(original, calendar.people)
+    meeting = plan.as_attended(original, calendar.people)
     cause = match plan.changes.get(meeting.name) {
       some(:moved(times)) => objection_to(meeting, times, calendar.people, planned) else continue
       some(:removed) if meeting.leeway == :fixed => Cause.removed_though_fixed
       else => continue
     }
 
-    found.push(Misfit { meeting, cause })
+    found.push(Misfit { attended: meeting, cause })
   }
 
   found
@@ -215,12 +218,12 @@ pub proof fn a_free_change_spoils_nothing(
 
   prove every meeting in calendar.meetings {
     if meeting.name != name and after.changes.get(meeting.name) is some(:moved(times)) {
-      suits_everyone(after.attended(meeting, calendar.people), times, calendar.people, now)
+      suits_everyone(after.as_attended(meeting, calendar.people), times, calendar.people, now)
     }
   } by {
     if meeting.name != name and after.changes.get(meeting.name) is some(:moved(times)) {
       a_clash_takes_two(
-        after.attended(meeting, calendar.people),
+        after.as_attended(meeting, calendar.people),
         times,
         calendar.people,
         before.apply(calendar.people, calendar.meetings),
@@ -268,8 +271,8 @@ pub proof fn an_excuse_spoils_nothing(
 
   prove every meeting in calendar.meetings {
     every person in calendar.people {
-      not person.attends(after.attended(meeting, calendar.people))
-        or person.attends(before.attended(meeting, calendar.people))
+      not person.attends(after.as_attended(meeting, calendar.people))
+        or person.attends(before.as_attended(meeting, calendar.people))
     }
   }
 }

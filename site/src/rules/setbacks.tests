@@ -43,7 +43,7 @@ test "the moves that go back are those that a count of every minute sends back" 
   for it in calendar.meetings {
     if has_excused and it.attendees.size == 2 and rng.below(2) == 0 {
       id = rng.below(2)
-      plan.set_excused(it.name, ["Person {id}"])
+      plan.save_excuses(it.name, ["Person {id}"])
       attended.push(Meeting { ..it, attendees: [1 - id] })
     } else {
       attended.push(it)
@@ -69,6 +69,6 @@ test "the moves that go back are those that a count of every minute sends back" 
   expected = model.settled(calendar.people, own, planned)
   sent_back = settle(edit plan, calendar)
   expect plan.apply(calendar.people, calendar.meetings) == expected.filter_map(it => it)
-  expect sent_back.map(it => it.meeting.name).sorted()
+  expect sent_back.map(it => it.attended.name).sorted()
     == [0, 1, 2, 3, 4, 5].filter(at => expected[at] != planned[at]).map(at => "Meeting {at}")
 }

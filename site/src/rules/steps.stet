@@ -7,15 +7,16 @@ import ./day { FocusLength, divide_day, is_focus }
 import ./draft { Draft, equal_plans_are_alike, harms_nobody, only_adds_moves }
 import ./effect { with_move }
 import ./excuses {
-  can_excuse, gain_if_excused, has_someone_there, is_called, leaves_enough, works_during,
+  can_excuse, gain_if_excused, has_someone_there, has_name_in, leaves_enough, works_during,
 }
 import ./plan {
-  Change, Excuse, Plan, carries_excuses, changes_only, is_listed, is_unmoved, only_sets_attendance,
+  Change, Excuse, Plan, carries_excuses, changes_only, lists_excuse, has_same_times,
+  only_sets_attendance,
 }
 import ./reader { first_mistake, read_calendar, skim_meetings }
 import ./setbacks {
-  Misfit, a_free_change_spoils_nothing, an_excuse_spoils_nothing, have_cause, is_named, is_possible,
-  may_be_held, only_sends_back, settle,
+  Misfit, a_free_change_spoils_nothing, an_excuse_spoils_nothing, have_cause, goes_back,
+  is_possible, may_be_held, only_sends_back, settle,
 }
 import ./split { afternoons_of, focus_of, same_bookings_same_focus }
 import ./suggest { can_move, gain_to, is_open, suits_everyone }
@@ -85,9 +86,9 @@ pub fn Workspace.take_step(edit self, step: Step) -> Setbacks? {
   claim every name, change in (old @plan).changes {
     if result is some(found) and not is_about(step, name) {
       @plan.changes.get(name) == change
-        or is_named(name, found.stale)
+        or goes_back(name, found.stale)
         or found.dropped.has(name)
-        or is_named(name, found.spoiled)
+        or goes_back(name, found.spoiled)
     }
   }
 
@@ -95,8 +96,9 @@ pub fn Workspace.take_step(edit self, step: Step) -> Setbacks? {
   claim every name: Text {
     every person: Text {
       if result is some(found) and not sets_people(step, name) {
-        is_listed(name, person, found.dropped_excuses)
-          == ((old @plan).excuses(name, person) and not @plan.excuses(name, person))
+        lists_excuse(name, person, found.dropped_excuses)
+          == ((old @plan).has_saved_excuse(name, person)
+            and not @plan.has_saved_excuse(name, person))
       }
     }
   }
@@ -163,7 +165,7 @@ pub fn Workspace.take_step(edit self, step: Step) -> Setbacks? {
   spoiled = next.settle()
   prove every name, change in (old @plan).changes {
     is_about(step, name)
-      or is_named(name, stale)
+      or goes_back(name, stale)
       or dropped.has(name)
       or changed.changes.get(name) == change
   }
@@ -216,7 +218,7 @@ fn Workspace.make_change(edit self, step: Step) -> Bool {
     if @plan.changes.get(meeting.name) is some(:moved(times)) {
       (old @plan).changes.get(meeting.name) == some(Change.moved(times))
         or suits_everyone(
-          @plan.attended(meeting, calendar.people),
+          @plan.as_attended(meeting, calendar.people),
           times,
           calendar.people,
           @plan.apply(calendar.people, calendar.meetings),
@@ -240,11 +242,11 @@ fn Workspace.make_change(edit self, step: Step) -> Bool {
   claim match step {
     :move(name, times) => result == is_offered(name, times, old @plan, calendar)
       and if result { is_moved(name, times, @plan, calendar) }
-      and identical(@plan.excused, (old @plan).excused)
+      and identical(@plan.saved_excuses, (old @plan).saved_excuses)
     :remove(name) => result
         == (any meeting in calendar.meetings { meeting.name == name and meeting.leeway != :fixed })
       and if result {
-        @plan.changes.get(name) == some(Change.removed) and not @plan.excused.has(name)
+        @plan.changes.get(name) == some(Change.removed) and not @plan.saved_excuses.has(name)
       }
     :excuse(name, person) => result == may_excuse(name, person, old @plan, calendar)
       and if result {
@@ -254,7 +256,7 @@ fn Workspace.make_change(edit self, step: Step) -> Bool {
       and if result {
         only_sets_attendance(name, person, true, old @plan, @plan, calendar)
       }
-    :put_back(name) => result and not @plan.changes.has(name) and not @plan.excused.has(name)
+    :put_back(name) => result and not @plan.changes.has(name) and not @plan.saved_excuses.has(name)
     :adopt(draft) => result
         == (draft.moved > 0 and draft.calendar == calendar and draft.start == old @plan)
       and @text == old @text
@@ -275,7 +277,7 @@ fn Workspace.make_change(edit self, step: Step) -> Bool {
             }
         }
       } else {
-        @plan.changes.is_empty() and @plan.excused.is_empty()
+        @plan.changes.is_empty() and @plan.saved_excuses.is_empty()
       }
     :rewrite(seen, text) => if seen == (old @text else sample_text)
         and read_calendar(text) returns after {
@@ -290,7 +292,7 @@ fn Workspace.make_change(edit self, step: Step) -> Bool {
         )
         and every name: Text {
           @plan.changes.get(name)
-            == if is_unmoved(name, changeable_meetings(old @text), after.meetings) {
+            == if has_same_times(name, changeable_meetings(old @text), after.meetings) {
               (old @plan).changes.get(name)
             } else {
               none
@@ -316,9 +318,9 @@ fn Workspace.make_change(edit self, step: Step) -> Bool {
     :put_back(name) => @plan.put_back(name)
     // The changes to unreadable calendars aren't shown, so nobody has asked to lose those.
     :put_all_back if is_unreadable(@text) => {
-      thinned = before.meetings.filter(it => @plan.attended(it, before.people) != it)
+      thinned = before.meetings.filter(it => @plan.as_attended(it, before.people) != it)
       @plan.changes.retain((name, _) => not before.meetings.any(it => it.name == name))
-      @plan.excused.retain((name, _) => not thinned.any(it => it.name == name))
+      @plan.saved_excuses.retain((name, _) => not thinned.any(it => it.name == name))
     }
     :put_all_back => @plan = Plan {}
     :adopt(draft) => {
@@ -356,11 +358,12 @@ spec fn is_moved(name: Str, times: Times, plan: Plan, calendar: Calendar) -> Boo
 fn move_meeting(edit plan: Plan, name: Str, times: Times, calendar: Calendar) -> Bool {
   claim result == is_offered(name, times, old plan, calendar)
   claim if result { is_moved(name, times, plan, calendar) } else { identical(plan, old plan) }
-  claim changes_only(name, old plan, plan) and identical(plan.excused, (old plan).excused)
+  claim changes_only(name, old plan, plan)
+    and identical(plan.saved_excuses, (old plan).saved_excuses)
 
   original = calendar.meetings.first_where(it => it.name == name) else return false
   now = Meeting {
-    ..plan.attended(original, calendar.people),
+    ..plan.as_attended(original, calendar.people),
     times: plan.times_for(original) else return false,
   }
 
@@ -379,7 +382,12 @@ spec fn may_excuse(name: Str, person_name: Str, plan: Plan, calendar: Calendar) 
       original.name == name
         and person.name == person_name
         and plan.times_for(original) is not none
-        and can_spare(person, original, plan.attended(original, calendar.people), calendar.people)
+        and can_spare(
+          person,
+          original,
+          plan.as_attended(original, calendar.people),
+          calendar.people,
+        )
     }
   }
 }
@@ -402,7 +410,7 @@ spec fn is_excused(name: Str, person_name: Str, plan: Plan, calendar: Calendar) 
       meeting.name == name
         and person.name == person_name
         and person.attends(meeting)
-        and not person.attends(plan.attended(meeting, calendar.people))
+        and not person.attends(plan.as_attended(meeting, calendar.people))
     }
   }
 }
@@ -418,11 +426,11 @@ fn excuse(edit plan: Plan, name: Str, person_name: Str, calendar: Calendar) -> B
   original = calendar.meetings.first_where(it => it.name == name) else return false
   person = calendar.people.first_where(it => it.name == person_name) else return false
   if plan.times_for(original) is none { return false }
-  attended = plan.attended(original, calendar.people)
+  attended = plan.as_attended(original, calendar.people)
   prove has_someone_there(attended, original.times, calendar.people)
     == has_someone_there(original, original.times, calendar.people)
   prove every it in calendar.people {
-    is_called(it.id, [person.name], calendar.people) == (it.id == person.id)
+    has_name_in(it.id, [person.name], calendar.people) == (it.id == person.id)
   }
 
   prove can_excuse(person, attended, calendar.people)
@@ -436,13 +444,13 @@ fn excuse(edit plan: Plan, name: Str, person_name: Str, calendar: Calendar) -> B
 
   // Whoever else attends is left, so one who's at work is.
   prove every id in attended.attendees {
-    id == person.id or (original.attendees.has(id) and not is_called(id, names, calendar.people))
+    id == person.id or (original.attendees.has(id) and not has_name_in(id, names, calendar.people))
   }
 
   prove leaves_enough(original, names, calendar.people)
-  plan.set_excused(name, names)
+  plan.save_excuses(name, names)
   prove every it in calendar.people {
-    it.attends(plan.attended(original, calendar.people))
+    it.attends(plan.as_attended(original, calendar.people))
       == (it.id != person.id and it.attends(attended))
   }
 
@@ -461,12 +469,12 @@ fn invite_back(edit plan: Plan, name: Str, person_name: Str, calendar: Calendar)
   excused = plan.excused_from(original, calendar.people)
   if not excused.has(person_name) { return false }
   names = excused.filter(other => other != person_name)
-  spec attended = plan.attended(original, calendar.people)
-  prove every id in attended.attendees { not is_called(id, names, calendar.people) }
+  spec attended = plan.as_attended(original, calendar.people)
+  prove every id in attended.attendees { not has_name_in(id, names, calendar.people) }
   prove leaves_enough(original, names, calendar.people)
-  plan.set_excused(name, names)
+  plan.save_excuses(name, names)
   prove every it in calendar.people {
-    it.attends(plan.attended(original, calendar.people))
+    it.attends(plan.as_attended(original, calendar.people))
       == (it.name == person_name or it.attends(attended))
   }
 
@@ -489,7 +497,7 @@ pub proof fn a_move_keeps_its_promise(
 
   require was.has(meeting)
   require changes_only(meeting.name, before, after)
-    and identical(after.excused, before.excused)
+    and identical(after.saved_excuses, before.saved_excuses)
     and is_moved(meeting.name, times, after, calendar)
 
   claim focus_of(person, now, length) - focus_of(person, was, length)

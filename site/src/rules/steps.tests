@@ -197,7 +197,7 @@ test "inviting someone back sends back the move that this spoils, and the others
     expect workspace.take_step(step)?.spoiled == []
   }
 
-  expect workspace.take_step(:invite_back("Planning", "Cy"))?.spoiled.map(it => it.meeting.name)
+  expect workspace.take_step(:invite_back("Planning", "Cy"))?.spoiled.map(it => it.attended.name)
     == [name]
   expect workspace.plan == excusing("Planning", ["Bo"])
 }

@@ -66,6 +66,23 @@ pub fn Times.falls_on(self, day: Day) -> Bool {
 
 pub fn Times.covers(self, day: Day, slot: Int) -> Bool { @span.has(slot) and @falls_on(day) }
 
+pub spec fn share_time(one: Times, other: Times) -> Bool {
+  any day: Day {
+    any slot in 0..slots_a_day { one.covers(day, slot) and other.covers(day, slot) }
+  }
+}
+
+pub fn Times.overlaps(self, other: Times) -> Bool {
+  claim result == share_time(self, other)
+
+  if not @span.overlaps(other.span) { return false }
+  for day in 0..day_count {
+    if @falls_on(day) and other.falls_on(day) { return true }
+  }
+
+  false
+}
+
 // Totals are taken over these two, so they mustn't skip or repeat any time.
 pub proof fn the_whole_is_counted() {
   claim every_day.size == day_count and every place, day in every_day { day == place }

@@ -11,7 +11,7 @@ pub action make_best_move() {
   skip if running
 
   (calendar, meetings, length) =
-    (copy workspace.original, copy workspace.meetings, scope.focus_length)
+    (copy workspace.original, copy workspace.planned, scope.focus_length)
   var moves = List<Move>()
   for charge in copy selection.ranking {
     if best_move_of(charge.meeting, calendar.people, meetings, length) is some(move) {
@@ -23,7 +23,7 @@ pub action make_best_move() {
 
   // What was found may no longer fit, or may now make someone lose out.
   workspace.catch_up()
-  if (workspace.original, workspace.meetings, scope.focus_length) != (calendar, meetings, length) {
+  if (workspace.original, workspace.planned, scope.focus_length) != (calendar, meetings, length) {
     return toasts.show("Something changed during the search, so nothing was moved.")
   }
 

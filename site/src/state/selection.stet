@@ -5,7 +5,7 @@ import ../rules/suggest { Suggestion }
 import ./scope
 import ./workspace
 
-pub live ranking = rank(scope.people, workspace.meetings, scope.region, scope.focus_length)
+pub live ranking = rank(scope.people, workspace.planned, scope.region, scope.focus_length)
 
 var chosen: Text? = none
 
@@ -17,7 +17,7 @@ pub live meeting: Meeting? =
 pub live suggestions: List<Suggestion> = match @meeting {
   none => []
   some(shown) =>
-    suggest.suggest(shown, workspace.original.people, workspace.meetings, scope.focus_length)
+    suggest.suggest(shown, workspace.original.people, workspace.planned, scope.focus_length)
 }
 
 pub live shortlist = suggest.shortlist(@suggestions, 5)

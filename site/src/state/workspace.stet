@@ -22,7 +22,7 @@ pub live is_damaged = @saved.is_unreadable and @saved.value.text is none
 
 // The calendars as they were written, and their meetings as the plan leaves them.
 pub live original = calendar_from(@text)
-pub live meetings = @plan.apply(@original.people, @original.meetings)
+pub live planned = @plan.apply(@original.people, @original.meetings)
 
 // A saved plan may not have been through the steps, so it's only shown once its misfits have gone.
 live settled = settled_plan(@saved.value.plan, @original)

@@ -56,7 +56,7 @@ view Chip(label: Str, people: [Person], is_chosen: Bool, ...button) {
     ...
   >
     {label}
-    <SplitBar split={split_people(people, workspace.meetings, whole_week, scope.focus_length)}/>
+    <SplitBar split={split_people(people, workspace.planned, whole_week, scope.focus_length)}/>
   </button>
 }
 

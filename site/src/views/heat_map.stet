@@ -84,7 +84,7 @@ fn describe(cell: Cell, weekday: Int, slot: Int) -> Text {
 
 // `lens` is the use that the colour shows. The selected meeting and its best times are marked.
 pub view HeatMap(lens: Use) {
-  live columns = heat(scope.people, workspace.meetings, scope.focus_length)
+  live columns = heat(scope.people, workspace.planned, scope.focus_length)
 
   <div
     class="heat-map use-{lens.name}"

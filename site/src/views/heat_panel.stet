@@ -64,7 +64,7 @@ view Preset(brush: Brush?, label: Str, ...button) {
 }
 
 view BrushedTime() {
-  live exact = split_people(scope.people, workspace.meetings, scope.region, scope.focus_length)
+  live exact = split_people(scope.people, workspace.planned, scope.region, scope.focus_length)
   live split = @exact.weekly(max(scope.people.size, 1))
 
   <p class="brushed" role="status">

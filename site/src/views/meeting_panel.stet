@@ -37,7 +37,7 @@ pub view MeetingPanel() {
 
 view Removal(name: Str) {
   live restored = Plan.of(name, :removed)
-    .restores(workspace.original.people, workspace.meetings, scope.focus_length)
+    .restores(workspace.original.people, workspace.planned, scope.focus_length)
 
   <div class="removal">
     <span>"Or stop holding it"</span>
@@ -48,7 +48,7 @@ view Removal(name: Str) {
 
 // The day that the meeting harms most, among the people and hours in view.
 view WorstDay(meeting: Meeting) {
-  live worst = compare_days(meeting, scope.people, workspace.meetings, scope.focus_length)
+  live worst = compare_days(meeting, scope.people, workspace.planned, scope.focus_length)
     .filter(comparison => scope.region.falls_on(comparison.day))
     .max_by(comparison => {
       cost = comparison.cost(meeting, scope.region.span)

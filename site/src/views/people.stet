@@ -27,9 +27,9 @@ Row is fields.Fields
 
 fn row_for(person: Person, week: Week) -> Row {
   region = Times { ..whole_week, weeks: [week] }
-  split = split_person(person, workspace.meetings, region, scope.focus_length)
+  split = split_person(person, workspace.planned, region, scope.focus_length)
   Split { meetings, scraps, focus } = split
-  afternoons = clear_afternoons(person, workspace.meetings, weeks: [week])
+  afternoons = clear_afternoons(person, workspace.planned, weeks: [week])
   Row {
     id: person.id,
     name: person.name,
@@ -104,7 +104,7 @@ view Cell(row: Row, field: Str, week: Week) {
     "afternoons" => <span class="sum" class.use-focus={row.afternoons > 0}>{row.afternoons}</span>
     else => if day_fields.find(field) is some(weekday) {
       day = day_of(week, Weekday(weekday))
-      booked = workspace.meetings.filter(it => person.attends(it) and it.times.falls_on(day))
+      booked = workspace.planned.filter(it => person.attends(it) and it.times.falls_on(day))
       <DayStrip
         uses={divide_day(person, booked, day, scope.focus_length)}
         meetings={booked}

@@ -25,7 +25,7 @@ fn entry_for(name: Str) -> Entry? {
 }
 
 pub view PlanPanel() {
-  live names = Set.of(workspace.plan.changes.keys() + workspace.plan.excused.keys()).keys()
+  live names = Set.of(workspace.plan.changes.keys() + workspace.plan.saved_excuses.keys()).keys()
   live entries = @names.filter_map(name => entry_for(name))
 
   <section class="panel plan" aria-labelledby="plan-title" tabindex="-1">

@@ -162,7 +162,7 @@ test "a removal's gain counts the attendees who are out of view" {
 
 test "a meeting has one line, whose figure is for its move and its excused people together" {
   var plan = excusing("Planning", ["Cy", "Ann"])
-  plan.excused["Check-in"] = ["Ann"]
+  plan.saved_excuses["Check-in"] = ["Ann"]
   plan.changes["Check-in"] = :moved(on([1], 1300, 1330))
   tab = open_with_plan(small_office, plan)
   expect changed(tab) == ["Check-in", "Planning"] and total(tab) == ["+13h 30m"]

@@ -45,7 +45,7 @@ pub view Suggestions(meeting: Meeting) {
 }
 
 view NoTimes(meeting: Meeting, kept_days: Text?) {
-  live reason = shortage(meeting, workspace.original.people, workspace.meetings)
+  live reason = shortage(meeting, workspace.original.people, workspace.planned)
 
   on_days = if kept_days is some(days) { " on {days}" } else { "" }
 

@@ -14,8 +14,8 @@ fn average_week(meetings: [Meeting]) -> Split {
 
 pub view Summary() {
   live before = average_week(workspace.original.meetings)
-  live now = average_week(workspace.meetings)
-  live afternoons = scope.people.map(person => clear_afternoons(person, workspace.meetings))
+  live now = average_week(workspace.planned)
+  live afternoons = scope.people.map(person => clear_afternoons(person, workspace.planned))
 
   <section class="summary" aria-label="The average week">
     <p class="caption">
