@@ -7,7 +7,7 @@ test "an excused person gains what was promised, and nobody else's time changes"
   (meeting, excused) = (before[0], people[Int(seed / 3 % 3)])
   if not can_excuse(excused, meeting, people) { return }
   after = [without_excused(meeting, [excused.name], people)].list() + before[1..]
-  gain = gain_if_excused(excused, meeting, before, length)
+  gain = gain_if_excused(excused, meeting.name, before, length)
   expect gain >= 0 and gain == model.gain([excused], before, after, 15 * length)
   for other in people.filter(it => it != excused) {
     expect model.split(other, after, whole_week, 15 * length)

@@ -1,9 +1,11 @@
 // A plan removes or moves some meetings, and excuses people from some. It only records those
 // choices, and never what each was worth, since that depends on all the others.
 import json { Json }
-import ./calendar { Calendar, Meeting, Person, are_attended, are_numbered, have_own_names }
+import ./calendar { Meeting, Person, are_attended, are_numbered, have_own_names }
 import ./day { FocusLength, is_focus }
-import ./excuses { has_someone_there, without_excused }
+import ./excuses {
+  excused_from, has_saved_excuse, has_someone_there, keep_excuses_from, without_excused,
+}
 import ./split { focus_of, split_people }
 import ./times { Day, Times, whole_week }
 
@@ -88,29 +90,6 @@ pub spec fn changes_only(name: Str, before: Plan, after: Plan) -> Bool {
   }
 }
 
-// The plans differ just in whether the person of this name attends the meeting of this name.
-pub spec fn only_sets_attendance(
-  name: Str,
-  person_name: Str,
-  attends: Bool,
-  before: Plan,
-  after: Plan,
-  calendar: Calendar,
-) -> Bool {
-  identical(after.changes, before.changes)
-    and changes_only(name, before, after)
-    and every meeting in calendar.meetings {
-      every person in calendar.people {
-        person.attends(after.as_attended(meeting, calendar.people))
-          == if meeting.name == name and person.name == person_name {
-            attends
-          } else {
-            person.attends(before.as_attended(meeting, calendar.people))
-          }
-      }
-    }
-}
-
 // When the calendars are edited, a change is kept only if its meeting is still at the same times.
 // So is someone's being excused, if it still invites them and enough others attend.
 pub fn Plan.carry_over(edit self, before: [Meeting], after: [Meeting], people: [Person]) {
@@ -123,33 +102,13 @@ pub fn Plan.carry_over(edit self, before: [Meeting], after: [Meeting], people: [
     carries_excuses(old self, self, before, after, people)
   }
 
-  unmoved = after.filter(now => before.any(was => was.name == now.name and was.times == now.times))
-  @changes.retain((name, _) => unmoved.any(meeting => meeting.name == name))
-
-  var kept = Map<Text, List<Text>>()
-  meeting_names = @saved_excuses.keys()
-  for at, name in meeting_names {
-    invariant every other: Text {
-      every person: Text {
-        if have_own_names(after) {
-          (kept.get(other) is some(names) and names.has(person))
-            == (meeting_names[..at].has(other) and any meeting in unmoved {
-              meeting.name == other and (old self).excused_from(meeting, people).has(person)
-            })
-        }
-      }
-    }
-
-    meeting = unmoved.first_where(it => it.name == name) else continue
-    names = @excused_from(meeting, people)
-    if not names.is_empty() { kept[name] = names }
-  }
-
-  @saved_excuses = kept
+  kept = after.filter(now => before.any(was => was.name == now.name and was.times == now.times))
+  @changes.retain((name, _) => kept.any(meeting => meeting.name == name))
+  keep_excuses_from(edit self, kept, people)
 }
 
-// Someone is excused after an edit just if their meeting is unmoved, and the earlier plan would
-// excuse them from it as it now is.
+// Someone is excused after an edit just if their meeting has the same times, and the earlier plan
+// would excuse them from it as it now is.
 pub spec fn carries_excuses(
   earlier: Plan,
   later: Plan,
@@ -159,40 +118,12 @@ pub spec fn carries_excuses(
 ) -> Bool {
   every name: Text {
     every person: Text {
-      later.has_saved_excuse(name, person)
+      has_saved_excuse(later, name, person)
         == (has_same_times(name, before, after) and any meeting in after {
-          meeting.name == name and earlier.excused_from(meeting, people).has(person)
+          meeting.name == name and excused_from(earlier, meeting, people).has(person)
         })
     }
   }
-}
-
-// Some people who are, or were, excused from a meeting.
-pub data Excuse { meeting: Text, people: List<Text> }
-
-// Those whom an earlier plan excused, and this one doesn't.
-pub fn Plan.excuses_lost_since(self, earlier: Plan) -> List<Excuse> {
-  claim every name: Text {
-    every person: Text {
-      lists_excuse(name, person, result)
-        == (earlier.has_saved_excuse(name, person) and not @has_saved_excuse(name, person))
-    }
-  }
-
-  earlier.saved_excuses
-    .map((meeting, names) => Excuse {
-      meeting,
-      people: names.filter(name => not @has_saved_excuse(meeting, name)),
-    })
-    .filter(lost => not lost.people.is_empty())
-}
-
-pub spec fn lists_excuse(meeting: Str, person: Str, excuses: [Excuse]) -> Bool {
-  any excuse in excuses { excuse.meeting == meeting and excuse.people.has(person) }
-}
-
-pub fn Plan.has_saved_excuse(self, meeting: Str, person: Str) -> Bool {
-  @saved_excuses.get(meeting) is some(names) and names.has(person)
 }
 
 pub spec fn has_same_times(name: Str, before: [Meeting], after: [Meeting]) -> Bool {
@@ -219,24 +150,6 @@ pub fn Plan.times_for(self, meeting: Meeting) -> Times? {
 // A meeting at its own times, with just the people whom the plan leaves in it.
 pub fn Plan.as_attended(self, meeting: Meeting, people: [Person]) -> Meeting {
   without_excused(meeting, @saved_excuses.get(meeting.name) else [], people)
-}
-
-// The names of those who are invited to a meeting and don't attend it, in the calendars' order.
-pub fn Plan.excused_from(self, meeting: Meeting, people: [Person]) -> List<Text> {
-  claim every name: Text {
-    result.has(name) == any person in people {
-      person.name == name
-        and person.attends(meeting)
-        and not person.attends(@as_attended(meeting, people))
-    }
-  }
-
-  claim if are_numbered(people) {
-    every name in result { @has_saved_excuse(meeting.name, name) }
-  }
-
-  attended = @as_attended(meeting, people)
-  people.filter(it => it.attends(meeting) and not it.attends(attended)).map(it => it.name)
 }
 
 // The meetings that are left once all the changes are made.

@@ -1,8 +1,9 @@
 // A move that has stopped fitting leaves the plan, and so does a change that breaks a ground rule.
 // Its meeting goes back to its own time.
 import ./calendar { Calendar, Meeting, Person, all_but }
+import ./excuses { only_sets_attendance }
 import ./ground_rules { Breach, breach_of, is_breached, keeps_rules }
-import ./plan { Change, Plan, changes_only, only_sets_attendance }
+import ./plan { Change, Plan, changes_only }
 import ./suggest { can_come, suits_everyone }
 import ./times { Day, Times, slots_a_day }
 

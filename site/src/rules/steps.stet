@@ -2,17 +2,14 @@
 // that it changes, which may be newer than the one that was drawn.
 import json { Json }
 import ../sample { sample_text }
-import ./calendar { Calendar, Meeting, Person, all_but, are_attended }
-import ./day { FocusLength, divide_day, is_focus }
+import ./calendar { Calendar, Meeting, Person, are_attended }
 import ./draft { Draft, equal_plans_are_alike, harms_nobody, only_adds_moves }
 import ./effect { with_move }
 import ./excuses {
-  can_excuse, gain_if_excused, has_someone_there, has_name_in, leaves_enough, works_during,
+  Excuse, excuse, excuses_as_promised, has_saved_excuse, invite_back, invites_as_promised,
+  lists_excuse, lost_excuses,
 }
-import ./plan {
-  Change, Excuse, Plan, carries_excuses, changes_only, lists_excuse, has_same_times,
-  only_sets_attendance,
-}
+import ./plan { Change, Plan, carries_excuses, changes_only, has_same_times }
 import ./reader { first_mistake, read_calendar, skim_meetings }
 import ./setbacks {
   Misfit, a_free_change_spoils_nothing, an_excuse_spoils_nothing, have_cause, goes_back,
@@ -20,7 +17,7 @@ import ./setbacks {
 }
 import ./split { afternoons_of, focus_of, same_bookings_same_focus }
 import ./suggest { can_move, gain_to, is_open, suits_everyone }
-import ./times { Day, Times, every_day, slots_a_day }
+import ./times { Times }
 
 // There's no text unless someone has edited the calendars.
 pub data Workspace is Json { text: Text? = none, plan: Plan = Plan {} }
@@ -97,8 +94,8 @@ pub fn Workspace.take_step(edit self, step: Step) -> Setbacks? {
     every person: Text {
       if result is some(found) and not sets_people(step, name) {
         lists_excuse(name, person, found.dropped_excuses)
-          == ((old @plan).has_saved_excuse(name, person)
-            and not @plan.has_saved_excuse(name, person))
+          == (has_saved_excuse(old @plan, name, person)
+            and not has_saved_excuse(@plan, name, person))
       }
     }
   }
@@ -160,7 +157,7 @@ pub fn Workspace.take_step(edit self, step: Step) -> Setbacks? {
   }
 
   dropped = names.filter(name => step is :rewrite(_, _) and not next.plan.changes.has(name))
-  dropped_excuses = if step is :rewrite(_, _) { next.plan.excuses_lost_since(@plan) } else { [] }
+  dropped_excuses = if step is :rewrite(_, _) { lost_excuses(@plan, next.plan) } else { [] }
   spec changed = next.plan
   spoiled = next.settle()
   prove every name, change in (old @plan).changes {
@@ -248,14 +245,9 @@ fn Workspace.make_change(edit self, step: Step) -> Bool {
       and if result {
         @plan.changes.get(name) == some(Change.removed) and not @plan.saved_excuses.has(name)
       }
-    :excuse(name, person) => result == may_excuse(name, person, old @plan, calendar)
-      and if result {
-        only_sets_attendance(name, person, false, old @plan, @plan, calendar)
-      }
-    :invite_back(name, person) => result == is_excused(name, person, old @plan, calendar)
-      and if result {
-        only_sets_attendance(name, person, true, old @plan, @plan, calendar)
-      }
+    :excuse(name, person) => excuses_as_promised(name, person, old @plan, @plan, calendar, result)
+    :invite_back(name, person) =>
+      invites_as_promised(name, person, old @plan, @plan, calendar, result)
     :put_back(name) => result and not @plan.changes.has(name) and not @plan.saved_excuses.has(name)
     :adopt(draft) => result
         == (draft.moved > 0 and draft.calendar == calendar and draft.start == old @plan)
@@ -375,112 +367,6 @@ fn move_meeting(edit plan: Plan, name: Str, times: Times, calendar: Calendar) ->
   true
 }
 
-// The meeting is held, and can do without this person. It may be fixed.
-spec fn may_excuse(name: Str, person_name: Str, plan: Plan, calendar: Calendar) -> Bool {
-  any original in calendar.meetings {
-    any person in calendar.people {
-      original.name == name
-        and person.name == person_name
-        and plan.times_for(original) is not none
-        and can_spare(
-          person,
-          original,
-          plan.as_attended(original, calendar.people),
-          calendar.people,
-        )
-    }
-  }
-}
-
-// They attend with somebody else. If anyone who's invited is at work at its time in the calendars,
-// then another attendee is.
-spec fn can_spare(person: Person, original: Meeting, attended: Meeting, people: [Person]) -> Bool {
-  person.attends(attended)
-    and (any id in attended.attendees { id != person.id })
-    and if has_someone_there(original, original.times, people) {
-      any other in people {
-        other.id != person.id and other.attends(attended) and works_during(other, original.times)
-      }
-    }
-}
-
-spec fn is_excused(name: Str, person_name: Str, plan: Plan, calendar: Calendar) -> Bool {
-  any meeting in calendar.meetings {
-    any person in calendar.people {
-      meeting.name == name
-        and person.name == person_name
-        and person.attends(meeting)
-        and not person.attends(plan.as_attended(meeting, calendar.people))
-    }
-  }
-}
-
-fn excuse(edit plan: Plan, name: Str, person_name: Str, calendar: Calendar) -> Bool {
-  claim result == may_excuse(name, person_name, old plan, calendar)
-  claim if result {
-    only_sets_attendance(name, person_name, false, old plan, plan, calendar)
-  } else {
-    identical(plan, old plan)
-  }
-
-  original = calendar.meetings.first_where(it => it.name == name) else return false
-  person = calendar.people.first_where(it => it.name == person_name) else return false
-  if plan.times_for(original) is none { return false }
-  attended = plan.as_attended(original, calendar.people)
-  prove has_someone_there(attended, original.times, calendar.people)
-    == has_someone_there(original, original.times, calendar.people)
-  prove every it in calendar.people {
-    has_name_in(it.id, [person.name], calendar.people) == (it.id == person.id)
-  }
-
-  prove can_excuse(person, attended, calendar.people)
-    == can_spare(person, original, attended, calendar.people)
-  if not can_excuse(person, attended, calendar.people) { return false }
-  names = plan.excused_from(original, calendar.people) + [person.name]
-  prove every it in calendar.people {
-    names.has(it.name)
-      == (it.id == person.id or (it.attends(original) and not it.attends(attended)))
-  }
-
-  // Whoever else attends is left, so one who's at work is.
-  prove every id in attended.attendees {
-    id == person.id or (original.attendees.has(id) and not has_name_in(id, names, calendar.people))
-  }
-
-  prove leaves_enough(original, names, calendar.people)
-  plan.save_excuses(name, names)
-  prove every it in calendar.people {
-    it.attends(plan.as_attended(original, calendar.people))
-      == (it.id != person.id and it.attends(attended))
-  }
-
-  true
-}
-
-fn invite_back(edit plan: Plan, name: Str, person_name: Str, calendar: Calendar) -> Bool {
-  claim result == is_excused(name, person_name, old plan, calendar)
-  claim if result {
-    only_sets_attendance(name, person_name, true, old plan, plan, calendar)
-  } else {
-    identical(plan, old plan)
-  }
-
-  original = calendar.meetings.first_where(it => it.name == name) else return false
-  excused = plan.excused_from(original, calendar.people)
-  if not excused.has(person_name) { return false }
-  names = excused.filter(other => other != person_name)
-  spec attended = plan.as_attended(original, calendar.people)
-  prove every id in attended.attendees { not has_name_in(id, names, calendar.people) }
-  prove leaves_enough(original, names, calendar.people)
-  plan.save_excuses(name, names)
-  prove every it in calendar.people {
-    it.attends(plan.as_attended(original, calendar.people))
-      == (it.name == person_name or it.attends(attended))
-  }
-
-  true
-}
-
 // A move that's been taken gives each person just what its suggestion counted for them, whatever
 // else is in the plan.
 pub proof fn a_move_keeps_its_promise(
@@ -505,46 +391,4 @@ pub proof fn a_move_keeps_its_promise(
   claim afternoons_of(person, now) == afternoons_of(person, with_move(was, meeting, times))
 
   same_bookings_same_focus(person, now, with_move(was, meeting, times), length)
-}
-
-// Someone who's excused gains just what was shown for them, which is never a loss, and everyone
-// else's days are divided as they were.
-pub proof fn an_excuse_keeps_its_promise(
-  before: Plan,
-  after: Plan,
-  calendar: Calendar,
-  meeting: Meeting,
-  person: Person,
-  length: FocusLength,
-) {
-  spec was = before.apply(calendar.people, calendar.meetings)
-  spec now = after.apply(calendar.people, calendar.meetings)
-
-  require was.has(meeting) and calendar.people.has(person)
-  require only_sets_attendance(meeting.name, person.name, false, before, after, calendar)
-
-  claim focus_of(person, now, length) - focus_of(person, was, length)
-    == gain_if_excused(person, meeting, was, length)
-  claim focus_of(person, now, length) >= focus_of(person, was, length)
-  claim every other in calendar.people {
-    every day: Day {
-      other.id == person.id
-        or divide_day(other, now, day, length) == divide_day(other, was, day, length)
-    }
-  }
-
-  same_bookings_same_focus(person, now, all_but(was, meeting.name), length)
-  prove every day in every_day {
-    every slot in 0..slots_a_day {
-      if is_focus(person, was, day, slot, length) { is_focus(person, now, day, slot, length) }
-    }
-  }
-
-  prove every other in calendar.people {
-    every day: Day {
-      every slot in 0..slots_a_day {
-        other.id == person.id or other.is_booked(now, day, slot) == other.is_booked(was, day, slot)
-      }
-    }
-  }
 }

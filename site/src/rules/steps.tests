@@ -65,7 +65,7 @@ test "a run of steps agrees with a plain list, and each move or excuse restores 
         expected[at] = Meeting { ..own[at], times: meeting.times }
         expected = model.settled(people, own, expected)
         if is_excusing {
-          expect gain_if_excused(person, meeting, meetings, 8)
+          expect gain_if_excused(person, meeting.name, meetings, 8)
             == model.gain([person], meetings, expected.filter_map(it => it), 120)
         }
       }

@@ -36,7 +36,7 @@ pub view Attendees(meeting: Meeting) {
 view Attendee(person: Person, meeting: Meeting) {
   live attends = person.attends(meeting)
   live is_needed = @attends and not can_excuse(person, meeting, workspace.original.people)
-  live gain = gain_if_excused(person, meeting, workspace.planned, scope.focus_length)
+  live gain = gain_if_excused(person, meeting.name, workspace.planned, scope.focus_length)
 
   // The meeting may fall in the ranking, and the panel mustn't move on to the new worst.
   fn press() {

@@ -1,6 +1,7 @@
 // The changes that have been made, and what they restore together.
 import icons { Icon }
 import ../rules/calendar { Meeting }
+import ../rules/excuses { excused_from }
 import ../rules/plan { Change, Plan }
 import ../state/history
 import ../state/scope
@@ -19,7 +20,7 @@ fn restored_by(plan: Plan) -> Int {
 fn entry_for(name: Str) -> Entry? {
   meeting = try workspace.original.meetings.first_where(other => other.name == name)
   change = copy workspace.plan.changes.get(name)
-  excused = workspace.plan.excused_from(meeting, workspace.original.people)
+  excused = excused_from(workspace.plan, meeting, workspace.original.people)
   if change is none and excused.is_empty() { return none }
   Entry { meeting, change, excused, alone: restored_by(workspace.plan.only(name)) }
 }
