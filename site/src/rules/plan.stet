@@ -1,5 +1,10 @@
 // A plan removes or moves some meetings, and excuses people from some. It only records those
 // choices, and never what each was worth, since that depends on all the others.
+//
+// A plan gives a Meeting three forms, and code that could mix them up names each by its form:
+// - `original` is as the calendars have it.
+// - `attended` is at those times, without the people who are excused (`Plan.as_attended`).
+// - `planned` has those people, at the times that the plan gives it (`Plan.apply`).
 import json { Json }
 import ./calendar { Meeting, Person, are_attended, are_numbered, have_own_names }
 import ./day { FocusLength, is_focus }
@@ -135,58 +140,57 @@ pub spec fn has_same_times(name: Str, before: [Meeting], after: [Meeting]) -> Bo
 }
 
 // Where the plan has a meeting, or none if it's removed.
-pub fn Plan.times_for(self, meeting: Meeting) -> Times? {
-  claim (result is none) == (@changes.get(meeting.name) == some(Change.removed))
-  claim if @changes.get(meeting.name) is some(:moved(times)) { result == times }
-  claim if not @changes.has(meeting.name) { result == meeting.times }
+pub fn Plan.times_for(self, original: Meeting) -> Times? {
+  claim (result is none) == (@changes.get(original.name) == some(Change.removed))
+  claim if @changes.get(original.name) is some(:moved(times)) { result == times }
+  claim if not @changes.has(original.name) { result == original.times }
 
-  match @changes.get(meeting.name) {
-    none => meeting.times
+  match @changes.get(original.name) {
+    none => original.times
     some(:moved(times)) => times
     some(:removed) => none
   }
 }
 
-// A meeting at its own times, with just the people whom the plan leaves in it.
-pub fn Plan.as_attended(self, meeting: Meeting, people: [Person]) -> Meeting {
-  without_excused(meeting, @saved_excuses.get(meeting.name) else [], people)
+pub fn Plan.as_attended(self, original: Meeting, people: [Person]) -> Meeting {
+  without_excused(original, @saved_excuses.get(original.name) else [], people)
 }
 
 // The meetings that are left once all the changes are made.
-pub fn Plan.apply(self, people: [Person], meetings: [Meeting]) -> List<Meeting> {
-  claim every meeting in meetings {
-    if @times_for(meeting) is some(times) {
-      result.has(Meeting { ..@as_attended(meeting, people), times })
+pub fn Plan.apply(self, people: [Person], originals: [Meeting]) -> List<Meeting> {
+  claim every original in originals {
+    if @times_for(original) is some(times) {
+      result.has(Meeting { ..@as_attended(original, people), times })
     }
   }
 
   claim every kept in result {
-    any meeting in meetings {
-      @times_for(meeting) == kept.times
-        and kept == Meeting { ..@as_attended(meeting, people), times: kept.times }
+    any original in originals {
+      @times_for(original) == kept.times
+        and kept == Meeting { ..@as_attended(original, people), times: kept.times }
     }
   }
 
-  claim if have_own_names(meetings) { have_own_names(result) }
+  claim if have_own_names(originals) { have_own_names(result) }
 
   // Whatever the plan, even one that was saved by hand, it leaves no meeting with nobody in it.
-  claim if are_attended(meetings, people.size) { are_attended(result, people.size) }
+  claim if are_attended(originals, people.size) { are_attended(result, people.size) }
 
   // Nor with nobody there at its time in the calendars, if anyone who's invited is at work then.
-  claim every meeting in meetings {
+  claim every original in originals {
     every kept in result {
-      if have_own_names(meetings)
-          and kept.name == meeting.name
-          and has_someone_there(meeting, meeting.times, people) {
-        has_someone_there(kept, meeting.times, people)
+      if have_own_names(originals)
+          and kept.name == original.name
+          and has_someone_there(original, original.times, people) {
+        has_someone_there(kept, original.times, people)
       }
     }
   }
 
   var planned = List<Meeting>()
-  for meeting in meetings {
-    times = @times_for(meeting) else continue
-    planned.push(Meeting { ..@as_attended(meeting, people), times })
+  for original in originals {
+    times = @times_for(original) else continue
+    planned.push(Meeting { ..@as_attended(original, people), times })
   }
 
   planned

@@ -7,7 +7,7 @@ import ./plan { Change, Plan, changes_only }
 import ./suggest { can_come, suits_everyone }
 import ./times { Day, Times, slots_a_day }
 
-// A meeting at its own times, with those who attend it, and what's wrong with its change.
+// A meeting, and what's wrong with its change.
 pub data Misfit { attended: Meeting, cause: Cause }
 
 // `times` is where the meeting was moved to. `clash` is the meeting that someone is in then, or
@@ -19,20 +19,20 @@ pub type Cause =
 
 // No change breaks a ground rule, and everyone who attends a moved meeting is free for it.
 pub spec fn is_possible(plan: Plan, calendar: Calendar) -> Bool {
-  every meeting in calendar.meetings { not is_spoiled(meeting, plan, calendar) }
+  every original in calendar.meetings { not is_spoiled(original, plan, calendar) }
 }
 
-spec fn is_spoiled(meeting: Meeting, plan: Plan, calendar: Calendar) -> Bool {
-  match plan.changes.get(meeting.name) {
+spec fn is_spoiled(original: Meeting, plan: Plan, calendar: Calendar) -> Bool {
+  match plan.changes.get(original.name) {
     none => false
-    some(:removed) => meeting.leeway == :fixed
-    some(:moved(times)) => not may_be_held(meeting, times, plan, calendar)
+    some(:removed) => original.leeway == :fixed
+    some(:moved(times)) => not may_be_held(original, times, plan, calendar)
   }
 }
 
 // These times keep the ground rules of those whom the plan leaves in the meeting, and they're free.
-pub spec fn may_be_held(meeting: Meeting, times: Times, plan: Plan, calendar: Calendar) -> Bool {
-  attended = plan.as_attended(meeting, calendar.people)
+pub spec fn may_be_held(original: Meeting, times: Times, plan: Plan, calendar: Calendar) -> Bool {
+  attended = plan.as_attended(original, calendar.people)
   keeps_rules(attended, times, calendar.people)
     and suits_everyone(
       attended,
@@ -44,8 +44,8 @@ pub spec fn may_be_held(meeting: Meeting, times: Times, plan: Plan, calendar: Ca
 
 // The plan has this change, and what's said to be wrong with it is so.
 spec fn is_true_of(misfit: Misfit, plan: Plan, calendar: Calendar) -> Bool {
-  (any meeting in calendar.meetings {
-    misfit.attended == plan.as_attended(meeting, calendar.people)
+  (any original in calendar.meetings {
+    misfit.attended == plan.as_attended(original, calendar.people)
   })
     and plan.changes.get(misfit.attended.name) == some(change_in(misfit.cause))
     and holds(misfit.cause, misfit.attended, calendar.people)
@@ -59,23 +59,23 @@ spec fn change_in(cause: Cause) -> Change {
 }
 
 // If a move breaks a ground rule, that's the reason that's given.
-spec fn holds(cause: Cause, meeting: Meeting, people: [Person]) -> Bool {
+spec fn holds(cause: Cause, attended: Meeting, people: [Person]) -> Bool {
   match cause {
-    :removed_though_fixed => meeting.leeway == :fixed
-    :barred(times, breach) => is_breached(breach, meeting, times, people)
-    :kept_away(times, person, clash) => keeps_rules(meeting, times, people)
+    :removed_though_fixed => attended.leeway == :fixed
+    :barred(times, breach) => is_breached(breach, attended, times, people)
+    :kept_away(times, person, clash) => keeps_rules(attended, times, people)
       and people.has(person)
-      and is_kept_away(person, meeting, times, clash)
+      and is_kept_away(person, attended, times, clash)
   }
 }
 
-spec fn is_kept_away(person: Person, meeting: Meeting, times: Times, clash: Meeting?) -> Bool {
-  person.attends(meeting) and any day: Day {
+spec fn is_kept_away(person: Person, attended: Meeting, times: Times, clash: Meeting?) -> Bool {
+  person.attends(attended) and any day: Day {
     any slot in 0..slots_a_day {
       times.covers(day, slot) and match clash {
         none => not person.works(day, slot)
         some(other) =>
-          other.name != meeting.name and person.attends(other) and other.times.covers(day, slot)
+          other.name != attended.name and person.attends(other) and other.times.covers(day, slot)
       }
     }
   }
@@ -106,8 +106,8 @@ pub spec fn have_cause(misfits: [Misfit], plan: Plan, calendar: Calendar) -> Boo
 }
 
 spec fn names_all_spoiled(misfits: [Misfit], plan: Plan, calendar: Calendar) -> Bool {
-  every meeting in calendar.meetings {
-    if is_spoiled(meeting, plan, calendar) { goes_back(meeting.name, misfits) }
+  every original in calendar.meetings {
+    if is_spoiled(original, plan, calendar) { goes_back(original.name, misfits) }
   }
 }
 
@@ -155,31 +155,31 @@ fn misfits(plan: Plan, calendar: Calendar) -> List<Misfit> {
   planned = plan.apply(calendar.people, calendar.meetings)
   var found = List<Misfit>()
   for original in calendar.meetings {
-    meeting = plan.as_attended(original, calendar.people)
-    cause = match plan.changes.get(meeting.name) {
-      some(:moved(times)) => objection_to(meeting, times, calendar.people, planned) else continue
-      some(:removed) if meeting.leeway == :fixed => Cause.removed_though_fixed
+    attended = plan.as_attended(original, calendar.people)
+    cause = match plan.changes.get(attended.name) {
+      some(:moved(times)) => objection_to(attended, times, calendar.people, planned) else continue
+      some(:removed) if attended.leeway == :fixed => Cause.removed_though_fixed
       else => continue
     }
 
-    found.push(Misfit { attended: meeting, cause })
+    found.push(Misfit { attended, cause })
   }
 
   found
 }
 
-fn objection_to(meeting: Meeting, times: Times, people: [Person], planned: [Meeting]) -> Cause? {
+fn objection_to(attended: Meeting, times: Times, people: [Person], planned: [Meeting]) -> Cause? {
   claim (result is none)
-    == (keeps_rules(meeting, times, people) and suits_everyone(meeting, times, people, planned))
+    == (keeps_rules(attended, times, people) and suits_everyone(attended, times, people, planned))
   claim if result is some(cause) {
     change_in(cause) == :moved(times)
-      and holds(cause, meeting, people)
+      and holds(cause, attended, people)
       and if cause is :kept_away(_, _, some(other)) { planned.has(other) }
   }
 
-  if breach_of(meeting, times, people) is some(breach) { return Cause.barred(times, breach) }
-  others = all_but(planned, meeting.name)
-  person = try people.first_where(it => it.attends(meeting) and not can_come(it, times, others))
+  if breach_of(attended, times, people) is some(breach) { return Cause.barred(times, breach) }
+  others = all_but(planned, attended.name)
+  person = try people.first_where(it => it.attends(attended) and not can_come(it, times, others))
   clash = if can_come(person, times, []) {
     others.first_where(other => not can_come(person, times, [other]))
   } else {

@@ -10,11 +10,11 @@ import ./workspace
 pub action make_best_move() {
   skip if running
 
-  (calendar, meetings, length) =
+  (calendar, planned, length) =
     (copy workspace.original, copy workspace.planned, scope.focus_length)
   var moves = List<Move>()
   for charge in copy selection.ranking {
-    if best_move_of(charge.meeting, calendar.people, meetings, length) is some(move) {
+    if best_move_of(charge.meeting, calendar.people, planned, length) is some(move) {
       moves.push(move)
     }
 
@@ -23,7 +23,7 @@ pub action make_best_move() {
 
   // What was found may no longer fit, or may now make someone lose out.
   workspace.catch_up()
-  if (workspace.original, workspace.planned, scope.focus_length) != (calendar, meetings, length) {
+  if (workspace.original, workspace.planned, scope.focus_length) != (calendar, planned, length) {
     return toasts.show("Something changed during the search, so nothing was moved.")
   }
 

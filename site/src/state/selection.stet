@@ -1,4 +1,4 @@
-// The ranked meetings, and the one that's being looked at.
+// The ranked meetings, and the one that's being looked at. They're all as planned.
 import ../rules/calendar { Meeting }
 import ../rules/cost { rank }
 import ../rules/suggest { Suggestion }

@@ -10,14 +10,13 @@ import ./once_button { OnceButton }
 
 const most_unfolded = 6
 
-// `meeting` is as the plan leaves it.
-pub view Attendees(meeting: Meeting) {
-  live original = workspace.original.meetings.first_where(it => it.name == meeting.name)
+pub view Attendees(name: Str) {
+  live original = workspace.original.meetings.first_where(it => it.name == name)
   live invited =
     workspace.original.people.filter(person => @original is some(it) and person.attends(it))
 
-  unmoved = Meeting { ..meeting, times: @original?.times else return }
-  excused = @invited.size - meeting.attendees.size
+  attended = workspace.plan.as_attended(@original else return, workspace.original.people)
+  excused = @invited.size - attended.attendees.size
 
   <details class="attendees" open={@invited.size <= most_unfolded}>
     <summary>
@@ -26,25 +25,24 @@ pub view Attendees(meeting: Meeting) {
     </summary>
     <small>"Focus time a week that each would gain if excused."</small>
     <ul>
-      for person in @invited { <Attendee person={person} meeting={unmoved}/> }
+      for person in @invited { <Attendee person={person} attended={attended}/> }
     </ul>
   </details>
 }
 
-// `meeting` is at its time in the calendars. One button does both, so that the keyboard keeps its
-// place.
-view Attendee(person: Person, meeting: Meeting) {
-  live attends = person.attends(meeting)
-  live is_needed = @attends and not can_excuse(person, meeting, workspace.original.people)
-  live gain = gain_if_excused(person, meeting.name, workspace.planned, scope.focus_length)
+// One button both excuses and invites back, so that the keyboard keeps its place.
+view Attendee(person: Person, attended: Meeting) {
+  live attends = person.attends(attended)
+  live is_needed = @attends and not can_excuse(person, attended, workspace.original.people)
+  live gain = gain_if_excused(person, attended.name, workspace.planned, scope.focus_length)
 
   // The meeting may fall in the ranking, and the panel mustn't move on to the new worst.
   fn press() {
-    selection.choose(meeting.name)
+    selection.choose(attended.name)
     if @attends {
-      history.take_step(:excuse(meeting.name, person.name))
+      history.take_step(:excuse(attended.name, person.name))
     } else {
-      history.take_step(:invite_back(meeting.name, person.name))
+      history.take_step(:invite_back(attended.name, person.name))
     }
   }
 
@@ -63,7 +61,7 @@ view Attendee(person: Person, meeting: Meeting) {
     </OnceButton>
     if @is_needed {
       <small>
-        if meeting.attendees.size == 1 {
+        if attended.attendees.size == 1 {
           "The last attendee can't be excused."
         } else {
           "{person.name} can't be excused. No other attendee is at work at this meeting's time in the calendars."

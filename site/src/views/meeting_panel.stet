@@ -23,7 +23,7 @@ pub view MeetingPanel() {
         <p>"{words.schedule(meeting.times)} · {words.head_count(meeting.attendees.size)}"</p>
       </hgroup>
       <WorstDay meeting={meeting}/>
-      <Attendees key={meeting.name} meeting={meeting}/>
+      <Attendees key={meeting.name} name={meeting.name}/>
       <GroundRules meeting={meeting}/>
       if meeting.leeway != :fixed {
         <Suggestions key={meeting.name} meeting={meeting}/>

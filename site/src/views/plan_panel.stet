@@ -11,18 +11,18 @@ import ./gain { Gain }
 import ./once_button { OnceButton }
 
 // All that the plan does to one meeting. `alone` is what that would restore if it did nothing else.
-data Entry { meeting: Meeting, change: Change?, excused: List<Text>, alone: Int }
+data Entry { original: Meeting, change: Change?, excused: List<Text>, alone: Int }
 
 fn restored_by(plan: Plan) -> Int {
   plan.restores(workspace.original.people, workspace.original.meetings, scope.focus_length)
 }
 
 fn entry_for(name: Str) -> Entry? {
-  meeting = try workspace.original.meetings.first_where(other => other.name == name)
+  original = try workspace.original.meetings.first_where(other => other.name == name)
   change = copy workspace.plan.changes.get(name)
-  excused = excused_from(workspace.plan, meeting, workspace.original.people)
+  excused = excused_from(workspace.plan, original, workspace.original.people)
   if change is none and excused.is_empty() { return none }
-  Entry { meeting, change, excused, alone: restored_by(workspace.plan.only(name)) }
+  Entry { original, change, excused, alone: restored_by(workspace.plan.only(name)) }
 }
 
 pub view PlanPanel() {
@@ -56,7 +56,7 @@ pub view PlanPanel() {
       <div class="body">
         <Total entries={@entries}/>
         <ul>
-          for entry in @entries key entry.meeting.name {
+          for entry in @entries key entry.original.name {
             <Line entry={entry}/>
           }
         </ul>
@@ -83,25 +83,25 @@ view Total(entries: [Entry]) {
 }
 
 view Line(entry: Entry) {
-  meeting = entry.meeting
+  original = entry.original
 
   <li>
     <div class="what">
-      <strong>{meeting.name}</strong>
+      <strong>{original.name}</strong>
       <span class="alone">"{words.weekly_gain(entry.alone)} alone"</span>
       match entry.change {
         none => {}
-        some(:removed) => <small>"Removed from {words.schedule(meeting.times)}"</small>
+        some(:removed) => <small>"Removed from {words.schedule(original.times)}"</small>
         some(:moved(times)) => <small>
-          "{words.when(meeting.times)} → {words.schedule(times)}"
+          "{words.when(original.times)} → {words.schedule(times)}"
         </small>
       }
       if not entry.excused.is_empty() { <small>"Excused: {words.listed(entry.excused)}"</small> }
     </div>
     <OnceButton
       class="small"
-      aria-label="Put back {meeting.name}"
-      on.press={history.take_step(:put_back(meeting.name))}
+      aria-label="Put back {original.name}"
+      on.press={history.take_step(:put_back(original.name))}
     >
       "Put back"
     </OnceButton>
