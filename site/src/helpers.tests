@@ -2,7 +2,7 @@
 import json
 import test_tabs { BrowserTab, css, open_blank_tab }
 import ./rules/plan { Plan }
-import ./rules/steps { Workspace }
+import ./rules/saved { Workspace }
 
 // Ann and Bo work 35 hours a week. Cy works 28, and has Fridays off.
 //

@@ -1,8 +1,6 @@
-// What the page saves, and every step that can change it. A step is judged against the workspace
-// that it changes, which may be newer than the one that was drawn.
-import json { Json }
-import ../sample { sample_text }
-import ./calendar { Calendar, Meeting, Person, are_attended }
+// Every step that can change what's saved. A step is judged against the workspace that it changes,
+// which may be newer than the one that was drawn.
+import ./calendar { Calendar, Meeting, Person }
 import ./draft { Draft, equal_plans_are_alike, harms_nobody, only_adds_moves }
 import ./effect { with_move }
 import ./excuses {
@@ -10,17 +8,18 @@ import ./excuses {
   lists_excuse, lost_excuses,
 }
 import ./plan { Change, Plan, carries_excuses, changes_only, has_same_times }
-import ./reader { first_mistake, read_calendar, skim_meetings }
+import ./reader { read_calendar }
+import ./saved { Workspace }
 import ./setbacks {
   Misfit, a_free_change_spoils_nothing, an_excuse_spoils_nothing, have_cause, goes_back,
   is_possible, may_be_held, only_sends_back, settle,
 }
 import ./split { afternoons_of, focus_of, same_bookings_same_focus }
+import ./stand_in {
+  changeable_meetings, put_all_back, puts_all_back_as_promised, settle_before_edit, shown_calendar,
+}
 import ./suggest { can_move, gain_to, is_open, suits_everyone }
 import ./times { Times }
-
-// There's no text unless someone has edited the calendars.
-pub data Workspace is Json { text: Text? = none, plan: Plan = Plan {} }
 
 // A rewrite has the calendars that its author means to replace, and then the new ones.
 pub type Step =
@@ -45,44 +44,20 @@ pub data Setbacks {
   spoiled: List<Misfit>,
 }
 
-// Only text that reads is ever saved, but an earlier version of the page accepted more.
-pub fn calendar_from(text: Text?) -> Calendar {
-  claim are_attended(result.meetings, result.people.size)
-
-  read_calendar(text else sample_text) catch _ {
-    read_calendar(sample_text) catch _ { panic("the sample is tested") }
-  }
-}
-
-fn is_unreadable(text: Text?) -> Bool {
-  claim result == (read_calendar(text else sample_text) fails)
-
-  first_mistake(text else sample_text) is not none
-}
-
-// The meetings that a plan's changes were made to. While the sample stands in, those may be its own
-// or the saved text's. If the two give one name different times, there's no telling which it was.
-fn changeable_meetings(text: Text?) -> List<Meeting> {
-  claim if not is_unreadable(text) { result == calendar_from(text).meetings }
-
-  shown = calendar_from(text).meetings
-  if not is_unreadable(text) { return shown }
-  both = shown + skim_meetings(text else sample_text)
-  both.filter(one => both.all(other => other.name != one.name or other.times == one.times))
-}
-
 // Makes the change that's asked for, and sends back the changes that then don't fit or break a
 // ground rule. Returns none if the step can't be taken.
-pub fn Workspace.take_step(edit self, step: Step) -> Setbacks? {
-  claim result is not none or identical(self, old self)
+pub fn take_step(edit workspace: Workspace, step: Step) -> Setbacks? {
+  claim result is not none or identical(workspace, old workspace)
 
   // Whatever the step, the plan that it leaves can be carried out, and keeps the ground rules.
-  claim if result is not none { is_possible(@plan, calendar_from(@text)) }
+  claim if result is not none {
+    is_possible(workspace.plan, shown_calendar(workspace.calendar_text()))
+  }
 
   // Whatever the step, no change is lost without a word, unless that's what was asked for.
-  claim every name, change in (old @plan).changes {
+  claim every name, change in (old workspace.plan).changes {
     if result is some(found) and not is_about(step, name) {
-      @plan.changes.get(name) == change
+      workspace.plan.changes.get(name) == change
         or goes_back(name, found.stale)
         or found.dropped.has(name)
         or goes_back(name, found.spoiled)
@@ -94,23 +69,23 @@ pub fn Workspace.take_step(edit self, step: Step) -> Setbacks? {
     every person: Text {
       if result is some(found) and not sets_people(step, name) {
         lists_excuse(name, person, found.dropped_excuses)
-          == (has_saved_excuse(old @plan, name, person)
-            and not has_saved_excuse(@plan, name, person))
+          == (has_saved_excuse(old workspace.plan, name, person)
+            and not has_saved_excuse(workspace.plan, name, person))
       }
     }
   }
 
   // Sending moves back is all that it adds to `make_change`, and is never a reason to refuse.
-  spec asked = as_asked(old self, step)
+  spec asked = as_asked(old workspace, step)
   claim (result is none) == (asked is none)
   claim if result is some(found) and asked is some(changed) {
-    @text == changed.text and only_sends_back(found.spoiled, changed.plan, @plan)
+    workspace.text == changed.text and only_sends_back(found.spoiled, changed.plan, workspace.plan)
   }
 
   // A change only goes back if something was wrong with it before the step, or is after it.
   claim if result is some(found) and asked is some(changed) {
-    have_cause(found.stale, old @plan, calendar_from(old @text))
-      and have_cause(found.spoiled, changed.plan, calendar_from(@text))
+    have_cause(found.stale, old workspace.plan, shown_calendar((old workspace).calendar_text()))
+      and have_cause(found.spoiled, changed.plan, shown_calendar(workspace.calendar_text()))
   }
 
   // Moving or removing a meeting spoils nothing, and nor does excusing someone, so each gives what
@@ -120,33 +95,47 @@ pub fn Workspace.take_step(edit self, step: Step) -> Setbacks? {
   }
 
   // A whole plan only adds moves to the plan that was shown, and nobody loses out by them.
-  spec shown = as_shown(old self)
+  spec shown = as_shown(old workspace)
   claim if result is not none and step is :adopt(draft) {
-    only_adds_moves(shown, @plan) and harms_nobody(shown, @plan, calendar_from(@text), draft.length)
+    only_adds_moves(shown, workspace.plan)
+      and harms_nobody(
+        shown,
+        workspace.plan,
+        shown_calendar(workspace.calendar_text()),
+        draft.length,
+      )
   }
 
   // Only an edit drops a change, and what's said to be dropped has gone.
   claim if result is some(found) {
     every name in found.dropped {
-      step is :rewrite(_, _) and (old @plan).changes.has(name) and not @plan.changes.has(name)
+      step is :rewrite(_, _)
+        and (old workspace.plan).changes.has(name)
+        and not workspace.plan.changes.has(name)
     }
   }
 
-  var next = copy self
-  stale = next.settle_before(step)
+  var next = copy workspace
+  stale = settle_before(edit next, step)
   names = next.plan.changes.keys()
   spec before = next.plan
   prove if step is :adopt(_) { identical(before, shown) }
-  if not next.make_change(step) { return none }
+  if not make_change(edit next, step) { return none }
   prove if step is :move(_, _) | :remove(_) | :excuse(_, _) | :adopt(_) {
-    is_possible(next.plan, calendar_from(next.text))
+    is_possible(next.plan, shown_calendar(next.calendar_text()))
   } by {
     if step is :move(name, _) | :remove(name) {
-      a_free_change_spoils_nothing(name, before, next.plan, calendar_from(next.text))
+      a_free_change_spoils_nothing(name, before, next.plan, shown_calendar(next.calendar_text()))
     }
 
     if step is :excuse(name, person) {
-      an_excuse_spoils_nothing(name, person, before, next.plan, calendar_from(next.text))
+      an_excuse_spoils_nothing(
+        name,
+        person,
+        before,
+        next.plan,
+        shown_calendar(next.calendar_text()),
+      )
     }
   }
 
@@ -157,31 +146,30 @@ pub fn Workspace.take_step(edit self, step: Step) -> Setbacks? {
   }
 
   dropped = names.filter(name => step is :rewrite(_, _) and not next.plan.changes.has(name))
-  dropped_excuses = if step is :rewrite(_, _) { lost_excuses(@plan, next.plan) } else { [] }
+  dropped_excuses = if step is :rewrite(_, _) {
+    lost_excuses(workspace.plan, next.plan)
+  } else {
+    []
+  }
+
   spec changed = next.plan
-  spoiled = next.settle()
-  prove every name, change in (old @plan).changes {
+  spoiled = settle(edit next.plan, shown_calendar(next.calendar_text()))
+  prove every name, change in (old workspace.plan).changes {
     is_about(step, name)
       or goes_back(name, stale)
       or dropped.has(name)
       or changed.changes.get(name) == change
   }
 
-  self = next
+  workspace = next
   Setbacks { stale, dropped, dropped_excuses, spoiled }
 }
 
-pub fn Workspace.settle(edit self) -> List<Misfit> { settle(edit @plan, calendar_from(@text)) }
-
-// A saved move that doesn't fit is never shown, so a step mustn't bring it back to life. But one
-// that only failed to fit the sample may fit the saved calendars once they're mended.
-fn Workspace.settle_before(edit self, step: Step) -> List<Misfit> {
-  claim @text == old @text and only_sends_back(result, old @plan, @plan)
-  claim have_cause(result, old @plan, calendar_from(@text))
-  claim is_possible(@plan, calendar_from(@text))
-    or (step is :rewrite(_, _) and is_unreadable(@text))
-
-  if step is :rewrite(_, _) and is_unreadable(@text) { [] } else { @settle() }
+// A saved move that doesn't fit is never shown, so a step mustn't bring it back to life.
+fn settle_before(edit workspace: Workspace, step: Step) -> List<Misfit> {
+  text = workspace.calendar_text()
+  if step is :rewrite(_, _) { return settle_before_edit(edit workspace.plan, text) }
+  settle(edit workspace.plan, shown_calendar(text))
 }
 
 spec fn is_about(step: Step, name: Str) -> Bool {
@@ -194,38 +182,38 @@ spec fn sets_people(step: Step, name: Str) -> Bool {
 }
 
 spec fn as_shown(workspace: Workspace) -> Plan {
-  var settled = workspace
-  _ = settled.settle()
-  settled.plan
+  var plan = workspace.plan
+  _ = settle(edit plan, shown_calendar(workspace.calendar_text()))
+  plan
 }
 
 spec fn as_asked(workspace: Workspace, step: Step) -> Workspace? {
   var changed = workspace
-  _ = changed.settle_before(step)
-  if changed.make_change(step) { changed } else { none }
+  _ = settle_before(edit changed, step)
+  if make_change(edit changed, step) { changed } else { none }
 }
 
 // Returns false if the step can't be taken.
-fn Workspace.make_change(edit self, step: Step) -> Bool {
-  claim result or identical(self, old self)
+fn make_change(edit workspace: Workspace, step: Step) -> Bool {
+  claim result or identical(workspace, old workspace)
 
   // Whatever the step, a meeting only gets new times if all who attend are free for them.
-  spec calendar = calendar_from(old @text)
+  spec calendar = shown_calendar((old workspace).calendar_text())
   claim every meeting in calendar.meetings {
-    if @plan.changes.get(meeting.name) is some(:moved(times)) {
-      (old @plan).changes.get(meeting.name) == some(Change.moved(times))
+    if workspace.plan.changes.get(meeting.name) is some(:moved(times)) {
+      (old workspace.plan).changes.get(meeting.name) == some(Change.moved(times))
         or suits_everyone(
-          @plan.as_attended(meeting, calendar.people),
+          workspace.plan.as_attended(meeting, calendar.people),
           times,
           calendar.people,
-          @plan.apply(calendar.people, calendar.meetings),
+          workspace.plan.apply(calendar.people, calendar.meetings),
         )
     }
   }
 
   // Whatever the step, calendars are only replaced by someone who knew of them.
-  claim (@text else sample_text) == (old @text else sample_text)
-    or (step is :rewrite(seen, _) and seen == (old @text else sample_text))
+  claim workspace.calendar_text() == (old workspace).calendar_text()
+    or (step is :rewrite(seen, _) and seen == (old workspace).calendar_text())
 
   // A step that names a meeting changes nothing else.
   claim if step is :move(name, _)
@@ -233,59 +221,55 @@ fn Workspace.make_change(edit self, step: Step) -> Bool {
       | :put_back(name)
       | :excuse(name, _)
       | :invite_back(name, _) {
-    @text == old @text and changes_only(name, old @plan, @plan)
+    workspace.text == old workspace.text and changes_only(name, old workspace.plan, workspace.plan)
   }
 
   claim match step {
-    :move(name, times) => result == is_offered(name, times, old @plan, calendar)
-      and if result { is_moved(name, times, @plan, calendar) }
-      and identical(@plan.saved_excuses, (old @plan).saved_excuses)
+    :move(name, times) => result == is_offered(name, times, old workspace.plan, calendar)
+      and if result { is_moved(name, times, workspace.plan, calendar) }
+      and identical(workspace.plan.saved_excuses, (old workspace.plan).saved_excuses)
     :remove(name) => result
         == (any meeting in calendar.meetings { meeting.name == name and meeting.leeway != :fixed })
       and if result {
-        @plan.changes.get(name) == some(Change.removed) and not @plan.saved_excuses.has(name)
+        workspace.plan.changes.get(name) == some(Change.removed)
+          and not workspace.plan.saved_excuses.has(name)
       }
-    :excuse(name, person) => excuses_as_promised(name, person, old @plan, @plan, calendar, result)
+    :excuse(name, person) =>
+      excuses_as_promised(name, person, old workspace.plan, workspace.plan, calendar, result)
     :invite_back(name, person) =>
-      invites_as_promised(name, person, old @plan, @plan, calendar, result)
-    :put_back(name) => result and not @plan.changes.has(name) and not @plan.saved_excuses.has(name)
+      invites_as_promised(name, person, old workspace.plan, workspace.plan, calendar, result)
+    :put_back(name) =>
+      result and not workspace.plan.changes.has(name) and not workspace.plan.saved_excuses.has(name)
     :adopt(draft) => result
-        == (draft.moved > 0 and draft.calendar == calendar and draft.start == old @plan)
-      and @text == old @text
+        == (draft.moved > 0 and draft.calendar == calendar and draft.start == old workspace.plan)
+      and workspace.text == old workspace.text
       and if result {
-        identical(@plan, draft.plan)
-          and only_adds_moves(old @plan, @plan)
-          and harms_nobody(old @plan, @plan, calendar, draft.length)
+        identical(workspace.plan, draft.plan)
+          and only_adds_moves(old workspace.plan, workspace.plan)
+          and harms_nobody(old workspace.plan, workspace.plan, calendar, draft.length)
       }
     :put_all_back => result
-      and @text == old @text
-      and if is_unreadable(@text) {
-        every name: Text {
-          @plan.changes.get(name)
-            == if calendar.meetings.any(it => it.name == name) {
-              none
-            } else {
-              (old @plan).changes.get(name)
-            }
-        }
-      } else {
-        @plan.changes.is_empty() and @plan.saved_excuses.is_empty()
-      }
-    :rewrite(seen, text) => if seen == (old @text else sample_text)
+      and workspace.text == old workspace.text
+      and puts_all_back_as_promised(old workspace.plan, workspace.plan, workspace.calendar_text())
+    :rewrite(seen, text) => if seen == (old workspace).calendar_text()
         and read_calendar(text) returns after {
       result
-        and (@text else sample_text) == text
+        and workspace.calendar_text() == text
         and carries_excuses(
-          old @plan,
-          @plan,
-          changeable_meetings(old @text),
+          old workspace.plan,
+          workspace.plan,
+          changeable_meetings((old workspace).calendar_text()),
           after.meetings,
           after.people,
         )
         and every name: Text {
-          @plan.changes.get(name)
-            == if has_same_times(name, changeable_meetings(old @text), after.meetings) {
-              (old @plan).changes.get(name)
+          workspace.plan.changes.get(name)
+            == if has_same_times(
+              name,
+              changeable_meetings((old workspace).calendar_text()),
+              after.meetings,
+            ) {
+              (old workspace.plan).changes.get(name)
             } else {
               none
             }
@@ -294,37 +278,38 @@ fn Workspace.make_change(edit self, step: Step) -> Bool {
   }
 
   // A rewrite is refused if its text can't be read, or it was made from other calendars.
-  claim if step is :rewrite(seen, _) and seen != (old @text else sample_text) { not result }
+  claim if step is :rewrite(seen, _) and seen != (old workspace).calendar_text() { not result }
   claim if step is :rewrite(_, text) and read_calendar(text) fails { not result }
 
-  before = calendar_from(@text)
+  before = shown_calendar(workspace.calendar_text())
   match step {
-    :move(name, times) => return move_meeting(edit @plan, name, times, before)
+    :move(name, times) => return move_meeting(edit workspace.plan, name, times, before)
     :remove(name) => {
       meeting = before.meetings.first_where(it => it.name == name) else return false
       if meeting.leeway == :fixed { return false }
-      @plan.set(meeting, :removed)
+      workspace.plan.set(meeting, :removed)
     }
-    :excuse(name, person) => return excuse(edit @plan, name, person, before)
-    :invite_back(name, person) => return invite_back(edit @plan, name, person, before)
-    :put_back(name) => @plan.put_back(name)
-    // The changes to unreadable calendars aren't shown, so nobody has asked to lose those.
-    :put_all_back if is_unreadable(@text) => {
-      thinned = before.meetings.filter(it => @plan.as_attended(it, before.people) != it)
-      @plan.changes.retain((name, _) => not before.meetings.any(it => it.name == name))
-      @plan.saved_excuses.retain((name, _) => not thinned.any(it => it.name == name))
-    }
-    :put_all_back => @plan = Plan {}
+    :excuse(name, person) => return excuse(edit workspace.plan, name, person, before)
+    :invite_back(name, person) => return invite_back(edit workspace.plan, name, person, before)
+    :put_back(name) => workspace.plan.put_back(name)
+    :put_all_back => put_all_back(edit workspace.plan, workspace.calendar_text())
     :adopt(draft) => {
-      if draft.moved == 0 or draft.calendar != before or draft.start != @plan { return false }
-      proof equal_plans_are_alike(draft.start, @plan, draft.plan, before, draft.length)
-      @plan = draft.plan
+      if draft.moved == 0 or draft.calendar != before or draft.start != workspace.plan {
+        return false
+      }
+
+      proof equal_plans_are_alike(draft.start, workspace.plan, draft.plan, before, draft.length)
+      workspace.plan = draft.plan
     }
     :rewrite(seen, text) => {
-      if seen != (@text else sample_text) { return false }
+      if seen != workspace.calendar_text() { return false }
       after = read_calendar(text) catch _ { return false }
-      @plan.carry_over(changeable_meetings(@text), after.meetings, after.people)
-      @text = if text == sample_text { none } else { text }
+      workspace.plan.carry_over(
+        changeable_meetings(workspace.calendar_text()),
+        after.meetings,
+        after.people,
+      )
+      workspace.set_calendar_text(text)
     }
   }
 

@@ -1,4 +1,5 @@
 import ../helpers { office_with, small_office, with_retro }
+import ../sample { sample_text }
 import ./excuses { gain_if_excused }
 import ./fixtures { excusing, on, writable_calendar, written }
 import ./model
@@ -28,18 +29,18 @@ test "a run of steps agrees with a plain list, and each move or excuse restores 
         found = suggest(meeting, people, meetings, 8)
         suggestion = found[Int(pick) % found.size]
         restored = workspace.plan.restores(people, original, 8)
-        expect workspace.take_step(:move(meeting.name, suggestion.times)) is not none
+        expect take_step(edit workspace, :move(meeting.name, suggestion.times)) is not none
         expect workspace.plan.restores(people, original, 8) == restored + suggestion.restores
         expected[at] = Meeting { ..meeting, times: suggestion.times }
       }
       :remove(which) => {
         at = Int(which) % original.size
-        expect workspace.take_step(:remove(original[at].name)) is not none
+        expect take_step(edit workspace, :remove(original[at].name)) is not none
         (expected[at], own[at]) = (none, original[at])
       }
       :put_back(which) => {
         at = Int(which) % original.size
-        expect workspace.take_step(:put_back(original[at].name)) is not none
+        expect take_step(edit workspace, :put_back(original[at].name)) is not none
         (expected[at], own[at]) = (original[at], original[at])
         expected = model.settled(people, own, expected)
       }
@@ -48,7 +49,7 @@ test "a run of steps agrees with a plain list, and each move or excuse restores 
         meeting = copy expected[at] else continue
         person = people[original[at].attendees[Int(pick) % original[at].attendees.size]]
         if meeting.attendees == [person.id] {
-          expect workspace.take_step(:excuse(meeting.name, person.name)) is none
+          expect take_step(edit workspace, :excuse(meeting.name, person.name)) is none
           continue
         }
 
@@ -59,7 +60,7 @@ test "a run of steps agrees with a plain list, and each move or excuse restores 
           :invite_back(meeting.name, person.name)
         }
 
-        expect workspace.take_step(step) is not none
+        expect take_step(edit workspace, step) is not none
         own[at].attendees =
           original[at].attendees.filter(id => meeting.attendees.has(id) != (id == person.id))
         expected[at] = Meeting { ..own[at], times: meeting.times }
@@ -96,7 +97,7 @@ test "a step that makes no sense is refused, and changes nothing" {
     Step.rewrite(sample_text, small_office.replace("Crit", "Critique")),
   )
 
-  expect workspace.take_step(step) is none and workspace == before
+  expect take_step(edit workspace, step) is none and workspace == before
 }
 
 test "a step that would break a ground rule is refused, and changes nothing" {
@@ -109,16 +110,16 @@ test "a step that would break a ground rule is refused, and changes nothing" {
   )
 
   var workspace = Workspace { text }, unruled = Workspace { text: small_office }
-  expect workspace.take_step(step) is none and workspace == Workspace { text }
-  expect unruled.take_step(step) is not none
+  expect take_step(edit workspace, step) is none and workspace == Workspace { text }
+  expect take_step(edit unruled, step) is not none
 }
 
 test "a change isn't carried over if it could be to the sample's meeting of that name" {
   mended = small_office.replace("Crit", "Design crit")
   damaged = mended.replace("Ops", "Ops, IT")
   var workspace = Workspace { text: damaged, plan: Plan.of("Demo", :removed) }
-  expect workspace.take_step(:remove("Design crit")) is not none
-  expect workspace.take_step(:rewrite(damaged, mended))?.dropped == ["Design crit"]
+  expect take_step(edit workspace, :remove("Design crit")) is not none
+  expect take_step(edit workspace, :rewrite(damaged, mended))?.dropped == ["Design crit"]
   expect workspace.plan == Plan.of("Demo", :removed)
 }
 
@@ -129,8 +130,9 @@ test "whichever line had a mistake, mending it keeps the plan" (seed: u32, pick:
   var sound = Workspace { text: mended }
   for meeting in meetings {
     best = suggest(meeting, calendar.people, sound.plan.apply(calendar.people, meetings), 8).first()
-    _ = sound.take_step(
-      if best is some(found) { :move(meeting.name, found.times) } else { :remove(meeting.name) }
+    _ = take_step(
+      edit sound,
+      if best is some(found) { :move(meeting.name, found.times) } else { :remove(meeting.name) },
     )
   }
 
@@ -141,7 +143,7 @@ test "whichever line had a mistake, mending it keeps the plan" (seed: u32, pick:
   expect read_calendar(damaged) fails
 
   var workspace = Workspace { ..sound, text: damaged }
-  expect workspace.take_step(:rewrite(damaged, mended)) is not none and workspace == sound
+  expect take_step(edit workspace, :rewrite(damaged, mended)) is not none and workspace == sound
 }
 
 test "mending the calendars keeps the change to a meeting that has a ground rule" {
@@ -149,7 +151,7 @@ test "mending the calendars keeps the change to a meeting that has a ground rule
   damaged = mended.replace("Ops", "Ops, IT")
   plan = Plan.of("Crit", :moved(on([0], 1100, 1130)))
   var workspace = Workspace { text: damaged, plan }
-  expect workspace.take_step(:rewrite(damaged, mended)) is not none and workspace.plan == plan
+  expect take_step(edit workspace, :rewrite(damaged, mended)) is not none and workspace.plan == plan
 }
 
 test "a whole plan is only adopted if it moves something, from the same plan and calendars" {
@@ -157,7 +159,7 @@ test "a whole plan is only adopted if it moves something, from the same plan and
   empty = Draft(calendar, start, 8, 8)
   draft = empty.extended(calendar.people, whole_week) else panic("Check-in has a better time")
   var workspace = Workspace { text: small_office, plan: start }
-  expect workspace.take_step(:adopt(empty)) is none
+  expect take_step(edit workspace, :adopt(empty)) is none
 
   for other in [
     Workspace { text: small_office },
@@ -165,28 +167,28 @@ test "a whole plan is only adopted if it moves something, from the same plan and
     Workspace { text: office_with("Planning", "fixed"), plan: start },
   ] {
     var changed = copy other
-    expect changed.take_step(:adopt(draft)) is none and changed == other
+    expect take_step(edit changed, :adopt(draft)) is none and changed == other
   }
 
-  expect workspace.take_step(:adopt(draft)) is not none
+  expect take_step(edit workspace, :adopt(draft)) is not none
   expect workspace.plan.changes.keys() == ["Crit", "Check-in"]
 }
 
 test "nobody is excused twice, or from a meeting that has been removed" {
   var workspace = Workspace { text: small_office }
-  expect workspace.take_step(each(Step.excuse("Planning", "Cy"), Step.remove("Planning")))
+  expect take_step(edit workspace, each(Step.excuse("Planning", "Cy"), Step.remove("Planning")))
     is not none
-  expect workspace.take_step(:excuse("Planning", "Cy")) is none
+  expect take_step(edit workspace, :excuse("Planning", "Cy")) is none
 }
 
 test "the last attendee at work in the calendars isn't excused, even if the meeting has moved" {
   var workspace = Workspace { text: with_retro, plan: excusing("Retro", ["Ann"]) }
   if each(false, true) {
-    expect workspace.take_step(:move("Retro", on([0], 1100, 1200))) is not none
+    expect take_step(edit workspace, :move("Retro", on([0], 1100, 1200))) is not none
   }
 
-  expect workspace.take_step(:excuse("Retro", "Bo")) is none
-  expect workspace.take_step(:excuse("Retro", "Cy")) is not none
+  expect take_step(edit workspace, :excuse("Retro", "Bo")) is none
+  expect take_step(edit workspace, :excuse("Retro", "Cy")) is not none
 }
 
 test "inviting someone back sends back the move that this spoils, and the others stay excused" {
@@ -194,25 +196,26 @@ test "inviting someone back sends back the move that this spoils, and the others
     each(("Planning", on([4], 900, 1100)), ("Supplier call", on([0], 900, 930, weeks: [0, 2])))
   var workspace = Workspace { text: small_office }
   for step in [Step.excuse("Planning", "Bo"), :excuse("Planning", "Cy"), :move(name, times)] {
-    expect workspace.take_step(step)?.spoiled == []
+    expect take_step(edit workspace, step)?.spoiled == []
   }
 
-  expect workspace.take_step(:invite_back("Planning", "Cy"))?.spoiled.map(it => it.attended.name)
+  expect take_step(edit workspace, :invite_back("Planning", "Cy"))?.spoiled
+      .map(it => it.attended.name)
     == [name]
   expect workspace.plan == excusing("Planning", ["Bo"])
 }
 
 test "if a saved plan excuses everyone, excusing one of them excuses just that one" {
   var workspace = Workspace { text: small_office, plan: excusing("Demo", ["Ann", "Bo"]) }
-  expect workspace.take_step(:excuse("Demo", "Bo")) is not none
+  expect take_step(edit workspace, :excuse("Demo", "Bo")) is not none
   expect workspace.plan == excusing("Demo", ["Bo"])
 }
 
 test "while the sample stands in, putting all back only invites back those who are shown" {
   plan = excusing(each("Planning", "Design crit"), ["Cy"])
   var workspace = Workspace { text: "nonsense", plan }
-  expect workspace.take_step(:excuse("Mentoring", "Ruth Adler")) is not none
-  expect workspace.take_step(:put_all_back) is not none and workspace.plan == plan
+  expect take_step(edit workspace, :excuse("Mentoring", "Ruth Adler")) is not none
+  expect take_step(edit workspace, :put_all_back) is not none and workspace.plan == plan
 }
 
 // Each is an edit to the small office, and which of Bo and Cy then stay excused from Planning.
@@ -235,7 +238,7 @@ const edits: List<(Text, Text, List<Text>)> = [
 test "an edit keeps those excused who still can be, and lists the others" {
   (from, to, kept) = edits[each(0..edits.size)]
   var workspace = Workspace { text: small_office, plan: excusing("Planning", ["Bo", "Cy"]) }
-  found = workspace.take_step(:rewrite(small_office, small_office.replace(from, to)))
+  found = take_step(edit workspace, :rewrite(small_office, small_office.replace(from, to)))
   lost: List<Text> = ["Bo", "Cy"].filter(name => not kept.has(name)).map(name => "{name}")
   expect workspace.plan == if kept.is_empty() { Plan {} } else { excusing("Planning", kept) }
   expect found?.dropped_excuses
@@ -250,7 +253,7 @@ test "mending the calendars keeps people excused, and the move that this made ro
   }
 
   var workspace = Workspace { text: damaged, plan }
-  expect workspace.take_step(:remove("Mentoring")) is not none
-  expect workspace.take_step(:rewrite(damaged, small_office))?.dropped_excuses == []
+  expect take_step(edit workspace, :remove("Mentoring")) is not none
+  expect take_step(edit workspace, :rewrite(damaged, small_office))?.dropped_excuses == []
   expect workspace.plan == plan
 }

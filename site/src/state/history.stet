@@ -2,7 +2,8 @@
 import extra/undo { History }
 import widgets/toasts
 import ../messages
-import ../rules/steps { Step, Workspace }
+import ../rules/saved { Workspace }
+import ../rules/steps { Step }
 import ./own_calendars
 import ./workspace
 

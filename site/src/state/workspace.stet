@@ -6,22 +6,25 @@ import ../messages
 import ../rules/calendar { Calendar }
 import ../rules/plan { Plan }
 import ../rules/reader { first_mistake }
+import ../rules/saved { Workspace }
 import ../rules/setbacks { Misfit, settle }
-import ../rules/steps { Setbacks, Step, Workspace, calendar_from }
-import ../sample { sample_text }
+import ../rules/stand_in { shown_calendar }
+import ../rules/steps { Setbacks, Step, take_step }
 import ./history
 
 live saved = storage.slot("workspace", Workspace {}, on.outside_change: history.forget())
 
-pub live text: Text = @saved.value.text else sample_text
+pub live text: Text = @saved.value.calendar_text()
 
-// The sample stands in while the text has a mistake, or what's saved isn't a workspace at all. In
-// the second case, a tab that was already open goes on with the calendars that it had.
+// The sample stands in while there's a mistake (rules/stand_in.stet).
 pub live mistake = first_mistake(@text)
+
+// What's saved isn't a workspace at all, so the page has an empty one. A tab that was already open
+// goes on with the calendars that it had.
 pub live is_damaged = @saved.is_unreadable and @saved.value.text is none
 
 // The calendars as they were written, and their meetings as the plan leaves them.
-pub live original = calendar_from(@text)
+pub live original = shown_calendar(@text)
 pub live planned = @plan.apply(@original.people, @original.meetings)
 
 // A saved plan may not have been through the steps, so it's only shown once its misfits have gone.
@@ -34,8 +37,7 @@ fn settled_plan(take given: Plan, calendar: Calendar) -> (Plan, List<Misfit>) {
   (given, sent_back)
 }
 
-// While the sample stands in, they stay saved, since they may fit the calendars once those are
-// mended.
+// What only fails to fit the sample stays saved.
 task watch_saved_plan {
   run while @mistake is none and not @misfits.is_empty()
 
@@ -44,7 +46,7 @@ task watch_saved_plan {
 
 // There's no Undo for this, and nobody asked for it, so its toast stays until it's dismissed.
 fn save_settled() {
-  stale = @saved.change(it => it.settle())
+  stale = @saved.change(it => settle(edit it.plan, shown_calendar(it.calendar_text())))
   if not stale.is_empty() { toasts.show(messages.stale_plan(stale), duration: 0s) }
 }
 
@@ -59,7 +61,7 @@ task protect_unsaved {
 pub fn contents() -> Workspace { @saved.value }
 
 // Returns none if the step is refused.
-pub fn save_step(step: Step) -> Setbacks? { @saved.change(it => it.take_step(step)) }
+pub fn save_step(step: Step) -> Setbacks? { @saved.change(it => take_step(edit it, step)) }
 
 // `set` would write over another tab's work, which this one stops hearing of once a save has
 // failed.
