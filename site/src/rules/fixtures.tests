@@ -1,7 +1,7 @@
 // Short ways to write calendars in tests.
 import random
 import ./calendar { Calendar, Leeway, Meeting, Person }
-import ./plan { Plan }
+import ./plan { Change, Plan }
 import ./times { Span, Times, Week, Weekday, every_week, every_weekday }
 
 // Takes times as they're spoken, so `span(930, 1400)` is 09:30 to 14:00.
@@ -24,6 +24,10 @@ pub fn full_timer(id: Int) -> Person {
 
 pub fn meeting(name: Str, times: Times, attendees: List<Int>) -> Meeting {
   Meeting { name, times, attendees }
+}
+
+pub fn removing(names: [Text]) -> Plan {
+  Plan { changes: Map.of(names, name => (name, Change.removed)) }
 }
 
 pub fn excusing(name: Str, names: List<Text>) -> Plan {

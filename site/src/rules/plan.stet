@@ -6,11 +6,9 @@
 // - `attended` is at those times, without the people who are excused (`Plan.as_attended`).
 // - `planned` has those people, at the times that the plan gives it (`Plan.apply`).
 import json { Json }
-import ./calendar { Meeting, Person, are_attended, are_numbered, have_own_names }
+import ./calendar { Meeting, Person, are_attended, have_own_names }
 import ./day { FocusLength, is_focus }
-import ./excuses {
-  excused_from, has_saved_excuse, has_someone_there, keep_excuses_from, without_excused,
-}
+import ./excuses { has_someone_there, without_excused }
 import ./split { focus_of, split_people }
 import ./times { Day, Times, whole_week }
 
@@ -77,14 +75,6 @@ pub fn Plan.save_excuses(edit self, name: Str, names: [Text]) {
   }
 }
 
-pub fn Plan.put_back(edit self, name: Str) {
-  claim not @changes.has(name) and not @saved_excuses.has(name)
-  claim changes_only(name, old self, self)
-
-  @changes.retain((other, _) => other != name)
-  @save_excuses(name, [])
-}
-
 // Every other meeting has the same change in both plans, or none in either, and the same people
 // excused.
 pub spec fn changes_only(name: Str, before: Plan, after: Plan) -> Bool {
@@ -92,50 +82,6 @@ pub spec fn changes_only(name: Str, before: Plan, after: Plan) -> Bool {
     other == name
       or (after.changes.get(other) == before.changes.get(other)
         and after.saved_excuses.get(other) == before.saved_excuses.get(other))
-  }
-}
-
-// When the calendars are edited, a change is kept only if its meeting is still at the same times.
-// So is someone's being excused, if it still invites them and enough others attend.
-pub fn Plan.carry_over(edit self, before: [Meeting], after: [Meeting], people: [Person]) {
-  claim every name: Text {
-    @changes.get(name)
-      == if has_same_times(name, before, after) { (old @changes).get(name) } else { none }
-  }
-
-  claim if have_own_names(after) and are_numbered(people) {
-    carries_excuses(old self, self, before, after, people)
-  }
-
-  kept = after.filter(now => before.any(was => was.name == now.name and was.times == now.times))
-  @changes.retain((name, _) => kept.any(meeting => meeting.name == name))
-  keep_excuses_from(edit self, kept, people)
-}
-
-// Someone is excused after an edit just if their meeting has the same times, and the earlier plan
-// would excuse them from it as it now is.
-pub spec fn carries_excuses(
-  earlier: Plan,
-  later: Plan,
-  before: [Meeting],
-  after: [Meeting],
-  people: [Person],
-) -> Bool {
-  every name: Text {
-    every person: Text {
-      has_saved_excuse(later, name, person)
-        == (has_same_times(name, before, after) and any meeting in after {
-          meeting.name == name and excused_from(earlier, meeting, people).has(person)
-        })
-    }
-  }
-}
-
-pub spec fn has_same_times(name: Str, before: [Meeting], after: [Meeting]) -> Bool {
-  any was in before {
-    any now in after {
-      was.name == name and now.name == name and was.times == now.times
-    }
   }
 }
 

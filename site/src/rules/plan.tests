@@ -1,11 +1,8 @@
-import ./fixtures { excusing, full_timer, meeting, on, random_calendar }
+import ./changes { put_back }
+import ./fixtures { excusing, full_timer, meeting, on, random_calendar, removing }
 import ./model
 
 const alone = [full_timer(0)]
-
-fn removing(names: [Text]) -> Plan {
-  Plan { changes: Map.of(names, name => (name, Change.removed)) }
-}
 
 test "two removals can restore more than their sum" {
   meetings = [meeting("A", on([0], 1415, 1445), [0]), meeting("B", on([0], 1515, 1545), [0])]
@@ -45,21 +42,6 @@ test "removing several meetings matches a calendar that never had them" (seed: u
   expect removing(removed).restores([worker], calendar.meetings, 8) == after - before
 }
 
-test "an edit keeps the changes to meetings that have the same name and times, and no others" {
-  (monday, tuesday) = (on([0], 900, 1000), on([1], 900, 1000))
-  before = ["Kept", "Retimed", "Renamed", "Deleted"].map(name => meeting(name, monday, [0]))
-  after = [
-    meeting("New name", monday, [0]),
-    meeting("Retimed", on([0], 900, 1000, weeks: [0]), [0]),
-    meeting("Kept", monday, [0, 1]),
-  ]
-
-  var plan = removing(["Retimed", "Renamed", "Deleted", "New name"])
-  plan.set(before[0], :moved(tuesday))
-  plan.carry_over(before, after, alone)
-  expect plan == Plan.of("Kept", :moved(tuesday))
-}
-
 const three = [full_timer(0), full_timer(1), full_timer(2)]
 
 test "people stay excused wherever their meeting moves, until it's removed or put back" {
@@ -73,7 +55,7 @@ test "people stay excused wherever their meeting moves, until it's removed or pu
 
   var removed = copy plan
   removed.set(sync, :removed)
-  plan.put_back("Sync")
+  put_back(edit plan, "Sync")
   expect removed == Plan.of("Sync", :removed) and plan == Plan {}
 }
 

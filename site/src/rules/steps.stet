@@ -1,24 +1,27 @@
 // Every step that can change what's saved. A step is judged against the workspace that it changes,
 // which may be newer than the one that was drawn.
-import ./calendar { Calendar, Meeting, Person }
-import ./draft { Draft, equal_plans_are_alike, harms_nobody, only_adds_moves }
-import ./effect { with_move }
+//
+// This file has what all the steps share. Each one's own code and promise are together in
+// changes.stet, excuses.stet or edits.stet, or for putting all back, in stand_in.stet.
+import ./calendar { Calendar }
+import ./changes {
+  adopt, adopts_as_promised, move, moves_as_promised, put_back, puts_back_as_promised, remove,
+  removes_as_promised,
+}
+import ./draft { Draft, harms_nobody, only_adds_moves }
+import ./edits { rewrite, rewrites_as_promised }
 import ./excuses {
   Excuse, excuse, excuses_as_promised, has_saved_excuse, invite_back, invites_as_promised,
   lists_excuse, lost_excuses,
 }
-import ./plan { Change, Plan, carries_excuses, changes_only, has_same_times }
-import ./reader { read_calendar }
+import ./plan { Change, Plan }
 import ./saved { Workspace }
 import ./setbacks {
-  Misfit, a_free_change_spoils_nothing, an_excuse_spoils_nothing, have_cause, goes_back,
-  is_possible, may_be_held, only_sends_back, settle,
+  Misfit, a_free_change_spoils_nothing, an_excuse_spoils_nothing, goes_back, have_cause,
+  is_possible, only_sends_back, settle,
 }
-import ./split { afternoons_of, focus_of, same_bookings_same_focus }
-import ./stand_in {
-  changeable_meetings, put_all_back, puts_all_back_as_promised, settle_before_edit, shown_calendar,
-}
-import ./suggest { can_move, gain_to, is_open, suits_everyone }
+import ./stand_in { put_all_back, puts_all_back_as_promised, settle_before_edit, shown_calendar }
+import ./suggest { suits_everyone }
 import ./times { Times }
 
 // A rewrite has the calendars that its author means to replace, and then the new ones.
@@ -50,9 +53,7 @@ pub fn take_step(edit workspace: Workspace, step: Step) -> Setbacks? {
   claim result is not none or identical(workspace, old workspace)
 
   // Whatever the step, the plan that it leaves can be carried out, and keeps the ground rules.
-  claim if result is not none {
-    is_possible(workspace.plan, shown_calendar(workspace.calendar_text()))
-  }
+  claim if result is not none { is_possible(workspace.plan, calendar_of(workspace)) }
 
   // Whatever the step, no change is lost without a word, unless that's what was asked for.
   claim every name, change in (old workspace.plan).changes {
@@ -84,8 +85,8 @@ pub fn take_step(edit workspace: Workspace, step: Step) -> Setbacks? {
 
   // A change only goes back if something was wrong with it before the step, or is after it.
   claim if result is some(found) and asked is some(changed) {
-    have_cause(found.stale, old workspace.plan, shown_calendar((old workspace).calendar_text()))
-      and have_cause(found.spoiled, changed.plan, shown_calendar(workspace.calendar_text()))
+    have_cause(found.stale, old workspace.plan, calendar_of(old workspace))
+      and have_cause(found.spoiled, changed.plan, calendar_of(workspace))
   }
 
   // Moving or removing a meeting spoils nothing, and nor does excusing someone, so each gives what
@@ -98,12 +99,7 @@ pub fn take_step(edit workspace: Workspace, step: Step) -> Setbacks? {
   spec shown = as_shown(old workspace)
   claim if result is not none and step is :adopt(draft) {
     only_adds_moves(shown, workspace.plan)
-      and harms_nobody(
-        shown,
-        workspace.plan,
-        shown_calendar(workspace.calendar_text()),
-        draft.length,
-      )
+      and harms_nobody(shown, workspace.plan, calendar_of(workspace), draft.length)
   }
 
   // Only an edit drops a change, and what's said to be dropped has gone.
@@ -122,20 +118,14 @@ pub fn take_step(edit workspace: Workspace, step: Step) -> Setbacks? {
   prove if step is :adopt(_) { identical(before, shown) }
   if not make_change(edit next, step) { return none }
   prove if step is :move(_, _) | :remove(_) | :excuse(_, _) | :adopt(_) {
-    is_possible(next.plan, shown_calendar(next.calendar_text()))
+    is_possible(next.plan, calendar_of(next))
   } by {
     if step is :move(name, _) | :remove(name) {
-      a_free_change_spoils_nothing(name, before, next.plan, shown_calendar(next.calendar_text()))
+      a_free_change_spoils_nothing(name, before, next.plan, calendar_of(next))
     }
 
     if step is :excuse(name, person) {
-      an_excuse_spoils_nothing(
-        name,
-        person,
-        before,
-        next.plan,
-        shown_calendar(next.calendar_text()),
-      )
+      an_excuse_spoils_nothing(name, person, before, next.plan, calendar_of(next))
     }
   }
 
@@ -153,7 +143,7 @@ pub fn take_step(edit workspace: Workspace, step: Step) -> Setbacks? {
   }
 
   spec changed = next.plan
-  spoiled = settle(edit next.plan, shown_calendar(next.calendar_text()))
+  spoiled = settle(edit next.plan, calendar_of(next))
   prove every name, change in (old workspace.plan).changes {
     is_about(step, name)
       or goes_back(name, stale)
@@ -172,6 +162,63 @@ fn settle_before(edit workspace: Workspace, step: Step) -> List<Misfit> {
   settle(edit workspace.plan, shown_calendar(text))
 }
 
+// Makes just the change that's asked for. Returns false if the step can't be taken.
+fn make_change(edit workspace: Workspace, step: Step) -> Bool {
+  claim is_as_promised(step, old workspace, workspace, result)
+  claim result or identical(workspace, old workspace)
+
+  // Whatever the step, a meeting only gets new times if all who attend are free for them.
+  claim only_moves_to_free_times(old workspace.plan, workspace.plan, calendar_of(old workspace))
+
+  // Whatever the step, calendars are only replaced by someone who knew of them.
+  claim workspace.text == old workspace.text
+    or (step is :rewrite(seen, _) and seen == (old workspace).calendar_text())
+
+  calendar = calendar_of(workspace)
+  match step {
+    :move(name, times) => return move(edit workspace.plan, name, times, calendar)
+    :remove(name) => return remove(edit workspace.plan, name, calendar)
+    :excuse(name, person) => return excuse(edit workspace.plan, name, person, calendar)
+    :invite_back(name, person) => return invite_back(edit workspace.plan, name, person, calendar)
+    :put_back(name) => put_back(edit workspace.plan, name)
+    :put_all_back => put_all_back(edit workspace.plan, workspace.calendar_text())
+    :adopt(draft) => return adopt(edit workspace.plan, draft, calendar)
+    :rewrite(seen, text) => return rewrite(edit workspace, seen, text)
+  }
+
+  true
+}
+
+fn calendar_of(workspace: Workspace) -> Calendar { shown_calendar(workspace.calendar_text()) }
+
+spec fn is_as_promised(step: Step, before: Workspace, after: Workspace, is_taken: Bool) -> Bool {
+  (was, now, calendar) = (before.plan, after.plan, calendar_of(before))
+  match step {
+    :move(name, times) => moves_as_promised(name, times, was, now, calendar, is_taken)
+    :remove(name) => removes_as_promised(name, was, now, calendar, is_taken)
+    :excuse(name, person) => excuses_as_promised(name, person, was, now, calendar, is_taken)
+    :invite_back(name, person) => invites_as_promised(name, person, was, now, calendar, is_taken)
+    :put_back(name) => is_taken and puts_back_as_promised(name, was, now)
+    :put_all_back => is_taken and puts_all_back_as_promised(was, now, before.calendar_text())
+    :adopt(draft) => adopts_as_promised(draft, was, now, calendar, is_taken)
+    :rewrite(seen, text) => rewrites_as_promised(seen, text, before, after, is_taken)
+  }
+}
+
+spec fn only_moves_to_free_times(before: Plan, after: Plan, calendar: Calendar) -> Bool {
+  every original in calendar.meetings {
+    if after.changes.get(original.name) is some(:moved(times)) {
+      before.changes.get(original.name) == some(Change.moved(times))
+        or suits_everyone(
+          after.as_attended(original, calendar.people),
+          times,
+          calendar.people,
+          after.apply(calendar.people, calendar.meetings),
+        )
+    }
+  }
+}
+
 spec fn is_about(step: Step, name: Str) -> Bool {
   step is :put_all_back or (step is :move(it, _) | :remove(it) | :put_back(it) and it == name)
 }
@@ -183,7 +230,7 @@ spec fn sets_people(step: Step, name: Str) -> Bool {
 
 spec fn as_shown(workspace: Workspace) -> Plan {
   var plan = workspace.plan
-  _ = settle(edit plan, shown_calendar(workspace.calendar_text()))
+  _ = settle(edit plan, calendar_of(workspace))
   plan
 }
 
@@ -191,189 +238,4 @@ spec fn as_asked(workspace: Workspace, step: Step) -> Workspace? {
   var changed = workspace
   _ = settle_before(edit changed, step)
   if make_change(edit changed, step) { changed } else { none }
-}
-
-// Returns false if the step can't be taken.
-fn make_change(edit workspace: Workspace, step: Step) -> Bool {
-  claim result or identical(workspace, old workspace)
-
-  // Whatever the step, a meeting only gets new times if all who attend are free for them.
-  spec calendar = shown_calendar((old workspace).calendar_text())
-  claim every meeting in calendar.meetings {
-    if workspace.plan.changes.get(meeting.name) is some(:moved(times)) {
-      (old workspace.plan).changes.get(meeting.name) == some(Change.moved(times))
-        or suits_everyone(
-          workspace.plan.as_attended(meeting, calendar.people),
-          times,
-          calendar.people,
-          workspace.plan.apply(calendar.people, calendar.meetings),
-        )
-    }
-  }
-
-  // Whatever the step, calendars are only replaced by someone who knew of them.
-  claim workspace.calendar_text() == (old workspace).calendar_text()
-    or (step is :rewrite(seen, _) and seen == (old workspace).calendar_text())
-
-  // A step that names a meeting changes nothing else.
-  claim if step is :move(name, _)
-      | :remove(name)
-      | :put_back(name)
-      | :excuse(name, _)
-      | :invite_back(name, _) {
-    workspace.text == old workspace.text and changes_only(name, old workspace.plan, workspace.plan)
-  }
-
-  claim match step {
-    :move(name, times) => result == is_offered(name, times, old workspace.plan, calendar)
-      and if result { is_moved(name, times, workspace.plan, calendar) }
-      and identical(workspace.plan.saved_excuses, (old workspace.plan).saved_excuses)
-    :remove(name) => result
-        == (any meeting in calendar.meetings { meeting.name == name and meeting.leeway != :fixed })
-      and if result {
-        workspace.plan.changes.get(name) == some(Change.removed)
-          and not workspace.plan.saved_excuses.has(name)
-      }
-    :excuse(name, person) =>
-      excuses_as_promised(name, person, old workspace.plan, workspace.plan, calendar, result)
-    :invite_back(name, person) =>
-      invites_as_promised(name, person, old workspace.plan, workspace.plan, calendar, result)
-    :put_back(name) =>
-      result and not workspace.plan.changes.has(name) and not workspace.plan.saved_excuses.has(name)
-    :adopt(draft) => result
-        == (draft.moved > 0 and draft.calendar == calendar and draft.start == old workspace.plan)
-      and workspace.text == old workspace.text
-      and if result {
-        identical(workspace.plan, draft.plan)
-          and only_adds_moves(old workspace.plan, workspace.plan)
-          and harms_nobody(old workspace.plan, workspace.plan, calendar, draft.length)
-      }
-    :put_all_back => result
-      and workspace.text == old workspace.text
-      and puts_all_back_as_promised(old workspace.plan, workspace.plan, workspace.calendar_text())
-    :rewrite(seen, text) => if seen == (old workspace).calendar_text()
-        and read_calendar(text) returns after {
-      result
-        and workspace.calendar_text() == text
-        and carries_excuses(
-          old workspace.plan,
-          workspace.plan,
-          changeable_meetings((old workspace).calendar_text()),
-          after.meetings,
-          after.people,
-        )
-        and every name: Text {
-          workspace.plan.changes.get(name)
-            == if has_same_times(
-              name,
-              changeable_meetings((old workspace).calendar_text()),
-              after.meetings,
-            ) {
-              (old workspace.plan).changes.get(name)
-            } else {
-              none
-            }
-        }
-    }
-  }
-
-  // A rewrite is refused if its text can't be read, or it was made from other calendars.
-  claim if step is :rewrite(seen, _) and seen != (old workspace).calendar_text() { not result }
-  claim if step is :rewrite(_, text) and read_calendar(text) fails { not result }
-
-  before = shown_calendar(workspace.calendar_text())
-  match step {
-    :move(name, times) => return move_meeting(edit workspace.plan, name, times, before)
-    :remove(name) => {
-      meeting = before.meetings.first_where(it => it.name == name) else return false
-      if meeting.leeway == :fixed { return false }
-      workspace.plan.set(meeting, :removed)
-    }
-    :excuse(name, person) => return excuse(edit workspace.plan, name, person, before)
-    :invite_back(name, person) => return invite_back(edit workspace.plan, name, person, before)
-    :put_back(name) => workspace.plan.put_back(name)
-    :put_all_back => put_all_back(edit workspace.plan, workspace.calendar_text())
-    :adopt(draft) => {
-      if draft.moved == 0 or draft.calendar != before or draft.start != workspace.plan {
-        return false
-      }
-
-      proof equal_plans_are_alike(draft.start, workspace.plan, draft.plan, before, draft.length)
-      workspace.plan = draft.plan
-    }
-    :rewrite(seen, text) => {
-      if seen != workspace.calendar_text() { return false }
-      after = read_calendar(text) catch _ { return false }
-      workspace.plan.carry_over(
-        changeable_meetings(workspace.calendar_text()),
-        after.meetings,
-        after.people,
-      )
-      workspace.set_calendar_text(text)
-    }
-  }
-
-  true
-}
-
-// The times are among those that would be suggested for the meeting, as the plan leaves things.
-spec fn is_offered(name: Str, times: Times, plan: Plan, calendar: Calendar) -> Bool {
-  planned = plan.apply(calendar.people, calendar.meetings)
-  any meeting in planned {
-    meeting.name == name and is_open(meeting, times, calendar.people, planned)
-  }
-}
-
-spec fn is_moved(name: Str, times: Times, plan: Plan, calendar: Calendar) -> Bool {
-  every meeting in calendar.meetings {
-    if meeting.name == name {
-      plan.times_for(meeting) == times and may_be_held(meeting, times, plan, calendar)
-    }
-  }
-}
-
-fn move_meeting(edit plan: Plan, name: Str, times: Times, calendar: Calendar) -> Bool {
-  claim result == is_offered(name, times, old plan, calendar)
-  claim if result { is_moved(name, times, plan, calendar) } else { identical(plan, old plan) }
-  claim changes_only(name, old plan, plan)
-    and identical(plan.saved_excuses, (old plan).saved_excuses)
-
-  original = calendar.meetings.first_where(it => it.name == name) else return false
-  now = Meeting {
-    ..plan.as_attended(original, calendar.people),
-    times: plan.times_for(original) else return false,
-  }
-
-  if not can_move(now, times, calendar.people, plan.apply(calendar.people, calendar.meetings)) {
-    return false
-  }
-
-  plan.set(original, :moved(times))
-  true
-}
-
-// A move that's been taken gives each person just what its suggestion counted for them, whatever
-// else is in the plan.
-pub proof fn a_move_keeps_its_promise(
-  before: Plan,
-  after: Plan,
-  calendar: Calendar,
-  meeting: Meeting,
-  times: Times,
-  person: Person,
-  length: Int,
-) {
-  spec was = before.apply(calendar.people, calendar.meetings)
-  spec now = after.apply(calendar.people, calendar.meetings)
-
-  require was.has(meeting)
-  require changes_only(meeting.name, before, after)
-    and identical(after.saved_excuses, before.saved_excuses)
-    and is_moved(meeting.name, times, after, calendar)
-
-  claim focus_of(person, now, length) - focus_of(person, was, length)
-    == gain_to(person, meeting, times, was, length)
-  claim afternoons_of(person, now) == afternoons_of(person, with_move(was, meeting, times))
-
-  same_bookings_same_focus(person, now, with_move(was, meeting, times), length)
 }

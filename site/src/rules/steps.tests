@@ -1,8 +1,10 @@
 import ../helpers { office_with, small_office, with_retro }
 import ../sample { sample_text }
+import ./calendar { Meeting }
 import ./excuses { gain_if_excused }
 import ./fixtures { excusing, on, writable_calendar, written }
 import ./model
+import ./reader { read_calendar }
 import ./suggest { suggest }
 import ./times { whole_week }
 
@@ -219,7 +221,7 @@ test "while the sample stands in, putting all back only invites back those who a
 }
 
 // Each is an edit to the small office, and which of Bo and Cy then stay excused from Planning.
-const edits: List<(Text, Text, List<Text>)> = [
+const planning_edits: List<(Text, Text, List<Text>)> = [
   ("| everyone", "| everyone | fixed", ["Bo", "Cy"]),
   ("person Ann", "person Al | HR | Lead | Mon 09:00-12:00\nperson Ann", ["Bo", "Cy"]),
   ("| everyone", "| Web", ["Bo"]),
@@ -236,7 +238,7 @@ const edits: List<(Text, Text, List<Text>)> = [
 ]
 
 test "an edit keeps those excused who still can be, and lists the others" {
-  (from, to, kept) = edits[each(0..edits.size)]
+  (from, to, kept) = planning_edits[each(0..planning_edits.size)]
   var workspace = Workspace { text: small_office, plan: excusing("Planning", ["Bo", "Cy"]) }
   found = take_step(edit workspace, :rewrite(small_office, small_office.replace(from, to)))
   lost: List<Text> = ["Bo", "Cy"].filter(name => not kept.has(name)).map(name => "{name}")
