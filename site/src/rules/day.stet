@@ -3,6 +3,8 @@
 import ./calendar { Meeting, Person }
 import ./times { Day, slots_a_day }
 
+part proofs/day
+
 pub type Use = off | meeting | scrap | focus
 
 // The fewest free slots in a row that count as focus time.
@@ -95,19 +97,4 @@ fn mark_focus(edit uses: List<Use>, length: FocusLength) {
     run = if uses[at] == :scrap { run + 1 } else { 0 }
     if run >= length { uses[at + 1 - length..at + 1].fill(:focus) }
   }
-}
-
-// Every slot of enough free time in a row is focus time.
-pub proof fn free_time_is_focus(
-  person: Person,
-  meetings: [Meeting],
-  day: Day,
-  start: Int,
-  end: Int,
-  slot: Int,
-  length: FocusLength,
-) {
-  require 0 <= start <= slot < end <= slots_a_day and end - start >= length
-  require every other in start..end { is_free(person, meetings, day, other) }
-  claim is_focus(person, meetings, day, slot, length)
 }

@@ -12,6 +12,8 @@ import ./excuses { has_someone_there, without_excused }
 import ./split { focus_of, split_people }
 import ./times { Day, Times, whole_week }
 
+part proofs/plan
+
 pub type Change is Json = removed | moved(Times)
 
 // The changes, and the names of the people who have a saved excuse, by the name of their meeting.
@@ -158,27 +160,4 @@ fn focus_time(people: [Person], meetings: [Meeting], length: FocusLength) -> Int
   claim result == people.sum(person => focus_of(person, meetings, length))
 
   split_people(people, meetings, whole_week, length).focus
-}
-
-// However many meetings are removed, nobody loses a slot of focus time, and what's still booked is
-// just what the other meetings cover.
-pub proof fn removing_meetings(
-  plan: Plan,
-  people: [Person],
-  meetings: [Meeting],
-  person: Person,
-  day: Day,
-  slot: Int,
-  length: Int,
-) {
-  require every _, change in plan.changes { change == :removed }
-  claim person.is_booked(plan.apply(people, meetings), day, slot) == any meeting in meetings {
-    not plan.changes.has(meeting.name)
-      and person.attends(plan.as_attended(meeting, people))
-      and meeting.times.covers(day, slot)
-  }
-
-  claim if is_focus(person, meetings, day, slot, length) {
-    is_focus(person, plan.apply(people, meetings), day, slot, length)
-  }
 }

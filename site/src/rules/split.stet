@@ -6,6 +6,8 @@ import ./times {
   week_of, whole_week,
 }
 
+part proofs/split
+
 // Working time, in minutes.
 pub data Split { meetings: Int = 0, scraps: Int = 0, focus: Int = 0 }
 
@@ -58,58 +60,6 @@ pub spec fn afternoons_of(person: Person, meetings: [Meeting]) -> Int {
 pub spec fn loses_out(person: Person, before: [Meeting], after: [Meeting], length: Int) -> Bool {
   focus_of(person, after, length) < focus_of(person, before, length)
     or afternoons_of(person, after) < afternoons_of(person, before)
-}
-
-// Someone's focus time and clear afternoons depend on when they're booked, and on nothing else
-// about the meetings.
-pub proof fn same_bookings_same_focus(
-  person: Person,
-  these: [Meeting],
-  those: [Meeting],
-  length: Int,
-) {
-  require every day: Day {
-    every slot in 0..slots_a_day {
-      person.is_booked(these, day, slot) == person.is_booked(those, day, slot)
-    }
-  }
-
-  claim focus_of(person, these, length) == focus_of(person, those, length)
-  claim afternoons_of(person, these) == afternoons_of(person, those)
-
-  prove every day in every_day { is_same_day(person, these, those, day, length) } by {
-    same_bookings_same_day(person, these, those, day, length)
-  }
-}
-
-spec fn is_same_day(
-  person: Person,
-  these: [Meeting],
-  those: [Meeting],
-  day: Day,
-  length: Int,
-) -> Bool {
-  focus_minutes(person, these, day, whole_week, length)
-      == focus_minutes(person, those, day, whole_week, length)
-    and is_clear_afternoon(person, these, day) == is_clear_afternoon(person, those, day)
-}
-
-pub proof fn same_bookings_same_day(
-  person: Person,
-  these: [Meeting],
-  those: [Meeting],
-  day: Day,
-  length: Int,
-) {
-  require every slot in 0..slots_a_day {
-    person.is_booked(these, day, slot) == person.is_booked(those, day, slot)
-  }
-
-  claim is_same_day(person, these, those, day, length)
-
-  prove every slot in 0..slots_a_day {
-    is_focus(person, these, day, slot, length) == is_focus(person, those, day, slot, length)
-  }
 }
 
 fn split_day(
@@ -216,12 +166,6 @@ pub fn weekly_change(total: Int) -> Int {
   claim (result * week_count - total).abs() * 2 <= week_count
 
   if total < 0 { -weekly(-total) } else { weekly(total) }
-}
-
-// A loss is shown as large as the gain that would undo it.
-pub proof fn losses_round_as_gains_do(gain: Int, loss: Int) {
-  require gain + loss == 0
-  claim weekly_change(gain) + weekly_change(loss) == 0
 }
 
 // An afternoon is clear if it has no meeting, and at least two hours of work.

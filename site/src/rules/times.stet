@@ -2,6 +2,8 @@
 // quarter hours that are called slots.
 import json { Json }
 
+part proofs/times
+
 pub const slot_minutes = 15
 pub const slots_an_hour = 4
 pub const slots_a_day = 40
@@ -81,12 +83,4 @@ pub fn Times.overlaps(self, other: Times) -> Bool {
   }
 
   false
-}
-
-// Totals are taken over these two, so they mustn't skip or repeat any time.
-pub proof fn the_whole_is_counted() {
-  claim every_day.size == day_count and every place, day in every_day { day == place }
-  claim every day: Day {
-    every slot: Slot { whole_week.covers(day, slot) }
-  }
 }
