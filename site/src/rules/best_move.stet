@@ -3,8 +3,10 @@ import ./calendar { Meeting, Person, is_one_of }
 import ./day { FocusLength }
 import ./effect { with_move }
 import ./split { focus_of, loses_out }
-import ./suggest { Suggestion, gain_to, is_open, suggest }
+import ./suggest { Suggestion, gain_to, is_open, is_weighed_truly, suggest }
 import ./times { Times }
+
+part proofs/best_move
 
 pub data Move { name: Text, suggestion: Suggestion }
 
@@ -62,20 +64,7 @@ pub fn best_move_of(
 
   suggestions = suggest(meeting, people, meetings, length)
   best = suggestions.find_where(it => it.restores > 0 and it.losers.is_empty())
-
-  // The list has the best first, and says truly whether anyone loses out.
-  prove every it in suggestions {
-    if it.losers.is_empty() {
-      it.restores <= if best is some(at) { suggestions[at].restores } else { 0 }
-    }
-  }
-
-  prove every it in suggestions {
-    if is_one_of(meeting, meetings) and is_harmless(meeting, it.times, people, meetings, length) {
-      it.losers.is_empty()
-    }
-  }
-
+  proof the_first_harmless_is_best(best, suggestions, meeting, people, meetings, length)
   suggestion = suggestions[try best]
   Move { name: meeting.name, suggestion }
 }

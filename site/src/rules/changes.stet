@@ -6,7 +6,7 @@ import ./effect { with_move }
 import ./plan { Change, Plan, changes_only }
 import ./setbacks { may_be_held }
 import ./split { afternoons_of, focus_of, same_bookings_same_focus }
-import ./suggest { can_move, gain_to, is_open }
+import ./suggest { can_move, gain_to, is_open, suits_everyone }
 import ./times { Times }
 
 part proofs/changes
@@ -40,6 +40,7 @@ pub fn move(edit plan: Plan, name: Str, times: Times, calendar: Calendar) -> Boo
   }
 
   plan.set(original, :moved(times))
+  proof a_move_still_fits(original, times, old plan, plan, calendar)
   true
 }
 

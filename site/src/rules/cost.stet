@@ -2,7 +2,7 @@
 import ./calendar { Meeting, Person, all_but, have_own_names, is_one_of }
 import ./damage { is_broken_from, is_long_stretch, minutes_taken, scraps_made, stretches_broken }
 import ./day { FocusLength, Use, divide_day, is_focus, is_free }
-import ./pieces { pieces }
+import ./pieces { Piece, pieces }
 import ./times { Day, Span, Times, every_day, slot_minutes, slots_a_day }
 
 part proofs/cost
@@ -87,22 +87,7 @@ fn count_broken(with_it: [Use], without_it: [Use], within: Span) -> Int {
     is_broken = piece.use == :focus
       and piece.span.overlaps(within)
       and not with_it[piece.span.start..piece.span.end].has(:focus)
-
-    // A run can only begin where a piece does, and then it is that piece.
-    prove is_run(without_it, piece.span.start, piece.span.end) == (piece.use == :focus)
-    prove every end in 0..=slots_a_day {
-      if is_run(without_it, piece.span.start, end) { end == piece.span.end }
-    }
-
-    prove every start in piece.span.start + 1..piece.span.end {
-      not loses_run_from(start, with_it, without_it, within)
-    }
-
-    prove every end in piece.span.start + 1..=piece.span.end {
-      range_list(0, end).count(start => loses_run_from(start, with_it, without_it, within))
-        == broken + Int(is_broken)
-    }
-
+    proof a_piece_is_one_run(at, with_it, without_it, all, within)
     if is_broken { broken += 1 }
   }
 
@@ -170,16 +155,7 @@ fn cost_on_day(
   }
 
   comparison = compare_day(person, meetings, others, day, length)
-  prove every start in 0..slots_a_day {
-    loses_run_from(start, comparison.with_it, comparison.without_it, region.span)
-      == is_broken_from(start, person, meetings, others, day, region, length)
-  } by {
-    runs_are_stretches(
-      start, comparison.with_it, comparison.without_it, person, meetings, others, day, region,
-      length,
-    )
-  }
-
+  proof all_runs_are_stretches(comparison, person, meetings, others, region, length)
   comparison.cost(meeting, region.span)
 }
 
@@ -196,11 +172,7 @@ pub fn cost_of(
   }
 
   others = all_but(meetings, meeting.name)
-  prove if is_one_of(meeting, meetings) {
-    identical(others, meetings.filter(other => other != meeting))
-      and is_rest(others, meeting, meetings)
-  }
-
+  proof all_but_leaves_the_rest(others, meeting, meetings)
   var total = Cost {}
   for person in people {
     total = total.plus(cost_to(person, meeting, meetings, others, region, length))
@@ -234,15 +206,7 @@ fn cost_to(
 
   // Most people don't attend most meetings, so it pays to skip their days all at once.
   if not person.attends(meeting) {
-    prove every day in every_day {
-      if has_the_rest {
-        stretches_broken(person, meetings, others, day, region, length) == 0
-          and scraps_made(person, meetings, others, day, region, length) == 0
-      }
-    } by {
-      nothing_is_lost(meeting, person, meetings, others, day, region, length)
-    }
-
+    proof nothing_is_ever_lost(meeting, person, meetings, others, region, length)
     return Cost {}
   }
 

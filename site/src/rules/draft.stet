@@ -109,13 +109,8 @@ pub fn Draft.extended(self, chosen: [Person], region: Times) -> Draft? {
 
   var plan = copy @plan
   plan.changes[move.name] = :moved(copy move.suggestion.times)
-  prove is_possible(plan, @calendar)
-      and harms_nobody(@plan, plan, @calendar, @length)
-      and focus_with(plan, @calendar, @length) - focus_with(@plan, @calendar, @length)
-        == move.suggestion.restores by {
-    if candidates.first_where(it => it.name == move.name) is some(meeting) {
-      a_harmless_move(meeting, move.suggestion.times, @plan, plan, @calendar, @length)
-    }
+  proof if candidates.first_where(it => it.name == move.name) is some(meeting) {
+    a_harmless_move(meeting, move.suggestion.times, @plan, plan, @calendar, @length)
   }
 
   Draft { ..self, plan, moved: @moved + 1, restores: @restores + move.suggestion.restores }

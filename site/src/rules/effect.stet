@@ -8,6 +8,8 @@ import ./split {
 }
 import ./times { Times, every_day }
 
+part proofs/effect
+
 // The minutes of focus time and the clear afternoons that someone would gain over the four weeks. A
 // loss is negative.
 pub data Effect { name: Text, focus: Int, afternoons: Int }
@@ -45,18 +47,7 @@ pub fn effects_on(
   }
 
   if not person.attends(meeting) {
-    prove every times in options {
-      is_effect_on(
-        Effect { name: person.name, focus: 0, afternoons: 0 },
-        person,
-        meetings,
-        with_move(meetings, meeting, times),
-        length,
-      )
-    } by {
-      same_bookings_same_focus(person, with_move(meetings, meeting, times), meetings, length)
-    }
-
+    proof no_effect_on_others(person, meeting, options, meetings, length)
     return List.filled(options.size, Effect { name: person.name, focus: 0, afternoons: 0 })
   }
 
@@ -74,13 +65,7 @@ pub fn effects_on(
       afternoons: then.afternoons - now.afternoons,
     }
 
-    prove if is_one_of(meeting, meetings) {
-      is_effect_on(effect, person, meetings, with_move(meetings, meeting, times), length)
-    } by {
-      same_bookings_same_focus(person, rest + [meeting], meetings, length)
-      same_bookings_same_focus(person, rest + [moved], with_move(meetings, meeting, times), length)
-    }
-
+    proof only_own_meetings_count(effect, person, meeting, times, rest, meetings, length)
     effects.push(effect)
   }
 
@@ -109,8 +94,8 @@ fn worth_with(
       without_it[day]
     }
 
-    prove is_worth_of_day(worth, person, all, day, length) by {
-      if not meeting.times.falls_on(day) { same_bookings_same_day(person, rest, all, day, length) }
+    proof if not meeting.times.falls_on(day) {
+      same_bookings_same_day(person, rest, all, day, length)
     }
 
     total.focus += worth.focus

@@ -147,34 +147,14 @@ pub fn excuse(edit plan: Plan, name: Str, person_name: Str, calendar: Calendar) 
   original = calendar.meetings.first_where(it => it.name == name) else return false
   person = calendar.people.first_where(it => it.name == person_name) else return false
   if plan.times_for(original) is none { return false }
-  attended = plan.as_attended(original, calendar.people)
-  prove has_someone_there(attended, original.times, calendar.people)
-    == has_someone_there(original, original.times, calendar.people)
-  prove every it in calendar.people {
-    has_name_in(it.id, [person.name], calendar.people) == (it.id == person.id)
+  proof can_excuse_just_as_promised(person, original, plan, calendar)
+  if not can_excuse(person, plan.as_attended(original, calendar.people), calendar.people) {
+    return false
   }
 
-  prove can_excuse(person, attended, calendar.people)
-    == attends_with_enough_others(person, original, attended, calendar.people)
-  if not can_excuse(person, attended, calendar.people) { return false }
   names = excused_from(plan, original, calendar.people) + [person.name]
-  prove every it in calendar.people {
-    names.has(it.name)
-      == (it.id == person.id or (it.attends(original) and not it.attends(attended)))
-  }
-
-  // Whoever else attends is left, so one who's at work is.
-  prove every id in attended.attendees {
-    id == person.id or (original.attendees.has(id) and not has_name_in(id, names, calendar.people))
-  }
-
-  prove leaves_enough(original, names, calendar.people)
   plan.save_excuses(name, names)
-  prove every it in calendar.people {
-    it.attends(plan.as_attended(original, calendar.people))
-      == (it.id != person.id and it.attends(attended))
-  }
-
+  proof one_more_is_excused(person, original, names, old plan, plan, calendar)
   true
 }
 
@@ -227,16 +207,8 @@ pub fn invite_back(edit plan: Plan, name: Str, person_name: Str, calendar: Calen
   original = calendar.meetings.first_where(it => it.name == name) else return false
   excused = excused_from(plan, original, calendar.people)
   if not excused.has(person_name) { return false }
-  names = excused.filter(other => other != person_name)
-  spec attended = plan.as_attended(original, calendar.people)
-  prove every id in attended.attendees { not has_name_in(id, names, calendar.people) }
-  prove leaves_enough(original, names, calendar.people)
-  plan.save_excuses(name, names)
-  prove every it in calendar.people {
-    it.attends(plan.as_attended(original, calendar.people))
-      == (it.name == person_name or it.attends(attended))
-  }
-
+  plan.save_excuses(name, excused.filter(other => other != person_name))
+  proof one_fewer_is_excused(person_name, original, old plan, plan, calendar)
   true
 }
 

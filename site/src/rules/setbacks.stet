@@ -133,13 +133,7 @@ pub fn settle(edit plan: Plan, calendar: Calendar) -> List<Misfit> {
 
     found = misfits(plan, calendar)
     if found.is_empty() { return sent_back }
-
-    // Whatever is in the way now was there in the first place, or has been sent back since.
-    prove every other in plan.apply(calendar.people, calendar.meetings) {
-      (old plan).apply(calendar.people, calendar.meetings).has(other)
-        or any earlier in sent_back { earlier.attended == other }
-    }
-
+    proof what_is_in_the_way(sent_back, old plan, plan, calendar)
     plan.changes.retain((name, _) => not found.any(misfit => misfit.attended.name == name))
     sent_back.append(found)
   }

@@ -178,13 +178,20 @@ const clear_afternoon_minutes = 2 * 60
 
 // `uses` is a whole day. It makes no difference which of its free time is marked as focus time.
 fn has_clear_afternoon(uses: [Use]) -> Bool {
-  var worked = 0
-  for slot in afternoon.start..afternoon.end {
-    if uses[slot] == :meeting { return false }
+  require uses.size == slots_a_day
+  spec slots = range_list(0, slots_a_day)
+  claim result
+    == (slots.count(slot => afternoon.has(slot) and uses[slot] == :meeting) == 0
+      and slot_minutes * slots.count(slot => afternoon.has(slot) and uses[slot] != :off) >= 2 * 60)
+
+  var worked = 0, booked = 0
+  for slot in 0..slots_a_day {
+    if not afternoon.has(slot) { continue }
     if uses[slot] != :off { worked += slot_minutes }
+    if uses[slot] == :meeting { booked += slot_minutes }
   }
 
-  worked >= clear_afternoon_minutes
+  booked == 0 and worked >= clear_afternoon_minutes
 }
 
 pub fn clear_afternoons(
@@ -195,6 +202,7 @@ pub fn clear_afternoons(
   claim result
     == every_day.count(day => weeks.has(day / 5) and is_clear_afternoon(person, meetings, day))
 
+  proof every_afternoon_is_as_laid_out(person, meetings)
   every_day.count(
     day => weeks.has(week_of(day)) and has_clear_afternoon(lay_out(person, meetings, day))
   )

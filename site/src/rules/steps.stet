@@ -24,6 +24,8 @@ import ./stand_in { put_all_back, puts_all_back_as_promised, settle_before_edit,
 import ./suggest { suits_everyone }
 import ./times { Times }
 
+part proofs/steps
+
 // A rewrite has the calendars that its author means to replace, and then the new ones.
 pub type Step =
   | move(name: Text, times: Times)
@@ -114,49 +116,26 @@ pub fn take_step(edit workspace: Workspace, step: Step) -> Setbacks? {
   var next = copy workspace
   stale = settle_before(edit next, step)
   names = next.plan.changes.keys()
-  spec before = next.plan
-  prove if step is :adopt(_) { identical(before, shown) }
+  spec settled = next
   if not make_change(edit next, step) { return none }
-  prove if step is :move(_, _) | :remove(_) | :excuse(_, _) | :adopt(_) {
-    is_possible(next.plan, calendar_of(next))
-  } by {
-    if step is :move(name, _) | :remove(name) {
-      a_free_change_spoils_nothing(name, before, next.plan, calendar_of(next))
-    }
+  proof what_any_step_leaves(step, settled, next)
 
-    if step is :excuse(name, person) {
-      an_excuse_spoils_nothing(name, person, before, next.plan, calendar_of(next))
-    }
-  }
-
-  prove every name, change in before.changes {
-    is_about(step, name)
-      or next.plan.changes.get(name) == change
-      or (step is :rewrite(_, _) and not next.plan.changes.has(name))
-  }
-
-  dropped = names.filter(name => step is :rewrite(_, _) and not next.plan.changes.has(name))
-  dropped_excuses = if step is :rewrite(_, _) {
-    lost_excuses(workspace.plan, next.plan)
-  } else {
-    []
-  }
-
-  spec changed = next.plan
+  is_edit = step is :rewrite(_, _)
+  dropped = names.filter(name => is_edit and not next.plan.changes.has(name))
+  dropped_excuses = if is_edit { lost_excuses(workspace.plan, next.plan) } else { [] }
+  proof no_change_is_lost(step, old workspace.plan, settled.plan, next.plan, stale, dropped)
   spoiled = settle(edit next.plan, calendar_of(next))
-  prove every name, change in (old workspace.plan).changes {
-    is_about(step, name)
-      or goes_back(name, stale)
-      or dropped.has(name)
-      or changed.changes.get(name) == change
-  }
-
   workspace = next
   Setbacks { stale, dropped, dropped_excuses, spoiled }
 }
 
 // A saved move that doesn't fit is never shown, so a step mustn't bring it back to life.
 fn settle_before(edit workspace: Workspace, step: Step) -> List<Misfit> {
+  claim workspace.text == old workspace.text
+  claim only_sends_back(result, old workspace.plan, workspace.plan)
+    and have_cause(result, old workspace.plan, calendar_of(workspace))
+  claim step is :rewrite(_, _) or is_possible(workspace.plan, calendar_of(workspace))
+
   text = workspace.calendar_text()
   if step is :rewrite(_, _) { return settle_before_edit(edit workspace.plan, text) }
   settle(edit workspace.plan, shown_calendar(text))
@@ -192,6 +171,8 @@ fn make_change(edit workspace: Workspace, step: Step) -> Bool {
 fn calendar_of(workspace: Workspace) -> Calendar { shown_calendar(workspace.calendar_text()) }
 
 spec fn is_as_promised(step: Step, before: Workspace, after: Workspace, is_taken: Bool) -> Bool {
+  opaque
+
   (was, now, calendar) = (before.plan, after.plan, calendar_of(before))
   match step {
     :move(name, times) => moves_as_promised(name, times, was, now, calendar, is_taken)

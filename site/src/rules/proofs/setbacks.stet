@@ -88,3 +88,12 @@ pub proof fn an_excuse_spoils_nothing(
     }
   }
 }
+
+// Whatever is in the way now was there in the first place, or has been sent back since.
+proof fn what_is_in_the_way(sent_back: [Misfit], before: Plan, after: Plan, calendar: Calendar) {
+  require only_sends_back(sent_back, before, after) and have_cause(sent_back, before, calendar)
+  claim every other in after.apply(calendar.people, calendar.meetings) {
+    before.apply(calendar.people, calendar.meetings).has(other)
+      or any earlier in sent_back { earlier.attended == other }
+  }
+}
