@@ -55,8 +55,12 @@ pub fn effects_on(
   rest = meetings.filter(other => other.name != meeting.name and person.attends(other))
   without_it = every_day.map(day => worth_of_day(person, rest, day, length))
   now = worth_with(meeting, person, rest, without_it, length)
+
   var effects = List<Effect>()
-  for times in options {
+  for done, times in options {
+    invariant effects.size == done
+      and are_true_so_far(effects, person, meeting, options, meetings, length)
+
     moved = Meeting { ..copy meeting, times }
     then = worth_with(moved, person, rest, without_it, length)
     effect = Effect {

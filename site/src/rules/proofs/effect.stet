@@ -1,5 +1,21 @@
 part of effect
 
+spec fn are_true_so_far(
+  effects: [Effect],
+  person: Person,
+  meeting: Meeting,
+  options: [Times],
+  meetings: [Meeting],
+  length: Int,
+) -> Bool {
+  effects.size <= options.size
+    and if is_one_of(meeting, meetings) {
+      every at, effect in effects {
+        is_effect_on(effect, person, meetings, with_move(meetings, meeting, options[at]), length)
+      }
+    }
+}
+
 // Moving a meeting does nothing to someone who doesn't attend it.
 proof fn no_effect_on_others(
   person: Person,
