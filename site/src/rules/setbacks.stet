@@ -126,8 +126,9 @@ pub fn settle(edit plan: Plan, calendar: Calendar) -> List<Misfit> {
 
   var sent_back = List<Misfit>()
   loop {
+    // All that has happened so far is that changes have gone back, each for a true reason.
     invariant only_sends_back(sent_back, old plan, plan)
-    invariant have_cause(sent_back, old plan, calendar)
+      and have_cause(sent_back, old plan, calendar)
     invariant (sent_back.is_empty() and identical(plan, old plan))
       or names_all_spoiled(sent_back, old plan, calendar)
 

@@ -18,10 +18,6 @@ proof fn a_move_still_fits(
 
   claim suits_everyone(after.as_attended(original, calendar.people), times, calendar.people, now)
 
-  prove every it in calendar.meetings {
-    after.as_attended(it, calendar.people) == before.as_attended(it, calendar.people)
-  }
-
   prove every it in now { it.name == original.name or was.has(it) }
 }
 

@@ -54,6 +54,7 @@ proof fn one_more_is_excused(
     id == person.id or (original.attendees.has(id) and not has_name_in(id, names, calendar.people))
   }
 
+  // So all these excuses have their effect.
   prove leaves_enough(original, names, calendar.people)
 }
 
@@ -82,7 +83,6 @@ proof fn one_fewer_is_excused(
       == (it.name == person_name or it.attends(attended))
   }
 
-  prove every id in attended.attendees { not has_name_in(id, names, calendar.people) }
   prove leaves_enough(original, names, calendar.people)
 }
 

@@ -61,18 +61,5 @@ pub proof fn losses_round_as_gains_do(gain: Int, loss: Int) {
 proof fn every_afternoon_is_as_laid_out(person: Person, meetings: [Meeting]) {
   claim every day in every_day {
     has_clear_afternoon(lay_out(person, meetings, day)) == is_clear_afternoon(person, meetings, day)
-  } by {
-    an_afternoon_is_as_laid_out(person, meetings, day)
-  }
-}
-
-proof fn an_afternoon_is_as_laid_out(person: Person, meetings: [Meeting], day: Day) {
-  spec uses = lay_out(person, meetings, day)
-  claim has_clear_afternoon(uses) == is_clear_afternoon(person, meetings, day)
-
-  prove every slot in 0..slots_a_day { daily(afternoon).covers(day, slot) == afternoon.has(slot) }
-
-  prove every slot in 0..slots_a_day {
-    (uses[slot] == :meeting) == (person.works(day, slot) and person.is_booked(meetings, day, slot))
   }
 }
