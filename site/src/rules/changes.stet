@@ -1,5 +1,5 @@
-// The steps that move, remove and put back meetings. Each comes after its promise, which says when
-// it's taken, and what the plan is then.
+// The steps that move, remove or put back a meeting, or adopt a whole plan. Each comes after its
+// promise, which says when it's taken, and what the plan is then.
 import ./calendar { Calendar, Meeting, Person }
 import ./draft { Draft, equal_plans_are_alike, harms_nobody, only_adds_moves }
 import ./effect { with_move }
@@ -11,7 +11,8 @@ import ./times { Times }
 
 part proofs/changes
 
-// A move is taken just if its times would be suggested, as the plan leaves things.
+// A move is taken just if its times would be suggested, as the plan leaves things. From this,
+// `a_move_keeps_its_promise` shows that it restores what its suggestion said.
 pub spec fn moves_as_promised(
   name: Str,
   times: Times,

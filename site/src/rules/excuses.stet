@@ -111,6 +111,7 @@ pub fn gain_if_excused(person: Person, name: Str, planned: [Meeting], length: Fo
 }
 
 // Someone can be excused just if the meeting is held, and can do without them. It may be fixed.
+// From this, `an_excuse_keeps_its_promise` shows that they gain what `gain_if_excused` said.
 pub spec fn excuses_as_promised(
   name: Str,
   person_name: Str,

@@ -182,7 +182,8 @@ fn has_clear_afternoon(uses: [Use]) -> Bool {
   spec slots = range_list(0, slots_a_day)
   claim result
     == (slots.count(slot => afternoon.has(slot) and uses[slot] == :meeting) == 0
-      and slot_minutes * slots.count(slot => afternoon.has(slot) and uses[slot] != :off) >= 2 * 60)
+      and slot_minutes * slots.count(slot => afternoon.has(slot) and uses[slot] != :off)
+        >= clear_afternoon_minutes)
 
   var worked = 0, booked = 0
   for slot in 0..slots_a_day {

@@ -11,7 +11,7 @@ import ./plan { Plan }
 import ./reader { first_mistake, read_calendar, skim_meetings }
 import ./setbacks { Misfit, have_cause, is_possible, only_sends_back, settle }
 
-fn stands_in(text: Str) -> Bool {
+pub fn stands_in(text: Str) -> Bool {
   claim result == (read_calendar(text) fails)
 
   first_mistake(text) is not none
@@ -45,7 +45,7 @@ pub fn settle_before_edit(edit plan: Plan, text: Str) -> List<Misfit> {
   if stands_in(text) { [] } else { settle(edit plan, shown_calendar(text)) }
 }
 
-// Every change that's shown goes. Nobody has asked to lose the others.
+// Putting all back takes every change that's shown. Nobody has asked to lose the others.
 pub spec fn puts_all_back_as_promised(before: Plan, after: Plan, text: Str) -> Bool {
   if stands_in(text) {
     every name: Text {

@@ -20,7 +20,9 @@ import ./setbacks {
   Misfit, a_free_change_spoils_nothing, an_excuse_spoils_nothing, goes_back, have_cause,
   is_possible, only_sends_back, settle,
 }
-import ./stand_in { put_all_back, puts_all_back_as_promised, settle_before_edit, shown_calendar }
+import ./stand_in {
+  put_all_back, puts_all_back_as_promised, settle_before_edit, shown_calendar, stands_in,
+}
 import ./suggest { suits_everyone }
 import ./times { Times }
 
@@ -115,13 +117,13 @@ pub fn take_step(edit workspace: Workspace, step: Step) -> Setbacks? {
 
   var next = copy workspace
   stale = settle_before(edit next, step)
-  names = next.plan.changes.keys()
+  had_changes = next.plan.changes.keys()
   spec settled = next
   if not make_change(edit next, step) { return none }
   proof what_any_step_leaves(step, settled, next)
 
   is_edit = step is :rewrite(_, _)
-  dropped = names.filter(name => is_edit and not next.plan.changes.has(name))
+  dropped = had_changes.filter(name => is_edit and not next.plan.changes.has(name))
   dropped_excuses = if is_edit { lost_excuses(workspace.plan, next.plan) } else { [] }
   proof no_change_is_lost(step, old workspace.plan, settled.plan, next.plan, stale, dropped)
   spoiled = settle(edit next.plan, calendar_of(next))
@@ -134,7 +136,8 @@ fn settle_before(edit workspace: Workspace, step: Step) -> List<Misfit> {
   claim workspace.text == old workspace.text
   claim only_sends_back(result, old workspace.plan, workspace.plan)
     and have_cause(result, old workspace.plan, calendar_of(workspace))
-  claim step is :rewrite(_, _) or is_possible(workspace.plan, calendar_of(workspace))
+  claim is_possible(workspace.plan, calendar_of(workspace))
+    or (step is :rewrite(_, _) and stands_in(workspace.calendar_text()))
 
   text = workspace.calendar_text()
   if step is :rewrite(_, _) { return settle_before_edit(edit workspace.plan, text) }
